@@ -1,16 +1,19 @@
 import cli
-import ./picture { Picture, side }
+import random
+import ./picture { side }
+import ./scenes
 
-// Draws a picture.
-data Options {}
+// Draws a random scene.
+data Options {
+  seed: u64 = 1,  // which scene to draw
+}
 
 Options is cli.Cli
 
 fn main() -> u8 {
-  _ = cli.read<Options>("lookalikes") catch e { return cli.report(e) }
-  var moon = Picture.blank()
-  moon.oval(:ink, 14, 14, 12, 12)
-  moon.oval(:paper, 20, 12, 10, 10)
-  for y in 0..side { Console.print(moon.row_text(y)) }
+  options = cli.read<Options>("lookalikes") catch e { return cli.report(e) }
+  var rng = random.new(options.seed)
+  scene = scenes.random_scene(edit rng)
+  for y in 0..side { Console.print(scene.row_text(y)) }
   0
 }
