@@ -1,0 +1,84 @@
+// A picture as a set of patches, and the exact comparison of two such sets.
+//
+// A window of 3 by 3 cells slides over the picture, and may hang over its edges. Wherever the
+// window has both ink and paper, its position and its pattern make a patch. Windows of one color
+// are left out, or any two pictures with a lot of sky would look alike.
+import ./picture { Picture, side }
+
+// There are this many windows each way. The one at x and y has that cell at its bottom right, and
+// a row of windows fills a u32.
+const span = side + 2
+
+// From the top bit down: the window's y and x, in five bits each, and then its bottom, middle and
+// top rows, in three bits each.
+pub type Patch = u32
+
+// The set is never listed. Bit x of outline[y] says whether that window is a patch, and top[y],
+// middle[y] and bottom[y] are the rows of cells that it covers.
+pub type Patches {
+  top: [u32; span],
+  middle: [u32; span],
+  bottom: [u32; span],
+  outline: [u32; span],
+  size: Int,
+}
+
+// How many patches two pictures both have, and how many they have between them. The ratio is their
+// Jaccard similarity.
+pub data Overlap { shared: Int, total: Int }
+
+pub type Percent = Int where 1 <= it <= 100
+
+pub inline fn Patches.of(picture: Picture) -> Patches {
+  var top = [u32(0); span], middle = [u32(0); span], bottom = [u32(0); span]
+  for y in 0..side { top[y + 2] = picture.rows[y] }
+  for y in 0..side { middle[y + 1] = picture.rows[y] }
+  for y in 0..side { bottom[y] = picture.rows[y] }
+
+  var outline = [u32(0); span], size = 0
+  for y in 0..span { outline[y] = mixed_windows(top[y], middle[y], bottom[y]) }
+  for y in 0..span { size += outline[y].count_ones() }
+  Patches { top, middle, bottom, outline, size }
+}
+
+// Finds the windows over three rows that have both ink and paper.
+inline fn mixed_windows(top: u32, middle: u32, bottom: u32) -> u32 {
+  solid = top & middle & bottom
+  windows_touching(top | middle | bottom) & ~(solid & (solid <<% 1) & (solid <<% 2))
+}
+
+inline fn windows_touching(columns: u32) -> u32 { columns | (columns <<% 1) | (columns <<% 2) }
+
+pub inline fn Patches.for_each(self, visit: fn(Patch)) {
+  for y in 0..span {
+    // The shift adds the two columns of paper that are left of the picture.
+    top = @top[y] <<% 2
+    middle = @middle[y] <<% 2
+    bottom = @bottom[y] <<% 2
+
+    var remaining = @outline[y]
+    while remaining != 0 {
+      x = remaining.trailing_zeros()
+      pattern = ((top >> x) & 7) | (((middle >> x) & 7) << 3) | (((bottom >> x) & 7) << 6)
+      visit((u32(y * span + x) << 9) | pattern)
+      remaining &= remaining - 1
+    }
+  }
+}
+
+// A patch of this picture is also the other's if no cell in its window differs.
+pub inline fn Patches.overlap(self, other: Patches) -> Overlap {
+  var shared = 0
+  for y in 0..span {
+    differing =
+      (@top[y] ^ other.top[y]) | (@middle[y] ^ other.middle[y]) | (@bottom[y] ^ other.bottom[y])
+    shared += (@outline[y] & ~windows_touching(differing)).count_ones()
+  }
+
+  Overlap { shared, total: @size + other.size - shared }
+}
+
+// There's no rounding here. Two blank pictures have no patches, and meet every threshold.
+pub inline fn Overlap.meets(self, threshold: Percent) -> Bool {
+  100 * @shared >= threshold * @total
+}

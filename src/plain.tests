@@ -1,0 +1,39 @@
+// Slow and obvious versions of the rules, for the tests to compare with. They look at one cell at a
+// time, and use nothing of the fast code's.
+import random
+import ./picture { Picture, side }
+import ./scenes
+
+pub fn patch_set(picture: Picture) -> Set<u32> {
+  var patches = Set<u32>()
+  for y in 0..side + 2 {
+    for x in 0..side + 2 {
+      var pattern = 0
+      for cell in 0..9 {
+        if picture.is_inked(x - 2 + cell % 3, y - 2 + cell / 3) { pattern += 1 << cell }
+      }
+
+      if pattern != 0 and pattern != 511 { patches.add(u32((y * 32 + x) * 512 + pattern)) }
+    }
+  }
+
+  patches
+}
+
+// Returns the sizes of the intersection and the union.
+pub fn shared_and_total(a: Set<u32>, b: Set<u32>) -> (Int, Int) {
+  (a.intersection(b).size, a.union(b).size)
+}
+
+pub fn scene(seed: u64) -> Picture {
+  var rng = random.new(seed)
+  scenes.random_scene(edit rng)
+}
+
+pub fn solid() -> Picture { Picture { rows: [(1 << side) - 1; side] } }
+
+// Flips cells, which are numbered along the rows, and around again after the last.
+pub fn flipped(take picture: Picture, cells: [Size]) -> Picture {
+  for cell in cells { picture.flip(cell % side, cell / side % side) }
+  picture
+}
