@@ -1,0 +1,61 @@
+import ./plain
+
+// One number for each bin.
+fn digits(picture: Picture) -> List<u32> {
+  of(picture).flat_map(key => List.filled_by(8, place => (key >> (4 * place)) & 15))
+}
+
+fn plain_digits(picture: Picture) -> List<u32> {
+  var bins = Map<Int, List<u32>>()
+  for patch in plain.patch_set(picture) {
+    bin = Int((i128(hash(patch)) * 192) >> 64)
+    bins.get_or_insert(bin, []).push(u32(hash(patch) % (1 << 31)))
+  }
+
+  if bins.is_empty() { return List.filled(192, 15) }
+  List.filled_by(192, bin => {
+    choices = [bin] + lenders[bin].map(lender => Int(lender))
+    source = choices.first_where(choice => bins.has(choice)) else panic("every bin is a lender")
+    bins[source].sorted()[0] % 16
+  })
+}
+
+fn agreement(a: Picture, b: Picture) -> F64 {
+  (ours, theirs) = (digits(a), digits(b))
+  F64(List.filled_by(192, bin => Int(ours[bin] == theirs[bin])).sum()) / 192.0
+}
+
+test "a scene's signature is the plain version's" (seed: u64) {
+  expect digits(plain.scene(seed)) == plain_digits(plain.scene(seed))
+}
+
+test "so is that of a picture with so few patches that most bins borrow" (cells: List<Size>) {
+  picture = plain.flipped(Picture.blank(), cells.first_items(3))
+  expect digits(picture) == plain_digits(picture)
+}
+
+test "every bin can borrow from every other" {
+  expect lenders.all(order => Set.of(order).size == bin_count)
+}
+
+// Four bits also agree by chance, one time in 16. The mean of 100 pairs has a standard error of
+// about 0.004.
+test "signatures agree as often as their pictures' similarity predicts" {
+  edits = each(2, 8, 30)
+  var rng = random.new(edits), excess = 0.0
+  for seed in 0..100 {
+    original = plain.scene(u64(seed))
+    altered = plain.flipped(original, List.filled_by(edits, _ => rng.below(900)))
+    overlap = Patches.of(original).overlap(Patches.of(altered))
+    similarity = F64(overlap.shared) / F64(overlap.total)
+    excess += agreement(original, altered) - (similarity + (1.0 - similarity) / 16.0)
+  }
+
+  expect (excess / 100.0).abs() < 0.015
+}
+
+// Without borrowing, their empty bins would make them agree in nine bins out of ten.
+test "sparse pictures with nothing in common don't agree" {
+  dots = List.filled_by(21, k => plain.flipped(Picture.blank(), [k * 41]))
+  expect List.filled_by(20, k => agreement(dots[k], dots[k + 1])).sum() / 20.0 < 0.1
+}
