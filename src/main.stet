@@ -1,19 +1,32 @@
+// Generates a catalog of nonograms, and prints the pairs that look alike.
 import cli
-import random
-import ./picture { side }
-import ./scenes
+import ./catalog { CopyPercent, Count, Edits, Recipe }
+import ./index { Index }
+import ./patches { Percent }
+import ./search
 
-// Draws a random scene.
+// Generates nonograms, plants altered copies among them, and prints the pairs that look alike.
 data Options {
-  seed: u64 = 1,  // which scene to draw
+  puzzles: Count = 1_000_000,  // how many puzzles to generate
+  copies: CopyPercent = 5,     // what percentage of them are planted copies
+  edits: Edits = 16,           // the most cells to flip in a copy
+  seed: u64 = 1,               // which catalog to generate
+  threshold: Percent = 75,     // the least similarity to report, as a percentage
 }
 
 Options is cli.Cli
 
 fn main() -> u8 {
   options = cli.read<Options>("lookalikes") catch e { return cli.report(e) }
-  var rng = random.new(options.seed)
-  scene = scenes.random_scene(edit rng)
-  for y in 0..side { Console.print(scene.row_text(y)) }
+  puzzles = catalog.generate(Recipe {
+    count: options.puzzles,
+    copy_percent: options.copies,
+    max_edits: options.edits,
+    seed: options.seed,
+  })
+
+  index = Index.of(puzzles.pictures)
+  found = search.find(puzzles.pictures, index, options.threshold, search.default_reach)
+  for pair in found.pairs { Console.print("{pair.first} {pair.second}") }
   0
 }

@@ -1,0 +1,98 @@
+import ./plain
+import ./signature
+
+// There are so few scenes and cells to choose from that many puzzles are close or identical.
+type Base = blank | solid | scene | other_scene
+type Edit = Int where 0 <= it < 12
+type Edits = List<Edit> where it.size <= 4
+data Puzzle { base: Base, edits: Edits }
+type Puzzles = List<Puzzle> where it.size <= 16
+type SmallReach = Int where 0 <= it <= 3
+
+fn Puzzle.picture(self) -> Picture {
+  start = match @base {
+    :blank => Picture.blank()
+    :solid => plain.solid()
+    :scene => plain.scene(1)
+    :other_scene => plain.scene(2)
+  }
+
+  plain.flipped(start, @edits.map(cell => cell * 79))
+}
+
+fn search(pictures: [Picture], threshold: Percent, reach: Size) -> Findings {
+  find(pictures, Index.of(pictures), threshold, reach)
+}
+
+fn pairs_where(count: Int, is_wanted: fn(Int, Int) -> Bool) -> List<Pair> {
+  var pairs = List<Pair>()
+  for a in 0..count {
+    for b in a + 1..count {
+      if is_wanted(a, b) { pairs.push(Pair { first: u32(a), second: u32(b) }) }
+    }
+  }
+
+  pairs
+}
+
+fn plain_close_pairs(pictures: [Picture], threshold: Percent) -> List<Pair> {
+  sets = pictures.map(picture => plain.patch_set(picture))
+  pairs_where(pictures.size, (a, b) => {
+    (shared, total) = plain.shared_and_total(sets[a], sets[b])
+    100 * shared >= threshold * total
+  })
+}
+
+fn share_a_bucket(index: Index, pair: Pair) -> Bool {
+  index.bands.any(band => {
+    buckets = List.filled_by(band.count(), number => copy band.bucket(number))
+    buckets.any(ids => ids.has(pair.first) and ids.has(pair.second))
+  })
+}
+
+test "with no crowding, it reports just the close pairs that share a bucket" (
+  puzzles: Puzzles,
+  threshold: Percent,
+) {
+  pictures = puzzles.map(puzzle => puzzle.picture())
+  index = Index.of(pictures)
+  expected = plain_close_pairs(pictures, threshold).filter(pair => share_a_bucket(index, pair))
+
+  // This is the least reach that leaves no bucket crowded.
+  found = find(pictures, index, threshold, max(pictures.size - 1, 0))
+  expect found.pairs == expected
+  expect found.crowded_buckets == 0
+}
+
+test "in crowded buckets, it reports only close pairs, once each, and all identical ones" (
+  puzzles: Puzzles,
+  threshold: Percent,
+  reach: SmallReach,
+) {
+  pictures = puzzles.map(puzzle => puzzle.picture())
+  found = search(pictures, threshold, reach).pairs
+  expect found == plain_close_pairs(pictures, threshold).filter(pair => found.has(pair))
+  identical_pairs = pairs_where(pictures.size, (a, b) => pictures[a] == pictures[b])
+  expect identical_pairs.all(pair => found.has(pair))
+}
+
+// A cell is flipped that changes nothing in the signature, so the two pictures meet in every band.
+test "identical puzzles are caught though others come between them in every bucket" {
+  original = plain.scene(1)
+  twin = List
+      .filled_by(900, cell => plain.flipped(original, [cell]))
+      .first_where(other => signature.of(other) == signature.of(original))
+    else panic("no twin")
+
+  pictures = List.filled_by(140, id => if id % 2 == 0 { original } else { twin })
+  found = search(pictures, 100, default_reach)
+  expect found.crowded_buckets == signature.band_count
+  expect found.pairs == pairs_where(140, (a, b) => a % 2 == b % 2)
+}
+
+test "the work in a crowded bucket is limited by the reach" {
+  pictures = List.filled_by(100, cell => plain.flipped(plain.scene(1), [cell]))
+  found = search_band(pictures, Buckets.pack([0; 100], 1), 75, 2)
+  expect found.crowded_buckets == 1
+  expect found.comparisons == 99 + 98 and found.pairs.size == found.comparisons
+}
