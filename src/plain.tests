@@ -3,6 +3,7 @@
 import random
 import ./picture { Picture, side }
 import ./scenes
+import ./search { Pair }
 
 pub fn patch_set(picture: Picture) -> Set<u32> {
   var patches = Set<u32>()
@@ -23,6 +24,25 @@ pub fn patch_set(picture: Picture) -> Set<u32> {
 // Returns the sizes of the intersection and the union.
 pub fn shared_and_total(a: Set<u32>, b: Set<u32>) -> (Int, Int) {
   (a.intersection(b).size, a.union(b).size)
+}
+
+pub fn pairs_where(count: Int, is_wanted: fn(Int, Int) -> Bool) -> List<Pair> {
+  var pairs = List<Pair>()
+  for a in 0..count {
+    for b in a + 1..count {
+      if is_wanted(a, b) { pairs.push(Pair { first: u32(a), second: u32(b) }) }
+    }
+  }
+
+  pairs
+}
+
+pub fn close_pairs(pictures: [Picture], threshold: Int) -> List<Pair> {
+  sets = pictures.map(picture => patch_set(picture))
+  pairs_where(pictures.size, (a, b) => {
+    (shared, total) = shared_and_total(sets[a], sets[b])
+    100 * shared >= threshold * total
+  })
 }
 
 pub fn scene(seed: u64) -> Picture {

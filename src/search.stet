@@ -2,7 +2,7 @@
 import parallel
 import ./buckets { Buckets }
 import ./index { Index }
-import ./patches { Patches, Percent }
+import ./patches { Overlap, Patches, Percent }
 import ./picture { Picture }
 
 // A puzzle is compared with this many of those after it in its bucket. A bucket that's too large
@@ -15,6 +15,12 @@ const prefetch_distance = 24
 pub data Pair { first: u32, second: u32 }
 
 Pair is Ordered
+
+pub fn Pair.of(a: u32, b: u32) -> Pair { Pair { first: min(a, b), second: max(a, b) } }
+
+pub fn Pair.overlap(self, pictures: [Picture]) -> Overlap {
+  Patches.of(pictures[@first]).overlap(Patches.of(pictures[@second]))
+}
 
 // A pair that shares a bucket in several bands is compared in each, but listed once.
 pub data Findings { pairs: List<Pair> = [], comparisons: Int = 0, crowded_buckets: Int = 0 }
@@ -78,9 +84,7 @@ inline fn Findings.compare_neighbors(
     for j in i + 1..ids.size {
       if j - i > reach and pictures[ids[i]] != pictures[ids[j]] { break }
       @comparisons += 1
-      if sets[i].overlap(sets[j]).meets(threshold) {
-        @pairs.push(Pair { first: min(ids[i], ids[j]), second: max(ids[i], ids[j]) })
-      }
+      if sets[i].overlap(sets[j]).meets(threshold) { @pairs.push(Pair.of(ids[i], ids[j])) }
     }
   }
 }

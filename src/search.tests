@@ -24,25 +24,6 @@ fn search(pictures: [Picture], threshold: Percent, reach: Size) -> Findings {
   find(pictures, Index.of(pictures), threshold, reach)
 }
 
-fn pairs_where(count: Int, is_wanted: fn(Int, Int) -> Bool) -> List<Pair> {
-  var pairs = List<Pair>()
-  for a in 0..count {
-    for b in a + 1..count {
-      if is_wanted(a, b) { pairs.push(Pair { first: u32(a), second: u32(b) }) }
-    }
-  }
-
-  pairs
-}
-
-fn plain_close_pairs(pictures: [Picture], threshold: Percent) -> List<Pair> {
-  sets = pictures.map(picture => plain.patch_set(picture))
-  pairs_where(pictures.size, (a, b) => {
-    (shared, total) = plain.shared_and_total(sets[a], sets[b])
-    100 * shared >= threshold * total
-  })
-}
-
 fn share_a_bucket(index: Index, pair: Pair) -> Bool {
   index.bands.any(band => {
     buckets = List.filled_by(band.count(), number => copy band.bucket(number))
@@ -56,7 +37,7 @@ test "with no crowding, it reports just the close pairs that share a bucket" (
 ) {
   pictures = puzzles.map(puzzle => puzzle.picture())
   index = Index.of(pictures)
-  expected = plain_close_pairs(pictures, threshold).filter(pair => share_a_bucket(index, pair))
+  expected = plain.close_pairs(pictures, threshold).filter(pair => share_a_bucket(index, pair))
 
   // This is the least reach that leaves no bucket crowded.
   found = find(pictures, index, threshold, max(pictures.size - 1, 0))
@@ -71,8 +52,8 @@ test "in crowded buckets, it reports only close pairs, once each, and all identi
 ) {
   pictures = puzzles.map(puzzle => puzzle.picture())
   found = search(pictures, threshold, reach).pairs
-  expect found == plain_close_pairs(pictures, threshold).filter(pair => found.has(pair))
-  identical_pairs = pairs_where(pictures.size, (a, b) => pictures[a] == pictures[b])
+  expect found == plain.close_pairs(pictures, threshold).filter(pair => found.has(pair))
+  identical_pairs = plain.pairs_where(pictures.size, (a, b) => pictures[a] == pictures[b])
   expect identical_pairs.all(pair => found.has(pair))
 }
 
@@ -87,7 +68,7 @@ test "identical puzzles are caught though others come between them in every buck
   pictures = List.filled_by(140, id => if id % 2 == 0 { original } else { twin })
   found = search(pictures, 100, default_reach)
   expect found.crowded_buckets == signature.band_count
-  expect found.pairs == pairs_where(140, (a, b) => a % 2 == b % 2)
+  expect found.pairs == plain.pairs_where(140, (a, b) => a % 2 == b % 2)
 }
 
 test "the work in a crowded bucket is limited by the reach" {
