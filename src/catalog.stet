@@ -6,7 +6,7 @@ import ./scenes
 // A puzzle is known by its place in the catalog. The index keeps that in 32 bits.
 pub const max_puzzles = 0xffff_ffff
 
-pub type Count = Int where 0 <= it <= max_puzzles
+pub type Count = Int where 1 <= it <= max_puzzles
 
 // Each copy has an original of its own, so at most half of the puzzles are copies.
 pub type CopyPercent = Int where 0 <= it <= 50

@@ -1,16 +1,18 @@
+type SmallCount = Count where it <= 255
+
 fn cells_apart(a: Picture, b: Picture) -> Int {
   List.filled_by(side, y => (a.rows[y] ^ b.rows[y]).count_ones()).sum()
 }
 
 test "it plants the share of copies that's asked for, each with its own original" (
-  count: u8,
+  count: SmallCount,
   copy_percent: CopyPercent,
   max_edits: u8,
   seed: u64,
 ) {
   catalog = generate(Recipe { count, copy_percent, max_edits, seed })
   expect catalog.pictures.size == count
-  expect catalog.plants.size == Int(count) * copy_percent / 100
+  expect catalog.plants.size == count * copy_percent / 100
 
   var involved = Set<u32>()
   for plant in catalog.plants {

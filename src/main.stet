@@ -1,9 +1,14 @@
-// Generates a catalog of nonograms, and prints the pairs that look alike.
+// Generates a catalog of nonograms. The pairs that look alike go to standard output, and a summary
+// to standard error.
 import cli
+import io
 import ./catalog { CopyPercent, Count, Edits, Recipe }
 import ./index { Index }
+import ./misses
 import ./patches { Percent }
-import ./search
+import ./picture { Picture }
+import ./report { Summary }
+import ./search { Pair }
 
 // Generates nonograms, plants altered copies among them, and prints the pairs that look alike.
 data Options {
@@ -12,12 +17,25 @@ data Options {
   edits: Edits = 16,           // the most cells to flip in a copy
   seed: u64 = 1,               // which catalog to generate
   threshold: Percent = 75,     // the least similarity to report, as a percentage
+  sample: Size = 2000,         // how many puzzles to compare with all others, for the miss rate
+  draw: Bool,                  // draw each pair side by side
 }
 
 Options is cli.Cli
 
-fn main() -> u8 {
-  options = cli.read<Options>("lookalikes") catch e { return cli.report(e) }
+fn print_pairs(pictures: [Picture], pairs: [Pair], draw: Bool) {
+  io.with_stdout(add => {
+    for pair in pairs {
+      add(report.pair_line(pair, pair.overlap(pictures)))
+      if draw {
+        add(report.drawing(pictures[pair.first], pictures[pair.second]))
+      }
+    }
+  })
+}
+
+fn run(options: Options) {
+  threshold = options.threshold
   puzzles = catalog.generate(Recipe {
     count: options.puzzles,
     copy_percent: options.copies,
@@ -26,7 +44,31 @@ fn main() -> u8 {
   })
 
   index = Index.of(puzzles.pictures)
-  found = search.find(puzzles.pictures, index, options.threshold, search.default_reach)
-  for pair in found.pairs { Console.print("{pair.first} {pair.second}") }
+  found = search.find(puzzles.pictures, index, threshold, search.default_reach)
+  print_pairs(puzzles.pictures, found.pairs, options.draw)
+
+  sample_size = min(options.sample, options.puzzles)
+  summary = Summary {
+    puzzles: options.puzzles,
+    planted: puzzles.plants.size,
+    index_bytes: index.size_in_bytes(),
+    crowded_buckets: found.crowded_buckets,
+    comparisons: found.comparisons,
+    pairs: found.pairs.size,
+    threshold,
+    sample_size,
+    in_sample: misses.in_sample(puzzles.pictures, sample_size, threshold, found.pairs),
+    among_plants: misses.among_plants(puzzles, threshold, found.pairs),
+  }
+
+  io.print_error(summary.lines().join("\n"))
+}
+
+fn main() -> u8 {
+  options = cli.read<Options>("lookalikes") catch e { return cli.report(e) }
+  run(options) catch e {
+    return io.report(1, "lookalikes: the output is incomplete: {e}")
+  }
+
   0
 }

@@ -69,5 +69,7 @@ pub fn Tally.likely_rates(self) -> (F64, F64) {
   variance = if @close == 0 { 0.0 } else { missed * (close - missed) / close }
   center = missed + z * z / 2.0
   margin = z * (variance + z * z / 4.0).sqrt()
-  ((center - margin) / (close + z * z), (center + margin) / (close + z * z))
+
+  // Rounding can leave the low end a hair under zero.
+  (max(center - margin, 0.0) / (close + z * z), (center + margin) / (close + z * z))
 }

@@ -1,11 +1,12 @@
 import ./plain
 
 // The sizes go past two blocks.
-type SmallCount = Int where 0 <= it <= 70
+type SmallSize = Size where it <= 70
+type SmallCount = SmallSize where it > 0
 
 test "it counts just the close pairs that were left out of a report" (
   count: SmallCount,
-  sample_size: SmallCount,
+  sample_size: SmallSize,
   threshold: Percent,
   seed: u64,
 ) {
@@ -36,7 +37,7 @@ test "each pair is counted once, wherever the sample and the blocks end" {
 
 fn interval(missed: Size, close: Size) -> Text {
   (low, high) = Tally { close, missed }.likely_rates()
-  "{low.abs().to_fixed(4)} to {high.to_fixed(4)}"
+  "{low.to_fixed(4)} to {high.to_fixed(4)}"
 }
 
 // The first three are from Newcombe's 1998 comparison of seven intervals for a proportion.

@@ -20,12 +20,12 @@ pub type Patches {
   middle: [u32; span],
   bottom: [u32; span],
   outline: [u32; span],
-  size: Int,
+  size: u32,
 }
 
 // How many patches two pictures both have, and how many they have between them. The ratio is their
 // Jaccard similarity.
-pub data Overlap { shared: Int, total: Int }
+pub data Overlap { shared: u32, total: u32 }
 
 pub type Percent = Int where 1 <= it <= 100
 
@@ -35,9 +35,9 @@ pub inline fn Patches.of(picture: Picture) -> Patches {
   for y in 0..side { middle[y + 1] = picture.rows[y] }
   for y in 0..side { bottom[y] = picture.rows[y] }
 
-  var outline = [u32(0); span], size = 0
+  var outline = [u32(0); span], size: u32 = 0
   for y in 0..span { outline[y] = mixed_windows(top[y], middle[y], bottom[y]) }
-  for y in 0..span { size += outline[y].count_ones() }
+  for y in 0..span { size += u32(outline[y].count_ones()) }
   Patches { top, middle, bottom, outline, size }
 }
 
@@ -68,11 +68,11 @@ pub inline fn Patches.for_each(self, visit: fn(Patch)) {
 
 // A patch of this picture is also the other's if no cell in its window differs.
 pub inline fn Patches.overlap(self, other: Patches) -> Overlap {
-  var shared = 0
+  var shared: u32 = 0
   for y in 0..span {
     differing =
       (@top[y] ^ other.top[y]) | (@middle[y] ^ other.middle[y]) | (@bottom[y] ^ other.bottom[y])
-    shared += (@outline[y] & ~windows_touching(differing)).count_ones()
+    shared += u32((@outline[y] & ~windows_touching(differing)).count_ones())
   }
 
   Overlap { shared, total: @size + other.size - shared }
@@ -80,5 +80,5 @@ pub inline fn Patches.overlap(self, other: Patches) -> Overlap {
 
 // There's no rounding here. Two blank pictures have no patches, and meet every threshold.
 pub inline fn Overlap.meets(self, threshold: Percent) -> Bool {
-  100 * @shared >= threshold * @total
+  100 * Int(@shared) >= threshold * Int(@total)
 }

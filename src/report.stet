@@ -1,0 +1,65 @@
+// The text of the results.
+import ./catalog { Count }
+import ./misses { Tally }
+import ./patches { Overlap, Percent }
+import ./picture { Picture, side }
+import ./search { Pair }
+
+pub data Summary {
+  puzzles: Count,
+  planted: Int,
+  index_bytes: Int,
+  crowded_buckets: Int,
+  comparisons: Int,
+  pairs: Int,
+  threshold: Percent,
+  sample_size: Int,
+  in_sample: Tally,
+  among_plants: Tally,
+}
+
+// As in "17 523 87.5% 420/480".
+pub fn pair_line(pair: Pair, overlap: Overlap) -> Text {
+  // This rounds down, so that only identical pictures get 100%.
+  tenths = if overlap.total == 0 { 1000 } else { 1000 * Int(overlap.shared) / Int(overlap.total) }
+  "{pair.first} {pair.second} {tenths / 10}.{tenths % 10}% {overlap.shared}/{overlap.total}\n"
+}
+
+// Draws two pictures side by side, with an arrow between the rows that differ.
+pub fn drawing(left: Picture, right: Picture) -> Text {
+  var text = ""
+  for y in 0..side {
+    gap = if left.rows[y] == right.rows[y] { "     " } else { " <-> " }
+    text.add("{left.row_text(y)}{gap}{right.row_text(y).trim_end()}\n")
+  }
+
+  text + "\n"
+}
+
+pub fn Summary.lines(self) -> List<Text> {
+  bytes_each = @index_bytes / @puzzles
+  crowded = @crowded_buckets.with_commas()
+  sampled = @sample_size.with_commas()
+  [
+    "puzzles:     {@puzzles.with_commas()}, including {@planted.with_commas()} planted copies",
+    "index:       {bytes_each} bytes a puzzle, with {crowded} crowded buckets",
+    "comparisons: {@comparisons.with_commas()}",
+    "pairs:       {@pairs.with_commas()} at {@threshold}% similarity or more",
+    "planted:     {misses_text(@among_plants)}",
+    "sample:      {misses_text(@in_sample)}, comparing {sampled} puzzles with all others",
+    "miss rate:   {estimate_text(@in_sample)}",
+  ]
+}
+
+fn misses_text(tally: Tally) -> Text {
+  "missed {tally.missed.with_commas()} of {tally.close.with_commas()} close pairs"
+}
+
+fn estimate_text(tally: Tally) -> Text {
+  if tally.close == 0 { return "unknown, as the sample has no close pairs" }
+  (low, high) = tally.likely_rates()
+  rate = F64(tally.missed) / F64(tally.close)
+  "about {percent(rate)} ({percent(low)} to {percent(high)}, with 95% confidence)"
+}
+
+fn percent(rate: F64) -> Text { "{(100.0 * rate).to_fixed(1)}%" }

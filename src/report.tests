@@ -1,0 +1,50 @@
+fn line(shared: u32, total: u32) -> Text { pair_line(Pair.of(7, 3), Overlap { shared, total }) }
+
+test line {
+  420, 480   => "3 7 87.5% 420/480\n"
+  2, 3       => "3 7 66.6% 2/3\n"
+  1023, 1024 => "3 7 99.9% 1023/1024\n"
+  9, 9       => "3 7 100.0% 9/9\n"
+  0, 0       => "3 7 100.0% 0/0\n"
+}
+
+test "a drawing points out the rows that differ" {
+  var dot = Picture.blank()
+  dot.flip(0, 1)
+  rows = drawing(Picture.blank(), dot).lines().map(row => "{row}")
+  blank = ". ".repeat(30)
+  expect rows.size == 31
+  expect rows[0] == "{blank}     {blank.trim_end()}"
+  expect rows[1] == "{blank} <-> ##{blank[2..].trim_end()}"
+}
+
+test "a sample with no misses doesn't promise that there are none" {
+  expect estimate_text(Tally { close: 20, missed: 0 })
+    == "about 0.0% (0.0% to 16.1%, with 95% confidence)"
+  expect estimate_text(Tally { close: 0, missed: 0 }) == "unknown, as the sample has no close pairs"
+}
+
+test "the summary has each figure in its place" {
+  summary = Summary {
+    puzzles: 10_000,
+    planted: 500,
+    index_bytes: 2_880_096,
+    crowded_buckets: 2,
+    comparisons: 123_456,
+    pairs: 290,
+    threshold: 75,
+    sample_size: 2000,
+    in_sample: Tally { close: 29, missed: 1 },
+    among_plants: Tally { close: 280, missed: 3 },
+  }
+
+  expect summary.lines().join("\n") == """
+    puzzles:     10,000, including 500 planted copies
+    index:       288 bytes a puzzle, with 2 crowded buckets
+    comparisons: 123,456
+    pairs:       290 at 75% similarity or more
+    planted:     missed 3 of 280 close pairs
+    sample:      missed 1 of 29 close pairs, comparing 2,000 puzzles with all others
+    miss rate:   about 3.4% (0.6% to 17.2%, with 95% confidence)
+    """
+}
