@@ -56,8 +56,7 @@ fn run(options: Options) {
     comparisons: found.comparisons,
     pairs: found.pairs.size,
     threshold,
-    sample_size,
-    in_sample: misses.in_sample(puzzles.pictures, sample_size, threshold, found.pairs),
+    sample: misses.in_sample(puzzles.pictures, sample_size, threshold, found.pairs),
     among_plants: misses.among_plants(puzzles, threshold, found.pairs),
   }
 

@@ -5,45 +5,53 @@ import ./patches { Patches, Percent }
 import ./picture { Picture }
 import ./search { Pair }
 
-// The patches of this many puzzles stay in the fastest cache while the sample passes over them.
-const block_size = 32
+// The patches of this many sampled puzzles stay in the cache while the catalog passes over them.
+const block_size = 64
 
 // Of some set of pairs, how many meet the threshold, and how many of those weren't reported.
 pub data Tally { close: Size, missed: Size } where missed <= close
 
+// The pairs of one puzzle tend to be found or missed together, so they tell less than as many
+// unrelated pairs would. `worth` is how many unrelated pairs the sample is at least as good as.
+pub data Sample { size: Size, tally: Tally, worth: F64 }
+
 // Compares each puzzle in a sample with every other puzzle, without using the index. A catalog is
 // in random order, so its first puzzles are a fair sample. `reported` must hold only close pairs,
 // once each.
-pub fn in_sample(
-  pictures: [Picture],
-  sample_size: Size,
-  threshold: Percent,
-  reported: [Pair],
-) -> Tally {
-  require sample_size <= pictures.size
+pub fn in_sample(pictures: [Picture], size: Size, threshold: Percent, reported: [Pair]) -> Sample {
+  require size <= pictures.size
 
-  sample = pictures[..sample_size].map(picture => Patches.of(picture))
-  close = parallel
-    .filled_by(pictures.size.ceil_div(block_size), block => {
+  counts = parallel
+    .filled_by(size.ceil_div(block_size), block => {
       start = block * block_size
-      count_close(sample, pictures[start..].first_items(block_size), start, threshold)
+      count_close(pictures[start..], min(size - start, block_size), threshold)
     })
-    .sum()
+    .flatten()
 
-  Tally { close, missed: close - reported.count(pair => pair.first < sample_size) }
+  close = counts.sum()
+  missed = close - reported.count(pair => pair.first < size)
+  Sample { size, tally: Tally { close, missed }, worth: effective_size(counts) }
 }
 
-// The block begins at puzzle number `start`. A pair is counted only from its earlier puzzle.
-simd fn count_close(sample: [Patches], block: [Picture], start: Size, threshold: Percent) -> Int {
-  sets = block.map(picture => Patches.of(picture))
-  var close = 0
-  for id, sampled in sample {
-    for at in max(id + 1 - start, 0)..sets.size {
-      close += Int(sampled.overlap(sets[at]).meets(threshold))
+// For each of the first few pictures, counts the later ones that are close to it.
+simd fn count_close(pictures: [Picture], few: Size, threshold: Percent) -> List<Int> {
+  sampled = pictures[..few].map(picture => Patches.of(picture))
+  var counts = List.filled(few, 0)
+  for id, picture in pictures {
+    later = Patches.of(picture)
+    for at in 0..min(id, few) {
+      counts[at] += Int(later.overlap(sampled[at]).meets(threshold))
     }
   }
 
-  close
+  counts
+}
+
+// Kish's effective sample size, for groups of these sizes whose members all share one fate.
+fn effective_size(groups: [Int]) -> F64 {
+  total = F64(groups.sum())
+  if total == 0.0 { return 0.0 }
+  total * total / groups.sum(size => F64(size) * F64(size))
 }
 
 // Checks every planted copy. This sees many more pairs than a sample does, but none of those that
@@ -60,16 +68,19 @@ pub fn among_plants(puzzles: Catalog, threshold: Percent, reported: [Pair]) -> T
   tally
 }
 
-// Returns Wilson's 95% confidence interval for the miss rate, which stays honest when few or no
-// pairs were missed. It treats the pairs as independent, and nearly all are.
-pub fn Tally.likely_rates(self) -> (F64, F64) {
+pub data Estimate { rate: F64, low: F64, high: F64 }
+
+// Returns the miss rate with Wilson's 95% confidence interval, which stays honest when few or no
+// pairs were missed. A sample with no close pairs says nothing.
+pub fn Sample.miss_rate(self) -> Estimate? {
+  if @tally.close == 0 { return none }
+
   z = 1.96
-  close = F64(@close)
-  missed = F64(@missed)
-  variance = if @close == 0 { 0.0 } else { missed * (close - missed) / close }
-  center = missed + z * z / 2.0
-  margin = z * (variance + z * z / 4.0).sqrt()
+  rate = F64(@tally.missed) / F64(@tally.close)
+  center = @worth * rate + z * z / 2.0
+  margin = z * (@worth * rate * (1.0 - rate) + z * z / 4.0).sqrt()
+  scale = @worth + z * z
 
   // Rounding can leave the low end a hair under zero.
-  (max(center - margin, 0.0) / (close + z * z), (center + margin) / (close + z * z))
+  Estimate { rate, low: max(center - margin, 0.0) / scale, high: (center + margin) / scale }
 }

@@ -1,6 +1,6 @@
 import ./plain
 
-// The sizes go past two blocks.
+// The sizes go past one block.
 type SmallSize = Size where it <= 70
 type SmallCount = SmallSize where it > 0
 
@@ -15,7 +15,7 @@ test "it counts just the close pairs that were left out of a report" (
   reported = close.filter(pair => pair.second % 3 != 0)
 
   sampled = close.filter(pair => pair.first < sample_size or pair.second < sample_size)
-  expect in_sample(puzzles.pictures, min(sample_size, count), threshold, reported)
+  expect in_sample(puzzles.pictures, min(sample_size, count), threshold, reported).tally
     == Tally { close: sampled.size, missed: sampled.count(pair => pair.second % 3 == 0) }
 
   planted = close.filter(pair => {
@@ -29,22 +29,36 @@ test "it counts just the close pairs that were left out of a report" (
 }
 
 test "each pair is counted once, wherever the sample and the blocks end" {
-  size = each(0, 1, 31, 32, 33, 65)
-  unsampled = 65 - size
-  close = 65 * 64 / 2 - unsampled * (unsampled - 1) / 2
-  expect in_sample(List.filled(65, plain.scene(1)), size, 100, []) == Tally { close, missed: close }
+  size = each(0, 1, 63, 64, 65, 129)
+  unsampled = 129 - size
+  close = 129 * 128 / 2 - unsampled * (unsampled - 1) / 2
+  expect in_sample(List.filled(129, plain.scene(1)), size, 100, []).tally
+    == Tally { close, missed: close }
 }
 
-fn interval(missed: Size, close: Size) -> Text {
-  (low, high) = Tally { close, missed }.likely_rates()
-  "{low.to_fixed(4)} to {high.to_fixed(4)}"
+fn worth(seeds: [u64], size: Size) -> F64 {
+  in_sample(seeds.map(seed => plain.scene(seed)), size, 100, []).worth
+}
+
+test "unrelated pairs count in full, and the pairs of one puzzle count as one" {
+  expect worth([1, 2, 3, 1, 2, 3], 3) == 3.0
+  expect worth([1, 1, 1, 1], 1) == 1.0
+  expect worth([1, 2, 1, 1, 1, 2], 2) == 1.6
+  expect worth([1, 2], 2) == 0.0
+}
+
+fn interval(missed: Size, close: Size, worth: F64) -> Text {
+  sample = Sample { size: close, tally: Tally { close, missed }, worth }
+  estimate = sample.miss_rate() else return "unknown"
+  "{estimate.low.to_fixed(4)} to {estimate.high.to_fixed(4)}"
 }
 
 // The first three are from Newcombe's 1998 comparison of seven intervals for a proportion.
 test interval {
-  81, 263 => "0.2553 to 0.3662"
-  0, 20   => "0.0000 to 0.1611"
-  1, 29   => "0.0061 to 0.1718"
-  5, 5    => "0.5655 to 1.0000"
-  0, 0    => "0.0000 to 1.0000"
+  81, 263, 263.0 => "0.2553 to 0.3662"
+  0, 20, 20.0    => "0.0000 to 0.1611"
+  1, 29, 29.0    => "0.0061 to 0.1718"
+  10, 290, 29.0  => "0.0061 to 0.1718"
+  5, 5, 5.0      => "0.5655 to 1.0000"
+  0, 0, 0.0      => "unknown"
 }

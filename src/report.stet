@@ -1,6 +1,6 @@
 // The text of the results.
 import ./catalog { Count }
-import ./misses { Tally }
+import ./misses { Sample, Tally }
 import ./patches { Overlap, Percent }
 import ./picture { Picture, side }
 import ./search { Pair }
@@ -13,8 +13,7 @@ pub data Summary {
   comparisons: Int,
   pairs: Int,
   threshold: Percent,
-  sample_size: Int,
-  in_sample: Tally,
+  sample: Sample,
   among_plants: Tally,
 }
 
@@ -39,15 +38,15 @@ pub fn drawing(left: Picture, right: Picture) -> Text {
 pub fn Summary.lines(self) -> List<Text> {
   bytes_each = @index_bytes / @puzzles
   crowded = @crowded_buckets.with_commas()
-  sampled = @sample_size.with_commas()
+  sampled = @sample.size.with_commas()
   [
     "puzzles:     {@puzzles.with_commas()}, including {@planted.with_commas()} planted copies",
     "index:       {bytes_each} bytes a puzzle, with {crowded} crowded buckets",
     "comparisons: {@comparisons.with_commas()}",
     "pairs:       {@pairs.with_commas()} at {@threshold}% similarity or more",
     "planted:     {misses_text(@among_plants)}",
-    "sample:      {misses_text(@in_sample)}, comparing {sampled} puzzles with all others",
-    "miss rate:   {estimate_text(@in_sample)}",
+    "sample:      {misses_text(@sample.tally)}, comparing {sampled} puzzles with all others",
+    "miss rate:   {estimate_text(@sample)}",
   ]
 }
 
@@ -55,11 +54,10 @@ fn misses_text(tally: Tally) -> Text {
   "missed {tally.missed.with_commas()} of {tally.close.with_commas()} close pairs"
 }
 
-fn estimate_text(tally: Tally) -> Text {
-  if tally.close == 0 { return "unknown, as the sample has no close pairs" }
-  (low, high) = tally.likely_rates()
-  rate = F64(tally.missed) / F64(tally.close)
-  "about {percent(rate)} ({percent(low)} to {percent(high)}, with 95% confidence)"
+fn estimate_text(sample: Sample) -> Text {
+  estimate = sample.miss_rate() else return "unknown, as the sample has no close pairs"
+  range = "{percent(estimate.low)} to {percent(estimate.high)}"
+  "about {percent(estimate.rate)} ({range}, with 95% confidence)"
 }
 
 fn percent(rate: F64) -> Text { "{(100.0 * rate).to_fixed(1)}%" }

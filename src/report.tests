@@ -19,9 +19,10 @@ test "a drawing points out the rows that differ" {
 }
 
 test "a sample with no misses doesn't promise that there are none" {
-  expect estimate_text(Tally { close: 20, missed: 0 })
+  expect estimate_text(Sample { size: 99, tally: Tally { close: 20, missed: 0 }, worth: 20.0 })
     == "about 0.0% (0.0% to 16.1%, with 95% confidence)"
-  expect estimate_text(Tally { close: 0, missed: 0 }) == "unknown, as the sample has no close pairs"
+  expect estimate_text(Sample { size: 99, tally: Tally { close: 0, missed: 0 }, worth: 0.0 })
+    == "unknown, as the sample has no close pairs"
 }
 
 test "the summary has each figure in its place" {
@@ -33,8 +34,7 @@ test "the summary has each figure in its place" {
     comparisons: 123_456,
     pairs: 290,
     threshold: 75,
-    sample_size: 2000,
-    in_sample: Tally { close: 29, missed: 1 },
+    sample: Sample { size: 2000, tally: Tally { close: 29, missed: 1 }, worth: 29.0 },
     among_plants: Tally { close: 280, missed: 3 },
   }
 
