@@ -1,6 +1,43 @@
 #!/bin/sh
-# Tests the built program, $PROGRAM. It runs in an empty folder.
+# Runs the built program, $PROGRAM, at its real size. It starts in an empty folder.
 set -eu
 
-"$PROGRAM" --puzzles 1000 --edits 0 --threshold 100 > out
-test "$(wc -l < out)" -eq 50
+fail() {
+  echo "$1"
+  cat summary
+  exit 1
+}
+
+# Prints the nth word of the summary's line with that label.
+figure() { awk -v label="$1:" -v n="$2" '$1 == label { gsub(",", ""); print $n }' summary; }
+
+# A million puzzles take a few seconds. The limit leaves room for a slow and busy machine.
+timeout 120 "$PROGRAM" > pairs 2> summary || fail "the run failed, or took minutes"
+[ "$(figure puzzles 2)" -eq 1000000 ] || fail "the default isn't a million puzzles"
+[ "$(figure index 2)" -eq 288 ] || fail "the index isn't 288 bytes a puzzle"
+[ "$(figure index 7)" -gt 0 ] || fail "no bucket was crowded, so that case wasn't tried"
+[ "$(figure pairs 2)" -eq "$(wc -l < pairs)" ] || fail "the summary miscounts the pairs"
+sort -c -u -k1,1n -k2,2n pairs || fail "the pairs are out of order, or one is repeated"
+awk -F '[ /]' '$1 >= $2 || 100 * $4 < 75 * $5 { exit 1 }' pairs || fail "a pair is wrong"
+
+# In theory the bands miss about 0.5% of these copies, so more than 1% means poor signatures.
+[ "$(figure planted 5)" -gt 20000 ] || fail "too few copies are close to their originals"
+[ $((100 * $(figure planted 3))) -lt "$(figure planted 5)" ] || fail "too many copies were missed"
+
+"$PROGRAM" --copies 50 --edits 0 --threshold 100 --sample 0 > pairs 2> summary
+[ "$(grep -c ' 100.0% ' pairs)" -eq 500000 ] || fail "an identical puzzle wasn't caught"
+
+# With every puzzle in the sample, the pairs that were found and missed add up to all there are.
+"$PROGRAM" --puzzles 30000 --sample 30000 --copies 50 > pairs 2> summary
+[ $(($(wc -l < pairs) + $(figure sample 3))) -eq "$(figure sample 5)" ] || fail "pairs are lost"
+[ "$(figure sample 3)" -ge "$(figure planted 3)" ] || fail "the sample overlooked a planted miss"
+
+STET_CORES=1 "$PROGRAM" --puzzles 30000 --sample 30000 --copies 50 > pairs_alone 2> summary_alone
+cmp pairs pairs_alone
+cmp summary summary_alone
+
+if [ -w /dev/full ]; then
+  code=0
+  "$PROGRAM" --puzzles 1000 > /dev/full 2> summary || code=$?
+  [ "$code" -eq 1 ] || fail "lost output gave exit code $code"
+fi
