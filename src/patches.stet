@@ -4,6 +4,9 @@
 // window has both ink and paper, its position and its pattern make a patch. Windows of one color
 // are left out, or any two pictures with a lot of sky would look alike.
 import ./picture { Picture, side }
+import ./similarity {
+  is_patch, is_shared, patch_count, patches_in_row, shared_count, shared_in_row, total_count,
+}
 
 // There are this many windows each way. The one at x and y has that cell at its bottom right, and
 // a row of windows fills a u32.
@@ -30,6 +33,8 @@ pub data Overlap { shared: u32, total: u32 }
 pub type Percent = Int where 1 <= it <= 100
 
 pub inline fn Patches.of(picture: Picture) -> Patches {
+  claim result.are_of(picture)
+
   var top = [u32(0); span], middle = [u32(0); span], bottom = [u32(0); span]
   for y in 0..side { top[y + 2] = picture.rows[y] }
   for y in 0..side { middle[y + 1] = picture.rows[y] }
@@ -37,7 +42,13 @@ pub inline fn Patches.of(picture: Picture) -> Patches {
 
   var outline = [u32(0); span], size: u32 = 0
   for y in 0..span { outline[y] = mixed_windows(top[y], middle[y], bottom[y]) }
-  for y in 0..span { size += u32(outline[y].count_ones()) }
+  for y in 0..span {
+    invariant size == range_list(0, y).sum(row => patches_in_row(picture, row))
+
+    proof outline_counts_patches(picture, y)
+    size += u32(outline[y].count_ones())
+  }
+
   Patches { top, middle, bottom, outline, size }
 }
 
@@ -68,8 +79,27 @@ pub inline fn Patches.for_each(self, visit: fn(Patch)) {
 
 // A patch of this picture is also the other's if no cell in its window differs.
 pub inline fn Patches.overlap(self, other: Patches) -> Overlap {
+  claim every a: Picture, b: Picture {
+    if @are_of(a) and other.are_of(b) {
+      result.shared == shared_count(a, b) and result.total == total_count(a, b)
+    }
+  }
+
   var shared: u32 = 0
   for y in 0..span {
+    invariant every a: Picture, b: Picture {
+      if @are_of(a) and other.are_of(b) {
+        shared == range_list(0, y).sum(row => shared_in_row(a, b, row))
+      }
+    }
+
+    prove every a: Picture, b: Picture {
+      shared_in_row(a, b, y)
+        == (outline_at(a, y) & ~windows_touching(differing_at(a, b, y))).count_ones()
+    } by {
+      mask_counts_shared(a, b, y)
+    }
+
     differing =
       (@top[y] ^ other.top[y]) | (@middle[y] ^ other.middle[y]) | (@bottom[y] ^ other.bottom[y])
     shared += u32((@outline[y] & ~windows_touching(differing)).count_ones())
@@ -81,4 +111,55 @@ pub inline fn Patches.overlap(self, other: Patches) -> Overlap {
 // There's no rounding here. Two blank pictures have no patches, and meet every threshold.
 pub inline fn Overlap.meets(self, threshold: Percent) -> Bool {
   100 * Int(@shared) >= threshold * Int(@total)
+}
+
+// The rest of this file proves that the bit tricks agree with similarity.stet.
+
+pub spec fn Patches.are_of(self, picture: Picture) -> Bool {
+  @size == patch_count(picture) and every y in 0..span {
+    @top[y] == row_at(picture, y - 2)
+      and @middle[y] == row_at(picture, y - 1)
+      and @bottom[y] == row_at(picture, y)
+      and @outline[y] == outline_at(picture, y)
+  }
+}
+
+spec fn row_at(picture: Picture, y: Int) -> u32 {
+  if 0 <= y < side { picture.rows[y] } else { 0 }
+}
+
+spec fn outline_at(picture: Picture, y: Int) -> u32 {
+  mixed_windows(row_at(picture, y - 2), row_at(picture, y - 1), row_at(picture, y))
+}
+
+spec fn differing_at(a: Picture, b: Picture, y: Int) -> u32 {
+  (row_at(a, y - 2) ^ row_at(b, y - 2))
+    | (row_at(a, y - 1) ^ row_at(b, y - 1))
+    | (row_at(a, y) ^ row_at(b, y))
+}
+
+proof fn ones_are_bits(word: u32) {
+  claim word.count_ones() == range_list(0, span).count(x => has_bit32(word, x))
+}
+
+proof fn outline_counts_patches(picture: Picture, y: Int) {
+  require 0 <= y < span
+  claim outline_at(picture, y).count_ones() == patches_in_row(picture, y)
+
+  prove every x in 0..span {
+    has_bit32(outline_at(picture, y), x) == is_patch(picture, x, y)
+  }
+
+  ones_are_bits(outline_at(picture, y))
+}
+
+proof fn mask_counts_shared(a: Picture, b: Picture, y: Int) {
+  require 0 <= y < span
+  claim (outline_at(a, y) & ~windows_touching(differing_at(a, b, y))).count_ones()
+    == shared_in_row(a, b, y)
+
+  mask = outline_at(a, y) & ~windows_touching(differing_at(a, b, y))
+  prove every x in 0..span { has_bit32(mask, x) == is_shared(a, b, x, y) }
+
+  ones_are_bits(mask)
 }
