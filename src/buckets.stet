@@ -12,6 +12,16 @@ pub spec fn Buckets.files(self, homes: [u32]) -> Bool {
     and every number in 0..@count() { is_ascending_from(@bucket(number), homes, number) }
 }
 
+pub spec fn Buckets.has_no_repeats(self) -> Bool {
+  every number in 0..@count() { are_distinct(@bucket(number)) }
+}
+
+pub spec fn are_distinct(ids: [u32]) -> Bool {
+  every at, id in ids {
+    every before in 0..at { ids[before] != id }
+  }
+}
+
 spec fn is_ascending_from(ids: [u32], homes: [u32], number: Int) -> Bool {
   every at, id in ids {
     id < homes.size and homes[id] == number and every before in 0..at { ids[before] < id }

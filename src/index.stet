@@ -7,8 +7,23 @@ import ./signature { Key, Signature, band_count }
 
 pub type Index { pub readonly signatures: List<Signature>, pub readonly bands: List<Buckets> }
 
+// In every band, each puzzle is in just the bucket that its key chooses. Identical puzzles have the
+// same keys.
+pub spec fn Index.covers(self, pictures: [Picture]) -> Bool {
+  pictures.size <= max_puzzles
+    and @signatures.size == pictures.size
+    and @bands.size == band_count
+    and (every band in 0..band_count { @bands[band].files(homes(@signatures, band)) })
+    and every a in 0..pictures.size {
+      every b in 0..pictures.size {
+        if pictures[a] == pictures[b] { @signatures[a] == @signatures[b] }
+      }
+    }
+}
+
 pub fn Index.of(pictures: [Picture]) -> Index {
   require pictures.size <= max_puzzles
+  claim result.covers(pictures)
 
   signatures = parallel.map(pictures, picture => signature.of(picture))
   bands = parallel.filled_by(band_count, band => pack_band(signatures, band))
@@ -17,8 +32,18 @@ pub fn Index.of(pictures: [Picture]) -> Index {
 
 // A band has as many buckets as there are puzzles, so a puzzle has about one neighbor by chance.
 fn pack_band(signatures: [Signature], band: Int) -> Buckets {
-  homes = signatures.map(keys => home(keys[band], signatures.size))
-  Buckets.pack(homes, signatures.size)
+  require 0 <= band < band_count, signatures.size <= max_puzzles
+  claim result.files(homes(signatures, band))
+
+  Buckets.pack(signatures.map(keys => home(keys[band], signatures.size)), signatures.size)
+}
+
+pub spec fn homes(signatures: [Signature], band: Int) -> [u32] {
+  if 0 <= band < band_count and signatures.size <= max_puzzles {
+    signatures.map(keys => home(keys[band], signatures.size))
+  } else {
+    []
+  }
 }
 
 fn home(key: Key, bucket_count: Size) -> u32 {

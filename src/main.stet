@@ -35,6 +35,10 @@ fn print_pairs(pictures: [Picture], pairs: [Pair], draw: Bool) {
 }
 
 fn run(options: Options) {
+  claim before print_pairs(pictures, pairs, _) {
+    search.are_close(pairs, pictures, options.threshold) and search.has_all_twins(pairs, pictures)
+  }
+
   threshold = options.threshold
   puzzles = catalog.generate(Recipe {
     count: options.puzzles,
