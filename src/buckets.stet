@@ -38,6 +38,8 @@ pub fn Buckets.pack(homes: [u32], bucket_count: Size) -> Buckets {
 
   // Filling a bucket from the back moves its entry from the bucket's end to its start.
   var members = List.filled(homes.size, u32(0))
+
+  // The proof remembers where each puzzle was put.
   spec var places = List.filled(homes.size, 0)
   proof starts_ascend(homes)
   for id, home in reverse homes {
@@ -73,13 +75,8 @@ fn bucket_ends(homes: [u32], bucket_count: Size) -> List<u32> {
   claim every b in 0..=bucket_count { result[b] == start_of(homes, b) + size_of(homes, b) }
 
   var ends = List.filled(bucket_count + 1, u32(0))
-  for id, home in homes {
-    invariant every b in 0..=bucket_count { ends[b] == size_of(homes[..id], b) }
+  for home in homes { ends[home] += 1 }
 
-    ends[home] += 1
-  }
-
-  proof starts_ascend(homes)
   for bucket in 0..bucket_count {
     invariant every b in 0..=bucket_count {
       ends[b] == size_of(homes, b) + if b <= bucket { start_of(homes, b) } else { 0 }

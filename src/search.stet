@@ -36,6 +36,7 @@ pub spec fn are_close(pairs: [Pair], pictures: [Picture], threshold: Int) -> Boo
   }
 }
 
+// Twins are two puzzles with identical pictures.
 pub spec fn has_all_twins(pairs: [Pair], pictures: [Picture]) -> Bool {
   every first: u32, second: u32 {
     if first < second < pictures.size and pictures[first] == pictures[second] {
@@ -135,8 +136,6 @@ inline fn Findings.compare_neighbors(
   }
 
   for i in 0..ids.size {
-    invariant are_close(@pairs, pictures, threshold)
-      and every pair in old @pairs { @pairs.has(pair) }
     invariant every a in 0..i {
       every b in a + 1..ids.size { is_caught(@pairs, pictures, ids[a], ids[b]) }
     }
@@ -200,7 +199,6 @@ proof fn one_band_is_enough(pictures: [Picture], index: Index, pairs: [Pair]) {
 
   band = index.bands[0]
   home_of = homes(index.signatures, 0)
-  prove band.files(home_of)
   prove every a: u32, b: u32 {
     if are_twins(pictures, a, b) {
       home_of[a] == home_of[b]

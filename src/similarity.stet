@@ -55,11 +55,7 @@ spec fn has_ink(picture: Picture, x: Int, y: Int) -> Bool {
   0 <= x < side and 0 <= y < side and has_bit32(picture.rows[y], x)
 }
 
-pub proof fn is_symmetric(a: Picture, b: Picture) {
-  claim shared_count(a, b) == shared_count(b, a)
-
-  prove every y in 0..windows_across { shared_in_row(a, b, y) == shared_in_row(b, a, y) }
-}
+pub proof fn is_symmetric(a: Picture, b: Picture) { claim shared_count(a, b) == shared_count(b, a) }
 
 pub proof fn is_reflexive(picture: Picture, percent: Int) {
   require percent <= 100
@@ -68,6 +64,4 @@ pub proof fn is_reflexive(picture: Picture, percent: Int) {
   prove every y in 0..windows_across {
     shared_in_row(picture, picture, y) == patches_in_row(picture, y)
   }
-
-  prove shared_count(picture, picture) == patch_count(picture)
 }
