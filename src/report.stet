@@ -37,21 +37,22 @@ pub fn drawing(left: Picture, right: Picture) -> Text {
 
 pub fn Summary.lines(self) -> List<Text> {
   bytes_each = @index_bytes / @puzzles
-  crowded = @crowded_buckets.with_commas()
-  sampled = @sample.size.with_commas()
+  planted = @planted.with_noun("planted copy", "planted copies")
+  crowded = @crowded_buckets.with_noun("crowded bucket", "crowded buckets")
+  sampled = @sample.size.with_noun("puzzle", "puzzles")
   [
-    "puzzles:     {@puzzles.with_commas()}, including {@planted.with_commas()} planted copies",
-    "index:       {bytes_each} bytes a puzzle, with {crowded} crowded buckets",
+    "puzzles:     {@puzzles.with_commas()}, including {planted}",
+    "index:       {bytes_each} bytes a puzzle, with {crowded}",
     "comparisons: {@comparisons.with_commas()}",
     "pairs:       {@pairs.with_commas()} at {@threshold}% similarity or more",
     "planted:     {misses_text(@among_plants)}",
-    "sample:      {misses_text(@sample.tally)}, comparing {sampled} puzzles with all others",
+    "sample:      {misses_text(@sample.tally)}, comparing {sampled} with all others",
     "miss rate:   {estimate_text(@sample)}",
   ]
 }
 
 fn misses_text(tally: Tally) -> Text {
-  "missed {tally.missed.with_commas()} of {tally.close.with_commas()} close pairs"
+  "missed {tally.missed.with_commas()} of {tally.close.with_noun("close pair", "close pairs")}"
 }
 
 fn estimate_text(sample: Sample) -> Text {

@@ -30,7 +30,7 @@ test "the summary has each figure in its place" {
     puzzles: 10_000,
     planted: 500,
     index_bytes: 2_880_096,
-    crowded_buckets: 2,
+    crowded_buckets: 1,
     comparisons: 123_456,
     pairs: 290,
     threshold: 75,
@@ -40,7 +40,7 @@ test "the summary has each figure in its place" {
 
   expect summary.lines().join("\n") == """
     puzzles:     10,000, including 500 planted copies
-    index:       288 bytes a puzzle, with 2 crowded buckets
+    index:       288 bytes a puzzle, with 1 crowded bucket
     comparisons: 123,456
     pairs:       290 at 75% similarity or more
     planted:     missed 3 of 280 close pairs
