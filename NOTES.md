@@ -12,3 +12,13 @@
 5. The miss rate is honest: it's measured against exhaustive comparison, and says how little a small sample shows.
 6. The same options give the same pairs, on any number of cores.
 7. A million puzzles take seconds, and a few hundred bytes of index each at most.
+
+## Other rules that a user would notice
+- Puzzles are numbered from 0. A catalog has from 1 to 4,294,967,295, since the index keeps a number in 32 bits.
+- The pictures aren't checked for having a unique solution as nonograms.
+- Each planted copy has an original of its own. Its number of flips is chosen evenly from 0 to `--edits`, so some copies are identical, and by default about half fall below the threshold.
+- A pair that's exactly at the threshold is reported. The printed similarity is rounded down.
+- Three identical puzzles are reported as three pairs, and not as a group.
+- A `--sample` that's larger than the catalog takes all of it. If the sample has no close pairs, as with `--sample 0`, the miss rate is given as unknown.
+- The confidence interval is widened where a sampled puzzle has several lookalikes, since those tend to be missed together.
+- The exit code is 0 whether or not there are pairs, 2 for a bad option, 1 if the output couldn't be written, and 102 if memory runs out.
