@@ -36,7 +36,9 @@ fn print_pairs(pictures: [Picture], pairs: [Pair], draw: Bool) {
 
 fn run(options: Options) {
   claim before print_pairs(pictures, pairs, _) {
-    search.are_close(pairs, pictures, options.threshold) and search.has_all_twins(pairs, pictures)
+    search.are_close(pairs, pictures, options.threshold)
+      and search.has_all_twins(pairs, pictures)
+      and every at in 1..pairs.size { pairs[at - 1] < pairs[at] }
   }
 
   threshold = options.threshold
