@@ -23,9 +23,9 @@ pub data Catalog { pictures: List<Picture>, plants: List<Plant> }
 pub fn generate(recipe: Recipe) -> Catalog {
   // Each puzzle has its own stream of random numbers, so the number of cores makes no difference.
   var pictures = List.filled(recipe.count, Picture.blank())
-  pictures.parallel_each((id, edit picture) => {
-    var own_rng = random.stream(recipe.seed, id + 1)
-    picture = scenes.random_scene(edit own_rng)
+  pictures.parallel_chunks(4096, (start, edit chunk) => {
+    ids = List.filled_by(chunk.size, at => u32(start + at))
+    scenes.paint_each(recipe.seed, ids, (at, picture, _) => { chunk[at] = picture })
   })
 
   var rng = random.stream(recipe.seed, 0)

@@ -2,7 +2,7 @@
 // time, and use nothing of the fast code's.
 import random
 import ./picture { Picture, side }
-import ./scenes
+import ./plain_scenes
 import ./search { Pair }
 
 pub fn patch_set(picture: Picture) -> Set<u32> {
@@ -47,7 +47,7 @@ pub fn close_pairs(pictures: [Picture], threshold: Int) -> List<Pair> {
 
 pub fn scene(seed: u64) -> Picture {
   var rng = random.new(seed)
-  scenes.random_scene(edit rng)
+  plain_scenes.random_scene(edit rng)
 }
 
 pub fn solid() -> Picture { Picture { rows: [(1 << side) - 1; side] } }

@@ -1,154 +1,308 @@
 // Paints random little scenes. Each has a subject, with some ground below it and something in the
 // sky. They share enough outlines to make unrelated puzzles collide, as a real catalog's would.
-import random { Rng }
+//
+// Sixteen scenes of one subject are painted side by side. Each has its own stream of random
+// numbers, so it comes out the same whichever others it's painted with.
+import ./canvas { Canvas, span }
+import ./dice { Dice }
+import ./lanes { Lane, Small, Smalls, Words, any_lane, lane_count, smalls }
 import ./picture { Picture, side }
 
 type Subject = creature | house | tree | mushroom | boat | fish
 
-pub fn random_scene(edit rng: Rng) -> Picture {
-  var picture = Picture.blank()
-  x = rng.between(9, 17)
-  base = rng.between(23, 27)
-  match Subject.all[rng.below(Subject.all.size)] {
-    :creature => creature(edit picture, edit rng, x, base)
-    :house => house(edit picture, edit rng, x, base)
-    :tree => tree(edit picture, edit rng, x, base)
-    :mushroom => mushroom(edit picture, edit rng, x, base)
-    :boat => boat(edit picture, edit rng, x, base)
-    :fish => fish(edit picture, edit rng, x, base)
-  }
+// A subject is centered on column x, and stands on row `base`.
+data Setting { x: Smalls, base: Smalls, subjects: Smalls }
 
-  ground(edit picture, edit rng, base)
-  sky(edit picture, edit rng)
-  if rng.chance(0.5) { picture.mirror() }
-  picture
+inline fn Setting.roll(edit dice: Dice) -> Setting {
+  x = dice.between(9, 17)
+  base = dice.between(23, 27)
+  Setting { x, base, subjects: dice.between(0, i32(Subject.all.size - 1)) }
 }
 
-// Each subject is centered on column x, and stands on row `base`.
-
-fn creature(edit picture: Picture, edit rng: Rng, x: Int, base: Int) {
-  wide = rng.between(5, 9)
-  tall = rng.between(4, 7)
-  y = base - rng.between(2, 5) - tall
-  stance = rng.between(2, wide - 2)
-  ear_x = rng.between(2, wide + 1)
-  ear_y = y - tall - rng.between(2, 5)
-  arm_y = y + rng.between(-2, 2)
-  eye = rng.between(2, wide - 3)
-  mouth = rng.between(1, wide - 3)
-
-  picture.oval(:ink, x, y, wide, tall)
-  picture.line(:ink, x - wide - 3, x + wide + 3, arm_y)
-  for way in [-1, 1] {
-    ear_root = x + way * stance
-    picture.wedge(:ink, x + way * ear_x, ear_y, ear_root - 2, ear_root + 2, y - 2)
-    picture.box(:ink, x + way * stance + min(way, 0), y, 2, base - y + 1)
-    picture.box(:ink, x + way * (wide + 3), arm_y - rng.between(0, 3), 1, 4)
-  }
-
-  for way in [-1, 1] {
-    picture.box(:paper, x + way * eye + min(way, 0), y - 2, 2, 2)
-  }
-
-  picture.box(:paper, x - mouth, y + 2, 2 * mouth + 1, rng.between(1, 2))
+// Scenes that are waiting for more of their subject, and their places in a list of ids.
+data Queue {
+  ids: Words = [0; lane_count],
+  places: [Size; lane_count] = [0; lane_count],
+  size: Size where it <= lane_count = 0,
 }
 
-fn house(edit picture: Picture, edit rng: Rng, x: Int, base: Int) {
-  wide = rng.between(5, 9)
-  eaves = base - rng.between(9, 15)
-  peak = eaves - rng.between(4, 9)
-  overhang = wide + rng.between(1, 3)
-  pane = rng.between(2, 3)
-
-  picture.box(:ink, x - wide, eaves, 2 * wide + 1, base - eaves + 1)
-  picture.wedge(:ink, x, peak, x - overhang, x + overhang, eaves)
-  picture.box(:ink, x - rng.between(3, wide), peak + rng.between(0, 2), 2, eaves - peak)
-  picture.box(:paper, x + rng.between(1 - wide, wide - 3), base - 3, 3, 4)
-  for top in eaves + 2..base - 3 - pane by 4 {
-    for left in x - wide + rng.between(1, 2)..=x + wide - pane by 4 {
-      picture.box(:paper, left, top, pane, pane)
+// Paints the scenes with these ids, in no set order. It visits each with its place in the list, and
+// says whether it was mirrored.
+pub inline fn paint_each(seed: u64, ids: [u32], visit: fn(Size, Picture, Bool)) {
+  var queues = [Queue {}; Subject.all.size]
+  for start in 0..ids.size by lane_count {
+    subjects = subjects_of(seed, ids[start..])
+    for place in start..min(start + lane_count, ids.size) {
+      subject = Int(subjects[place - start])
+      edit queue = queues[subject]
+      (queue.ids[queue.size], queue.places[queue.size]) = (ids[place], place)
+      queue.size += 1
+      if queue.size == lane_count { queue.flush(seed, Subject.all[subject], visit) }
     }
   }
-}
 
-fn tree(edit picture: Picture, edit rng: Rng, x: Int, base: Int) {
-  y = base - rng.between(11, 16)
-  trunk = rng.between(2, 4)
-  picture.box(:ink, x - trunk / 2, y, trunk, base - y + 1)
-  for way in [-1, 0, 1] {
-    bough_x = x + way * rng.between(3, 6)
-    bough_y = y + way.abs() * 3 - rng.between(1, 4)
-    picture.oval(:ink, bough_x, bough_y, rng.between(4, 6), rng.between(3, 5))
-  }
-
-  for _ in 0..rng.between(3, 6) {
-    picture.box(:paper, x + rng.between(-7, 6), y + rng.between(-4, 1), 2, 2)
+  for subject in Subject.all {
+    if queues[Int(subject)].size > 0 { queues[Int(subject)].flush(seed, subject, visit) }
   }
 }
 
-fn mushroom(edit picture: Picture, edit rng: Rng, x: Int, base: Int) {
-  wide = rng.between(7, 12)
-  tall = rng.between(7, 11)
-  rim = base - rng.between(6, 12)
-  stalk = rng.between(2, 3)
+inline fn Queue.flush(edit self, seed: u64, subject: Subject, visit: fn(Size, Picture, Bool)) {
+  (canvas, mirrored) = paint(seed, @ids, subject)
+  for k in 0..@size {
+    visit(@places[k], canvas.picture(k), (mirrored >> k) & 1 == 1)
+  }
 
-  picture.oval(:ink, x, rim, wide, tall)
-  picture.box(:paper, 0, rim + 1, side, tall)
-  picture.wedge(:ink, x, rim - tall, x - stalk - 1, x + stalk + 1, base)
-  for way in [-1, 0, 1] {
-    spot_y = rim - rng.between(2, 3) - (1 - way.abs()) * (tall - 6)
-    picture.oval(:paper, x + way * rng.between(4, wide - 3), spot_y, rng.between(1, 2), 1)
+  @size = 0
+}
+
+// The subjects of the first sixteen ids.
+simd fn subjects_of(seed: u64, ids: [u32]) -> Smalls {
+  var dice = Dice.of(seed, lanes.first_words(ids))
+  Setting.roll(edit dice).subjects
+}
+
+// Returns the pictures, and a bit for each that was mirrored.
+simd fn paint(seed: u64, ids: Words, subject: Subject) -> (Canvas, u32) {
+  var dice = Dice.of(seed, ids), canvas = Canvas.blank()
+  Setting { x, base, .. } = Setting.roll(edit dice)
+  match subject {
+    :creature => creature(edit canvas, edit dice, x, base)
+    :house => house(edit canvas, edit dice, x, base)
+    :tree => tree(edit canvas, edit dice, x, base)
+    :mushroom => mushroom(edit canvas, edit dice, x, base)
+    :boat => boat(edit canvas, edit dice, x, base)
+    :fish => fish(edit canvas, edit dice, x, base)
+  }
+
+  ground(edit canvas, edit dice, base)
+  sky(edit canvas, edit dice)
+  mirrored = dice.toss()
+  canvas.mirror(mirrored)
+  (canvas, mirrored)
+}
+
+const ways: [Small; 2] = [-1, 1]
+const ways_and_middle: [Small; 3] = [-1, 0, 1]
+
+simd fn creature(edit canvas: Canvas, edit dice: Dice, x: Smalls, base: Smalls) {
+  wide = dice.between(5, 9)
+  tall = dice.between(4, 7)
+  legs = dice.between(2, 5)
+  y = smalls(k => base[k] - legs[k] - tall[k])
+  stance = dice.up_to(2, k => wide[k] - 2)
+  ear_x = dice.up_to(2, k => wide[k] + 1)
+  ear = dice.between(2, 5)
+  arm = dice.between(-2, 2)
+  eye = dice.up_to(2, k => wide[k] - 3)
+  mouth = dice.up_to(1, k => wide[k] - 3)
+
+  canvas.oval(:ink, k => (x[k], y[k], wide[k], tall[k]))
+  canvas.box(:ink, k => (x[k] - wide[k] - 3, y[k] + arm[k], 2 * wide[k] + 7, 1))
+  for way in ways {
+    root = smalls(k => x[k] + way * stance[k])
+    hand = dice.between(0, 3)
+    canvas.wedge(:ink, k => {
+      (x[k] + way * ear_x[k], y[k] - tall[k] - ear[k], root[k] - 2, root[k] + 2, y[k] - 2)
+    })
+
+    canvas.box(:ink, k => (root[k] + min(way, 0), y[k], 2, base[k] - y[k] + 1))
+    canvas.box(:ink, k => (x[k] + way * (wide[k] + 3), y[k] + arm[k] - hand[k], 1, 4))
+  }
+
+  for way in ways {
+    canvas.box(:paper, k => (x[k] + way * eye[k] + min(way, 0), y[k] - 2, 2, 2))
+  }
+
+  gape = dice.between(1, 2)
+  canvas.box(:paper, k => (x[k] - mouth[k], y[k] + 2, 2 * mouth[k] + 1, gape[k]))
+}
+
+simd fn house(edit canvas: Canvas, edit dice: Dice, x: Smalls, base: Smalls) {
+  wide = dice.between(5, 9)
+  wall = dice.between(9, 15)
+  roof = dice.between(4, 9)
+  overhang = dice.between(1, 3)
+  pane = dice.between(2, 3)
+  chimney_x = dice.up_to(3, k => wide[k])
+  chimney_drop = dice.between(0, 2)
+  door = dice.up_to(1, k => 2 * wide[k] - 3)
+  eaves = smalls(k => base[k] - wall[k])
+  peak = smalls(k => eaves[k] - roof[k])
+
+  canvas.box(:ink, k => (x[k] - wide[k], eaves[k], 2 * wide[k] + 1, wall[k] + 1))
+  canvas.wedge(:ink, k => {
+    reach = wide[k] + overhang[k]
+    (x[k], peak[k], x[k] - reach, x[k] + reach, eaves[k])
+  })
+
+  canvas.box(:ink, k => (x[k] - chimney_x[k], peak[k] + chimney_drop[k], 2, roof[k]))
+  canvas.box(:paper, k => (x[k] - wide[k] + door[k], base[k] - 3, 3, 4))
+
+  var top = smalls(k => eaves[k] + 2)
+  loop {
+    height = smalls(k => if top[k] < base[k] - 3 - pane[k] { pane[k] } else { 0 })
+    if not any_lane(k => height[k] > 0) { break }
+    inset = dice.between_where(k => height[k] > 0, 1, 2)
+    windows = repeated(k => x[k] - wide[k] + inset[k], k => x[k] + wide[k] - pane[k], 4, pane)
+    canvas.grid(:paper, k => (windows[k], span(top[k], top[k] + height[k])))
+    top = smalls(k => top[k] + 4)
   }
 }
 
-fn boat(edit picture: Picture, edit rng: Rng, x: Int, base: Int) {
-  wide = rng.between(7, 12)
-  draft = rng.between(3, 5)
-  deck = base - draft + 1
-  masthead = deck - rng.between(11, 18)
+// The columns of things of that width, which start a step apart from `first` to `last`.
+inline fn repeated(
+  first: fn(Lane) -> i32,
+  last: fn(Lane) -> i32,
+  step: Small,
+  width: Smalls,
+) -> Words {
+  var columns: Words = [0; lane_count], left = smalls(first)
+  while any_lane(k => left[k] <= last(k)) {
+    columns = lanes.words(k => {
+      one = span(left[k], left[k] + width[k])
+      columns[k] | if left[k] <= last(k) { one } else { 0 }
+    })
 
-  for down in 0..draft {
-    picture.line(:ink, x - wide + down, x + wide - down, deck + down)
+    left = smalls(k => left[k] + step)
   }
 
-  for hole in x - wide + 4..=x + wide - 4 by 3 { picture.line(:paper, hole, hole, deck + 1) }
-  picture.box(:ink, x, masthead, 1, deck - masthead)
-  jib_top = masthead + rng.between(2, 6)
-  picture.wedge(:ink, x - 2, jib_top, x - rng.between(5, wide), x - 2, deck - rng.between(2, 4))
-  picture.wedge(:ink, x, masthead, x, x + rng.between(6, wide), deck - rng.between(2, 4))
+  columns
 }
 
-fn fish(edit picture: Picture, edit rng: Rng, x: Int, base: Int) {
-  long = rng.between(6, 9)
-  tall = rng.between(3, 6)
-  y = base - tall - rng.between(3, 8)
-  fin = x + rng.between(-2, 1)
-
-  picture.oval(:ink, x, y, long, tall)
-  picture.wedge(:ink, fin + 3, y - tall - rng.between(2, 4), fin - 3, fin + 3, y - tall + 1)
-  for step in 0..rng.between(4, 6) {
-    picture.box(:ink, x + long + step, y - step, 1, 2 * step + 1)
+simd fn tree(edit canvas: Canvas, edit dice: Dice, x: Smalls, base: Smalls) {
+  tall = dice.between(11, 16)
+  trunk = dice.between(2, 4)
+  y = smalls(k => base[k] - tall[k])
+  canvas.box(:ink, k => (x[k] - trunk[k] / 2, y[k], trunk[k], tall[k] + 1))
+  for way in ways_and_middle {
+    out = dice.between(3, 6)
+    up = dice.between(1, 4)
+    reach_x = dice.between(4, 6)
+    reach_y = dice.between(3, 5)
+    canvas.oval(:ink, k => {
+      (x[k] + way * out[k], y[k] + i32(way.abs()) * 3 - up[k], reach_x[k], reach_y[k])
+    })
   }
 
-  picture.box(:paper, x - long + 3, y - 2, 2, 2)
-  picture.line(:paper, x - long, x - long + rng.between(1, 3), y + 1)
-  for stripe in 0..rng.between(1, 3) { picture.box(:paper, x + 2 * stripe, y - 1, 1, tall - 1) }
+  fruits = dice.between(3, 6)
+  for fruit in i32(0)..6 {
+    left = dice.between_where(k => fruit < fruits[k], -7, 6)
+    top = dice.between_where(k => fruit < fruits[k], -4, 1)
+    canvas.box(:paper, k => (x[k] + left[k], y[k] + top[k], 2, 2 * i32(fruit < fruits[k])))
+  }
+}
+
+simd fn mushroom(edit canvas: Canvas, edit dice: Dice, x: Smalls, base: Smalls) {
+  wide = dice.between(7, 12)
+  tall = dice.between(7, 11)
+  stem = dice.between(6, 12)
+  stalk = dice.between(2, 3)
+  rim = smalls(k => base[k] - stem[k])
+
+  canvas.oval(:ink, k => (x[k], rim[k], wide[k], tall[k]))
+  canvas.box(:paper, k => (0, rim[k] + 1, side, tall[k]))
+  canvas.wedge(:ink, k => {
+    (x[k], rim[k] - tall[k], x[k] - stalk[k] - 1, x[k] + stalk[k] + 1, base[k])
+  })
+
+  for way in ways_and_middle {
+    up = dice.between(2, 3)
+    out = dice.up_to(4, k => wide[k] - 3)
+    reach = dice.between(1, 2)
+    canvas.oval(:paper, k => {
+      (x[k] + way * out[k], rim[k] - up[k] - if way == 0 { tall[k] - 6 } else { 0 }, reach[k], 1)
+    })
+  }
+}
+
+simd fn boat(edit canvas: Canvas, edit dice: Dice, x: Smalls, base: Smalls) {
+  wide = dice.between(7, 12)
+  draft = dice.between(3, 5)
+  mast = dice.between(11, 18)
+  jib_drop = dice.between(2, 6)
+  jib = dice.up_to(5, k => wide[k])
+  jib_lift = dice.between(2, 4)
+  sail = dice.up_to(6, k => wide[k])
+  sail_lift = dice.between(2, 4)
+  deck = smalls(k => base[k] - draft[k] + 1)
+  masthead = smalls(k => deck[k] - mast[k])
+
+  for down in i32(0)..5 {
+    canvas.box(:ink, k => {
+      (x[k] - wide[k] + down, deck[k] + down, 2 * (wide[k] - down) + 1, i32(down < draft[k]))
+    })
+  }
+
+  holes = repeated(k => x[k] - wide[k] + 4, k => x[k] + wide[k] - 4, 3, smalls(_ => 1))
+  canvas.grid(:paper, k => (holes[k], span(deck[k] + 1, deck[k] + 2)))
+  canvas.box(:ink, k => (x[k], masthead[k], 1, mast[k]))
+  canvas.wedge(:ink, k => {
+    (x[k] - 2, masthead[k] + jib_drop[k], x[k] - jib[k], x[k] - 2, deck[k] - jib_lift[k])
+  })
+
+  canvas.wedge(:ink, k => (x[k], masthead[k], x[k], x[k] + sail[k], deck[k] - sail_lift[k]))
+}
+
+simd fn fish(edit canvas: Canvas, edit dice: Dice, x: Smalls, base: Smalls) {
+  long = dice.between(6, 9)
+  tall = dice.between(3, 6)
+  up = dice.between(3, 8)
+  fin_x = dice.between(-2, 1)
+  fin_height = dice.between(2, 4)
+  tail = dice.between(4, 6)
+  mouth = dice.between(1, 3)
+  stripes = dice.between(1, 3)
+  y = smalls(k => base[k] - tall[k] - up[k])
+
+  canvas.oval(:ink, k => (x[k], y[k], long[k], tall[k]))
+  canvas.wedge(:ink, k => {
+    fin = x[k] + fin_x[k]
+    (fin + 3, y[k] - tall[k] - fin_height[k], fin - 3, fin + 3, y[k] - tall[k] + 1)
+  })
+
+  for step in i32(0)..6 {
+    canvas.box(:ink, k => (x[k] + long[k] + step, y[k] - step, i32(step < tail[k]), 2 * step + 1))
+  }
+
+  canvas.box(:paper, k => (x[k] - long[k] + 3, y[k] - 2, 2, 2))
+  canvas.box(:paper, k => (x[k] - long[k], y[k] + 1, mouth[k] + 1, 1))
+  striped = repeated(k => x[k], k => x[k] + 2 * (stripes[k] - 1), 2, smalls(_ => 1))
+  canvas.grid(:paper, k => (striped[k], span(y[k] - 1, y[k] + tall[k] - 2)))
 }
 
 // Uneven ground, which is also the sea or its bed.
-fn ground(edit picture: Picture, edit rng: Rng, base: Int) {
-  var left = 0
-  while left < side {
-    width = rng.between(2, 6)
-    top = base + rng.between(0, 2)
-    picture.box(:ink, left, top, width, side - top)
-    left += width
+simd fn ground(edit canvas: Canvas, edit dice: Dice, base: Smalls) {
+  var left = smalls(_ => 0), by_drop: [Words; 3] = [[0; lane_count]; 3]
+  while any_lane(k => left[k] < side) {
+    width = dice.between_where(k => left[k] < side, 2, 6)
+    drop = dice.between_where(k => left[k] < side, 0, 2)
+    columns = lanes.words(k => span(left[k], left[k] + width[k]))
+    for level in 0..3 {
+      for k in 0..lane_count {
+        by_drop[level][k] |= if drop[k] == i32(level) { columns[k] } else { 0 }
+      }
+    }
+
+    left = smalls(k => min(left[k] + width[k], side))
+  }
+
+  for level in 0..3 {
+    canvas.grid(:ink, k => (by_drop[level][k], span(base[k] + i32(level), side)))
   }
 }
 
 // A sun or a cloud on the right, where the subject leaves room, and a few stars.
-fn sky(edit picture: Picture, edit rng: Rng) {
-  tall = rng.between(1, 2)
-  picture.oval(:ink, rng.between(23, 28), rng.between(1, 5), rng.between(2, tall + 2), tall)
-  for _ in 0..rng.between(1, 3) { picture.box(:ink, rng.below(side), rng.below(6), 1, 1) }
+simd fn sky(edit canvas: Canvas, edit dice: Dice) {
+  tall = dice.between(1, 2)
+  x = dice.between(23, 28)
+  y = dice.between(1, 5)
+  wide = dice.up_to(2, k => tall[k] + 2)
+  canvas.oval(:ink, k => (x[k], y[k], wide[k], tall[k]))
+
+  stars = dice.between(1, 3)
+  for star in i32(0)..3 {
+    star_x = dice.between_where(k => star < stars[k], 0, side - 1)
+    star_y = dice.between_where(k => star < stars[k], 0, 5)
+    canvas.box(:ink, k => (star_x[k], star_y[k], 1, i32(star < stars[k])))
+  }
 }

@@ -1,0 +1,47 @@
+// Sixteen numbers that are worked on side by side, one for each of sixteen puzzles.
+import cpu/simd512
+
+pub const lane_count = 16
+
+pub type Lane = Int where 0 <= it < lane_count
+
+pub type Words = [u32; lane_count]
+
+// A scene's sizes and places. Their range shows that sums of them can't overflow.
+pub type Small = i32 where -64 <= it < 64
+
+pub type Smalls = [Small; lane_count]
+
+pub inline fn words(value: fn(Lane) -> u32) -> Words {
+  simd512.enable()
+  var lanes: Words = [0; lane_count]
+  for k in 0..lane_count { lanes[k] = value(k) }
+  lanes
+}
+
+pub inline fn smalls(value: fn(Lane) -> i32) -> Smalls {
+  simd512.enable()
+  var lanes: Smalls = [0; lane_count]
+  for k in 0..lane_count { lanes[k] = value(k) }
+  lanes
+}
+
+// Bit k of the result is set if the test holds in lane k.
+pub inline fn lanes_where(holds: fn(Lane) -> Bool) -> u32 {
+  var found: u32 = 0
+  for k in 0..lane_count {
+    found |= if holds(k) { u32(1) << k } else { 0 }
+  }
+
+  found
+}
+
+pub inline fn any_lane(holds: fn(Lane) -> Bool) -> Bool { lanes_where(holds) != 0 }
+
+// The first sixteen numbers, with zeros after them if there are fewer.
+pub inline fn first_words(numbers: [u32]) -> Words {
+  if numbers.size >= lane_count { return words(k => numbers[k]) }
+  var lanes: Words = [0; lane_count]
+  lanes[..numbers.size].copy_from(numbers)
+  lanes
+}
