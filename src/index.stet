@@ -1,9 +1,13 @@
 // The index: every puzzle's signature, and the buckets that its bands choose.
 import parallel
+import ./batch { Batch, batch_capacity }
 import ./buckets { Buckets }
 import ./catalog { max_puzzles }
 import ./picture { Picture }
-import ./signature { Key, Signature, band_count }
+import ./ranking
+import ./signature { Key, Signer, band_count }
+
+pub type Signature = [Key; band_count]
 
 pub type Index { pub readonly signatures: List<Signature>, pub readonly bands: List<Buckets> }
 
@@ -23,11 +27,28 @@ pub spec fn Index.covers(self, pictures: [Picture]) -> Bool {
 
 pub fn Index.of(pictures: [Picture]) -> Index {
   require pictures.size <= max_puzzles
-  claim result.covers(pictures)
+  tested claim result.covers(pictures)
 
-  signatures = parallel.map(pictures, picture => signature.of(picture))
+  var signatures = List.filled(pictures.size, [u32(0); band_count])
+  signatures.parallel_chunks(32 * batch_capacity, (start, edit chunk) => {
+    sign_all(pictures[start..start + chunk.size], edit chunk)
+  })
+
   bands = parallel.filled_by(band_count, band => pack_band(signatures, band))
   Index { signatures, bands }
+}
+
+fn sign_all(pictures: [Picture], edit signatures: [Signature]) {
+  var signer = Signer.new()
+  for start in 0..pictures.size by batch_capacity {
+    members = Batch.of(pictures[start..].first_items(batch_capacity))
+    signer.sign(members)
+    for at in 0..members.size {
+      for band in 0..band_count {
+        signatures[start + at][band] = signer.keys[band][at / 16][at % 16]
+      }
+    }
+  }
 }
 
 // A band has as many buckets as there are puzzles, so a puzzle has about one neighbor by chance.
@@ -46,9 +67,7 @@ pub spec fn homes(signatures: [Signature], band: Int) -> [u32] {
   }
 }
 
-fn home(key: Key, bucket_count: Size) -> u32 {
-  u32(signature.hash(key).mul_high(u64(bucket_count)))
-}
+fn home(key: Key, bucket_count: Size) -> u32 { u32(ranking.hash(key).mul_high(u64(bucket_count))) }
 
 pub fn Index.size_in_bytes(self) -> Int {
   4 * band_count * @signatures.size + @bands.sum(band => band.size_in_bytes())

@@ -14,7 +14,8 @@ const span = side + 2
 
 // From the top bit down: the window's y and x, in five bits each, and then its bottom, middle and
 // top rows, in three bits each.
-pub type Patch = u32
+pub const patch_bits = 19
+pub type Patch = u32 where it < 1 << patch_bits
 
 // The set is never listed. Bit x of outline[y] says whether that window is a patch, and top[y],
 // middle[y] and bottom[y] are the rows of cells that it covers.
@@ -59,23 +60,6 @@ inline fn mixed_windows(top: u32, middle: u32, bottom: u32) -> u32 {
 }
 
 inline fn windows_touching(columns: u32) -> u32 { columns | (columns <<% 1) | (columns <<% 2) }
-
-pub inline fn Patches.for_each(self, visit: fn(Patch)) {
-  for y in 0..span {
-    // The shift adds the two columns of paper that are left of the picture.
-    top = @top[y] <<% 2
-    middle = @middle[y] <<% 2
-    bottom = @bottom[y] <<% 2
-
-    var remaining = @outline[y]
-    while remaining != 0 {
-      x = remaining.trailing_zeros()
-      pattern = ((top >> x) & 7) | (((middle >> x) & 7) << 3) | (((bottom >> x) & 7) << 6)
-      visit((u32(y * span + x) << 9) | pattern)
-      remaining &= remaining - 1
-    }
-  }
-}
 
 // A patch of this picture is also the other's if no cell in its window differs.
 pub inline fn Patches.overlap(self, other: Patches) -> Overlap {

@@ -1,15 +1,8 @@
 import ./plain
 
-fn listed(picture: Picture) -> List<Patch> {
-  var patches = List<Patch>()
-  Patches.of(picture).for_each(patch => patches.push(patch))
-  patches
-}
-
 fn overlap_of(a: Picture, b: Picture) -> Overlap { Patches.of(a).overlap(Patches.of(b)) }
 
 fn expect_plain_answers(a: Picture, b: Picture) {
-  expect listed(a) == plain.patch_set(a).keys()
   (shared, total) = plain.shared_and_total(plain.patch_set(a), plain.patch_set(b))
   expect overlap_of(a, b) == Overlap { shared: u32(shared), total: u32(total) }
   expect overlap_of(a, b).meets(100) == (a == b)

@@ -62,7 +62,7 @@ test "identical puzzles are caught though others come between them in every buck
   original = plain.scene(1)
   twin = List
       .filled_by(900, cell => plain.flipped(original, [cell]))
-      .first_where(other => signature.of(other) == signature.of(original))
+      .first_where(other => Set.of(Index.of([original, other]).signatures).size == 1)
     else panic("no twin")
 
   pictures = List.filled_by(140, id => if id % 2 == 0 { original } else { twin })

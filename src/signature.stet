@@ -2,72 +2,132 @@
 //
 // Each patch is hashed once, into one of the bins, and each bin keeps its least hash. Two pictures
 // have the same least hash in a bin about as often as their similarity says.
+//
+// A whole batch is signed at once, with a bit for each member. A bin goes through the batch's
+// patches from the least hash up, and each member keeps the first that it owns.
+import arrays
 import random
-import ./patches { Patches }
-import ./picture { Picture }
+import cpu/simd512
+import ./batch { Batch, Column, Plane }
+import ./census { Census }
+import ./lanes { lane_count }
+import ./patches { Patch }
+import ./ranking { Ranking, bin_count }
 
 // A band of 8 bins agrees about one time in 9 at a similarity of 75%, so 24 bands find about 19 of
 // 20 such pairs, and nearly all that are closer.
-pub const band_count = 24
 const bins_per_band = 8
-const bin_count = band_count * bins_per_band
-const bits_per_bin = 4
+pub const band_count = bin_count / bins_per_band
 
-// The bits that are kept of one band's bins.
+// The bits that are kept of a bin's least hash are its digit.
+const bits_per_bin = 4
+const digit_count = 1 << bits_per_bin
+
+// The digits of one band's bins.
 pub type Key = u32
 
-pub type Signature = [Key; band_count]
-
-type Bin = u8 where it < bin_count
-
-// A hash has only 31 bits, so it's always less than this.
-const empty: u32 = 0xffff_ffff
+type Lender = u8 where it < bin_count
 
 // An empty bin borrows from the first bin in its list that isn't empty. Every picture uses the same
 // lists, so that similar ones borrow alike. Each bin has its own order, since a run of empty bins
 // that all borrowed from one neighbor would make a band too easy to match.
-const lenders: List<List<Bin>> = List.filled_by(bin_count, bin => shuffled_bins(bin))
+const lenders: List<List<Lender>> = List.filled_by(bin_count, bin => shuffled_bins(bin))
 
-fn shuffled_bins(seed: Int) -> List<Bin> {
-  var bins: List<Bin> = List.filled_by(bin_count, bin => u8(bin)), rng = random.new(seed)
+fn shuffled_bins(seed: Int) -> List<Lender> {
+  var bins: List<Lender> = List.filled_by(bin_count, bin => u8(bin)), rng = random.new(seed)
   rng.shuffle(edit bins)
   bins
 }
 
-// This is SplitMix64's finalizer. Patches differ in few bits, and a weaker mix would leave their
-// hashes related.
-pub inline fn hash(value: u32) -> u64 {
-  var mixed = (u64(value) + 1) *% 0x9e37_79b9_7f4a_7c15
-  mixed = (mixed ^ (mixed >> 30)) *% 0xbf58_476d_1ce4_e5b9
-  mixed = (mixed ^ (mixed >> 27)) *% 0x94d0_49bb_1331_11eb
-  mixed ^ (mixed >> 31)
+const nobody: Plane = [0; lane_count]
+const everybody: Plane = [~u32(0); lane_count]
+
+// Which members have a patch in a bin, and their digits, which are 0 for the others.
+data Bin { filled: Plane, digit: [Plane; bits_per_bin] }
+
+// Signs one batch after another.
+pub type Signer {
+  // Each band's key, for each member of the last batch.
+  pub readonly keys: List<Column>,
+  census: Box<Census>,
+  patches: List<Patch>,
+  ranking: Ranking,
+  bins: [Bin; bin_count],
 }
 
-pub simd fn of(picture: Picture) -> Signature {
-  var least = [empty; bin_count]
-  Patches.of(picture).for_each(patch => {
-    hashed = hash(patch)
-    bin = Int(hashed.mul_high(bin_count))
-    least[bin] = min(least[bin], u32(hashed & 0x7fff_ffff))
-  })
+pub fn Signer.new() -> Signer {
+  Signer {
+    keys: List.filled(band_count, [nobody; batch.sheet_count]),
+    census: Census.new(),
+    patches: [],
+    ranking: Ranking.new(),
+    bins: [Bin { filled: nobody, digit: [nobody; bits_per_bin] }; bin_count],
+  }
+}
 
-  var keys = [u32(0); band_count]
+pub fn Signer.sign(edit self, pictures: Batch) {
+  count = @census.list(pictures, edit @patches)
+  @ranking.sort(@patches[..count])
+  fill_bins(@census.value, @ranking, edit @bins)
+  make_keys(@bins, edit @keys)
+}
+
+const digit_planes: [[Plane; bits_per_bin]; digit_count] = arrays.filled_by(digit => {
+  arrays.filled_by(bit => if (digit >> bit) & 1 == 1 { everybody } else { nobody })
+})
+
+simd fn fill_bins(census: Census, ranked: Ranking, edit bins: [Bin; bin_count]) {
+  simd512.enable()
+  for bin in 0..bin_count {
+    var filled = nobody, digit = [nobody; bits_per_bin]
+    ranked.for_each(bin, (patch, hashed) => {
+      owners = census.owners(patch)
+      keepers = lanes.words(k => owners[k] & ~filled[k])
+      for k in 0..lane_count { filled[k] |= owners[k] }
+      for bit in 0..bits_per_bin {
+        for k in 0..lane_count {
+          digit[bit][k] |= keepers[k] & digit_planes[hashed % digit_count][bit][k]
+        }
+      }
+    })
+
+    bins[bin].filled = filled
+    for bit in 0..bits_per_bin { bins[bin].digit[bit] = digit[bit] }
+  }
+}
+
+simd fn make_keys(bins: [Bin; bin_count], edit keys: [Column]) {
+  var inked = nobody
+  for bin in bins {
+    for k in 0..lane_count { inked[k] |= bin.filled[k] }
+  }
+
+  var planes = [nobody; bins_per_band * bits_per_bin]
   for band in 0..band_count {
     for place in 0..bins_per_band {
-      bin = band * bins_per_band + place
-      kept = if least[bin] != empty { least[bin] } else { borrowed(least, bin) }
-      keys[band] |= (kept % (1 << bits_per_bin)) << (place * bits_per_bin)
+      digit = own_or_borrowed(bins, band * bins_per_band + place, inked)
+      for bit in 0..bits_per_bin { planes[place * bits_per_bin + bit] = digit[bit] }
     }
-  }
 
-  keys
+    batch.transpose(bit => planes[bit], edit keys[band])
+  }
 }
 
-// Only a blank picture has nothing to borrow, and all of those get the same signature.
-inline fn borrowed(least: [u32; bin_count], bin: Int) -> u32 {
-  for lender in lenders[bin] {
-    if least[lender] != empty { return least[lender] }
+// Only a blank picture has nothing to borrow, and all of those get digits with every bit set.
+inline fn own_or_borrowed(bins: [Bin; bin_count], bin: Int, inked: Plane) -> [Plane; bits_per_bin] {
+  var digit = [nobody; bits_per_bin], needy = lanes.words(k => inked[k] & ~bins[bin].filled[k])
+  for bit in 0..bits_per_bin {
+    digit[bit] = lanes.words(k => bins[bin].digit[bit][k] | ~inked[k])
   }
 
-  empty
+  for lender in lenders[bin] {
+    if not lanes.any_lane(k => needy[k] != 0) { break }
+    for bit in 0..bits_per_bin {
+      for k in 0..lane_count { digit[bit][k] |= needy[k] & bins[lender].digit[bit][k] }
+    }
+
+    for k in 0..lane_count { needy[k] &= ~bins[lender].filled[k] }
+  }
+
+  digit
 }

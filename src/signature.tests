@@ -1,8 +1,21 @@
+import ./patches { Patches }
+import ./picture { Picture }
 import ./plain
+import ./ranking { hash }
 
-// One number for each bin.
-fn digits(picture: Picture) -> List<u32> {
-  of(picture).flat_map(key => List.filled_by(8, place => (key >> (4 * place)) & 15))
+// For each picture, one number for each bin.
+fn digits_with(edit signer: Signer, pictures: [Picture]) -> List<List<u32>> {
+  signer.sign(Batch.of(pictures))
+  List.filled_by(pictures.size, at => {
+    signer.keys.flat_map(keys => {
+      List.filled_by(8, place => (keys[at / 16][at % 16] >> (4 * place)) & 15)
+    })
+  })
+}
+
+fn digits(pictures: [Picture]) -> List<List<u32>> {
+  var signer = Signer.new()
+  digits_with(edit signer, pictures)
 }
 
 fn plain_digits(picture: Picture) -> List<u32> {
@@ -21,17 +34,30 @@ fn plain_digits(picture: Picture) -> List<u32> {
 }
 
 fn agreement(a: Picture, b: Picture) -> F64 {
-  (ours, theirs) = (digits(a), digits(b))
+  [ours, theirs] = digits([a, b]) else panic("two pictures")
   F64(List.filled_by(192, bin => Int(ours[bin] == theirs[bin])).sum()) / 192.0
 }
 
 test "a scene's signature is the plain version's" (seed: u64) {
-  expect digits(plain.scene(seed)) == plain_digits(plain.scene(seed))
+  expect digits([plain.scene(seed)]) == [plain_digits(plain.scene(seed))]
 }
 
 test "so is that of a picture with so few patches that most bins borrow" (cells: List<Size>) {
   picture = plain.flipped(Picture.blank(), cells.first_items(3))
-  expect digits(picture) == plain_digits(picture)
+  expect digits([picture]) == [plain_digits(picture)]
+}
+
+test "so are those of any pictures that are signed together" (pictures: List<Picture>) {
+  few = pictures.first_items(4)
+  expect digits(few) == few.map(picture => plain_digits(picture))
+}
+
+test "so are those of a full batch, and of a smaller one after it" {
+  var signer = Signer.new()
+  scenes = List.filled_by(510, seed => plain.scene(u64(seed)))
+  for pictures in [scenes + [Picture.blank(), plain.solid()], copy scenes[100..120]] {
+    expect digits_with(edit signer, pictures) == pictures.map(picture => plain_digits(picture))
+  }
 }
 
 test "every bin can borrow from every other" {

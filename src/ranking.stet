@@ -1,0 +1,166 @@
+// Hashes patches into bins, and sorts each bin by hash.
+//
+// A counting sort on the hash's top bits leaves each bin nearly in order. Eight bins are then
+// finished at once, so they're kept side by side, in the columns of a block of rows.
+import cpu/simd512
+import ./patches { Patch, patch_bits }
+
+pub const bin_count = 192
+
+pub type Bin = Int where 0 <= it < bin_count
+
+const hash_bits = 31
+const columns = 8
+const block_count = bin_count / columns
+
+// The counting sort splits each bin into this many cells.
+const cell_bits = 5
+const cells_per_bin = 1 << cell_bits
+
+// That of bin b's cell c is c * bin_count + b.
+type Cell = u32 where it < cells_per_bin * bin_count
+
+// A patch's hash, and below that the patch. The ends of the shorter columns are padded.
+type Entry = Int where 0 <= it < 1 << 51
+const padding: Entry = 1 << (hash_bits + patch_bits)
+
+pub type Ranking {
+  cells: List<Cell>,
+  unsorted: List<Entry>,
+  sorted: List<Entry>,
+  // Where each cell's next entry goes in `sorted`.
+  places: [u32; cells_per_bin * bin_count],
+  sizes: [u32; bin_count],
+  block_starts: [Size; block_count + 1],
+}
+
+// This is SplitMix64's finalizer. Patches differ in few bits, and a weaker mix would leave their
+// hashes related.
+pub inline fn hash(value: u32) -> u64 {
+  var mixed = (u64(value) + 1) *% 0x9e37_79b9_7f4a_7c15
+  mixed = (mixed ^ (mixed >> 30)) *% 0xbf58_476d_1ce4_e5b9
+  mixed = (mixed ^ (mixed >> 27)) *% 0x94d0_49bb_1331_11eb
+  mixed ^ (mixed >> 31)
+}
+
+// This is `hashed.mul_high(count)`, in steps that vectors have.
+pub inline fn scale(hashed: u64, count: u32) -> u64 {
+  ((hashed >> 32) * count + (((hashed & 0xffff_ffff) * count) >> 32)) >> 32
+}
+
+pub fn Ranking.new() -> Ranking {
+  Ranking {
+    cells: [],
+    unsorted: [],
+    sorted: [],
+    places: [0; cells_per_bin * bin_count],
+    sizes: [0; bin_count],
+    block_starts: [0; block_count + 1],
+  }
+}
+
+pub fn Ranking.sort(edit self, patches: [Patch]) {
+  @cells.grow_to(patches.size, 0)
+  @unsorted.grow_to(patches.size, 0)
+  edit cells = @cells[..patches.size]
+  edit unsorted = @unsorted[..patches.size]
+  hash_all(patches, edit cells, edit unsorted)
+
+  @places.fill(0)
+  for cell in cells { @places[cell] += 1 }
+  lay_out(edit @places, edit @sizes, edit @block_starts)
+
+  @sorted.grow_to(@block_starts[block_count], 0)
+  edit sorted = @sorted[..@block_starts[block_count]]
+  sorted.fill(padding)
+  for at, cell in cells {
+    if at + 8 < cells.size { sorted.prefetch(@places[cells[at + 8]]) }
+    sorted[@places[cell]] = unsorted[at]
+    @places[cell] += columns
+  }
+
+  for block in 0..block_count {
+    edit rows = sorted[@block_starts[block]..@block_starts[block + 1]]
+    while not sort_nearby(edit rows) {}
+  }
+}
+
+simd fn hash_all(patches: [Patch], edit cells: [Cell], edit entries: [Entry]) {
+  require cells.size == patches.size, entries.size == patches.size
+
+  simd512.enable()
+  for at, patch in patches {
+    hashed = hash(patch)
+    rank = hashed % (1 << hash_bits)
+    cells[at] = u32((rank >> (hash_bits - cell_bits)) * bin_count + scale(hashed, bin_count))
+    entries[at] = Int((rank << patch_bits) | patch)
+  }
+}
+
+// Turns each cell's count into the place of its first entry.
+simd fn lay_out(
+  edit places: [u32; cells_per_bin * bin_count],
+  edit sizes: [u32; bin_count],
+  edit block_starts: [Size; block_count + 1],
+) {
+  for block in 0..block_count {
+    var next = [u32(0); columns], total = [u32(0); columns]
+    for k in 0..columns { next[k] = u32(block_starts[block] + k) }
+    for cell in 0..cells_per_bin {
+      at = cell * bin_count + block * columns
+      var counts = [u32(0); columns]
+      for k in 0..columns { counts[k] = places[at + k] }
+      for k in 0..columns { places[at + k] = next[k] + columns * total[k] }
+      for k in 0..columns { total[k] += counts[k] }
+    }
+
+    var longest: u32 = 0
+    for k in 0..columns { longest = max(longest, total[k]) }
+    for k in 0..columns { sizes[block * columns + k] = total[k] }
+    block_starts[block + 1] = block_starts[block] + columns * max(Int(longest), window)
+  }
+}
+
+const window = 6
+
+// Passes down the rows, holding back the largest few entries of each column. That moves an entry up
+// by at most `window` rows. Returns whether the columns are now in order.
+simd fn sort_nearby(edit rows: [Entry]) -> Bool {
+  require rows.size >= window * columns
+
+  simd512.enable()
+  var held: [[Entry; columns]; window] = [[0; columns]; window]
+  var last: [Entry; columns] = [0; columns], disorder = [0; columns]
+  for at in 0..=rows.size - columns by columns {
+    var row: [Entry; columns] = [0; columns]
+    for k in 0..columns { row[k] = rows[at + k] }
+    for depth in 0..window {
+      for k in 0..columns {
+        (held[depth][k], row[k]) = (max(held[depth][k], row[k]), min(held[depth][k], row[k]))
+      }
+    }
+
+    for k in 0..columns { disorder[k] |= row[k] - last[k] }
+    last = row
+    if at >= window * columns {
+      for k in 0..columns { rows[at - window * columns + k] = row[k] }
+    }
+  }
+
+  for depth in 0..window {
+    for k in 0..columns { rows[rows.size - (depth + 1) * columns + k] = held[depth][k] }
+  }
+
+  var all = 0
+  for k in 0..columns { all |= disorder[k] }
+  all >= 0
+}
+
+// Visits a bin's patches with their hashes, from the least hash up.
+pub inline fn Ranking.for_each(self, bin: Bin, visit: fn(Patch, Int)) {
+  start = @block_starts[bin / columns]
+  rows = @sorted[start..start + columns * Int(@sizes[bin])]
+  for at in bin % columns..rows.size by columns {
+    visit(u32(rows[at] % (1 << patch_bits)), rows[at] >> patch_bits)
+  }
+}

@@ -1,0 +1,25 @@
+fn expect_plain_order(patches: [Patch]) {
+  var ranking = Ranking.new(), expected = List.filled(bin_count, List<(Int, Patch)>())
+  for patch in patches {
+    expected[Int(hash(patch).mul_high(bin_count))].push((Int(hash(patch) % (1 << 31)), patch))
+  }
+
+  ranking.sort(patches)
+  for bin in 0..bin_count {
+    var visited = List<(Int, Patch)>()
+    ranking.for_each(bin, (patch, hashed) => visited.push((hashed, patch)))
+    expect visited == expected[bin].sorted()
+  }
+}
+
+test "each bin has its patches in order of hash" (patches: List<Patch>) {
+  expect_plain_order(patches)
+}
+
+test "so it does when the cells are too full for one pass" {
+  expect_plain_order(List.filled_by(80_000, at => u32(5 * at)))
+}
+
+test "scaling a hash gives the high half of the product" (hashed: u64, count: u32) {
+  expect scale(hashed, count) == hashed.mul_high(count)
+}
