@@ -1,5 +1,6 @@
 // Up to 512 pictures that are worked on together.
 import ./lanes { Words, lane_count }
+import ./patches { mixed_windows }
 import ./picture { Picture, Row, side }
 
 pub const sheet_count = 32
@@ -35,6 +36,21 @@ pub fn Batch.of(pictures: [Picture]) -> Batch {
   var batch = Batch.new()
   for picture in pictures { batch.push(picture) }
   batch
+}
+
+// How many patches each of a sheet's members has.
+pub inline fn Batch.patch_counts(self, sheet: Int) -> Words {
+  var top: Words = [0; lane_count], middle: Words = [0; lane_count], counts: Words = [0; lane_count]
+  for y in 0..side + 2 {
+    bottom = if y < side { lanes.words(k => @sheets[sheet][y][k]) } else { [0; lane_count] }
+    for k in 0..lane_count {
+      counts[k] += u32(mixed_windows(top[k], middle[k], bottom[k]).count_ones())
+    }
+
+    (top, middle) = (middle, bottom)
+  }
+
+  counts
 }
 
 // A number for each member.

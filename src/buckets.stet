@@ -1,4 +1,4 @@
-// One band's buckets, packed end to end in a flat array.
+// Buckets that are packed end to end in a flat array.
 import ./catalog { max_puzzles }
 
 // Bucket b holds members[starts[b]..starts[b + 1]].
@@ -10,16 +10,6 @@ pub type Buckets { pub readonly starts: List<u32>, pub readonly members: List<u3
 pub spec fn Buckets.files(self, homes: [u32]) -> Bool {
   (every id, home in homes { home < @count() and @bucket(home).has(u32(id)) })
     and every number in 0..@count() { is_ascending_from(@bucket(number), homes, number) }
-}
-
-pub spec fn Buckets.has_no_repeats(self) -> Bool {
-  every number in 0..@count() { are_distinct(@bucket(number)) }
-}
-
-pub spec fn are_distinct(ids: [u32]) -> Bool {
-  every at, id in ids {
-    every before in 0..at { ids[before] != id }
-  }
 }
 
 spec fn is_ascending_from(ids: [u32], homes: [u32], number: Int) -> Bool {
@@ -107,5 +97,3 @@ proof fn starts_ascend(homes: [u32]) {
 pub fn Buckets.count(self) -> Int { @starts.size - 1 }
 
 pub fn Buckets.bucket(self, number: Int) -> [u32] { @members[@starts[number]..@starts[number + 1]] }
-
-pub fn Buckets.size_in_bytes(self) -> Int { 4 * (@starts.size + @members.size) }

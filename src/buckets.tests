@@ -14,7 +14,6 @@ test "the buckets are packed with no gaps" {
   buckets = Buckets.pack([2, 0, 2, 3, 0], 5)
   expect buckets.starts == [0, 2, 2, 4, 5, 5]
   expect buckets.members == [1, 4, 0, 2, 3]
-  expect buckets.size_in_bytes() == 44
 }
 
 test "no puzzles need no buckets" { expect Buckets.pack([], 0).count() == 0 }

@@ -1,74 +1,78 @@
-// The index: every puzzle's signature, and the buckets that its bands choose.
+// The index: every puzzle's sketch, and the bucket that its signature chooses in each band.
 import parallel
-import ./batch { Batch, batch_capacity }
-import ./buckets { Buckets }
+import ./batch { Batch, batch_capacity, sheet_count }
 import ./catalog { max_puzzles }
+import ./homes { Width }
+import ./lanes { Words, lane_count }
 import ./picture { Picture }
-import ./ranking
-import ./signature { Key, Signer, band_count }
+import ./signature { Signer, band_count }
+import ./sketch { Sketch }
 
-pub type Signature = [Key; band_count]
+// A core indexes this many puzzles at a time.
+const block_size = 32 * batch_capacity
 
-pub type Index { pub readonly signatures: List<Signature>, pub readonly bands: List<Buckets> }
-
-// In every band, each puzzle is in just the bucket that its key chooses. Identical puzzles have the
-// same keys.
-pub spec fn Index.covers(self, pictures: [Picture]) -> Bool {
-  pictures.size <= max_puzzles
-    and @signatures.size == pictures.size
-    and @bands.size == band_count
-    and (every band in 0..band_count { @bands[band].files(homes(@signatures, band)) })
-    and every a in 0..pictures.size {
-      every b in 0..pictures.size {
-        if pictures[a] == pictures[b] { @signatures[a] == @signatures[b] }
-      }
-    }
+pub type Index {
+  pub readonly sketches: List<Sketch>,
+  // For each batch, and then each band.
+  packed_homes: List<Words>,
+  width: Width,
 }
+
+Index is Equal
 
 pub fn Index.of(pictures: [Picture]) -> Index {
   require pictures.size <= max_puzzles
-  tested claim result.covers(pictures)
 
-  var signatures = List.filled(pictures.size, [u32(0); band_count])
-  signatures.parallel_chunks(32 * batch_capacity, (start, edit chunk) => {
-    sign_all(pictures[start..start + chunk.size], edit chunk)
+  count = pictures.size
+  width = homes.width_for(count)
+  rows_per_batch = band_count * width
+  var sketches = List.filled(count, Sketch.blank())
+  var packed_homes =
+    List.filled(count.ceil_div(batch_capacity) * rows_per_batch, [u32(0); lane_count])
+  parallel.each_index(count.ceil_div(block_size), block => {
+    edit own_sketches = sketches.chunk_up_to(block, block_size)
+    edit own_homes = packed_homes.chunk_up_to(block, block_size / batch_capacity * rows_per_batch)
+    var signer = Signer.new()
+    for number in 0..own_sketches.size.ceil_div(batch_capacity) {
+      members =
+        Batch.of(pictures.chunk_up_to(block, block_size).chunk_up_to(number, batch_capacity))
+      signer.sign(members, edit own_sketches.chunk_up_to(number, batch_capacity))
+      for band in 0..band_count {
+        homes.pack(
+          signer.keys[band],
+          count,
+          edit own_homes.chunk(number * band_count + band, width),
+        )
+      }
+    }
   })
 
-  bands = parallel.filled_by(band_count, band => pack_band(signatures, band))
-  Index { signatures, bands }
+  Index { sketches, packed_homes, width }
 }
 
-fn sign_all(pictures: [Picture], edit signatures: [Signature]) {
-  var signer = Signer.new()
-  for start in 0..pictures.size by batch_capacity {
-    members = Batch.of(pictures[start..].first_items(batch_capacity))
-    signer.sign(members)
-    for at in 0..members.size {
-      for band in 0..band_count {
-        signatures[start + at][band] = signer.keys[band][at / 16][at % 16]
-      }
+pub inline fn Index.count(self) -> Size { @sketches.size }
+
+// Fills `found` with the buckets of the puzzles from the start of a batch on, in whole batches.
+pub simd fn Index.homes(self, band: Int, first_batch: Size, edit found: [u32]) {
+  for number in 0..found.size / batch_capacity {
+    packed = @packed_homes.chunk((first_batch + number) * band_count + band, @width)
+    for row in 0..@width {
+      @packed_homes.prefetch(((first_batch + number + 2) * band_count + band) * @width + row)
+    }
+
+    edit room = found.chunk(number, batch_capacity)
+    for sheet in 0..sheet_count {
+      row = homes.unpack(packed, sheet)
+      for k in 0..lane_count { room[sheet * lane_count + k] = row[k] }
     }
   }
 }
 
-// A band has as many buckets as there are puzzles, so a puzzle has about one neighbor by chance.
-fn pack_band(signatures: [Signature], band: Int) -> Buckets {
-  require 0 <= band < band_count, signatures.size <= max_puzzles
-  claim result.files(homes(signatures, band))
-
-  Buckets.pack(signatures.map(keys => home(keys[band], signatures.size)), signatures.size)
+pub fn Index.all_homes(self, band: Int) -> List<u32> {
+  var found = List.filled(@count().round_up(batch_capacity), u32(0))
+  @homes(band, 0, edit found)
+  found.truncate(@count())
+  found
 }
 
-pub spec fn homes(signatures: [Signature], band: Int) -> [u32] {
-  if 0 <= band < band_count and signatures.size <= max_puzzles {
-    signatures.map(keys => home(keys[band], signatures.size))
-  } else {
-    []
-  }
-}
-
-fn home(key: Key, bucket_count: Size) -> u32 { u32(ranking.hash(key).mul_high(u64(bucket_count))) }
-
-pub fn Index.size_in_bytes(self) -> Int {
-  4 * band_count * @signatures.size + @bands.sum(band => band.size_in_bytes())
-}
+pub fn Index.size_in_bytes(self) -> Int { 64 * (@sketches.size + @packed_homes.size) }

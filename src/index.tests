@@ -1,28 +1,22 @@
 import ./plain
+import ./ranking
 
-// Small seeds often repeat, which makes identical puzzles.
-test "each puzzle sits in exactly one bucket per band, with all that have its key" (
-  seeds: List<u8>,
-) {
-  index = Index.of(seeds.map(seed => plain.scene(seed)))
-  expect index.bands.size == band_count
-  for band, buckets in index.bands {
-    var found_in = List.filled(seeds.size, List<Int>())
-    for number in 0..buckets.count() {
-      for id in buckets.bucket(number) { found_in[id].push(number) }
-    }
-
-    var home_of_key = Map<Key, Int>()
-    for id, numbers in found_in {
-      expect numbers == [home_of_key.get_or_insert(index.signatures[id][band], numbers[0])]
-    }
+test "a puzzle's key chooses its bucket in each band" (seeds: List<u8>) {
+  pictures = seeds.map(seed => plain.scene(seed)).first_items(batch_capacity).list()
+  index = Index.of(pictures)
+  var signer = Signer.new(), sketches = List.filled(pictures.size, Sketch.blank())
+  signer.sign(Batch.of(pictures), edit sketches)
+  for band in 0..band_count {
+    expect index.all_homes(band) == List.filled_by(pictures.size, at => {
+      u32(ranking.hash(signer.keys[band][at / 16][at % 16]).mul_high(u64(pictures.size)))
+    })
   }
 }
 
-test "the index takes 288 bytes a puzzle, and unrelated puzzles are spread out" {
+test "the index takes 91 bytes a puzzle at this size, and unrelated puzzles are spread out" {
   index = Index.of(List.filled_by(500, seed => plain.scene(u64(seed))))
-  expect index.size_in_bytes() / 500 == 288
-  for buckets in index.bands {
-    for number in 0..buckets.count() { expect buckets.bucket(number).size < 10 }
+  expect index.size_in_bytes() / 500 == 91
+  for band in 0..band_count {
+    for _, sharers in index.all_homes(band).group_by(home => home) { expect sharers.size < 10 }
   }
 }

@@ -35,7 +35,7 @@ fn print_pairs(pictures: [Picture], pairs: [Pair], draw: Bool) {
 }
 
 fn run(options: Options) {
-  claim before print_pairs(pictures, pairs, _) {
+  tested claim before print_pairs(pictures, pairs, _) {
     search.are_close(pairs, pictures, options.threshold)
       and search.has_all_twins(pairs, pictures)
       and every at in 1..pairs.size { pairs[at - 1] < pairs[at] }

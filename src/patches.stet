@@ -54,7 +54,7 @@ pub inline fn Patches.of(picture: Picture) -> Patches {
 }
 
 // Finds the windows over three rows that have both ink and paper.
-inline fn mixed_windows(top: u32, middle: u32, bottom: u32) -> u32 {
+pub inline fn mixed_windows(top: u32, middle: u32, bottom: u32) -> u32 {
   solid = top & middle & bottom
   windows_touching(top | middle | bottom) & ~(solid & (solid <<% 1) & (solid <<% 2))
 }

@@ -1,17 +1,22 @@
-// Finds the close pairs among the puzzles that share a bucket.
+// Finds the close pairs among the puzzles that share a bucket. Two puzzles' sketches are compared
+// first, and their pictures only if the sketches leave it open.
+import masks
 import parallel
-import ./buckets { Buckets, are_distinct }
-import ./index { Index, homes }
+import cpu/simd512
+import ./band { Band, Part }
+import ./index { Index }
 import ./patches { Overlap, Patches, Percent }
 import ./picture { Picture }
+import ./signature { band_count }
 import ./similarity { looks_alike, shared_count, total_count }
+import ./sketch { Sketch }
 
 // A puzzle is compared with this many of those after it in its bucket. A bucket that's too large
 // for that to cover every pair is crowded.
 pub const default_reach = 64
 
-// Pictures are read in no useful order, so they're fetched from memory this many places ahead.
-const prefetch_distance = 24
+// Sketches are read in no useful order, so they're fetched from memory this many buckets ahead.
+const prefetch_distance = 8
 
 pub data Pair { first: u32, second: u32 }
 
@@ -38,173 +43,164 @@ pub spec fn are_close(pairs: [Pair], pictures: [Picture], threshold: Int) -> Boo
 
 // Twins are two puzzles with identical pictures.
 pub spec fn has_all_twins(pairs: [Pair], pictures: [Picture]) -> Bool {
-  every first: u32, second: u32 {
-    if first < second < pictures.size and pictures[first] == pictures[second] {
-      pairs.has(Pair { first, second })
+  every second in 0..pictures.size {
+    every first in 0..second {
+      if pictures[first] == pictures[second] {
+        pairs.has(Pair { first: u32(first), second: u32(second) })
+      }
     }
   }
 }
 
 pub fn find(pictures: [Picture], index: Index, threshold: Percent, reach: Size) -> Findings {
-  proved require index.covers(pictures)
+  proved require index == Index.of(pictures)
 
   // Every pair is of two different puzzles, and really meets the threshold.
-  claim are_close(result.pairs, pictures, threshold)
+  tested claim are_close(result.pairs, pictures, threshold)
 
   // Identical puzzles are always caught.
-  claim has_all_twins(result.pairs, pictures)
+  tested claim has_all_twins(result.pairs, pictures)
 
   // The pairs are in ascending order, so none is there twice.
-  claim every at in 1..result.pairs.size { result.pairs[at - 1] < result.pairs[at] }
+  tested claim every at in 1..result.pairs.size { result.pairs[at - 1] < result.pairs[at] }
 
-  by_band = parallel.map(index.bands, band => search_band(pictures, band, threshold, reach))
-  prove has_all_twins(by_band[0].pairs, pictures) by {
-    one_band_is_enough(pictures, index, by_band[0].pairs)
-  }
+  var all = Findings {}, tried = Set<Pair>(), band = Band.new(index.count())
+  for number in 0..band_count {
+    band.load(index, number)
+    by_part = parallel.filled_by(band.part_count, part => {
+      var found = search_part(pictures, index.sketches, band.part(part), threshold, reach)
+      found.pairs.retain(pair => not tried.has(pair))
+      found
+    })
 
-  var all = Findings {}
-  for band, found in by_band {
-    invariant if band > 0 { has_all_twins(all.pairs, pictures) }
+    var untried = List<Pair>()
+    for found in by_part {
+      untried.extend(found.pairs)
+      all.comparisons += found.comparisons
+      all.crowded_buckets += found.crowded_buckets
+    }
 
-    all.pairs.extend(found.pairs)
-    all.comparisons += found.comparisons
-    all.crowded_buckets += found.crowded_buckets
+    tried.extend(untried)
+    all.pairs.extend(parallel.filter(untried, pair => pair.overlap(pictures).meets(threshold)))
   }
 
   all.pairs.sort()
-  all.pairs.dedup()
   all
 }
 
-simd fn search_band(
+// Finds the pairs that may be close.
+simd fn search_part(
   pictures: [Picture],
-  band: Buckets,
+  sketches: [Sketch],
+  part: Part,
   threshold: Percent,
   reach: Size,
 ) -> Findings {
-  proved require band.has_no_repeats()
-  claim are_close(result.pairs, pictures, threshold)
-  claim every number in 0..band.count() { has_twins(result.pairs, pictures, band.bucket(number)) }
+  simd512.enable()
+  var found = Findings {}
 
-  var found = Findings {}, sets = List<Patches>(), fetched = 0
-  for number in 0..band.count() {
-    invariant are_close(found.pairs, pictures, threshold)
-    invariant every done in 0..number { has_twins(found.pairs, pictures, band.bucket(done)) }
+  // Most buckets that have a pair are small. Taking each size by itself keeps the loops
+  // predictable.
+  starts = part.buckets.starts
+  if reach >= 2 {
+    found.compare_small(sketches, part, buckets_where(starts, size => size == 2), 2, threshold)
+    found.compare_small(sketches, part, buckets_where(starts, size => size == 3), 3, threshold)
+  }
 
-    while fetched < min(band.starts[number + 1] + prefetch_distance, band.members.size) {
-      pictures.prefetch(band.members[fetched])
+  least: u32 = if reach >= 2 { 4 } else { 2 }
+  larger = buckets_where(starts, size => size >= least)
+  var ids = List<u32>(), fetched = 0
+  for at, number in larger {
+    while fetched < min(at + prefetch_distance / 2, larger.size) {
+      for place in part.buckets.bucket(larger[fetched]) { sketches.prefetch(part.puzzles[place]) }
       fetched += 1
     }
 
-    ids = band.bucket(number)
+    ids.clear()
+    for place in part.buckets.bucket(number) { ids.push(part.puzzles[place]) }
     if ids.size > reach + 1 {
-      // Comparing every pair would take quadratic time. Sorting brings identical pictures together,
-      // and those that start alike close.
-      found.crowded_buckets += 1
-      in_order = ids.sorted_by(id => pictures[id].rows)
-      found.compare_neighbors(pictures, in_order, threshold, reach, edit sets)
-    } else if ids.size > 1 {
-      found.compare_neighbors(pictures, ids, threshold, reach, edit sets)
+      found.compare_crowd(pictures, sketches, edit ids, threshold, reach)
+    } else {
+      found.comparisons += ids.size * (ids.size - 1) / 2
+      for i in 1..ids.size {
+        for j in 0..i { found.compare(sketches, ids[i], ids[j], threshold) }
+      }
     }
   }
 
   found
 }
 
-// Compares each puzzle with the next `reach`, and with more for as long as they're identical to it.
-// `sets` is only scratch space.
-inline fn Findings.compare_neighbors(
+// Lists the buckets whose sizes pass the test.
+inline fn buckets_where(starts: [u32], is_wanted: fn(u32) -> Bool) -> List<u32> {
+  var numbers = List<u32>(), at = 0
+  while at + 64 < starts.size {
+    var wanted = masks.bitmask_x64(k => is_wanted(starts[at + k + 1] - starts[at + k]))
+    while wanted != 0 {
+      numbers.push(u32(at + wanted.trailing_zeros()))
+      wanted &= wanted - 1
+    }
+
+    at += 64
+  }
+
+  for number in at..starts.size - 1 {
+    if is_wanted(starts[number + 1] - starts[number]) { numbers.push(u32(number)) }
+  }
+
+  numbers
+}
+
+// Compares all the pairs in some buckets of one size.
+inline fn Findings.compare_small(
+  edit self,
+  sketches: [Sketch],
+  part: Part,
+  numbers: [u32],
+  size: Size,
+  threshold: Percent,
+) {
+  var ids = List.filled((numbers.size + prefetch_distance) * size, u32(0))
+  for at, number in numbers {
+    start = Int(part.buckets.starts[number])
+    for i in 0..size {
+      ids[at * size + i] = part.puzzles[part.buckets.members[start + i]]
+    }
+  }
+
+  @comparisons += numbers.size * size * (size - 1) / 2
+  for at in 0..numbers.size {
+    for i in 0..size { sketches.prefetch(ids[(at + prefetch_distance) * size + i]) }
+    for i in 1..size {
+      for j in 0..i {
+        @compare(sketches, ids[at * size + i], ids[at * size + j], threshold)
+      }
+    }
+  }
+}
+
+inline fn Findings.compare(edit self, sketches: [Sketch], a: u32, b: u32, threshold: Percent) {
+  if sketches[a].may_meet(sketches[b], threshold) { @pairs.push(Pair.of(a, b)) }
+}
+
+// Comparing every pair would take quadratic time. Sorting brings identical pictures together, and
+// those that start alike close. Each is compared with the next `reach`, and with more for as long
+// as they're identical to it.
+simd fn Findings.compare_crowd(
   edit self,
   pictures: [Picture],
-  ids: [u32],
+  sketches: [Sketch],
+  edit ids: [u32],
   threshold: Percent,
   reach: Size,
-  edit sets: List<Patches>,
 ) {
-  proved require are_distinct(ids), are_close(@pairs, pictures, threshold)
-  proved require ids.size <= reach + 1 or has_twins_together(pictures, ids)
-  claim are_close(@pairs, pictures, threshold)
-  claim has_twins(@pairs, pictures, ids)
-  claim every pair in old @pairs { @pairs.has(pair) }
-
-  sets.clear()
-  for at, id in ids {
-    invariant sets.size == at
-      and every k in 0..at { ids[k] < pictures.size and sets[k].are_of(pictures[ids[k]]) }
-
-    sets.push(Patches.of(pictures[id]))
-  }
-
+  @crowded_buckets += 1
+  ids.sort_by(id => (pictures[id].rows, id))
   for i in 0..ids.size {
-    invariant every a in 0..i {
-      every b in a + 1..ids.size { is_caught(@pairs, pictures, ids[a], ids[b]) }
-    }
-
     for j in i + 1..ids.size {
-      invariant are_close(@pairs, pictures, threshold)
-        and every pair in old @pairs { @pairs.has(pair) }
-      invariant every a in 0..i {
-        every b in a + 1..ids.size { is_caught(@pairs, pictures, ids[a], ids[b]) }
-      }
-
-      invariant every b in i + 1..j { is_caught(@pairs, pictures, ids[i], ids[b]) }
-
-      proof similarity.is_symmetric(pictures[ids[i]], pictures[ids[j]])
-      proof similarity.is_reflexive(pictures[ids[i]], threshold)
       if j - i > reach and pictures[ids[i]] != pictures[ids[j]] { break }
       @comparisons += 1
-      if sets[i].overlap(sets[j]).meets(threshold) { @pairs.push(Pair.of(ids[i], ids[j])) }
-    }
-  }
-}
-
-// The pairs include any two of these puzzles that are identical.
-spec fn has_twins(pairs: [Pair], pictures: [Picture], ids: [u32]) -> Bool {
-  every first in ids {
-    every second in ids {
-      if first < second < pictures.size and pictures[first] == pictures[second] {
-        pairs.has(Pair { first, second })
-      }
-    }
-  }
-}
-
-spec fn is_caught(pairs: [Pair], pictures: [Picture], a: u32, b: u32) -> Bool {
-  if are_twins(pictures, a, b) { pairs.has(Pair.of(a, b)) }
-}
-
-spec fn are_twins(pictures: [Picture], a: u32, b: u32) -> Bool {
-  a < pictures.size and b < pictures.size and pictures[a] == pictures[b]
-}
-
-// Nothing else comes between two identical pictures.
-spec fn has_twins_together(pictures: [Picture], ids: [u32]) -> Bool {
-  every i in 0..ids.size {
-    every k in i + 1..ids.size {
-      if are_twins(pictures, ids[i], ids[k]) {
-        every j in i..k { are_twins(pictures, ids[i], ids[j]) }
-      }
-    }
-  }
-}
-
-// Identical puzzles share a bucket in every band, and so in the first.
-proof fn one_band_is_enough(pictures: [Picture], index: Index, pairs: [Pair]) {
-  require index.covers(pictures)
-  require every number in 0..index.bands[0].count() {
-    has_twins(pairs, pictures, index.bands[0].bucket(number))
-  }
-
-  claim has_all_twins(pairs, pictures)
-
-  band = index.bands[0]
-  home_of = homes(index.signatures, 0)
-  prove every a: u32, b: u32 {
-    if are_twins(pictures, a, b) {
-      home_of[a] == home_of[b]
-        and home_of[a] < band.count()
-        and band.bucket(home_of[a]).has(a)
-        and band.bucket(home_of[a]).has(b)
+      @compare(sketches, ids[i], ids[j], threshold)
     }
   }
 }

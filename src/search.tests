@@ -1,5 +1,5 @@
 import ./plain
-import ./signature
+import ./buckets { Buckets }
 
 // There are so few scenes and cells to choose from that many puzzles are close or identical.
 type Base = blank | solid | scene | other_scene
@@ -25,10 +25,8 @@ fn search(pictures: [Picture], threshold: Percent, reach: Size) -> Findings {
 }
 
 fn share_a_bucket(index: Index, pair: Pair) -> Bool {
-  index.bands.any(band => {
-    buckets = List.filled_by(band.count(), number => copy band.bucket(number))
-    buckets.any(ids => ids.has(pair.first) and ids.has(pair.second))
-  })
+  homes = List.filled_by(band_count, band => index.all_homes(band))
+  homes.any(in_band => in_band[pair.first] == in_band[pair.second])
 }
 
 test "with no crowding, it reports just the close pairs that share a bucket" (
@@ -60,20 +58,22 @@ test "in crowded buckets, it reports only close pairs, once each, and all identi
 // A cell is flipped that changes nothing in the signature, so the two pictures meet in every band.
 test "identical puzzles are caught though others come between them in every bucket" {
   original = plain.scene(1)
-  twin = List
-      .filled_by(900, cell => plain.flipped(original, [cell]))
-      .first_where(other => Set.of(Index.of([original, other]).signatures).size == 1)
-    else panic("no twin")
+  others = List.filled_by(900, cell => plain.flipped(original, [cell]))
+  index = Index.of(others + [original])
+  homes = List.filled_by(band_count, band => index.all_homes(band))
+  cell = List.filled_by(900, at => at).find_where(at => homes.all(band => band[at] == band[900]))
+  twin = others[cell else panic("no twin")]
 
   pictures = List.filled_by(140, id => if id % 2 == 0 { original } else { twin })
   found = search(pictures, 100, default_reach)
-  expect found.crowded_buckets == signature.band_count
+  expect found.crowded_buckets == band_count
   expect found.pairs == plain.pairs_where(140, (a, b) => a % 2 == b % 2)
 }
 
 test "the work in a crowded bucket is limited by the reach" {
   pictures = List.filled_by(100, cell => plain.flipped(plain.scene(1), [cell]))
-  found = search_band(pictures, Buckets.pack([0; 100], 1), 75, 2)
+  crowd = Part { puzzles: List.filled_by(100, id => u32(id)), buckets: Buckets.pack([0; 100], 1) }
+  found = search_part(pictures, Index.of(pictures).sketches, crowd, 75, 2)
   expect found.crowded_buckets == 1
   expect found.comparisons == 99 + 98 and found.pairs.size == found.comparisons
 }

@@ -13,6 +13,7 @@ import ./census { Census }
 import ./lanes { lane_count }
 import ./patches { Patch }
 import ./ranking { Ranking, bin_count }
+import ./sketch { Sketch, parity_bits, parity_words }
 
 // A band of 8 bins agrees about one time in 9 at a similarity of 75%, so 24 bands find about 19 of
 // 20 such pairs, and nearly all that are closer.
@@ -42,8 +43,9 @@ fn shuffled_bins(seed: Int) -> List<Lender> {
 const nobody: Plane = [0; lane_count]
 const everybody: Plane = [~u32(0); lane_count]
 
-// Which members have a patch in a bin, and their digits, which are 0 for the others.
-data Bin { filled: Plane, digit: [Plane; bits_per_bin] }
+// Which members have a patch in a bin, and their digits, which are 0 for the others. For sketches,
+// a bin's patches are split three ways by their digits, with a parity for each.
+data Bin { filled: Plane, digit: [Plane; bits_per_bin], parities: [Plane; 3] }
 
 // Signs one batch after another.
 pub type Signer {
@@ -61,25 +63,34 @@ pub fn Signer.new() -> Signer {
     census: Census.new(),
     patches: [],
     ranking: Ranking.new(),
-    bins: [Bin { filled: nobody, digit: [nobody; bits_per_bin] }; bin_count],
+    bins: [Bin { filled: nobody, digit: [nobody; bits_per_bin], parities: [nobody; 3] }; bin_count],
   }
 }
 
-pub fn Signer.sign(edit self, pictures: Batch) {
+pub fn Signer.sign(edit self, pictures: Batch, edit sketches: [Sketch]) {
+  require sketches.size == pictures.size
+
   count = @census.list(pictures, edit @patches)
   @ranking.sort(@patches[..count])
   fill_bins(@census.value, @ranking, edit @bins)
   make_keys(@bins, edit @keys)
+  make_sketches(@bins, pictures, edit sketches)
 }
 
 const digit_planes: [[Plane; bits_per_bin]; digit_count] = arrays.filled_by(digit => {
   arrays.filled_by(bit => if (digit >> bit) & 1 == 1 { everybody } else { nobody })
 })
 
+// The third way is half as wide, as two bins share a bit for it.
+const parity_planes: [[Plane; 3]; digit_count] = arrays.filled_by(digit => {
+  way = if digit < 7 { 0 } else if digit < 13 { 1 } else { 2 }
+  arrays.filled_by(other => if other == way { everybody } else { nobody })
+})
+
 simd fn fill_bins(census: Census, ranked: Ranking, edit bins: [Bin; bin_count]) {
   simd512.enable()
   for bin in 0..bin_count {
-    var filled = nobody, digit = [nobody; bits_per_bin]
+    var filled = nobody, digit = [nobody; bits_per_bin], parities = [nobody; 3]
     ranked.for_each(bin, (patch, hashed) => {
       owners = census.owners(patch)
       keepers = lanes.words(k => owners[k] & ~filled[k])
@@ -89,10 +100,17 @@ simd fn fill_bins(census: Census, ranked: Ranking, edit bins: [Bin; bin_count]) 
           digit[bit][k] |= keepers[k] & digit_planes[hashed % digit_count][bit][k]
         }
       }
+
+      for way in 0..3 {
+        for k in 0..lane_count {
+          parities[way][k] ^= owners[k] & parity_planes[hashed % digit_count][way][k]
+        }
+      }
     })
 
     bins[bin].filled = filled
     for bit in 0..bits_per_bin { bins[bin].digit[bit] = digit[bit] }
+    for way in 0..3 { bins[bin].parities[way] = parities[way] }
   }
 }
 
@@ -130,4 +148,28 @@ inline fn own_or_borrowed(bins: [Bin; bin_count], bin: Int, inked: Plane) -> [Pl
   }
 
   digit
+}
+
+simd fn make_sketches(bins: [Bin; bin_count], pictures: Batch, edit sketches: [Sketch]) {
+  var planes = [nobody; parity_bits]
+  for pair in 0..bin_count / 2 {
+    (left, right) = (bins[2 * pair].parities, bins[2 * pair + 1].parities)
+    for way in 0..2 {
+      (planes[5 * pair + way], planes[5 * pair + 2 + way]) = (left[way], right[way])
+    }
+
+    planes[5 * pair + 4] = lanes.words(k => left[2][k] ^ right[2][k])
+  }
+
+  var words = [[nobody; batch.sheet_count]; lane_count]
+  for word in 0..parity_words {
+    batch.transpose(bit => planes[32 * word + bit], edit words[word])
+  }
+
+  for sheet in 0..batch.sheet_count { words[parity_words][sheet] = pictures.patch_counts(sheet) }
+  for at, edit sketch in sketches {
+    for word in 0..lane_count {
+      sketch.words[word] = words[word][at / lane_count][at % lane_count]
+    }
+  }
 }
