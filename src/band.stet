@@ -19,14 +19,14 @@ pub type Band {
   count: Size,
   part_bits: PartBits,
   pub readonly part_count: Size,
-  // Each is a bucket's place in its part, and below that a puzzle's place in its block.
+  // Each is a bucket's place in its part, and below that a slot's place in its block.
   entries: List<u32>,
   // For each block, where each part's entries start in it, and where the last part's end.
   starts: List<u16>,
 }
 
-// A part's buckets hold places in `puzzles`.
-pub data Part { puzzles: List<u32>, buckets: Buckets }
+// A part's buckets hold places in `slots`.
+pub data Part { slots: List<u32>, buckets: Buckets }
 
 // Makes room for any one band of an index of that many puzzles.
 pub fn Band.new(count: Size) -> Band {
@@ -90,7 +90,7 @@ pub simd fn Band.part(self, number: Size) -> Part {
 
   // Entries are copied a vector at a time, which can run past the end.
   var homes = List.filled(size + lane_count, u32(0))
-  var puzzles = List.filled(size + lane_count, u32(0))
+  var slots = List.filled(size + lane_count, u32(0))
   var filled = 0
   for block in 0..block_count {
     if block + 4 < block_count {
@@ -103,17 +103,17 @@ pub simd fn Band.part(self, number: Size) -> Part {
     for at in 0..end - start by lane_count {
       entries = lanes.first_words(@entries[start + at..start + at + lane_count])
       edit some_homes = homes[filled + at..filled + at + lane_count]
-      edit some_puzzles = puzzles[filled + at..filled + at + lane_count]
+      edit some_slots = slots[filled + at..filled + at + lane_count]
       for k in 0..lane_count { some_homes[k] = entries[k] >> block_bits }
-      for k in 0..lane_count { some_puzzles[k] = first | (entries[k] % block_size) }
+      for k in 0..lane_count { some_slots[k] = first | (entries[k] % block_size) }
     }
 
     filled += end - start
   }
 
-  puzzles.truncate(size)
+  slots.truncate(size)
   bucket_count = min(1 << @part_bits, @count - (number << @part_bits))
-  Part { puzzles, buckets: Buckets.pack(homes[..size], bucket_count) }
+  Part { slots, buckets: Buckets.pack(homes[..size], bucket_count) }
 }
 
 // Each puzzle is in its home bucket, just once, and the buckets hold nothing else.
@@ -122,7 +122,7 @@ spec fn Band.files(self, homes: [u32]) -> Bool {
 }
 
 spec fn Part.files(self, homes: [u32], number: Size, part_bits: PartBits) -> Bool {
-  @puzzles.sorted().map(puzzle => Int(puzzle))
-      == range_list(0, homes.size).filter(puzzle => homes[puzzle] >> part_bits == number)
-    and @buckets.files(@puzzles.map(puzzle => homes[puzzle] % (u32(1) << part_bits)))
+  @slots.sorted().map(slot => Int(slot))
+      == range_list(0, homes.size).filter(slot => homes[slot] >> part_bits == number)
+    and @buckets.files(@slots.map(slot => homes[slot] % (u32(1) << part_bits)))
 }

@@ -2,7 +2,7 @@ import ./picture { Picture }
 import ./plain
 
 fn expect_each_in_its_home(pictures: [Picture], part_bits: PartBits, numbers: [Int]) {
-  index = Index.of(pictures)
+  index = plain.index_of(pictures)
   var band = Band.with_parts(pictures.size, part_bits)
   for number in numbers {
     band.load(index, number)
@@ -11,7 +11,7 @@ fn expect_each_in_its_home(pictures: [Picture], part_bits: PartBits, numbers: [I
       part = band.part(part_number)
       for bucket in 0..part.buckets.count() {
         for place in part.buckets.bucket(bucket) {
-          found_in[part.puzzles[place]].push((part_number << part_bits) + bucket)
+          found_in[part.slots[place]].push((part_number << part_bits) + bucket)
         }
       }
     }

@@ -12,14 +12,15 @@ pub type Member = Int where 0 <= it < batch_capacity
 // mean nothing.
 pub type Batch {
   pub readonly sheets: [[[Row; lane_count]; side]; sheet_count],
+  pub readonly ids: [u32; batch_capacity],
   pub readonly size: Size where it <= batch_capacity,
 }
 
 pub fn Batch.new() -> Batch {
-  Batch { sheets: [[[0; lane_count]; side]; sheet_count], size: 0 }
+  Batch { sheets: [[[0; lane_count]; side]; sheet_count], ids: [0; batch_capacity], size: 0 }
 }
 
-pub inline fn Batch.push(edit self, picture: Picture) {
+pub inline fn Batch.push(edit self, id: u32, picture: Picture) {
   require @size < batch_capacity
 
   at: Member = @size
@@ -27,14 +28,24 @@ pub inline fn Batch.push(edit self, picture: Picture) {
     @sheets[at / lane_count][y][at % lane_count] = picture.rows[y]
   }
 
+  @ids[at] = id
   @size += 1
 }
 
 pub fn Batch.clear(edit self) { @size = 0 }
 
+pub fn Batch.picture(self, at: Member) -> Picture {
+  var picture = Picture.blank()
+  for y in 0..side {
+    picture.rows[y] = @sheets[at / lane_count][y][at % lane_count]
+  }
+
+  picture
+}
+
 pub fn Batch.of(pictures: [Picture]) -> Batch {
   var batch = Batch.new()
-  for picture in pictures { batch.push(picture) }
+  for id, picture in pictures { batch.push(u32(id), picture) }
   batch
 }
 

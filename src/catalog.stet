@@ -1,5 +1,11 @@
 // Generates the puzzles, and plants lightly altered copies among them.
+//
+// Only the copies' pictures are stored. Any other is painted again whenever it's wanted, which
+// takes about as long as a cache miss.
+import parallel
 import random { Rng }
+import ./buckets { Buckets }
+import ./lanes { lane_count }
 import ./picture { Picture, side }
 import ./scenes
 
@@ -18,24 +24,36 @@ pub data Recipe { count: Count, copy_percent: CopyPercent, max_edits: Edits, see
 pub data Plant { original: u32, altered: u32 }
 
 // The pictures are in random order: no place is likelier than another to hold a lookalike.
-pub data Catalog { pictures: List<Picture>, plants: List<Plant> }
+pub type Catalog {
+  pub readonly count: Size,
+  pub readonly plants: List<Plant>,
+  // The altered picture of each plant.
+  pub readonly copies: List<Picture>,
+  seed: u64,
+  plant_numbers: PlantNumbers,
+  // This has every picture, or none.
+  kept: List<Picture> = [],
+}
 
-pub fn generate(recipe: Recipe) -> Catalog {
-  // Each puzzle has its own stream of random numbers, so the number of cores makes no difference.
-  var pictures = List.filled(recipe.count, Picture.blank())
-  pictures.parallel_chunks(4096, (start, edit chunk) => {
-    ids = List.filled_by(chunk.size, at => u32(start + at))
-    scenes.paint_each(recipe.seed, ids, (at, picture, _) => { chunk[at] = picture })
-  })
+// A core paints this many pictures at a time.
+const chunk_size = 2048
 
+// Also returns the ids in an order that brings similar pictures together.
+pub fn generate(recipe: Recipe) -> (Catalog, List<u32>) {
   var rng = random.stream(recipe.seed, 0)
   plants = choose_plants(edit rng, recipe.count, recipe.count * recipe.copy_percent / 100)
-  for plant in plants {
-    edits = rng.between(0, recipe.max_edits)
-    pictures[plant.altered] = retouched(pictures[plant.original], edits, edit rng)
-  }
+  (copies, (order, plant_numbers)) = parallel.both_complete(
+    () => make_copies(recipe, plants, edit rng),
+    () => (by_likeness(recipe, plants), PlantNumbers.of(plants, recipe.count)),
+  )
 
-  Catalog { pictures, plants }
+  (Catalog { count: recipe.count, plants, copies, seed: recipe.seed, plant_numbers }, order)
+}
+
+// A catalog of these pictures, with no plants.
+pub fn Catalog.of(take pictures: List<Picture>) -> Catalog {
+  plant_numbers = PlantNumbers.of([], pictures.size)
+  Catalog { count: pictures.size, plants: [], copies: [], seed: 0, plant_numbers, kept: pictures }
 }
 
 // No puzzle is in two plants.
@@ -47,26 +65,138 @@ fn choose_plants(edit rng: Rng, count: Count, plant_count: Size) -> List<Plant> 
   List.filled_by(plant_count, k => Plant { original: ids[2 * k], altered: ids[2 * k + 1] })
 }
 
-// Flips that many cells, perhaps the same one twice. Like someone disguising a picture, it works
-// along the outlines.
-fn retouched(take picture: Picture, edits: Size, edit rng: Rng) -> Picture {
-  var done = 0
-  while done < edits {
-    x = rng.below(side)
-    y = rng.below(side)
-    if is_blank(picture) or is_on_outline(picture, x, y) {
-      picture.flip(x, y)
-      done += 1
-    }
+fn make_copies(recipe: Recipe, plants: [Plant], edit rng: Rng) -> List<Picture> {
+  var copies = List.filled(plants.size, Picture.blank())
+  copies.parallel_chunks(chunk_size, (start, edit chunk) => {
+    originals = plants[start..start + chunk.size].map(plant => plant.original)
+    scenes.paint_each(recipe.seed, originals, (at, picture, _) => { chunk[at] = picture })
+  })
+
+  for edit picture in copies {
+    retouch(edit picture, rng.between(0, recipe.max_edits), edit rng)
   }
 
-  picture
+  copies
 }
 
-// Only a blank picture has no outline.
-fn is_blank(picture: Picture) -> Bool { picture.rows.all(row => row == 0) }
+// Flips that many cells, perhaps the same one twice. Like someone disguising a picture, it works
+// along the outlines.
+fn retouch(edit picture: Picture, edits: Size, edit rng: Rng) {
+  // A border of paper gives every cell four neighbors.
+  var rows = [u32(0); side + 2], inked = 0, done = 0, own_rng = copy rng
+  for y in 0..side { rows[y + 1] = picture.rows[y] << 1 }
+  for row in rows { inked += row.count_ones() }
+  while done < edits {
+    x = own_rng.below(side) + 1
+    y = own_rng.below(side) + 1
+    row = rows[y]
+    unlike = (row ^ rows[y - 1]) | (row ^ rows[y + 1]) | (row ^ (row <<% 1)) | (row ^ (row >> 1))
 
-fn is_on_outline(picture: Picture, x: Int, y: Int) -> Bool {
-  neighbors = [(x - 1, y), (x + 1, y), (x, y - 1), (x, y + 1)]
-  neighbors.any(((near_x, near_y)) => picture.is_inked(near_x, near_y) != picture.is_inked(x, y))
+    // Only a blank picture has no outline.
+    flips = ((unlike >> x) & 1) | u32(inked == 0)
+    rows[y] = row ^ (flips << x)
+    inked += rows[y].count_ones() - row.count_ones()
+    done += flips
+  }
+
+  for y in 0..side { picture.rows[y] = rows[y + 1] >> 1 }
+  rng = own_rng
+}
+
+fn by_likeness(recipe: Recipe, plants: [Plant]) -> List<u32> {
+  var kinds = List.filled(recipe.count, u32(0))
+  kinds.parallel_chunks(8 * chunk_size, (start, edit chunk) => {
+    for at in 0..chunk.size by lane_count {
+      found = scenes.kinds_of(recipe.seed, lanes.words(k => u32.wrap(start + at + k)))
+      size = min(lane_count, chunk.size - at)
+      chunk[at..at + size].copy_from(found[..size])
+    }
+  })
+
+  for plant in plants { kinds[plant.altered] = kinds[plant.original] }
+  Buckets.pack(kinds, scenes.kind_count).into_members()
+}
+
+// Finds the plant that a puzzle is the copy in.
+type PlantNumbers {
+  // A bit for each puzzle, and how many are set before each word.
+  is_copy: List<u64>,
+  copies_before: List<u32>,
+  // These are in the order of the copies' ids.
+  numbers: List<u32>,
+}
+
+fn PlantNumbers.of(plants: [Plant], count: Size) -> PlantNumbers {
+  var is_copy = List.filled(count.ceil_div(64), u64(0)), copies_before = List<u32>(), total = 0
+  for plant in plants {
+    is_copy[plant.altered / 64] |= u64(1) << Int(plant.altered % 64)
+  }
+
+  for word in is_copy {
+    copies_before.push(u32(total))
+    total += word.count_ones()
+  }
+
+  var table = PlantNumbers { is_copy, copies_before, numbers: List.filled(plants.size, 0) }
+  for number, plant in plants { table.numbers[table.rank(plant.altered)] = u32(number) }
+  table
+}
+
+inline fn PlantNumbers.rank(self, id: u32) -> Int {
+  @copies_before[id / 64] + (@is_copy[id / 64] & ((u64(1) << Int(id % 64)) - 1)).count_ones()
+}
+
+inline fn PlantNumbers.get(self, id: u32) -> Int? {
+  if (@is_copy[id / 64] >> Int(id % 64)) & 1 == 1 { Int(@numbers[@rank(id)]) } else { none }
+}
+
+// Visits the pictures with these ids in no set order, each with its place in the list. It also says
+// whether a picture is known to be of a mirrored scene.
+pub inline fn Catalog.each_picture(self, ids: [u32], visit: fn(Size, Picture, Bool)) {
+  if not @kept.is_empty() {
+    for at, id in ids {
+      if at + 8 < ids.size { @kept.prefetch(ids[at + 8]) }
+      visit(at, @kept[id], false)
+    }
+
+    return
+  }
+
+  // A copy's original is painted too, since that says which way it faces.
+  scene_ids = ids.map(id => {
+    if @plant_numbers.get(id) is some(number) { @plants[number].original } else { id }
+  })
+
+  scenes.paint_each(@seed, scene_ids, (at, scene, is_mirrored) => {
+    if @plant_numbers.get(ids[at]) is some(number) {
+      visit(at, @copies[number], is_mirrored)
+    } else {
+      visit(at, scene, is_mirrored)
+    }
+  })
+}
+
+pub simd fn Catalog.pictures(self, ids: [u32]) -> List<Picture> {
+  var pictures = List.filled(ids.size, Picture.blank())
+  @each_picture(ids, (at, picture, _) => { pictures[at] = picture })
+  pictures
+}
+
+// The pictures of the first few puzzles.
+pub fn Catalog.first_pictures(self, count: Size) -> List<Picture> {
+  require count <= @count
+
+  var pictures = List.filled(count, Picture.blank())
+  pictures.parallel_chunks(chunk_size, (start, edit chunk) => {
+    chunk.copy_from(@pictures(List.filled_by(chunk.size, at => u32(start + at))))
+  })
+
+  pictures
+}
+
+pub fn Catalog.all_pictures(self) -> List<Picture> { @first_pictures(@count) }
+
+// Stores every picture, for when they'll each be wanted many times.
+pub fn Catalog.keep_pictures(edit self) {
+  if @kept.is_empty() { @kept = @all_pictures() }
 }

@@ -1,7 +1,7 @@
 // The index: every puzzle's sketch, and the bucket that its signature chooses in each band.
 import parallel
 import ./batch { Batch, batch_capacity, sheet_count }
-import ./catalog { max_puzzles }
+import ./catalog { Catalog, max_puzzles }
 import ./homes { Width }
 import ./lanes { Words, lane_count }
 import ./picture { Picture }
@@ -11,31 +11,37 @@ import ./sketch { Sketch }
 // A core indexes this many puzzles at a time.
 const block_size = 32 * batch_capacity
 
+// The puzzles are in an order of the index's own. A place in that order is a slot.
 pub type Index {
+  pub readonly ids: List<u32>,
   pub readonly sketches: List<Sketch>,
   // For each batch, and then each band.
   packed_homes: List<Words>,
   width: Width,
 }
 
-Index is Equal
+// Each puzzle has just one slot.
+pub spec fn Index.is_of(self, puzzles: Catalog) -> Bool {
+  @ids.sorted() == List.filled_by(puzzles.count, id => u32(id)) and @sketches.size == puzzles.count
+}
 
-pub fn Index.of(pictures: [Picture]) -> Index {
-  require pictures.size <= max_puzzles
+// `order` has each id once. Indexing is much faster if similar pictures are near each other in it.
+pub fn Index.of(puzzles: Catalog, take order: List<u32>) -> Index {
+  require order.size == puzzles.count <= max_puzzles
 
-  count = pictures.size
+  count = puzzles.count
   width = homes.width_for(count)
   rows_per_batch = band_count * width
-  var sketches = List.filled(count, Sketch.blank())
+  var ids = order, sketches = List.filled(count, Sketch.blank())
   var packed_homes =
     List.filled(count.ceil_div(batch_capacity) * rows_per_batch, [u32(0); lane_count])
   parallel.each_index(count.ceil_div(block_size), block => {
+    edit own_ids = ids.chunk_up_to(block, block_size)
     edit own_sketches = sketches.chunk_up_to(block, block_size)
     edit own_homes = packed_homes.chunk_up_to(block, block_size / batch_capacity * rows_per_batch)
-    var signer = Signer.new()
-    for number in 0..own_sketches.size.ceil_div(batch_capacity) {
-      members =
-        Batch.of(pictures.chunk_up_to(block, block_size).chunk_up_to(number, batch_capacity))
+    var signer = Signer.new(), number = 0
+    each_batch(puzzles, own_ids.list(), members => {
+      own_ids.chunk_up_to(number, batch_capacity).copy_from(members.ids[..members.size])
       signer.sign(members, edit own_sketches.chunk_up_to(number, batch_capacity))
       for band in 0..band_count {
         homes.pack(
@@ -44,15 +50,40 @@ pub fn Index.of(pictures: [Picture]) -> Index {
           edit own_homes.chunk(number * band_count + band, width),
         )
       }
-    }
+
+      number += 1
+    })
   })
 
-  Index { sketches, packed_homes, width }
+  Index { ids, sketches, packed_homes, width }
+}
+
+// Visits these puzzles in batches, which are full apart from the last. Mirrored scenes are kept
+// apart from the others, as they have different patches.
+simd fn each_batch(puzzles: Catalog, ids: [u32], visit: fn(Batch)) {
+  var batches = List.filled(2, Batch.new())
+  puzzles.each_picture(ids, (at, picture, is_mirrored) => {
+    add(edit batches[Int(is_mirrored)], ids[at], picture, visit)
+  })
+
+  for at in 0..batches[1].size {
+    add(edit batches[0], batches[1].ids[at], batches[1].picture(at), visit)
+  }
+
+  if batches[0].size > 0 { visit(batches[0]) }
+}
+
+inline fn add(edit members: Batch, id: u32, picture: Picture, visit: fn(Batch)) {
+  members.push(id, picture)
+  if members.size == batch_capacity {
+    visit(members)
+    members.clear()
+  }
 }
 
 pub inline fn Index.count(self) -> Size { @sketches.size }
 
-// Fills `found` with the buckets of the puzzles from the start of a batch on, in whole batches.
+// Fills `found` with the buckets of the slots from the start of a batch on, in whole batches.
 pub simd fn Index.homes(self, band: Int, first_batch: Size, edit found: [u32]) {
   for number in 0..found.size / batch_capacity {
     packed = @packed_homes.chunk((first_batch + number) * band_count + band, @width)
@@ -75,4 +106,6 @@ pub fn Index.all_homes(self, band: Int) -> List<u32> {
   found
 }
 
-pub fn Index.size_in_bytes(self) -> Int { 64 * (@sketches.size + @packed_homes.size) }
+pub fn Index.size_in_bytes(self) -> Int {
+  4 * @ids.size + 64 * (@sketches.size + @packed_homes.size)
+}

@@ -2,13 +2,12 @@
 // to standard error.
 import cli
 import io
-import ./catalog { CopyPercent, Count, Edits, Recipe }
+import ./catalog { Catalog, CopyPercent, Count, Edits, Recipe }
 import ./index { Index }
 import ./misses
 import ./patches { Percent }
-import ./picture { Picture }
 import ./report { Summary }
-import ./search { Pair }
+import ./search { Match }
 
 // Generates nonograms, plants altered copies among them, and prints the pairs that look alike.
 data Options {
@@ -23,35 +22,42 @@ data Options {
 
 Options is cli.Cli
 
-fn print_pairs(pictures: [Picture], pairs: [Pair], draw: Bool) {
+fn print_pairs(puzzles: Catalog, matches: [Match], draw: Bool) {
   io.with_stdout(add => {
-    for pair in pairs {
-      add(report.pair_line(pair, pair.overlap(pictures)))
-      if draw {
-        add(report.drawing(pictures[pair.first], pictures[pair.second]))
+    for chunk in matches.chunks(1024) {
+      pairs = if draw {
+        chunk.flat_map(found => [found.pair.first, found.pair.second])
+      } else {
+        []
+      }
+
+      pictures = puzzles.pictures(pairs)
+      for at, found in chunk {
+        add(report.pair_line(found.pair, found.overlap))
+        if draw { add(report.drawing(pictures[2 * at], pictures[2 * at + 1])) }
       }
     }
   })
 }
 
 fn run(options: Options) {
-  tested claim before print_pairs(pictures, pairs, _) {
-    search.are_close(pairs, pictures, options.threshold)
-      and search.has_all_twins(pairs, pictures)
-      and every at in 1..pairs.size { pairs[at - 1] < pairs[at] }
+  tested claim before print_pairs(puzzles, matches, _) {
+    search.are_close(matches, puzzles.all_pictures(), options.threshold)
+      and search.has_all_twins(matches, puzzles.all_pictures())
+      and search.are_ascending(matches)
   }
 
   threshold = options.threshold
-  puzzles = catalog.generate(Recipe {
+  var (puzzles, order) = catalog.generate(Recipe {
     count: options.puzzles,
     copy_percent: options.copies,
     max_edits: options.edits,
     seed: options.seed,
   })
 
-  index = Index.of(puzzles.pictures)
-  found = search.find(puzzles.pictures, index, threshold, search.default_reach)
-  print_pairs(puzzles.pictures, found.pairs, options.draw)
+  index = Index.of(puzzles, order)
+  found = search.find(edit puzzles, index, threshold, search.default_reach)
+  print_pairs(puzzles, found.matches, options.draw)
 
   sample_size = min(options.sample, options.puzzles)
   summary = Summary {
@@ -60,10 +66,15 @@ fn run(options: Options) {
     index_bytes: index.size_in_bytes(),
     crowded_buckets: found.crowded_buckets,
     comparisons: found.comparisons,
-    pairs: found.pairs.size,
+    pairs: found.matches.size,
     threshold,
-    sample: misses.in_sample(puzzles.pictures, sample_size, threshold, found.pairs),
-    among_plants: misses.among_plants(puzzles, threshold, found.pairs),
+    sample: misses.in_sample(
+      puzzles.first_pictures(if sample_size > 0 { puzzles.count } else { 0 }),
+      sample_size,
+      threshold,
+      found.matches,
+    ),
+    among_plants: misses.among_plants(puzzles, threshold, found.matches),
   }
 
   io.print_error(summary.lines().join("\n"))

@@ -3,7 +3,7 @@ import parallel
 import ./catalog { Catalog }
 import ./patches { Patches, Percent }
 import ./picture { Picture }
-import ./search { Pair }
+import ./search { Match, Pair }
 
 // The patches of this many sampled puzzles stay in the cache while the catalog passes over them.
 const block_size = 64
@@ -18,7 +18,7 @@ pub data Sample { size: Size, tally: Tally, worth: F64 }
 // Compares each puzzle in a sample with every other puzzle, without using the index. A catalog is
 // in random order, so its first puzzles are a fair sample. `reported` must hold only close pairs,
 // once each.
-pub fn in_sample(pictures: [Picture], size: Size, threshold: Percent, reported: [Pair]) -> Sample {
+pub fn in_sample(pictures: [Picture], size: Size, threshold: Percent, reported: [Match]) -> Sample {
   require size <= pictures.size
 
   counts = parallel
@@ -29,7 +29,7 @@ pub fn in_sample(pictures: [Picture], size: Size, threshold: Percent, reported: 
     .flatten()
 
   close = counts.sum()
-  missed = close - reported.count(pair => pair.first < size)
+  missed = close - reported.count(found => found.pair.first < size)
   Sample { size, tally: Tally { close, missed }, worth: effective_size(counts) }
 }
 
@@ -56,13 +56,32 @@ fn effective_size(groups: [Int]) -> F64 {
 
 // Checks every planted copy. This sees many more pairs than a sample does, but none of those that
 // look alike by chance. `reported` must be in ascending order.
-pub fn among_plants(puzzles: Catalog, threshold: Percent, reported: [Pair]) -> Tally {
+pub fn among_plants(puzzles: Catalog, threshold: Percent, reported: [Match]) -> Tally {
+  tallies = parallel.filled_by(puzzles.plants.size.ceil_div(plants_at_once), number => {
+    tally_plants(puzzles, number, threshold, reported)
+  })
+
+  Tally { close: tallies.sum(tally => tally.close), missed: tallies.sum(tally => tally.missed) }
+}
+
+const plants_at_once = 1024
+
+simd fn tally_plants(
+  puzzles: Catalog,
+  number: Size,
+  threshold: Percent,
+  reported: [Match],
+) -> Tally {
+  plants = puzzles.plants.chunk_up_to(number, plants_at_once)
+  copies = puzzles.copies.chunk_up_to(number, plants_at_once)
   var tally = Tally { close: 0, missed: 0 }
-  for plant in puzzles.plants {
-    pair = Pair.of(plant.original, plant.altered)
-    if not pair.overlap(puzzles.pictures).meets(threshold) { continue }
+  for at, original in puzzles.pictures(plants.map(plant => plant.original)) {
+    if not Patches.of(original).overlap(Patches.of(copies[at])).meets(threshold) { continue }
+    pair = Pair.of(plants[at].original, plants[at].altered)
     tally.close += 1
-    if reported.get(reported.partition_point(other => other < pair)) != pair { tally.missed += 1 }
+    if reported.get(reported.partition_point(found => found.pair < pair))?.pair != pair {
+      tally.missed += 1
+    }
   }
 
   tally

@@ -10,12 +10,14 @@ test "it counts just the close pairs that were left out of a report" (
   threshold: Percent,
   seed: u64,
 ) {
-  puzzles = catalog.generate(catalog.Recipe { count, copy_percent: 40, max_edits: 16, seed })
-  close = plain.close_pairs(puzzles.pictures, threshold)
-  reported = close.filter(pair => pair.second % 3 != 0)
+  (puzzles, _) = catalog.generate(catalog.Recipe { count, copy_percent: 40, max_edits: 16, seed })
+  close = plain.close_pairs(puzzles.all_pictures(), threshold)
+  reported = close.filter(pair => pair.second % 3 != 0).map(pair => {
+    Match { pair, overlap: patches.Overlap { shared: 0, total: 0 } }
+  })
 
   sampled = close.filter(pair => pair.first < sample_size or pair.second < sample_size)
-  expect in_sample(puzzles.pictures, min(sample_size, count), threshold, reported).tally
+  expect in_sample(puzzles.all_pictures(), min(sample_size, count), threshold, reported).tally
     == Tally { close: sampled.size, missed: sampled.count(pair => pair.second % 3 == 0) }
 
   planted = close.filter(pair => {

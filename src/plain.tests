@@ -1,6 +1,8 @@
 // Slow and obvious versions of the rules, for the tests to compare with. They look at one cell at a
 // time, and use nothing of the fast code's.
 import random
+import ./catalog { Catalog }
+import ./index { Index }
 import ./picture { Picture, side }
 import ./plain_scenes
 import ./search { Pair }
@@ -56,4 +58,9 @@ pub fn solid() -> Picture { Picture { rows: [(1 << side) - 1; side] } }
 pub fn flipped(take picture: Picture, cells: [Size]) -> Picture {
   for cell in cells { picture.flip(cell % side, cell / side % side) }
   picture
+}
+
+// An index in which each picture's slot is its id.
+pub fn index_of(pictures: [Picture]) -> Index {
+  Index.of(Catalog.of(pictures.list()), List.filled_by(pictures.size, id => u32(id)))
 }

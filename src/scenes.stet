@@ -306,3 +306,31 @@ simd fn sky(edit canvas: Canvas, edit dice: Dice) {
     canvas.box(:ink, k => (star_x[k], star_y[k], 1, i32(star < stars[k])))
   }
 }
+
+// How many values the first three sizes that each subject rolls can have. These only group similar
+// scenes, so a wrong one would cost time and change no answer.
+const size_choices: [[Small; 8]; 3] = [
+  [5, 5, 6, 6, 6, 4, 1, 1],
+  [4, 7, 3, 5, 3, 4, 1, 1],
+  [4, 6, 4, 7, 8, 6, 1, 1],
+]
+
+const kinds_per_setting = 6 * 5 * 7
+
+pub const kind_count = Subject.all.size * 9 * 5 * kinds_per_setting
+
+// Sorts the first sixteen ids' scenes into kinds, without painting them. Those of one kind have the
+// same subject, place and main sizes, though some are mirrored. Nearby kinds are alike too.
+pub simd fn kinds_of(seed: u64, ids: [u32]) -> Words {
+  var dice = Dice.of(seed, lanes.first_words(ids)), sizes = lanes.words(_ => 0)
+  Setting { x, base, subjects } = Setting.roll(edit dice)
+  for by_subject in size_choices {
+    choices = smalls(k => by_subject[Int(subjects[k] & 7)])
+    size = dice.up_to(0, k => choices[k] - 1)
+    sizes = lanes.words(k => sizes[k] * u32(choices[k]) + u32(size[k]))
+  }
+
+  lanes.words(k => {
+    u32((subjects[k] * 9 + x[k] - 9) * 5 + base[k] - 23) * kinds_per_setting + sizes[k]
+  })
+}

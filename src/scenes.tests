@@ -31,3 +31,24 @@ test "a thousand scenes are all different, and are the plain version's" {
   expect Set.of(painted(1, ids)).size == 1000
   expect painted(1, ids) == plain_painted(1, ids)
 }
+
+test "scenes of one kind are more alike than others" {
+  ids = List.filled_by(8000, id => u32(id))
+  kinds = ids.chunks(lane_count).list().flat_map(chunk => kinds_of(1, chunk).list())
+  expect kinds.all(kind => kind < kind_count)
+  expect differing_cells(ids.sorted_by(id => kinds[id])) < differing_cells(ids) * 3 / 4
+}
+
+// How far each scene is from the last one that faces its way.
+fn differing_cells(ids: [u32]) -> Int {
+  var last = [Picture.blank(); 2], total = 0
+  paint_each(1, ids, (_, picture, is_mirrored) => {
+    for y in 0..side {
+      total += (picture.rows[y] ^ last[Int(is_mirrored)].rows[y]).count_ones()
+    }
+
+    last[Int(is_mirrored)] = picture
+  })
+
+  total
+}

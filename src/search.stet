@@ -4,6 +4,7 @@ import masks
 import parallel
 import cpu/simd512
 import ./band { Band, Part }
+import ./catalog { Catalog }
 import ./index { Index }
 import ./patches { Overlap, Patches, Percent }
 import ./picture { Picture }
@@ -24,80 +25,127 @@ Pair is Ordered
 
 pub fn Pair.of(a: u32, b: u32) -> Pair { Pair { first: min(a, b), second: max(a, b) } }
 
-pub fn Pair.overlap(self, pictures: [Picture]) -> Overlap {
-  claim result.shared == shared_count(pictures[@first], pictures[@second])
-  claim result.total == total_count(pictures[@first], pictures[@second])
-
-  Patches.of(pictures[@first]).overlap(Patches.of(pictures[@second]))
-}
+// Two puzzles that meet the threshold.
+pub data Match { pair: Pair, overlap: Overlap }
 
 // A pair that shares a bucket in several bands is compared in each, but listed once.
-pub data Findings { pairs: List<Pair> = [], comparisons: Int = 0, crowded_buckets: Int = 0 }
+pub data Findings { matches: List<Match> = [], comparisons: Int = 0, crowded_buckets: Int = 0 }
 
-pub spec fn are_close(pairs: [Pair], pictures: [Picture], threshold: Int) -> Bool {
-  every pair in pairs {
-    pair.first < pair.second < pictures.size
-      and looks_alike(pictures[pair.first], pictures[pair.second], threshold)
+// The pairs of slots that sketches didn't rule out, in some of a band's buckets.
+data Leads { pairs: List<Pair> = [], comparisons: Int = 0, crowded_buckets: Int = 0 }
+
+pub spec fn are_close(matches: [Match], pictures: [Picture], threshold: Int) -> Bool {
+  every found in matches {
+    found.pair.first < found.pair.second < pictures.size
+      and found.is_true_of(pictures[found.pair.first], pictures[found.pair.second], threshold)
   }
 }
 
+spec fn Match.is_true_of(self, a: Picture, b: Picture, threshold: Int) -> Bool {
+  looks_alike(a, b, threshold)
+    and @overlap.shared == shared_count(a, b)
+    and @overlap.total == total_count(a, b)
+}
+
 // Twins are two puzzles with identical pictures.
-pub spec fn has_all_twins(pairs: [Pair], pictures: [Picture]) -> Bool {
+pub spec fn has_all_twins(matches: [Match], pictures: [Picture]) -> Bool {
   every second in 0..pictures.size {
     every first in 0..second {
       if pictures[first] == pictures[second] {
-        pairs.has(Pair { first: u32(first), second: u32(second) })
+        matches.any(found => found.pair == Pair { first: u32(first), second: u32(second) })
       }
     }
   }
 }
 
-pub fn find(pictures: [Picture], index: Index, threshold: Percent, reach: Size) -> Findings {
-  proved require index == Index.of(pictures)
+pub spec fn are_ascending(matches: [Match]) -> Bool {
+  every at in 1..matches.size { matches[at - 1].pair < matches[at].pair }
+}
+
+pub fn find(edit puzzles: Catalog, index: Index, threshold: Percent, reach: Size) -> Findings {
+  proved require index.is_of(puzzles)
 
   // Every pair is of two different puzzles, and really meets the threshold.
-  tested claim are_close(result.pairs, pictures, threshold)
+  tested claim are_close(result.matches, old puzzles.all_pictures(), threshold)
 
   // Identical puzzles are always caught.
-  tested claim has_all_twins(result.pairs, pictures)
+  tested claim has_all_twins(result.matches, old puzzles.all_pictures())
 
   // The pairs are in ascending order, so none is there twice.
-  tested claim every at in 1..result.pairs.size { result.pairs[at - 1] < result.pairs[at] }
+  tested claim are_ascending(result.matches)
 
-  var all = Findings {}, tried = Set<Pair>(), band = Band.new(index.count())
+  var all = Findings {}, settled = Set<Pair>(), band = Band.new(index.count())
   for number in 0..band_count {
     band.load(index, number)
     by_part = parallel.filled_by(band.part_count, part => {
-      var found = search_part(pictures, index.sketches, band.part(part), threshold, reach)
-      found.pairs.retain(pair => not tried.has(pair))
-      found
+      var leads = search_part(puzzles, index, band.part(part), threshold, reach)
+      leads.pairs.retain(pair => not settled.has(pair))
+      leads
     })
 
-    var untried = List<Pair>()
-    for found in by_part {
-      untried.extend(found.pairs)
-      all.comparisons += found.comparisons
-      all.crowded_buckets += found.crowded_buckets
+    var open = List<Pair>()
+    for leads in by_part {
+      open.extend(leads.pairs)
+      all.comparisons += leads.comparisons
+      all.crowded_buckets += leads.crowded_buckets
     }
 
-    tried.extend(untried)
-    all.pairs.extend(parallel.filter(untried, pair => pair.overlap(pictures).meets(threshold)))
+    // Sketches rule out little at a low threshold. Then the same pictures would be painted again
+    // and again, and there would be too many pairs to remember those that fall short.
+    is_flooded = open.size > puzzles.count / 2
+    if is_flooded { puzzles.keep_pictures() }
+    matches = confirm(puzzles, index.ids, open, threshold)
+    settled.extend(if is_flooded { matches.map(found => found.pair) } else { open })
+    for found in matches {
+      all.matches.push(Match {
+        ..found,
+        pair: Pair.of(index.ids[found.pair.first], index.ids[found.pair.second]),
+      })
+    }
   }
 
-  all.pairs.sort()
+  parallel.sort_by(edit all.matches, found => found.pair)
   all
+}
+
+// Compares the pictures in each pair of slots, and keeps the pairs that meet the threshold.
+fn confirm(puzzles: Catalog, ids: [u32], pairs: [Pair], threshold: Percent) -> List<Match> {
+  parallel
+    .map(pairs.chunks(256).list(), chunk => {
+      firsts = puzzles.pictures(chunk.map(pair => ids[pair.first]))
+      seconds = puzzles.pictures(chunk.map(pair => ids[pair.second]))
+      keep_close(chunk, firsts, seconds, threshold)
+    })
+    .flatten()
+}
+
+simd fn keep_close(
+  pairs: [Pair],
+  firsts: [Picture],
+  seconds: [Picture],
+  threshold: Percent,
+) -> List<Match> {
+  simd512.enable()
+  var matches = List<Match>()
+  for at, pair in pairs {
+    overlap = Patches.of(firsts[at]).overlap(Patches.of(seconds[at]))
+    if overlap.meets(threshold) { matches.push(Match { pair, overlap }) }
+  }
+
+  matches
 }
 
 // Finds the pairs that may be close.
 simd fn search_part(
-  pictures: [Picture],
-  sketches: [Sketch],
+  puzzles: Catalog,
+  index: Index,
   part: Part,
   threshold: Percent,
   reach: Size,
-) -> Findings {
+) -> Leads {
   simd512.enable()
-  var found = Findings {}
+  sketches = index.sketches
+  var found = Leads {}
 
   // Most buckets that have a pair are small. Taking each size by itself keeps the loops
   // predictable.
@@ -109,21 +157,21 @@ simd fn search_part(
 
   least: u32 = if reach >= 2 { 4 } else { 2 }
   larger = buckets_where(starts, size => size >= least)
-  var ids = List<u32>(), fetched = 0
+  var slots = List<u32>(), fetched = 0
   for at, number in larger {
     while fetched < min(at + prefetch_distance / 2, larger.size) {
-      for place in part.buckets.bucket(larger[fetched]) { sketches.prefetch(part.puzzles[place]) }
+      for place in part.buckets.bucket(larger[fetched]) { sketches.prefetch(part.slots[place]) }
       fetched += 1
     }
 
-    ids.clear()
-    for place in part.buckets.bucket(number) { ids.push(part.puzzles[place]) }
-    if ids.size > reach + 1 {
-      found.compare_crowd(pictures, sketches, edit ids, threshold, reach)
+    slots.clear()
+    for place in part.buckets.bucket(number) { slots.push(part.slots[place]) }
+    if slots.size > reach + 1 {
+      found.compare_crowd(puzzles, index, slots, threshold, reach)
     } else {
-      found.comparisons += ids.size * (ids.size - 1) / 2
-      for i in 1..ids.size {
-        for j in 0..i { found.compare(sketches, ids[i], ids[j], threshold) }
+      found.comparisons += slots.size * (slots.size - 1) / 2
+      for i in 1..slots.size {
+        for j in 0..i { found.compare(sketches, slots[i], slots[j], threshold) }
       }
     }
   }
@@ -152,7 +200,7 @@ inline fn buckets_where(starts: [u32], is_wanted: fn(u32) -> Bool) -> List<u32> 
 }
 
 // Compares all the pairs in some buckets of one size.
-inline fn Findings.compare_small(
+inline fn Leads.compare_small(
   edit self,
   sketches: [Sketch],
   part: Part,
@@ -160,47 +208,56 @@ inline fn Findings.compare_small(
   size: Size,
   threshold: Percent,
 ) {
-  var ids = List.filled((numbers.size + prefetch_distance) * size, u32(0))
+  var slots = List.filled((numbers.size + prefetch_distance) * size, u32(0))
   for at, number in numbers {
     start = Int(part.buckets.starts[number])
     for i in 0..size {
-      ids[at * size + i] = part.puzzles[part.buckets.members[start + i]]
+      slots[at * size + i] = part.slots[part.buckets.members[start + i]]
     }
   }
 
   @comparisons += numbers.size * size * (size - 1) / 2
   for at in 0..numbers.size {
-    for i in 0..size { sketches.prefetch(ids[(at + prefetch_distance) * size + i]) }
+    for i in 0..size {
+      sketches.prefetch(slots[(at + prefetch_distance) * size + i])
+    }
+
     for i in 1..size {
       for j in 0..i {
-        @compare(sketches, ids[at * size + i], ids[at * size + j], threshold)
+        @compare(sketches, slots[at * size + i], slots[at * size + j], threshold)
       }
     }
   }
 }
 
-inline fn Findings.compare(edit self, sketches: [Sketch], a: u32, b: u32, threshold: Percent) {
+inline fn Leads.compare(edit self, sketches: [Sketch], a: u32, b: u32, threshold: Percent) {
   if sketches[a].may_meet(sketches[b], threshold) { @pairs.push(Pair.of(a, b)) }
 }
 
 // Comparing every pair would take quadratic time. Sorting brings identical pictures together, and
 // those that start alike close. Each is compared with the next `reach`, and with more for as long
 // as they're identical to it.
-simd fn Findings.compare_crowd(
+simd fn Leads.compare_crowd(
   edit self,
-  pictures: [Picture],
-  sketches: [Sketch],
-  edit ids: [u32],
+  puzzles: Catalog,
+  index: Index,
+  slots: [u32],
   threshold: Percent,
   reach: Size,
 ) {
   @crowded_buckets += 1
-  ids.sort_by(id => (pictures[id].rows, id))
-  for i in 0..ids.size {
-    for j in i + 1..ids.size {
-      if j - i > reach and pictures[ids[i]] != pictures[ids[j]] { break }
+  ids = slots.map(slot => index.ids[slot])
+  pictures = puzzles.pictures(ids)
+  var order = List.filled_by(slots.size, at => at)
+  order.sort_with((a, b) => {
+    if pictures[a] == pictures[b] { ids[a] < ids[b] } else { pictures[a].rows < pictures[b].rows }
+  })
+
+  for i, a in order {
+    for distance, b in order[i + 1..] {
+      if distance >= reach and pictures[a] != pictures[b] { break }
       @comparisons += 1
-      @compare(sketches, ids[i], ids[j], threshold)
+      @compare(index.sketches, slots[a], slots[b], threshold)
     }
   }
 }

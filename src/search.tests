@@ -21,8 +21,13 @@ fn Puzzle.picture(self) -> Picture {
 }
 
 fn search(pictures: [Picture], threshold: Percent, reach: Size) -> Findings {
-  find(pictures, Index.of(pictures), threshold, reach)
+  // The slots are in the opposite order to the ids, so that mixing the two up is noticed.
+  var puzzles = Catalog.of(pictures.list())
+  index = Index.of(puzzles, List.filled_by(pictures.size, id => u32(id)).reversed())
+  find(edit puzzles, index, threshold, reach)
 }
+
+fn Findings.pairs(self) -> List<Pair> { @matches.map(found => found.pair) }
 
 fn share_a_bucket(index: Index, pair: Pair) -> Bool {
   homes = List.filled_by(band_count, band => index.all_homes(band))
@@ -34,12 +39,12 @@ test "with no crowding, it reports just the close pairs that share a bucket" (
   threshold: Percent,
 ) {
   pictures = puzzles.map(puzzle => puzzle.picture())
-  index = Index.of(pictures)
+  index = plain.index_of(pictures)
   expected = plain.close_pairs(pictures, threshold).filter(pair => share_a_bucket(index, pair))
 
   // This is the least reach that leaves no bucket crowded.
-  found = find(pictures, index, threshold, max(pictures.size - 1, 0))
-  expect found.pairs == expected
+  found = search(pictures, threshold, max(pictures.size - 1, 0))
+  expect found.pairs() == expected
   expect found.crowded_buckets == 0
 }
 
@@ -49,7 +54,7 @@ test "in crowded buckets, it reports only close pairs, once each, and all identi
   reach: SmallReach,
 ) {
   pictures = puzzles.map(puzzle => puzzle.picture())
-  found = search(pictures, threshold, reach).pairs
+  found = search(pictures, threshold, reach).pairs()
   expect found == plain.close_pairs(pictures, threshold).filter(pair => found.has(pair))
   identical_pairs = plain.pairs_where(pictures.size, (a, b) => pictures[a] == pictures[b])
   expect identical_pairs.all(pair => found.has(pair))
@@ -59,7 +64,7 @@ test "in crowded buckets, it reports only close pairs, once each, and all identi
 test "identical puzzles are caught though others come between them in every bucket" {
   original = plain.scene(1)
   others = List.filled_by(900, cell => plain.flipped(original, [cell]))
-  index = Index.of(others + [original])
+  index = plain.index_of(others + [original])
   homes = List.filled_by(band_count, band => index.all_homes(band))
   cell = List.filled_by(900, at => at).find_where(at => homes.all(band => band[at] == band[900]))
   twin = others[cell else panic("no twin")]
@@ -67,13 +72,57 @@ test "identical puzzles are caught though others come between them in every buck
   pictures = List.filled_by(140, id => if id % 2 == 0 { original } else { twin })
   found = search(pictures, 100, default_reach)
   expect found.crowded_buckets == band_count
-  expect found.pairs == plain.pairs_where(140, (a, b) => a % 2 == b % 2)
+  expect found.pairs() == plain.pairs_where(140, (a, b) => a % 2 == b % 2)
 }
 
 test "the work in a crowded bucket is limited by the reach" {
   pictures = List.filled_by(100, cell => plain.flipped(plain.scene(1), [cell]))
-  crowd = Part { puzzles: List.filled_by(100, id => u32(id)), buckets: Buckets.pack([0; 100], 1) }
-  found = search_part(pictures, Index.of(pictures).sketches, crowd, 75, 2)
+  crowd = Part { slots: List.filled_by(100, id => u32(id)), buckets: Buckets.pack([0; 100], 1) }
+  found = search_part(Catalog.of(pictures), plain.index_of(pictures), crowd, 75, 2)
   expect found.crowded_buckets == 1
   expect found.comparisons == 99 + 98 and found.pairs.size == found.comparisons
+}
+
+// This is the whole search, as it was written before it was tuned.
+fn plain_search(pictures: [Picture], threshold: Percent, reach: Size) -> (List<Pair>, Int, Int) {
+  index = plain.index_of(pictures)
+  close = Set.of(plain.close_pairs(pictures, threshold))
+  var pairs = Set<Pair>(), comparisons = 0, crowded = 0
+  for band in 0..band_count {
+    homes = index.all_homes(band)
+    for _, bucket in index.ids.group_by(id => homes[id]) {
+      ids = bucket.sorted_by(id => pictures[id].rows)
+      crowded += Int(ids.size > reach + 1)
+      for i in 0..ids.size {
+        for j in i + 1..ids.size {
+          if j - i > reach and pictures[ids[i]] != pictures[ids[j]] { break }
+          comparisons += 1
+          if close.has(Pair.of(ids[i], ids[j])) { pairs.add(Pair.of(ids[i], ids[j])) }
+        }
+      }
+    }
+  }
+
+  (pairs.keys().sorted(), comparisons, crowded)
+}
+
+test "the pairs and the counts are the plain search's" (
+  puzzles: Puzzles,
+  threshold: Percent,
+  reach: SmallReach,
+) {
+  pictures = puzzles.map(puzzle => puzzle.picture())
+  found = search(pictures, threshold, reach)
+  expect (found.pairs(), found.comparisons, found.crowded_buckets)
+    == plain_search(pictures, threshold, reach)
+}
+
+test "so they are in a generated catalog, whose pictures are painted when they're wanted" {
+  (threshold, reach) = each((30, 1), (75, default_reach))
+  var (puzzles, order) =
+    catalog.generate(catalog.Recipe { count: 150, copy_percent: 20, max_edits: 16, seed: 2 })
+  pictures = puzzles.all_pictures()
+  found = find(edit puzzles, Index.of(puzzles, order), threshold, reach)
+  expect (found.pairs(), found.comparisons, found.crowded_buckets)
+    == plain_search(pictures, threshold, reach)
 }

@@ -1,4 +1,3 @@
-import ./index { Index }
 import ./picture { Picture }
 import ./plain
 import ./ranking { hash }
@@ -17,7 +16,7 @@ fn plain_sketch(picture: Picture) -> Sketch {
 
 // Checks the pair at the highest threshold that it meets.
 fn expect_kept(a: Picture, b: Picture) {
-  sketches = Index.of([a, b]).sketches
+  sketches = plain.index_of([a, b]).sketches
   expect sketches == [plain_sketch(a), plain_sketch(b)]
   (shared, total) = plain.shared_and_total(plain.patch_set(a), plain.patch_set(b))
   threshold = Percent.of(if total == 0 { 100 } else { 100 * shared / total }) else return
@@ -37,6 +36,6 @@ test "nor a pair that's exactly at the threshold" {
 }
 
 test "they do rule out unrelated scenes" {
-  sketches = Index.of(List.filled_by(100, seed => plain.scene(u64(seed)))).sketches
+  sketches = plain.index_of(List.filled_by(100, seed => plain.scene(u64(seed)))).sketches
   expect sketches[1..].all(other => not sketches[0].may_meet(other, 75))
 }

@@ -14,7 +14,7 @@ figure() { awk -v label="$1:" -v n="$2" '$1 == label { gsub(",", ""); print $n }
 # A million puzzles take a few seconds. The limit leaves room for a slow and busy machine.
 timeout 120 "$PROGRAM" > pairs 2> summary || fail "the run failed, or took minutes"
 [ "$(figure puzzles 2)" -eq 1000000 ] || fail "the default isn't a million puzzles"
-[ "$(figure index 2)" -eq 124 ] || fail "the index isn't 124 bytes a puzzle"
+[ "$(figure index 2)" -eq 128 ] || fail "the index isn't 128 bytes a puzzle"
 [ "$(figure index 7)" -gt 0 ] || fail "no bucket was crowded, so that case wasn't tried"
 [ "$(figure pairs 2)" -eq "$(wc -l < pairs)" ] || fail "the summary miscounts the pairs"
 sort -c -u -k1,1n -k2,2n pairs || fail "the pairs are out of order, or one is repeated"
