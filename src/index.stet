@@ -26,7 +26,15 @@ pub spec fn Index.is_of(self, puzzles: Catalog) -> Bool {
 }
 
 // `order` has each id once. Indexing is much faster if similar pictures are near each other in it.
-pub fn Index.of(puzzles: Catalog, take order: List<u32>) -> Index {
+//
+// This paints every picture once, so it also lets the caller see each batch. Each block of batches
+// has its own notes for that, and those are returned too.
+pub fn Index.of<T: Owned + Copy>(
+  puzzles: Catalog,
+  take order: List<u32>,
+  blank_notes: T,
+  inspect: pure fn(Batch, edit T),
+) -> (Index, List<T>) {
   require order.size == puzzles.count <= max_puzzles
 
   count = puzzles.count
@@ -35,13 +43,16 @@ pub fn Index.of(puzzles: Catalog, take order: List<u32>) -> Index {
   var ids = order, sketches = List.filled(count, Sketch.blank())
   var packed_homes =
     List.filled(count.ceil_div(batch_capacity) * rows_per_batch, [u32(0); lane_count])
-  parallel.each_index(count.ceil_div(block_size), block => {
+  var notes = List.filled(count.ceil_div(block_size), blank_notes)
+  parallel.each_index(notes.size, block => {
+    edit own_notes = notes[block]
     edit own_ids = ids.chunk_up_to(block, block_size)
     edit own_sketches = sketches.chunk_up_to(block, block_size)
     edit own_homes = packed_homes.chunk_up_to(block, block_size / batch_capacity * rows_per_batch)
     var signer = Signer.new(), number = 0
     each_batch(puzzles, own_ids.list(), members => {
       own_ids.chunk_up_to(number, batch_capacity).copy_from(members.ids[..members.size])
+      inspect(members, edit own_notes)
       signer.sign(members, edit own_sketches.chunk_up_to(number, batch_capacity))
       for band in 0..band_count {
         homes.pack(
@@ -55,7 +66,7 @@ pub fn Index.of(puzzles: Catalog, take order: List<u32>) -> Index {
     })
   })
 
-  Index { ids, sketches, packed_homes, width }
+  (Index { ids, sketches, packed_homes, width }, notes)
 }
 
 // Visits these puzzles in batches, which are full apart from the last. Mirrored scenes are kept

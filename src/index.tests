@@ -29,7 +29,7 @@ test "a generated catalog's slots hold their own puzzles' sketches and buckets" 
     seed: 4,
   })
 
-  index = Index.of(puzzles, order)
+  index = plain.indexed(puzzles, order)
   in_slot_order = plain.index_of(puzzles.pictures(index.ids))
   expect index.ids.sorted() == List.filled_by(puzzles.count, id => u32(id))
   expect index.sketches == in_slot_order.sketches

@@ -7,6 +7,7 @@ import ./index { Index }
 import ./misses
 import ./patches { Percent }
 import ./report { Summary }
+import ./sampler { Sampler }
 import ./search { Match }
 
 // Generates nonograms, plants altered copies among them, and prints the pairs that look alike.
@@ -55,11 +56,15 @@ fn run(options: Options) {
     seed: options.seed,
   })
 
-  index = Index.of(puzzles, order)
+  sample_size = min(options.sample, options.puzzles)
+  sample = Sampler.of(puzzles.first_pictures(sample_size), threshold)
+  (index, close_counts) = Index.of(puzzles, order, Map<u32, Int>(), (members, edit counts) => {
+    sample.count_close(members, edit counts)
+  })
+
   found = search.find(edit puzzles, index, threshold, search.default_reach)
   print_pairs(puzzles, found.matches, options.draw)
 
-  sample_size = min(options.sample, options.puzzles)
   summary = Summary {
     puzzles: options.puzzles,
     planted: puzzles.plants.size,
@@ -68,12 +73,7 @@ fn run(options: Options) {
     comparisons: found.comparisons,
     pairs: found.matches.size,
     threshold,
-    sample: misses.in_sample(
-      puzzles.first_pictures(if sample_size > 0 { puzzles.count } else { 0 }),
-      sample_size,
-      threshold,
-      found.matches,
-    ),
+    sample: misses.in_sample(sample_size, close_counts, found.matches),
     among_plants: misses.among_plants(puzzles, threshold, found.matches),
   }
 

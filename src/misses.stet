@@ -2,11 +2,8 @@
 import parallel
 import ./catalog { Catalog }
 import ./patches { Patches, Percent }
-import ./picture { Picture }
+import ./sampler { CloseCounts }
 import ./search { Match, Pair }
-
-// The patches of this many sampled puzzles stay in the cache while the catalog passes over them.
-const block_size = 64
 
 // Of some set of pairs, how many meet the threshold, and how many of those weren't reported.
 pub data Tally { close: Size, missed: Size } where missed <= close
@@ -15,36 +12,17 @@ pub data Tally { close: Size, missed: Size } where missed <= close
 // unrelated pairs would. `worth` is how many unrelated pairs the sample is at least as good as.
 pub data Sample { size: Size, tally: Tally, worth: F64 }
 
-// Compares each puzzle in a sample with every other puzzle, without using the index. A catalog is
-// in random order, so its first puzzles are a fair sample. `reported` must hold only close pairs,
-// once each.
-pub fn in_sample(pictures: [Picture], size: Size, threshold: Percent, reported: [Match]) -> Sample {
-  require size <= pictures.size
-
-  counts = parallel
-    .filled_by(size.ceil_div(block_size), block => {
-      start = block * block_size
-      count_close(pictures[start..], min(size - start, block_size), threshold)
-    })
-    .flatten()
-
-  close = counts.sum()
-  missed = close - reported.count(found => found.pair.first < size)
-  Sample { size, tally: Tally { close, missed }, worth: effective_size(counts) }
-}
-
-// For each of the first few pictures, counts the later ones that are close to it.
-simd fn count_close(pictures: [Picture], few: Size, threshold: Percent) -> List<Int> {
-  sampled = pictures[..few].map(picture => Patches.of(picture))
-  var counts = List.filled(few, 0)
-  for id, picture in pictures {
-    later = Patches.of(picture)
-    for at in 0..min(id, few) {
-      counts[at] += Int(later.overlap(sampled[at]).meets(threshold))
-    }
+// Sums up what a Sampler of the first `size` puzzles found in the whole catalog. A catalog is in
+// random order, so those are a fair sample. `reported` must hold only close pairs, once each.
+pub fn in_sample(size: Size, found: [CloseCounts], reported: [Match]) -> Sample {
+  var counts = List.filled(size, 0)
+  for some_counts in found {
+    for id, count in some_counts { counts[id] += count }
   }
 
-  counts
+  close = counts.sum()
+  missed = close - reported.count(one => one.pair.first < size)
+  Sample { size, tally: Tally { close, missed }, worth: effective_size(counts) }
 }
 
 // Kish's effective sample size, for groups of these sizes whose members all share one fate.

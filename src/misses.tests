@@ -1,6 +1,22 @@
+import ./index { Index }
+import ./picture { Picture }
 import ./plain
+import ./sampler { Sampler }
 
-// The sizes go past one block.
+fn sampled_from(pictures: [Picture], size: Size, threshold: Percent, reported: [Match]) -> Sample {
+  sample = Sampler.of(pictures[..size], threshold)
+  order = List.filled_by(pictures.size, id => u32(id))
+  (_, counts) = Index.of(
+    Catalog.of(pictures.list()),
+    order,
+    Map<u32, Int>(),
+    (members, edit own) => { sample.count_close(members, edit own) },
+  )
+
+  in_sample(size, counts, reported)
+}
+
+// The sizes go past one sheet, and one group.
 type SmallSize = Size where it <= 70
 type SmallCount = SmallSize where it > 0
 
@@ -17,7 +33,7 @@ test "it counts just the close pairs that were left out of a report" (
   })
 
   sampled = close.filter(pair => pair.first < sample_size or pair.second < sample_size)
-  expect in_sample(puzzles.all_pictures(), min(sample_size, count), threshold, reported).tally
+  expect sampled_from(puzzles.all_pictures(), min(sample_size, count), threshold, reported).tally
     == Tally { close: sampled.size, missed: sampled.count(pair => pair.second % 3 == 0) }
 
   planted = close.filter(pair => {
@@ -30,16 +46,16 @@ test "it counts just the close pairs that were left out of a report" (
     == Tally { close: planted.size, missed: planted.count(pair => pair.second % 3 == 0) }
 }
 
-test "each pair is counted once, wherever the sample and the blocks end" {
+test "each pair is counted once, wherever the sample and the sheets end" {
   size = each(0, 1, 63, 64, 65, 129)
   unsampled = 129 - size
   close = 129 * 128 / 2 - unsampled * (unsampled - 1) / 2
-  expect in_sample(List.filled(129, plain.scene(1)), size, 100, []).tally
+  expect sampled_from(List.filled(129, plain.scene(1)), size, 100, []).tally
     == Tally { close, missed: close }
 }
 
 fn worth(seeds: [u64], size: Size) -> F64 {
-  in_sample(seeds.map(seed => plain.scene(seed)), size, 100, []).worth
+  sampled_from(seeds.map(seed => plain.scene(seed)), size, 100, []).worth
 }
 
 test "unrelated pairs count in full, and the pairs of one puzzle count as one" {

@@ -23,8 +23,8 @@ pub type Patches {
   top: [u32; span],
   middle: [u32; span],
   bottom: [u32; span],
-  outline: [u32; span],
-  size: u32,
+  pub readonly outline: [u32; span],
+  pub readonly size: u32,
 }
 
 // How many patches two pictures both have, and how many they have between them. The ratio is their
@@ -59,7 +59,7 @@ pub inline fn mixed_windows(top: u32, middle: u32, bottom: u32) -> u32 {
   windows_touching(top | middle | bottom) & ~(solid & (solid <<% 1) & (solid <<% 2))
 }
 
-inline fn windows_touching(columns: u32) -> u32 { columns | (columns <<% 1) | (columns <<% 2) }
+pub inline fn windows_touching(columns: u32) -> u32 { columns | (columns <<% 1) | (columns <<% 2) }
 
 // A patch of this picture is also the other's if no cell in its window differs.
 pub inline fn Patches.overlap(self, other: Patches) -> Overlap {

@@ -62,5 +62,9 @@ pub fn flipped(take picture: Picture, cells: [Size]) -> Picture {
 
 // An index in which each picture's slot is its id.
 pub fn index_of(pictures: [Picture]) -> Index {
-  Index.of(Catalog.of(pictures.list()), List.filled_by(pictures.size, id => u32(id)))
+  indexed(Catalog.of(pictures.list()), List.filled_by(pictures.size, id => u32(id)))
+}
+
+pub fn indexed(puzzles: Catalog, order: [u32]) -> Index {
+  Index.of(puzzles, order.list(), false, (_, edit _notes) => {}).0
 }

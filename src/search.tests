@@ -23,7 +23,7 @@ fn Puzzle.picture(self) -> Picture {
 fn search(pictures: [Picture], threshold: Percent, reach: Size) -> Findings {
   // The slots are in the opposite order to the ids, so that mixing the two up is noticed.
   var puzzles = Catalog.of(pictures.list())
-  index = Index.of(puzzles, List.filled_by(pictures.size, id => u32(id)).reversed())
+  index = plain.indexed(puzzles, List.filled_by(pictures.size, id => u32(id)).reversed())
   find(edit puzzles, index, threshold, reach)
 }
 
@@ -122,7 +122,7 @@ test "so they are in a generated catalog, whose pictures are painted when they'r
   var (puzzles, order) =
     catalog.generate(catalog.Recipe { count: 150, copy_percent: 20, max_edits: 16, seed: 2 })
   pictures = puzzles.all_pictures()
-  found = find(edit puzzles, Index.of(puzzles, order), threshold, reach)
+  found = find(edit puzzles, plain.indexed(puzzles, order), threshold, reach)
   expect (found.pairs(), found.comparisons, found.crowded_buckets)
     == plain_search(pictures, threshold, reach)
 }

@@ -1,0 +1,52 @@
+import ./catalog { Recipe }
+import ./plain
+
+// Compares every pair exactly.
+fn plain_counts(sample: [Picture], members: Batch, threshold: Percent) -> CloseCounts {
+  sets = List.filled_by(members.size, at => Patches.of(members.picture(at)))
+  var counts = Map<u32, Int>()
+  for id, picture in sample {
+    own = Patches.of(picture)
+    for at, other in sets {
+      if members.ids[at] > id and own.overlap(other).meets(threshold) { counts.increment(u32(id)) }
+    }
+  }
+
+  counts
+}
+
+fn expect_plain_counts(sample: [Picture], members: Batch, threshold: Percent) {
+  var counts = Map<u32, Int>()
+  Sampler.of(sample, threshold).count_close(members, edit counts)
+  expect counts == plain_counts(sample, members, threshold)
+}
+
+// A full batch of one scene's copies agrees on most cells, so much is ruled out.
+test "it passes over no close pair in a batch of similar pictures" (
+  seed: u64,
+  cells: List<Size>,
+  threshold: Percent,
+) {
+  scene = plain.scene(seed)
+  pictures = List.filled_by(512, at => plain.flipped(scene, cells.first_items(at / 32)))
+  sample = List.filled_by(5, at => plain.flipped(scene, cells.last_items(4 * at)))
+  expect_plain_counts(sample, Batch.of(pictures), threshold)
+}
+
+test "nor in the batches of a catalog" {
+  threshold = each(20, 50, 75, 100)
+  (puzzles, order) =
+    catalog.generate(Recipe { count: 1200, copy_percent: 50, max_edits: 9, seed: 1 })
+  sample = puzzles.first_pictures(40)
+  var members = Batch.new()
+  for ids in order.chunks(512) {
+    members.clear()
+    for at, picture in puzzles.pictures(ids) { members.push(ids[at], picture) }
+    expect_plain_counts(sample, members, threshold)
+  }
+}
+
+test "nor among any pictures, or blank ones" (some_pictures: List<Picture>, threshold: Percent) {
+  pictures = [Picture.blank(), plain.solid()] + some_pictures.first_items(9).list()
+  expect_plain_counts(pictures, Batch.of(pictures + pictures), threshold)
+}
