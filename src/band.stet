@@ -9,7 +9,7 @@ import ./index { Index }
 import ./lanes { lane_count }
 import ./signature { band_count }
 
-const block_bits = 14
+const block_bits = 13
 const block_size = 1 << block_bits
 
 // A part has 2 to the power of this many buckets.
@@ -30,7 +30,7 @@ pub data Part { slots: List<u32>, buckets: Buckets }
 
 // Makes room for any one band of an index of that many puzzles.
 pub fn Band.new(count: Size) -> Band {
-  Band.with_parts(count, (count.bit_width() - 8).clamp(12, 32 - block_bits))
+  Band.with_parts(count, (count.bit_width() - 10).clamp(12, 32 - block_bits))
 }
 
 fn Band.with_parts(count: Size, part_bits: PartBits) -> Band {
@@ -64,7 +64,12 @@ simd fn sort_by_part(homes: [u32], part_bits: PartBits, edit entries: [u32], edi
 
   // Counting in `starts` itself would share cache lines with the cores that have the next blocks.
   var places = List.filled(starts.size, u32(0))
-  for home in homes { places[home >> part_bits] += 1 }
+  for start in 0..homes.size by lane_count {
+    // Other cores have read these entries since they were last written.
+    entries.prefetch(start)
+    for home in homes[start..].first_items(lane_count) { places[home >> part_bits] += 1 }
+  }
+
   for part in 1..places.size { places[part] += places[part - 1] }
   for at, home in reverse homes {
     edit place = places[home >> part_bits]
@@ -93,8 +98,8 @@ pub simd fn Band.part(self, number: Size) -> Part {
   var slots = List.filled(size + lane_count, u32(0))
   var filled = 0
   for block in 0..block_count {
-    if block + 4 < block_count {
-      (soon, soon_end) = @run(block + 4, number)
+    if block + 8 < block_count {
+      (soon, soon_end) = @run(block + 8, number)
       for at in soon..soon_end + lane_count by lane_count { @entries.prefetch(at) }
     }
 

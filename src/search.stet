@@ -16,8 +16,8 @@ import ./sketch { Sketch }
 // for that to cover every pair is crowded.
 pub const default_reach = 64
 
-// Sketches are read in no useful order, so they're fetched from memory this many buckets ahead.
-const prefetch_distance = 8
+// Sketches are read in no useful order, so they're fetched from memory this many places ahead.
+const prefetch_distance = 16
 
 pub data Pair { first: u32, second: u32 }
 
@@ -158,22 +158,34 @@ simd fn search_part(
   least: u32 = if reach >= 2 { 4 } else { 2 }
   larger = buckets_where(starts, size => size >= least)
   var slots = List<u32>(), fetched = 0
-  for at, number in larger {
-    while fetched < min(at + prefetch_distance / 2, larger.size) {
-      for place in part.buckets.bucket(larger[fetched]) { sketches.prefetch(part.slots[place]) }
+  for number in larger {
+    for place in part.buckets.bucket(number) { slots.push(part.slots[place]) }
+  }
+
+  var start = 0
+  for number in larger {
+    size = part.buckets.bucket(number).size
+    bucket = slots[start..start + size]
+    while fetched < min(start + prefetch_distance, slots.size) {
+      sketches.prefetch(slots[fetched])
       fetched += 1
     }
 
-    slots.clear()
-    for place in part.buckets.bucket(number) { slots.push(part.slots[place]) }
-    if slots.size > reach + 1 {
-      found.compare_crowd(puzzles, index, slots, threshold, reach)
+    if size > reach + 1 {
+      found.compare_crowd(puzzles, index, bucket, threshold, reach)
     } else {
-      found.comparisons += slots.size * (slots.size - 1) / 2
-      for i in 1..slots.size {
-        for j in 0..i { found.compare(sketches, slots[i], slots[j], threshold) }
+      found.comparisons += size * (size - 1) / 2
+      for i, slot in bucket {
+        if fetched < slots.size {
+          sketches.prefetch(slots[fetched])
+          fetched += 1
+        }
+
+        for j in 0..i { found.compare(sketches, slot, bucket[j], threshold) }
       }
     }
+
+    start += size
   }
 
   found
@@ -208,23 +220,21 @@ inline fn Leads.compare_small(
   size: Size,
   threshold: Percent,
 ) {
-  var slots = List.filled((numbers.size + prefetch_distance) * size, u32(0))
-  for at, number in numbers {
-    start = Int(part.buckets.starts[number])
-    for i in 0..size {
-      slots[at * size + i] = part.slots[part.buckets.members[start + i]]
-    }
-  }
-
   @comparisons += numbers.size * size * (size - 1) / 2
-  for at in 0..numbers.size {
-    for i in 0..size {
-      sketches.prefetch(slots[(at + prefetch_distance) * size + i])
+  var slots = List.filled(numbers.size * size, u32(0))
+  for at in 0..numbers.size + prefetch_distance {
+    if at < numbers.size {
+      start = Int(part.buckets.starts[numbers[at]])
+      for i in 0..size {
+        slots[at * size + i] = part.slots[part.buckets.members[start + i]]
+        sketches.prefetch(slots[at * size + i])
+      }
     }
 
-    for i in 1..size {
-      for j in 0..i {
-        @compare(sketches, slots[at * size + i], slots[at * size + j], threshold)
+    if at >= prefetch_distance {
+      bucket = slots.chunk(at - prefetch_distance, size)
+      for i in 1..size {
+        for j in 0..i { @compare(sketches, bucket[i], bucket[j], threshold) }
       }
     }
   }
