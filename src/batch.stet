@@ -1,68 +1,15 @@
 // Up to 512 pictures that are worked on together.
-import ./lanes { Words, lane_count }
-import ./patches { mixed_windows }
-import ./picture { Picture, Row, side }
+import hint
+import ./canvas { Canvas }
+import ./lanes { Words, lane_count, no_words }
+import ./patches { mixed_windows, span }
+import ./picture { side }
 
 pub const sheet_count = 32
 pub const batch_capacity = sheet_count * lane_count
 
-pub type Member = Int where 0 <= it < batch_capacity
-
-// Member m is in lane m % 16 of sheet m / 16. The lanes after the last member hold pictures that
-// mean nothing.
-pub type Batch {
-  pub readonly sheets: [[[Row; lane_count]; side]; sheet_count],
-  pub readonly ids: [u32; batch_capacity],
-  pub readonly size: Size where it <= batch_capacity,
-}
-
-pub fn Batch.new() -> Batch {
-  Batch { sheets: [[[0; lane_count]; side]; sheet_count], ids: [0; batch_capacity], size: 0 }
-}
-
-pub inline fn Batch.push(edit self, id: u32, picture: Picture) {
-  require @size < batch_capacity
-
-  at: Member = @size
-  for y in 0..side {
-    @sheets[at / lane_count][y][at % lane_count] = picture.rows[y]
-  }
-
-  @ids[at] = id
-  @size += 1
-}
-
-pub fn Batch.clear(edit self) { @size = 0 }
-
-pub fn Batch.picture(self, at: Member) -> Picture {
-  var picture = Picture.blank()
-  for y in 0..side {
-    picture.rows[y] = @sheets[at / lane_count][y][at % lane_count]
-  }
-
-  picture
-}
-
-pub fn Batch.of(pictures: [Picture]) -> Batch {
-  var batch = Batch.new()
-  for id, picture in pictures { batch.push(u32(id), picture) }
-  batch
-}
-
-// How many patches each of a sheet's members has.
-pub inline fn Batch.patch_counts(self, sheet: Int) -> Words {
-  var top: Words = [0; lane_count], middle: Words = [0; lane_count], counts: Words = [0; lane_count]
-  for y in 0..side + 2 {
-    bottom = if y < side { lanes.words(k => @sheets[sheet][y][k]) } else { [0; lane_count] }
-    for k in 0..lane_count {
-      counts[k] += u32(mixed_windows(top[k], middle[k], bottom[k]).count_ones())
-    }
-
-    (top, middle) = (middle, bottom)
-  }
-
-  counts
-}
+// Member m is in lane m % 16 of sheet m / 16.
+pub type Sheet = Int where 0 <= it < sheet_count
 
 // A number for each member.
 pub type Column = [Words; sheet_count]
@@ -70,8 +17,128 @@ pub type Column = [Words; sheet_count]
 // A bit for each member, which is bit m / 16 of lane m % 16.
 pub type Plane = Words
 
+// Rows are counted from two above the picture, to two below it. Those four are blank.
+pub const padded_side = side + 4
+pub type PaddedRow = Int where 0 <= it < padded_side
+
+// Members are added a vector at a time, which can run past the capacity.
+const room = batch_capacity + lane_count
+
+// While a batch is being visited, the lanes after its last member hold blank pictures.
+pub type Batch {
+  rows: [[u32; room]; padded_side],
+  ids: [u32; room],
+  added: Size where it < room,
+  // This is only up to date while the batch is being visited.
+  pub readonly patch_counts: Column,
+}
+
+pub fn Batch.new() -> Batch {
+  Batch {
+    rows: [[0; room]; padded_side],
+    ids: [0; room],
+    added: 0,
+    patch_counts: [no_words; sheet_count],
+  }
+}
+
+pub inline fn Batch.size(self) -> Size { min(@added, batch_capacity) }
+
+pub inline fn Batch.members(self) -> [u32] { @ids[..@size()] }
+
+// A bit for each of a sheet's lanes that holds a member.
+pub inline fn Batch.lanes_in(self, sheet: Sheet) -> u32 {
+  (u32(1) << (@added - lane_count * sheet).clamp(0, lane_count)) - 1
+}
+
+pub inline fn Batch.ids_in(self, sheet: Sheet) -> Words {
+  lanes.words(k => @ids[lane_count * sheet + k])
+}
+
+pub inline fn Batch.row(self, sheet: Sheet, y: PaddedRow) -> Words {
+  lanes.words(k => @rows[y][lane_count * sheet + k])
+}
+
+// Adds the pictures whose bits are set in `which`. If that fills the batch, it's flushed.
+pub inline fn Batch.add(edit self, ids: Words, pictures: Canvas, which: u32, visit: fn(Batch)) {
+  @append(ids, pictures, which)
+  if @added >= batch_capacity { @flush(visit) }
+}
+
+simd fn Batch.append(edit self, ids: Words, pictures: Canvas, which: u32) {
+  require @added < batch_capacity
+
+  hint.no_inline()
+  picks = set_lanes(which)
+  at = @added
+  for y in 0..side {
+    from = pictures.rows[y]
+    picked = lanes.words(k => from[picks[k] % lane_count])
+    for k in 0..lane_count { @rows[y + 2][at + k] = picked[k] }
+    @rows[y + 2].prefetch(at + 2 * lane_count)
+  }
+
+  picked = lanes.words(k => ids[picks[k] % lane_count])
+  for k in 0..lane_count { @ids[at + k] = picked[k] }
+  @added += which.count_ones()
+}
+
+// Lists the bits that are set among the low sixteen. What follows them means nothing.
+inline fn set_lanes(which: u32) -> Words {
+  var nibbles: u64 = 0
+  for k in reverse 0..lane_count {
+    nibbles = if (which >> k) & 1 == 1 { (nibbles <<% 4) | u64(k) } else { nibbles }
+  }
+
+  lanes.words(k => u32((nibbles >> (4 * k)) & 15))
+}
+
+// Visits the batch if it has members, and then starts the next with any that didn't fit.
+pub inline fn Batch.flush(edit self, visit: fn(Batch)) {
+  if @added == 0 { return }
+
+  @finish()
+  visit(self)
+  @start_next()
+}
+
+fn Batch.start_next(edit self) {
+  for edit row in @rows { row.copy_items(batch_capacity, 0, lane_count) }
+  @ids.copy_items(batch_capacity, 0, lane_count)
+  @added -= @size()
+}
+
+simd fn Batch.finish(edit self) {
+  hint.no_inline()
+  if @added < batch_capacity {
+    for edit row in @rows { row[@added..].fill(0) }
+  }
+
+  @patch_counts.fill(no_words)
+  for sheet in 0..@size().ceil_div(lane_count) {
+    var counts = no_words
+    for y in 0..span {
+      (top, middle, bottom) = (@row(sheet, y), @row(sheet, y + 1), @row(sheet, y + 2))
+      for k in 0..lane_count {
+        counts[k] += u32(mixed_windows(top[k], middle[k], bottom[k]).count_ones())
+      }
+    }
+
+    @patch_counts[sheet] = counts
+  }
+}
+
+pub fn Batch.canvas(self, sheet: Sheet) -> Canvas {
+  var canvas = Canvas.blank()
+  for y in 0..side {
+    for k in 0..lane_count { canvas.rows[y][k] = @row(sheet, y + 2)[k] }
+  }
+
+  canvas
+}
+
 // Turns a number for each member into a plane for each of its 32 bits, or the other way around.
-pub inline fn transpose(from: fn(Int) -> Words, edit to: [Words; 32]) {
+pub inline fn transpose(from: fn(Sheet) -> Words, edit to: [Words; 32]) {
   for first in 0..8 {
     var rows = [from(first), from(first + 8), from(first + 16), from(first + 24)]
     for at in 0..2 { exchange(edit rows, at, at + 2, 16, 0x0000_ffff) }

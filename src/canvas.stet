@@ -3,7 +3,7 @@
 import ./lanes { Lane, Small, Words, lane_count }
 import ./picture { Picture, Row, side }
 
-pub type Canvas { rows: [[Row; lane_count]; side] }
+pub data Canvas { rows: [[Row; lane_count]; side] }
 
 pub type Paint = ink | paper
 
@@ -15,10 +15,18 @@ const all_cells: Row = (1 << side) - 1
 
 pub inline fn Canvas.blank() -> Canvas { Canvas { rows: [[0; lane_count]; side] } }
 
+pub inline fn Canvas.clear(edit self) {
+  for edit row in @rows { row = [0; lane_count] }
+}
+
 pub inline fn Canvas.picture(self, k: Lane) -> Picture {
   var picture = Picture.blank()
   for y in 0..side { picture.rows[y] = @rows[y][k] }
   picture
+}
+
+pub inline fn Canvas.set_picture(edit self, k: Lane, picture: Picture) {
+  for y in 0..side { @rows[y][k] = picture.rows[y] }
 }
 
 // The columns or the rows from `first` up to `end`, as bits.

@@ -7,7 +7,7 @@ import random { Rng }
 import ./buckets { Buckets }
 import ./lanes { lane_count }
 import ./picture { Picture, side }
-import ./scenes
+import ./scenes { Painting }
 
 // A puzzle is known by its place in the catalog. The index keeps that in 32 bits.
 pub const max_puzzles = 0xffff_ffff
@@ -69,7 +69,7 @@ fn make_copies(recipe: Recipe, plants: [Plant], edit rng: Rng) -> List<Picture> 
   var copies = List.filled(plants.size, Picture.blank())
   copies.parallel_chunks(chunk_size, (start, edit chunk) => {
     originals = plants[start..start + chunk.size].map(plant => plant.original)
-    scenes.paint_each(recipe.seed, originals, (at, picture, _) => { chunk[at] = picture })
+    scenes.paint_each(recipe.seed, originals, (edit painting) => painting.copy_to(edit chunk))
   })
 
   for edit picture in copies {
@@ -146,39 +146,59 @@ inline fn PlantNumbers.rank(self, id: u32) -> Int {
   @copies_before[id / 64] + (@is_copy[id / 64] & ((u64(1) << Int(id % 64)) - 1)).count_ones()
 }
 
-inline fn PlantNumbers.get(self, id: u32) -> Int? {
-  if (@is_copy[id / 64] >> Int(id % 64)) & 1 == 1 { Int(@numbers[@rank(id)]) } else { none }
+inline fn PlantNumbers.number(self, id: u32) -> u32 { @numbers[@rank(id)] }
+
+fn PlantNumbers.places_of_copies(self, ids: [u32]) -> List<u32> {
+  var places = List.filled(ids.size, u32(0)), count = 0
+  for at, id in ids {
+    places[count] = u32(at)
+    count += Int((@is_copy[id / 64] >> Int(id % 64)) & 1)
+  }
+
+  places.truncate(count)
+  places
 }
 
-// Visits the pictures with these ids in no set order, each with its place in the list. It also says
-// whether a picture is known to be of a mirrored scene.
-pub inline fn Catalog.each_picture(self, ids: [u32], visit: fn(Size, Picture, Bool)) {
+// Visits the pictures with these ids, some at a time, in no set order.
+pub inline fn Catalog.each_painting(self, ids: [u32], visit: fn(Painting)) {
   if not @kept.is_empty() {
-    for at, id in ids {
-      if at + 8 < ids.size { @kept.prefetch(ids[at + 8]) }
-      visit(at, @kept[id], false)
+    for start in 0..ids.size by lane_count {
+      var painting = Painting { size: min(lane_count, ids.size - start) }
+      for k in 0..painting.size {
+        painting.places[k] = u32(start + k)
+        painting.canvas.set_picture(k, @kept[ids[start + k]])
+      }
+
+      visit(painting)
     }
 
     return
   }
 
-  // A copy's original is painted too, since that says which way it faces.
-  scene_ids = ids.map(id => {
-    if @plant_numbers.get(id) is some(number) { @plants[number].original } else { id }
-  })
+  // A copy's original is painted first, since that says which way it faces. The copies are looked
+  // up in a loop of their own, so that their cache misses overlap.
+  var scene_ids = ids.list(), numbers = List.filled(ids.size, u32(0))
+  for at in @plant_numbers.places_of_copies(ids) {
+    numbers[at] = @plant_numbers.number(ids[at])
+    scene_ids[at] = @plants[numbers[at]].original
+    @copies.prefetch(numbers[at])
+  }
 
-  scenes.paint_each(@seed, scene_ids, (at, scene, is_mirrored) => {
-    if @plant_numbers.get(ids[at]) is some(number) {
-      visit(at, @copies[number], is_mirrored)
-    } else {
-      visit(at, scene, is_mirrored)
+  scenes.paint_each(@seed, scene_ids, (edit painting) => {
+    for k in 0..painting.size {
+      at = painting.places[k]
+      if scene_ids[at] != ids[at] { painting.canvas.set_picture(k, @copies[numbers[at]]) }
     }
+
+    visit(painting)
   })
 }
 
 pub simd fn Catalog.pictures(self, ids: [u32]) -> List<Picture> {
+  if not @kept.is_empty() { return ids.map(id => @kept[id]) }
+
   var pictures = List.filled(ids.size, Picture.blank())
-  @each_picture(ids, (at, picture, _) => { pictures[at] = picture })
+  @each_painting(ids, painting => painting.copy_to(edit pictures))
   pictures
 }
 

@@ -5,14 +5,13 @@
 // bottom two of the window above it. So only the heads that were seen there need to be tried, with
 // each of the 8 bottom rows.
 import arrays
+import hint
 import masks
 import cpu/simd512
-import ./batch { Batch, Plane }
+import ./batch { Batch, PaddedRow, Plane, padded_side }
 import ./lanes { Lane, lane_count }
-import ./patches { Patch, patch_bits }
-import ./picture { side }
+import ./patches { Patch, patch_bits, span }
 
-const span = side + 2
 const max_heads = 64 * span
 
 type Head = u32 where it < (1 << patch_bits) - 7 * 64
@@ -21,7 +20,7 @@ type WindowRow = Int where 0 <= it < span
 
 // Entry 8 * (32 * y + x) + p has the members whose three cells in the top row of the window at x
 // and y have the pattern p. Two more rows of these cover the rest of the lowest windows.
-type Triples = [Plane; 8 * span * (span + 2)]
+type Triples = [Plane; 8 * span * padded_side]
 
 // This is large, so keep it in a Box, and use it for one batch after another.
 pub type Census {
@@ -39,7 +38,7 @@ pub type Census {
 
 pub inline fn Census.new() -> Box<Census> {
   Box.of(Census {
-    triples: [[0; lane_count]; 8 * span * (span + 2)],
+    triples: [[0; lane_count]; 8 * span * padded_side],
     wanted: [0; 8 * span],
     heads: [0; max_heads],
     bottoms: [0; max_heads + 8],
@@ -50,12 +49,12 @@ pub inline fn Census.new() -> Box<Census> {
 // Puts the batch's distinct patches at the start of `found`, and returns how many there are.
 pub simd fn Census.list(edit self, pictures: Batch, edit found: List<Patch>) -> Size {
   simd512.enable()
-  @load_row(pictures, -2)
-  @load_row(pictures, -1)
+  @load_row(pictures, 0)
+  @load_row(pictures, 1)
   @wanted = [0; 8 * span]
   var count = 0
   for y in 0..span {
-    @load_row(pictures, y)
+    @load_row(pictures, y + 2)
     head_count = @try_heads(y)
     if found.size < count + 8 * head_count { found.grow_to(count + 8 * head_count, 0) }
     count += @list_row(head_count, edit found[count..])
@@ -73,19 +72,16 @@ pub inline fn Census.owners(self, patch: Patch) -> Plane {
   lanes.words(k => top[k] & middle[k] & bottom[k])
 }
 
-type CellRow = Int where -2 <= it < span
-
-simd fn Census.load_row(edit self, pictures: Batch, y: CellRow) {
+simd fn Census.load_row(edit self, pictures: Batch, y: PaddedRow) {
+  hint.no_inline()
   var cells: [Plane; 32] = [[0; lane_count]; 32]
-  if 0 <= y < side {
-    batch.transpose(sheet => lanes.words(k => pictures.sheets[sheet][y][k]), edit cells)
-  }
+  batch.transpose(sheet => pictures.row(sheet, y), edit cells)
 
   var left: Plane = [0; lane_count], middle: Plane = [0; lane_count]
   for x in 0..span {
     right = cells[x]
     for pattern in 0..8 {
-      @triples[8 * (span * (y + 2) + x) + pattern] = lanes.words(k => {
+      @triples[8 * (span * y + x) + pattern] = lanes.words(k => {
         (if pattern & 1 != 0 { left[k] } else { ~left[k] })
           & (if pattern & 2 != 0 { middle[k] } else { ~middle[k] })
           & (if pattern & 4 != 0 { right[k] } else { ~right[k] })

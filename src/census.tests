@@ -1,5 +1,5 @@
 import random
-import ./picture { Picture }
+import ./picture { Picture, side }
 import ./plain
 
 fn expect_plain_census(pictures: [Picture]) {
@@ -10,7 +10,7 @@ fn expect_plain_census(pictures: [Picture]) {
     }
   }
 
-  count = census.list(Batch.of(pictures), edit found)
+  count = census.list(plain.batch_of(pictures), edit found)
   expect found[..count].map(patch => u32(patch)).sorted() == expected.keys().sorted()
   for patch, owners in expected { expect census.owners(patch) == owners }
 }

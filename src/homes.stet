@@ -1,5 +1,6 @@
 // Each puzzle's bucket in each band, which is all that's kept of its signature. A band has as many
 // buckets as there are puzzles, so a puzzle has about one neighbor by chance.
+import hint
 import cpu/simd512
 import ./batch { Column, sheet_count }
 import ./lanes { Words, lane_count }
@@ -15,6 +16,7 @@ pub simd fn pack(keys: Column, count: Size, edit packed: [Words]) {
   require packed.size == width_for(count)
 
   simd512.enable()
+  hint.no_inline()
   width = packed.size
   var rows = [[u32(0); lane_count]; 33]
   for sheet in 0..sheet_count {

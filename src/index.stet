@@ -4,7 +4,6 @@ import ./batch { Batch, batch_capacity, sheet_count }
 import ./catalog { Catalog, max_puzzles }
 import ./homes { Width }
 import ./lanes { Words, lane_count }
-import ./picture { Picture }
 import ./signature { Signer, band_count }
 import ./sketch { Sketch }
 
@@ -51,7 +50,7 @@ pub fn Index.of<T: Owned + Copy>(
     edit own_homes = packed_homes.chunk_up_to(block, block_size / batch_capacity * rows_per_batch)
     var signer = Signer.new(), number = 0
     each_batch(puzzles, own_ids.list(), members => {
-      own_ids.chunk_up_to(number, batch_capacity).copy_from(members.ids[..members.size])
+      own_ids.chunk_up_to(number, batch_capacity).copy_from(members.members())
       inspect(members, edit own_notes)
       signer.sign(members, edit own_sketches.chunk_up_to(number, batch_capacity))
       for band in 0..band_count {
@@ -71,25 +70,20 @@ pub fn Index.of<T: Owned + Copy>(
 
 // Visits these puzzles in batches, which are full apart from the last. Mirrored scenes are kept
 // apart from the others, as they have different patches.
-simd fn each_batch(puzzles: Catalog, ids: [u32], visit: fn(Batch)) {
-  var batches = List.filled(2, Batch.new())
-  puzzles.each_picture(ids, (at, picture, is_mirrored) => {
-    add(edit batches[Int(is_mirrored)], ids[at], picture, visit)
+fn each_batch(puzzles: Catalog, ids: [u32], visit: fn(Batch)) {
+  var plain = Box.of(Batch.new()), mirrored = Box.of(Batch.new())
+  puzzles.each_painting(ids, painting => {
+    own_ids = lanes.words(k => ids[painting.places[k]])
+    present = (u32(1) << painting.size) - 1
+    plain.add(own_ids, painting.canvas, present & ~painting.mirrored, visit)
+    mirrored.add(own_ids, painting.canvas, present & painting.mirrored, visit)
   })
 
-  for at in 0..batches[1].size {
-    add(edit batches[0], batches[1].ids[at], batches[1].picture(at), visit)
+  for sheet in 0..mirrored.size().ceil_div(lane_count) {
+    plain.add(mirrored.ids_in(sheet), mirrored.canvas(sheet), mirrored.lanes_in(sheet), visit)
   }
 
-  if batches[0].size > 0 { visit(batches[0]) }
-}
-
-inline fn add(edit members: Batch, id: u32, picture: Picture, visit: fn(Batch)) {
-  members.push(id, picture)
-  if members.size == batch_capacity {
-    visit(members)
-    members.clear()
-  }
+  plain.flush(visit)
 }
 
 pub inline fn Index.count(self) -> Size { @sketches.size }

@@ -5,7 +5,7 @@ test "a puzzle's key chooses its bucket in each band" (seeds: List<u8>) {
   pictures = seeds.map(seed => plain.scene(seed)).first_items(batch_capacity).list()
   index = plain.index_of(pictures)
   var signer = Signer.new(), sketches = List.filled(pictures.size, Sketch.blank())
-  signer.sign(Batch.of(pictures), edit sketches)
+  signer.sign(plain.batch_of(pictures), edit sketches)
   for band in 0..band_count {
     expect index.all_homes(band) == List.filled_by(pictures.size, at => {
       u32(ranking.hash(signer.keys[band][at / 16][at % 16]).mul_high(u64(pictures.size)))

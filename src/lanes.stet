@@ -7,6 +7,8 @@ pub type Lane = Int where 0 <= it < lane_count
 
 pub type Words = [u32; lane_count]
 
+pub const no_words: Words = [0; lane_count]
+
 // A scene's sizes and places. Their range shows that sums of them can't overflow.
 pub type Small = i32 where -64 <= it < 64
 
@@ -44,4 +46,24 @@ pub inline fn first_words(numbers: [u32]) -> Words {
   var lanes: Words = [0; lane_count]
   lanes[..numbers.size].copy_from(numbers)
   lanes
+}
+
+// Swaps lanes with rows.
+pub inline fn transposed(rows: [Words; lane_count]) -> [Words; lane_count] {
+  interleaved(interleaved(interleaved(interleaved(rows))))
+}
+
+inline fn interleaved(rows: [Words; lane_count]) -> [Words; lane_count] {
+  var mixed = [no_words; lane_count]
+  for at in 0..lane_count / 2 {
+    (a, b) = (rows[at], rows[at + lane_count / 2])
+    mixed[2 * at] = words(k => if k % 2 == 0 { a[k / 2] } else { b[k / 2] })
+    mixed[2 * at + 1] = words(k => if k % 2 == 0 { a[8 + k / 2] } else { b[8 + k / 2] })
+  }
+
+  mixed
+}
+
+test "transposing swaps lanes with rows" (rows: [Words; lane_count]) {
+  for at, row in transposed(rows) { expect row == words(k => rows[k][at]) }
 }

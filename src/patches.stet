@@ -10,7 +10,7 @@ import ./similarity {
 
 // There are this many windows each way. The one at x and y has that cell at its bottom right, and
 // a row of windows fills a u32.
-const span = side + 2
+pub const span = side + 2
 
 // From the top bit down: the window's y and x, in five bits each, and then its bottom, middle and
 // top rows, in three bits each.

@@ -1,6 +1,8 @@
 // Slow and obvious versions of the rules, for the tests to compare with. They look at one cell at a
 // time, and use nothing of the fast code's.
 import random
+import ./batch { Batch }
+import ./canvas { Canvas }
 import ./catalog { Catalog }
 import ./index { Index }
 import ./picture { Picture, side }
@@ -67,4 +69,17 @@ pub fn index_of(pictures: [Picture]) -> Index {
 
 pub fn indexed(puzzles: Catalog, order: [u32]) -> Index {
   Index.of(puzzles, order.list(), false, (_, edit _notes) => {}).0
+}
+
+// A batch of up to 512 pictures, whose ids are their places.
+pub fn batch_of(pictures: [Picture]) -> Batch {
+  var filling = Batch.new(), filled = Batch.new()
+  for id, picture in pictures {
+    var canvas = Canvas.blank()
+    canvas.set_picture(id % 7, picture)
+    filling.add([u32(id); 16], canvas, u32(1) << (id % 7), members => { filled = members })
+  }
+
+  filling.flush(members => { filled = members })
+  filled
 }

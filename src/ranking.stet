@@ -2,6 +2,7 @@
 //
 // A counting sort on the hash's top bits leaves each bin nearly in order. Eight bins are then
 // finished at once, so they're kept side by side, in the columns of a block of rows.
+import hint
 import cpu/simd512
 import ./patches { Patch, patch_bits }
 
@@ -30,7 +31,8 @@ pub type Ranking {
   sorted: List<Entry>,
   // Where each cell's next entry goes in `sorted`.
   places: [u32; cells_per_bin * bin_count],
-  sizes: [u32; bin_count],
+  // Each bin's number of entries, times the number of columns.
+  lengths: [u32; bin_count],
   block_starts: [Size; block_count + 1],
 }
 
@@ -54,7 +56,7 @@ pub fn Ranking.new() -> Ranking {
     unsorted: [],
     sorted: [],
     places: [0; cells_per_bin * bin_count],
-    sizes: [0; bin_count],
+    lengths: [0; bin_count],
     block_starts: [0; block_count + 1],
   }
 }
@@ -62,17 +64,16 @@ pub fn Ranking.new() -> Ranking {
 pub fn Ranking.sort(edit self, patches: [Patch]) {
   @cells.grow_to(patches.size, 0)
   @unsorted.grow_to(patches.size, 0)
-  edit cells = @cells[..patches.size]
-  edit unsorted = @unsorted[..patches.size]
-  hash_all(patches, edit cells, edit unsorted)
+  hash_all(patches, edit @cells[..patches.size], edit @unsorted[..patches.size])
 
   @places.fill(0)
-  for cell in cells { @places[cell] += 1 }
-  lay_out(edit @places, edit @sizes, edit @block_starts)
+  for cell in @cells[..patches.size] { @places[cell] += columns }
+  for block in 0..block_count { @lay_out(block) }
 
   @sorted.grow_to(@block_starts[block_count], 0)
   edit sorted = @sorted[..@block_starts[block_count]]
   sorted.fill(padding)
+  (cells, unsorted) = (@cells[..patches.size], @unsorted[..patches.size])
   for at, cell in cells {
     if at + 8 < cells.size { sorted.prefetch(@places[cells[at + 8]]) }
     sorted[@places[cell]] = unsorted[at]
@@ -97,28 +98,29 @@ simd fn hash_all(patches: [Patch], edit cells: [Cell], edit entries: [Entry]) {
   }
 }
 
-// Turns each cell's count into the place of its first entry.
-simd fn lay_out(
-  edit places: [u32; cells_per_bin * bin_count],
-  edit sizes: [u32; bin_count],
-  edit block_starts: [Size; block_count + 1],
-) {
-  for block in 0..block_count {
-    var next = [u32(0); columns], total = [u32(0); columns]
-    for k in 0..columns { next[k] = u32(block_starts[block] + k) }
-    for cell in 0..cells_per_bin {
-      at = cell * bin_count + block * columns
-      var counts = [u32(0); columns]
-      for k in 0..columns { counts[k] = places[at + k] }
-      for k in 0..columns { places[at + k] = next[k] + columns * total[k] }
-      for k in 0..columns { total[k] += counts[k] }
-    }
+type Block = Int where 0 <= it < block_count
 
-    var longest: u32 = 0
-    for k in 0..columns { longest = max(longest, total[k]) }
-    for k in 0..columns { sizes[block * columns + k] = total[k] }
-    block_starts[block + 1] = block_starts[block] + columns * max(Int(longest), window)
+// Turns the count of each of a block's cells into the place of its first entry.
+simd fn Ranking.lay_out(edit self, block: Block) {
+  hint.no_inline()
+  var first = [u32(0); columns]
+  for k in 0..columns { first[k] = u32(@block_starts[block] + k) }
+  var next = copy first
+  for cell in 0..cells_per_bin {
+    at = cell * bin_count + block * columns
+    var rows = [u32(0); columns]
+    for k in 0..columns { rows[k] = @places[at + k] }
+    for k in 0..columns { @places[at + k] = next[k] }
+    for k in 0..columns { next[k] += rows[k] }
   }
+
+  var longest = window * columns
+  for k in 0..columns {
+    @lengths[block * columns + k] = next[k] - first[k]
+    longest = max(longest, next[k] - first[k])
+  }
+
+  @block_starts[block + 1] = @block_starts[block] + longest
 }
 
 const window = 6
@@ -159,7 +161,7 @@ simd fn sort_nearby(edit rows: [Entry]) -> Bool {
 // Visits a bin's patches with their hashes, from the least hash up.
 pub inline fn Ranking.for_each(self, bin: Bin, visit: fn(Patch, Int)) {
   start = @block_starts[bin / columns]
-  rows = @sorted[start..start + columns * Int(@sizes[bin])]
+  rows = @sorted[start..start + @lengths[bin]]
   for at in bin % columns..rows.size by columns {
     visit(u32(rows[at] % (1 << patch_bits)), rows[at] >> patch_bits)
   }

@@ -1,23 +1,23 @@
 import ./catalog { Recipe }
 import ./plain
 
-// Compares every pair exactly.
-fn plain_counts(sample: [Picture], members: Batch, threshold: Percent) -> CloseCounts {
-  sets = List.filled_by(members.size, at => Patches.of(members.picture(at)))
+// Compares every pair exactly. The members' ids are their places.
+fn plain_counts(sample: [Picture], members: [Picture], threshold: Percent) -> CloseCounts {
+  sets = members.map(picture => Patches.of(picture))
   var counts = Map<u32, Int>()
   for id, picture in sample {
     own = Patches.of(picture)
     for at, other in sets {
-      if members.ids[at] > id and own.overlap(other).meets(threshold) { counts.increment(u32(id)) }
+      if at > id and own.overlap(other).meets(threshold) { counts.increment(u32(id)) }
     }
   }
 
   counts
 }
 
-fn expect_plain_counts(sample: [Picture], members: Batch, threshold: Percent) {
+fn expect_plain_counts(sample: [Picture], members: [Picture], threshold: Percent) {
   var counts = Map<u32, Int>()
-  Sampler.of(sample, threshold).count_close(members, edit counts)
+  Sampler.of(sample, threshold).count_close(plain.batch_of(members), edit counts)
   expect counts == plain_counts(sample, members, threshold)
 }
 
@@ -30,7 +30,7 @@ test "it passes over no close pair in a batch of similar pictures" (
   scene = plain.scene(seed)
   pictures = List.filled_by(512, at => plain.flipped(scene, cells.first_items(at / 32)))
   sample = List.filled_by(5, at => plain.flipped(scene, cells.last_items(4 * at)))
-  expect_plain_counts(sample, Batch.of(pictures), threshold)
+  expect_plain_counts(sample, pictures, threshold)
 }
 
 test "nor in the batches of a catalog" {
@@ -38,15 +38,12 @@ test "nor in the batches of a catalog" {
   (puzzles, order) =
     catalog.generate(Recipe { count: 1200, copy_percent: 50, max_edits: 9, seed: 1 })
   sample = puzzles.first_pictures(40)
-  var members = Batch.new()
   for ids in order.chunks(512) {
-    members.clear()
-    for at, picture in puzzles.pictures(ids) { members.push(ids[at], picture) }
-    expect_plain_counts(sample, members, threshold)
+    expect_plain_counts(sample, puzzles.pictures(ids), threshold)
   }
 }
 
 test "nor among any pictures, or blank ones" (some_pictures: List<Picture>, threshold: Percent) {
   pictures = [Picture.blank(), plain.solid()] + some_pictures.first_items(9).list()
-  expect_plain_counts(pictures, Batch.of(pictures + pictures), threshold)
+  expect_plain_counts(pictures, pictures + pictures, threshold)
 }

@@ -19,40 +19,44 @@ inline fn Setting.roll(edit dice: Dice) -> Setting {
   Setting { x, base, subjects: dice.between(0, i32(Subject.all.size - 1)) }
 }
 
-// Scenes that are waiting for more of their subject, and their places in a list of ids.
-data Queue {
-  ids: Words = [0; lane_count],
-  places: [Size; lane_count] = [0; lane_count],
+// Up to sixteen pictures, with their places in a list of ids.
+pub data Painting {
+  canvas: Canvas = Canvas.blank(),
+  places: Words = [0; lane_count],
   size: Size where it <= lane_count = 0,
+  // This has a bit for each picture that's known to be mirrored.
+  mirrored: u32 = 0,
 }
 
-// Paints the scenes with these ids, in no set order. It visits each with its place in the list, and
-// says whether it was mirrored.
-pub inline fn paint_each(seed: u64, ids: [u32], visit: fn(Size, Picture, Bool)) {
-  var queues = [Queue {}; Subject.all.size]
+pub inline fn Painting.copy_to(self, edit pictures: [Picture]) {
+  for k in 0..@size { pictures[@places[k]] = @canvas.picture(k) }
+}
+
+// The places of scenes that are waiting for more of their subject.
+data Queue { places: Words = [0; lane_count], size: Size where it <= lane_count = 0 }
+
+// Paints the scenes with these ids, in no set order.
+pub inline fn paint_each(seed: u64, ids: [u32], visit: fn(edit Painting)) {
+  var queues = [Queue {}; Subject.all.size], painting = Painting {}
   for start in 0..ids.size by lane_count {
     subjects = subjects_of(seed, ids[start..])
     for place in start..min(start + lane_count, ids.size) {
       subject = Int(subjects[place - start])
       edit queue = queues[subject]
-      (queue.ids[queue.size], queue.places[queue.size]) = (ids[place], place)
+      queue.places[queue.size] = u32(place)
       queue.size += 1
-      if queue.size == lane_count { queue.flush(seed, Subject.all[subject], visit) }
+      if queue.size == lane_count {
+        paint(seed, ids, Subject.all[subject], edit queue, edit painting)
+        visit(edit painting)
+      }
     }
   }
 
   for subject in Subject.all {
-    if queues[Int(subject)].size > 0 { queues[Int(subject)].flush(seed, subject, visit) }
+    if queues[Int(subject)].size == 0 { continue }
+    paint(seed, ids, subject, edit queues[Int(subject)], edit painting)
+    visit(edit painting)
   }
-}
-
-inline fn Queue.flush(edit self, seed: u64, subject: Subject, visit: fn(Size, Picture, Bool)) {
-  (canvas, mirrored) = paint(seed, @ids, subject)
-  for k in 0..@size {
-    visit(@places[k], canvas.picture(k), (mirrored >> k) & 1 == 1)
-  }
-
-  @size = 0
 }
 
 // The subjects of the first sixteen ids.
@@ -61,9 +65,13 @@ simd fn subjects_of(seed: u64, ids: [u32]) -> Smalls {
   Setting.roll(edit dice).subjects
 }
 
-// Returns the pictures, and a bit for each that was mirrored.
-simd fn paint(seed: u64, ids: Words, subject: Subject) -> (Canvas, u32) {
-  var dice = Dice.of(seed, ids), canvas = Canvas.blank()
+// Paints the scenes in a queue, and empties it.
+simd fn paint(seed: u64, ids: [u32], subject: Subject, edit queue: Queue, edit painting: Painting) {
+  (painting.places, painting.size) = (queue.places, queue.size)
+  queue.size = 0
+  var dice = Dice.of(seed, lanes.words(k => ids[queue.places[k]]))
+  edit canvas = painting.canvas
+  canvas.clear()
   Setting { x, base, .. } = Setting.roll(edit dice)
   match subject {
     :creature => creature(edit canvas, edit dice, x, base)
@@ -78,7 +86,7 @@ simd fn paint(seed: u64, ids: Words, subject: Subject) -> (Canvas, u32) {
   sky(edit canvas, edit dice)
   mirrored = dice.toss()
   canvas.mirror(mirrored)
-  (canvas, mirrored)
+  painting.mirrored = mirrored
 }
 
 const ways: [Small; 2] = [-1, 1]
@@ -315,22 +323,31 @@ const size_choices: [[Small; 8]; 3] = [
   [4, 6, 4, 7, 8, 6, 1, 1],
 ]
 
-const kinds_per_setting = 6 * 5 * 7
+const kinds_per_setting = 2 * 6 * 5 * 7
 
 pub const kind_count = Subject.all.size * 9 * 5 * kinds_per_setting
 
 // Sorts the first sixteen ids' scenes into kinds, without painting them. Those of one kind have the
 // same subject, place and main sizes, though some are mirrored. Nearby kinds are alike too.
 pub simd fn kinds_of(seed: u64, ids: [u32]) -> Words {
-  var dice = Dice.of(seed, lanes.first_words(ids)), sizes = lanes.words(_ => 0)
+  var dice = Dice.of(seed, lanes.first_words(ids))
   Setting { x, base, subjects } = Setting.roll(edit dice)
+  var settings = lanes.words(k => u32(subjects[k]))
+  settings = lanes.words(k => with_digit(settings[k], x[k] - 9, 9))
+  settings = lanes.words(k => with_digit(settings[k], base[k] - 23, 5))
+
+  var sizes = lanes.words(k => settings[k] % 2)
   for by_subject in size_choices {
     choices = smalls(k => by_subject[Int(subjects[k] & 7)])
     size = dice.up_to(0, k => choices[k] - 1)
-    sizes = lanes.words(k => sizes[k] * u32(choices[k]) + u32(size[k]))
+    sizes = lanes.words(k => with_digit(sizes[k], size[k], choices[k]))
   }
 
-  lanes.words(k => {
-    u32((subjects[k] * 9 + x[k] - 9) * 5 + base[k] - 23) * kinds_per_setting + sizes[k]
-  })
+  lanes.words(k => settings[k] * kinds_per_setting + sizes[k])
+}
+
+// Appends a digit to a number. Digits count up and down by turns, so that the next number always
+// differs in just one of them.
+inline fn with_digit(number: u32, digit: i32, radix: Small) -> u32 {
+  number * u32(radix) + u32(if number % 2 == 0 { digit } else { radix - 1 - digit })
 }

@@ -6,6 +6,7 @@
 // A whole batch is signed at once, with a bit for each member. A bin goes through the batch's
 // patches from the least hash up, and each member keeps the first that it owns.
 import arrays
+import hint
 import random
 import cpu/simd512
 import ./batch { Batch, Column, Plane }
@@ -13,7 +14,7 @@ import ./census { Census }
 import ./lanes { lane_count }
 import ./patches { Patch }
 import ./ranking { Ranking, bin_count }
-import ./sketch { Sketch, parity_bits, parity_words }
+import ./sketch { Sketch, parity_words }
 
 // A band of 8 bins agrees about one time in 9 at a similarity of 75%, so 24 bands find about 19 of
 // 20 such pairs, and nearly all that are closer.
@@ -68,7 +69,7 @@ pub fn Signer.new() -> Signer {
 }
 
 pub fn Signer.sign(edit self, pictures: Batch, edit sketches: [Sketch]) {
-  require sketches.size == pictures.size
+  require sketches.size == pictures.size()
 
   count = @census.list(pictures, edit @patches)
   @ranking.sort(@patches[..count])
@@ -151,25 +152,29 @@ inline fn own_or_borrowed(bins: [Bin; bin_count], bin: Int, inked: Plane) -> [Pl
 }
 
 simd fn make_sketches(bins: [Bin; bin_count], pictures: Batch, edit sketches: [Sketch]) {
-  var planes = [nobody; parity_bits]
-  for pair in 0..bin_count / 2 {
-    (left, right) = (bins[2 * pair].parities, bins[2 * pair + 1].parities)
-    for way in 0..2 {
-      (planes[5 * pair + way], planes[5 * pair + 2 + way]) = (left[way], right[way])
-    }
-
-    planes[5 * pair + 4] = lanes.words(k => left[2][k] ^ right[2][k])
-  }
-
   var words = [[nobody; batch.sheet_count]; lane_count]
-  for word in 0..parity_words {
-    batch.transpose(bit => planes[32 * word + bit], edit words[word])
+  for word in 0..parity_words { make_parity_word(bins, word, edit words[word]) }
+  words[parity_words] = pictures.patch_counts
+  for sheet in 0..sketches.size.ceil_div(lane_count) {
+    var by_word = [nobody; lane_count]
+    for word in 0..lane_count { by_word[word] = words[word][sheet] }
+    by_member = lanes.transposed(by_word)
+    for k, edit sketch in sketches.chunk_up_to(sheet, lane_count) { sketch.words = by_member[k] }
   }
+}
 
-  for sheet in 0..batch.sheet_count { words[parity_words][sheet] = pictures.patch_counts(sheet) }
-  for at, edit sketch in sketches {
-    for word in 0..lane_count {
-      sketch.words[word] = words[word][at / lane_count][at % lane_count]
+// Each pair of bins has five bits: two for each bin alone, and one for both.
+simd fn make_parity_word(bins: [Bin; bin_count], word: Size, edit column: Column) {
+  hint.no_inline()
+  var planes = [nobody; 32]
+  for at, edit plane in planes {
+    (pair, place) = ((32 * word + at) / 5, (32 * word + at) % 5)
+    plane = if place < 4 {
+      bins[2 * pair + place / 2].parities[place % 2]
+    } else {
+      lanes.words(k => bins[2 * pair].parities[2][k] ^ bins[2 * pair + 1].parities[2][k])
     }
   }
+
+  batch.transpose(bit => planes[bit], edit column)
 }

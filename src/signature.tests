@@ -6,7 +6,7 @@ import ./ranking { hash }
 // For each picture, one number for each bin.
 fn digits_with(edit signer: Signer, pictures: [Picture]) -> List<List<u32>> {
   var sketches = List.filled(pictures.size, Sketch.blank())
-  signer.sign(Batch.of(pictures), edit sketches)
+  signer.sign(plain.batch_of(pictures), edit sketches)
   List.filled_by(pictures.size, at => {
     signer.keys.flat_map(keys => {
       List.filled_by(8, place => (keys[at / 16][at % 16] >> (4 * place)) & 15)

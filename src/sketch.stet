@@ -8,7 +8,6 @@ import ./lanes { Words, lane_count }
 import ./patches { Percent }
 
 pub const parity_words = lane_count - 1
-pub const parity_bits = 32 * parity_words
 
 const parity_mask: Words = arrays.filled_by(k => if k < parity_words { ~u32(0) } else { 0 })
 
