@@ -97,5 +97,3 @@ proof fn starts_ascend(homes: [u32]) {
 pub fn Buckets.count(self) -> Int { @starts.size - 1 }
 
 pub fn Buckets.bucket(self, number: Int) -> [u32] { @members[@starts[number]..@starts[number + 1]] }
-
-pub fn Buckets.into_members(take self) -> List<u32> { @members }

@@ -16,22 +16,22 @@ test "it plants the share of copies that's asked for, each with its own original
   (catalog, _) = generate(Recipe { count, copy_percent, max_edits, seed })
   pictures = catalog.all_pictures()
   expect pictures.size == count
-  expect catalog.plants.size == count * copy_percent / 100
+  expect catalog.plants.list.size == count * copy_percent / 100
 
   var involved = Set<u32>()
-  for plant in catalog.plants {
+  for plant in catalog.plants.list {
     involved.extend([plant.original, plant.altered])
     original = pictures[plant.original]
     expect cells_apart(original, pictures[plant.altered]) <= max_edits
   }
 
-  expect involved.size == 2 * catalog.plants.size
+  expect involved.size == 2 * catalog.plants.list.size
 }
 
 test "the copies range from identical to the most edits allowed" {
   (catalog, _) = generate(Recipe { count: 200, copy_percent: 50, max_edits: 3, seed: 1 })
   pictures = catalog.all_pictures()
-  distances = catalog.plants.map(plant => {
+  distances = catalog.plants.list.map(plant => {
     cells_apart(pictures[plant.original], pictures[plant.altered])
   })
 
@@ -46,9 +46,8 @@ test "the seed decides the catalog" {
 }
 
 test "a blank picture can be retouched, though it has no outline" {
-  var rng = random.new(1), picture = Picture.blank()
-  retouch(edit picture, 1, edit rng)
-  expect cells_apart(Picture.blank(), picture) == 1
+  var rng = random.new(1)
+  expect cells_apart(Picture.blank(), retouched(Picture.blank(), 1, edit rng)) == 1
 }
 
 // The plain version stores every picture, and retouches a cell at a time.
@@ -98,7 +97,7 @@ test "the catalog is the plain version's, whether or not its pictures are kept" 
   recipe = Recipe { count, copy_percent, max_edits: max_edits / 8, seed }
   var (catalog, order) = generate(recipe)
   (pictures, plants) = plain_catalog(recipe)
-  expect catalog.plants == plants
+  expect catalog.plants.list == plants
   expect order.sorted() == List.filled_by(count, id => u32(id))
   expect catalog.pictures(order) == order.map(id => pictures[id])
   catalog.keep_pictures()
@@ -107,8 +106,7 @@ test "the catalog is the plain version's, whether or not its pictures are kept" 
 
 test "any picture is retouched as in the plain version" (any: Picture, edits: u8, seed: u64) {
   start = each(any, Picture.blank(), plain.solid())
-  var picture = copy start, rng = random.new(seed), plain_rng = random.new(seed)
-  retouch(edit picture, edits, edit rng)
-  expect picture == plain_retouched(start, edits, edit plain_rng)
+  var rng = random.new(seed), plain_rng = random.new(seed)
+  expect retouched(start, edits, edit rng) == plain_retouched(start, edits, edit plain_rng)
   expect rng.next() == plain_rng.next()
 }

@@ -6,6 +6,9 @@ import ./homes { Width }
 import ./lanes { Words, lane_count }
 import ./signature { Signer, band_count }
 import ./sketch { Sketch }
+import ./sorter { Sorter }
+
+pub type Band = Int where 0 <= it < band_count
 
 // A core indexes this many puzzles at a time.
 const block_size = 32 * batch_capacity
@@ -88,26 +91,33 @@ fn each_batch(puzzles: Catalog, ids: [u32], visit: fn(Batch)) {
 
 pub inline fn Index.count(self) -> Size { @sketches.size }
 
-// Fills `found` with the buckets of the slots from the start of a batch on, in whole batches.
-pub simd fn Index.homes(self, band: Int, first_batch: Size, edit found: [u32]) {
-  for number in 0..found.size / batch_capacity {
-    packed = @packed_homes.chunk((first_batch + number) * band_count + band, @width)
-    for row in 0..@width {
-      @packed_homes.prefetch(((first_batch + number + 2) * band_count + band) * @width + row)
-    }
+// Sorts the slots into one band's buckets.
+pub fn Index.load_band(self, band: Band, edit sorter: Sorter) {
+  proved require sorter.is_for(@count(), @count())
 
+  // Each puzzle sits in exactly one bucket.
+  tested claim sorter.files(@homes(band, 0, @count()))
+
+  sorter.load((first, count) => @homes(band, first, count))
+}
+
+// The buckets of some slots, from the start of a batch on.
+pub simd fn Index.homes(self, band: Band, first: Size, count: Size) -> List<u32> {
+  require first % batch_capacity == 0
+
+  var found = List.filled(count.round_up(batch_capacity), u32(0))
+  for number in 0..found.size / batch_capacity {
+    at = (first / batch_capacity + number) * band_count + band
+    for row in 0..@width { @packed_homes.prefetch((at + 2 * band_count) * @width + row) }
+    packed = @packed_homes.chunk(at, @width)
     edit room = found.chunk(number, batch_capacity)
     for sheet in 0..sheet_count {
       row = homes.unpack(packed, sheet)
       for k in 0..lane_count { room[sheet * lane_count + k] = row[k] }
     }
   }
-}
 
-pub fn Index.all_homes(self, band: Int) -> List<u32> {
-  var found = List.filled(@count().round_up(batch_capacity), u32(0))
-  @homes(band, 0, edit found)
-  found.truncate(@count())
+  found.truncate(count)
   found
 }
 

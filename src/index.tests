@@ -1,3 +1,4 @@
+import ./picture { Picture }
 import ./plain
 import ./ranking
 
@@ -7,7 +8,7 @@ test "a puzzle's key chooses its bucket in each band" (seeds: List<u8>) {
   var signer = Signer.new(), sketches = List.filled(pictures.size, Sketch.blank())
   signer.sign(plain.batch_of(pictures), edit sketches)
   for band in 0..band_count {
-    expect index.all_homes(band) == List.filled_by(pictures.size, at => {
+    expect index.homes(band, 0, index.count()) == List.filled_by(pictures.size, at => {
       u32(ranking.hash(signer.keys[band][at / 16][at % 16]).mul_high(u64(pictures.size)))
     })
   }
@@ -17,7 +18,9 @@ test "the index takes 95 bytes a puzzle at this size, and unrelated puzzles are 
   index = plain.index_of(List.filled_by(500, seed => plain.scene(u64(seed))))
   expect index.size_in_bytes() / 500 == 95
   for band in 0..band_count {
-    for _, sharers in index.all_homes(band).group_by(home => home) { expect sharers.size < 10 }
+    for _, sharers in index.homes(band, 0, index.count()).group_by(home => home) {
+      expect sharers.size < 10
+    }
   }
 }
 
@@ -34,6 +37,48 @@ test "a generated catalog's slots hold their own puzzles' sketches and buckets" 
   expect index.ids.sorted() == List.filled_by(puzzles.count, id => u32(id))
   expect index.sketches == in_slot_order.sketches
   for band in 0..band_count {
-    expect index.all_homes(band) == in_slot_order.all_homes(band)
+    expect index.homes(band, 0, index.count()) == in_slot_order.homes(band, 0, index.count())
   }
+}
+
+fn expect_each_in_its_home(pictures: [Picture], bands: [Band]) {
+  index = plain.index_of(pictures)
+  var sorter = Sorter.new(pictures.size, pictures.size)
+  for band in bands {
+    index.load_band(band, edit sorter)
+    var found_in = List.filled(pictures.size, List<Int>()), first_bucket = 0
+    for number in 0..sorter.part_count() {
+      part = sorter.part(number)
+      for bucket in 0..part.buckets.count() {
+        for place in part.buckets.bucket(bucket) {
+          found_in[part.items[place]].push(first_bucket + bucket)
+        }
+      }
+
+      first_bucket += part.buckets.count()
+    }
+
+    homes = index.homes(band, 0, pictures.size)
+    var home_of = Map<Picture, u32>()
+    for slot, picture in pictures {
+      expect found_in[slot] == [Int(homes[slot])]
+      expect homes[slot] == home_of.get_or_insert(picture, homes[slot])
+    }
+  }
+}
+
+// Small seeds often repeat, which makes identical puzzles.
+test "each puzzle sits in exactly one bucket per band, with all that are identical" (
+  seeds: List<u8>,
+) {
+  expect_each_in_its_home(
+    seeds.map(seed => plain.scene(seed)),
+    List.filled_by(band_count, band => band),
+  )
+}
+
+test "so it does when there are several blocks, and the last is short" {
+  scenes = List.filled_by(700, seed => plain.scene(u64(seed)))
+  pictures = List.filled_by(block_size + 700, at => scenes[at / 24 % 700])
+  expect_each_in_its_home(pictures, [0, band_count - 1])
 }

@@ -2,6 +2,7 @@
 // to standard error.
 import cli
 import io
+import parallel
 import ./catalog { Catalog, CopyPercent, Count, Edits, Recipe }
 import ./index { Index }
 import ./misses
@@ -24,21 +25,13 @@ data Options {
 Options is cli.Cli
 
 fn print_pairs(puzzles: Catalog, matches: [Match], draw: Bool) {
-  io.with_stdout(add => {
-    for chunk in matches.chunks(1024) {
-      pairs = if draw {
-        chunk.flat_map(found => [found.pair.first, found.pair.second])
-      } else {
-        []
-      }
-
-      pictures = puzzles.pictures(pairs)
-      for at, found in chunk {
-        add(report.pair_line(found.pair, found.overlap))
-        if draw { add(report.drawing(pictures[2 * at], pictures[2 * at + 1])) }
-      }
-    }
-  })
+  // A drawing is over a hundred times as long as a line.
+  at_once = if draw { 64 } else { 4096 }
+  for round in matches.chunks(16 * at_once) {
+    texts =
+      parallel.map(round.chunks(at_once).list(), chunk => report.pairs_text(puzzles, chunk, draw))
+    for text in texts { io.write_stdout(text) }
+  }
 }
 
 fn run(options: Options) {
@@ -67,7 +60,7 @@ fn run(options: Options) {
 
   summary = Summary {
     puzzles: options.puzzles,
-    planted: puzzles.plants.size,
+    planted: puzzles.plants.list.size,
     index_bytes: index.size_in_bytes(),
     crowded_buckets: found.crowded_buckets,
     comparisons: found.comparisons,

@@ -1,5 +1,6 @@
 // Measures how many close pairs the search missed.
 import parallel
+import cpu/simd512
 import ./catalog { Catalog }
 import ./patches { Patches, Percent }
 import ./sampler { CloseCounts }
@@ -33,36 +34,34 @@ fn effective_size(groups: [Int]) -> F64 {
 }
 
 // Checks every planted copy. This sees many more pairs than a sample does, but none of those that
-// look alike by chance. `reported` must be in ascending order.
+// look alike by chance. `reported` must hold only close pairs, once each.
 pub fn among_plants(puzzles: Catalog, threshold: Percent, reported: [Match]) -> Tally {
-  tallies = parallel.filled_by(puzzles.plants.size.ceil_div(plants_at_once), number => {
-    tally_plants(puzzles, number, threshold, reported)
-  })
+  plants = puzzles.plants
+  (found, by_chunk) = parallel.both_complete(
+    () => reported.count(one => {
+      Pair { first, second } = one.pair
+      plants.original_of(first) == second or plants.original_of(second) == first
+    }),
+    () => parallel.filled_by(plants.list.size.ceil_div(plants_at_once), chunk => {
+      close_plants(puzzles, chunk, threshold)
+    }),
+  )
 
-  Tally { close: tallies.sum(tally => tally.close), missed: tallies.sum(tally => tally.missed) }
+  Tally { close: by_chunk.sum(), missed: by_chunk.sum() - found }
 }
 
 const plants_at_once = 1024
 
-simd fn tally_plants(
-  puzzles: Catalog,
-  number: Size,
-  threshold: Percent,
-  reported: [Match],
-) -> Tally {
-  plants = puzzles.plants.chunk_up_to(number, plants_at_once)
-  copies = puzzles.copies.chunk_up_to(number, plants_at_once)
-  var tally = Tally { close: 0, missed: 0 }
-  for at, original in puzzles.pictures(plants.map(plant => plant.original)) {
-    if not Patches.of(original).overlap(Patches.of(copies[at])).meets(threshold) { continue }
-    pair = Pair.of(plants[at].original, plants[at].altered)
-    tally.close += 1
-    if reported.get(reported.partition_point(found => found.pair < pair))?.pair != pair {
-      tally.missed += 1
-    }
+simd fn close_plants(puzzles: Catalog, chunk: Size, threshold: Percent) -> Int {
+  simd512.enable()
+  ids = puzzles.plants.list.chunk_up_to(chunk, plants_at_once).map(plant => plant.original)
+  var close = 0
+  for at, original in puzzles.pictures(ids) {
+    altered = puzzles.altered(chunk * plants_at_once + at, original)
+    close += Int(Patches.of(original).overlap(Patches.of(altered)).meets(threshold))
   }
 
-  tally
+  close
 }
 
 pub data Estimate { rate: F64, low: F64, high: F64 }

@@ -37,7 +37,7 @@ test "it counts just the close pairs that were left out of a report" (
     == Tally { close: sampled.size, missed: sampled.count(pair => pair.second % 3 == 0) }
 
   planted = close.filter(pair => {
-    puzzles.plants.any(
+    puzzles.plants.list.any(
       plant => [plant.original, plant.altered].sorted() == [pair.first, pair.second]
     )
   })

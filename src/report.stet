@@ -1,9 +1,9 @@
 // The text of the results.
-import ./catalog { Count }
+import ./catalog { Catalog, Count }
 import ./misses { Sample, Tally }
 import ./patches { Overlap, Percent }
 import ./picture { Picture, side }
-import ./search { Pair }
+import ./search { Match, Pair }
 
 pub data Summary {
   puzzles: Count,
@@ -17,8 +17,26 @@ pub data Summary {
   among_plants: Tally,
 }
 
+// A line for each pair, and perhaps a drawing of it.
+pub fn pairs_text(puzzles: Catalog, matches: [Match], draw: Bool) -> Text {
+  ids = if draw {
+    matches.flat_map(found => [found.pair.first, found.pair.second])
+  } else {
+    []
+  }
+
+  pictures = puzzles.pictures(ids)
+  var text = ""
+  for at, found in matches {
+    text.add(pair_line(found.pair, found.overlap))
+    if draw { text.add(drawing(pictures[2 * at], pictures[2 * at + 1])) }
+  }
+
+  text
+}
+
 // As in "17 523 87.5% 420/480".
-pub fn pair_line(pair: Pair, overlap: Overlap) -> Text {
+fn pair_line(pair: Pair, overlap: Overlap) -> Text {
   // This rounds down, so that only identical pictures get 100%.
   tenths = if overlap.total == 0 { 1000 } else { 1000 * Int(overlap.shared) / Int(overlap.total) }
   "{pair.first} {pair.second} {tenths / 10}.{tenths % 10}% {overlap.shared}/{overlap.total}\n"

@@ -3,7 +3,6 @@
 import masks
 import parallel
 import cpu/simd512
-import ./band { Band, Part }
 import ./catalog { Catalog }
 import ./index { Index }
 import ./patches { Overlap, Patches, Percent }
@@ -11,6 +10,7 @@ import ./picture { Picture }
 import ./signature { band_count }
 import ./similarity { looks_alike, shared_count, total_count }
 import ./sketch { Sketch }
+import ./sorter { Part, Sorter }
 
 // A puzzle is compared with this many of those after it in its bucket. A bucket that's too large
 // for that to cover every pair is crowded.
@@ -74,11 +74,11 @@ pub fn find(edit puzzles: Catalog, index: Index, threshold: Percent, reach: Size
   // The pairs are in ascending order, so none is there twice.
   tested claim are_ascending(result.matches)
 
-  var all = Findings {}, settled = Set<Pair>(), band = Band.new(index.count())
-  for number in 0..band_count {
-    band.load(index, number)
-    by_part = parallel.filled_by(band.part_count, part => {
-      var leads = search_part(puzzles, index, band.part(part), threshold, reach)
+  var all = Findings {}, settled = Set<Pair>(), sorter = Sorter.new(index.count(), index.count())
+  for band in 0..band_count {
+    index.load_band(band, edit sorter)
+    by_part = parallel.filled_by(sorter.part_count(), part => {
+      var leads = search_part(puzzles, index, sorter.part(part), threshold, reach)
       leads.pairs.retain(pair => not settled.has(pair))
       leads
     })
@@ -159,7 +159,7 @@ simd fn search_part(
   larger = buckets_where(starts, size => size >= least)
   var slots = List<u32>(), fetched = 0
   for number in larger {
-    for place in part.buckets.bucket(number) { slots.push(part.slots[place]) }
+    for place in part.buckets.bucket(number) { slots.push(part.items[place]) }
   }
 
   var start = 0
@@ -226,7 +226,7 @@ inline fn Leads.compare_small(
     if at < numbers.size {
       start = Int(part.buckets.starts[numbers[at]])
       for i in 0..size {
-        slots[at * size + i] = part.slots[part.buckets.members[start + i]]
+        slots[at * size + i] = part.items[part.buckets.members[start + i]]
         sketches.prefetch(slots[at * size + i])
       }
     }

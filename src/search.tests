@@ -30,7 +30,7 @@ fn search(pictures: [Picture], threshold: Percent, reach: Size) -> Findings {
 fn Findings.pairs(self) -> List<Pair> { @matches.map(found => found.pair) }
 
 fn share_a_bucket(index: Index, pair: Pair) -> Bool {
-  homes = List.filled_by(band_count, band => index.all_homes(band))
+  homes = List.filled_by(band_count, band => index.homes(band, 0, index.count()))
   homes.any(in_band => in_band[pair.first] == in_band[pair.second])
 }
 
@@ -65,7 +65,7 @@ test "identical puzzles are caught though others come between them in every buck
   original = plain.scene(1)
   others = List.filled_by(900, cell => plain.flipped(original, [cell]))
   index = plain.index_of(others + [original])
-  homes = List.filled_by(band_count, band => index.all_homes(band))
+  homes = List.filled_by(band_count, band => index.homes(band, 0, index.count()))
   cell = List.filled_by(900, at => at).find_where(at => homes.all(band => band[at] == band[900]))
   twin = others[cell else panic("no twin")]
 
@@ -77,7 +77,7 @@ test "identical puzzles are caught though others come between them in every buck
 
 test "the work in a crowded bucket is limited by the reach" {
   pictures = List.filled_by(100, cell => plain.flipped(plain.scene(1), [cell]))
-  crowd = Part { slots: List.filled_by(100, id => u32(id)), buckets: Buckets.pack([0; 100], 1) }
+  crowd = Part { items: List.filled_by(100, id => u32(id)), buckets: Buckets.pack([0; 100], 1) }
   found = search_part(Catalog.of(pictures), plain.index_of(pictures), crowd, 75, 2)
   expect found.crowded_buckets == 1
   expect found.comparisons == 99 + 98 and found.pairs.size == found.comparisons
@@ -89,7 +89,7 @@ fn plain_search(pictures: [Picture], threshold: Percent, reach: Size) -> (List<P
   close = Set.of(plain.close_pairs(pictures, threshold))
   var pairs = Set<Pair>(), comparisons = 0, crowded = 0
   for band in 0..band_count {
-    homes = index.all_homes(band)
+    homes = index.homes(band, 0, index.count())
     for _, bucket in index.ids.group_by(id => homes[id]) {
       ids = bucket.sorted_by(id => pictures[id].rows)
       crowded += Int(ids.size > reach + 1)
