@@ -2,9 +2,10 @@
 import parallel
 import cpu/simd512
 import ./catalog { Catalog }
+import ./pairs { Pair }
 import ./patches { Patches, Percent }
 import ./sampler { CloseCounts }
-import ./search { Match, Pair }
+import ./search { Match }
 
 // Of some set of pairs, how many meet the threshold, and how many of those weren't reported.
 pub data Tally { close: Size, missed: Size } where missed <= close

@@ -5,9 +5,9 @@ import ./batch { Batch }
 import ./canvas { Canvas }
 import ./catalog { Catalog }
 import ./index { Index }
+import ./pairs { Pair }
 import ./picture { Picture, side }
 import ./plain_scenes
-import ./search { Pair }
 
 pub fn patch_set(picture: Picture) -> Set<u32> {
   var patches = Set<u32>()

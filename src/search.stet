@@ -5,6 +5,7 @@ import parallel
 import cpu/simd512
 import ./catalog { Catalog }
 import ./index { Index }
+import ./pairs { Pair, PairSet }
 import ./patches { Overlap, Patches, Percent }
 import ./picture { Picture }
 import ./signature { band_count }
@@ -18,12 +19,6 @@ pub const default_reach = 64
 
 // Sketches are read in no useful order, so they're fetched from memory this many places ahead.
 const prefetch_distance = 16
-
-pub data Pair { first: u32, second: u32 }
-
-Pair is Ordered
-
-pub fn Pair.of(a: u32, b: u32) -> Pair { Pair { first: min(a, b), second: max(a, b) } }
 
 // Two puzzles that meet the threshold.
 pub data Match { pair: Pair, overlap: Overlap }
@@ -74,12 +69,14 @@ pub fn find(edit puzzles: Catalog, index: Index, threshold: Percent, reach: Size
   // The pairs are in ascending order, so none is there twice.
   tested claim are_ascending(result.matches)
 
-  var all = Findings {}, settled = Set<Pair>(), sorter = Sorter.new(index.count(), index.count())
+  var all = Findings {}
+  var settled = PairSet.with_room(puzzles.count / 16)
+  var sorter = Sorter.new(index.count(), index.count())
   for band in 0..band_count {
     index.load_band(band, edit sorter)
     by_part = parallel.filled_by(sorter.part_count(), part => {
       var leads = search_part(puzzles, index, sorter.part(part), threshold, reach)
-      leads.pairs.retain(pair => not settled.has(pair))
+      leads.pairs = settled.others(leads.pairs)
       leads
     })
 
@@ -95,7 +92,7 @@ pub fn find(edit puzzles: Catalog, index: Index, threshold: Percent, reach: Size
     is_flooded = open.size > puzzles.count / 2
     if is_flooded { puzzles.keep_pictures() }
     matches = confirm(puzzles, index.ids, open, threshold)
-    settled.extend(if is_flooded { matches.map(found => found.pair) } else { open })
+    settled.add_all(if is_flooded { matches.map(found => found.pair) } else { open })
     for found in matches {
       all.matches.push(Match {
         ..found,
