@@ -10,8 +10,11 @@ import ./sorter { Sorter }
 
 pub type Band = Int where 0 <= it < band_count
 
-// A core indexes this many puzzles at a time.
-const block_size = 32 * batch_capacity
+// A core indexes this many puzzles at a time. Each block ends with a batch that's less alike, so
+// they're only small when there would be too few to share out.
+fn block_size_for(count: Size) -> Size {
+  (count / (32 * batch_capacity)).clamp(1, 32) * batch_capacity
+}
 
 // The puzzles are in an order of the index's own. A place in that order is a slot.
 pub type Index {
@@ -40,6 +43,7 @@ pub fn Index.of<T: Owned + Copy>(
   require order.size == puzzles.count <= max_puzzles
 
   count = puzzles.count
+  block_size = block_size_for(count)
   width = homes.width_for(count)
   rows_per_batch = band_count * width
   var ids = order, sketches = List.filled(count, Sketch.blank())

@@ -1,6 +1,7 @@
 import ./picture { Picture }
 import ./plain
 import ./ranking
+import ./sorter { block_size }
 
 test "a puzzle's key chooses its bucket in each band" (seeds: List<u8>) {
   pictures = seeds.map(seed => plain.scene(seed)).first_items(batch_capacity).list()
@@ -79,6 +80,6 @@ test "each puzzle sits in exactly one bucket per band, with all that are identic
 
 test "so it does when there are several blocks, and the last is short" {
   scenes = List.filled_by(700, seed => plain.scene(u64(seed)))
-  pictures = List.filled_by(block_size + 700, at => scenes[at / 24 % 700])
+  pictures = List.filled_by(2 * block_size + 700, at => scenes[at / 24 % 700])
   expect_each_in_its_home(pictures, [0, band_count - 1])
 }
