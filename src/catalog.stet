@@ -44,10 +44,13 @@ pub fn generate(recipe: Recipe) -> (Catalog, List<u32>) {
     recipe.count,
   )
 
+  // Made inside `by_likeness`, this would stay in another core's heap after it was dropped.
+  var sorter = Sorter.new(recipe.count, scenes.kind_count)
+
   // The copies share one stream of random numbers, so only one core can make them.
   (changes, order) = parallel.both_complete(
     () => make_copies(recipe, plants.list, edit rng),
-    () => by_likeness(recipe, plants),
+    () => by_likeness(recipe, plants, edit sorter),
   )
 
   (Catalog { count: recipe.count, plants, changes, seed: recipe.seed }, order)
@@ -116,8 +119,7 @@ fn retouched(take picture: Picture, edits: Size, edit rng: Rng) -> Picture {
   picture
 }
 
-fn by_likeness(recipe: Recipe, plants: Plants) -> List<u32> {
-  var sorter = Sorter.new(recipe.count, scenes.kind_count)
+fn by_likeness(recipe: Recipe, plants: Plants, edit sorter: Sorter) -> List<u32> {
   sorter.load((first, count) => {
     var ids = List.filled_by(count, at => u32(first + at)), kinds = List<u32>()
     for (at, number) in plants.copies_among(ids) { ids[at] = plants.list[number].original }
