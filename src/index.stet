@@ -4,6 +4,7 @@ import ./batch { Batch, batch_capacity, sheet_count }
 import ./catalog { Catalog, max_puzzles }
 import ./homes { Width }
 import ./lanes { Words, lane_count }
+import ./picture { Picture }
 import ./signature { Signer, band_count }
 import ./sketch { Sketch }
 import ./sorter { Sorter }
@@ -25,9 +26,25 @@ pub type Index {
   width: Width,
 }
 
-// Each puzzle has just one slot.
-pub spec fn Index.is_of(self, puzzles: Catalog) -> Bool {
-  @ids.sorted() == List.filled_by(puzzles.count, id => u32(id)) and @sketches.size == puzzles.count
+// Each puzzle has just one slot. Identical puzzles have the same sketch, and the same buckets.
+pub spec fn Index.covers(self, pictures: [Picture]) -> Bool {
+  has_each_id_once(@ids, pictures.size)
+    and @count() == pictures.size
+    and (every a in 0..pictures.size {
+      every b in 0..a {
+        if pictures[@ids[a]] == pictures[@ids[b]] {
+          @sketches[a] == @sketches[b] and @share_homes(a, b)
+        }
+      }
+    })
+}
+
+spec fn Index.share_homes(self, a: Size, b: Size) -> Bool {
+  every band in 0..band_count { @homes(band, 0, @count())[a] == @homes(band, 0, @count())[b] }
+}
+
+spec fn has_each_id_once(ids: [u32], count: Size) -> Bool {
+  ids.size == count and every at, id in ids.sorted() { id == at }
 }
 
 // `order` has each id once. Indexing is much faster if similar pictures are near each other in it.
@@ -41,6 +58,9 @@ pub fn Index.of<T: Owned + Copy>(
   inspect: pure fn(Batch, edit T),
 ) -> (Index, List<T>) {
   require order.size == puzzles.count <= max_puzzles
+  tested claim if has_each_id_once(old order, puzzles.count) {
+    result.0.covers(puzzles.all_pictures())
+  }
 
   count = puzzles.count
   block_size = block_size_for(count)

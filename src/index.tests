@@ -1,4 +1,3 @@
-import ./picture { Picture }
 import ./plain
 import ./ranking
 import ./sorter { block_size }

@@ -38,8 +38,9 @@ fn run(options: Options) {
   tested claim before print_pairs(puzzles, matches, _) {
     search.are_close(matches, puzzles.all_pictures(), options.threshold)
       and search.has_all_twins(matches, puzzles.all_pictures())
-      and search.are_ascending(matches)
   }
+
+  claim before print_pairs(_, matches, _) { search.are_ascending(matches) }
 
   threshold = options.threshold
   var (puzzles, order) = catalog.generate(Recipe {

@@ -58,16 +58,15 @@ pub spec fn are_ascending(matches: [Match]) -> Bool {
 }
 
 pub fn find(edit puzzles: Catalog, index: Index, threshold: Percent, reach: Size) -> Findings {
-  proved require index.is_of(puzzles)
-
-  // Every pair is of two different puzzles, and really meets the threshold.
-  tested claim are_close(result.matches, old puzzles.all_pictures(), threshold)
-
-  // Identical puzzles are always caught.
-  tested claim has_all_twins(result.matches, old puzzles.all_pictures())
+  // Every pair is of two different puzzles, and really meets the threshold. Identical puzzles are
+  // always caught.
+  tested claim if index.covers(old puzzles.all_pictures()) {
+    are_close(result.matches, old puzzles.all_pictures(), threshold)
+      and has_all_twins(result.matches, old puzzles.all_pictures())
+  }
 
   // The pairs are in ascending order, so none is there twice.
-  tested claim are_ascending(result.matches)
+  claim are_ascending(result.matches)
 
   var all = Findings {}
   var settled = PairSet.with_room(puzzles.count / 16)
@@ -102,6 +101,7 @@ pub fn find(edit puzzles: Catalog, index: Index, threshold: Percent, reach: Size
   }
 
   parallel.sort_by(edit all.matches, found => found.pair)
+  all.matches.dedup_by(found => found.pair)
   all
 }
 
@@ -122,14 +122,31 @@ simd fn keep_close(
   seconds: [Picture],
   threshold: Percent,
 ) -> List<Match> {
+  require firsts.size == pairs.size, seconds.size == pairs.size
+  claim every found in result { found.is_among(pairs, firsts, seconds, threshold) }
+
   simd512.enable()
   var matches = List<Match>()
   for at, pair in pairs {
+    invariant every found in matches { found.is_among(pairs, firsts, seconds, threshold) }
+
     overlap = Patches.of(firsts[at]).overlap(Patches.of(seconds[at]))
     if overlap.meets(threshold) { matches.push(Match { pair, overlap }) }
   }
 
   matches
+}
+
+spec fn Match.is_among(
+  self,
+  pairs: [Pair],
+  firsts: [Picture],
+  seconds: [Picture],
+  threshold: Int,
+) -> Bool {
+  any at in 0..min(pairs.size, min(firsts.size, seconds.size)) {
+    @pair == pairs[at] and @is_true_of(firsts[at], seconds[at], threshold)
+  }
 }
 
 // Finds the pairs that may be close.

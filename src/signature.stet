@@ -25,9 +25,6 @@ pub const band_count = bin_count / bins_per_band
 const bits_per_bin = 4
 const digit_count = 1 << bits_per_bin
 
-// The digits of one band's bins.
-pub type Key = u32
-
 type Lender = u8 where it < bin_count
 
 // An empty bin borrows from the first bin in its list that isn't empty. Every picture uses the same
@@ -50,7 +47,7 @@ data Bin { filled: Plane, digit: [Plane; bits_per_bin], parities: [Plane; 3] }
 
 // Signs one batch after another.
 pub type Signer {
-  // Each band's key, for each member of the last batch.
+  // For each band and each member of the last batch, the digits of the band's bins.
   pub readonly keys: List<Column>,
   census: Box<Census>,
   patches: List<Patch>,
