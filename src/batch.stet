@@ -1,5 +1,4 @@
 // Up to 512 pictures that are worked on together.
-import hint
 import ./canvas { Canvas }
 import ./lanes { Words, lane_count, no_words }
 import ./patches { mixed_windows, span }
@@ -68,7 +67,6 @@ pub inline fn Batch.add(edit self, ids: Words, pictures: Canvas, which: u32, vis
 simd fn Batch.append(edit self, ids: Words, pictures: Canvas, which: u32) {
   require @added < batch_capacity
 
-  hint.no_inline()
   picks = set_lanes(which)
   at = @added
   for y in 0..side {
@@ -109,7 +107,6 @@ fn Batch.start_next(edit self) {
 }
 
 simd fn Batch.finish(edit self) {
-  hint.no_inline()
   if @added < batch_capacity {
     for edit row in @rows { row[@added..].fill(0) }
   }

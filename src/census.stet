@@ -4,8 +4,6 @@
 // It goes down the pictures a row of windows at a time. A window's top two rows, its head, are the
 // bottom two of the window above it. So only the heads that were seen there need to be tried, with
 // each of the 8 bottom rows.
-import arrays
-import hint
 import masks
 import cpu/simd512
 import ./batch { Batch, PaddedRow, Plane, padded_side }
@@ -47,8 +45,7 @@ pub inline fn Census.new() -> Box<Census> {
 }
 
 // Puts the batch's distinct patches at the start of `found`, and returns how many there are.
-pub simd fn Census.list(edit self, pictures: Batch, edit found: List<Patch>) -> Size {
-  simd512.enable()
+pub fn Census.list(edit self, pictures: Batch, edit found: List<Patch>) -> Size {
   @load_row(pictures, 0)
   @load_row(pictures, 1)
   @wanted = [0; 8 * span]
@@ -73,7 +70,6 @@ pub inline fn Census.owners(self, patch: Patch) -> Plane {
 }
 
 simd fn Census.load_row(edit self, pictures: Batch, y: PaddedRow) {
-  hint.no_inline()
   var cells: [Plane; 32] = [[0; lane_count]; 32]
   batch.transpose(sheet => pictures.row(sheet, y), edit cells)
 
@@ -125,7 +121,7 @@ simd fn Census.try_heads(edit self, y: WindowRow) -> HeadCount {
 }
 
 // For each set of bottom rows, its members at their place in a patch, and then zeros.
-const bottom_lists: [[Bottom; 8]; 256] = arrays.filled_by(set => {
+const bottom_lists: List<[Bottom; 8]> = List.filled_by(256, set => {
   var listed: [Bottom; 8] = [0; 8]
   for at, p in [0, 1, 2, 3, 4, 5, 6, 7].filter(p => (set >> p) & 1 == 1) {
     listed[at] = u32(64 * p)
@@ -138,6 +134,7 @@ type Bottom = u32 where it <= 7 * 64
 
 // Lists the patches that were seen in a row, and notes which heads to try in the next.
 simd fn Census.list_row(edit self, head_count: HeadCount, edit found: [Patch]) -> Size {
+  simd512.enable()
   for at in 0..head_count by 8 {
     @bottoms[..].store_le64(at, masks.bitmask_x64(k => @seen[8 * at + k] != 0))
   }

@@ -1,6 +1,5 @@
 // Sixteen random generators side by side. Each gives just the numbers that `random.stream` does,
 // which is xoshiro256** seeded by SplitMix64.
-import hint
 import ./lanes { Lane, Small, Smalls, Words, lane_count }
 
 type Longs = [u64; lane_count]
@@ -86,7 +85,6 @@ inline fn Dice.roll(
   var scaled: [Scaled; lane_count] = [0; lane_count]
   for k in 0..lane_count { scaled[k] = (tops[k] >> 8) * sides(k) }
   if lanes.any_lane(k => (scaled[k] + max_sides) % (1 << 24) <= max_sides) {
-    hint.cold_path()
     scaled = @roll_exactly(lanes.lanes_where(is_rolling), draws, lanes.words(k => sides(k)))
   }
 
@@ -96,17 +94,31 @@ inline fn Dice.roll(
 // A face, with 24 bits of fraction.
 type Scaled = u32 where it < max_sides << 24
 
-// Draws again wherever a draw is one of the few that would favor some faces over others.
-fn Dice.roll_exactly(edit self, rolling: u32, draws: Longs, sides: Words) -> [Scaled; lane_count] {
-  hint.no_inline()
-  var scaled: [Scaled; lane_count] = [0; lane_count]
-  for k in 0..lane_count {
-    count = u64(sides[k])
-    var draw = draws[k]
-    while (rolling >> k) & 1 == 1 and draw *% count < (0 -% count) % count { draw = @next(k, true) }
-    scaled[k] = u32(draw.mul_high(count << 24))
+// For each number of sides, 2^64 modulo that number.
+const unfair_below: List<u64> =
+  List.filled_by(max_sides + 1, sides => { u64((i128(1) << 64) % max(sides, 1)) })
+
+// Draws again wherever a draw is one of the few that would favor some faces over others. This is
+// seldom needed, and the recursion keeps it from being inlined into every roll.
+simd fn Dice.roll_exactly(
+  edit self,
+  rolling: u32,
+  take draws: Longs,
+  sides: Words,
+) -> [Scaled; lane_count] {
+  limits = lanes.words(k => u32(unfair_below[sides[k]]))
+  unfair = rolling & lanes.lanes_where(k => draws[k] *% u64(sides[k]) < limits[k])
+  if unfair != 0 {
+    for k in 0..lane_count {
+      again = @next(k, (unfair >> k) & 1 == 1)
+      draws[k] = if (unfair >> k) & 1 == 1 { again } else { draws[k] }
+    }
+
+    return @roll_exactly(unfair, draws, sides)
   }
 
+  var scaled: [Scaled; lane_count] = [0; lane_count]
+  for k in 0..lane_count { scaled[k] = u32(lanes.scale(draws[k], sides[k] << 24)) }
   scaled
 }
 

@@ -1,6 +1,5 @@
 // Each puzzle's bucket in each band, which is all that's kept of its signature. A band has as many
 // buckets as there are puzzles, so a puzzle has about one neighbor by chance.
-import hint
 import cpu/simd512
 import ./batch { Column, sheet_count }
 import ./lanes { Words, lane_count }
@@ -12,15 +11,20 @@ pub type Width = Int where 1 <= it <= 32
 
 pub fn width_for(count: Size) -> Width { max(count - 1, 1).bit_width() }
 
-pub simd fn pack(keys: Column, count: Size, edit packed: [Words]) {
+// Packs a batch's buckets for one band after another.
+pub fn pack_all(keys_by_band: [Column], count: Size, edit packed: [Words]) {
+  width = width_for(count)
+  for band, keys in keys_by_band { pack(keys, count, edit packed.chunk(band, width)) }
+}
+
+simd fn pack(keys: Column, count: Size, edit packed: [Words]) {
   require packed.size == width_for(count)
 
   simd512.enable()
-  hint.no_inline()
   width = packed.size
   var rows = [[u32(0); lane_count]; 33]
   for sheet in 0..sheet_count {
-    homes = lanes.words(k => u32(ranking.scale(ranking.hash(keys[sheet][k]), u32(count))))
+    homes = lanes.words(k => u32(lanes.scale(ranking.hash(keys[sheet][k]), u32(count))))
     (row, shift) = (sheet * width / 32, sheet * width % 32)
     for k in 0..lane_count { rows[row][k] |= homes[k] <<% shift }
     for k in 0..lane_count { rows[row + 1][k] = homes[k] >> 1 >> (31 - shift) }

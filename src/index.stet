@@ -80,14 +80,7 @@ pub fn Index.of<T: Owned + Copy>(
       own_ids.chunk_up_to(number, batch_capacity).copy_from(members.members())
       inspect(members, edit own_notes)
       signer.sign(members, edit own_sketches.chunk_up_to(number, batch_capacity))
-      for band in 0..band_count {
-        homes.pack(
-          signer.keys[band],
-          count,
-          edit own_homes.chunk(number * band_count + band, width),
-        )
-      }
-
+      homes.pack_all(signer.keys, count, edit own_homes.chunk(number, rows_per_batch))
       number += 1
     })
   })
@@ -100,7 +93,8 @@ pub fn Index.of<T: Owned + Copy>(
 fn each_batch(puzzles: Catalog, ids: [u32], visit: fn(Batch)) {
   var plain = Box.of(Batch.new()), mirrored = Box.of(Batch.new())
   puzzles.each_painting(ids, painting => {
-    own_ids = lanes.words(k => ids[painting.places[k]])
+    var own_ids = lanes.no_words
+    for k in 0..painting.size { own_ids[k] = ids[painting.places[k]] }
     present = (u32(1) << painting.size) - 1
     plain.add(own_ids, painting.canvas, present & ~painting.mirrored, visit)
     mirrored.add(own_ids, painting.canvas, present & painting.mirrored, visit)

@@ -48,6 +48,11 @@ pub inline fn first_words(numbers: [u32]) -> Words {
   lanes
 }
 
+// This is `number.mul_high(count)`, in steps that vectors have.
+pub inline fn scale(number: u64, count: u32) -> u64 {
+  ((number >> 32) * count + (((number & 0xffff_ffff) * count) >> 32)) >> 32
+}
+
 // Swaps lanes with rows.
 pub inline fn transposed(rows: [Words; lane_count]) -> [Words; lane_count] {
   interleaved(interleaved(interleaved(interleaved(rows))))
@@ -66,4 +71,8 @@ inline fn interleaved(rows: [Words; lane_count]) -> [Words; lane_count] {
 
 test "transposing swaps lanes with rows" (rows: [Words; lane_count]) {
   for at, row in transposed(rows) { expect row == words(k => rows[k][at]) }
+}
+
+test "scaling gives the high half of the product" (number: u64, count: u32) {
+  expect scale(number, count) == number.mul_high(count)
 }

@@ -2,8 +2,8 @@
 //
 // A counting sort on the hash's top bits leaves each bin nearly in order. Eight bins are then
 // finished at once, so they're kept side by side, in the columns of a block of rows.
-import hint
 import cpu/simd512
+import ./lanes
 import ./patches { Patch, patch_bits }
 
 pub const bin_count = 192
@@ -43,11 +43,6 @@ pub inline fn hash(value: u32) -> u64 {
   mixed = (mixed ^ (mixed >> 30)) *% 0xbf58_476d_1ce4_e5b9
   mixed = (mixed ^ (mixed >> 27)) *% 0x94d0_49bb_1331_11eb
   mixed ^ (mixed >> 31)
-}
-
-// This is `hashed.mul_high(count)`, in steps that vectors have.
-pub inline fn scale(hashed: u64, count: u32) -> u64 {
-  ((hashed >> 32) * count + (((hashed & 0xffff_ffff) * count) >> 32)) >> 32
 }
 
 pub fn Ranking.new() -> Ranking {
@@ -93,7 +88,7 @@ simd fn hash_all(patches: [Patch], edit cells: [Cell], edit entries: [Entry]) {
   for at, patch in patches {
     hashed = hash(patch)
     rank = hashed % (1 << hash_bits)
-    cells[at] = u32((rank >> (hash_bits - cell_bits)) * bin_count + scale(hashed, bin_count))
+    cells[at] = u32((rank >> (hash_bits - cell_bits)) * bin_count + lanes.scale(hashed, bin_count))
     entries[at] = Int((rank << patch_bits) | patch)
   }
 }
@@ -102,7 +97,6 @@ type Block = Int where 0 <= it < block_count
 
 // Turns the count of each of a block's cells into the place of its first entry.
 simd fn Ranking.lay_out(edit self, block: Block) {
-  hint.no_inline()
   var first = [u32(0); columns]
   for k in 0..columns { first[k] = u32(@block_starts[block] + k) }
   var next = copy first

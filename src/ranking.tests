@@ -19,7 +19,3 @@ test "each bin has its patches in order of hash" (patches: List<Patch>) {
 test "so it does when the cells are too full for one pass" {
   expect_plain_order(List.filled_by(80_000, at => u32(5 * at)))
 }
-
-test "scaling a hash gives the high half of the product" (hashed: u64, count: u32) {
-  expect scale(hashed, count) == hashed.mul_high(count)
-}

@@ -4,7 +4,6 @@
 // then none of them shares its patches there. That's usually enough to show that no member of a
 // batch is close to it, or else no member of most of the batch's groups. The rest are compared
 // exactly, so no close pair is passed over.
-import hint
 import cpu/simd512
 import ./batch { Batch, PaddedRow, Sheet, padded_side }
 import ./lanes { Lane, Words, lane_count, no_words }
@@ -80,7 +79,6 @@ simd fn Sampled.count_close(
   groups: Groups,
   threshold: Percent,
 ) -> Int {
-  hint.no_inline()
   var near = lanes_near(
     (y, _) => @outlines[y][lane],
     (y, k) => unlike(@rows[y][lane], groups.some_inked[y][k], groups.all_inked[y][k]),
@@ -153,15 +151,13 @@ inline fn lanes_near(
 
 simd fn Groups.of(members: Batch) -> Groups {
   var groups = Groups {}
-  for y in 2..side + 2 { groups.set_row(members, y) }
+  for y in 2..side + 2 {
+    groups.some_inked[y] = by_group(sheet => members.row(sheet, y), (a, b) => a | b)
+    groups.all_inked[y] = by_group(sheet => members.row(sheet, y), (a, b) => a & b)
+  }
+
   groups.least_size = by_group(sheet => members.patch_counts[sheet], (a, b) => min(a, b))
   groups
-}
-
-simd fn Groups.set_row(edit self, members: Batch, y: PaddedRow) {
-  hint.no_inline()
-  @some_inked[y] = by_group(sheet => members.row(sheet, y), (a, b) => a | b)
-  @all_inked[y] = by_group(sheet => members.row(sheet, y), (a, b) => a & b)
 }
 
 inline fn across(numbers: Words, combine: fn(u32, u32) -> u32) -> u32 {

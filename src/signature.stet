@@ -5,8 +5,6 @@
 //
 // A whole batch is signed at once, with a bit for each member. A bin goes through the batch's
 // patches from the least hash up, and each member keeps the first that it owns.
-import arrays
-import hint
 import random
 import cpu/simd512
 import ./batch { Batch, Column, Plane }
@@ -75,14 +73,18 @@ pub fn Signer.sign(edit self, pictures: Batch, edit sketches: [Sketch]) {
   make_sketches(@bins, pictures, edit sketches)
 }
 
-const digit_planes: [[Plane; bits_per_bin]; digit_count] = arrays.filled_by(digit => {
-  arrays.filled_by(bit => if (digit >> bit) & 1 == 1 { everybody } else { nobody })
-})
+// A digit as planes. Its set bits and the way that it goes are `everybody`, and the rest `nobody`.
+data DigitPlanes { bits: [Plane; bits_per_bin], ways: [Plane; 3] }
 
-// The third way is half as wide, as two bins share a bit for it.
-const parity_planes: [[Plane; 3]; digit_count] = arrays.filled_by(digit => {
-  way = if digit < 7 { 0 } else if digit < 13 { 1 } else { 2 }
-  arrays.filled_by(other => if other == way { everybody } else { nobody })
+const digit_planes: List<DigitPlanes> = List.filled_by(digit_count, digit => {
+  var planes = DigitPlanes { bits: [nobody; bits_per_bin], ways: [nobody; 3] }
+  for bit in 0..bits_per_bin {
+    if (digit >> bit) & 1 == 1 { planes.bits[bit] = everybody }
+  }
+
+  // The third way is half as wide, as two bins share a bit for it.
+  planes.ways[if digit < 7 { 0 } else if digit < 13 { 1 } else { 2 }] = everybody
+  planes
 })
 
 simd fn fill_bins(census: Census, ranked: Ranking, edit bins: [Bin; bin_count]) {
@@ -91,18 +93,15 @@ simd fn fill_bins(census: Census, ranked: Ranking, edit bins: [Bin; bin_count]) 
     var filled = nobody, digit = [nobody; bits_per_bin], parities = [nobody; 3]
     ranked.for_each(bin, (patch, hashed) => {
       owners = census.owners(patch)
+      planes = digit_planes[hashed % digit_count]
       keepers = lanes.words(k => owners[k] & ~filled[k])
       for k in 0..lane_count { filled[k] |= owners[k] }
       for bit in 0..bits_per_bin {
-        for k in 0..lane_count {
-          digit[bit][k] |= keepers[k] & digit_planes[hashed % digit_count][bit][k]
-        }
+        for k in 0..lane_count { digit[bit][k] |= keepers[k] & planes.bits[bit][k] }
       }
 
       for way in 0..3 {
-        for k in 0..lane_count {
-          parities[way][k] ^= owners[k] & parity_planes[hashed % digit_count][way][k]
-        }
+        for k in 0..lane_count { parities[way][k] ^= owners[k] & planes.ways[way][k] }
       }
     })
 
@@ -148,10 +147,16 @@ inline fn own_or_borrowed(bins: [Bin; bin_count], bin: Int, inked: Plane) -> [Pl
   digit
 }
 
-simd fn make_sketches(bins: [Bin; bin_count], pictures: Batch, edit sketches: [Sketch]) {
-  var words = [[nobody; batch.sheet_count]; lane_count]
+fn make_sketches(bins: [Bin; bin_count], pictures: Batch, edit sketches: [Sketch]) {
+  // The last word is left with the counts.
+  var words = List.filled(lane_count, pictures.patch_counts)
   for word in 0..parity_words { make_parity_word(bins, word, edit words[word]) }
-  words[parity_words] = pictures.patch_counts
+  gather_sketches(words, edit sketches)
+}
+
+simd fn gather_sketches(words: [Column], edit sketches: [Sketch]) {
+  require words.size == lane_count
+
   for sheet in 0..sketches.size.ceil_div(lane_count) {
     var by_word = [nobody; lane_count]
     for word in 0..lane_count { by_word[word] = words[word][sheet] }
@@ -162,7 +167,6 @@ simd fn make_sketches(bins: [Bin; bin_count], pictures: Batch, edit sketches: [S
 
 // Each pair of bins has five bits: two for each bin alone, and one for both.
 simd fn make_parity_word(bins: [Bin; bin_count], word: Size, edit column: Column) {
-  hint.no_inline()
   var planes = [nobody; 32]
   for at, edit plane in planes {
     (pair, place) = ((32 * word + at) / 5, (32 * word + at) % 5)

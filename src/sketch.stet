@@ -3,13 +3,12 @@
 //
 // Each patch belongs to one of its bits, which says whether the picture has an odd number of those.
 // If two sketches differ in a bit, then one of the pictures has a patch there that the other lacks.
-import arrays
 import ./lanes { Words, lane_count }
 import ./patches { Percent }
 
 pub const parity_words = lane_count - 1
 
-const parity_mask: Words = arrays.filled_by(k => if k < parity_words { ~u32(0) } else { 0 })
+const parity_mask: Words = lanes.words(k => if k < parity_words { ~u32(0) } else { 0 })
 
 // The last word is the number of patches.
 pub data Sketch { words: Words }
