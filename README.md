@@ -1,6 +1,6 @@
 # Nonogram Lookalike Finder
 
-Generates a million 30 by 30 nonograms, plants lightly altered copies among them, and prints the pairs that look alike. That takes about 2.5 seconds on four cores with AVX-512, or 5.5 without it. Most of the time goes on measuring the miss rate.
+Generates a million 30 by 30 nonograms, plants lightly altered copies among them, and prints the pairs that look alike. That takes about 0.4 seconds on four cores with AVX-512, and three million take about 1.2. Without AVX-512 it takes about 1.6 times as long.
 
     stet build -o tmp/lookalikes
     tmp/lookalikes > tmp/pairs.txt
@@ -10,7 +10,7 @@ Generates a million 30 by 30 nonograms, plants lightly altered copies among them
 Each line of output is a pair: the two puzzles' numbers, their similarity, and the patches that they share out of all that they have, as in `8 732 96.2% 380/395`. A summary goes to standard error:
 
     puzzles:     1,000,000, including 50,000 planted copies
-    index:       288 bytes a puzzle, with 149 crowded buckets
+    index:       128 bytes a puzzle, with 149 crowded buckets
     comparisons: 16,541,877
     pairs:       24,726 at 75% similarity or more
     planted:     missed 129 of 24,848 close pairs
@@ -22,27 +22,35 @@ The miss rate comes from the sample alone, and a larger `--sample` sharpens it. 
 ## How it works
 | Step | What was chosen | In src/ |
 |-|-|-|
-| Pictures | Random scenes. A copy has up to 16 cells flipped along its outlines | scenes, catalog |
+| Pictures | Random scenes, painted 16 at a time. A copy has up to 16 cells flipped along its outlines. Only those changes are stored, and a picture is painted again when it's wanted | scenes, canvas, dice, catalog, plants, changes |
 | Patches | Each 3 by 3 window that has both ink and paper, with its position. Similarity is shared patches over all patches | patches, similarity |
+| Batches | Similar pictures are taken 512 at a time, with a bit for each. A patch that many of them have is listed and hashed once | batch, census, ranking |
 | Signatures | One hash for each patch, the least in each of 192 bins, and 4 bits kept of each. An empty bin borrows from others, in a fixed random order | signature |
-| Buckets | 24 bands of 8 bins. Each band has as many buckets as puzzles, counted and then packed end to end | index, buckets |
-| Search | Every pair in a bucket is compared exactly. A bucket of more than 65 is crowded: it's sorted by picture, and each puzzle is compared with the next 64 and with all that are identical to it | search |
-| Miss rate | The first 2,000 puzzles are compared with all others, without the index | misses |
+| Buckets | 24 bands of 8 bins. Each band has as many buckets as puzzles. One band at a time, they're split into parts that fit the cache, counted, and packed end to end | homes, index, sorter, buckets |
+| Search | Every pair in a bucket is compared. Their sketches give a bound on their similarity, and unless that rules them out, their pictures are compared exactly. A bucket of more than 65 is crowded: it's sorted by picture, and each puzzle is compared with the next 64 and with all that are identical to it | search, sketch, pairs |
+| Miss rate | The first 2,000 puzzles are compared with all others, without the index. A batch, or a group in it, is passed over only where a bound shows that none of it is close | sampler, misses |
 
-For each puzzle, the index has 96 bytes of signature, 96 of bucket members and 96 of bucket offsets. The picture takes 120 more, and the whole run peaks at about 420 MB.
+For each of a million puzzles, the index has 64 bytes of sketch, 60 for its bucket in each band, and 4 for its number. The 60 grow by 3 each time that the catalog doubles. Sorting the band that's being searched takes 4 more, which the summary leaves out. The whole run peaks at about 145 MB, or 430 MB for three million.
+
+At a low `--threshold`, such as 30, sketches rule out little. Then the run is slower, and keeps the pictures, at 120 bytes each.
 
 ## What's proved
 These hold for any pictures, in any run that doesn't crash or run out of memory.
-- Every reported pair meets the threshold, by a definition of similarity that goes a cell at a time.
-- Any two identical puzzles are reported as a pair, even from a crowded bucket.
-- In each band, each puzzle is in exactly one bucket, once.
-- The pairs are in ascending order, none is reported twice, and no puzzle is paired with itself.
-
-The proofs reach as far as the list of pairs that's handed over to be printed. Turning that into text is only tested.
+- The exact comparison keeps a pair only if the two pictures that it's given meet the threshold, by a definition of similarity that goes a cell at a time, and it counts their patches rightly. That it's given the pair's own pictures, and that only what it keeps is reported, is only tested.
+- Packing a part of a band puts each puzzle that it's given in its own bucket, once, and in no other. Splitting the band into those parts is only tested.
+- The pairs are in ascending order, and none is reported twice. That reaches as far as the list that's handed over to be printed. Turning it into text is only tested.
 
 ## What's only tested
-- That near matches are found. Signatures and the search are compared with plain versions, and the million-puzzle run has to miss under 1% of its close planted copies.
+These three are stated as `tested` claims, on `run`, `find`, `Index.of` and `Index.load_band`:
+- Every reported pair is of two different puzzles, and meets the threshold.
+- Any two identical puzzles are reported as a pair, even from a crowded bucket.
+- In each band, each puzzle is in exactly one bucket, once.
+
+The rest have tests alone:
+- That near matches are found. The scenes, the signatures and the search are compared with plain versions, and the million-puzzle run has to miss under 1% of its close planted copies.
+- That neither the sketches nor the sample's bounds ever rule out a close pair.
 - The miss rate's counts and its confidence interval.
-- The generator, the summary, the size of the index, and getting the same output on one core as on several.
+- The summary, the size of the index, and getting the same output on one core as on several.
+- That the answers are those of the program before it was tuned, for the seven runs in test/answers.sh.
 
 Indexes and arithmetic that aren't proved safe are checked as the program runs.
