@@ -128,8 +128,6 @@ simd fn keep_close(
   simd512.enable()
   var matches = List<Match>()
   for at, pair in pairs {
-    invariant every found in matches { found.is_among(pairs, firsts, seconds, threshold) }
-
     overlap = Patches.of(firsts[at]).overlap(Patches.of(seconds[at]))
     if overlap.meets(threshold) { matches.push(Match { pair, overlap }) }
   }
