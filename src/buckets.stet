@@ -1,5 +1,6 @@
 // Buckets that are packed end to end in a flat array.
 import ./catalog { max_puzzles }
+import ./counting { size_of, start_of, starts_ascend }
 
 // Bucket b holds members[starts[b]..starts[b + 1]].
 pub type Buckets { pub readonly starts: List<u32>, pub readonly members: List<u32> }
@@ -76,22 +77,6 @@ fn bucket_ends(homes: [u32], bucket_count: Size) -> List<u32> {
   }
 
   ends
-}
-
-spec fn size_of(homes: [u32], bucket: Int) -> Int { homes.count(home => home == bucket) }
-
-spec fn start_of(homes: [u32], bucket: Int) -> Int { homes.count(home => home < bucket) }
-
-proof fn starts_ascend(homes: [u32]) {
-  claim every b: Int {
-    start_of(homes, b + 1) == start_of(homes, b) + size_of(homes, b)
-  }
-
-  claim every a: Int, b: Int {
-    if a < b { start_of(homes, a + 1) <= start_of(homes, b) }
-  }
-
-  if homes.size > 0 { starts_ascend(homes[..homes.size - 1]) }
 }
 
 pub fn Buckets.count(self) -> Int { @starts.size - 1 }

@@ -1,13 +1,13 @@
 // The index: every puzzle's sketch, and the bucket that its signature chooses in each band.
 import parallel
-import ./batch { Batch, batch_capacity, sheet_count }
+import ./batch { Batch, batch_capacity }
 import ./catalog { Catalog, max_puzzles }
 import ./homes { Width }
 import ./lanes { Words, lane_count }
 import ./picture { Picture }
 import ./signature { Signer, band_count }
 import ./sketch { Sketch }
-import ./sorter { Sorter }
+import ./sorter as sorting { Sorter }
 
 pub type Band = Int where 0 <= it < band_count
 
@@ -109,29 +109,56 @@ fn each_batch(puzzles: Catalog, ids: [u32], visit: fn(Batch)) {
 
 pub inline fn Index.count(self) -> Size { @sketches.size }
 
+// The bucket that a slot has in a band.
+pub spec fn Index.home(self, band: Int, slot: Int) -> u32 {
+  home_at(@packed_homes, @width, band, slot)
+}
+
+spec fn home_at(packed_homes: [Words], width: Width, band: Int, slot: Int) -> u32 {
+  opaque
+
+  start = (slot / batch_capacity * band_count + band) * width
+  if slot < 0 or start < 0 or start + width > packed_homes.size { return 0 }
+  homes.home_in(
+    packed_homes[start..start + width],
+    slot % batch_capacity / lane_count,
+    slot % lane_count,
+  )
+}
+
 // Sorts the slots into one band's buckets.
 pub fn Index.load_band(self, band: Band, edit sorter: Sorter) {
   proved require sorter.is_for(@count(), @count())
 
-  // Each puzzle sits in exactly one bucket.
-  tested claim sorter.files(@homes(band, 0, @count()))
+  // Each puzzle has one home, and `Sorter.part` then has it in that bucket alone.
+  claim sorter.is_loaded() and sorter.is_for(@count(), @count())
+  claim every slot, home in sorter.homes { home == @home(band, slot) }
 
   sorter.load((first, count) => @homes(band, first, count))
+  prove every slot, home in sorter.homes { home == @home(band, slot) } by {
+    prove home
+      == sorting.block_of(sorter.homes, slot / sorting.block_size)[slot % sorting.block_size]
+  }
 }
 
 // The buckets of some slots, from the start of a batch on.
 pub simd fn Index.homes(self, band: Band, first: Size, count: Size) -> List<u32> {
   require first % batch_capacity == 0
+  claim result.size == count
+  claim every at, home in result { home == @home(band, first + at) }
 
   var found = List.filled(count.round_up(batch_capacity), u32(0))
   for number in 0..found.size / batch_capacity {
+    invariant every done in 0..number * batch_capacity { found[done] == @home(band, first + done) }
+
     at = (first / batch_capacity + number) * band_count + band
     for row in 0..@width { @packed_homes.prefetch((at + 2 * band_count) * @width + row) }
     packed = @packed_homes.chunk(at, @width)
-    edit room = found.chunk(number, batch_capacity)
-    for sheet in 0..sheet_count {
-      row = homes.unpack(packed, sheet)
-      for k in 0..lane_count { room[sheet * lane_count + k] = row[k] }
+    homes.unpack_all(packed, edit found.chunk(number, batch_capacity))
+    prove every done in number * batch_capacity..(number + 1) * batch_capacity {
+      found[done] == @home(band, first + done)
+    } by {
+      unfold home_at(@packed_homes, @width, band, first + done)
     }
   }
 

@@ -72,6 +72,8 @@ pub fn find(edit puzzles: Catalog, index: Index, threshold: Percent, reach: Size
   var settled = PairSet.with_room(puzzles.count / 16)
   var sorter = Sorter.new(index.count(), index.count())
   for band in 0..band_count {
+    invariant sorter.is_for(index.count(), index.count())
+
     index.load_band(band, edit sorter)
     by_part = parallel.filled_by(sorter.part_count(), part => {
       var leads = search_part(puzzles, index, sorter.part(part), threshold, reach)
