@@ -15,30 +15,55 @@ pub type Small = i32 where -64 <= it < 64
 pub type Smalls = [Small; lane_count]
 
 pub inline fn words(value: fn(Lane) -> u32) -> Words {
+  claim every k in 0..lane_count { result[k] == value(k) }
+
   simd512.enable()
   var lanes: Words = [0; lane_count]
-  for k in 0..lane_count { lanes[k] = value(k) }
+  for k in 0..lane_count {
+    invariant every done in 0..k { lanes[done] == value(done) }
+
+    lanes[k] = value(k)
+  }
+
   lanes
 }
 
 pub inline fn smalls(value: fn(Lane) -> i32) -> Smalls {
+  claim every k in 0..lane_count { result[k] == value(k) }
+
   simd512.enable()
   var lanes: Smalls = [0; lane_count]
-  for k in 0..lane_count { lanes[k] = value(k) }
+  for k in 0..lane_count {
+    invariant every done in 0..k { lanes[done] == value(done) }
+
+    lanes[k] = value(k)
+  }
+
   lanes
 }
 
 // Bit k of the result is set if the test holds in lane k.
 pub inline fn lanes_where(holds: fn(Lane) -> Bool) -> u32 {
+  claim result < 1 << lane_count
+  claim every k in 0..lane_count { has_bit32(result, k) == holds(k) }
+
   var found: u32 = 0
   for k in 0..lane_count {
+    invariant found < 1 << k and every done in 0..k { has_bit32(found, done) == holds(done) }
+
     found |= if holds(k) { u32(1) << k } else { 0 }
   }
 
   found
 }
 
-pub inline fn any_lane(holds: fn(Lane) -> Bool) -> Bool { lanes_where(holds) != 0 }
+pub inline fn any_lane(holds: fn(Lane) -> Bool) -> Bool {
+  claim if not result {
+    every k in 0..lane_count { not holds(k) }
+  }
+
+  lanes_where(holds) != 0
+}
 
 // The first sixteen numbers, with zeros after them if there are fewer.
 pub inline fn first_words(numbers: [u32]) -> Words {
