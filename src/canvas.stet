@@ -1,7 +1,9 @@
 // Paints shapes on sixteen pictures at once. A shape is given by a function from a lane to its
 // place and size in that lane's picture, and is cropped to the grid.
+part proofs/canvas
+
 import ./lanes { Lane, Small, Words, lane_count }
-import ./picture { Picture, Row, side }
+import ./picture { Picture, Row, drawn, side }
 
 pub data Canvas { rows: [[Row; lane_count]; side] }
 
@@ -15,50 +17,131 @@ const all_cells: Row = (1 << side) - 1
 
 pub inline fn Canvas.blank() -> Canvas { Canvas { rows: [[0; lane_count]; side] } }
 
+// The picture in one lane. The claims here say that what's painted there depends on no other lane.
+pub spec fn Canvas.lane(self, k: Lane) -> Picture {
+  opaque
+
+  claim every y in 0..side { result.rows[y] == @rows[y][k] }
+
+  drawn(y => @rows[y][k])
+}
+
 pub inline fn Canvas.clear(edit self) {
+  claim every k in 0..lane_count { @lane(k) == Picture.blank() }
+
   for edit row in @rows { row = [0; lane_count] }
 }
 
 pub inline fn Canvas.picture(self, k: Lane) -> Picture {
+  claim result == @lane(k)
+
   var picture = Picture.blank()
   for y in 0..side { picture.rows[y] = @rows[y][k] }
   picture
 }
 
 pub inline fn Canvas.set_picture(edit self, k: Lane, picture: Picture) {
+  claim every j in 0..lane_count {
+    @lane(j) == if j == k { picture } else { (old self).lane(j) }
+  }
+
   for y in 0..side { @rows[y][k] = picture.rows[y] }
 }
 
 // The columns or the rows from `first` up to `end`, as bits.
 pub inline fn span(first: i32, end: i32) -> Row {
+  claim result == spanned(first, end)
+
   (all_cells <<% Int(first.clamp(0, side))) & (all_cells >> Int(side - end.clamp(0, side)))
 }
 
 // Paints `cells(k, y)` on each row y whose bit is set in `rows[k]`.
 inline fn Canvas.paint(edit self, paint: Paint, rows: Words, cells: fn(Lane, Small) -> Row) {
-  var touched: u32 = 0
-  for k in 0..lane_count { touched |= rows[k] }
-  for y in touched.trailing_zeros()..min(touched.bit_width(), side) {
+  claim every y in 0..side {
+    every k in 0..lane_count {
+      @rows[y][k]
+        == if has_bit32(rows[k], y) {
+          painted(old @rows[y][k], paint, cells(k, i32(y)))
+        } else {
+          old @rows[y][k]
+        }
+    }
+  }
+
+  (first, end) = rows_touched(rows)
+  for y in first..end {
+    invariant every other in 0..side {
+      every k in 0..lane_count {
+        @rows[other][k]
+          == if other < y and has_bit32(rows[k], other) {
+            painted(old @rows[other][k], paint, cells(k, i32(other)))
+          } else {
+            old @rows[other][k]
+          }
+      }
+    }
+
     bit = u32(1) << y
+    prove every k in 0..lane_count { (rows[k] & bit != 0) == has_bit32(rows[k], y) }
     var row = @rows[y]
     for k in 0..lane_count {
+      invariant every j in 0..lane_count {
+        row[j]
+          == if j < k and has_bit32(rows[j], y) {
+            painted(@rows[y][j], paint, cells(j, i32(y)))
+          } else {
+            @rows[y][j]
+          }
+      }
+
       columns = cells(k, i32(y))
-      painted = if paint is :ink { row[k] | columns } else { row[k] & ~columns }
-      row[k] = if rows[k] & bit != 0 { painted } else { row[k] }
+      after = if paint is :ink { row[k] | columns } else { row[k] & ~columns }
+      row[k] = if rows[k] & bit != 0 { after } else { row[k] }
     }
 
     @rows[y] = row
   }
 }
 
+// Where the rows that any lane has start and end.
+inline fn rows_touched(rows: Words) -> (Size, Size) {
+  claim result.1 <= side
+  claim every k in 0..lane_count {
+    every y in 0..side {
+      if has_bit32(rows[k], y) { result.0 <= y < result.1 }
+    }
+  }
+
+  var touched: u32 = 0
+  for k in 0..lane_count {
+    invariant every j in 0..k {
+      every y in 0..side {
+        if has_bit32(rows[j], y) { has_bit32(touched, y) }
+      }
+    }
+
+    touched |= rows[k]
+  }
+
+  prove every y in 0..side {
+    if has_bit32(touched, y) { touched.trailing_zeros() <= y < touched.bit_width() }
+  }
+
+  (touched.trailing_zeros(), min(touched.bit_width(), side))
+}
+
 // The shape is some columns and some rows, as bits. It paints the cells where they cross.
 pub inline fn Canvas.grid(edit self, paint: Paint, shape: fn(Lane) -> (u32, u32)) {
+  claim every k in 0..lane_count { @lane(k) == with_grid((old self).lane(k), paint, shape(k)) }
+
   columns = lanes.words(k => shape(k).0)
   @paint(paint, lanes.words(k => shape(k).1), (k, _) => columns[k] & all_cells)
 }
 
 // The shape is (left, top, width, height).
 pub inline fn Canvas.box(edit self, paint: Paint, shape: fn(Lane) -> (Place, Place, Place, Place)) {
+  claim every k in 0..lane_count { @lane(k) == with_box((old self).lane(k), paint, shape(k)) }
+
   @grid(paint, k => {
     (left, top, width, height) = shape(k)
     (span(left, left + width), span(top, top + height))
@@ -94,16 +177,22 @@ pub inline fn Canvas.oval(
   paint: Paint,
   shape: fn(Lane) -> (Place, Place, Reach, Reach),
 ) {
+  claim every k in 0..lane_count { @lane(k) == with_oval((old self).lane(k), paint, shape(k)) }
+
   x = lanes.smalls(k => shape(k).0)
   y = lanes.smalls(k => shape(k).1)
   sizes = lanes.words(k => u32(shape(k).2 * (max_reach + 1) + shape(k).3))
   inner = lanes.words(k => u32.wrap(oval_outlines[sizes[k]]))
   outer = lanes.words(k => u32(oval_outlines[sizes[k]] >> 32))
   @paint(paint, lanes.words(k => span(y[k] - shape(k).3, y[k] + shape(k).3 + 1)), (k, row) => {
-    down = u32(max(row - y[k], y[k] - row))
-    across = i32(((if down < 8 { inner[k] } else { outer[k] }) >> Int(4 * (down & 7))) & 15)
-    span(x[k] - across, x[k] + across + 1)
+    oval_row(x[k], y[k], inner[k], outer[k], row)
   })
+}
+
+inline fn oval_row(x: Small, y: Small, inner: u32, outer: u32, row: Small) -> Row {
+  down = u32(max(row - y, y - row))
+  across = i32(((if down < 8 { inner } else { outer }) >> Int(4 * (down & 7))) & 15)
+  span(x - across, x + across + 1)
 }
 
 // The shape is (x, y, left, right, base): a triangle with its tip at x and y, and its base from
@@ -113,39 +202,79 @@ pub inline fn Canvas.wedge(
   paint: Paint,
   shape: fn(Lane) -> (Place, Place, Place, Place, Place),
 ) {
+  claim every k in 0..lane_count { @lane(k) == with_wedge((old self).lane(k), paint, shape(k)) }
+
   x = lanes.smalls(k => shape(k).0)
   y = lanes.smalls(k => shape(k).1)
   base = lanes.smalls(k => shape(k).4)
   left = slopes(k => shape(k).2 - x[k], k => base[k] - y[k])
   right = slopes(k => shape(k).3 - x[k], k => base[k] - y[k])
   @paint(paint, lanes.words(k => span(min(y[k], base[k]), max(y[k], base[k]) + 1)), (k, row) => {
-    steps = row - y[k]
-    span(x[k] + left[k] * steps / slope_unit, x[k] + right[k] * steps / slope_unit + 1)
+    wedge_row(x[k], y[k], left[k], right[k], row)
   })
+}
+
+inline fn wedge_row(x: Small, y: Small, left: Slope, right: Slope, row: Small) -> Row {
+  steps = row - y
+  span(x + left * steps / slope_unit, x + right * steps / slope_unit + 1)
 }
 
 const slope_unit = 1 << 15
 
 type Slope = i32 where -127 * slope_unit <= it <= 127 * slope_unit
 
-// Each is rounded away from zero, so that a multiple that should be whole never falls just short.
 inline fn slopes(run: fn(Lane) -> i32, rise: fn(Lane) -> i32) -> [Slope; lane_count] {
+  claim every k in 0..lane_count { result[k] == slope(run(k), rise(k)) }
+
   var found: [Slope; lane_count] = [0; lane_count]
   for k in 0..lane_count {
-    exact = F32(run(k)) * F32(slope_unit) / F32(rise(k))
-    away = exact + if exact < 0.0 { F32(-1) } else { F32(1) }
-    found[k] = i32(away.to_int_clamped(-127 * slope_unit, 127 * slope_unit))
+    invariant every done in 0..k { found[done] == slope(run(done), rise(done)) }
+
+    found[k] = slope(run(k), rise(k))
   }
 
   found
 }
 
+// This is rounded away from zero, so that a multiple that should be whole never falls just short.
+inline fn slope(run: i32, rise: i32) -> Slope {
+  exact = F32(run) * F32(slope_unit) / F32(rise)
+  away = exact + if exact < 0.0 { F32(-1) } else { F32(1) }
+  i32(away.to_int_clamped(-127 * slope_unit, 127 * slope_unit))
+}
+
 // Swaps left and right in the pictures whose bits are set.
 pub inline fn Canvas.mirror(edit self, which: u32) {
-  for edit row in @rows {
-    for k in 0..lane_count {
-      mirrored = row[k].reverse_bits() >> (32 - side)
-      row[k] = if (which >> k) & 1 == 1 { mirrored } else { row[k] }
-    }
+  claim every k in 0..lane_count {
+    @lane(k)
+      == if has_bit32(which, k) { mirror_image((old self).lane(k)) } else { (old self).lane(k) }
   }
+
+  for y in 0..side {
+    invariant every other in 0..side {
+      every k in 0..lane_count {
+        @rows[other][k]
+          == if other < y {
+            mirrored_if(old @rows[other][k], which, k)
+          } else {
+            old @rows[other][k]
+          }
+      }
+    }
+
+    var row = @rows[y]
+    for k in 0..lane_count {
+      invariant every j in 0..k { row[j] == mirrored_if(@rows[y][j], which, j) }
+      invariant every j in k..lane_count { row[j] == @rows[y][j] }
+
+      mirrored = row[k].reverse_bits() >> (32 - side)
+      after = if (which >> k) & 1 == 1 { mirrored } else { row[k] }
+      prove after == mirrored_if(row[k], which, k) by { unfold mirrored_if(row[k], which, k) }
+      row[k] = after
+    }
+
+    @rows[y] = row
+  }
+
+  proof lanes_are_mirrored(old self, self, which)
 }

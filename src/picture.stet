@@ -11,6 +11,19 @@ pub data Picture { rows: [Row; side] }
 
 pub fn Picture.blank() -> Picture { Picture { rows: [0; side] } }
 
+pub spec fn drawn(row: fn(Coordinate) -> Row) -> Picture {
+  claim every y in 0..side { result.rows[y] == row(y) }
+
+  var picture = Picture.blank()
+  for y in 0..side {
+    invariant every done in 0..y { picture.rows[done] == row(done) }
+
+    picture.rows[y] = row(y)
+  }
+
+  picture
+}
+
 // Everything outside the grid is blank paper.
 pub fn Picture.is_inked(self, x: Int, y: Int) -> Bool {
   0 <= x < side and 0 <= y < side and (@rows[y] >> x) & 1 == 1
