@@ -3,8 +3,13 @@
 //
 // Sixteen scenes of one subject are painted side by side. Each has its own stream of random
 // numbers, so it comes out the same whichever others it's painted with.
-import ./canvas { Canvas, span }
-import ./dice { Dice }
+part proofs/scenes
+
+import ./canvas {
+  Canvas, Paint, mirror_image, no_rows_paint_nothing, span, spanned, with_box, with_grid, with_oval,
+  with_wedge,
+}
+import ./dice { Dice, Die }
 import ./lanes { Lane, Small, Smalls, Words, any_lane, lane_count, smalls }
 import ./picture { Picture, side }
 
@@ -14,6 +19,10 @@ type Subject = creature | house | tree | mushroom | boat | fish
 data Setting { x: Smalls, base: Smalls, subjects: Smalls }
 
 inline fn Setting.roll(edit dice: Dice) -> Setting {
+  claim every k in 0..lane_count {
+    (dice.die(k), result.x[k], result.base[k], result.subjects[k]) == setting((old dice).die(k))
+  }
+
   x = dice.between(9, 17)
   base = dice.between(23, 27)
   Setting { x, base, subjects: dice.between(0, i32(Subject.all.size - 1)) }
@@ -61,12 +70,21 @@ pub inline fn paint_each(seed: u64, ids: [u32], visit: fn(edit Painting)) {
 
 // The subjects of the first sixteen ids.
 simd fn subjects_of(seed: u64, ids: [u32]) -> Smalls {
+  claim every k in 0..min(ids.size, lane_count) { result[k] == subject_of(seed, ids[k]) }
+
   var dice = Dice.of(seed, lanes.first_words(ids))
   Setting.roll(edit dice).subjects
 }
 
 // Paints the scenes in a queue, and empties it.
 simd fn paint(seed: u64, ids: [u32], subject: Subject, edit queue: Queue, edit painting: Painting) {
+  claim queue.size == 0 and painting.size == old queue.size and painting.places == old queue.places
+  claim every k, place in painting.places {
+    if place < ids.size {
+      painting.canvas.lane(k) == scene_of(seed, ids[place], subject)
+    }
+  }
+
   (painting.places, painting.size) = (queue.places, queue.size)
   queue.size = 0
   var dice = Dice.of(seed, lanes.words(k => ids[queue.places[k]]))
@@ -93,6 +111,10 @@ const ways: [Small; 2] = [-1, 1]
 const ways_and_middle: [Small; 3] = [-1, 0, 1]
 
 simd fn creature(edit canvas: Canvas, edit dice: Dice, x: Smalls, base: Smalls) {
+  claim every k in 0..lane_count {
+    easel(canvas, dice, k) == easel(old canvas, old dice, k).with_creature(x[k], base[k])
+  }
+
   wide = dice.between(5, 9)
   tall = dice.between(4, 7)
   legs = dice.between(2, 5)
@@ -106,7 +128,23 @@ simd fn creature(edit canvas: Canvas, edit dice: Dice, x: Smalls, base: Smalls) 
 
   canvas.oval(:ink, k => (x[k], y[k], wide[k], tall[k]))
   canvas.box(:ink, k => (x[k] - wide[k] - 3, y[k] + arm[k], 2 * wide[k] + 7, 1))
-  for way in ways {
+  spec before_limbs = (canvas, dice)
+  for done, way in ways {
+    invariant every k in 0..lane_count {
+      easel(canvas, dice, k) == easel(before_limbs.0, before_limbs.1, k).with_limbs(
+        done,
+        x[k],
+        y[k],
+        base[k],
+        wide[k],
+        tall[k],
+        stance[k],
+        ear_x[k],
+        ear[k],
+        arm[k],
+      )
+    }
+
     root = smalls(k => x[k] + way * stance[k])
     hand = dice.between(0, 3)
     canvas.wedge(:ink, k => {
@@ -117,7 +155,13 @@ simd fn creature(edit canvas: Canvas, edit dice: Dice, x: Smalls, base: Smalls) 
     canvas.box(:ink, k => (x[k] + way * (wide[k] + 3), y[k] + arm[k] - hand[k], 1, 4))
   }
 
-  for way in ways {
+  spec before_eyes = (canvas, dice)
+  for done, way in ways {
+    invariant every k in 0..lane_count {
+      easel(canvas, dice, k)
+        == easel(before_eyes.0, before_eyes.1, k).with_eyes(done, x[k], y[k], eye[k])
+    }
+
     canvas.box(:paper, k => (x[k] + way * eye[k] + min(way, 0), y[k] - 2, 2, 2))
   }
 
@@ -126,6 +170,10 @@ simd fn creature(edit canvas: Canvas, edit dice: Dice, x: Smalls, base: Smalls) 
 }
 
 simd fn house(edit canvas: Canvas, edit dice: Dice, x: Smalls, base: Smalls) {
+  claim every k in 0..lane_count {
+    easel(canvas, dice, k) == easel(old canvas, old dice, k).with_house(x[k], base[k])
+  }
+
   wide = dice.between(5, 9)
   wall = dice.between(9, 15)
   roof = dice.between(4, 9)
@@ -147,11 +195,23 @@ simd fn house(edit canvas: Canvas, edit dice: Dice, x: Smalls, base: Smalls) {
   canvas.box(:paper, k => (x[k] - wide[k] + door[k], base[k] - 3, 3, 4))
 
   var top = smalls(k => eaves[k] + 2)
+  spec (bare, dice_then, first) = (canvas, dice, top)
   loop {
+    invariant every k in 0..lane_count {
+      easel(canvas, dice, k).with_windows(x[k], wide[k], base[k], pane[k], top[k])
+        == easel(bare, dice_then, k).with_windows(x[k], wide[k], base[k], pane[k], first[k])
+    }
+
     height = smalls(k => if top[k] < base[k] - 3 - pane[k] { pane[k] } else { 0 })
     if not any_lane(k => height[k] > 0) { break }
     inset = dice.between_where(k => height[k] > 0, 1, 2)
     windows = repeated(k => x[k] - wide[k] + inset[k], k => x[k] + wide[k] - pane[k], 4, pane)
+    prove every k in 0..lane_count {
+      with_grid(canvas.lane(k), :paper, (windows[k], spanned(top[k], top[k]))) == canvas.lane(k)
+    } by {
+      no_rows_paint_nothing(canvas.lane(k), :paper, windows[k], top[k])
+    }
+
     canvas.grid(:paper, k => (windows[k], span(top[k], top[k] + height[k])))
     top = smalls(k => top[k] + 4)
   }
@@ -164,8 +224,16 @@ inline fn repeated(
   step: Small,
   width: Smalls,
 ) -> Words {
+  require step > 0
+  claim every k in 0..lane_count { result[k] == repeats(0, first(k), last(k), step, width[k]) }
+
   var columns: Words = [0; lane_count], left = smalls(first)
   while any_lane(k => left[k] <= last(k)) {
+    invariant every k in 0..lane_count {
+      repeats(columns[k], left[k], last(k), step, width[k])
+        == repeats(0, first(k), last(k), step, width[k])
+    }
+
     columns = lanes.words(k => {
       one = span(left[k], left[k] + width[k])
       columns[k] | if left[k] <= last(k) { one } else { 0 }
@@ -178,11 +246,21 @@ inline fn repeated(
 }
 
 simd fn tree(edit canvas: Canvas, edit dice: Dice, x: Smalls, base: Smalls) {
+  claim every k in 0..lane_count {
+    easel(canvas, dice, k) == easel(old canvas, old dice, k).with_tree(x[k], base[k])
+  }
+
   tall = dice.between(11, 16)
   trunk = dice.between(2, 4)
   y = smalls(k => base[k] - tall[k])
   canvas.box(:ink, k => (x[k] - trunk[k] / 2, y[k], trunk[k], tall[k] + 1))
-  for way in ways_and_middle {
+  spec before_boughs = (canvas, dice)
+  for done, way in ways_and_middle {
+    invariant every k in 0..lane_count {
+      easel(canvas, dice, k)
+        == easel(before_boughs.0, before_boughs.1, k).with_boughs(done, x[k], y[k])
+    }
+
     out = dice.between(3, 6)
     up = dice.between(1, 4)
     reach_x = dice.between(4, 6)
@@ -193,7 +271,13 @@ simd fn tree(edit canvas: Canvas, edit dice: Dice, x: Smalls, base: Smalls) {
   }
 
   fruits = dice.between(3, 6)
+  spec before_fruit = (canvas, dice)
   for fruit in i32(0)..6 {
+    invariant every k in 0..lane_count {
+      easel(canvas, dice, k)
+        == easel(before_fruit.0, before_fruit.1, k).with_fruit(fruit, x[k], y[k], fruits[k])
+    }
+
     left = dice.between_where(k => fruit < fruits[k], -7, 6)
     top = dice.between_where(k => fruit < fruits[k], -4, 1)
     canvas.box(:paper, k => (x[k] + left[k], y[k] + top[k], 2, 2 * i32(fruit < fruits[k])))
@@ -201,6 +285,10 @@ simd fn tree(edit canvas: Canvas, edit dice: Dice, x: Smalls, base: Smalls) {
 }
 
 simd fn mushroom(edit canvas: Canvas, edit dice: Dice, x: Smalls, base: Smalls) {
+  claim every k in 0..lane_count {
+    easel(canvas, dice, k) == easel(old canvas, old dice, k).with_mushroom(x[k], base[k])
+  }
+
   wide = dice.between(7, 12)
   tall = dice.between(7, 11)
   stem = dice.between(6, 12)
@@ -213,7 +301,13 @@ simd fn mushroom(edit canvas: Canvas, edit dice: Dice, x: Smalls, base: Smalls) 
     (x[k], rim[k] - tall[k], x[k] - stalk[k] - 1, x[k] + stalk[k] + 1, base[k])
   })
 
-  for way in ways_and_middle {
+  spec before_spots = (canvas, dice)
+  for done, way in ways_and_middle {
+    invariant every k in 0..lane_count {
+      easel(canvas, dice, k)
+        == easel(before_spots.0, before_spots.1, k).with_spots(done, x[k], rim[k], wide[k], tall[k])
+    }
+
     up = dice.between(2, 3)
     out = dice.up_to(4, k => wide[k] - 3)
     reach = dice.between(1, 2)
@@ -224,6 +318,10 @@ simd fn mushroom(edit canvas: Canvas, edit dice: Dice, x: Smalls, base: Smalls) 
 }
 
 simd fn boat(edit canvas: Canvas, edit dice: Dice, x: Smalls, base: Smalls) {
+  claim every k in 0..lane_count {
+    easel(canvas, dice, k) == easel(old canvas, old dice, k).with_boat(x[k], base[k])
+  }
+
   wide = dice.between(7, 12)
   draft = dice.between(3, 5)
   mast = dice.between(11, 18)
@@ -235,7 +333,13 @@ simd fn boat(edit canvas: Canvas, edit dice: Dice, x: Smalls, base: Smalls) {
   deck = smalls(k => base[k] - draft[k] + 1)
   masthead = smalls(k => deck[k] - mast[k])
 
+  spec before_hull = (canvas, dice)
   for down in i32(0)..5 {
+    invariant every k in 0..lane_count {
+      easel(canvas, dice, k)
+        == easel(before_hull.0, before_hull.1, k).with_hull(down, x[k], deck[k], wide[k], draft[k])
+    }
+
     canvas.box(:ink, k => {
       (x[k] - wide[k] + down, deck[k] + down, 2 * (wide[k] - down) + 1, i32(down < draft[k]))
     })
@@ -252,6 +356,10 @@ simd fn boat(edit canvas: Canvas, edit dice: Dice, x: Smalls, base: Smalls) {
 }
 
 simd fn fish(edit canvas: Canvas, edit dice: Dice, x: Smalls, base: Smalls) {
+  claim every k in 0..lane_count {
+    easel(canvas, dice, k) == easel(old canvas, old dice, k).with_fish(x[k], base[k])
+  }
+
   long = dice.between(6, 9)
   tall = dice.between(3, 6)
   up = dice.between(3, 8)
@@ -268,7 +376,13 @@ simd fn fish(edit canvas: Canvas, edit dice: Dice, x: Smalls, base: Smalls) {
     (fin + 3, y[k] - tall[k] - fin_height[k], fin - 3, fin + 3, y[k] - tall[k] + 1)
   })
 
+  spec before_tail = (canvas, dice)
   for step in i32(0)..6 {
+    invariant every k in 0..lane_count {
+      easel(canvas, dice, k)
+        == easel(before_tail.0, before_tail.1, k).with_tail(step, x[k], y[k], long[k], tail[k])
+    }
+
     canvas.box(:ink, k => (x[k] + long[k] + step, y[k] - step, i32(step < tail[k]), 2 * step + 1))
   }
 
@@ -280,27 +394,41 @@ simd fn fish(edit canvas: Canvas, edit dice: Dice, x: Smalls, base: Smalls) {
 
 // Uneven ground, which is also the sea or its bed.
 simd fn ground(edit canvas: Canvas, edit dice: Dice, base: Smalls) {
-  var left = smalls(_ => 0), by_drop: [Words; 3] = [[0; lane_count]; 3]
+  claim every k in 0..lane_count {
+    easel(canvas, dice, k) == easel(old canvas, old dice, k).with_ground(base[k])
+  }
+
+  var left = smalls(_ => 0), high = lanes.no_words, middle = lanes.no_words, low = lanes.no_words
   while any_lane(k => left[k] < side) {
+    invariant every k in 0..lane_count {
+      terrain(dice.die(k), left[k], (high[k], middle[k], low[k]))
+        == terrain((old dice).die(k), 0, (0, 0, 0))
+    }
+
     width = dice.between_where(k => left[k] < side, 2, 6)
     drop = dice.between_where(k => left[k] < side, 0, 2)
     columns = lanes.words(k => span(left[k], left[k] + width[k]))
-    for level in 0..3 {
-      for k in 0..lane_count {
-        by_drop[level][k] |= if drop[k] == i32(level) { columns[k] } else { 0 }
-      }
+    prove every k in 0..lane_count {
+      if left[k] >= side { columns[k] == 0 }
     }
 
+    high = lanes.words(k => high[k] | if drop[k] == 0 { columns[k] } else { 0 })
+    middle = lanes.words(k => middle[k] | if drop[k] == 1 { columns[k] } else { 0 })
+    low = lanes.words(k => low[k] | if drop[k] == 2 { columns[k] } else { 0 })
     left = smalls(k => min(left[k] + width[k], side))
   }
 
-  for level in 0..3 {
-    canvas.grid(:ink, k => (by_drop[level][k], span(base[k] + i32(level), side)))
-  }
+  canvas.grid(:ink, k => (high[k], span(base[k], side)))
+  canvas.grid(:ink, k => (middle[k], span(base[k] + 1, side)))
+  canvas.grid(:ink, k => (low[k], span(base[k] + 2, side)))
 }
 
 // A sun or a cloud on the right, where the subject leaves room, and a few stars.
 simd fn sky(edit canvas: Canvas, edit dice: Dice) {
+  claim every k in 0..lane_count {
+    easel(canvas, dice, k) == easel(old canvas, old dice, k).with_sky()
+  }
+
   tall = dice.between(1, 2)
   x = dice.between(23, 28)
   y = dice.between(1, 5)
@@ -308,7 +436,12 @@ simd fn sky(edit canvas: Canvas, edit dice: Dice) {
   canvas.oval(:ink, k => (x[k], y[k], wide[k], tall[k]))
 
   stars = dice.between(1, 3)
+  spec before_stars = (canvas, dice)
   for star in i32(0)..3 {
+    invariant every k in 0..lane_count {
+      easel(canvas, dice, k) == easel(before_stars.0, before_stars.1, k).with_stars(star, stars[k])
+    }
+
     star_x = dice.between_where(k => star < stars[k], 0, side - 1)
     star_y = dice.between_where(k => star < stars[k], 0, 5)
     canvas.box(:ink, k => (star_x[k], star_y[k], 1, i32(star < stars[k])))
