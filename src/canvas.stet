@@ -3,7 +3,7 @@
 part proofs/canvas
 
 import ./lanes { Lane, Small, Words, lane_count }
-import ./picture { Picture, Row, drawn, side }
+import ./picture { Coordinate, Picture, Row, drawn, side }
 
 pub data Canvas { rows: [[Row; lane_count]; side] }
 
@@ -46,6 +46,13 @@ pub inline fn Canvas.set_picture(edit self, k: Lane, picture: Picture) {
   }
 
   for y in 0..side { @rows[y][k] = picture.rows[y] }
+}
+
+pub inline fn Canvas.flip(edit self, k: Lane, y: Coordinate, cells: Row) {
+  claim @lane(k) == (old self).lane(k).flipped(y, cells)
+  claim every j in 0..lane_count { j == k or @lane(j) == (old self).lane(j) }
+
+  @rows[y][k] ^= cells
 }
 
 // The columns or the rows from `first` up to `end`, as bits.

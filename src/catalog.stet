@@ -8,7 +8,7 @@ import ./changes { Changes }
 import ./lanes { lane_count }
 import ./picture { Picture, side }
 import ./plants { Plant, Plants }
-import ./scenes { Painting }
+import ./scenes { Group, Painting, scene }
 import ./sorter { Sorter }
 
 // A puzzle is known by its place in the catalog. The index keeps that in 32 bits.
@@ -32,6 +32,26 @@ pub type Catalog {
   // This has every picture, or none.
   kept: List<Picture> = [],
 }
+  claim @kept.size == 0 or @kept.size == @count
+
+// A puzzle's picture. However and whenever it's painted, it comes out as this.
+pub spec fn Catalog.picture(self, id: u32) -> Picture {
+  opaque
+
+  if not @kept.is_empty() { return @kept.get(id) else Picture.blank() }
+  original = @scene_id(id)
+  if original == id { return scene(@seed, id) }
+  @changes.applied(@plants.number_of(id) else 0, scene(@seed, original))
+}
+
+// A copy starts as its original's scene.
+spec fn Catalog.scene_id(self, id: u32) -> u32 {
+  number = @plants.number_of(id) else return id
+  @plants.list.get(number)?.original else id
+}
+
+// How to paint some puzzles, a group at a time. A group has places in the list of their ids.
+pub type Plan { pub readonly groups: List<Group>, scene_ids: List<u32>, plant_numbers: List<u32> }
 
 // A core paints this many pictures at a time.
 const chunk_size = 2048
@@ -84,7 +104,7 @@ fn make_copies(recipe: Recipe, plants: [Plant], edit rng: Rng) -> Changes {
   var originals = List.filled(plants.size, Picture.blank()), changes = Changes.new()
   originals.parallel_chunks(chunk_size, (start, edit chunk) => {
     ids = plants[start..start + chunk.size].map(plant => plant.original)
-    scenes.paint_each(recipe.seed, ids, (edit painting) => painting.copy_to(edit chunk))
+    scenes.paint_all(recipe.seed, ids, edit chunk)
   })
 
   for original in originals {
@@ -131,53 +151,144 @@ fn by_likeness(recipe: Recipe, plants: Plants, edit sorter: Sorter) -> List<u32>
   sorter.in_order()
 }
 
-// Visits the pictures with these ids, some at a time, in no set order.
-pub inline fn Catalog.each_painting(self, ids: [u32], visit: fn(Painting)) {
-  if not @kept.is_empty() {
-    for start in 0..ids.size by lane_count {
-      var painting = Painting { size: min(lane_count, ids.size - start) }
-      for k in 0..painting.size {
-        painting.places[k] = u32(start + k)
-        painting.canvas.set_picture(k, @kept[ids[start + k]])
-      }
+pub fn Catalog.plan(self, ids: [u32]) -> Plan {
+  claim result.is_for(self, ids)
+  claim every place in 0..ids.size {
+    any group in result.groups { group.has(place) }
+  }
 
-      visit(painting)
+  if not @kept.is_empty() {
+    return Plan { groups: groups_in_order(ids.size), scene_ids: [], plant_numbers: [] }
+  }
+
+  var scene_ids = ids.list(), plant_numbers = List.filled(ids.size, u32(0))
+  copies = @plants.copies_among(ids)
+  for done, (at, number) in copies {
+    invariant scene_ids.size == ids.size and plant_numbers.size == ids.size
+    invariant every place, id in ids {
+      @starts_as(id, scene_ids[place], plant_numbers[place])
+        or (scene_ids[place] == id and every n in 0..done { copies[n].0 != place })
+    }
+
+    (scene_ids[at], plant_numbers[at]) = (@plants.list[number].original, number)
+    @changes.prefetch(number)
+  }
+
+  Plan { groups: scenes.groups_of(@seed, scene_ids), scene_ids, plant_numbers }
+}
+
+fn groups_in_order(count: Size) -> List<Group> {
+  claim every group in result {
+    every k in 0..group.size { group.places[k] < count }
+  }
+
+  claim every place in 0..count {
+    any group in result { group.has(place) }
+  }
+
+  var groups = List<Group>()
+  for number in 0..count.ceil_div(lane_count) {
+    invariant groups.size == number
+    invariant every group in groups {
+      every k in 0..group.size { group.places[k] < count }
+    }
+
+    invariant every place in 0..min(number * lane_count, count) {
+      place % lane_count < groups[place / lane_count].size
+        and groups[place / lane_count].places[place % lane_count] == place
+    }
+
+    first = number * lane_count
+    groups.push(Group {
+      places: lanes.words(k => u32(first + k)),
+      size: min(lane_count, count - first),
+    })
+  }
+
+  prove every place in 0..count { groups[place / lane_count].has(place) }
+  groups
+}
+
+spec fn Catalog.starts_as(self, id: u32, scene_id: u32, plant_number: u32) -> Bool {
+  scene_id == @scene_id(id) and (scene_id == id or @plants.number_of(id) == plant_number)
+}
+
+pub spec fn Plan.is_for(self, puzzles: Catalog, ids: [u32]) -> Bool {
+  (every group in @groups {
+    every k in 0..group.size { group.places[k] < ids.size }
+  })
+    and if puzzles.kept.is_empty() {
+      @scene_ids.size == ids.size
+        and @plant_numbers.size == ids.size
+        and (every at, id in ids { puzzles.starts_as(id, @scene_ids[at], @plant_numbers[at]) })
+        and every group in @groups { group.is_among(puzzles.seed, @scene_ids) }
+    }
+}
+
+// Paints one of a plan's groups.
+pub inline fn Catalog.paint(self, ids: [u32], plan: Plan, number: Size, edit painting: Painting) {
+  require number < plan.groups.size
+  proved require plan.is_for(self, ids)
+  claim painting.size == plan.groups[number].size and painting.places == plan.groups[number].places
+  claim every k in 0..painting.size { painting.canvas.lane(k) == @picture(ids[painting.places[k]]) }
+
+  group = plan.groups[number]
+  if not @kept.is_empty() {
+    (painting.places, painting.size, painting.mirrored) = (group.places, group.size, 0)
+    for k in 0..group.size {
+      invariant every j in 0..k { painting.canvas.lane(j) == @picture(ids[group.places[j]]) }
+
+      painting.canvas.set_picture(k, @kept[ids[group.places[k]]])
     }
 
     return
   }
 
-  var scene_ids = ids.list(), numbers = List.filled(ids.size, u32(0))
-  for (at, number) in @plants.copies_among(ids) {
-    (scene_ids[at], numbers[at]) = (@plants.list[number].original, number)
-    @changes.prefetch(number)
-  }
-
-  scenes.paint_each(@seed, scene_ids, (edit painting) => {
-    for k in 0..painting.size {
-      at = painting.places[k]
-      if scene_ids[at] == ids[at] { continue }
-      @changes.each_row(numbers[at], (y, cells) => { painting.canvas.rows[y][k] ^= cells })
+  scenes.paint(@seed, plan.scene_ids, group, edit painting)
+  for k in 0..group.size {
+    invariant every j in 0..k { painting.canvas.lane(j) == @picture(ids[group.places[j]]) }
+    invariant every j in k..group.size {
+      painting.canvas.lane(j) == scene(@seed, plan.scene_ids[group.places[j]])
     }
 
-    visit(painting)
-  })
+    at = group.places[k]
+    if plan.scene_ids[at] != ids[at] {
+      @changes.apply(plan.plant_numbers[at], edit painting.canvas, k)
+    }
+
+    prove painting.canvas.lane(k) == @picture(ids[at]) by { unfold @picture(ids[at]) }
+  }
 }
 
 pub simd fn Catalog.pictures(self, ids: [u32]) -> List<Picture> {
+  claim result.size == ids.size and every at, id in ids { result[at] == @picture(id) }
+
   if not @kept.is_empty() { return ids.map(id => @kept[id]) }
 
-  var pictures = List.filled(ids.size, Picture.blank())
-  @each_painting(ids, painting => painting.copy_to(edit pictures))
+  var pictures = List.filled(ids.size, Picture.blank()), painting = Painting {}
+  plan = @plan(ids)
+  for number in 0..plan.groups.size {
+    invariant pictures.size == ids.size
+    invariant every at, id in ids {
+      pictures[at] == @picture(id) or every done in 0..number { not plan.groups[done].has(at) }
+    }
+
+    @paint(ids, plan, number, edit painting)
+    painting.copy_to(edit pictures)
+  }
+
   pictures
 }
 
 // The pictures of the first few puzzles.
 pub fn Catalog.first_pictures(self, count: Size) -> List<Picture> {
-  require count <= @count
+  require count <= min(@count, max_puzzles)
+  claim result.size == count and every id, picture in result { picture == @picture(u32(id)) }
 
   var pictures = List.filled(count, Picture.blank())
   pictures.parallel_chunks(chunk_size, (start, edit chunk) => {
+    invariant every id in 0..min(start, count) { pictures[id] == @picture(u32(id)) }
+
     chunk.copy_from(@pictures(List.filled_by(chunk.size, at => u32(start + at))))
   })
 
@@ -188,6 +299,11 @@ pub fn Catalog.all_pictures(self) -> List<Picture> { @first_pictures(@count) }
 
 // Stores every picture, for when they'll each be wanted many times.
 pub fn Catalog.keep_pictures(edit self) {
+  claim @count == old @count
+  claim every id: u32 {
+    if id < @count { @picture(id) == (old self).picture(id) }
+  }
+
   if @kept.is_empty() { @kept = @all_pictures() }
 }
 

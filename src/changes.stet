@@ -1,4 +1,6 @@
 // How each of a list of copies differs from its original. Only the rows that differ take space.
+import ./canvas { Canvas }
+import ./lanes { Lane, lane_count }
 import ./picture { Coordinate, Picture, Row, side }
 
 pub type Changes {
@@ -35,6 +37,38 @@ pub inline fn Changes.each_row(self, number: Size, visit: fn(Coordinate, Row)) {
   }
 }
 
+// Turns the original in one lane into its copy.
+pub inline fn Changes.apply(self, number: Size, edit canvas: Canvas, k: Lane) {
+  claim canvas.lane(k) == @applied(number, (old canvas).lane(k))
+  claim every j in 0..lane_count { j == k or canvas.lane(j) == (old canvas).lane(j) }
+
+  var at = @starts[number], changed = @words[at]
+  while changed != 0 {
+    invariant with_rows(canvas.lane(k), @words, at, changed)
+      == @applied(number, (old canvas).lane(k))
+    invariant every j in 0..lane_count { j == k or canvas.lane(j) == (old canvas).lane(j) }
+
+    at += 1
+    canvas.flip(k, changed.trailing_zeros(), @words[at])
+    changed &= changed - 1
+  }
+}
+
+// The copy that's made from that original.
+pub spec fn Changes.applied(self, number: Int, original: Picture) -> Picture {
+  at = @starts.get(number) else 0
+  with_rows(original, @words, at, @words.get(at) else 0)
+}
+
+// Flips cells in the rows whose bits are set, by the words after `at`.
+spec fn with_rows(picture: Picture, words: [Row], at: Int, changed: Row) -> Picture {
+  decreases changed
+
+  if changed == 0 { return picture }
+  flipped = picture.flipped(changed.trailing_zeros(), words.get(at + 1) else 0)
+  with_rows(flipped, words, at + 1, changed & (changed - 1))
+}
+
 pub inline fn Changes.prefetch(self, number: Size) { @words.prefetch(@starts[number]) }
 
 test "a copy's changes turn its original into it" (pairs: List<(Picture, Picture)>) {
@@ -44,5 +78,10 @@ test "a copy's changes turn its original into it" (pairs: List<(Picture, Picture
     var picture = copy original
     changes.each_row(number, (y, cells) => { picture.rows[y] ^= cells })
     expect picture == altered
+
+    var canvas = Canvas.blank()
+    canvas.set_picture(3, original)
+    changes.apply(number, edit canvas, 3)
+    expect canvas.picture(3) == altered
   }
 }

@@ -5,6 +5,7 @@ import ./catalog { Catalog, max_puzzles }
 import ./homes { Width }
 import ./lanes { Words, lane_count }
 import ./picture { Picture }
+import ./scenes { Painting }
 import ./signature { Signer, band_count }
 import ./sketch { Sketch }
 import ./sorter as sorting { Sorter }
@@ -92,13 +93,16 @@ pub fn Index.of<T: Owned + Copy>(
 // apart from the others, as they have different patches.
 fn each_batch(puzzles: Catalog, ids: [u32], visit: fn(Batch)) {
   var plain = Box.of(Batch.new()), mirrored = Box.of(Batch.new())
-  puzzles.each_painting(ids, painting => {
+  var painting = Painting {}
+  plan = puzzles.plan(ids)
+  for number in 0..plan.groups.size {
+    puzzles.paint(ids, plan, number, edit painting)
     var own_ids = lanes.no_words
     for k in 0..painting.size { own_ids[k] = ids[painting.places[k]] }
     present = (u32(1) << painting.size) - 1
     plain.add(own_ids, painting.canvas, present & ~painting.mirrored, visit)
     mirrored.add(own_ids, painting.canvas, present & painting.mirrored, visit)
-  })
+  }
 
   for sheet in 0..mirrored.size().ceil_div(lane_count) {
     plain.add(mirrored.ids_in(sheet), mirrored.canvas(sheet), mirrored.lanes_in(sheet), visit)

@@ -31,6 +31,10 @@ pub fn Picture.is_inked(self, x: Int, y: Int) -> Bool {
 
 pub fn Picture.flip(edit self, x: Coordinate, y: Coordinate) { @rows[y] ^= u32(1) << x }
 
+pub spec fn Picture.flipped(self, y: Int, cells: Row) -> Picture {
+  drawn(row => if row == y { @rows[row] ^ cells } else { @rows[row] })
+}
+
 // Draws one row. A cell is two characters wide, so that it looks square in a terminal.
 pub fn Picture.row_text(self, y: Coordinate) -> Text {
   var text = ""

@@ -33,7 +33,11 @@ pub fn Plants.of(take list: List<Plant>, puzzle_count: Size) -> Plants {
   plants
 }
 
-inline fn Plants.has_copy(self, id: u32) -> Bool { (@is_copy[id / 64] >> Int(id % 64)) & 1 == 1 }
+inline fn Plants.has_copy(self, id: u32) -> Bool {
+  claim result == (@number_of(id) is not none)
+
+  (@is_copy[id / 64] >> Int(id % 64)) & 1 == 1
+}
 
 // How many copies have lower ids.
 inline fn Plants.rank(self, id: u32) -> Int {
@@ -41,19 +45,46 @@ inline fn Plants.rank(self, id: u32) -> Int {
 }
 
 pub fn Plants.original_of(self, id: u32) -> u32? {
-  if @has_copy(id) { @list[@numbers[@rank(id)]].original } else { none }
+  if @has_copy(id) { @list[@number_for(id)].original } else { none }
+}
+
+// The place in the list of the plant that a puzzle is the copy in.
+pub spec fn Plants.number_of(self, id: u32) -> u32? {
+  opaque
+
+  (word, bit) = (@is_copy.get(id / 64) else 0, Int(id % 64))
+  if (word >> bit) & 1 != 1 { return none }
+  below = (word & ((u64(1) << bit) - 1)).count_ones()
+  @numbers.get((@copies_before.get(id / 64) else 0) + below) else 0
 }
 
 // Gives each copy's place in `ids`, and its plant's place in the list.
 pub fn Plants.copies_among(self, ids: [u32]) -> List<(u32, u32)> {
+  claim every found in result { found.0 < ids.size and @number_of(ids[found.0]) == found.1 }
+  claim every at, id in ids {
+    @number_of(id) is none or any found in result { found.0 == at }
+  }
+
   // With no branches in these loops, their cache misses overlap.
   var places = List.filled(ids.size, u32(0)), count = 0
   for at, id in ids {
+    invariant 0 <= count <= at and places.size == ids.size
+    invariant every n in 0..count { places[n] < at and @number_of(ids[places[n]]) is not none }
+    invariant every done in 0..at {
+      @number_of(ids[done]) is none or any n in 0..count { places[n] == done }
+    }
+
     places[count] = u32(at)
     count += Int(@has_copy(id))
   }
 
-  places[..count].map(at => (at, @numbers[@rank(ids[at])]))
+  places[..count].map(at => (at, @number_for(ids[at])))
+}
+
+inline fn Plants.number_for(self, id: u32) -> u32 {
+  claim @number_of(id) is none or @number_of(id) == result
+
+  @numbers[@rank(id)]
 }
 
 test "it finds the plant that a puzzle is the copy in" (copies: List<u8>) {

@@ -13,7 +13,7 @@ import ./dice { Dice, Die }
 import ./lanes { Lane, Small, Smalls, Words, any_lane, lane_count, smalls }
 import ./picture { Picture, side }
 
-type Subject = creature | house | tree | mushroom | boat | fish
+pub type Subject = creature | house | tree | mushroom | boat | fish
 
 // A subject is centered on column x, and stands on row `base`.
 data Setting { x: Smalls, base: Smalls, subjects: Smalls }
@@ -38,33 +38,93 @@ pub data Painting {
 }
 
 pub inline fn Painting.copy_to(self, edit pictures: [Picture]) {
-  for k in 0..@size { pictures[@places[k]] = @canvas.picture(k) }
+  claim every k in 0..@size { @places[k] < pictures.size }
+  claim every place, picture in pictures {
+    (any k in 0..@size { @places[k] == place and picture == @canvas.lane(k) })
+      or (picture == old pictures[place] and every k in 0..@size { @places[k] != place })
+  }
+
+  for k in 0..@size {
+    invariant every j in 0..k { @places[j] < pictures.size }
+    invariant every place, picture in pictures {
+      (any j in 0..k { @places[j] == place and picture == @canvas.lane(j) })
+        or (picture == old pictures[place] and every j in 0..k { @places[j] != place })
+    }
+
+    pictures[@places[k]] = @canvas.picture(k)
+  }
 }
 
-// The places of scenes that are waiting for more of their subject.
-data Queue { places: Words = [0; lane_count], size: Size where it <= lane_count = 0 }
+// The places, in a list of ids, of up to sixteen scenes that have the same subject.
+pub data Group {
+  subject: Subject = :creature,
+  places: Words = [0; lane_count],
+  size: Size where it <= lane_count = 0,
+}
 
-// Paints the scenes with these ids, in no set order.
-pub inline fn paint_each(seed: u64, ids: [u32], visit: fn(edit Painting)) {
-  var queues = [Queue {}; Subject.all.size], painting = Painting {}
-  for start in 0..ids.size by lane_count {
-    subjects = subjects_of(seed, ids[start..])
-    for place in start..min(start + lane_count, ids.size) {
-      subject = Int(subjects[place - start])
-      edit queue = queues[subject]
-      queue.places[queue.size] = u32(place)
-      queue.size += 1
-      if queue.size == lane_count {
-        paint(seed, ids, Subject.all[subject], edit queue, edit painting)
-        visit(edit painting)
+pub spec fn Group.has(self, place: Int) -> Bool {
+  any k in 0..@size { @places[k] == place }
+}
+
+pub spec fn Group.is_among(self, seed: u64, ids: [u32]) -> Bool {
+  every k in 0..@size {
+    @places[k] < ids.size and subject_of(seed, ids[@places[k]]) == Int(@subject)
+  }
+}
+
+// Sorts the scenes with these ids into groups that can be painted together.
+pub fn groups_of(seed: u64, ids: [u32]) -> List<Group> {
+  claim every group in result { group.is_among(seed, ids) }
+  claim every place in 0..ids.size {
+    any group in result { group.has(place) }
+  }
+
+  var groups = List<Group>(), waiting = Subject.all.map(subject => Group { subject })
+  var subjects: Smalls = [0; lane_count]
+  for place in 0..ids.size {
+    invariant every group in groups { group.is_among(seed, ids) }
+    invariant waiting.size == Subject.all.size
+    invariant every number, group in waiting {
+      Int(group.subject) == number and group.is_among(seed, ids)
+    }
+
+    invariant every done in 0..place {
+      (any group in groups { group.has(done) }) or any group in waiting { group.has(done) }
+    }
+
+    invariant place % lane_count == 0
+      or every next in place..min(place.round_up(lane_count), ids.size) {
+        subjects[next % lane_count] == subject_of(seed, ids[next])
       }
+
+    if place % lane_count == 0 { subjects = subjects_of(seed, ids[place..]) }
+    subject = Int(subjects[place % lane_count])
+    waiting[subject].add(place)
+    if waiting[subject].size == lane_count {
+      groups.push(waiting[subject])
+      waiting[subject].size = 0
     }
   }
 
-  for subject in Subject.all {
-    if queues[Int(subject)].size == 0 { continue }
-    paint(seed, ids, subject, edit queues[Int(subject)], edit painting)
-    visit(edit painting)
+  groups + waiting.filter(group => group.size > 0)
+}
+
+inline fn Group.add(edit self, place: Size) {
+  claim @subject == old @subject and @size == old @size + 1 and @places[@size - 1] == place
+  claim every k in 0..@size - 1 { @places[k] == old @places[k] }
+  claim @has(place) and every other: Int {
+    if (old self).has(other) { @has(other) }
+  }
+
+  @places[@size] = u32(place)
+  @size += 1
+}
+
+pub fn paint_all(seed: u64, ids: [u32], edit pictures: [Picture]) {
+  var painting = Painting {}
+  for group in groups_of(seed, ids) {
+    paint(seed, ids, group, edit painting)
+    painting.copy_to(edit pictures)
   }
 }
 
@@ -76,22 +136,18 @@ simd fn subjects_of(seed: u64, ids: [u32]) -> Smalls {
   Setting.roll(edit dice).subjects
 }
 
-// Paints the scenes in a queue, and empties it.
-simd fn paint(seed: u64, ids: [u32], subject: Subject, edit queue: Queue, edit painting: Painting) {
-  claim queue.size == 0 and painting.size == old queue.size and painting.places == old queue.places
-  claim every k, place in painting.places {
-    if place < ids.size {
-      painting.canvas.lane(k) == scene_of(seed, ids[place], subject)
-    }
-  }
+// Paints a group's scenes. Each comes out the same whichever others are in its group.
+pub simd fn paint(seed: u64, ids: [u32], group: Group, edit painting: Painting) {
+  proved require group.is_among(seed, ids)
+  claim painting.size == group.size and painting.places == group.places
+  claim every k in 0..group.size { painting.canvas.lane(k) == scene(seed, ids[group.places[k]]) }
 
-  (painting.places, painting.size) = (queue.places, queue.size)
-  queue.size = 0
-  var dice = Dice.of(seed, lanes.words(k => ids[queue.places[k]]))
+  (painting.places, painting.size) = (group.places, group.size)
+  var dice = Dice.of(seed, lanes.words(k => ids[group.places[k]]))
   edit canvas = painting.canvas
   canvas.clear()
   Setting { x, base, .. } = Setting.roll(edit dice)
-  match subject {
+  match group.subject {
     :creature => creature(edit canvas, edit dice, x, base)
     :house => house(edit canvas, edit dice, x, base)
     :tree => tree(edit canvas, edit dice, x, base)
@@ -105,6 +161,9 @@ simd fn paint(seed: u64, ids: [u32], subject: Subject, edit queue: Queue, edit p
   mirrored = dice.toss()
   canvas.mirror(mirrored)
   painting.mirrored = mirrored
+  prove every k in 0..group.size {
+    canvas.lane(k) == scene_of(seed, ids[group.places[k]], group.subject)
+  }
 }
 
 const ways: [Small; 2] = [-1, 1]

@@ -3,7 +3,7 @@ import ./plain_scenes
 
 fn painted(seed: u64, ids: [u32]) -> List<Picture> {
   var pictures = List.filled(ids.size, Picture.blank())
-  paint_each(seed, ids, (edit painting) => painting.copy_to(edit pictures))
+  paint_all(seed, ids, edit pictures)
   pictures
 }
 
@@ -41,15 +41,16 @@ test "scenes of one kind are more alike than others" {
 
 // How far each scene is from the last one that faces its way.
 fn differing_cells(ids: [u32]) -> Int {
-  var last = [Picture.blank(); 2], total = 0
-  paint_each(1, ids, (edit painting) => {
+  var last = [Picture.blank(); 2], total = 0, painting = Painting {}
+  for group in groups_of(1, ids) {
+    paint(1, ids, group, edit painting)
     for k in 0..painting.size {
       picture = painting.canvas.picture(k)
       edit other = last[Int((painting.mirrored >> k) & 1)]
       for y in 0..side { total += (picture.rows[y] ^ other.rows[y]).count_ones() }
       other = picture
     }
-  })
+  }
 
   total
 }
