@@ -81,4 +81,10 @@ fn bucket_ends(homes: [u32], bucket_count: Size) -> List<u32> {
 
 pub fn Buckets.count(self) -> Int { @starts.size - 1 }
 
+pub spec fn Buckets.size_of(self, number: Int) -> u32 {
+  require 0 <= number < @count()
+
+  @starts[number + 1] - @starts[number]
+}
+
 pub fn Buckets.bucket(self, number: Int) -> [u32] { @members[@starts[number]..@starts[number + 1]] }

@@ -25,7 +25,7 @@ pub data Recipe { count: Count, copy_percent: CopyPercent, max_edits: Edits, see
 
 // The pictures are in random order: no place is likelier than another to hold a lookalike.
 pub type Catalog {
-  pub readonly count: Size,
+  pub readonly count: Size where it <= max_puzzles,
   pub readonly plants: Plants,
   changes: Changes,
   seed: u64,
@@ -42,6 +42,15 @@ pub spec fn Catalog.picture(self, id: u32) -> Picture {
   original = @scene_id(id)
   if original == id { return scene(@seed, id) }
   @changes.applied(@plants.number_of(id) else 0, scene(@seed, original))
+}
+
+// Every puzzle's picture.
+pub spec fn Catalog.gallery(self) -> [Picture] {
+  opaque
+
+  claim result.size == @count and every id, picture in result { picture == @picture(u32(id)) }
+
+  range_list(0, @count).map(id => @picture(u32(id)))
 }
 
 // A copy starts as its original's scene.
@@ -282,7 +291,7 @@ pub simd fn Catalog.pictures(self, ids: [u32]) -> List<Picture> {
 
 // The pictures of the first few puzzles.
 pub fn Catalog.first_pictures(self, count: Size) -> List<Picture> {
-  require count <= min(@count, max_puzzles)
+  require count <= @count
   claim result.size == count and every id, picture in result { picture == @picture(u32(id)) }
 
   var pictures = List.filled(count, Picture.blank())
@@ -299,10 +308,7 @@ pub fn Catalog.all_pictures(self) -> List<Picture> { @first_pictures(@count) }
 
 // Stores every picture, for when they'll each be wanted many times.
 pub fn Catalog.keep_pictures(edit self) {
-  claim @count == old @count
-  claim every id: u32 {
-    if id < @count { @picture(id) == (old self).picture(id) }
-  }
+  claim @count == old @count and @gallery() == (old self).gallery()
 
   if @kept.is_empty() { @kept = @all_pictures() }
 }

@@ -26,11 +26,12 @@ pub type Index {
   packed_homes: List<Words>,
   width: Width,
 }
+  // Each puzzle has just one slot.
+  claim @ids.size == @sketches.size and has_each_id_once(@ids)
 
-// Each puzzle has just one slot. Identical puzzles have the same sketch, and the same buckets.
+// Identical puzzles have the same sketch, and the same buckets.
 pub spec fn Index.covers(self, pictures: [Picture]) -> Bool {
-  has_each_id_once(@ids, pictures.size)
-    and @count() == pictures.size
+  @count() == pictures.size
     and (every a in 0..pictures.size {
       every b in 0..a {
         if pictures[@ids[a]] == pictures[@ids[b]] {
@@ -44,8 +45,23 @@ spec fn Index.share_homes(self, a: Size, b: Size) -> Bool {
   every band in 0..band_count { @homes(band, 0, @count())[a] == @homes(band, 0, @count())[b] }
 }
 
-spec fn has_each_id_once(ids: [u32], count: Size) -> Bool {
-  ids.size == count and every at, id in ids.sorted() { id == at }
+pub spec fn has_each_id_once(ids: [u32]) -> Bool {
+  ids.all_distinct(id => id) and every id in ids { id < ids.size }
+}
+
+// An id passes through a sort, a plan and a batch on the way to its slot. Checking that none was
+// lost or doubled takes a few milliseconds.
+fn check_each_id_once(ids: [u32]) {
+  claim has_each_id_once(ids)
+
+  var seen = List.filled(ids.size, false)
+  for at, id in ids {
+    invariant seen.size == ids.size and ids[..at].all_distinct(id => id)
+    invariant every done in 0..at { ids[done] < ids.size and seen[ids[done]] }
+
+    if seen[id] { panic("a puzzle has two slots") }
+    seen[id] = true
+  }
 }
 
 // `order` has each id once. Indexing is much faster if similar pictures are near each other in it.
@@ -59,9 +75,8 @@ pub fn Index.of<T: Owned + Copy>(
   inspect: pure fn(Batch, edit T),
 ) -> (Index, List<T>) {
   require order.size == puzzles.count <= max_puzzles
-  tested claim if has_each_id_once(old order, puzzles.count) {
-    result.0.covers(puzzles.all_pictures())
-  }
+  claim result.0.count() == puzzles.count
+  tested claim result.0.covers(puzzles.all_pictures())
 
   count = puzzles.count
   block_size = block_size_for(count)
@@ -86,6 +101,7 @@ pub fn Index.of<T: Owned + Copy>(
     })
   })
 
+  check_each_id_once(ids)
   (Index { ids, sketches, packed_homes, width }, notes)
 }
 

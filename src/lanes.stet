@@ -65,6 +65,17 @@ pub inline fn any_lane(holds: fn(Lane) -> Bool) -> Bool {
   lanes_where(holds) != 0
 }
 
+// Clears a mask's lowest set bit, and returns its place.
+pub inline fn take_lowest(edit mask: u64) -> Int {
+  require mask != 0
+  claim 0 <= result < 64 and has_bit(old mask, result)
+  claim every k in 0..64 { has_bit(mask, k) == (has_bit(old mask, k) and k != result) }
+
+  lowest = mask.trailing_zeros()
+  mask &= mask - 1
+  lowest
+}
+
 // The first sixteen numbers, with zeros after them if there are fewer.
 pub inline fn first_words(numbers: [u32]) -> Words {
   if numbers.size >= lane_count { return words(k => numbers[k]) }

@@ -35,9 +35,12 @@ fn print_pairs(puzzles: Catalog, matches: [Match], draw: Bool) {
 }
 
 fn run(options: Options) {
+  claim before print_pairs(puzzles, matches, _) {
+    search.are_close(matches, puzzles.gallery(), options.threshold)
+  }
+
   tested claim before print_pairs(puzzles, matches, _) {
-    search.are_close(matches, puzzles.all_pictures(), options.threshold)
-      and search.has_all_twins(matches, puzzles.all_pictures())
+    search.has_all_twins(matches, puzzles.all_pictures())
   }
 
   claim before print_pairs(_, matches, _) { search.are_ascending(matches) }

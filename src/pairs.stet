@@ -42,6 +42,8 @@ fn PairSet.insert_all(edit self, pairs: [Pair]) {
 
 // Returns the pairs that aren't in the set.
 pub fn PairSet.others(self, pairs: [Pair]) -> List<Pair> {
+  claim every pair in result { pairs.has(pair) }
+
   for pair in pairs { @table.prefetch(@home(pair)) }
   pairs.filter(pair => @table[@place(pair)] == vacant)
 }

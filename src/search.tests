@@ -1,5 +1,4 @@
 import ./plain
-import ./buckets { Buckets }
 
 // There are so few scenes and cells to choose from that many puzzles are close or identical.
 type Base = blank | solid | scene | other_scene

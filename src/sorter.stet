@@ -48,6 +48,10 @@ pub spec fn Part.bucket(self, number: Int) -> [u32] {
   @buckets.bucket(number).map(place => @items.get(place) else 0)
 }
 
+pub spec fn Part.has_no_repeats(self) -> Bool {
+  every number in 0..@buckets.count() { @bucket(number).all_distinct(item => item) }
+}
+
 // The part's buckets are those from `first` on.
 pub spec fn Part.files(self, homes: [u32], first: Int) -> Bool {
   every number in 0..@buckets.count() { is_bucket(@bucket(number), homes, first + number) }
