@@ -1,8 +1,10 @@
 // Up to 512 pictures that are worked on together.
 import ./canvas { Canvas }
+import ./catalog { Catalog }
 import ./lanes { Words, lane_count, no_words }
-import ./patches { mixed_windows, span }
-import ./picture { side }
+import ./patches { mixed_windows, outline_counts_patches, row_at, span }
+import ./picture { Picture, Row, drawn, side }
+import ./similarity { patch_count, patches_in_row }
 
 pub const sheet_count = 32
 pub const batch_capacity = sheet_count * lane_count
@@ -25,14 +27,43 @@ const room = batch_capacity + lane_count
 
 // While a batch is being visited, the lanes after its last member hold blank pictures.
 pub type Batch {
-  rows: [[u32; room]; padded_side],
+  rows: [[Row; room]; padded_side],
   ids: [u32; room],
-  added: Size where it < room,
+  pub readonly added: Size where it < room,
   // This is only up to date while the batch is being visited.
   pub readonly patch_counts: Column,
 }
+  claim every y in 0..padded_side {
+    2 <= y < side + 2 or every m in 0..room { @rows[y][m] == 0 }
+  }
+
+// A member's picture.
+pub spec fn Batch.picture(self, member: Int) -> Picture {
+  opaque
+
+  claim if 0 <= member < room {
+    every y in 0..side { result.rows[y] == @rows[y + 2][member] }
+  }
+
+  drawn(y => @rows[y + 2].get(member) else 0)
+}
+
+pub spec fn Batch.id(self, member: Int) -> u32 { @ids.get(member) else 0 }
+
+// Each member has its own puzzle's picture.
+pub spec fn Batch.is_from(self, puzzles: Catalog) -> Bool {
+  every member in 0..@added { @picture(member) == puzzles.picture(@id(member)) }
+}
+
+pub spec fn Batch.is_counted(self) -> Bool {
+  every member in 0..@size() {
+    @patch_counts[member / lane_count][member % lane_count] == patch_count(@picture(member))
+  }
+}
 
 pub fn Batch.new() -> Batch {
+  claim result.added == 0
+
   Batch {
     rows: [[0; room]; padded_side],
     ids: [0; room],
@@ -43,18 +74,29 @@ pub fn Batch.new() -> Batch {
 
 pub inline fn Batch.size(self) -> Size { min(@added, batch_capacity) }
 
-pub inline fn Batch.members(self) -> [u32] { @ids[..@size()] }
+pub inline fn Batch.members(self) -> [u32] {
+  claim result.size == @size() and every member, id in result { id == @id(member) }
+
+  @ids[..@size()]
+}
 
 // A bit for each of a sheet's lanes that holds a member.
 pub inline fn Batch.lanes_in(self, sheet: Sheet) -> u32 {
+  claim result < 1 << lane_count
+  claim every k in 0..lane_count { has_bit32(result, k) == (lane_count * sheet + k < @size()) }
+
   (u32(1) << (@added - lane_count * sheet).clamp(0, lane_count)) - 1
 }
 
 pub inline fn Batch.ids_in(self, sheet: Sheet) -> Words {
+  claim every k in 0..lane_count { result[k] == @id(lane_count * sheet + k) }
+
   lanes.words(k => @ids[lane_count * sheet + k])
 }
 
 pub inline fn Batch.row(self, sheet: Sheet, y: PaddedRow) -> Words {
+  claim every k in 0..lane_count { result[k] == row_at(@picture(lane_count * sheet + k), y - 2) }
+
   lanes.words(k => @rows[y][lane_count * sheet + k])
 }
 
@@ -65,28 +107,61 @@ pub inline fn Batch.add(edit self, ids: Words, pictures: Canvas, which: u32, vis
 }
 
 simd fn Batch.append(edit self, ids: Words, pictures: Canvas, which: u32) {
-  require @added < batch_capacity
+  require @added < batch_capacity, which < 1 << lane_count
+  claim every member in 0..old @added {
+    @id(member) == (old self).id(member) and @picture(member) == (old self).picture(member)
+  }
+
+  claim every member in old @added..@added {
+    any k in 0..lane_count {
+      has_bit32(which, k) and @id(member) == ids[k] and @picture(member) == pictures.lane(k)
+    }
+  }
 
   picks = set_lanes(which)
   at = @added
   for y in 0..side {
+    invariant @added == at
+    invariant every row in 0..padded_side {
+      every m in 0..room {
+        @rows[row][m]
+          == if 2 <= row < y + 2 and at <= m < at + lane_count {
+            pictures.rows[row - 2][picks[m - at] % lane_count]
+          } else {
+            old @rows[row][m]
+          }
+      }
+    }
+
     from = pictures.rows[y]
-    picked = lanes.words(k => from[picks[k] % lane_count])
-    for k in 0..lane_count { @rows[y + 2][at + k] = picked[k] }
+    var picked: [Row; lane_count] = [0; lane_count]
+    for k in 0..lane_count { picked[k] = from[picks[k] % lane_count] }
+    @rows[y + 2][at..at + lane_count].copy_from(picked)
     @rows[y + 2].prefetch(at + 2 * lane_count)
   }
 
-  picked = lanes.words(k => ids[picks[k] % lane_count])
-  for k in 0..lane_count { @ids[at + k] = picked[k] }
+  @ids[at..at + lane_count].copy_from(lanes.words(k => ids[picks[k] % lane_count]))
   @added += which.count_ones()
+  prove every member in at..@added {
+    @id(member) == ids[picks[member - at]] and @picture(member) == pictures.lane(picks[member - at])
+  }
 }
 
 // Lists the bits that are set among the low sixteen. What follows them means nothing.
 inline fn set_lanes(which: u32) -> Words {
+  require which < 1 << lane_count
+  claim every n in 0..lane_count {
+    result[n] < lane_count and (n >= which.count_ones() or has_bit32(which, result[n]))
+  }
+
   var nibbles: u64 = 0
   for k in reverse 0..lane_count {
     nibbles = if (which >> k) & 1 == 1 { (nibbles <<% 4) | u64(k) } else { nibbles }
   }
+
+  prove every n in 0..16 {
+    n >= which.count_ones() or (which >> Int((nibbles >> (4 * n)) & 15)) & 1 == 1
+  } by bits
 
   lanes.words(k => u32((nibbles >> (4 * k)) & 15))
 }
@@ -101,34 +176,96 @@ pub inline fn Batch.flush(edit self, visit: fn(Batch)) {
 }
 
 fn Batch.start_next(edit self) {
-  for edit row in @rows { row.copy_items(batch_capacity, 0, lane_count) }
+  claim @added == old @added - (old self).size()
+  claim every member in 0..@added {
+    @id(member) == (old self).id(batch_capacity + member)
+      and @picture(member) == (old self).picture(batch_capacity + member)
+  }
+
+  for y in 2..side + 2 {
+    invariant every row in 0..padded_side {
+      every m in 0..room {
+        @rows[row][m]
+          == old @rows[row][if 2 <= row < y and m < lane_count { batch_capacity + m } else { m }]
+      }
+    }
+
+    @rows[y].copy_items(batch_capacity, 0, lane_count)
+  }
+
   @ids.copy_items(batch_capacity, 0, lane_count)
   @added -= @size()
 }
 
 simd fn Batch.finish(edit self) {
-  if @added < batch_capacity {
-    for edit row in @rows { row[@added..].fill(0) }
+  claim @is_counted() and @added == old @added
+  claim every member in 0..@added {
+    @id(member) == (old self).id(member) and @picture(member) == (old self).picture(member)
   }
 
-  @patch_counts.fill(no_words)
-  for sheet in 0..@size().ceil_div(lane_count) {
-    var counts = no_words
-    for y in 0..span {
-      (top, middle, bottom) = (@row(sheet, y), @row(sheet, y + 1), @row(sheet, y + 2))
-      for k in 0..lane_count {
-        counts[k] += u32(mixed_windows(top[k], middle[k], bottom[k]).count_ones())
+  if @added < batch_capacity {
+    for y in 2..side + 2 {
+      invariant every row in 0..padded_side {
+        every m in 0..room {
+          @rows[row][m] == if 2 <= row < y and m >= @added { 0 } else { old @rows[row][m] }
+        }
       }
+
+      @rows[y][@added..].fill(0)
+    }
+  }
+
+  @patch_counts = @count_patches()
+}
+
+inline fn Batch.count_patches(self) -> Column {
+  claim every member in 0..@size() {
+    result[member / lane_count][member % lane_count] == patch_count(@picture(member))
+  }
+
+  var column = [no_words; sheet_count]
+  for sheet in 0..@size().ceil_div(lane_count) {
+    invariant every member in 0..sheet * lane_count {
+      column[member / lane_count][member % lane_count] == patch_count(@picture(member))
     }
 
-    @patch_counts[sheet] = counts
+    var counts = no_words
+    for y in 0..span {
+      invariant every k in 0..lane_count {
+        counts[k]
+          == range_list(0, y).sum(row => patches_in_row(@picture(lane_count * sheet + k), row))
+      }
+
+      (top, middle, bottom) = (@row(sheet, y), @row(sheet, y + 1), @row(sheet, y + 2))
+      prove every k in 0..lane_count {
+        mixed_windows(top[k], middle[k], bottom[k]).count_ones()
+          == patches_in_row(@picture(lane_count * sheet + k), y)
+      } by {
+        outline_counts_patches(@picture(lane_count * sheet + k), y)
+      }
+
+      counts =
+        lanes.words(k => counts[k] + u32(mixed_windows(top[k], middle[k], bottom[k]).count_ones()))
+    }
+
+    column[sheet] = counts
   }
+
+  column
 }
 
 pub fn Batch.canvas(self, sheet: Sheet) -> Canvas {
+  claim every k in 0..lane_count { result.lane(k) == @picture(lane_count * sheet + k) }
+
   var canvas = Canvas.blank()
   for y in 0..side {
-    for k in 0..lane_count { canvas.rows[y][k] = @row(sheet, y + 2)[k] }
+    invariant every done in 0..y {
+      every k in 0..lane_count {
+        canvas.rows[done][k] == @rows[done + 2][lane_count * sheet + k]
+      }
+    }
+
+    canvas.rows[y].copy_from(@rows[y + 2].chunk(sheet, lane_count))
   }
 
   canvas

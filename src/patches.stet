@@ -108,11 +108,11 @@ pub spec fn Patches.are_of(self, picture: Picture) -> Bool {
   }
 }
 
-spec fn row_at(picture: Picture, y: Int) -> u32 {
+pub spec fn row_at(picture: Picture, y: Int) -> u32 {
   if 0 <= y < side { picture.rows[y] } else { 0 }
 }
 
-spec fn outline_at(picture: Picture, y: Int) -> u32 {
+pub spec fn outline_at(picture: Picture, y: Int) -> u32 {
   mixed_windows(row_at(picture, y - 2), row_at(picture, y - 1), row_at(picture, y))
 }
 
@@ -126,7 +126,7 @@ proof fn ones_are_bits(word: u32) {
   claim word.count_ones() == range_list(0, span).count(x => has_bit32(word, x))
 }
 
-proof fn outline_counts_patches(picture: Picture, y: Int) {
+pub proof fn outline_counts_patches(picture: Picture, y: Int) {
   require 0 <= y < span
   claim outline_at(picture, y).count_ones() == patches_in_row(picture, y)
 
