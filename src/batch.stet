@@ -1,7 +1,7 @@
 // Up to 512 pictures that are worked on together.
 import ./canvas { Canvas }
 import ./catalog { Catalog }
-import ./lanes { Words, lane_count, no_words }
+import ./lanes { Lane, Words, lane_count, no_words }
 import ./patches { mixed_windows, outline_counts_patches, row_at, span }
 import ./picture { Picture, Row, drawn, side }
 import ./similarity { patch_count, patches_in_row }
@@ -98,6 +98,12 @@ pub inline fn Batch.row(self, sheet: Sheet, y: PaddedRow) -> Words {
   claim every k in 0..lane_count { result[k] == row_at(@picture(lane_count * sheet + k), y - 2) }
 
   lanes.words(k => @rows[y][lane_count * sheet + k])
+}
+
+pub inline fn Batch.cell_row(self, sheet: Sheet, k: Lane, y: PaddedRow) -> u32 {
+  claim result == row_at(@picture(lane_count * sheet + k), y - 2)
+
+  @rows[y][lane_count * sheet + k]
 }
 
 // Adds the pictures whose bits are set in `which`. If that fills the batch, it's flushed.

@@ -8,13 +8,11 @@ import masks
 import cpu/simd512
 import ./batch { Batch, PaddedRow, Plane, padded_side }
 import ./lanes { Lane, lane_count }
-import ./patches { Patch, patch_bits, span }
+import ./patches { Patch, WindowRow, patch_bits, span }
 
 const max_heads = 64 * span
 
 type Head = u32 where it < (1 << patch_bits) - 7 * 64
-
-type WindowRow = Int where 0 <= it < span
 
 // Entry 8 * (32 * y + x) + p has the members whose three cells in the top row of the window at x
 // and y have the pattern p. Two more rows of these cover the rest of the lowest windows.

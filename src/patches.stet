@@ -12,6 +12,8 @@ import ./similarity {
 // a row of windows fills a u32.
 pub const span = side + 2
 
+pub type WindowRow = Int where 0 <= it < span
+
 // From the top bit down: the window's y and x, in five bits each, and then its bottom, middle and
 // top rows, in three bits each.
 pub const patch_bits = 19
@@ -146,4 +148,51 @@ proof fn mask_counts_shared(a: Picture, b: Picture, y: Int) {
   prove every x in 0..span { has_bit32(mask, x) == is_shared(a, b, x, y) }
 
   ones_are_bits(mask)
+}
+
+// How many of an outline's windows touch a cell that's set in one of these three rows.
+pub spec fn spoiled_count(outline: u32, top: u32, middle: u32, bottom: u32) -> Int {
+  opaque
+
+  claim result >= 0
+
+  (outline & windows_touching(top | middle | bottom)).count_ones()
+}
+
+// All of `part`'s bits are set in `whole`.
+pub spec fn is_within(part: u32, whole: u32) -> Bool { part & ~whole == 0 }
+
+pub spec fn difference_at(a: Picture, b: Picture, y: Int) -> u32 { row_at(a, y) ^ row_at(b, y) }
+
+pub proof fn differences_spoil_the_unshared(a: Picture, b: Picture, y: Int) {
+  require 0 <= y < span
+  claim spoiled_count(
+    outline_at(a, y),
+    difference_at(a, b, y - 2),
+    difference_at(a, b, y - 1),
+    difference_at(a, b, y),
+  ) == patches_in_row(a, y) - shared_in_row(a, b, y)
+
+  mask_counts_shared(a, b, y)
+  outline_counts_patches(a, y)
+  ones_split(outline_at(a, y), windows_touching(differing_at(a, b, y)))
+}
+
+proof fn ones_split(word: u32, mask: u32) {
+  claim (word & mask).count_ones() + (word & ~mask).count_ones() == word.count_ones()
+
+  ones_are_bits(word)
+  ones_are_bits(word & mask)
+  ones_are_bits(word & ~mask)
+}
+
+pub proof fn fewer_cells_spoil_less(outline: u32, few: (u32, u32, u32), many: (u32, u32, u32)) {
+  require is_within(few.0, many.0), is_within(few.1, many.1), is_within(few.2, many.2)
+  claim spoiled_count(outline, few.0, few.1, few.2)
+    <= spoiled_count(outline, many.0, many.1, many.2)
+
+  less = outline & windows_touching(few.0 | few.1 | few.2)
+  more = outline & windows_touching(many.0 | many.1 | many.2)
+  prove more & less == less
+  ones_split(more, less)
 }

@@ -4,11 +4,17 @@
 // then none of them shares its patches there. That's usually enough to show that no member of a
 // batch is close to it, or else no member of most of the batch's groups. The rest are compared
 // exactly, so no close pair is passed over.
+part proofs/sampler
+
 import cpu/simd512
-import ./batch { Batch, PaddedRow, Sheet, padded_side }
+import ./batch { Batch, PaddedRow, Sheet, batch_capacity, padded_side }
 import ./lanes { Lane, Words, lane_count, no_words }
-import ./patches { Patches, Percent, span, windows_touching }
+import ./patches {
+  Patches, Percent, WindowRow, difference_at, is_within, outline_at, row_at, span, spoiled_count,
+  windows_touching,
+}
 import ./picture { Picture, side }
+import ./similarity { looks_alike, patch_count, patches_in_row, shared_count, shared_in_row }
 
 // Sixteen sampled puzzles, one in each lane.
 data Sampled {
@@ -17,7 +23,14 @@ data Sampled {
   sizes: Words = no_words,
 }
 
-pub type Sampler { sheets: List<Sampled>, size: Size, threshold: Percent }
+pub type Sampler {
+  sheets: List<Sampled>,
+  pub readonly size: Size,
+  pub readonly threshold: Percent,
+  pub readonly pictures: ProofOnly<List<Picture>>,
+}
+  claim @pictures.size == @size and @sheets.size == @size.ceil_div(lane_count)
+  claim every id, picture in @pictures { @sheets[id / lane_count].shows(id % lane_count, picture) }
 
 // A group is two sheets of a batch. Each lane says what holds for all the members of one group.
 data Groups {
@@ -26,48 +39,148 @@ data Groups {
   least_size: Words = no_words,
 }
 
+const group_size = 2 * lane_count
+
+// The same, for a whole batch.
+data Bounds { some_inked: [u32; padded_side], all_inked: [u32; padded_side], least_size: u32 }
+
 // The sample is the first puzzles, and these are their pictures.
 pub fn Sampler.of(pictures: [Picture], threshold: Percent) -> Sampler {
+  claim result.pictures == pictures and result.threshold == threshold
+
   var sheets = List.filled(pictures.size.ceil_div(lane_count), Sampled {})
   for id, picture in pictures {
-    edit sheet = sheets[id / lane_count]
-    found = Patches.of(picture)
-    for y in 0..side { sheet.rows[y + 2][id % lane_count] = picture.rows[y] }
-    for y in 0..span { sheet.outlines[y][id % lane_count] = found.outline[y] }
-    sheet.sizes[id % lane_count] = found.size
+    invariant sheets.size == pictures.size.ceil_div(lane_count)
+    invariant every done in 0..id {
+      sheets[done / lane_count].shows(done % lane_count, pictures[done])
+    }
+
+    sheets[id / lane_count].set(id % lane_count, picture)
   }
 
-  Sampler { sheets, size: pictures.size, threshold }
+  Sampler { sheets, size: pictures.size, threshold, pictures: proof_only(pictures) }
+}
+
+fn Sampled.set(edit self, lane: Lane, picture: Picture) {
+  claim @shows(lane, picture)
+  claim every k in 0..lane_count {
+    every other: Picture {
+      if k != lane and (old self).shows(k, other) { @shows(k, other) }
+    }
+  }
+
+  found = Patches.of(picture)
+  for y in 0..padded_side { @rows[y][lane] = picture.rows.get(y - 2) else 0 }
+  for y in 0..span { @outlines[y][lane] = found.outline[y] }
+  @sizes[lane] = found.size
 }
 
 // For some sampled puzzles, how many later puzzles have been found to be close to each.
 pub type CloseCounts = Map<u32, Int>
 
+pub spec fn count_for(counts: CloseCounts, id: u32) -> Int { counts.get(id) else 0 }
+
+// What exhaustive comparison finds: how many members come after a puzzle and are close to it.
+pub spec fn close_members(
+  members: Batch,
+  end: Int,
+  id: Int,
+  picture: Picture,
+  threshold: Int,
+) -> Int {
+  range_list(0, min(end, members.size())).count(member => {
+    members.id(member) > id and looks_alike(picture, members.picture(member), threshold)
+  })
+}
+
+pub spec fn Sampler.close_in(self, members: Batch, id: u32) -> Int {
+  if id >= @size { return 0 }
+  close_members(members, batch_capacity, id, @pictures[id], @threshold)
+}
+
 pub simd fn Sampler.count_close(self, members: Batch, edit counts: CloseCounts) {
+  proved require members.is_counted()
+
+  // The bounds pass over no close pair, and no other pair is counted.
+  claim every id: u32 {
+    count_for(counts, id) == count_for(old counts, id) + @close_in(members, id)
+  }
+
   simd512.enable()
   if @size == 0 { return }
 
   groups = Groups.of(members)
-  some_inked = groups.some_inked.map(row => across(row, (a, b) => a | b))[..padded_side]
-  all_inked = groups.all_inked.map(row => across(row, (a, b) => a & b))[..padded_side]
-  least_size = across(groups.least_size, (a, b) => min(a, b))
+  whole = groups.together()
+  proof groups_bound_the_batch(groups, whole, members)
   for number, sampled in @sheets {
-    var near = lanes_near(
-      (y, k) => sampled.outlines[y][k],
-      (y, k) => unlike(sampled.rows[y][k], some_inked[y], all_inked[y]),
-      k => (sampled.sizes[k], least_size),
-      @threshold,
-    )
+    invariant every id: u32 {
+      count_for(counts, id)
+        == count_for(old counts, id)
+          + if id < number * lane_count { @close_in(members, id) } else { 0 }
+    }
 
-    while near != 0 {
-      lane = near.trailing_zeros() % lane_count
-      near &= near - 1
-      id = number * lane_count + lane
-      if id >= @size { break }
-      count = sampled.count_close(lane, u32(id), members, groups, @threshold)
-      if count > 0 { counts.get_or_insert(u32(id), 0) += count }
+    near = sampled.lanes_near(whole, @threshold)
+    prove every id: u32 {
+      if id / lane_count == number and not has_bit32(near, id % lane_count) {
+        @close_in(members, id) == 0
+      }
+    } by {
+      if id < @size { prove sampled.shows(id % lane_count, @pictures[id]) }
+    }
+
+    if near == 0 { continue }
+    for lane in 0..min(lane_count, @size - number * lane_count) {
+      invariant every id: u32 {
+        count_for(counts, id)
+          == count_for(old counts, id)
+            + if id < number * lane_count + lane { @close_in(members, id) } else { 0 }
+      }
+
+      if (near >> lane) & 1 == 0 { continue }
+      id = u32(number * lane_count + lane)
+      count = sampled.count_close(lane, id, @picture(id), members, groups, @threshold)
+      if count > 0 { counts.get_or_insert(id, 0) += count }
     }
   }
+}
+
+inline fn Sampler.picture(self, _id: u32) -> ProofOnly<Picture> {
+  proved require _id < @size
+
+  proof_only(@pictures[_id])
+}
+
+// Finds the lanes whose puzzles may be close to a picture that's within these bounds.
+inline fn Sampled.lanes_near(self, bounds: Bounds, threshold: Percent) -> u32 {
+  claim every k in 0..lane_count {
+    every a: Picture, b: Picture {
+      if @shows(k, a) and bounds.hold_for(b) and looks_alike(a, b, threshold) {
+        has_bit32(result, k)
+      }
+    }
+  }
+
+  near = lanes_near(
+    (y, k) => @outlines[y][k],
+    (y, k) => unlike(@rows[y][k], bounds.some_inked[y], bounds.all_inked[y]),
+    k => (@sizes[k], bounds.least_size),
+    threshold,
+  )
+
+  prove every k in 0..lane_count {
+    every a: Picture, b: Picture {
+      if @shows(k, a) and bounds.hold_for(b) and looks_alike(a, b, threshold) { has_bit32(near, k) }
+    }
+  } by {
+    prove every y in 0..padded_side {
+      is_within(
+        unlike(@rows[y][k], bounds.some_inked[y], bounds.all_inked[y]),
+        difference_at(a, b, y - 2),
+      )
+    }
+  }
+
+  near
 }
 
 // Counts the members after puzzle `id`, which is in that lane, that are close to it.
@@ -75,36 +188,97 @@ simd fn Sampled.count_close(
   self,
   lane: Lane,
   id: u32,
+  picture: ProofOnly<Picture>,
   members: Batch,
   groups: Groups,
   threshold: Percent,
 ) -> Int {
-  var near = lanes_near(
+  proved require @shows(lane, picture), members.is_counted(), groups.are_of(members)
+  claim result == close_members(members, batch_capacity, id, picture, threshold)
+
+  near = lanes_near(
     (y, _) => @outlines[y][lane],
     (y, k) => unlike(@rows[y][lane], groups.some_inked[y][k], groups.all_inked[y][k]),
     k => (@sizes[lane], groups.least_size[k]),
     threshold,
   )
 
+  prove every member in 0..members.size() {
+    if looks_alike(picture, members.picture(member), threshold) {
+      has_bit32(near, member / group_size)
+    }
+  } by {
+    prove every y in 0..padded_side {
+      is_within(
+        unlike(
+          @rows[y][lane],
+          groups.some_inked[y][member / group_size],
+          groups.all_inked[y][member / group_size],
+        ),
+        difference_at(picture, members.picture(member), y - 2),
+      )
+    }
+  }
+
   var count = 0
-  while near != 0 {
-    group = near.trailing_zeros() % lane_count
-    near &= near - 1
-    for sheet in 2 * group..2 * group + 2 {
-      close = lanes_near(
-        (y, _) => @outlines[y][lane],
-        (y, k) => @rows[y][lane] ^ members.row(sheet, y)[k],
-        k => (@sizes[lane], members.patch_counts[sheet][k]),
+  if near == 0 { return 0 }
+  for group in 0..lane_count {
+    invariant count == close_members(members, group * group_size, id, picture, threshold)
+
+    if (near >> group) & 1 == 0 {
+      proof none_is_added(
+        members,
+        group * group_size,
+        (group + 1) * group_size,
+        id,
+        picture,
         threshold,
       )
+      continue
+    }
 
-      if close == 0 { continue }
-      ids = members.ids_in(sheet)
-      count += (close & members.lanes_in(sheet) & lanes.lanes_where(k => ids[k] > id)).count_ones()
+    for sheet in 2 * group..2 * group + 2 {
+      invariant count == close_members(members, sheet * lane_count, id, picture, threshold)
+
+      close = @close_lanes(lane, id, picture, members, sheet, threshold)
+      proof sheet_is_added(members, sheet, close, id, picture, threshold)
+      count += close.count_ones()
     }
   }
 
   count
+}
+
+// Compares the puzzle in that lane exactly with the members after it in one sheet.
+inline fn Sampled.close_lanes(
+  self,
+  lane: Lane,
+  id: u32,
+  _picture: ProofOnly<Picture>,
+  members: Batch,
+  sheet: Sheet,
+  threshold: Percent,
+) -> u32 {
+  proved require @shows(lane, _picture), members.is_counted()
+  claim marks_the_close(result, members, sheet, id, _picture, threshold)
+
+  close = lanes_near(
+    (y, _) => @outlines[y][lane],
+    (y, k) => @rows[y][lane] ^ members.cell_row(sheet, k, y),
+    k => (@sizes[lane], members.patch_counts[sheet][k]),
+    threshold,
+  )
+
+  prove every k in 0..lane_count {
+    if lane_count * sheet + k < members.size() {
+      has_bit32(close, k)
+        == looks_alike(_picture, members.picture(lane_count * sheet + k), threshold)
+    }
+  }
+
+  if close == 0 { return 0 }
+  ids = members.ids_in(sheet)
+  close & members.lanes_in(sheet) & lanes.lanes_where(k => ids[k] > id)
 }
 
 // The cells in which a row differs from that of every picture in a group.
@@ -120,77 +294,277 @@ const first_rows: [FirstRow; 4] = [16, 8, 24, 0]
 // Finds the lanes in which a sampled puzzle would meet the threshold with another, if they shared
 // each patch in its outline that has no differing cell. `sizes` is how many patches each has.
 inline fn lanes_near(
-  outline: fn(Int, Lane) -> u32,
+  outline: fn(WindowRow, Lane) -> u32,
   differing: fn(PaddedRow, Lane) -> u32,
   sizes: fn(Lane) -> (u32, u32),
   threshold: Percent,
 ) -> u32 {
+  // Given only some of the differing cells, or too low a size, it still finds each close pair.
+  claim every k in 0..lane_count {
+    every a: Picture, b: Picture {
+      if is_bound(outline_in(outline, k), differing_in(differing, k), sizes(k), a, b)
+          and looks_alike(a, b, threshold) {
+        has_bit32(result, k)
+      }
+    }
+  }
+
+  // Given all of them, it finds no other.
+  claim every k in 0..lane_count {
+    every a: Picture, b: Picture {
+      if is_exact(outline_in(outline, k), differing_in(differing, k), sizes(k), a, b) {
+        has_bit32(result, k) == looks_alike(a, b, threshold)
+      }
+    }
+  }
+
   needed = lanes.words(k => u32(threshold) * (sizes(k).0 + sizes(k).1))
   var most_shared = lanes.words(k => sizes(k).0), near: u32 = 0
-  for first in first_rows {
+  for pass, first in first_rows {
+    invariant every k in 0..lane_count {
+      most_shared[k] == sizes(k).0 - lost_after(losses_in(outline, differing, k), pass)
+    }
+
+    invariant pass == 0 or every k in 0..lane_count {
+      has_bit32(near, k) == ((100 + threshold) * most_shared[k] >= needed[k])
+    }
+
     var top = lanes.words(k => differing(first, k))
     var middle = lanes.words(k => differing(first + 1, k))
     var lost = no_words
     for step in 0..rows_at_once {
-      bottom = lanes.words(k => differing(first + step + 2, k))
-      for k in 0..lane_count {
-        spoiled = windows_touching(top[k] | middle[k] | bottom[k])
-        lost[k] += u32((outline(first + step, k) & spoiled).count_ones())
+      invariant every k in 0..lane_count {
+        top[k] == differing(first + step, k)
+          and middle[k] == differing(first + step + 1, k)
+          and lost[k] == losses_in(outline, differing, k)[first..first + step].sum()
       }
 
+      bottom = lanes.words(k => differing(first + step + 2, k))
+      prove every k in 0..lane_count {
+        losses_in(outline, differing, k)[first + step]
+          == spoiled_count(outline(first + step, k), top[k], middle[k], bottom[k])
+      }
+
+      lost = lanes.words(
+        k => lost[k] + count_spoiled(outline(first + step, k), top[k], middle[k], bottom[k])
+      )
       (top, middle) = (middle, bottom)
     }
 
-    for k in 0..lane_count { most_shared[k] -= lost[k] }
+    most_shared = lanes.words(k => most_shared[k] - lost[k])
     near = lanes.lanes_where(k => u32(100 + threshold) * most_shared[k] >= needed[k])
-    if near == 0 { break }
+    if near == 0 {
+      prove every k in 0..lane_count {
+        not is_enough(sizes(k), losses_in(outline, differing, k).sum(), threshold)
+      } by {
+        losses_only_grow(losses_in(outline, differing, k), pass + 1, sizes(k), threshold)
+      }
+
+      break
+    }
+  }
+
+  prove every k in 0..lane_count {
+    has_bit32(near, k) == is_enough(sizes(k), losses_in(outline, differing, k).sum(), threshold)
+  } by {
+    losses_only_grow(losses_in(outline, differing, k), 4, sizes(k), threshold)
+  }
+
+  prove every k in 0..lane_count {
+    every a: Picture, b: Picture {
+      if is_bound(outline_in(outline, k), differing_in(differing, k), sizes(k), a, b)
+          and looks_alike(a, b, threshold) {
+        has_bit32(near, k)
+      }
+    }
+  } by {
+    bound_is_safe(outline_in(outline, k), differing_in(differing, k), sizes(k), a, b, threshold)
+  }
+
+  prove every k in 0..lane_count {
+    every a: Picture, b: Picture {
+      if is_exact(outline_in(outline, k), differing_in(differing, k), sizes(k), a, b) {
+        has_bit32(near, k) == looks_alike(a, b, threshold)
+      }
+    }
+  } by {
+    exact_is_right(outline_in(outline, k), differing_in(differing, k), sizes(k), a, b, threshold)
   }
 
   near
 }
 
+inline fn count_spoiled(outline: u32, top: u32, middle: u32, bottom: u32) -> u32 {
+  claim result == spoiled_count(outline, top, middle, bottom)
+
+  u32((outline & windows_touching(top | middle | bottom)).count_ones())
+}
+
 simd fn Groups.of(members: Batch) -> Groups {
+  proved require members.is_counted()
+  claim result.are_of(members)
+
   var groups = Groups {}
   for y in 2..side + 2 {
-    groups.some_inked[y] = by_group(sheet => members.row(sheet, y), (a, b) => a | b)
-    groups.all_inked[y] = by_group(sheet => members.row(sheet, y), (a, b) => a & b)
+    invariant every done in 0..padded_side {
+      if 2 <= done < y {
+        every member in 0..batch_capacity {
+          Merge.some_ink.covers(
+            groups.some_inked[done][member / group_size],
+            row_at(members.picture(member), done - 2),
+          )
+            and Merge.all_ink.covers(
+              groups.all_inked[done][member / group_size],
+              row_at(members.picture(member), done - 2),
+            )
+        }
+      } else {
+        groups.all_inked[done] == no_words
+      }
+    }
+
+    groups.some_inked[y] = by_group(sheet => members.row(sheet, y), :some_ink)
+    groups.all_inked[y] = by_group(sheet => members.row(sheet, y), :all_ink)
   }
 
-  groups.least_size = by_group(sheet => members.patch_counts[sheet], (a, b) => min(a, b))
+  groups.least_size = by_group(sheet => members.patch_counts[sheet], :least)
   groups
 }
 
-inline fn across(numbers: Words, combine: fn(u32, u32) -> u32) -> u32 {
-  var row = numbers
-  for _ in 0..4 { row = neighbors_combined(row, row, combine) }
-  row[0]
+inline fn Groups.together(self) -> Bounds {
+  claim result.cover(self)
+
+  var whole = Bounds {
+    some_inked: [0; padded_side],
+    all_inked: [0; padded_side],
+    least_size: across(@least_size, :least),
+  }
+
+  for y in 0..padded_side {
+    invariant every k in 0..lane_count { Merge.least.covers(whole.least_size, @least_size[k]) }
+    invariant every done in 0..y {
+      every k in 0..lane_count {
+        Merge.some_ink.covers(whole.some_inked[done], @some_inked[done][k])
+          and Merge.all_ink.covers(whole.all_inked[done], @all_inked[done][k])
+      }
+    }
+
+    whole.some_inked[y] = across(@some_inked[y], :some_ink)
+    whole.all_inked[y] = across(@all_inked[y], :all_ink)
+  }
+
+  whole
 }
 
-// Combines the numbers of each group's members, into the group's lane.
-inline fn by_group(numbers: fn(Sheet) -> Words, combine: fn(u32, u32) -> u32) -> Words {
+// A way to sum up two rows, or two sizes.
+type Merge = some_ink | all_ink | least
+
+inline fn Merge.of(self, a: u32, b: u32) -> u32 {
+  claim @covers(result, a) and @covers(result, b)
+
+  match self {
+    :some_ink => a | b
+    :all_ink => a & b
+    :least => min(a, b)
+  }
+}
+
+inline fn across(numbers: Words, merge: Merge) -> u32 {
+  claim every k in 0..lane_count { merge.covers(result, numbers[k]) }
+
+  eight = neighbors_merged(numbers, numbers, merge)
+  four = neighbors_merged(eight, eight, merge)
+  two = neighbors_merged(four, four, merge)
+  one = neighbors_merged(two, two, merge)
+  prove every k in 0..lane_count { merge.covers(one[0], numbers[k]) } by {
+    covering_chains(merge, four[k / 4], eight[k / 2], numbers[k])
+    covering_chains(merge, two[k / 8], four[k / 4], numbers[k])
+    covering_chains(merge, one[0], two[k / 8], numbers[k])
+  }
+
+  one[0]
+}
+
+// Merges the numbers of each group's members, into the group's lane.
+inline fn by_group(numbers: fn(Sheet) -> Words, merge: Merge) -> Words {
+  claim every member in 0..batch_capacity {
+    merge.covers(result[member / group_size], numbers(member / lane_count)[member % lane_count])
+  }
+
   var rows = [no_words; lane_count]
   for group in 0..lane_count {
+    invariant every member in 0..group * group_size {
+      merge.covers(
+        rows[member / group_size][member % lane_count],
+        numbers(member / lane_count)[member % lane_count],
+      )
+    }
+
     (a, b) = (numbers(2 * group), numbers(2 * group + 1))
-    rows[group] = lanes.words(k => combine(a[k], b[k]))
+    rows[group] = lanes.words(k => merge.of(a[k], b[k]))
   }
 
-  for at in 0..8 {
-    rows[at] = neighbors_combined(rows[2 * at], rows[2 * at + 1], combine)
+  merged = across_each(rows, merge)
+  prove every member in 0..batch_capacity {
+    merge.covers(merged[member / group_size], numbers(member / lane_count)[member % lane_count])
+  } by {
+    covering_chains(
+      merge,
+      merged[member / group_size],
+      rows[member / group_size][member % lane_count],
+      numbers(member / lane_count)[member % lane_count],
+    )
   }
 
-  for at in 0..4 {
-    rows[at] = neighbors_combined(rows[2 * at], rows[2 * at + 1], combine)
-  }
-
-  for at in 0..2 {
-    rows[at] = neighbors_combined(rows[2 * at], rows[2 * at + 1], combine)
-  }
-
-  neighbors_combined(rows[0], rows[1], combine)
+  merged
 }
 
-inline fn neighbors_combined(a: Words, b: Words, combine: fn(u32, u32) -> u32) -> Words {
+// Merges each row's numbers into one lane.
+inline fn across_each(rows: [Words; lane_count], merge: Merge) -> Words {
+  claim every at in 0..lane_count {
+    every k in 0..lane_count { merge.covers(result[at], rows[at][k]) }
+  }
+
+  eight = halved<8>(rows, merge)
+  four = halved<4>(eight, merge)
+  two = halved<2>(four, merge)
+  one = halved<1>(two, merge)
+  prove every at in 0..lane_count {
+    every k in 0..lane_count { merge.covers(one[0][at], rows[at][k]) }
+  } by {
+    n = lane_count * at + k
+    prove merge.covers(nth(eight, n / 2), nth(rows, n))
+      and merge.covers(nth(four, n / 4), nth(eight, n / 2))
+    prove merge.covers(nth(two, n / 8), nth(four, n / 4))
+      and merge.covers(nth(one, n / 16), nth(two, n / 8))
+    covering_chains(merge, nth(four, n / 4), nth(eight, n / 2), nth(rows, n))
+    covering_chains(merge, nth(two, n / 8), nth(four, n / 4), nth(rows, n))
+    covering_chains(merge, nth(one, n / 16), nth(two, n / 8), nth(rows, n))
+  }
+
+  one[0]
+}
+
+inline fn halved<size>(rows: [Words], merge: Merge) -> [Words; size] {
+  require rows.size == 2 * size
+  claim every n in 0..lane_count * rows.size { merge.covers(nth(result, n / 2), nth(rows, n)) }
+
+  var half = [no_words; size]
+  for at in 0..size {
+    invariant every n in 0..2 * lane_count * at { merge.covers(nth(half, n / 2), nth(rows, n)) }
+
+    half[at] = neighbors_merged(rows[2 * at], rows[2 * at + 1], merge)
+  }
+
+  half
+}
+
+inline fn neighbors_merged(a: Words, b: Words, merge: Merge) -> Words {
+  claim every k in 0..lane_count {
+    merge.covers(result[k / 2], a[k]) and merge.covers(result[8 + k / 2], b[k])
+  }
+
   evens = lanes.words(k => if k < 8 { a[2 * k] } else { b[2 * k - 16] })
   odds = lanes.words(k => if k < 8 { a[2 * k + 1] } else { b[2 * k - 15] })
-  lanes.words(k => combine(evens[k], odds[k]))
+  lanes.words(k => merge.of(evens[k], odds[k]))
 }
