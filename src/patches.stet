@@ -5,7 +5,8 @@
 // are left out, or any two pictures with a lot of sky would look alike.
 import ./picture { Picture, side }
 import ./similarity {
-  is_patch, is_shared, patch_count, patches_in_row, shared_count, shared_in_row, total_count,
+  has_ink, is_patch, is_shared, patch_count, patches_in_row, shared_count, shared_in_row,
+  total_count,
 }
 
 // There are this many windows each way. The one at x and y has that cell at its bottom right, and
@@ -99,6 +100,33 @@ pub inline fn Overlap.meets(self, threshold: Percent) -> Bool {
   100 * Int(@shared) >= threshold * Int(@total)
 }
 
+// Windows are numbered along the rows.
+pub const window_count = span * span
+
+// The top three cells of a window, with the leftmost as the low bit.
+pub spec fn cells_at(picture: Picture, window: Int) -> Int {
+  opaque
+
+  claim 0 <= result < 8
+
+  (row, x) = (row_at(picture, window / span - 2), window % span)
+  Int(has_bit32(row, x - 2)) + 2 * Int(has_bit32(row, x - 1)) + 4 * Int(has_bit32(row, x))
+}
+
+// What a window shows, in the form of a Patch. It's only a patch if it's mixed.
+pub spec fn view_at(picture: Picture, window: Int) -> Int {
+  512 * window
+    + cells_at(picture, window)
+    + 8 * cells_at(picture, window + span)
+    + 64 * cells_at(picture, window + 2 * span)
+}
+
+pub spec fn is_mixed(view: Int) -> Bool { view % 512 != 0 and view % 512 != 511 }
+
+pub spec fn has_patch(picture: Picture, patch: Int) -> Bool {
+  is_mixed(patch) and view_at(picture, patch / 512) == patch
+}
+
 // The rest of this file proves that the bit tricks agree with similarity.stet.
 
 pub spec fn Patches.are_of(self, picture: Picture) -> Bool {
@@ -124,7 +152,7 @@ spec fn differing_at(a: Picture, b: Picture, y: Int) -> u32 {
     | (row_at(a, y) ^ row_at(b, y))
 }
 
-proof fn ones_are_bits(word: u32) {
+pub proof fn ones_are_bits(word: u32) {
   claim word.count_ones() == range_list(0, span).count(x => has_bit32(word, x))
 }
 
@@ -195,4 +223,29 @@ pub proof fn fewer_cells_spoil_less(outline: u32, few: (u32, u32, u32), many: (u
   more = outline & windows_touching(many.0 | many.1 | many.2)
   prove more & less == less
   ones_split(more, less)
+}
+
+pub proof fn views_are_windows(a: Picture, b: Picture, x: WindowRow, y: WindowRow) {
+  spec window = span * y + x
+  claim is_mixed(view_at(a, window)) == is_patch(a, x, y)
+  claim (is_mixed(view_at(a, window)) and view_at(a, window) == view_at(b, window))
+    == is_shared(a, b, x, y)
+
+  cells_are_ink(a, x, y)
+  cells_are_ink(a, x, y + 1)
+  cells_are_ink(a, x, y + 2)
+  cells_are_ink(b, x, y)
+  cells_are_ink(b, x, y + 1)
+  cells_are_ink(b, x, y + 2)
+}
+
+proof fn cells_are_ink(picture: Picture, x: WindowRow, y: Size) {
+  claim cells_at(picture, span * y + x)
+    == Int(has_ink(picture, x - 2, y - 2))
+      + 2 * Int(has_ink(picture, x - 1, y - 2))
+      + 4 * Int(has_ink(picture, x, y - 2))
+
+  prove every column in -2..span {
+    has_bit32(row_at(picture, y - 2), column) == has_ink(picture, column, y - 2)
+  }
 }

@@ -45,6 +45,24 @@ pub inline fn hash(value: u32) -> u64 {
   mixed ^ (mixed >> 31)
 }
 
+// A patch's bin.
+pub spec fn bin_of(patch: Int) -> Int {
+  opaque
+
+  claim 0 <= result < bin_count
+
+  Int(lanes.scale(hash(u32(patch.floor_mod(1 << patch_bits))), bin_count))
+}
+
+// The bits of a patch's hash that its bin is sorted by.
+pub spec fn rank_of(patch: Int) -> Int {
+  opaque
+
+  claim 0 <= result < 1 << hash_bits
+
+  Int(hash(u32(patch.floor_mod(1 << patch_bits))) % (1 << hash_bits))
+}
+
 pub fn Ranking.new() -> Ranking {
   Ranking {
     cells: [],

@@ -51,7 +51,7 @@ spec fn three(picture: Picture, x: Int, y: Int) -> Three {
   (has_ink(picture, x - 2, y), has_ink(picture, x - 1, y), has_ink(picture, x, y))
 }
 
-spec fn has_ink(picture: Picture, x: Int, y: Int) -> Bool {
+pub spec fn has_ink(picture: Picture, x: Int, y: Int) -> Bool {
   0 <= x < side and 0 <= y < side and has_bit32(picture.rows[y], x)
 }
 
