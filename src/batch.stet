@@ -18,6 +18,12 @@ pub type Column = [Words; sheet_count]
 // A bit for each member, which is bit m / 16 of lane m % 16.
 pub type Plane = Words
 
+pub type Member = Int where 0 <= it < batch_capacity
+
+pub spec fn has_member(plane: Plane, member: Member) -> Bool {
+  has_bit32(plane[member % lane_count], member / lane_count)
+}
+
 // Rows are counted from two above the picture, to two below it. Those four are blank.
 pub const padded_side = side + 4
 pub type PaddedRow = Int where 0 <= it < padded_side
@@ -279,31 +285,138 @@ pub fn Batch.canvas(self, sheet: Sheet) -> Canvas {
 
 // Turns a number for each member into a plane for each of its 32 bits, or the other way around.
 pub inline fn transpose(from: fn(Sheet) -> Words, edit to: [Words; 32]) {
+  claim every a in 0..32 {
+    every b in 0..32 {
+      every k in 0..lane_count { has_bit32(to[a][k], b) == has_bit32(from(b)[k], a) }
+    }
+  }
+
   for first in 0..8 {
-    var rows = [from(first), from(first + 8), from(first + 16), from(first + 24)]
-    for at in 0..2 { exchange(edit rows, at, at + 2, 16, 0x0000_ffff) }
-    for at in 0..2 { exchange(edit rows, 2 * at, 2 * at + 1, 8, 0x00ff_00ff) }
+    invariant every a in 0..32 {
+      a % 8 >= first or every b in 0..32 {
+        every k in 0..lane_count {
+          has_bit32(to[a][k], b) == has_bit32(from(b / 8 * 8 + a % 8)[k], a / 8 * 8 + b % 8)
+        }
+      }
+    }
+
+    rows = bytes_transposed([from(first), from(first + 8), from(first + 16), from(first + 24)])
     for at in 0..4 { to[first + 8 * at] = rows[at] }
   }
 
+  spec halfway = to
   for block in 0..4 {
-    var rows: [Words; 8] = [[0; lane_count]; 8]
-    for at in 0..8 { rows[at] = to[8 * block + at] }
-    for at in 0..4 { exchange(edit rows, at, at + 4, 4, 0x0f0f_0f0f) }
-    for at in 0..4 {
-      exchange(edit rows, at + (at & 2), at + (at & 2) + 2, 2, 0x3333_3333)
+    invariant every a in 8 * block..32 { to[a] == halfway[a] }
+    invariant every a in 0..8 * block {
+      every b in 0..32 {
+        every k in 0..lane_count {
+          has_bit32(to[a][k], b) == has_bit32(halfway[a / 8 * 8 + b % 8][k], b / 8 * 8 + a % 8)
+        }
+      }
     }
 
-    for at in 0..4 { exchange(edit rows, 2 * at, 2 * at + 1, 1, 0x5555_5555) }
+    var rows: [Words; 8] = [no_words; 8]
+    for at in 0..8 { rows[at] = to[8 * block + at] }
+    rows = bits_transposed(rows)
     for at in 0..8 { to[8 * block + at] = rows[at] }
+  }
+
+  prove every a in 0..32 {
+    every b in 0..32 {
+      every k in 0..lane_count { has_bit32(to[a][k], b) == has_bit32(from(b)[k], a) }
+    }
+  } by {
+    (row, bit) = (a / 8 * 8 + b % 8, b / 8 * 8 + a % 8)
+    prove bit / 8 * 8 + row % 8 == b and row / 8 * 8 + bit % 8 == a
+    prove has_bit32(halfway[row][k], bit) == has_bit32(from(b)[k], a)
   }
 }
 
-// Swaps one row's high runs of bits with another's low runs.
-inline fn exchange<n>(edit rows: [Words; n], a: Int, b: Int, run: Int, low: u32) {
-  for k in 0..lane_count {
-    (first, second) = (rows[a][k], rows[b][k])
-    rows[a][k] = (first & low) | ((second <<% run) & ~low)
-    rows[b][k] = ((first >> run) & low) | (second & ~low)
+// Swaps the place of a row with the place of a byte.
+inline fn bytes_transposed(rows: [Words; 4]) -> [Words; 4] {
+  claim every a in 0..4 {
+    every b in 0..32 {
+      every k in 0..lane_count {
+        has_bit32(result[a][k], b) == has_bit32(rows[b / 8][k], 8 * a + b % 8)
+      }
+    }
   }
+
+  exchanged(exchanged(rows, 2, 16), 1, 8)
+}
+
+// Swaps the place of a row with the place of a bit in its byte.
+inline fn bits_transposed(rows: [Words; 8]) -> [Words; 8] {
+  claim every a in 0..8 {
+    every b in 0..32 {
+      every k in 0..lane_count {
+        has_bit32(result[a][k], b) == has_bit32(rows[b % 8][k], b / 8 * 8 + a)
+      }
+    }
+  }
+
+  exchanged(exchanged(exchanged(rows, 4, 4), 2, 2), 1, 1)
+}
+
+type Run = Int where it is 1 | 2 | 4 | 8 | 16
+
+// Swaps each row's high runs of bits with the low runs of the row that's a step after it.
+inline fn exchanged<n>(rows: [Words; n], step: Run, run: Run) -> [Words; n] {
+  require n % (2 * step) == 0
+  claim every a in 0..n { is_exchanged(rows, result[a], a, step, run) }
+
+  var mixed = [no_words; n]
+  for a in 0..n {
+    invariant every done in 0..a { is_exchanged(rows, mixed[done], done, step, run) }
+
+    mixed[a] = if is_low(a, step) {
+      lanes.words(k => low_runs(rows[a][k], rows[a + step][k], run))
+    } else {
+      lanes.words(k => high_runs(rows[a - step][k], rows[a][k], run))
+    }
+  }
+
+  mixed
+}
+
+inline fn is_low(place: Int, run: Run) -> Bool { place & run == 0 }
+
+spec fn is_exchanged(rows: [Words], row: Words, a: Size, step: Run, run: Run) -> Bool {
+  (first, shift) = if is_low(a, step) { (a, 0) } else { (a - step, run) }
+  0 <= first and first + step < rows.size and every b in 0..32 {
+    every k in 0..lane_count {
+      has_bit32(row[k], b)
+        == if is_low(b, run) {
+          has_bit32(rows[first][k], b + shift)
+        } else {
+          has_bit32(rows[first + step][k], b + shift - run)
+        }
+    }
+  }
+}
+
+table low_mask(run: Run) -> u32 {
+  1    => 0x5555_5555
+  2    => 0x3333_3333
+  4    => 0x0f0f_0f0f
+  8    => 0x00ff_00ff
+  else => 0x0000_ffff
+}
+
+inline fn low_runs(first: u32, second: u32, run: Run) -> u32 {
+  claim every b in 0..32 {
+    has_bit32(result, b)
+      == if is_low(b, run) { has_bit32(first, b) } else { has_bit32(second, b - run) }
+  }
+
+  (first & low_mask(run)) | ((second <<% run) & ~low_mask(run))
+}
+
+inline fn high_runs(first: u32, second: u32, run: Run) -> u32 {
+  claim every b in 0..32 {
+    has_bit32(result, b)
+      == if is_low(b, run) { has_bit32(first, b + run) } else { has_bit32(second, b) }
+  }
+
+  ((first >> run) & low_mask(run)) | (second & ~low_mask(run))
 }

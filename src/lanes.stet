@@ -91,12 +91,28 @@ pub inline fn scale(number: u64, count: u32) -> u64 {
 
 // Swaps lanes with rows.
 pub inline fn transposed(rows: [Words; lane_count]) -> [Words; lane_count] {
+  claim every at in 0..lane_count {
+    every k in 0..lane_count { result[at][k] == rows[k][at] }
+  }
+
   interleaved(interleaved(interleaved(interleaved(rows))))
 }
 
 inline fn interleaved(rows: [Words; lane_count]) -> [Words; lane_count] {
+  claim every at in 0..lane_count {
+    every k in 0..lane_count {
+      result[at][k] == rows[at / 2 + 8 * (k % 2)][k / 2 + 8 * (at % 2)]
+    }
+  }
+
   var mixed = [no_words; lane_count]
   for at in 0..lane_count / 2 {
+    invariant every done in 0..2 * at {
+      every k in 0..lane_count {
+        mixed[done][k] == rows[done / 2 + 8 * (k % 2)][k / 2 + 8 * (done % 2)]
+      }
+    }
+
     (a, b) = (rows[at], rows[at + lane_count / 2])
     mixed[2 * at] = words(k => if k % 2 == 0 { a[k / 2] } else { b[k / 2] })
     mixed[2 * at + 1] = words(k => if k % 2 == 0 { a[8 + k / 2] } else { b[8 + k / 2] })
