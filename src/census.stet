@@ -4,11 +4,15 @@
 // It goes down the pictures a row of windows at a time. A window's top two rows, its head, are the
 // bottom two of the window above it. So only the heads that were seen there need to be tried, with
 // each of the 8 bottom rows.
+part proofs/census
+
 import masks
 import cpu/simd512
-import ./batch { Batch, PaddedRow, Plane, padded_side }
+import ./batch { Batch, Member, PaddedRow, Plane, batch_capacity, has_member, padded_side }
 import ./lanes { Lane, lane_count }
-import ./patches { Patch, WindowRow, patch_bits, span }
+import ./patches {
+  Patch, WindowRow, cells_at, has_patch, is_mixed, patch_bits, span, view_at, window_count,
+}
 
 const max_heads = 64 * span
 
@@ -42,17 +46,50 @@ pub inline fn Census.new() -> Box<Census> {
   })
 }
 
+// These are just the batch's distinct patches, and perhaps some that no member has.
+pub spec fn are_patches_of(listed: [Patch], pictures: Batch) -> Bool {
+  listed.all_distinct(patch => patch)
+    and (every patch in listed { is_mixed(patch) })
+    and every member in 0..batch_capacity {
+      every window in 0..window_count {
+        is_listed(listed, view_at(pictures.picture(member), window))
+      }
+    }
+}
+
+pub spec fn is_listed(listed: [Patch], view: Int) -> Bool {
+  not is_mixed(view) or any patch in listed { patch == view }
+}
+
+pub spec fn Census.is_of(self, pictures: Batch) -> Bool {
+  are_loaded(@triples, pictures, padded_side)
+}
+
 // Puts the batch's distinct patches at the start of `found`, and returns how many there are.
 pub fn Census.list(edit self, pictures: Batch, edit found: List<Patch>) -> Size {
-  @load_row(pictures, 0)
-  @load_row(pictures, 1)
+  claim result <= found.size and are_patches_of(found[..result], pictures) and @is_of(pictures)
+
+  load_row(pictures, 0, edit @triples)
+  load_row(pictures, 1, edit @triples)
   @wanted = [0; 8 * span]
+  proof top_heads_are_blank(@wanted, pictures)
   var count = 0
   for y in 0..span {
-    @load_row(pictures, y + 2)
+    invariant 0 <= count <= found.size and are_loaded(@triples, pictures, y + 2)
+    invariant wants_all(@wanted, pictures, y)
+    invariant has_rows(found[..count], pictures, y)
+
+    spec earlier = found[..count]
+    load_row(pictures, y + 2, edit @triples)
     head_count = @try_heads(y)
+    spec (wanted, heads, seen) = (@wanted, @heads[..head_count], @seen)
+    proof row_is_seen(@triples, wanted, heads, seen, pictures, y)
     if found.size < count + 8 * head_count { found.grow_to(count + 8 * head_count, 0) }
-    count += @list_row(head_count, edit found[count..])
+    added = @list_row(head_count, edit found[count..])
+    prove found[..count + added] == earlier + found[count..][..added]
+    proof row_is_listed(earlier, found[count..][..added], heads, seen, pictures, y)
+    proof next_row_is_wanted(@wanted, heads, seen, pictures, y)
+    count += added
   }
 
   count
@@ -60,6 +97,8 @@ pub fn Census.list(edit self, pictures: Batch, edit found: List<Patch>) -> Size 
 
 // The members that have one of the patches that were last listed.
 pub inline fn Census.owners(self, patch: Patch) -> Plane {
+  claim every member in 0..batch_capacity { has_member(result, member) == @shows(member, patch) }
+
   at = 8 * Int(patch >> 9)
   top = @triples[at + (patch & 7)]
   middle = @triples[at + 8 * span + ((patch >> 3) & 7)]
@@ -67,55 +106,184 @@ pub inline fn Census.owners(self, patch: Patch) -> Plane {
   lanes.words(k => top[k] & middle[k] & bottom[k])
 }
 
-simd fn Census.load_row(edit self, pictures: Batch, y: PaddedRow) {
+pub spec fn Census.shows(self, member: Member, patch: Patch) -> Bool {
+  shows(@triples, member, patch)
+}
+
+simd fn load_row(pictures: Batch, y: PaddedRow, edit triples: Triples) {
+  proved require are_loaded(triples, pictures, y)
+  claim are_loaded(triples, pictures, y + 1)
+
   var cells: [Plane; 32] = [[0; lane_count]; 32]
   batch.transpose(sheet => pictures.row(sheet, y), edit cells)
+  prove every x in 0..span {
+    every member in 0..batch_capacity {
+      has_member(cells[x], member) == is_inked(pictures, member, x, y)
+    }
+  }
 
   var left: Plane = [0; lane_count], middle: Plane = [0; lane_count]
   for x in 0..span {
+    invariant every window in 0..span * y + x { is_loaded(triples, pictures, window) }
+    invariant every member in 0..batch_capacity {
+      has_member(left, member) == is_inked(pictures, member, x - 2, y)
+        and has_member(middle, member) == is_inked(pictures, member, x - 1, y)
+    }
+
     right = cells[x]
+    window = span * y + x
     for pattern in 0..8 {
-      @triples[8 * (span * y + x) + pattern] = lanes.words(k => {
-        (if pattern & 1 != 0 { left[k] } else { ~left[k] })
-          & (if pattern & 2 != 0 { middle[k] } else { ~middle[k] })
-          & (if pattern & 4 != 0 { right[k] } else { ~right[k] })
-      })
+      invariant every done in 0..window { is_loaded(triples, pictures, done) }
+      invariant every done in 0..pattern {
+        has_pattern(triples[8 * window + done], pictures, window, done)
+      }
+
+      plane = matching(left, middle, right, pattern)
+      prove has_pattern(plane, pictures, window, pattern) by {
+        planes_make_pattern(plane, (left, middle, right), pictures, x, y, pattern)
+      }
+
+      triples[8 * window + pattern] = plane
     }
 
     (left, middle) = (middle, right)
   }
 }
 
+// The members whose three cells have the pattern.
+inline fn matching(left: Plane, middle: Plane, right: Plane, pattern: Size) -> Plane {
+  require pattern < 8
+  claim is_matching(result, (left, middle, right), pattern)
+
+  lanes.words(k => {
+    (if pattern & 1 != 0 { left[k] } else { ~left[k] })
+      & (if pattern & 2 != 0 { middle[k] } else { ~middle[k] })
+      & (if pattern & 4 != 0 { right[k] } else { ~right[k] })
+  })
+}
+
 type HeadCount = Int where 0 <= it <= max_heads
 
 simd fn Census.try_heads(edit self, y: WindowRow) -> HeadCount {
-  var count = 0
+  claim @triples == old @triples and @wanted == old @wanted
+  claim are_tried(@triples, @wanted, @heads[..result], @seen, span * y, span * (y + 1))
+
+  var count: HeadCount = 0
   for x in 0..span {
-    at = 8 * (span * y + x)
-    var bottoms: [Plane; 8] = [[0; lane_count]; 8]
-    for p in 0..8 { bottoms[p] = @triples[at + 16 * span + p] }
+    invariant @triples == old @triples and @wanted == old @wanted
+    invariant are_tried(@triples, @wanted, @heads[..count], @seen, span * y, span * y + x)
 
-    // Windows of one color aren't patches, so their heads weren't noted. They're first and last.
-    first = count
-    var waiting = @wanted[..].load_le64(8 * x) | 1 | (1 << 63)
-    while waiting != 0 {
-      head = waiting.trailing_zeros()
-      waiting &= waiting - 1
-      (top, middle) = (head / 8, head % 8)
-      both = lanes.words(k => @triples[at + top][k] & @triples[at + 8 * span + middle][k])
-      @heads[count] = u32(64 * at + 8 * middle + top)
-      for p in 0..8 {
-        @seen[8 * count + p] = masks.bitmask_x16(k => both[k] & bottoms[p][k] != 0)
-      }
-
-      count += 1
-    }
-
-    (@seen[8 * first], @seen[8 * count - 1]) = (0, 0)
+    spec (heads, seen) = (@heads[..count], @seen)
+    count = @try_window(span * y + x, count)
+    proof window_is_tried(
+      @triples,
+      @wanted,
+      heads,
+      seen,
+      @heads[..count],
+      @seen,
+      span * y,
+      span * y + x,
+    )
   }
 
-  for at in 0..64 { @seen[8 * count + at] = 0 }
+  spec seen = @seen
+  @seen[8 * count..8 * count + 64].fill(0)
+  prove every at in 0..8 * count { @seen[at] == seen[at] }
   count
+}
+
+// Tries one window's heads, after the first few of its row. Returns how many there then are.
+inline fn Census.try_window(edit self, window: Size, first: HeadCount) -> HeadCount {
+  require window < window_count
+  claim @triples == old @triples and @wanted == old @wanted and first <= result
+  claim every at in 0..first { @heads[at] == old @heads[at] }
+  claim every at in 0..8 * first { @seen[at] == old @seen[at] }
+  claim every h in first..result {
+    is_head_in(@heads[h], window, window + 1)
+      and (every before in first..h { @heads[before] != @heads[h] })
+      and every p in 0..8 { is_noted(@triples, @heads[h] + 64 * p, @seen[8 * h + p]) }
+  }
+
+  claim every pair in 0..64 {
+    if is_wanted(@wanted, window % span, pair) {
+      any h in first..result { @heads[h] == head_of(window, pair) }
+    }
+  }
+
+  at = 8 * window
+  var bottoms: [Plane; 8] = [[0; lane_count]; 8]
+  for p in 0..8 { bottoms[p] = @triples[at + 16 * span + p] }
+
+  var count = first, waiting = pairs_to_try(@wanted, window % span)
+  spec var pairs = List<Int>()
+  while waiting != 0 {
+    invariant @triples == old @triples and @wanted == old @wanted and count == first + pairs.size
+    invariant every h in 0..first { @heads[h] == old @heads[h] }
+    invariant every place in 0..8 * first { @seen[place] == old @seen[place] }
+    invariant every pair in 0..64 {
+      if is_wanted(@wanted, window % span, pair) { has_bit(waiting, pair) or pairs.has(pair) }
+    }
+
+    invariant every n, pair in pairs {
+      0 <= pair < 64
+        and (every before in 0..n { pairs[before] < pair })
+        and every other in 0..=pair { not has_bit(waiting, other) }
+    }
+
+    invariant every h in first..count {
+      @heads[h] == head_of(window, pairs[h - first]) and every p in 0..8 {
+        @seen[8 * h + p] != 0 or not is_shown(@triples, @heads[h] + 64 * p)
+      }
+    }
+
+    pair = lanes.take_lowest(edit waiting)
+    (top, middle) = (pair / 8, pair % 8)
+    both = lanes.words(k => @triples[at + top][k] & @triples[at + 8 * span + middle][k])
+    head = u32(64 * at + 8 * middle + top)
+    @heads[count] = head
+    spec earlier = @seen
+    for p in 0..8 {
+      invariant every place in 0..8 * count { @seen[place] == earlier[place] }
+      invariant every done in 0..p {
+        @seen[8 * count + done] != 0 or not is_shown(@triples, head + 64 * done)
+      }
+
+      lanes_seen = masks.bitmask_x16(k => both[k] & bottoms[p][k] != 0)
+      prove lanes_seen != 0 or not is_shown(@triples, head + 64 * p) by {
+        if lanes_seen == 0 { no_lane_shows(@triples, window, top, middle, p) }
+      }
+
+      @seen[8 * count + p] = lanes_seen
+    }
+
+    count += 1
+    spec pairs = pairs + [pair]
+  }
+
+  // Windows of one color aren't patches. Their heads are first and last.
+  prove pairs.has(0) and pairs.has(63)
+  prove pairs[0] == 0 and pairs[pairs.size - 1] == 63
+  prove every h in first..count {
+    every p in 0..8 {
+      is_mixed(@heads[h] + 64 * p) == (8 * first < 8 * h + p < 8 * count - 1)
+    }
+  } by {
+    mixed_unless_first_or_last(window, pairs[h - first], p)
+  }
+
+  (@seen[8 * first], @seen[8 * count - 1]) = (0, 0)
+  count
+}
+
+// Bit 8 * t + m is for the top row t over the middle row m. Windows of one color aren't patches, so
+// their heads weren't noted, and are always tried.
+inline fn pairs_to_try(wanted: [u8; 8 * span], x: WindowRow) -> u64 {
+  claim every pair in 0..64 { has_bit(result, pair) == is_wanted(wanted, x, pair) }
+
+  noted = wanted[..].load_le64(8 * x)
+  proof bytes_of_word(wanted[8 * x..8 * x + 8], noted)
+  noted | 1 | (1 << 63)
 }
 
 // For each set of bottom rows, its members at their place in a patch, and then zeros.
@@ -132,20 +300,83 @@ type Bottom = u32 where it <= 7 * 64
 
 // Lists the patches that were seen in a row, and notes which heads to try in the next.
 simd fn Census.list_row(edit self, head_count: HeadCount, edit found: [Patch]) -> Size {
-  simd512.enable()
-  for at in 0..head_count by 8 {
-    @bottoms[..].store_le64(at, masks.bitmask_x64(k => @seen[8 * at + k] != 0))
-  }
+  proved require @heads[..head_count].all_distinct(head => head),
+    every head in @heads[..head_count] { head % 512 < 64 }
+  claim @triples == old @triples
+  claim result <= found.size
+    and lists_the_seen(found[..result], old @heads[..head_count], old @seen)
+  claim wants_the_seen(@wanted, old @heads[..head_count], old @seen)
 
+  simd512.enable()
+  pack_seen(@seen, head_count, edit @bottoms)
   @wanted = [0; 8 * span]
   var count: Size = 0
   for at in 0..head_count {
+    invariant count <= found.size and lists_the_seen(found[..count], @heads[..at], @seen)
+    invariant wants_the_seen(@wanted, @heads[..at], @seen)
+
     (head, bottoms) = (@heads[at], @bottoms[at])
-    edit room = found[count..count + 8]
-    for k in 0..8 { room[k] = head + bottom_lists[bottoms][k] }
-    count += bottoms.count_ones()
-    @wanted[((head >> 6) & 0xf8) | ((head >> 3) & 7)] |= bottoms
+    spec earlier = found[..count]
+    added = list_head(head, bottoms, edit found[count..count + 8])
+    prove found[..count + added] == earlier + found[count..count + 8][..added]
+    proof head_is_listed(
+      earlier,
+      found[count..count + 8][..added],
+      @heads[..head_count],
+      @seen,
+      at,
+      bottoms,
+    )
+    count += added
+    note(head, bottoms, edit @wanted)
   }
 
   count
+}
+
+inline fn pack_seen(seen: [u16], head_count: HeadCount, edit bottoms: [u8]) {
+  require seen.size >= 8 * head_count + 64, bottoms.size >= head_count + 8
+  claim every h in 0..head_count {
+    every p in 0..8 { has_bit(bottoms[h], p) == (seen[8 * h + p] != 0) }
+  }
+
+  for eighth in 0..head_count.ceil_div(8) {
+    invariant every h in 0..8 * eighth {
+      every p in 0..8 { has_bit(bottoms[h], p) == (seen[8 * h + p] != 0) }
+    }
+
+    at = 8 * eighth
+    word = masks.bitmask_x64(k => seen[8 * at + k] != 0)
+    bottoms.store_le64(at, word)
+    proof bytes_of_word(bottoms[at..at + 8], word)
+    prove every h in at..at + 8 {
+      every p in 0..8 { has_bit(bottoms[h], p) == has_bit(word, 8 * (h - at) + p) }
+    }
+  }
+}
+
+inline fn list_head(head: Head, bottoms: u8, edit room: [Patch]) -> Size {
+  require room.size == 8
+  claim result <= 8 and lists_head(room[..result], head, bottoms)
+
+  for k in 0..8 { room[k] = head + bottom_lists[bottoms][k] }
+  proof bottoms_are_listed(bottoms)
+  bottoms.count_ones()
+}
+
+// Notes the head's middle row over each of these bottom rows, as heads for the window below.
+inline fn note(head: Head, bottoms: u8, edit wanted: [u8; 8 * span]) {
+  claim every p in 0..8 {
+    if has_bit(bottoms, p) { has_bit(wanted[place_below(head)], p) }
+  }
+
+  claim every at in 0..8 * span {
+    every p in 0..8 {
+      if has_bit(old wanted[at], p) { has_bit(wanted[at], p) }
+    }
+  }
+
+  at = ((head >> 6) & 0xf8) | ((head >> 3) & 7)
+  prove at == place_below(head)
+  wanted[at] |= bottoms
 }

@@ -70,6 +70,7 @@ pub inline fn take_lowest(edit mask: u64) -> Int {
   require mask != 0
   claim 0 <= result < 64 and has_bit(old mask, result)
   claim every k in 0..64 { has_bit(mask, k) == (has_bit(old mask, k) and k != result) }
+  claim every k in 0..result { not has_bit(old mask, k) }
 
   lowest = mask.trailing_zeros()
   mask &= mask - 1
