@@ -6,8 +6,11 @@ fn expect_plain_order(patches: [Patch]) {
 
   ranking.sort(patches)
   for bin in 0..bin_count {
-    var visited = List<(Int, Patch)>()
-    ranking.for_each(bin, (patch, hashed) => visited.push((hashed, patch)))
+    visited = List.filled_by(ranking.size(bin), at => {
+      (patch, hashed) = ranking.patch(bin, at)
+      (Int(hashed), patch)
+    })
+
     expect visited == expected[bin].sorted()
   }
 }

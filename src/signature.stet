@@ -88,10 +88,13 @@ const digit_planes: List<DigitPlanes> = List.filled_by(digit_count, digit => {
 })
 
 simd fn fill_bins(census: Census, ranked: Ranking, edit bins: [Bin; bin_count]) {
+  proved require ranked.is_sorted()
+
   simd512.enable()
   for bin in 0..bin_count {
     var filled = nobody, digit = [nobody; bits_per_bin], parities = [nobody; 3]
-    ranked.for_each(bin, (patch, hashed) => {
+    for at in 0..ranked.size(bin) {
+      (patch, hashed) = ranked.patch(bin, at)
       owners = census.owners(patch)
       planes = digit_planes[hashed % digit_count]
       keepers = lanes.words(k => owners[k] & ~filled[k])
@@ -103,7 +106,7 @@ simd fn fill_bins(census: Census, ranked: Ranking, edit bins: [Bin; bin_count]) 
       for way in 0..3 {
         for k in 0..lane_count { parities[way][k] ^= owners[k] & planes.ways[way][k] }
       }
-    })
+    }
 
     bins[bin].filled = filled
     for bit in 0..bits_per_bin { bins[bin].digit[bit] = digit[bit] }
