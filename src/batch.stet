@@ -24,6 +24,38 @@ pub spec fn has_member(plane: Plane, member: Member) -> Bool {
   has_bit32(plane[member % lane_count], member / lane_count)
 }
 
+pub inline fn both(a: Plane, b: Plane) -> Plane {
+  claim every member in 0..batch_capacity {
+    has_member(result, member) == (has_member(a, member) and has_member(b, member))
+  }
+
+  lanes.words(k => a[k] & b[k])
+}
+
+pub inline fn either(a: Plane, b: Plane) -> Plane {
+  claim every member in 0..batch_capacity {
+    has_member(result, member) == (has_member(a, member) or has_member(b, member))
+  }
+
+  lanes.words(k => a[k] | b[k])
+}
+
+pub inline fn without(a: Plane, b: Plane) -> Plane {
+  claim every member in 0..batch_capacity {
+    has_member(result, member) == (has_member(a, member) and not has_member(b, member))
+  }
+
+  lanes.words(k => a[k] & ~b[k])
+}
+
+pub inline fn unlike(a: Plane, b: Plane) -> Plane {
+  claim every member in 0..batch_capacity {
+    has_member(result, member) == (has_member(a, member) != has_member(b, member))
+  }
+
+  lanes.words(k => a[k] ^ b[k])
+}
+
 // Rows are counted from two above the picture, to two below it. Those four are blank.
 pub const padded_side = side + 4
 pub type PaddedRow = Int where 0 <= it < padded_side

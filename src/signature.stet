@@ -5,14 +5,19 @@
 //
 // A whole batch is signed at once, with a bit for each member. A bin goes through the batch's
 // patches from the least hash up, and each member keeps the first that it owns.
+part proofs/signature
+
 import random
 import cpu/simd512
-import ./batch { Batch, Column, Plane }
-import ./census { Census }
+import ./batch {
+  Batch, Column, Member, Plane, batch_capacity, both, either, has_member, unlike, without,
+}
+import ./census as censuses { Census, are_patches_of }
 import ./lanes { lane_count }
-import ./patches { Patch }
-import ./ranking { Ranking, bin_count }
-import ./sketch { Sketch, parity_words }
+import ./patches { Patch, has_patch, is_mixed, patch_bits, view_at, window_count }
+import ./picture { Picture }
+import ./ranking { Ranking, bin_count, bin_of, entries_in, entry_of, is_ascending, rank_of }
+import ./sketch { Sketch, bit_of, is_odd, parity_words, way_of }
 
 // A band of 8 bins agrees about one time in 9 at a similarity of 75%, so 24 bands find about 19 of
 // 20 such pairs, and nearly all that are closer.
@@ -63,13 +68,26 @@ pub fn Signer.new() -> Signer {
   }
 }
 
+pub spec fn are_keys_of(keys: [Column], pictures: Batch) -> Bool {
+  keys.size >= band_count and every band in 0..band_count {
+    every member in 0..batch_capacity {
+      keys[band][member / lane_count][member % lane_count] == key_of(pictures.picture(member), band)
+    }
+  }
+}
+
 pub fn Signer.sign(edit self, pictures: Batch, edit sketches: [Sketch]) {
   require sketches.size == pictures.size()
+  proved require pictures.is_counted()
+
+  // A member's keys and its sketch depend on its picture alone, and not on the rest of its batch.
+  claim are_keys_of(@keys, pictures)
+  claim every member, sketch in sketches { sketch.is_of(pictures.picture(member)) }
 
   count = @census.list(pictures, edit @patches)
   @ranking.sort(@patches[..count])
-  fill_bins(@census.value, @ranking, edit @bins)
-  make_keys(@bins, edit @keys)
+  fill_bins(@census.value, @ranking, @patches[..count], pictures, edit @bins)
+  make_keys(@bins, pictures, edit @keys)
   make_sketches(@bins, pictures, edit sketches)
 }
 
@@ -87,98 +105,254 @@ const digit_planes: List<DigitPlanes> = List.filled_by(digit_count, digit => {
   planes
 })
 
-simd fn fill_bins(census: Census, ranked: Ranking, edit bins: [Bin; bin_count]) {
-  proved require ranked.is_sorted()
+simd fn fill_bins(
+  census: Census,
+  ranked: Ranking,
+  _patches: [Patch],
+  _pictures: Batch,
+  edit bins: [Bin; bin_count],
+) {
+  proved require census.is_of(_pictures),
+    are_patches_of(_patches, _pictures),
+    ranked.is_of(_patches)
+  claim are_bins_of(bins, _pictures)
 
   simd512.enable()
-  for bin in 0..bin_count {
-    var filled = nobody, digit = [nobody; bits_per_bin], parities = [nobody; 3]
-    for at in 0..ranked.size(bin) {
-      (patch, hashed) = ranked.patch(bin, at)
-      owners = census.owners(patch)
-      planes = digit_planes[hashed % digit_count]
-      keepers = lanes.words(k => owners[k] & ~filled[k])
-      for k in 0..lane_count { filled[k] |= owners[k] }
-      for bit in 0..bits_per_bin {
-        for k in 0..lane_count { digit[bit][k] |= keepers[k] & planes.bits[bit][k] }
+  for number in 0..bin_count {
+    invariant every done in 0..number { bins[done].is_of(_pictures, done) }
+
+    spec entries = ranked.bin(number)
+    proof entries_are_patches(entries, _patches, number)
+    var bin = Bin { filled: nobody, digit: [nobody; bits_per_bin], parities: [nobody; 3] }
+    for at in 0..ranked.size(number) {
+      invariant every member in 0..batch_capacity {
+        bin.has_taken(member, _pictures.picture(member), entries[..at])
       }
 
-      for way in 0..3 {
-        for k in 0..lane_count { parities[way][k] ^= owners[k] & planes.ways[way][k] }
+      (patch, hashed) = ranked.patch(number, at)
+      spec before = bin
+      bin.add(census.owners(patch), hashed % digit_count)
+      prove every member in 0..batch_capacity {
+        bin.has_taken(member, _pictures.picture(member), entries[..at + 1])
+      } by {
+        censuses.owners_have_it(census, _pictures, member, patch)
+        one_more_is_taken(before, bin, member, _pictures.picture(member), entries[..at + 1])
       }
     }
 
-    bins[bin].filled = filled
-    for bit in 0..bits_per_bin { bins[bin].digit[bit] = digit[bit] }
-    for way in 0..3 { bins[bin].parities[way] = parities[way] }
+    proof all_are_taken(bin, entries, _patches, _pictures, number)
+    bins[number] = bin
   }
 }
 
-simd fn make_keys(bins: [Bin; bin_count], edit keys: [Column]) {
+// Adds a patch that comes after the bin's others.
+inline fn Bin.add(edit self, owners: Plane, digit: Size) {
+  require digit < digit_count
+  claim every member in 0..batch_capacity {
+    @follows(old self, member, has_member(owners, member), digit)
+  }
+
+  planes = digit_planes[digit]
+  proof planes_spell_digit(digit)
+  keepers = without(owners, @filled)
+  @filled = either(@filled, owners)
+  for bit in 0..bits_per_bin {
+    @digit[bit] = either(@digit[bit], both(keepers, planes.bits[bit]))
+  }
+
+  for way in 0..3 {
+    @parities[way] = unlike(@parities[way], both(owners, planes.ways[way]))
+  }
+}
+
+simd fn make_keys(bins: [Bin; bin_count], pictures: Batch, edit keys: [Column]) {
+  require keys.size >= band_count
+  proved require are_bins_of(bins, pictures)
+  claim are_keys_of(keys, pictures)
+
   var inked = nobody
-  for bin in bins {
-    for k in 0..lane_count { inked[k] |= bin.filled[k] }
+  for number, bin in bins {
+    invariant every member in 0..batch_capacity {
+      has_member(inked, member) == fills_any(pictures.picture(member), number)
+    }
+
+    inked = either(inked, bin.filled)
   }
 
   var planes = [nobody; bins_per_band * bits_per_bin]
   for band in 0..band_count {
+    invariant every done in 0..band {
+      every member in 0..batch_capacity {
+        keys[done][member / lane_count][member % lane_count]
+          == key_of(pictures.picture(member), done)
+      }
+    }
+
     for place in 0..bins_per_band {
-      digit = own_or_borrowed(bins, band * bins_per_band + place, inked)
+      invariant every at in 0..place * bits_per_bin {
+        every member in 0..batch_capacity {
+          has_member(planes[at], member) == key_bit(pictures.picture(member), band, at)
+        }
+      }
+
+      digit = own_or_borrowed(bins, pictures, band * bins_per_band + place, inked)
       for bit in 0..bits_per_bin { planes[place * bits_per_bin + bit] = digit[bit] }
     }
 
     batch.transpose(bit => planes[bit], edit keys[band])
+    prove every member in 0..batch_capacity {
+      keys[band][member / lane_count][member % lane_count] == key_of(pictures.picture(member), band)
+    } by {
+      prove every at in 0..32 {
+        has_bit32(keys[band][member / lane_count][member % lane_count], at)
+          == has_member(planes[at], member)
+      }
+
+      bits_make_key(
+        keys[band][member / lane_count][member % lane_count],
+        pictures.picture(member),
+        band,
+      )
+    }
   }
 }
 
 // Only a blank picture has nothing to borrow, and all of those get digits with every bit set.
-inline fn own_or_borrowed(bins: [Bin; bin_count], bin: Int, inked: Plane) -> [Plane; bits_per_bin] {
-  var digit = [nobody; bits_per_bin], needy = lanes.words(k => inked[k] & ~bins[bin].filled[k])
-  for bit in 0..bits_per_bin {
-    digit[bit] = lanes.words(k => bins[bin].digit[bit][k] | ~inked[k])
+inline fn own_or_borrowed(
+  bins: [Bin; bin_count],
+  _pictures: Batch,
+  bin: Size,
+  inked: Plane,
+) -> [Plane; bits_per_bin] {
+  require bin < bin_count
+  proved require are_bins_of(bins, _pictures)
+  proved require every member in 0..batch_capacity {
+    has_member(inked, member) == fills_any(_pictures.picture(member), bin_count)
   }
 
-  for lender in lenders[bin] {
-    if not lanes.any_lane(k => needy[k] != 0) { break }
-    for bit in 0..bits_per_bin {
-      for k in 0..lane_count { digit[bit][k] |= needy[k] & bins[lender].digit[bit][k] }
+  claim every bit in 0..bits_per_bin {
+    every member in 0..batch_capacity {
+      has_member(result[bit], member) == digit_bit(_pictures.picture(member), bin, bit)
+    }
+  }
+
+  var digit = [nobody; bits_per_bin], needy = without(inked, bins[bin].filled)
+  for bit in 0..bits_per_bin {
+    digit[bit] = either(bins[bin].digit[bit], without(everybody, inked))
+  }
+
+  order = lenders[bin]
+  for at, lender in order {
+    invariant every bit in 0..bits_per_bin {
+      every member in 0..batch_capacity {
+        digit_bit(_pictures.picture(member), bin, bit)
+          == (has_member(digit[bit], member)
+            or (has_member(needy, member) and lent_bit(_pictures.picture(member), order, at, bit)))
+      }
     }
 
-    for k in 0..lane_count { needy[k] &= ~bins[lender].filled[k] }
+    if not lanes.any_lane(k => needy[k] != 0) { break }
+    prove bins[lender].is_of(_pictures, lender)
+    for bit in 0..bits_per_bin {
+      digit[bit] = either(digit[bit], both(needy, bins[lender].digit[bit]))
+    }
+
+    needy = without(needy, bins[lender].filled)
   }
 
   digit
 }
 
 fn make_sketches(bins: [Bin; bin_count], pictures: Batch, edit sketches: [Sketch]) {
+  require sketches.size == pictures.size()
+  proved require are_bins_of(bins, pictures), pictures.is_counted()
+  claim every member, sketch in sketches { sketch.is_of(pictures.picture(member)) }
+
   // The last word is left with the counts.
   var words = List.filled(lane_count, pictures.patch_counts)
-  for word in 0..parity_words { make_parity_word(bins, word, edit words[word]) }
+  for word in 0..parity_words {
+    invariant words.size == lane_count and words[parity_words] == pictures.patch_counts
+    invariant every done in 0..word { is_parity_word(words[done], pictures, done) }
+
+    make_parity_word(bins, pictures, word, edit words[word])
+  }
+
   gather_sketches(words, edit sketches)
+  prove every member, sketch in sketches {
+    every bit in 0..32 * parity_words {
+      has_bit32(sketch.words[bit / 32], bit % 32)
+        == is_odd(pictures.picture(member), window_count, bit)
+    }
+  } by {
+    prove is_parity_word(words[bit / 32], pictures, bit / 32)
+  }
 }
 
 simd fn gather_sketches(words: [Column], edit sketches: [Sketch]) {
-  require words.size == lane_count
+  require words.size == lane_count, sketches.size <= batch_capacity
+  claim every member, sketch in sketches { is_gathered(sketch, words, member) }
 
   for sheet in 0..sketches.size.ceil_div(lane_count) {
+    invariant every member in 0..min(sheet * lane_count, sketches.size) {
+      is_gathered(sketches[member], words, member)
+    }
+
     var by_word = [nobody; lane_count]
     for word in 0..lane_count { by_word[word] = words[word][sheet] }
     by_member = lanes.transposed(by_word)
-    for k, edit sketch in sketches.chunk_up_to(sheet, lane_count) { sketch.words = by_member[k] }
+    for k in 0..min(lane_count, sketches.size - sheet * lane_count) {
+      invariant every member in 0..sheet * lane_count + k {
+        is_gathered(sketches[member], words, member)
+      }
+
+      sketches[sheet * lane_count + k].words = by_member[k]
+    }
   }
 }
 
 // Each pair of bins has five bits: two for each bin alone, and one for both.
-simd fn make_parity_word(bins: [Bin; bin_count], word: Size, edit column: Column) {
+simd fn make_parity_word(
+  bins: [Bin; bin_count],
+  _pictures: Batch,
+  word: Size,
+  edit column: Column,
+) {
+  require word < parity_words
+  proved require are_bins_of(bins, _pictures)
+  claim is_parity_word(column, _pictures, word)
+
   var planes = [nobody; 32]
-  for at, edit plane in planes {
+  for at in 0..32 {
+    invariant every done in 0..at {
+      every member in 0..batch_capacity {
+        has_member(planes[done], member)
+          == is_odd(_pictures.picture(member), window_count, 32 * word + done)
+      }
+    }
+
     (pair, place) = ((32 * word + at) / 5, (32 * word + at) % 5)
+    prove bins[2 * pair].is_of(_pictures, 2 * pair)
+      and bins[2 * pair + 1].is_of(_pictures, 2 * pair + 1)
     plane = if place < 4 {
       bins[2 * pair + place / 2].parities[place % 2]
     } else {
-      lanes.words(k => bins[2 * pair].parities[2][k] ^ bins[2 * pair + 1].parities[2][k])
+      unlike(bins[2 * pair].parities[2], bins[2 * pair + 1].parities[2])
     }
+
+    prove every member in 0..batch_capacity {
+      has_member(plane, member) == is_odd(_pictures.picture(member), window_count, 5 * pair + place)
+    } by {
+      ways_make_bit(_pictures.picture(member), window_count, pair, place)
+    }
+
+    planes[at] = plane
   }
 
   batch.transpose(bit => planes[bit], edit column)
+  prove every member in 0..batch_capacity {
+    every at in 0..32 {
+      has_bit32(column[member / lane_count][member % lane_count], at)
+        == has_member(planes[at], member)
+    }
+  }
 }
