@@ -1,5 +1,5 @@
 test "buckets are unpacked as they were packed, at any width" (keys: Column, most: u32) {
-  count = max(Int(most >> each(0, 1, 10, 23, 31)), 1)
+  count = max(most >> each(0, 1, 10, 23, 31), 1)
   var packed = List.filled(width_for(count), [u32(0); lane_count])
   pack(keys, count, edit packed)
   for sheet in 0..sheet_count {

@@ -1,21 +1,25 @@
 // The index: every puzzle's sketch, and the bucket that its signature chooses in each band.
+part proofs/index
+
 import parallel
-import ./batch { Batch, batch_capacity }
+import ./batch { Batch, Column, batch_capacity }
 import ./catalog { Catalog, max_puzzles }
-import ./homes { Width }
+import ./homes { Width, home_for }
 import ./lanes { Words, lane_count }
 import ./picture { Picture }
 import ./scenes { Painting }
-import ./signature { Signer, band_count }
+import ./signature { Signer, are_keys_of, band_count, key_of }
 import ./sketch { Sketch }
 import ./sorter as sorting { Sorter }
 
 pub type Band = Int where 0 <= it < band_count
 
-// A core indexes this many puzzles at a time. Each block ends with a batch that's less alike, so
+// A core indexes this many batches at a time. Each block ends with a batch that's less alike, so
 // they're only small when there would be too few to share out.
-fn block_size_for(count: Size) -> Size {
-  (count / (32 * batch_capacity)).clamp(1, 32) * batch_capacity
+fn batches_per_block(count: Size) -> Size {
+  claim result >= 1
+
+  (count / (32 * batch_capacity)).clamp(1, 32)
 }
 
 // The puzzles are in an order of the index's own. A place in that order is a slot.
@@ -29,20 +33,19 @@ pub type Index {
   // Each puzzle has just one slot.
   claim @ids.size == @sketches.size and has_each_id_once(@ids)
 
-// Identical puzzles have the same sketch, and the same buckets.
+// Each slot has its own puzzle's sketch, and the buckets that its picture chooses. So identical
+// puzzles have the same buckets.
 pub spec fn Index.covers(self, pictures: [Picture]) -> Bool {
-  @count() == pictures.size
-    and (every a in 0..pictures.size {
-      every b in 0..a {
-        if pictures[@ids[a]] == pictures[@ids[b]] {
-          @sketches[a] == @sketches[b] and @share_homes(a, b)
-        }
-      }
-    })
+  @count() == pictures.size and every slot, id in @ids {
+    @sketches[slot].is_of(pictures[id]) and every band in 0..band_count {
+      @home(band, slot) == home_of(pictures[id], band, pictures.size)
+    }
+  }
 }
 
-spec fn Index.share_homes(self, a: Size, b: Size) -> Bool {
-  every band in 0..band_count { @homes(band, 0, @count())[a] == @homes(band, 0, @count())[b] }
+// The bucket that a picture has in a band, in a catalog of that many.
+pub spec fn home_of(picture: Picture, band: Int, count: Int) -> u32 {
+  home_for(key_of(picture, band), u32(count.clamp(0, max_puzzles)))
 }
 
 pub spec fn has_each_id_once(ids: [u32]) -> Bool {
@@ -75,52 +78,111 @@ pub fn Index.of<T: Owned + Copy>(
   inspect: pure fn(Batch, edit T),
 ) -> (Index, List<T>) {
   require order.size == puzzles.count <= max_puzzles
-  claim result.0.count() == puzzles.count
-  tested claim result.0.covers(puzzles.all_pictures())
+  claim result.0.covers(puzzles.gallery())
 
   count = puzzles.count
-  block_size = block_size_for(count)
+  batches = batches_per_block(count)
   width = homes.width_for(count)
-  rows_per_batch = band_count * width
   var ids = order, sketches = List.filled(count, Sketch.blank())
   var packed_homes =
-    List.filled(count.ceil_div(batch_capacity) * rows_per_batch, [u32(0); lane_count])
-  var notes = List.filled(count.ceil_div(block_size), blank_notes)
+    List.filled(count.ceil_div(batch_capacity) * band_count * width, [u32(0); lane_count])
+  var notes = List.filled(count.ceil_div(batches * batch_capacity), blank_notes)
   parallel.each_index(notes.size, block => {
+    invariant has_batches(puzzles, ids, sketches, packed_homes, block * batches)
+
     edit own_notes = notes[block]
-    edit own_ids = ids.chunk_up_to(block, block_size)
-    edit own_sketches = sketches.chunk_up_to(block, block_size)
-    edit own_homes = packed_homes.chunk_up_to(block, block_size / batch_capacity * rows_per_batch)
-    var signer = Signer.new(), number = 0
-    each_batch(puzzles, own_ids.list(), members => {
-      own_ids.chunk_up_to(number, batch_capacity).copy_from(members.members())
-      inspect(members, edit own_notes)
-      signer.sign(members, edit own_sketches.chunk_up_to(number, batch_capacity))
-      homes.pack_all(signer.keys, count, edit own_homes.chunk(number, rows_per_batch))
-      number += 1
-    })
+    spec before = (ids, sketches, packed_homes)
+    index_block(
+      puzzles,
+      edit ids.chunk_up_to(block, batches * batch_capacity),
+      edit sketches.chunk_up_to(block, batches * batch_capacity),
+      edit packed_homes.chunk_up_to(block, batches * band_count * width),
+      members => inspect(members, edit own_notes),
+    )
+
+    proof block_is_added(puzzles, before, ids, sketches, packed_homes, block * batches, batches)
   })
 
   check_each_id_once(ids)
+  proof batches_cover(puzzles, ids, sketches, packed_homes, notes.size * batches)
   (Index { ids, sketches, packed_homes, width }, notes)
+}
+
+// Fills some slots with the puzzles that have these ids, which end up in another order.
+inline fn index_block(
+  puzzles: Catalog,
+  edit ids: [u32],
+  edit sketches: [Sketch],
+  edit packed_homes: [Words],
+  inspect: fn(Batch),
+) {
+  require sketches.size == ids.size
+  claim has_batches(puzzles, ids, sketches, packed_homes, ids.size.ceil_div(batch_capacity))
+
+  rows_per_batch = band_count * homes.width_for(puzzles.count)
+  var signer = Signer.new(), number = 0
+  each_batch(puzzles, ids.list(), members => {
+    invariant number >= 0 and has_batches(puzzles, ids, sketches, packed_homes, number)
+
+    inspect(members)
+    index_batch(
+      puzzles,
+      members,
+      edit signer,
+      edit ids.chunk_up_to(number, batch_capacity),
+      edit sketches.chunk_up_to(number, batch_capacity),
+      edit packed_homes.chunk(number, rows_per_batch),
+    )
+
+    number += 1
+  })
+
+  if number != ids.size.ceil_div(batch_capacity) { panic("a batch was lost") }
+}
+
+fn index_batch(
+  puzzles: Catalog,
+  members: Batch,
+  edit signer: Signer,
+  edit ids: [u32],
+  edit sketches: [Sketch],
+  edit packed_homes: [Words],
+) {
+  proved require members.is_counted()
+  claim ids == members.members()
+  claim if members.is_from(puzzles) { is_indexed(puzzles, ids, sketches, packed_homes) }
+
+  ids.copy_from(members.members())
+  signer.sign(members, edit sketches)
+  homes.pack_all(signer.keys[..band_count], u32(puzzles.count), edit packed_homes)
+  proof if members.is_from(puzzles) {
+    batch_is_indexed(puzzles, members, signer.keys, sketches, packed_homes)
+  }
 }
 
 // Visits these puzzles in batches, which are full apart from the last. Mirrored scenes are kept
 // apart from the others, as they have different patches.
-fn each_batch(puzzles: Catalog, ids: [u32], visit: fn(Batch)) {
-  var plain = Box.of(Batch.new()), mirrored = Box.of(Batch.new())
-  var painting = Painting {}
+inline fn each_batch(puzzles: Catalog, ids: [u32], visit: fn(Batch)) {
+  var plain = Box.of(Batch.new()), mirrored = Box.of(Batch.new()), painting = Painting {}
   plan = puzzles.plan(ids)
   for number in 0..plan.groups.size {
+    invariant plain.is_from(puzzles) and mirrored.is_from(puzzles)
+
     puzzles.paint(ids, plan, number, edit painting)
     var own_ids = lanes.no_words
     for k in 0..painting.size { own_ids[k] = ids[painting.places[k]] }
     present = (u32(1) << painting.size) - 1
+    prove every k in 0..lane_count {
+      if has_bit32(present, k) { painting.canvas.lane(k) == puzzles.picture(own_ids[k]) }
+    }
+
     plain.add(own_ids, painting.canvas, present & ~painting.mirrored, visit)
     mirrored.add(own_ids, painting.canvas, present & painting.mirrored, visit)
   }
 
   for sheet in 0..mirrored.size().ceil_div(lane_count) {
+    invariant plain.is_from(puzzles)
+
     plain.add(mirrored.ids_in(sheet), mirrored.canvas(sheet), mirrored.lanes_in(sheet), visit)
   }
 

@@ -1,0 +1,163 @@
+// Why each slot has its own puzzle's sketch and buckets.
+part of index
+
+// These are one batch's ids, sketches and homes.
+spec fn is_indexed(puzzles: Catalog, ids: [u32], sketches: [Sketch], packed: [Words]) -> Bool {
+  opaque
+
+  width = homes.width_for(puzzles.count)
+  ids.size <= batch_capacity
+    and sketches.size == ids.size
+    and packed.size == band_count * width
+    and every member, id in ids {
+      sketches[member].is_of(puzzles.picture(id)) and every band in 0..band_count {
+        homes.home_in(
+          packed[band * width..(band + 1) * width],
+          member / lane_count,
+          member % lane_count,
+        ) == home_of(puzzles.picture(id), band, puzzles.count)
+      }
+    }
+}
+
+proof fn batch_is_indexed(
+  puzzles: Catalog,
+  members: Batch,
+  keys: [Column],
+  sketches: [Sketch],
+  packed: [Words],
+) {
+  spec width = homes.width_for(puzzles.count)
+
+  require members.is_from(puzzles), are_keys_of(keys, members)
+  require sketches.size == members.size(),
+    every member, sketch in sketches { sketch.is_of(members.picture(member)) }
+  require packed.size == band_count * width
+  require every band in 0..band_count {
+    homes.are_packed(packed[band * width..(band + 1) * width], keys[band], u32(puzzles.count))
+  }
+
+  claim is_indexed(puzzles, members.members(), sketches, packed)
+
+  unfold is_indexed(puzzles, members.members(), sketches, packed)
+}
+
+spec fn has_batch(
+  puzzles: Catalog,
+  ids: [u32],
+  sketches: [Sketch],
+  packed: [Words],
+  number: Int,
+) -> Bool {
+  rows = band_count * homes.width_for(puzzles.count)
+  (start, end) = (number * batch_capacity, min((number + 1) * batch_capacity, ids.size))
+  start >= ids.size
+    or (0 <= start
+      and end <= sketches.size
+      and 0 <= number * rows
+      and (number + 1) * rows <= packed.size
+      and is_indexed(
+        puzzles,
+        ids[start..end],
+        sketches[start..end],
+        packed[number * rows..(number + 1) * rows],
+      ))
+}
+
+spec fn has_batches(
+  puzzles: Catalog,
+  ids: [u32],
+  sketches: [Sketch],
+  packed: [Words],
+  count: Int,
+) -> Bool {
+  every number in 0..count { has_batch(puzzles, ids, sketches, packed, number) }
+}
+
+proof fn block_is_added(
+  puzzles: Catalog,
+  before: ([u32], [Sketch], [Words]),
+  ids: [u32],
+  sketches: [Sketch],
+  packed: [Words],
+  first: Size,
+  batches: Size,
+) {
+  spec rows = band_count * homes.width_for(puzzles.count)
+  spec (start, end) = (first * batch_capacity, min((first + batches) * batch_capacity, ids.size))
+  spec (top, bottom) = (first * rows, min((first + batches) * rows, packed.size))
+
+  require before.0.size == ids.size == sketches.size == before.1.size, before.2.size == packed.size
+  require start <= end, top <= bottom
+  require ids[..start] == before.0[..start],
+    sketches[..start] == before.1[..start],
+    packed[..top] == before.2[..top]
+  require has_batches(puzzles, before.0, before.1, before.2, first)
+  require has_batches(
+    puzzles,
+    ids[start..end],
+    sketches[start..end],
+    packed[top..bottom],
+    (end - start).ceil_div(batch_capacity),
+  )
+
+  claim has_batches(puzzles, ids, sketches, packed, first + batches)
+
+  prove every number in 0..first { has_batch(puzzles, ids, sketches, packed, number) } by {
+    prove has_batch(puzzles, before.0, before.1, before.2, number)
+    (low, high) = (number * batch_capacity, (number + 1) * batch_capacity)
+    prove ids[low..high] == before.0[low..high] and sketches[low..high] == before.1[low..high]
+    prove (number + 1) * rows <= top
+    prove packed[number * rows..(number + 1) * rows] == before.2[number * rows..(number + 1) * rows]
+  }
+
+  prove every number in first..first + batches {
+    has_batch(puzzles, ids, sketches, packed, number)
+  } by {
+    (own, low, high) =
+      (number - first, number * batch_capacity, min((number + 1) * batch_capacity, ids.size))
+    if low < ids.size {
+      prove has_batch(puzzles, ids[start..end], sketches[start..end], packed[top..bottom], own)
+      prove ids[low..high] == ids[start..end][low - start..high - start]
+      prove sketches[low..high] == sketches[start..end][low - start..high - start]
+      prove packed[number * rows..(number + 1) * rows]
+        == packed[top..bottom][own * rows..(own + 1) * rows]
+    }
+  }
+}
+
+proof fn batches_cover(
+  puzzles: Catalog,
+  ids: [u32],
+  sketches: [Sketch],
+  packed: [Words],
+  count: Int,
+) {
+  require has_batches(puzzles, ids, sketches, packed, count),
+    count * batch_capacity >= ids.size,
+    sketches.size == ids.size
+
+  spec width = homes.width_for(puzzles.count)
+  claim every slot, id in ids {
+    sketches[slot].is_of(puzzles.picture(id)) and every band in 0..band_count {
+      home_at(packed, width, band, slot) == home_of(puzzles.picture(id), band, puzzles.count)
+    }
+  }
+
+  prove every slot, id in ids {
+    every band in 0..band_count {
+      sketches[slot].is_of(puzzles.picture(id))
+        and home_at(packed, width, band, slot) == home_of(puzzles.picture(id), band, puzzles.count)
+    }
+  } by {
+    (number, member, rows) = (slot / batch_capacity, slot % batch_capacity, band_count * width)
+    (start, end) = (number * batch_capacity, min((number + 1) * batch_capacity, ids.size))
+    prove has_batch(puzzles, ids, sketches, packed, number)
+    own = packed[number * rows..(number + 1) * rows]
+    unfold is_indexed(puzzles, ids[start..end], sketches[start..end], own)
+    prove ids[start..end][member] == id
+    prove own[band * width..(band + 1) * width]
+      == packed[(number * band_count + band) * width..(number * band_count + band) * width + width]
+    unfold home_at(packed, width, band, slot)
+  }
+}
