@@ -39,8 +39,14 @@ fn run(options: Options) {
     search.are_close(matches, puzzles.gallery(), options.threshold)
   }
 
-  tested claim before print_pairs(puzzles, matches, _) {
-    search.has_all_twins(matches, puzzles.all_pictures())
+  claim before print_pairs(puzzles, matches, _) {
+    search.has_all_twins(matches, puzzles.gallery())
+      and search.has_close_neighbors(
+        matches,
+        puzzles.gallery(),
+        options.threshold,
+        search.default_reach,
+      )
   }
 
   claim before print_pairs(_, matches, _) { search.are_ascending(matches) }

@@ -15,12 +15,17 @@ const prefetch_distance = 16
 // that their cache misses overlap.
 pub type PairSet { table: List<Pair>, size: Size } where 2 * size < table.size
 
+pub spec fn PairSet.pairs(self) -> [Pair] { @table.filter(pair => pair != vacant) }
+
 pub fn PairSet.with_room(count: Size) -> PairSet {
+  claim result.pairs().is_empty()
+
   PairSet { table: List.filled(2 * count + 1, vacant), size: 0 }
 }
 
 pub fn PairSet.add_all(edit self, pairs: [Pair]) {
   require not pairs.has(vacant)
+  claim every pair in @pairs() { (old self).pairs().has(pair) or pairs.has(pair) }
 
   if 2 * (@size + pairs.size) >= @table.size {
     held = @table.filter(pair => pair != vacant)
@@ -32,6 +37,8 @@ pub fn PairSet.add_all(edit self, pairs: [Pair]) {
 }
 
 fn PairSet.insert_all(edit self, pairs: [Pair]) {
+  claim every pair in @table { (old @table).has(pair) or pairs.has(pair) }
+
   for at, pair in pairs {
     if pairs.get(at + prefetch_distance) is some(soon) { @table.prefetch(@home(soon)) }
     place = @place(pair)
@@ -43,9 +50,18 @@ fn PairSet.insert_all(edit self, pairs: [Pair]) {
 // Returns the pairs that aren't in the set.
 pub fn PairSet.others(self, pairs: [Pair]) -> List<Pair> {
   claim every pair in result { pairs.has(pair) }
+  claim every pair in pairs { result.has(pair) or @pairs().has(pair) }
 
   for pair in pairs { @table.prefetch(@home(pair)) }
-  pairs.filter(pair => @table[@place(pair)] == vacant)
+  var others = List<Pair>()
+  for at, pair in pairs {
+    invariant every other in others { pairs.has(other) }
+    invariant every done in 0..at { others.has(pairs[done]) or @pairs().has(pairs[done]) }
+
+    if @table[@place(pair)] == vacant { others.push(pair) }
+  }
+
+  others
 }
 
 inline fn PairSet.home(self, pair: Pair) -> Int {
@@ -55,6 +71,8 @@ inline fn PairSet.home(self, pair: Pair) -> Int {
 
 // Where a pair is, or would go.
 inline fn PairSet.place(self, pair: Pair) -> Int {
+  claim 0 <= result < @table.size and (@table[result] == pair or @table[result] == vacant)
+
   var at = @home(pair)
   while @table[at] != pair and @table[at] != vacant {
     at = if at + 1 == @table.size { 0 } else { at + 1 }

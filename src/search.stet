@@ -1,11 +1,13 @@
 // Finds the close pairs among the puzzles that share a bucket. Two puzzles' sketches are compared
 // first, and their pictures only if the sketches leave it open.
+part proofs/search
+
 import masks
 import parallel
 import cpu/simd512
 import ./buckets { Buckets }
 import ./catalog { Catalog }
-import ./index { Index, has_each_id_once }
+import ./index { Band, Index, has_each_id_once, home_of, ids_are_all }
 import ./lanes
 import ./pairs { Pair, PairSet }
 import ./patches { Overlap, Patches, Percent }
@@ -13,7 +15,7 @@ import ./picture { Picture }
 import ./signature { band_count }
 import ./similarity { looks_alike, shared_count, total_count }
 import ./sketch { Sketch }
-import ./sorter { Part, Sorter }
+import ./sorter { Part, Sorter, is_bucket }
 
 // A puzzle is compared with this many of those after it in its bucket. A bucket that's too large
 // for that to cover every pair is crowded.
@@ -52,15 +54,51 @@ spec fn Match.is_true_of(self, a: Picture, b: Picture, threshold: Int) -> Bool {
     and @overlap.total == total_count(a, b)
 }
 
+pub spec fn reports(matches: [Match], first: Int, second: Int) -> Bool {
+  any found in matches { found.pair.first == first and found.pair.second == second }
+}
+
 // Twins are two puzzles with identical pictures.
 pub spec fn has_all_twins(matches: [Match], pictures: [Picture]) -> Bool {
   every second in 0..pictures.size {
     every first in 0..second {
-      if pictures[first] == pictures[second] {
-        matches.any(found => found.pair == Pair { first: u32(first), second: u32(second) })
+      if pictures[first] == pictures[second] { reports(matches, first, second) }
+    }
+  }
+}
+
+pub spec fn has_close_neighbors(
+  matches: [Match],
+  pictures: [Picture],
+  threshold: Int,
+  reach: Int,
+) -> Bool {
+  every band in 0..band_count {
+    every second in 0..pictures.size {
+      every first in 0..second {
+        if are_close_neighbors(pictures, band, first, second, threshold, reach) {
+          reports(matches, first, second)
+        }
       }
     }
   }
+}
+
+// Two puzzles that meet the threshold, and share a bucket that isn't crowded.
+spec fn are_close_neighbors(
+  pictures: [Picture],
+  band: Int,
+  first: Int,
+  second: Int,
+  threshold: Int,
+  reach: Int,
+) -> Bool {
+  require 0 <= first < second < pictures.size
+
+  home = home_of(pictures[first], band, pictures.size)
+  home_of(pictures[second], band, pictures.size) == home
+    and pictures.count(picture => home_of(picture, band, pictures.size) == home) <= reach + 1
+    and looks_alike(pictures[first], pictures[second], threshold)
 }
 
 pub spec fn are_ascending(matches: [Match]) -> Bool {
@@ -68,17 +106,18 @@ pub spec fn are_ascending(matches: [Match]) -> Bool {
 }
 
 pub fn find(edit puzzles: Catalog, index: Index, threshold: Percent, reach: Size) -> Findings {
-  require index.count() == puzzles.count
   spec pictures = (old puzzles).gallery()
+  proved require index.covers(pictures)
   claim puzzles.count == old puzzles.count and puzzles.gallery() == pictures
 
   // Every pair is of two different puzzles, and really meets the threshold.
   claim are_close(result.matches, pictures, threshold)
 
   // Identical puzzles are always caught.
-  tested claim if index.covers(old puzzles.all_pictures()) {
-    has_all_twins(result.matches, old puzzles.all_pictures())
-  }
+  claim has_all_twins(result.matches, pictures)
+
+  // A close pair is only missed if it shares no bucket, or only crowded ones.
+  claim has_close_neighbors(result.matches, pictures, threshold, reach)
 
   // The pairs are in ascending order, so none is there twice.
   claim are_ascending(result.matches)
@@ -90,9 +129,13 @@ pub fn find(edit puzzles: Catalog, index: Index, threshold: Percent, reach: Size
     invariant sorter.is_for(index.count(), index.count())
     invariant puzzles.count == old puzzles.count and puzzles.gallery() == pictures
     invariant are_close(all.matches, pictures, threshold)
+    invariant are_settled(settled.pairs(), all.matches, index.ids, pictures, threshold)
+    invariant every done in 0..band {
+      has_band(all.matches, index, pictures, done, threshold, reach)
+    }
 
     index.load_band(band, edit sorter)
-    open = search_band(puzzles, index, sorter, settled, threshold, reach)
+    open = search_band(puzzles, index, band, sorter, settled, threshold, reach)
     all.comparisons += open.comparisons
     all.crowded_buckets += open.crowded_buckets
 
@@ -101,75 +144,132 @@ pub fn find(edit puzzles: Catalog, index: Index, threshold: Percent, reach: Size
     is_flooded = open.pairs.size > puzzles.count / 2
     if is_flooded { puzzles.keep_pictures() }
     matches = confirm(puzzles, index.ids, open.pairs, threshold)
+    spec (was_settled, earlier) = (settled.pairs(), all.matches)
     settled.add_all(if is_flooded { matches.map(found => found.pair) } else { open.pairs })
-    all.matches.append(by_ids(matches, index.ids, proof_only(pictures), threshold))
+    all.matches.append(by_ids(matches, index.ids))
+    proof {
+      slots_become_ids(earlier, matches, all.matches, index.ids, pictures, threshold)
+      leads_are_settled(open.pairs, matches, all.matches, index.ids, pictures, threshold)
+      band_is_settled(open.pairs, was_settled, all.matches, index, pictures, band, threshold, reach)
+    }
   }
 
-  parallel.sort_by(edit all.matches, found => found.pair)
-  all.matches.dedup_by(found => found.pair)
+  proof bands_have_all(all.matches, index, pictures, threshold, reach)
+  spec unsorted = all.matches
+  sort_out(edit all.matches)
+  proof sorting_out_keeps(unsorted, all.matches, pictures, threshold, reach)
   all
+}
+
+fn sort_out(edit matches: List<Match>) {
+  claim are_ascending(matches)
+  claim every found in matches { (old matches).has(found) }
+  claim every found in old matches { reports(matches, found.pair.first, found.pair.second) }
+
+  parallel.sort_by(edit matches, found => found.pair)
+  matches.dedup_by(found => found.pair)
 }
 
 // Searches the band that the sorter has, and leaves out the pairs that an earlier one settled.
 fn search_band(
   puzzles: Catalog,
   index: Index,
+  band: Band,
   sorter: Sorter,
   settled: PairSet,
   threshold: Percent,
   reach: Size,
 ) -> Leads {
-  proved require sorter.is_loaded()
+  spec pictures = puzzles.gallery()
+  proved require index.covers(pictures),
+    sorter.is_loaded(),
+    sorter.is_for(index.count(), index.count())
+  proved require every slot, home in sorter.homes { home == index.home(band, slot) }
+  claim every b in 0..index.count() {
+    every a in 0..b {
+      if is_due(index, pictures, band, a, b, threshold, reach) {
+        has_pair(result.pairs, a, b) or has_pair(settled.pairs(), a, b)
+      }
+    }
+  }
 
-  by_part = parallel.filled_by(sorter.part_count(), part => {
-    var leads = search_part(puzzles, index, sorter.part(part), threshold, reach)
-    leads.pairs = settled.others(leads.pairs)
-    leads
+  by_part = parallel.filled_by(sorter.part_count(), number => {
+    open_in_part(puzzles, index, band, sorter, number, settled, threshold, reach)
   })
 
   var all = Leads {}
-  for leads in by_part {
+  for number, leads in by_part {
+    invariant every done in 0..number {
+      every pair in by_part[done].pairs { all.pairs.has(pair) }
+    }
+
     all.pairs.extend(leads.pairs)
     all.comparisons += leads.comparisons
     all.crowded_buckets += leads.crowded_buckets
   }
 
+  prove every b in 0..index.count() {
+    every a in 0..b {
+      if is_due(index, pictures, band, a, b, threshold, reach) {
+        has_pair(all.pairs, a, b) or has_pair(settled.pairs(), a, b)
+      }
+    }
+  } by {
+    number = sorter.part_of(sorter.homes[a])
+    prove has_pair(by_part[number].pairs, a, b) or has_pair(settled.pairs(), a, b)
+  }
+
   all
 }
 
-// These are pairs of slots, and their puzzles meet the threshold.
-spec fn are_confirmed(matches: [Match], ids: [u32], pictures: [Picture], threshold: Int) -> Bool {
-  every found in matches {
-    found.pair.first < found.pair.second < ids.size
-      and ids[found.pair.first] < pictures.size
-      and ids[found.pair.second] < pictures.size
-      and found.is_true_of(
-        pictures[ids[found.pair.first]],
-        pictures[ids[found.pair.second]],
-        threshold,
-      )
+fn open_in_part(
+  puzzles: Catalog,
+  index: Index,
+  _band: Band,
+  sorter: Sorter,
+  number: Size,
+  settled: PairSet,
+  threshold: Percent,
+  reach: Size,
+) -> Leads {
+  spec pictures = puzzles.gallery()
+  proved require index.covers(pictures),
+    sorter.is_loaded(),
+    sorter.is_for(index.count(), index.count())
+  proved require every slot, home in sorter.homes { home == index.home(_band, slot) }
+  claim every b in 0..index.count() {
+    every a in 0..b {
+      if is_due(index, pictures, _band, a, b, threshold, reach)
+          and sorter.first_bucket(number) <= sorter.homes[a] < sorter.first_bucket(number + 1) {
+        has_pair(result.pairs, a, b) or has_pair(settled.pairs(), a, b)
+      }
+    }
   }
+
+  part = sorter.part(number)
+  var leads = search_part(puzzles, index, part, threshold, reach)
+  prove every b in 0..index.count() {
+    every a in 0..b {
+      if is_due(index, pictures, _band, a, b, threshold, reach)
+          and sorter.first_bucket(number) <= sorter.homes[a] < sorter.first_bucket(number + 1) {
+        has_pair(leads.pairs, a, b)
+      }
+    }
+  } by {
+    bucket = part.bucket(sorter.homes[a] - sorter.first_bucket(number))
+    due_pair_is_led(
+      leads.pairs, puzzles, index, _band, sorter.homes, bucket, a, b, threshold, reach,
+    )
+  }
+
+  leads.pairs = settled.others(leads.pairs)
+  leads
 }
 
 // Turns slots back into puzzles' numbers.
-fn by_ids(
-  matches: [Match],
-  ids: [u32],
-  _pictures: ProofOnly<List<Picture>>,
-  _threshold: Percent,
-) -> List<Match> {
-  proved require has_each_id_once(ids), are_confirmed(matches, ids, _pictures, _threshold)
-  claim are_close(result, _pictures, _threshold)
-
-  prove every found in matches {
-    found.is_true_of(
-      _pictures[ids[found.pair.second]],
-      _pictures[ids[found.pair.first]],
-      _threshold,
-    )
-  } by {
-    similarity.is_symmetric(_pictures[ids[found.pair.first]], _pictures[ids[found.pair.second]])
-  }
+fn by_ids(matches: [Match], ids: [u32]) -> List<Match> {
+  claim result.size == matches.size
+    and every at, found in matches { result[at].is_by_ids(found, ids) }
 
   matches.map(found => Match {
     ..found,
@@ -181,17 +281,28 @@ fn by_ids(
 fn confirm(puzzles: Catalog, ids: [u32], pairs: [Pair], threshold: Percent) -> List<Match> {
   proved require are_of_two(pairs), every id in ids { id < puzzles.count }
   claim are_confirmed(result, ids, puzzles.gallery(), threshold)
+  claim has_the_close(result, pairs, ids, puzzles.gallery(), threshold)
 
-  parallel
-    .filled_by(pairs.size.ceil_div(pairs_at_once), chunk => {
-      keep_close(puzzles, ids, pairs.chunk_up_to(chunk, pairs_at_once), threshold)
-    })
-    .flatten()
+  by_chunk = parallel.filled_by(pairs.size.ceil_div(pairs_at_once), chunk => {
+    keep_close(puzzles, ids, pairs.chunk_up_to(chunk, pairs_at_once), threshold)
+  })
+
+  prove every at, pair in pairs {
+    if is_close(pair, ids, puzzles.gallery(), threshold) {
+      reports(by_chunk[at / pairs_at_once], pair.first, pair.second)
+    }
+  } by {
+    start = at / pairs_at_once * pairs_at_once
+    prove pairs[start..min(start + pairs_at_once, pairs.size)][at - start] == pair
+  }
+
+  by_chunk.flatten()
 }
 
 simd fn keep_close(puzzles: Catalog, ids: [u32], pairs: [Pair], threshold: Percent) -> List<Match> {
   proved require are_of_two(pairs), every id in ids { id < puzzles.count }
   claim are_confirmed(result, ids, puzzles.gallery(), threshold)
+  claim has_the_close(result, pairs, ids, puzzles.gallery(), threshold)
 
   simd512.enable()
   firsts = puzzles.pictures(pairs.map(pair => ids[pair.first]))
@@ -199,6 +310,7 @@ simd fn keep_close(puzzles: Catalog, ids: [u32], pairs: [Pair], threshold: Perce
   var matches = List<Match>()
   for at, pair in pairs {
     invariant are_confirmed(matches, ids, puzzles.gallery(), threshold)
+    invariant has_the_close(matches, pairs[..at], ids, puzzles.gallery(), threshold)
 
     overlap = Patches.of(firsts[at]).overlap(Patches.of(seconds[at]))
     if overlap.meets(threshold) { matches.push(Match { pair, overlap }) }
@@ -216,6 +328,9 @@ simd fn search_part(
   reach: Size,
 ) -> Leads {
   proved require part.has_no_repeats()
+  claim every number in 0..part.buckets.count() {
+    has_bucket(result.pairs, puzzles, index, part.bucket(number), threshold, reach)
+  }
 
   simd512.enable()
   sketches = index.sketches
@@ -243,6 +358,12 @@ simd fn search_part(
   (slots, starts) = gather(part, larger)
   var fetched = 0
   for at in 0..larger.size {
+    invariant every number in 0..part.buckets.count() {
+      if part.buckets.size_of(number) < least or any done in 0..at { larger[done] == number } {
+        has_bucket(found.pairs, puzzles, index, part.bucket(number), threshold, reach)
+      }
+    }
+
     bucket = slots[starts[at]..starts[at + 1]]
     prove bucket == part.bucket(larger[at])
     while fetched < min(starts[at] + prefetch_distance, slots.size) {
@@ -289,10 +410,6 @@ inline fn gather(part: Part, numbers: [u32]) -> (List<u32>, List<Size>) {
   (slots, starts)
 }
 
-spec fn appears_from(slots: [u32], start: Int, end: Int, bucket: [u32]) -> Bool {
-  0 <= start <= end <= slots.size and slots[start..end] == bucket
-}
-
 // Compares all the pairs in a bucket, and meanwhile fetches as many of the sketches that are next.
 inline fn Leads.compare_all(
   edit self,
@@ -302,11 +419,26 @@ inline fn Leads.compare_all(
   upcoming: [u32],
 ) {
   proved require bucket.all_distinct(slot => slot)
+  claim every pair in old @pairs { @pairs.has(pair) }
+  claim has_all_leads(@pairs, sketches, bucket, threshold)
 
   @comparisons += bucket.size * (bucket.size - 1) / 2
   for i, slot in bucket {
+    invariant every pair in old @pairs { @pairs.has(pair) }
+    invariant every later in 0..i {
+      every j in 0..later {
+        has_lead(@pairs, sketches, bucket[later], bucket[j], threshold)
+      }
+    }
+
     if upcoming.get(i) is some(soon) { sketches.prefetch(soon) }
-    for j in 0..i { @compare(sketches, slot, bucket[j], threshold) }
+    spec before = @pairs
+    for j in 0..i {
+      invariant every pair in before { @pairs.has(pair) }
+      invariant every done in 0..j { has_lead(@pairs, sketches, slot, bucket[done], threshold) }
+
+      @compare(sketches, slot, bucket[j], threshold)
+    }
   }
 }
 
@@ -316,10 +448,22 @@ inline fn buckets_where(buckets: Buckets, is_wanted: fn(u32) -> Bool) -> List<u3
     number < buckets.count() and is_wanted(buckets.size_of(number))
   }
 
+  claim every number in 0..buckets.count() {
+    if is_wanted(buckets.size_of(number)) {
+      any listed in result { listed == number }
+    }
+  }
+
   starts = buckets.starts
   var numbers = List<u32>(), at = 0
   while at + 64 < starts.size {
     invariant 0 <= at < starts.size
+    invariant every number in 0..at {
+      if is_wanted(buckets.size_of(number)) {
+        any listed in numbers { listed == number }
+      }
+    }
+
     invariant every number in numbers {
       number < buckets.count() and is_wanted(buckets.size_of(number))
     }
@@ -334,6 +478,12 @@ inline fn buckets_where(buckets: Buckets, is_wanted: fn(u32) -> Bool) -> List<u3
         if has_bit(wanted, k) { is_wanted(buckets.size_of(at + k)) }
       }
 
+      invariant every number in 0..at + 64 {
+        if is_wanted(buckets.size_of(number)) {
+          has_bit(wanted, number - at) or any listed in numbers { listed == number }
+        }
+      }
+
       numbers.push(u32(at + lanes.take_lowest(edit wanted)))
     }
 
@@ -341,6 +491,12 @@ inline fn buckets_where(buckets: Buckets, is_wanted: fn(u32) -> Bool) -> List<u3
   }
 
   for number in at..starts.size - 1 {
+    invariant every done in 0..number {
+      if is_wanted(buckets.size_of(done)) {
+        any listed in numbers { listed == done }
+      }
+    }
+
     if is_wanted(starts[number + 1] - starts[number]) { numbers.push(u32(number)) }
   }
 
@@ -360,9 +516,19 @@ inline fn Leads.compare_small<size>(
     number < part.buckets.count() and part.buckets.size_of(number) == size
   }
 
+  claim every pair in old @pairs { @pairs.has(pair) }
+  claim every number in numbers {
+    has_all_leads(@pairs, sketches, part.bucket(number), threshold)
+  }
+
   var slots = List.filled(numbers.size, [u32(0); size])
   for at in 0..numbers.size + prefetch_distance {
     invariant slots.size == numbers.size
+    invariant every pair in old @pairs { @pairs.has(pair) }
+    invariant every done in 0..at - prefetch_distance {
+      has_all_leads(@pairs, sketches, part.bucket(numbers[done]), threshold)
+    }
+
     invariant every done in 0..min(at, numbers.size) { slots[done] == part.bucket(numbers[done]) }
 
     if at < numbers.size {
@@ -386,6 +552,8 @@ inline fn Leads.compare_small<size>(
 
 inline fn Leads.compare(edit self, sketches: [Sketch], a: u32, b: u32, threshold: Percent) {
   proved require a != b
+  claim every pair in old @pairs { @pairs.has(pair) }
+  claim has_lead(@pairs, sketches, a, b, threshold) and has_lead(@pairs, sketches, b, a, threshold)
 
   if sketches[a].may_meet(sketches[b], threshold) { @pairs.push(Pair.of(a, b)) }
 }
@@ -402,18 +570,49 @@ simd fn Leads.compare_crowd(
   reach: Size,
 ) {
   proved require slots.all_distinct(slot => slot)
+  claim every pair in old @pairs { @pairs.has(pair) }
+  claim every a in slots {
+    every b in slots {
+      if are_twins(puzzles, index.ids, a, b) { has_lead(@pairs, index.sketches, a, b, threshold) }
+    }
+  }
 
   @crowded_buckets += 1
   ids = slots.map(slot => index.ids[slot])
   pictures = puzzles.pictures(ids)
   order = by_picture(pictures, ids)
   for i, a in order {
+    invariant every pair in old @pairs { @pairs.has(pair) }
+    invariant every done in 0..i {
+      every j in done + 1..order.size {
+        if pictures[order[done]] == pictures[order[j]] {
+          has_lead(@pairs, index.sketches, slots[order[done]], slots[order[j]], threshold)
+        }
+      }
+    }
+
+    spec before = @pairs
     for j in i + 1..order.size {
+      invariant every pair in before { @pairs.has(pair) }
+      invariant every done in i + 1..j {
+        has_lead(@pairs, index.sketches, slots[a], slots[order[done]], threshold)
+      }
+
       b = order[j]
       if j - i > reach and pictures[a] != pictures[b] { break }
       @comparisons += 1
       @compare(index.sketches, slots[a], slots[b], threshold)
     }
+  }
+
+  prove every a in 0..slots.size {
+    every b in 0..slots.size {
+      if pictures[a] == pictures[b] {
+        has_lead(@pairs, index.sketches, slots[a], slots[b], threshold)
+      }
+    }
+  } by {
+    prove order.has(a) and order.has(b)
   }
 }
 
@@ -421,6 +620,16 @@ simd fn Leads.compare_crowd(
 fn by_picture(pictures: [Picture], ids: [u32]) -> List<Int> {
   require ids.size == pictures.size
   claim result.all_distinct(at => at) and every at in result { 0 <= at < pictures.size }
+  claim every at in 0..pictures.size { result.has(at) }
+
+  // Nothing else comes between two identical pictures.
+  claim every k in 0..result.size {
+    every i in 0..k {
+      if pictures[result[i]] == pictures[result[k]] {
+        every j in i..k { pictures[result[j]] == pictures[result[i]] }
+      }
+    }
+  }
 
   var order = List.filled_by(pictures.size, at => at)
   order.sort_with((a, b) => {

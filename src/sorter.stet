@@ -143,6 +143,15 @@ pub spec fn Sorter.is_loaded(self) -> Bool {
 // The number of a part's first bucket.
 pub spec fn Sorter.first_bucket(self, part: Size) -> Int { min(part << @part_bits, @bucket_count) }
 
+// The part that has a bucket.
+pub spec fn Sorter.part_of(self, bucket: Size) -> Int {
+  claim if bucket < @bucket_count {
+    0 <= result < @part_count() and @first_bucket(result) <= bucket < @first_bucket(result + 1)
+  }
+
+  bucket >> @part_bits
+}
+
 simd fn sort_by_part(homes: [u32], part_bits: PartBits, edit entries: [u32], edit starts: [u16]) {
   require homes.size == entries.size <= block_size
   claim is_sorted_block(entries, starts, homes, part_bits)

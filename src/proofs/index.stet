@@ -161,3 +161,24 @@ proof fn batches_cover(
     unfold home_at(packed, width, band, slot)
   }
 }
+
+pub proof fn ids_are_all(ids: [u32]) {
+  require has_each_id_once(ids)
+  claim is_permutation(ids.map(id => Int(id)), range_list(0, ids.size))
+
+  pigeonhole_in_range(ids, id => Int(id), 0, ids.size)
+  prove every number in 0..ids.size { ids.map(id => Int(id)).has(number) }
+  (ours, all) = (ids.map(id => Int(id)), range_list(0, ids.size))
+  prove every id in ours + all { ours.count_of(id) == all.count_of(id) } by {
+    distinct_items_count_once(ours, id)
+    distinct_items_count_once(all, id)
+    prove all[id] == id
+  }
+}
+
+proof fn distinct_items_count_once(items: [Int], item: Int) {
+  require items.all_distinct(each => each)
+  claim items.count_of(item) == Int(items.has(item))
+
+  if items.size > 0 { distinct_items_count_once(items[..items.size - 1], item) }
+}

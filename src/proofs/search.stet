@@ -1,0 +1,351 @@
+// Why the search reports only close pairs, and misses none that it should compare.
+part of search
+
+spec fn has_pair(pairs: [Pair], first: Int, second: Int) -> Bool {
+  any pair in pairs { pair.first == first and pair.second == second }
+}
+
+// These are the sketches of some two pictures that look alike.
+spec fn are_alike(ours: Sketch, theirs: Sketch, threshold: Int) -> Bool {
+  opaque
+
+  any a: Picture, b: Picture {
+    ours.is_of(a)
+      and theirs.is_of(b)
+      and looks_alike(a, b, threshold)
+      and looks_alike(b, a, threshold)
+  }
+}
+
+// Two slots, in either order, are among the pairs if their puzzles could be close.
+spec fn has_lead(pairs: [Pair], sketches: [Sketch], a: u32, b: u32, threshold: Int) -> Bool {
+  (first, second) = (min(a, b), max(a, b))
+  if first < second < sketches.size and are_alike(sketches[first], sketches[second], threshold) {
+    pairs.has(Pair { first, second })
+  } else {
+    true
+  }
+}
+
+spec fn has_all_leads(pairs: [Pair], sketches: [Sketch], bucket: [u32], threshold: Int) -> Bool {
+  every a in bucket {
+    every b in bucket { has_lead(pairs, sketches, a, b, threshold) }
+  }
+}
+
+spec fn are_twins(puzzles: Catalog, ids: [u32], a: u32, b: u32) -> Bool {
+  a < ids.size and b < ids.size and puzzles.picture(ids[a]) == puzzles.picture(ids[b])
+}
+
+spec fn has_bucket(
+  pairs: [Pair],
+  puzzles: Catalog,
+  index: Index,
+  bucket: [u32],
+  threshold: Int,
+  reach: Int,
+) -> Bool {
+  every a in bucket {
+    every b in bucket {
+      if bucket.size <= reach + 1 or are_twins(puzzles, index.ids, a, b) {
+        has_lead(pairs, index.sketches, a, b, threshold)
+      }
+    }
+  }
+}
+
+spec fn is_close(pair: Pair, ids: [u32], pictures: [Picture], threshold: Int) -> Bool {
+  pair.first < pair.second < ids.size
+    and ids[pair.first] < pictures.size
+    and ids[pair.second] < pictures.size
+    and looks_alike(pictures[ids[pair.first]], pictures[ids[pair.second]], threshold)
+}
+
+spec fn has_the_close(
+  matches: [Match],
+  pairs: [Pair],
+  ids: [u32],
+  pictures: [Picture],
+  threshold: Int,
+) -> Bool {
+  every pair in pairs {
+    if is_close(pair, ids, pictures, threshold) { reports(matches, pair.first, pair.second) }
+  }
+}
+
+spec fn sharers(index: Index, band: Int, home: u32) -> [Int] {
+  range_list(0, index.count()).filter(slot => index.home(band, slot) == home)
+}
+
+// Two slots that a band has to find.
+spec fn is_due(
+  index: Index,
+  pictures: [Picture],
+  band: Int,
+  a: Int,
+  b: Int,
+  threshold: Int,
+  reach: Int,
+) -> Bool {
+  0 <= a < b < index.ids.size
+    and index.ids.size == pictures.size
+    and index.home(band, a) == index.home(band, b)
+    and looks_alike(pictures[index.ids[a]], pictures[index.ids[b]], threshold)
+    and (pictures[index.ids[a]] == pictures[index.ids[b]]
+      or sharers(index, band, index.home(band, a)).size <= reach + 1)
+}
+
+proof fn due_pair_is_led(
+  pairs: [Pair],
+  puzzles: Catalog,
+  index: Index,
+  band: Int,
+  homes: [u32],
+  bucket: [u32],
+  a: Size,
+  b: Size,
+  threshold: Int,
+  reach: Int,
+) {
+  require index.covers(puzzles.gallery()),
+    is_due(index, puzzles.gallery(), band, a, b, threshold, reach)
+  require homes.size == index.count(), every slot, home in homes { home == index.home(band, slot) }
+  require is_bucket(bucket, homes, homes[a]),
+    has_bucket(pairs, puzzles, index, bucket, threshold, reach)
+  claim has_pair(pairs, a, b)
+
+  (ours, theirs) = (puzzles.gallery()[index.ids[a]], puzzles.gallery()[index.ids[b]])
+  similarity.is_symmetric(ours, theirs)
+  prove index.sketches[a].is_of(ours)
+    and index.sketches[b].is_of(theirs)
+    and looks_alike(theirs, ours, threshold)
+  prove are_alike(index.sketches[a], index.sketches[b], threshold)
+  prove every slot in bucket { sharers(index, band, homes[a]).has(slot) } by {
+    prove range_list(0, index.count())[slot] == slot
+  }
+
+  prove bucket.all_distinct(slot => Int(slot))
+  pigeonhole(bucket, slot => Int(slot), sharers(index, band, homes[a]))
+  prove bucket.has(u32(a)) and bucket.has(u32(b))
+  prove has_lead(pairs, index.sketches, u32(a), u32(b), threshold)
+}
+
+spec fn Match.is_by_ids(self, by_slots: Match, ids: [u32]) -> Bool {
+  by_slots.pair.first < ids.size
+    and by_slots.pair.second < ids.size
+    and @overlap == by_slots.overlap
+    and @pair == Pair.of(ids[by_slots.pair.first], ids[by_slots.pair.second])
+}
+
+spec fn reports_slots(matches: [Match], ids: [u32], a: Int, b: Int) -> Bool {
+  0 <= a < ids.size
+    and 0 <= b < ids.size
+    and reports(matches, min(ids[a], ids[b]), max(ids[a], ids[b]))
+}
+
+proof fn slots_become_ids(
+  earlier: [Match],
+  added: [Match],
+  all: [Match],
+  ids: [u32],
+  pictures: [Picture],
+  threshold: Int,
+) {
+  require has_each_id_once(ids),
+    are_close(earlier, pictures, threshold),
+    are_confirmed(added, ids, pictures, threshold)
+  require all.size == earlier.size + added.size, all[..earlier.size] == earlier
+  require every at, found in added { all[earlier.size + at].is_by_ids(found, ids) }
+  claim are_close(all, pictures, threshold)
+  claim every found in earlier { all.has(found) }
+  claim every found in added { reports_slots(all, ids, found.pair.first, found.pair.second) }
+
+  prove every at in earlier.size..all.size { are_close([all[at]], pictures, threshold) } by {
+    found = added[at - earlier.size]
+    prove all[at].is_by_ids(found, ids) and ids[found.pair.first] != ids[found.pair.second]
+    similarity.is_symmetric(pictures[ids[found.pair.first]], pictures[ids[found.pair.second]])
+  }
+}
+
+// Each of these pairs of slots has been reported, if it's close.
+spec fn are_settled(
+  pairs: [Pair],
+  matches: [Match],
+  ids: [u32],
+  pictures: [Picture],
+  threshold: Int,
+) -> Bool {
+  every pair in pairs {
+    if is_close(pair, ids, pictures, threshold) {
+      reports_slots(matches, ids, pair.first, pair.second)
+    }
+  }
+}
+
+proof fn leads_are_settled(
+  open: [Pair],
+  added: [Match],
+  all: [Match],
+  ids: [u32],
+  pictures: [Picture],
+  threshold: Int,
+) {
+  require has_the_close(added, open, ids, pictures, threshold)
+  require every found in added { reports_slots(all, ids, found.pair.first, found.pair.second) }
+  claim are_settled(open, all, ids, pictures, threshold)
+}
+
+spec fn has_band(
+  matches: [Match],
+  index: Index,
+  pictures: [Picture],
+  band: Int,
+  threshold: Int,
+  reach: Int,
+) -> Bool {
+  every b in 0..index.count() {
+    every a in 0..b {
+      if is_due(index, pictures, band, a, b, threshold, reach) {
+        reports_slots(matches, index.ids, a, b)
+      }
+    }
+  }
+}
+
+proof fn band_is_settled(
+  open: [Pair],
+  settled: [Pair],
+  matches: [Match],
+  index: Index,
+  pictures: [Picture],
+  band: Int,
+  threshold: Int,
+  reach: Int,
+) {
+  require are_settled(open, matches, index.ids, pictures, threshold),
+    are_settled(settled, matches, index.ids, pictures, threshold)
+  require every b in 0..index.count() {
+    every a in 0..b {
+      if is_due(index, pictures, band, a, b, threshold, reach) {
+        has_pair(open, a, b) or has_pair(settled, a, b)
+      }
+    }
+  }
+
+  claim has_band(matches, index, pictures, band, threshold, reach)
+}
+
+proof fn sharers_are_counted(index: Index, pictures: [Picture], band: Band, home: u32) {
+  require index.covers(pictures)
+  claim sharers(index, band, home).size
+    == pictures.count(picture => home_of(picture, band, pictures.size) == home)
+
+  ids_are_all(index.ids)
+  (all, ids) = (range_list(0, pictures.size), index.ids.map(id => Int(id)))
+  prove sharers(index, band, home).size
+    == all.count(slot => home_of(pictures[index.ids[slot]], band, pictures.size) == home)
+  prove sharers(index, band, home).size
+    == ids.count(id => home_of(pictures[id], band, pictures.size) == home)
+  prove sharers(index, band, home).size
+    == all.count(id => home_of(pictures[id], band, pictures.size) == home)
+}
+
+proof fn pair_is_reported(
+  matches: [Match],
+  index: Index,
+  pictures: [Picture],
+  band: Band,
+  first: Size,
+  second: Size,
+  threshold: Int,
+  reach: Int,
+) {
+  require index.covers(pictures), has_band(matches, index, pictures, band, threshold, reach)
+  require first < second < pictures.size, looks_alike(pictures[first], pictures[second], threshold)
+
+  spec home = home_of(pictures[first], band, pictures.size)
+
+  require home_of(pictures[second], band, pictures.size) == home
+  require pictures[first] == pictures[second]
+    or pictures.count(picture => home_of(picture, band, pictures.size) == home) <= reach + 1
+
+  claim reports(matches, first, second)
+
+  pigeonhole_in_range(index.ids, id => Int(id), 0, pictures.size)
+  sharers_are_counted(index, pictures, band, home)
+  similarity.is_symmetric(pictures[first], pictures[second])
+  if index.ids.find_where(id => id == first) is some(a)
+      and index.ids.find_where(id => id == second) is some(b) {
+    prove is_due(index, pictures, band, min(a, b), max(a, b), threshold, reach)
+    prove reports_slots(matches, index.ids, min(a, b), max(a, b))
+  }
+}
+
+proof fn bands_have_all(
+  matches: [Match],
+  index: Index,
+  pictures: [Picture],
+  threshold: Percent,
+  reach: Int,
+) {
+  require index.covers(pictures),
+    every band in 0..band_count { has_band(matches, index, pictures, band, threshold, reach) }
+  claim has_all_twins(matches, pictures)
+    and has_close_neighbors(matches, pictures, threshold, reach)
+
+  prove every second in 0..pictures.size {
+    every first in 0..second {
+      if pictures[first] == pictures[second] { reports(matches, first, second) }
+    }
+  } by {
+    similarity.is_reflexive(pictures[first], threshold)
+    pair_is_reported(matches, index, pictures, 0, first, second, threshold, reach)
+  }
+
+  prove every band in 0..band_count {
+    every second in 0..pictures.size {
+      every first in 0..second {
+        if are_close_neighbors(pictures, band, first, second, threshold, reach) {
+          reports(matches, first, second)
+        }
+      }
+    }
+  } by {
+    pair_is_reported(matches, index, pictures, band, first, second, threshold, reach)
+  }
+}
+
+proof fn sorting_out_keeps(
+  before: [Match],
+  after: [Match],
+  pictures: [Picture],
+  threshold: Int,
+  reach: Int,
+) {
+  require every found in after { before.has(found) },
+    every found in before { reports(after, found.pair.first, found.pair.second) }
+  require are_close(before, pictures, threshold),
+    has_all_twins(before, pictures),
+    has_close_neighbors(before, pictures, threshold, reach)
+  claim are_close(after, pictures, threshold)
+    and has_all_twins(after, pictures)
+    and has_close_neighbors(after, pictures, threshold, reach)
+}
+
+// These are pairs of slots, and their puzzles meet the threshold.
+spec fn are_confirmed(matches: [Match], ids: [u32], pictures: [Picture], threshold: Int) -> Bool {
+  every found in matches {
+    found.pair.first < found.pair.second < ids.size
+      and ids[found.pair.first] < pictures.size
+      and ids[found.pair.second] < pictures.size
+      and found.is_true_of(
+        pictures[ids[found.pair.first]],
+        pictures[ids[found.pair.second]],
+        threshold,
+      )
+  }
+}
+
+spec fn appears_from(slots: [u32], start: Int, end: Int, bucket: [u32]) -> Bool {
+  0 <= start <= end <= slots.size and slots[start..end] == bucket
+}
