@@ -67,6 +67,8 @@ const chunk_size = 2048
 
 // Also returns the ids in an order that brings similar pictures together.
 pub fn generate(recipe: Recipe) -> (Catalog, List<u32>) {
+  claim result.0.count == recipe.count
+
   var rng = random.stream(recipe.seed, 0)
   plants = Plants.of(
     choose_plants(edit rng, recipe.count, recipe.count * recipe.copy_percent / 100),

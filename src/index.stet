@@ -7,8 +7,12 @@ import ./catalog { Catalog, max_puzzles }
 import ./homes { Width, home_for }
 import ./lanes { Words, lane_count }
 import ./picture { Picture }
+import ./sampler {
+  CloseCounts, Sampler, batch_is_compared, close_after, comparisons_add_up, count_for, total_for,
+}
 import ./scenes { Painting }
 import ./signature { Signer, are_keys_of, band_count, key_of }
+import ./similarity { looks_alike }
 import ./sketch { Sketch }
 import ./sorter as sorting { Sorter }
 
@@ -69,16 +73,21 @@ fn check_each_id_once(ids: [u32]) {
 
 // `order` has each id once. Indexing is much faster if similar pictures are near each other in it.
 //
-// This paints every picture once, so it also lets the caller see each batch. Each block of batches
-// has its own notes for that, and those are returned too.
-pub fn Index.of<T: Owned + Copy>(
+// This paints every picture once, so it also compares each batch with the sample. Each block of
+// batches has its own counts for that, and those are returned too.
+pub fn Index.of(
   puzzles: Catalog,
   take order: List<u32>,
-  blank_notes: T,
-  inspect: pure fn(Batch, edit T),
-) -> (Index, List<T>) {
+  sample: Sampler,
+) -> (Index, List<CloseCounts>) {
   require order.size == puzzles.count <= max_puzzles
   claim result.0.covers(puzzles.gallery())
+
+  // The sample is compared with every puzzle, once.
+  claim every id in 0..min(sample.size, puzzles.count) {
+    total_for(result.1, u32(id))
+      == close_after(puzzles.gallery(), id, sample.pictures[id], sample.threshold)
+  }
 
   count = puzzles.count
   batches = batches_per_block(count)
@@ -86,26 +95,44 @@ pub fn Index.of<T: Owned + Copy>(
   var ids = order, sketches = List.filled(count, Sketch.blank())
   var packed_homes =
     List.filled(count.ceil_div(batch_capacity) * band_count * width, [u32(0); lane_count])
-  var notes = List.filled(count.ceil_div(batches * batch_capacity), blank_notes)
-  parallel.each_index(notes.size, block => {
+  var counts = List.filled(count.ceil_div(batches * batch_capacity), Map<u32, Int>())
+  parallel.each_index(counts.size, block => {
     invariant has_batches(puzzles, ids, sketches, packed_homes, block * batches)
+    invariant every id: u32 {
+      total_for(counts[..block], id)
+        == sample.close_among(puzzles, ids[..min(block * batches * batch_capacity, count)], id)
+    }
 
-    edit own_notes = notes[block]
     spec before = (ids, sketches, packed_homes)
+    spec earlier = counts[..block]
     index_block(
       puzzles,
       edit ids.chunk_up_to(block, batches * batch_capacity),
       edit sketches.chunk_up_to(block, batches * batch_capacity),
       edit packed_homes.chunk_up_to(block, batches * band_count * width),
-      members => inspect(members, edit own_notes),
+      sample,
+      edit counts[block],
     )
 
     proof block_is_added(puzzles, before, ids, sketches, packed_homes, block * batches, batches)
+    spec (start, end) =
+      (block * batches * batch_capacity, min((block + 1) * batches * batch_capacity, count))
+    proof block_is_compared(
+      sample,
+      puzzles,
+      before.0,
+      ids,
+      start,
+      end,
+      earlier,
+      counts[..block + 1],
+    )
   })
 
   check_each_id_once(ids)
-  proof batches_cover(puzzles, ids, sketches, packed_homes, notes.size * batches)
-  (Index { ids, sketches, packed_homes, width }, notes)
+  proof batches_cover(puzzles, ids, sketches, packed_homes, counts.size * batches)
+  proof all_are_compared(sample, puzzles, ids)
+  (Index { ids, sketches, packed_homes, width }, counts)
 }
 
 // Fills some slots with the puzzles that have these ids, which end up in another order.
@@ -114,17 +141,22 @@ inline fn index_block(
   edit ids: [u32],
   edit sketches: [Sketch],
   edit packed_homes: [Words],
-  inspect: fn(Batch),
+  sample: Sampler,
+  edit counts: CloseCounts,
 ) {
   require sketches.size == ids.size
   claim has_batches(puzzles, ids, sketches, packed_homes, ids.size.ceil_div(batch_capacity))
+  claim has_compared(counts, sample, puzzles, ids)
 
   rows_per_batch = band_count * homes.width_for(puzzles.count)
   var signer = Signer.new(), number = 0
+  counts.clear()
   each_batch(puzzles, ids.list(), members => {
     invariant number >= 0 and has_batches(puzzles, ids, sketches, packed_homes, number)
+    invariant has_compared(counts, sample, puzzles, ids[..min(number * batch_capacity, ids.size)])
 
-    inspect(members)
+    spec (earlier, before) = (ids[..min(number * batch_capacity, ids.size)], counts)
+    sample.count_close(members, edit counts)
     index_batch(
       puzzles,
       members,
@@ -135,6 +167,17 @@ inline fn index_block(
     )
 
     number += 1
+    proof if members.is_from(puzzles) {
+      one_more_is_compared(
+        sample,
+        puzzles,
+        members,
+        earlier,
+        ids[..min(number * batch_capacity, ids.size)],
+        before,
+        counts,
+      )
+    }
   })
 
   if number != ids.size.ceil_div(batch_capacity) { panic("a batch was lost") }

@@ -34,11 +34,17 @@ fn print_pairs(puzzles: Catalog, matches: [Match], draw: Bool) {
   }
 }
 
+fn print_summary(summary: Summary) { io.print_error(summary.lines().join("\n")) }
+
 fn run(options: Options) {
+  // Every pair is of two different puzzles and meets the threshold, and none is there twice.
   claim before print_pairs(puzzles, matches, _) {
     search.are_close(matches, puzzles.gallery(), options.threshold)
+      and search.are_ascending(matches)
   }
 
+  // Identical puzzles are always caught. So is a close pair that shares a bucket that isn't
+  // crowded.
   claim before print_pairs(puzzles, matches, _) {
     search.has_all_twins(matches, puzzles.gallery())
       and search.has_close_neighbors(
@@ -49,7 +55,19 @@ fn run(options: Options) {
       )
   }
 
-  claim before print_pairs(_, matches, _) { search.are_ascending(matches) }
+  // The sample's misses are those that exhaustive comparison finds.
+  claim before print_summary(summary) {
+    summary.sample.size == min(options.sample, options.puzzles)
+      and any print_pairs(puzzles, matches, _) returned _ {
+        summary.sample.is_exhaustive(puzzles.gallery(), options.threshold, matches)
+      }
+  }
+
+  // That's all of a catalog of the size that was asked for, and it's printed once.
+  claim before print_pairs(puzzles, _, _) { puzzles.count == options.puzzles }
+  claim if succeeds {
+    print_pairs.calls.size == 1 and print_summary.calls.size == 1
+  }
 
   threshold = options.threshold
   var (puzzles, order) = catalog.generate(Recipe {
@@ -61,9 +79,7 @@ fn run(options: Options) {
 
   sample_size = min(options.sample, options.puzzles)
   sample = Sampler.of(puzzles.first_pictures(sample_size), threshold)
-  (index, close_counts) = Index.of(puzzles, order, Map<u32, Int>(), (members, edit counts) => {
-    sample.count_close(members, edit counts)
-  })
+  (index, close_counts) = Index.of(puzzles, order, sample)
 
   found = search.find(edit puzzles, index, threshold, search.default_reach)
   print_pairs(puzzles, found.matches, options.draw)
@@ -80,7 +96,14 @@ fn run(options: Options) {
     among_plants: misses.among_plants(puzzles, threshold, found.matches),
   }
 
-  io.print_error(summary.lines().join("\n"))
+  proof misses.misses_are_the_rest(
+    summary.sample,
+    close_counts,
+    puzzles.gallery(),
+    threshold,
+    found.matches,
+  )
+  print_summary(summary)
 }
 
 fn main() -> u8 {

@@ -1,11 +1,15 @@
 // Measures how many close pairs the search missed.
+part proofs/misses
+
 import parallel
 import cpu/simd512
-import ./catalog { Catalog }
+import ./catalog { Catalog, max_puzzles }
 import ./pairs { Pair }
 import ./patches { Patches, Percent }
-import ./sampler { CloseCounts }
-import ./search { Match }
+import ./picture { Picture }
+import ./sampler { CloseCounts, close_after, count_for, total_for }
+import ./search { Match, are_ascending, are_close, reports }
+import ./similarity { looks_alike }
 
 // Of some set of pairs, how many meet the threshold, and how many of those weren't reported.
 pub data Tally { close: Size, missed: Size } where missed <= close
@@ -14,14 +18,56 @@ pub data Tally { close: Size, missed: Size } where missed <= close
 // unrelated pairs would. `worth` is how many unrelated pairs the sample is at least as good as.
 pub data Sample { size: Size, tally: Tally, worth: F64 }
 
+// The tally is what comparing each sampled puzzle with every later one gives.
+pub spec fn Sample.is_exhaustive(
+  self,
+  pictures: [Picture],
+  threshold: Int,
+  reported: [Match],
+) -> Bool {
+  @size <= pictures.size
+    and @tally.close
+      == range_list(0, @size).sum(id => close_after(pictures, id, pictures[id], threshold))
+    and @tally.missed
+      == range_list(0, @size).sum(id => missed_after(pictures, id, threshold, reported))
+}
+
+// How many puzzles come after one and are close to it, but weren't reported with it.
+spec fn missed_after(pictures: [Picture], id: Int, threshold: Int, reported: [Match]) -> Int {
+  require 0 <= id < pictures.size
+
+  range_list(0, pictures.size).count(other => {
+    other > id
+      and looks_alike(pictures[id], pictures[other], threshold)
+      and not reports(reported, id, other)
+  })
+}
+
 // Sums up what a Sampler of the first `size` puzzles found in the whole catalog. A catalog is in
 // random order, so those are a fair sample. `reported` must hold only close pairs, once each.
 pub fn in_sample(size: Size, found: [CloseCounts], reported: [Match]) -> Sample {
+  require size <= max_puzzles
+  claim result.size == size
+  claim result.tally.close == range_list(0, size).sum(id => total_for(found, u32(id)))
+  claim result.tally.missed == result.tally.close - reported.count(one => one.pair.first < size)
+
   var counts = List.filled(size, 0)
-  for some_counts in found {
-    for id, count in some_counts { counts[id] += count }
+  for at, some_counts in found {
+    invariant counts.size == size
+      and every id in 0..size { counts[id] == total_for(found[..at], u32(id)) }
+
+    for id, count in some_counts {
+      invariant counts.size == size and every other in 0..size {
+        counts[other]
+          == total_for(found[..at], u32(other))
+            + if _rest.has(u32(other)) { 0 } else { count_for(some_counts, u32(other)) }
+      }
+
+      counts[id] += count
+    }
   }
 
+  prove counts == range_list(0, size).map(id => total_for(found, u32(id)))
   close = counts.sum()
   missed = close - reported.count(one => one.pair.first < size)
   Sample { size, tally: Tally { close, missed }, worth: effective_size(counts) }

@@ -1,18 +1,10 @@
 import ./index { Index }
-import ./picture { Picture }
 import ./plain
-import ./sampler { Sampler }
 
 fn sampled_from(pictures: [Picture], size: Size, threshold: Percent, reported: [Match]) -> Sample {
-  sample = Sampler.of(pictures[..size], threshold)
+  sample = sampler.Sampler.of(pictures[..size], threshold)
   order = List.filled_by(pictures.size, id => u32(id))
-  (_, counts) = Index.of(
-    Catalog.of(pictures.list()),
-    order,
-    Map<u32, Int>(),
-    (members, edit own) => { sample.count_close(members, edit own) },
-  )
-
+  (_, counts) = Index.of(Catalog.of(pictures.list()), order, sample)
   in_sample(size, counts, reported)
 }
 

@@ -8,6 +8,7 @@ import ./index { Index }
 import ./pairs { Pair }
 import ./picture { Picture, side }
 import ./plain_scenes
+import ./sampler { Sampler }
 
 pub fn patch_set(picture: Picture) -> Set<u32> {
   var patches = Set<u32>()
@@ -68,7 +69,7 @@ pub fn index_of(pictures: [Picture]) -> Index {
 }
 
 pub fn indexed(puzzles: Catalog, order: [u32]) -> Index {
-  Index.of(puzzles, order.list(), false, (_, edit _notes) => {}).0
+  Index.of(puzzles, order.list(), Sampler.of([], 100)).0
 }
 
 // A batch of up to 512 pictures, whose ids are their places.

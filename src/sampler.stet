@@ -8,6 +8,7 @@ part proofs/sampler
 
 import cpu/simd512
 import ./batch { Batch, PaddedRow, Sheet, batch_capacity, padded_side }
+import ./catalog { Catalog }
 import ./lanes { Lane, Words, lane_count, no_words }
 import ./patches {
   Patches, Percent, WindowRow, difference_at, is_within, outline_at, row_at, span, spoiled_count,
@@ -80,7 +81,17 @@ pub type CloseCounts = Map<u32, Int>
 
 pub spec fn count_for(counts: CloseCounts, id: u32) -> Int { counts.get(id) else 0 }
 
-// What exhaustive comparison finds: how many members come after a puzzle and are close to it.
+pub spec fn total_for(all: [CloseCounts], id: u32) -> Int {
+  all.sum(counts => count_for(counts, id))
+}
+
+// What exhaustive comparison finds: how many puzzles come after one, and are close to its picture.
+pub spec fn close_after(pictures: [Picture], id: Int, picture: Picture, threshold: Int) -> Int {
+  range_list(0, pictures.size)
+    .count(other => other > id and looks_alike(picture, pictures[other], threshold))
+}
+
+// The same, among a batch's first few members.
 pub spec fn close_members(
   members: Batch,
   end: Int,
@@ -96,6 +107,14 @@ pub spec fn close_members(
 pub spec fn Sampler.close_in(self, members: Batch, id: u32) -> Int {
   if id >= @size { return 0 }
   close_members(members, batch_capacity, id, @pictures[id], @threshold)
+}
+
+// The same, among the puzzles with these ids.
+pub spec fn Sampler.close_among(self, puzzles: Catalog, ids: [u32], id: u32) -> Int {
+  opaque
+
+  if id >= @size { return 0 }
+  ids.count(other => other > id and looks_alike(@pictures[id], puzzles.picture(other), @threshold))
 }
 
 pub simd fn Sampler.count_close(self, members: Batch, edit counts: CloseCounts) {

@@ -182,3 +182,79 @@ proof fn distinct_items_count_once(items: [Int], item: Int) {
 
   if items.size > 0 { distinct_items_count_once(items[..items.size - 1], item) }
 }
+
+spec fn has_compared(counts: CloseCounts, sample: Sampler, puzzles: Catalog, ids: [u32]) -> Bool {
+  every id: u32 {
+    count_for(counts, id) == sample.close_among(puzzles, ids, id)
+  }
+}
+
+proof fn one_more_is_compared(
+  sample: Sampler,
+  puzzles: Catalog,
+  members: Batch,
+  earlier: [u32],
+  ids: [u32],
+  before: CloseCounts,
+  after: CloseCounts,
+) {
+  require members.is_from(puzzles)
+  require every id: u32 {
+    count_for(after, id) == count_for(before, id) + sample.close_in(members, id)
+  }
+
+  require ids == earlier + members.members(), has_compared(before, sample, puzzles, earlier)
+  claim has_compared(after, sample, puzzles, ids)
+
+  comparisons_add_up(sample, puzzles, ids, earlier.size)
+  prove ids[..earlier.size] == earlier and ids[earlier.size..] == members.members()
+  prove every id: u32 { count_for(after, id) == sample.close_among(puzzles, ids, id) } by {
+    batch_is_compared(sample, puzzles, members, id)
+  }
+}
+
+proof fn block_is_compared(
+  sample: Sampler,
+  puzzles: Catalog,
+  before: [u32],
+  ids: [u32],
+  start: Size,
+  end: Size,
+  earlier: [CloseCounts],
+  all: [CloseCounts],
+) {
+  require start <= end <= ids.size, before.size == ids.size, ids[..start] == before[..start]
+  require all.size == earlier.size + 1, identical(all[..earlier.size], earlier)
+  require every id: u32 {
+    total_for(earlier, id) == sample.close_among(puzzles, before[..start], id)
+  }
+
+  require has_compared(all[earlier.size], sample, puzzles, ids[start..end])
+  claim every id: u32 {
+    total_for(all, id) == sample.close_among(puzzles, ids[..end], id)
+  }
+
+  comparisons_add_up(sample, puzzles, ids[..end], start)
+  prove ids[..end][..start] == before[..start] and ids[..end][start..] == ids[start..end]
+}
+
+proof fn all_are_compared(sample: Sampler, puzzles: Catalog, ids: [u32]) {
+  require has_each_id_once(ids), ids.size == puzzles.count
+  claim every id in 0..min(sample.size, puzzles.count) {
+    sample.close_among(puzzles, ids, u32(id))
+      == close_after(puzzles.gallery(), id, sample.pictures[id], sample.threshold)
+  }
+
+  ids_are_all(ids)
+  prove every id in 0..min(sample.size, puzzles.count) {
+    sample.close_among(puzzles, ids, u32(id))
+      == close_after(puzzles.gallery(), id, sample.pictures[id], sample.threshold)
+  } by {
+    prove sample.close_among(puzzles, ids, u32(id)) == ids
+      .map(other => Int(other))
+      .count(
+        other => other > id
+          and looks_alike(sample.pictures[id], puzzles.gallery()[other], sample.threshold)
+      )
+  }
+}

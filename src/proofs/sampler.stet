@@ -291,3 +291,25 @@ proof fn sheet_is_added(
 
   prove marks.count_ones() == range_list(0, lane_count).count(x => has_bit32(marks, x))
 }
+
+pub proof fn batch_is_compared(sample: Sampler, puzzles: Catalog, members: Batch, id: u32) {
+  require members.is_from(puzzles)
+  claim sample.close_in(members, id) == sample.close_among(puzzles, members.members(), id)
+
+  if id < sample.size {
+    prove every end in 0..=members.size() {
+      close_members(members, end, id, sample.pictures[id], sample.threshold)
+        == sample.close_among(puzzles, members.members()[..end], id)
+    }
+  }
+}
+
+pub proof fn comparisons_add_up(sample: Sampler, puzzles: Catalog, ids: [u32], at: Size) {
+  require at <= ids.size
+  claim every id: u32 {
+    sample.close_among(puzzles, ids, id)
+      == sample.close_among(puzzles, ids[..at], id) + sample.close_among(puzzles, ids[at..], id)
+  }
+
+  prove ids == ids[..at] + ids[at..]
+}
