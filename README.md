@@ -35,22 +35,30 @@ For each of a million puzzles, the index has 64 bytes of sketch, 60 for its buck
 At a low `--threshold`, such as 30, sketches rule out little. Then the run is slower, and keeps the pictures, at 120 bytes each.
 
 ## What's proved
-These hold for any pictures, in any run that doesn't crash or run out of memory.
-- The exact comparison keeps a pair only if the two pictures that it's given meet the threshold, by a definition of similarity that goes a cell at a time, and it counts their patches rightly. That it's given the pair's own pictures, and that only what it keeps is reported, is only tested.
-- Packing a part of a band puts each puzzle that it's given in its own bucket, once, and in no other. Splitting the band into those parts is only tested.
-- The pairs are in ascending order, and none is reported twice. That reaches as far as the list that's handed over to be printed. Turning it into text is only tested.
+These hold for any options, in any run that doesn't crash or run out of memory. Similarity is defined a cell at a time, in src/similarity.stet. The first five are claims on `run`, in src/main.stet.
+- Every reported pair is of two different puzzles whose own pictures meet the threshold, and its patches are counted rightly.
+- The pairs are in ascending order, and none is reported twice.
+- Any two identical puzzles are reported as a pair, even from a crowded bucket.
+- Any close pair that shares a bucket that isn't crowded is reported. So the sketches never rule out a close pair.
+- The sample's counts of close and missed pairs are just those of comparing each sampled puzzle with every other. So the bounds on a batch or a group never pass over a close pair.
+- In each band, each puzzle is in exactly one bucket, once, and its picture alone chooses which (`Index.of`, `Index.load_band`, `Sorter.part`).
+- A puzzle has the same picture whenever it's painted or kept, and whichever others it's painted with (`Catalog.pictures`, `Catalog.paint`).
+
+The proofs stop at the list of pairs and the summary that are handed over to be printed. They say that a picture or a bucket is always the same, and not that it's a good one: the claims share the hash, the order of borrowing, and the outlines of ovals and wedges with the code.
+
+The longer lemmas are in src/proofs/. A change to a scene has to be made in src/proofs/scenes.stet too.
+
+## What's checked as it runs
+If one of these fails, the run crashes before it prints anything.
+- That indexing gave each puzzle exactly one slot, and lost no batch. The proofs above rely on this check.
+- That each home which the sorter is given is one of its buckets.
+
+Indexes and arithmetic that aren't proved safe are checked too. It isn't proved that a run never crashes.
 
 ## What's only tested
-These three are stated as `tested` claims, on `run`, `find`, `Index.of` and `Index.load_band`:
-- Every reported pair is of two different puzzles, and meets the threshold.
-- Any two identical puzzles are reported as a pair, even from a crowded bucket.
-- In each band, each puzzle is in exactly one bucket, once.
-
-The rest have tests alone:
-- That near matches are found. The scenes, the signatures and the search are compared with plain versions, and the million-puzzle run has to miss under 1% of its close planted copies.
-- That neither the sketches nor the sample's bounds ever rule out a close pair.
-- The miss rate's counts and its confidence interval.
-- The summary, the size of the index, and getting the same output on one core as on several.
+- That near matches usually share a bucket, and which of them a crowded bucket finds. The signatures and the search are compared with plain versions, and the million-puzzle run has to miss under 1% of its close planted copies.
+- What the scenes look like, how the copies are planted, and that the first puzzles are a fair sample.
+- Working out the miss rate and its confidence interval from the sample's counts.
+- The summary's other figures, including the misses among planted copies and the size of the index.
+- Turning the pairs and the summary into text, and getting the same output on one core as on several.
 - That the answers are those of the program before it was tuned, for the seven runs in test/answers.sh.
-
-Indexes and arithmetic that aren't proved safe are checked as the program runs.
