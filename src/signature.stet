@@ -110,15 +110,17 @@ simd fn fill_bins(
   ranked: Ranking,
   _patches: [Patch],
   _pictures: Batch,
-  edit bins: [Bin; bin_count],
+  edit bins: [Bin],
 ) {
+  // With a count that the compiler knows, it unrolls the loop 192 times, which is slower.
+  proved require bins.size == bin_count
   proved require census.is_of(_pictures),
     are_patches_of(_patches, _pictures),
     ranked.is_of(_patches)
   claim are_bins_of(bins, _pictures)
 
   simd512.enable()
-  for number in 0..bin_count {
+  for number in 0..bins.size {
     invariant every done in 0..number { bins[done].is_of(_pictures, done) }
 
     spec entries = ranked.bin(number)

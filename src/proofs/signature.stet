@@ -128,7 +128,7 @@ spec fn Bin.is_of(self, pictures: Batch, bin: Int) -> Bool {
   }
 }
 
-spec fn are_bins_of(bins: [Bin; bin_count], pictures: Batch) -> Bool {
+spec fn are_bins_of(bins: [Bin], pictures: Batch) -> Bool {
   every number, bin in bins { bin.is_of(pictures, number) }
 }
 
