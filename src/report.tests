@@ -25,6 +25,12 @@ test "a sample with no misses doesn't promise that there are none" {
     == "unknown, as the sample has no close pairs"
 }
 
+// This is the sample of `--edits 4 --copies 50 --sample 10000`, a run that misses 16 planted pairs.
+test "a large sample doesn't promise that either" {
+  sample = Sample { size: 10_000, tally: Tally { close: 9951, missed: 0 }, worth: 9951.0 }
+  expect estimate_text(sample) == "about 0.0% (0.0% to 0.1%, with 95% confidence)"
+}
+
 test "the summary has each figure in its place" {
   summary = Summary {
     puzzles: 10_000,
