@@ -31,6 +31,35 @@ test "a large sample doesn't promise that either" {
   expect estimate_text(sample) == "about 0.0% (0.0% to 0.1%, with 95% confidence)"
 }
 
+// Reads the percentages that have a decimal place, in tenths of a percent.
+fn tenths_in(text: Str) -> List<Int> {
+  text.words().filter_map(word => {
+    (whole, tenth) = word.trim_chars(ascii_set("(%,")).cut('.')
+    10 * (try whole.to_int()) + (try (try tenth).to_int())
+  })
+}
+
+test "the printed interval is never surer than the sample allows" (
+  found: u32,
+  missed: u32,
+  pairs_together: u8,
+) {
+  close = Int(found) + missed
+  worth = max(F64(close) / F64(Int(pairs_together) + 1), 1.0)
+  sample = Sample { size: close, tally: Tally { close, missed }, worth }
+  estimate = sample.miss_rate() else return
+  [rate, low, high] = tenths_in(estimate_text(sample)) else panic("it has a rate and two ends")
+
+  // It never shrinks to a point, or leaves out the rate that was measured.
+  expect 0 <= low < high <= 1000 and low <= rate <= high
+  expect low * close <= 1000 * Int(missed) <= high * close
+
+  // It covers the unrounded interval, whose top may be a hair over 1, with at most a tenth to
+  // spare.
+  expect F64(low) <= 1000.0 * estimate.low <= F64(low + 1)
+  expect F64(high - 1) <= 1000.0 * min(estimate.high, 1.0) <= F64(high)
+}
+
 test "the summary has each figure in its place" {
   summary = Summary {
     puzzles: 10_000,
