@@ -15,7 +15,7 @@ Each line of output is a pair: the two puzzles' numbers, their similarity, and t
     pairs:       24,726 at 75% similarity or more
     planted:     missed 129 of 24,848 close pairs
     sample:      missed 3 of 88 close pairs, comparing 2,000 puzzles with all others
-    miss rate:   about 3.4% (1.2% to 9.5%, with 95% confidence)
+    miss rate:   about 3.4% (1.1% to 9.6%, with 95% confidence)
 
 The miss rate comes from the sample alone, and a larger `--sample` sharpens it. This one was unlucky: seeds 2 to 21 average 0.5%, as the planted copies do. The bands suit a `--threshold` of 75 or more, and at 50 they miss about two thirds of the pairs.
 
@@ -61,4 +61,4 @@ Indexes and arithmetic that aren't proved safe are checked too. It isn't proved 
 - Working out the miss rate and its confidence interval from the sample's counts.
 - The summary's other figures, including the misses among planted copies and the size of the index.
 - Turning the pairs and the summary into text, and getting the same output on one core as on several.
-- That the answers are those of the program before it was tuned, for the seven runs in test/answers.sh.
+- That the answers stay the same, for the seven runs in test/answers.sh.

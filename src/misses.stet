@@ -124,6 +124,10 @@ pub fn Sample.miss_rate(self) -> Estimate? {
   margin = z * (@worth * rate * (1.0 - rate) + z * z / 4.0).sqrt()
   scale = @worth + z * z
 
-  // Rounding can leave the low end a hair under zero.
-  Estimate { rate, low: max(center - margin, 0.0) / scale, high: (center + margin) / scale }
+  // Rounding can leave the low end a hair under zero, or the high end a hair over one.
+  Estimate {
+    rate,
+    low: max(center - margin, 0.0) / scale,
+    high: min((center + margin) / scale, 1.0),
+  }
 }

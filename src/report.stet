@@ -76,8 +76,11 @@ fn misses_text(tally: Tally) -> Text {
 
 fn estimate_text(sample: Sample) -> Text {
   estimate = sample.miss_rate() else return "unknown, as the sample has no close pairs"
-  range = "{percent(estimate.low)} to {percent(estimate.high)}"
-  "about {percent(estimate.rate)} ({range}, with 95% confidence)"
+
+  // The ends are rounded outward, or a narrow interval could shrink to "0.0% to 0.0%".
+  low = (1000.0 * estimate.low).floor() / 1000.0
+  high = (1000.0 * estimate.high).ceil() / 1000.0
+  "about {percent(estimate.rate)} ({percent(low)} to {percent(high)}, with 95% confidence)"
 }
 
 fn percent(rate: F64) -> Text { "{(100.0 * rate).to_fixed(1)}%" }

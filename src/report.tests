@@ -20,7 +20,7 @@ test "a drawing points out the rows that differ" {
 
 test "a sample with no misses doesn't promise that there are none" {
   expect estimate_text(Sample { size: 99, tally: Tally { close: 20, missed: 0 }, worth: 20.0 })
-    == "about 0.0% (0.0% to 16.1%, with 95% confidence)"
+    == "about 0.0% (0.0% to 16.2%, with 95% confidence)"
   expect estimate_text(Sample { size: 99, tally: Tally { close: 0, missed: 0 }, worth: 0.0 })
     == "unknown, as the sample has no close pairs"
 }
@@ -54,10 +54,9 @@ test "the printed interval is never surer than the sample allows" (
   expect 0 <= low < high <= 1000 and low <= rate <= high
   expect low * close <= 1000 * Int(missed) <= high * close
 
-  // It covers the unrounded interval, whose top may be a hair over 1, with at most a tenth to
-  // spare.
+  // It covers the unrounded interval, with at most a tenth to spare at each end.
   expect F64(low) <= 1000.0 * estimate.low <= F64(low + 1)
-  expect F64(high - 1) <= 1000.0 * min(estimate.high, 1.0) <= F64(high)
+  expect F64(high - 1) <= 1000.0 * estimate.high <= F64(high)
 }
 
 test "the summary has each figure in its place" {
