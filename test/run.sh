@@ -40,4 +40,8 @@ if [ -w /dev/full ]; then
   code=0
   "$PROGRAM" --puzzles 1000 > /dev/full 2> summary || code=$?
   [ "$code" -eq 1 ] || fail "lost output gave exit code $code"
+
+  code=0
+  "$PROGRAM" --puzzles 1000 > pairs 2> /dev/full || code=$?
+  [ "$code" -eq 1 ] || fail "a lost summary gave exit code $code"
 fi
