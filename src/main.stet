@@ -69,6 +69,12 @@ fn run(options: Options) {
     print_pairs.calls.size == 1 and print_summary.calls.size == 1
   }
 
+  // It only succeeds if no output was lost, on either stream.
+  claim if succeeds { io.write_stdout never failed _ }
+  claim if succeeds {
+    Stderr.write returned :done and not Stderr.write returned :failed(_)
+  }
+
   threshold = options.threshold
   var (puzzles, order) = catalog.generate(Recipe {
     count: options.puzzles,
@@ -107,6 +113,8 @@ fn run(options: Options) {
 }
 
 fn main() -> u8 {
+  claim if run failed _ { result == 1 }
+
   options = cli.read<Options>("lookalikes") catch e { return cli.report(e) }
   run(options) catch e {
     return io.report(1, "lookalikes: the output is incomplete: {e}")
