@@ -21,4 +21,4 @@
 - Three identical puzzles are reported as three pairs, and not as a group.
 - A `--sample` that's larger than the catalog takes all of it. If the sample has no close pairs, as with `--sample 0`, the miss rate is given as unknown.
 - The confidence interval is widened where a sampled puzzle has several lookalikes, since those tend to be missed together. Its ends are rounded outward to a tenth of a percent, and the rate to the nearest.
-- The exit code is 0 whether or not there are pairs, 2 for a bad option, 1 if the output couldn't be written, and 102 if memory runs out.
+- The exit code is 0 whether or not there are pairs, 2 for a bad option, 1 if the pairs or the summary couldn't be written, and 102 if memory runs out.

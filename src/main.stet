@@ -34,7 +34,12 @@ fn print_pairs(puzzles: Catalog, matches: [Match], draw: Bool) {
   }
 }
 
-fn print_summary(summary: Summary) { io.print_error(summary.lines().join("\n")) }
+// `io.print_error` would ignore a write that fails.
+fn print_summary(summary: Summary) {
+  if Stderr.write(summary.lines().join("\n") + "\n") is :failed(reason) {
+    fail io.Error { path: "standard error", reason }
+  }
+}
 
 fn run(options: Options) {
   // Every pair is of two different puzzles and meets the threshold, and none is there twice.
