@@ -48,16 +48,11 @@ fn run(options: Options) {
       and search.are_ascending(matches)
   }
 
-  // Identical puzzles are always caught. So is a close pair that shares a bucket that isn't
-  // crowded.
+  // Identical puzzles are always caught. So is a close pair that shares a bucket of at most 65.
+  // The limit is written out, so that lowering `default_reach` can't weaken this claim.
   claim before print_pairs(puzzles, matches, _) {
     search.has_all_twins(matches, puzzles.gallery())
-      and search.has_close_neighbors(
-        matches,
-        puzzles.gallery(),
-        options.threshold,
-        search.default_reach,
-      )
+      and search.has_close_neighbors(matches, puzzles.gallery(), options.threshold, reach: 64)
   }
 
   // The sample's misses are those that exhaustive comparison finds.
@@ -118,6 +113,7 @@ fn run(options: Options) {
 }
 
 fn main() -> u8 {
+  claim run called or cli.report called
   claim if run failed _ { result == 1 }
 
   options = cli.read<Options>("lookalikes") catch e { return cli.report(e) }
