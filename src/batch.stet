@@ -165,7 +165,6 @@ simd fn Batch.append(edit self, ids: Words, pictures: Canvas, which: u32) {
   picks = set_lanes(which)
   at = @added
   for y in 0..side {
-    invariant @added == at
     invariant every row in 0..padded_side {
       every m in 0..room {
         @rows[row][m]
@@ -226,16 +225,7 @@ fn Batch.start_next(edit self) {
       and @picture(member) == (old self).picture(batch_capacity + member)
   }
 
-  for y in 2..side + 2 {
-    invariant every row in 0..padded_side {
-      every m in 0..room {
-        @rows[row][m]
-          == old @rows[row][if 2 <= row < y and m < lane_count { batch_capacity + m } else { m }]
-      }
-    }
-
-    @rows[y].copy_items(batch_capacity, 0, lane_count)
-  }
+  for y in 2..side + 2 { @rows[y].copy_items(batch_capacity, 0, lane_count) }
 
   @ids.copy_items(batch_capacity, 0, lane_count)
   @added -= @size()
@@ -248,15 +238,7 @@ simd fn Batch.finish(edit self) {
   }
 
   if @added < batch_capacity {
-    for y in 2..side + 2 {
-      invariant every row in 0..padded_side {
-        every m in 0..room {
-          @rows[row][m] == if 2 <= row < y and m >= @added { 0 } else { old @rows[row][m] }
-        }
-      }
-
-      @rows[y][@added..].fill(0)
-    }
+    for y in 2..side + 2 { @rows[y][@added..].fill(0) }
   }
 
   @patch_counts = @count_patches()
@@ -303,12 +285,6 @@ pub fn Batch.canvas(self, sheet: Sheet) -> Canvas {
 
   var canvas = Canvas.blank()
   for y in 0..side {
-    invariant every done in 0..y {
-      every k in 0..lane_count {
-        canvas.rows[done][k] == @rows[done + 2][lane_count * sheet + k]
-      }
-    }
-
     canvas.rows[y].copy_from(@rows[y + 2].chunk(sheet, lane_count))
   }
 

@@ -77,30 +77,9 @@ inline fn Canvas.paint(edit self, paint: Paint, rows: Words, cells: fn(Lane, Sma
 
   (first, end) = rows_touched(rows)
   for y in first..end {
-    invariant every other in 0..side {
-      every k in 0..lane_count {
-        @rows[other][k]
-          == if other < y and has_bit32(rows[k], other) {
-            painted(old @rows[other][k], paint, cells(k, i32(other)))
-          } else {
-            old @rows[other][k]
-          }
-      }
-    }
-
     bit = u32(1) << y
-    prove every k in 0..lane_count { (rows[k] & bit != 0) == has_bit32(rows[k], y) }
     var row = @rows[y]
     for k in 0..lane_count {
-      invariant every j in 0..lane_count {
-        row[j]
-          == if j < k and has_bit32(rows[j], y) {
-            painted(@rows[y][j], paint, cells(j, i32(y)))
-          } else {
-            @rows[y][j]
-          }
-      }
-
       columns = cells(k, i32(y))
       after = if paint is :ink { row[k] | columns } else { row[k] & ~columns }
       row[k] = if rows[k] & bit != 0 { after } else { row[k] }
@@ -128,10 +107,6 @@ inline fn rows_touched(rows: Words) -> (Size, Size) {
     }
 
     touched |= rows[k]
-  }
-
-  prove every y in 0..side {
-    if has_bit32(touched, y) { touched.trailing_zeros() <= y < touched.bit_width() }
   }
 
   (touched.trailing_zeros(), min(touched.bit_width(), side))
@@ -234,11 +209,7 @@ inline fn slopes(run: fn(Lane) -> i32, rise: fn(Lane) -> i32) -> [Slope; lane_co
   claim every k in 0..lane_count { result[k] == slope(run(k), rise(k)) }
 
   var found: [Slope; lane_count] = [0; lane_count]
-  for k in 0..lane_count {
-    invariant every done in 0..k { found[done] == slope(run(done), rise(done)) }
-
-    found[k] = slope(run(k), rise(k))
-  }
+  for k in 0..lane_count { found[k] = slope(run(k), rise(k)) }
 
   found
 }
@@ -258,25 +229,11 @@ pub inline fn Canvas.mirror(edit self, which: u32) {
   }
 
   for y in 0..side {
-    invariant every other in 0..side {
-      every k in 0..lane_count {
-        @rows[other][k]
-          == if other < y {
-            mirrored_if(old @rows[other][k], which, k)
-          } else {
-            old @rows[other][k]
-          }
-      }
-    }
-
     var row = @rows[y]
     for k in 0..lane_count {
-      invariant every j in 0..k { row[j] == mirrored_if(@rows[y][j], which, j) }
-      invariant every j in k..lane_count { row[j] == @rows[y][j] }
-
       mirrored = row[k].reverse_bits() >> (32 - side)
       after = if (which >> k) & 1 == 1 { mirrored } else { row[k] }
-      prove after == mirrored_if(row[k], which, k) by { unfold mirrored_if(row[k], which, k) }
+      prove after == mirrored_if(row[k], which, k)
       row[k] = after
     }
 

@@ -175,7 +175,6 @@ pub fn Catalog.plan(self, ids: [u32]) -> Plan {
   var scene_ids = ids.list(), plant_numbers = List.filled(ids.size, u32(0))
   copies = @plants.copies_among(ids)
   for done, (at, number) in copies {
-    invariant scene_ids.size == ids.size and plant_numbers.size == ids.size
     invariant every place, id in ids {
       @starts_as(id, scene_ids[place], plant_numbers[place])
         or (scene_ids[place] == id and every n in 0..done { copies[n].0 != place })
@@ -200,9 +199,6 @@ fn groups_in_order(count: Size) -> List<Group> {
   var groups = List<Group>()
   for number in 0..count.ceil_div(lane_count) {
     invariant groups.size == number
-    invariant every group in groups {
-      every k in 0..group.size { group.places[k] < count }
-    }
 
     invariant every place in 0..min(number * lane_count, count) {
       place % lane_count < groups[place / lane_count].size
@@ -216,7 +212,6 @@ fn groups_in_order(count: Size) -> List<Group> {
     })
   }
 
-  prove every place in 0..count { groups[place / lane_count].has(place) }
   groups
 }
 
@@ -246,18 +241,13 @@ pub inline fn Catalog.paint(self, ids: [u32], plan: Plan, number: Size, edit pai
   group = plan.groups[number]
   if not @kept.is_empty() {
     (painting.places, painting.size, painting.mirrored) = (group.places, group.size, 0)
-    for k in 0..group.size {
-      invariant every j in 0..k { painting.canvas.lane(j) == @picture(ids[group.places[j]]) }
-
-      painting.canvas.set_picture(k, @kept[ids[group.places[k]]])
-    }
+    for k in 0..group.size { painting.canvas.set_picture(k, @kept[ids[group.places[k]]]) }
 
     return
   }
 
   scenes.paint(@seed, plan.scene_ids, group, edit painting)
   for k in 0..group.size {
-    invariant every j in 0..k { painting.canvas.lane(j) == @picture(ids[group.places[j]]) }
     invariant every j in k..group.size {
       painting.canvas.lane(j) == scene(@seed, plan.scene_ids[group.places[j]])
     }
@@ -267,7 +257,7 @@ pub inline fn Catalog.paint(self, ids: [u32], plan: Plan, number: Size, edit pai
       @changes.apply(plan.plant_numbers[at], edit painting.canvas, k)
     }
 
-    prove painting.canvas.lane(k) == @picture(ids[at]) by { unfold @picture(ids[at]) }
+    prove painting.canvas.lane(k) == @picture(ids[at])
   }
 }
 
@@ -279,7 +269,6 @@ pub simd fn Catalog.pictures(self, ids: [u32]) -> List<Picture> {
   var pictures = List.filled(ids.size, Picture.blank()), painting = Painting {}
   plan = @plan(ids)
   for number in 0..plan.groups.size {
-    invariant pictures.size == ids.size
     invariant every at, id in ids {
       pictures[at] == @picture(id) or every done in 0..number { not plan.groups[done].has(at) }
     }
@@ -298,8 +287,6 @@ pub fn Catalog.first_pictures(self, count: Size) -> List<Picture> {
 
   var pictures = List.filled(count, Picture.blank())
   pictures.parallel_chunks(chunk_size, (start, edit chunk) => {
-    invariant every id in 0..min(start, count) { pictures[id] == @picture(u32(id)) }
-
     chunk.copy_from(@pictures(List.filled_by(chunk.size, at => u32(start + at))))
   })
 

@@ -76,8 +76,9 @@ pub fn Census.list(edit self, pictures: Batch, edit found: List<Patch>) -> Size 
   var count = 0
   for y in 0..span {
     invariant 0 <= count <= found.size and are_loaded(@triples, pictures, y + 2)
-    invariant wants_all(@wanted, pictures, y)
-    invariant has_rows(found[..count], pictures, y)
+
+    // The rows above are listed, and have noted every head that this row needs.
+    invariant has_rows(found[..count], pictures, y) and wants_all(@wanted, pictures, y)
 
     spec earlier = found[..count]
     load_row(pictures, y + 2, edit @triples)
@@ -86,7 +87,6 @@ pub fn Census.list(edit self, pictures: Batch, edit found: List<Patch>) -> Size 
     proof row_is_seen(@triples, wanted, heads, seen, pictures, y)
     if found.size < count + 8 * head_count { found.grow_to(count + 8 * head_count, 0) }
     added = @list_row(head_count, edit found[count..])
-    prove found[..count + added] == earlier + found[count..][..added]
     proof row_is_listed(earlier, found[count..][..added], heads, seen, pictures, y)
     proof next_row_is_wanted(@wanted, heads, seen, pictures, y)
     count += added
@@ -116,11 +116,6 @@ simd fn load_row(pictures: Batch, y: PaddedRow, edit triples: Triples) {
 
   var cells: [Plane; 32] = [[0; lane_count]; 32]
   batch.transpose(sheet => pictures.row(sheet, y), edit cells)
-  prove every x in 0..span {
-    every member in 0..batch_capacity {
-      has_member(cells[x], member) == is_inked(pictures, member, x, y)
-    }
-  }
 
   var left: Plane = [0; lane_count], middle: Plane = [0; lane_count]
   for x in 0..span {
@@ -133,7 +128,6 @@ simd fn load_row(pictures: Batch, y: PaddedRow, edit triples: Triples) {
     right = cells[x]
     window = span * y + x
     for pattern in 0..8 {
-      invariant every done in 0..window { is_loaded(triples, pictures, done) }
       invariant every done in 0..pattern {
         has_pattern(triples[8 * window + done], pictures, window, done)
       }
@@ -170,26 +164,12 @@ simd fn Census.try_heads(edit self, y: WindowRow) -> HeadCount {
 
   var count: HeadCount = 0
   for x in 0..span {
-    invariant @triples == old @triples and @wanted == old @wanted
     invariant are_tried(@triples, @wanted, @heads[..count], @seen, span * y, span * y + x)
 
-    spec (heads, seen) = (@heads[..count], @seen)
     count = @try_window(span * y + x, count)
-    proof window_is_tried(
-      @triples,
-      @wanted,
-      heads,
-      seen,
-      @heads[..count],
-      @seen,
-      span * y,
-      span * y + x,
-    )
   }
 
-  spec seen = @seen
   @seen[8 * count..8 * count + 64].fill(0)
-  prove every at in 0..8 * count { @seen[at] == seen[at] }
   count
 }
 
@@ -219,8 +199,6 @@ inline fn Census.try_window(edit self, window: Size, first: HeadCount) -> HeadCo
   spec var pairs = List<Int>()
   while waiting != 0 {
     invariant @triples == old @triples and @wanted == old @wanted and count == first + pairs.size
-    invariant every h in 0..first { @heads[h] == old @heads[h] }
-    invariant every place in 0..8 * first { @seen[place] == old @seen[place] }
     invariant every pair in 0..64 {
       if is_wanted(@wanted, window % span, pair) { has_bit(waiting, pair) or pairs.has(pair) }
     }
@@ -242,9 +220,7 @@ inline fn Census.try_window(edit self, window: Size, first: HeadCount) -> HeadCo
     both = lanes.words(k => @triples[at + top][k] & @triples[at + 8 * span + middle][k])
     head = u32(64 * at + 8 * middle + top)
     @heads[count] = head
-    spec earlier = @seen
     for p in 0..8 {
-      invariant every place in 0..8 * count { @seen[place] == earlier[place] }
       invariant every done in 0..p {
         @seen[8 * count + done] != 0 or not is_shown(@triples, head + 64 * done)
       }
@@ -268,8 +244,6 @@ inline fn Census.try_window(edit self, window: Size, first: HeadCount) -> HeadCo
     every p in 0..8 {
       is_mixed(@heads[h] + 64 * p) == (8 * first < 8 * h + p < 8 * count - 1)
     }
-  } by {
-    mixed_unless_first_or_last(window, pairs[h - first], p)
   }
 
   (@seen[8 * first], @seen[8 * count - 1]) = (0, 0)
@@ -312,13 +286,9 @@ simd fn Census.list_row(edit self, head_count: HeadCount, edit found: [Patch]) -
   @wanted = [0; 8 * span]
   var count: Size = 0
   for at in 0..head_count {
-    invariant count <= found.size and lists_the_seen(found[..count], @heads[..at], @seen)
-    invariant wants_the_seen(@wanted, @heads[..at], @seen)
-
     (head, bottoms) = (@heads[at], @bottoms[at])
     spec earlier = found[..count]
     added = list_head(head, bottoms, edit found[count..count + 8])
-    prove found[..count + added] == earlier + found[count..count + 8][..added]
     proof head_is_listed(
       earlier,
       found[count..count + 8][..added],
@@ -348,10 +318,6 @@ inline fn pack_seen(seen: [u16], head_count: HeadCount, edit bottoms: [u8]) {
     at = 8 * eighth
     word = masks.bitmask_x64(k => seen[8 * at + k] != 0)
     bottoms.store_le64(at, word)
-    proof bytes_of_word(bottoms[at..at + 8], word)
-    prove every h in at..at + 8 {
-      every p in 0..8 { has_bit(bottoms[h], p) == has_bit(word, 8 * (h - at) + p) }
-    }
   }
 }
 
@@ -377,6 +343,5 @@ inline fn note(head: Head, bottoms: u8, edit wanted: [u8; 8 * span]) {
   }
 
   at = ((head >> 6) & 0xf8) | ((head >> 3) & 7)
-  prove at == place_below(head)
   wanted[at] |= bottoms
 }

@@ -46,7 +46,6 @@ pub inline fn Changes.apply(self, number: Size, edit canvas: Canvas, k: Lane) {
   while changed != 0 {
     invariant with_rows(canvas.lane(k), @words, at, changed)
       == @applied(number, (old canvas).lane(k))
-    invariant every j in 0..lane_count { j == k or canvas.lane(j) == (old canvas).lane(j) }
 
     at += 1
     canvas.flip(k, changed.trailing_zeros(), @words[at])

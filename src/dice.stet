@@ -62,9 +62,6 @@ inline fn Dice.draw(edit self, is_rolling: fn(Lane) -> Bool) -> Longs {
   var draws: Longs = [0; lane_count]
   for k in 0..lane_count {
     invariant every j in k..lane_count { @die(j) == (old self).die(j) }
-    invariant every j in 0..k {
-      draws[j] == (old self).die(j).draw() and @die(j) == (old self).die(j).stepped(is_rolling(j))
-    }
 
     draws[k] = @next(k, is_rolling(k))
   }
@@ -174,9 +171,6 @@ simd fn Dice.roll_exactly(
 
   limits = lanes.words(k => u32(unfair_below[sides[k]]))
   unfair = lanes.lanes_where(k => (rolling >> k) & 1 == 1 and draws[k] *% u64(sides[k]) < limits[k])
-  prove every k in 0..lane_count {
-    has_bit32(unfair, k) == (has_bit32(rolling, k) and is_unfair(draws[k], sides[k]))
-  }
 
   if unfair != 0 {
     if redraws == 0 { panic("a generator is stuck") }
@@ -189,12 +183,7 @@ simd fn Dice.roll_exactly(
   }
 
   var scaled: [Scaled; lane_count] = [0; lane_count]
-  for k in 0..lane_count {
-    invariant every done in 0..k { scaled[done] >> 24 == face(draws[done], sides[done]) }
-
-    proof scaling_gives_face(draws[k], sides[k])
-    scaled[k] = u32(lanes.scale(draws[k], sides[k] << 24))
-  }
+  for k in 0..lane_count { scaled[k] = u32(lanes.scale(draws[k], sides[k] << 24)) }
 
   scaled
 }

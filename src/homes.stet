@@ -38,13 +38,7 @@ pub fn pack_all(keys_by_band: [Column], count: u32, edit packed: [Words]) {
   }
 
   width = width_for(count)
-  for band, keys in keys_by_band {
-    invariant every done in 0..band {
-      are_packed(packed[done * width..(done + 1) * width], keys_by_band[done], count)
-    }
-
-    pack(keys, count, edit packed.chunk(band, width))
-  }
+  for band, keys in keys_by_band { pack(keys, count, edit packed.chunk(band, width)) }
 }
 
 simd fn pack(keys: Column, count: u32, edit packed: [Words]) {
@@ -96,10 +90,6 @@ pub inline fn unpack_all(packed: [Words], edit homes: [u32]) {
   }
 
   for sheet in 0..sheet_count {
-    invariant every member in 0..sheet * lane_count {
-      homes[member] == home_in(packed, member / lane_count, member % lane_count)
-    }
-
     row = unpack(packed, sheet)
     for k in 0..lane_count { homes[sheet * lane_count + k] = row[k] }
   }

@@ -62,10 +62,7 @@ fn check_each_id_once(ids: [u32]) {
   claim has_each_id_once(ids)
 
   var seen = List.filled(ids.size, false)
-  for at, id in ids {
-    invariant seen.size == ids.size and ids[..at].all_distinct(id => id)
-    invariant every done in 0..at { ids[done] < ids.size and seen[ids[done]] }
-
+  for id in ids {
     if seen[id] { panic("a puzzle has two slots") }
     seen[id] = true
   }
@@ -97,7 +94,6 @@ pub fn Index.of(
     List.filled(count.ceil_div(batch_capacity) * band_count * width, [u32(0); lane_count])
   var counts = List.filled(count.ceil_div(batches * batch_capacity), Map<u32, Int>())
   parallel.each_index(counts.size, block => {
-    invariant has_batches(puzzles, ids, sketches, packed_homes, block * batches)
     invariant every id: u32 {
       total_for(counts[..block], id)
         == sample.close_among(puzzles, ids[..min(block * batches * batch_capacity, count)], id)
@@ -274,17 +270,10 @@ pub simd fn Index.homes(self, band: Band, first: Size, count: Size) -> List<u32>
 
   var found = List.filled(count.round_up(batch_capacity), u32(0))
   for number in 0..found.size / batch_capacity {
-    invariant every done in 0..number * batch_capacity { found[done] == @home(band, first + done) }
-
     at = (first / batch_capacity + number) * band_count + band
     for row in 0..@width { @packed_homes.prefetch((at + 2 * band_count) * @width + row) }
     packed = @packed_homes.chunk(at, @width)
     homes.unpack_all(packed, edit found.chunk(number, batch_capacity))
-    prove every done in number * batch_capacity..(number + 1) * batch_capacity {
-      found[done] == @home(band, first + done)
-    } by {
-      unfold home_at(@packed_homes, @width, band, first + done)
-    }
   }
 
   found.truncate(count)

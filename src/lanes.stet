@@ -33,11 +33,7 @@ pub inline fn smalls(value: fn(Lane) -> i32) -> Smalls {
 
   simd512.enable()
   var lanes: Smalls = [0; lane_count]
-  for k in 0..lane_count {
-    invariant every done in 0..k { lanes[done] == value(done) }
-
-    lanes[k] = value(k)
-  }
+  for k in 0..lane_count { lanes[k] = value(k) }
 
   lanes
 }
@@ -108,12 +104,6 @@ inline fn interleaved(rows: [Words; lane_count]) -> [Words; lane_count] {
 
   var mixed = [no_words; lane_count]
   for at in 0..lane_count / 2 {
-    invariant every done in 0..2 * at {
-      every k in 0..lane_count {
-        mixed[done][k] == rows[done / 2 + 8 * (k % 2)][k / 2 + 8 * (done % 2)]
-      }
-    }
-
     (a, b) = (rows[at], rows[at + lane_count / 2])
     mixed[2 * at] = words(k => if k % 2 == 0 { a[k / 2] } else { b[k / 2] })
     mixed[2 * at + 1] = words(k => if k % 2 == 0 { a[8 + k / 2] } else { b[8 + k / 2] })

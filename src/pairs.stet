@@ -55,7 +55,6 @@ pub fn PairSet.others(self, pairs: [Pair]) -> List<Pair> {
   for pair in pairs { @table.prefetch(@home(pair)) }
   var others = List<Pair>()
   for at, pair in pairs {
-    invariant every other in others { pairs.has(other) }
     invariant every done in 0..at { others.has(pairs[done]) or @pairs().has(pairs[done]) }
 
     if @table[@place(pair)] == vacant { others.push(pair) }

@@ -208,10 +208,6 @@ pub proof fn differences_spoil_the_unshared(a: Picture, b: Picture, y: Int) {
 
 proof fn ones_split(word: u32, mask: u32) {
   claim (word & mask).count_ones() + (word & ~mask).count_ones() == word.count_ones()
-
-  ones_are_bits(word)
-  ones_are_bits(word & mask)
-  ones_are_bits(word & ~mask)
 }
 
 pub proof fn fewer_cells_spoil_less(outline: u32, few: (u32, u32, u32), many: (u32, u32, u32)) {
@@ -244,8 +240,4 @@ proof fn cells_are_ink(picture: Picture, x: WindowRow, y: Size) {
     == Int(has_ink(picture, x - 2, y - 2))
       + 2 * Int(has_ink(picture, x - 1, y - 2))
       + 4 * Int(has_ink(picture, x, y - 2))
-
-  prove every column in -2..span {
-    has_bit32(row_at(picture, y - 2), column) == has_ink(picture, column, y - 2)
-  }
 }

@@ -68,7 +68,6 @@ pub fn Plants.copies_among(self, ids: [u32]) -> List<(u32, u32)> {
   // With no branches in these loops, their cache misses overlap.
   var places = List.filled(ids.size, u32(0)), count = 0
   for at, id in ids {
-    invariant 0 <= count <= at and places.size == ids.size
     invariant every n in 0..count { places[n] < at and @number_of(ids[places[n]]) is not none }
     invariant every done in 0..at {
       @number_of(ids[done]) is none or any n in 0..count { places[n] == done }

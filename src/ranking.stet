@@ -150,13 +150,7 @@ simd fn hash_all(patches: [Patch], edit cells: [Cell], edit entries: [Entry]) {
   }
 
   simd512.enable()
-  for at, patch in patches {
-    invariant every done in 0..at {
-      cells[done] % bin_count == bin_of(patches[done]) and entries[done] == entry_of(patches[done])
-    }
-
-    (cells[at], entries[at]) = hash_one(patch)
-  }
+  for at, patch in patches { (cells[at], entries[at]) = hash_one(patch) }
 }
 
 inline fn hash_one(patch: Patch) -> (Cell, Entry) {
@@ -164,7 +158,6 @@ inline fn hash_one(patch: Patch) -> (Cell, Entry) {
 
   hashed = hash(patch)
   rank = hashed % (1 << hash_bits)
-  prove rank == rank_of(patch) and lanes.scale(hashed, bin_count) == bin_of(patch)
   (
     u32((rank >> (hash_bits - cell_bits)) * bin_count + lanes.scale(hashed, bin_count)),
     Int((rank << patch_bits) | patch),
@@ -187,13 +180,7 @@ inline fn lay_out(
   }
 
   places.fill(0)
-  for at, cell in cells {
-    invariant every other in 0..places.size {
-      places[other] == columns * size_of(cells[..at], other)
-    }
-
-    places[cell] += columns
-  }
+  for cell in cells { places[cell] += columns }
 
   starts[0] = 0
   for block in 0..block_count {
@@ -267,22 +254,12 @@ simd fn lay_out_block(
     at = level * bin_count + block * columns
     var rows = [u32(0); columns]
     rows.copy_from(places[at..at + columns])
-    prove every k in 0..columns { rows[k] == columns * size_of(_cells, at + k) }
     places[at..at + columns].copy_from(next)
     for k in 0..columns { next[k] += rows[k] }
   }
 
   var longest = window * columns
   for k in 0..columns {
-    invariant longest % columns == 0
-    invariant every bin in 0..bin_count {
-      if block * columns <= bin < block * columns + k {
-        lengths[bin] == columns * rows_before(_cells, bin, cells_per_bin) <= longest
-      } else {
-        lengths[bin] == old lengths[bin]
-      }
-    }
-
     lengths[block * columns + k] = next[k] - first[k]
     longest = max(longest, next[k] - first[k])
   }
@@ -314,8 +291,6 @@ inline fn scatter(
           + columns * size_of(cells[..at], other)
     }
 
-    invariant is_scattered(cells, entries, at, starts, sorted)
-
     if at + 8 < cells.size { sorted.prefetch(places[cells[at + 8]]) }
     spec before = sorted
     sorted[places[cell]] = entries[at]
@@ -338,13 +313,7 @@ inline fn finish(starts: BlockStarts, edit sorted: [Entry]) {
         and is_permutation(column(sorted, starts, bin), column(old sorted, starts, bin))
     }
 
-    spec before = sorted
     sort_columns(edit sorted[starts[block]..starts[block + 1]])
-    prove every done in 0..block {
-      sorted[starts[done]..starts[done + 1]] == before[starts[done]..starts[done + 1]]
-    }
-
-    prove before[starts[block]..starts[block + 1]] == (old sorted)[starts[block]..starts[block + 1]]
   }
 }
 
@@ -355,8 +324,6 @@ inline fn sort_columns(edit rows: [Entry]) {
   }
 
   loop {
-    invariant every k in 0..columns { is_permutation(lane_of(rows, k), lane_of(old rows, k)) }
-
     if sort_nearby(edit rows) { return }
   }
 }
@@ -400,9 +367,6 @@ simd fn sort_nearby(edit rows: [Entry]) -> Bool {
     spec (was_held, was_last, was_disorder, given) = (held, last, disorder, row)
     sift(edit held, edit row)
     for k in 0..columns { disorder[k] |= row[k] - last[k] }
-    prove every k in 0..columns {
-      if disorder[k] >= 0 { was_disorder[k] >= 0 and row[k] >= last[k] }
-    }
 
     last = row
     if at >= window * columns {
@@ -412,7 +376,6 @@ simd fn sort_nearby(edit rows: [Entry]) -> Bool {
     prove every k in 0..columns {
       is_passing(lane_of(old rows, k), out + [row], held, last[k], disorder[k] >= 0, k)
     } by {
-      prove lane_of(old rows, k)[number] == given[k]
       one_more_passes(
         lane_of(old rows, k),
         out,

@@ -50,14 +50,7 @@ pub fn Sampler.of(pictures: [Picture], threshold: Percent) -> Sampler {
   claim result.pictures == pictures and result.threshold == threshold
 
   var sheets = List.filled(pictures.size.ceil_div(lane_count), Sampled {})
-  for id, picture in pictures {
-    invariant sheets.size == pictures.size.ceil_div(lane_count)
-    invariant every done in 0..id {
-      sheets[done / lane_count].shows(done % lane_count, pictures[done])
-    }
-
-    sheets[id / lane_count].set(id % lane_count, picture)
-  }
+  for id, picture in pictures { sheets[id / lane_count].set(id % lane_count, picture) }
 
   Sampler { sheets, size: pictures.size, threshold, pictures: proof_only(pictures) }
 }
@@ -359,10 +352,6 @@ inline fn lanes_near(
       }
 
       bottom = lanes.words(k => differing(first + step + 2, k))
-      prove every k in 0..lane_count {
-        losses_in(outline, differing, k)[first + step]
-          == spoiled_count(outline(first + step, k), top[k], middle[k], bottom[k])
-      }
 
       lost = lanes.words(
         k => lost[k] + count_spoiled(outline(first + step, k), top[k], middle[k], bottom[k])
@@ -460,14 +449,6 @@ inline fn Groups.together(self) -> Bounds {
   }
 
   for y in 0..padded_side {
-    invariant every k in 0..lane_count { Merge.least.covers(whole.least_size, @least_size[k]) }
-    invariant every done in 0..y {
-      every k in 0..lane_count {
-        Merge.some_ink.covers(whole.some_inked[done], @some_inked[done][k])
-          and Merge.all_ink.covers(whole.all_inked[done], @all_inked[done][k])
-      }
-    }
-
     whole.some_inked[y] = across(@some_inked[y], :some_ink)
     whole.all_inked[y] = across(@all_inked[y], :all_ink)
   }
@@ -495,6 +476,8 @@ inline fn across(numbers: Words, merge: Merge) -> u32 {
   four = neighbors_merged(eight, eight, merge)
   two = neighbors_merged(four, four, merge)
   one = neighbors_merged(two, two, merge)
+
+  // Each halving covers the one before it, so the last covers every number.
   prove every k in 0..lane_count { merge.covers(one[0], numbers[k]) } by {
     covering_chains(merge, four[k / 4], eight[k / 2], numbers[k])
     covering_chains(merge, two[k / 8], four[k / 4], numbers[k])
@@ -524,16 +507,6 @@ inline fn by_group(numbers: fn(Sheet) -> Words, merge: Merge) -> Words {
   }
 
   merged = across_each(rows, merge)
-  prove every member in 0..batch_capacity {
-    merge.covers(merged[member / group_size], numbers(member / lane_count)[member % lane_count])
-  } by {
-    covering_chains(
-      merge,
-      merged[member / group_size],
-      rows[member / group_size][member % lane_count],
-      numbers(member / lane_count)[member % lane_count],
-    )
-  }
 
   merged
 }
@@ -552,13 +525,7 @@ inline fn across_each(rows: [Words; lane_count], merge: Merge) -> Words {
     every k in 0..lane_count { merge.covers(one[0][at], rows[at][k]) }
   } by {
     n = lane_count * at + k
-    prove merge.covers(nth(eight, n / 2), nth(rows, n))
-      and merge.covers(nth(four, n / 4), nth(eight, n / 2))
-    prove merge.covers(nth(two, n / 8), nth(four, n / 4))
-      and merge.covers(nth(one, n / 16), nth(two, n / 8))
     covering_chains(merge, nth(four, n / 4), nth(eight, n / 2), nth(rows, n))
-    covering_chains(merge, nth(two, n / 8), nth(four, n / 4), nth(rows, n))
-    covering_chains(merge, nth(one, n / 16), nth(two, n / 8), nth(rows, n))
   }
 
   one[0]
@@ -570,8 +537,6 @@ inline fn halved<size>(rows: [Words], merge: Merge) -> [Words; size] {
 
   var half = [no_words; size]
   for at in 0..size {
-    invariant every n in 0..2 * lane_count * at { merge.covers(nth(half, n / 2), nth(rows, n)) }
-
     half[at] = neighbors_merged(rows[2 * at], rows[2 * at + 1], merge)
   }
 

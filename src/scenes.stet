@@ -44,15 +44,7 @@ pub inline fn Painting.copy_to(self, edit pictures: [Picture]) {
       or (picture == old pictures[place] and every k in 0..@size { @places[k] != place })
   }
 
-  for k in 0..@size {
-    invariant every j in 0..k { @places[j] < pictures.size }
-    invariant every place, picture in pictures {
-      (any j in 0..k { @places[j] == place and picture == @canvas.lane(j) })
-        or (picture == old pictures[place] and every j in 0..k { @places[j] != place })
-    }
-
-    pictures[@places[k]] = @canvas.picture(k)
-  }
+  for k in 0..@size { pictures[@places[k]] = @canvas.picture(k) }
 }
 
 // The places, in a list of ids, of up to sixteen scenes that have the same subject.
@@ -83,7 +75,6 @@ pub fn groups_of(seed: u64, ids: [u32]) -> List<Group> {
   var subjects: Smalls = [0; lane_count]
   for place in 0..ids.size {
     invariant every group in groups { group.is_among(seed, ids) }
-    invariant waiting.size == Subject.all.size
     invariant every number, group in waiting {
       Int(group.subject) == number and group.is_among(seed, ids)
     }

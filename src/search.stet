@@ -126,11 +126,11 @@ pub fn find(edit puzzles: Catalog, index: Index, threshold: Percent, reach: Size
   var settled = PairSet.with_room(puzzles.count / 16)
   var sorter = Sorter.new(index.count(), index.count())
   for band in 0..band_count {
-    invariant sorter.is_for(index.count(), index.count())
     invariant puzzles.count == old puzzles.count and puzzles.gallery() == pictures
-    invariant are_close(all.matches, pictures, threshold)
     invariant are_settled(settled.pairs(), all.matches, index.ids, pictures, threshold)
-    invariant every done in 0..band {
+
+    // Every match so far is right, and each band that's been searched has given all of its own.
+    invariant are_close(all.matches, pictures, threshold) and every done in 0..band {
       has_band(all.matches, index, pictures, done, threshold, reach)
     }
 
@@ -291,9 +291,6 @@ fn confirm(puzzles: Catalog, ids: [u32], pairs: [Pair], threshold: Percent) -> L
     if is_close(pair, ids, puzzles.gallery(), threshold) {
       reports(by_chunk[at / pairs_at_once], pair.first, pair.second)
     }
-  } by {
-    start = at / pairs_at_once * pairs_at_once
-    prove pairs[start..min(start + pairs_at_once, pairs.size)][at - start] == pair
   }
 
   by_chunk.flatten()
@@ -309,7 +306,6 @@ simd fn keep_close(puzzles: Catalog, ids: [u32], pairs: [Pair], threshold: Perce
   seconds = puzzles.pictures(pairs.map(pair => ids[pair.second]))
   var matches = List<Match>()
   for at, pair in pairs {
-    invariant are_confirmed(matches, ids, puzzles.gallery(), threshold)
     invariant has_the_close(matches, pairs[..at], ids, puzzles.gallery(), threshold)
 
     overlap = Patches.of(firsts[at]).overlap(Patches.of(seconds[at]))
@@ -393,16 +389,8 @@ inline fn gather(part: Part, numbers: [u32]) -> (List<u32>, List<Size>) {
   var slots = List<u32>(), starts: List<Size> = [0]
   for at, number in numbers {
     invariant starts.size == at + 1 and starts[at] == slots.size
-    invariant every done in 0..at {
-      appears_from(slots, starts[done], starts[done + 1], part.bucket(numbers[done]))
-    }
 
-    spec before = slots
-    for done, place in part.buckets.bucket(number) {
-      invariant slots == before + part.bucket(number)[..done]
-
-      slots.push(part.items[place])
-    }
+    for place in part.buckets.bucket(number) { slots.push(part.items[place]) }
 
     starts.push(slots.size)
   }
@@ -424,17 +412,8 @@ inline fn Leads.compare_all(
 
   @comparisons += bucket.size * (bucket.size - 1) / 2
   for i, slot in bucket {
-    invariant every pair in old @pairs { @pairs.has(pair) }
-    invariant every later in 0..i {
-      every j in 0..later {
-        has_lead(@pairs, sketches, bucket[later], bucket[j], threshold)
-      }
-    }
-
     if upcoming.get(i) is some(soon) { sketches.prefetch(soon) }
-    spec before = @pairs
     for j in 0..i {
-      invariant every pair in before { @pairs.has(pair) }
       invariant every done in 0..j { has_lead(@pairs, sketches, slot, bucket[done], threshold) }
 
       @compare(sketches, slot, bucket[j], threshold)
@@ -457,23 +436,14 @@ inline fn buckets_where(buckets: Buckets, is_wanted: fn(u32) -> Bool) -> List<u3
   starts = buckets.starts
   var numbers = List<u32>(), at = 0
   while at + 64 < starts.size {
-    invariant 0 <= at < starts.size
     invariant every number in 0..at {
       if is_wanted(buckets.size_of(number)) {
         any listed in numbers { listed == number }
       }
     }
 
-    invariant every number in numbers {
-      number < buckets.count() and is_wanted(buckets.size_of(number))
-    }
-
     var wanted = masks.bitmask_x64(k => is_wanted(starts[at + k + 1] - starts[at + k]))
     while wanted != 0 {
-      invariant every number in numbers {
-        number < buckets.count() and is_wanted(buckets.size_of(number))
-      }
-
       invariant every k in 0..64 {
         if has_bit(wanted, k) { is_wanted(buckets.size_of(at + k)) }
       }
@@ -523,12 +493,6 @@ inline fn Leads.compare_small<size>(
 
   var slots = List.filled(numbers.size, [u32(0); size])
   for at in 0..numbers.size + prefetch_distance {
-    invariant slots.size == numbers.size
-    invariant every pair in old @pairs { @pairs.has(pair) }
-    invariant every done in 0..at - prefetch_distance {
-      has_all_leads(@pairs, sketches, part.bucket(numbers[done]), threshold)
-    }
-
     invariant every done in 0..min(at, numbers.size) { slots[done] == part.bucket(numbers[done]) }
 
     if at < numbers.size {
@@ -582,7 +546,6 @@ simd fn Leads.compare_crowd(
   pictures = puzzles.pictures(ids)
   order = by_picture(pictures, ids)
   for i, a in order {
-    invariant every pair in old @pairs { @pairs.has(pair) }
     invariant every done in 0..i {
       every j in done + 1..order.size {
         if pictures[order[done]] == pictures[order[j]] {
@@ -591,9 +554,7 @@ simd fn Leads.compare_crowd(
       }
     }
 
-    spec before = @pairs
     for j in i + 1..order.size {
-      invariant every pair in before { @pairs.has(pair) }
       invariant every done in i + 1..j {
         has_lead(@pairs, index.sketches, slots[a], slots[order[done]], threshold)
       }
@@ -603,16 +564,6 @@ simd fn Leads.compare_crowd(
       @comparisons += 1
       @compare(index.sketches, slots[a], slots[b], threshold)
     }
-  }
-
-  prove every a in 0..slots.size {
-    every b in 0..slots.size {
-      if pictures[a] == pictures[b] {
-        has_lead(@pairs, index.sketches, slots[a], slots[b], threshold)
-      }
-    }
-  } by {
-    prove order.has(a) and order.has(b)
   }
 }
 

@@ -205,11 +205,6 @@ simd fn make_keys(bins: [Bin; bin_count], pictures: Batch, edit keys: [Column]) 
     prove every member in 0..batch_capacity {
       keys[band][member / lane_count][member % lane_count] == key_of(pictures.picture(member), band)
     } by {
-      prove every at in 0..32 {
-        has_bit32(keys[band][member / lane_count][member % lane_count], at)
-          == has_member(planes[at], member)
-      }
-
       bits_make_key(
         keys[band][member / lane_count][member % lane_count],
         pictures.picture(member),
@@ -273,7 +268,6 @@ fn make_sketches(bins: [Bin; bin_count], pictures: Batch, edit sketches: [Sketch
   // The last word is left with the counts.
   var words = List.filled(lane_count, pictures.patch_counts)
   for word in 0..parity_words {
-    invariant words.size == lane_count and words[parity_words] == pictures.patch_counts
     invariant every done in 0..word { is_parity_word(words[done], pictures, done) }
 
     make_parity_word(bins, pictures, word, edit words[word])
@@ -285,8 +279,6 @@ fn make_sketches(bins: [Bin; bin_count], pictures: Batch, edit sketches: [Sketch
       has_bit32(sketch.words[bit / 32], bit % 32)
         == is_odd(pictures.picture(member), window_count, bit)
     }
-  } by {
-    prove is_parity_word(words[bit / 32], pictures, bit / 32)
   }
 }
 
@@ -295,18 +287,10 @@ simd fn gather_sketches(words: [Column], edit sketches: [Sketch]) {
   claim every member, sketch in sketches { is_gathered(sketch, words, member) }
 
   for sheet in 0..sketches.size.ceil_div(lane_count) {
-    invariant every member in 0..min(sheet * lane_count, sketches.size) {
-      is_gathered(sketches[member], words, member)
-    }
-
     var by_word = [nobody; lane_count]
     for word in 0..lane_count { by_word[word] = words[word][sheet] }
     by_member = lanes.transposed(by_word)
     for k in 0..min(lane_count, sketches.size - sheet * lane_count) {
-      invariant every member in 0..sheet * lane_count + k {
-        is_gathered(sketches[member], words, member)
-      }
-
       sketches[sheet * lane_count + k].words = by_member[k]
     }
   }
@@ -333,8 +317,6 @@ simd fn make_parity_word(
     }
 
     (pair, place) = ((32 * word + at) / 5, (32 * word + at) % 5)
-    prove bins[2 * pair].is_of(_pictures, 2 * pair)
-      and bins[2 * pair + 1].is_of(_pictures, 2 * pair + 1)
     plane = if place < 4 {
       bins[2 * pair + place / 2].parities[place % 2]
     } else {
@@ -351,10 +333,4 @@ simd fn make_parity_word(
   }
 
   batch.transpose(bit => planes[bit], edit column)
-  prove every member in 0..batch_capacity {
-    every at in 0..32 {
-      has_bit32(column[member / lane_count][member % lane_count], at)
-        == has_member(planes[at], member)
-    }
-  }
 }

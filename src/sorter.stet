@@ -210,7 +210,6 @@ inline fn part_ends(homes: [u32], part_bits: PartBits, entries: [u32], count: Si
     ends[home >> part_bits] += 1
   }
 
-  proof starts_ascend(parts)
   for part in 1..count {
     invariant ends.size == count and every p in 0..count {
       ends[p] == size_of(parts, p) + if p < part { start_of(parts, p) } else { 0 }
@@ -262,15 +261,17 @@ pub simd fn Sorter.part(self, number: Size) -> Part {
   var items = List.filled(size + lane_count, u32(0))
   var filled = 0
   for block in 0..block_count {
-    invariant 0 <= filled <= items.size and homes.size == items.size
-    invariant is_gathered(
-      items[..filled],
-      homes[..filled],
-      @homes,
-      block * block_size,
-      number,
-      @part_bits,
-    )
+    // What's filled is just this part's items from the earlier blocks.
+    invariant 0 <= filled <= items.size
+      and homes.size == items.size
+      and is_gathered(
+        items[..filled],
+        homes[..filled],
+        @homes,
+        block * block_size,
+        number,
+        @part_bits,
+      )
 
     if block + 8 < block_count {
       (soon, soon_end) = @run(block + 8, number, part_count)
@@ -278,16 +279,6 @@ pub simd fn Sorter.part(self, number: Size) -> Part {
     }
 
     (start, end) = @run(block, number, part_count)
-    prove has_block(
-      @entries[..@count],
-      @starts,
-      block_of(@homes, block),
-      block,
-      part_count,
-      @part_bits,
-    )
-    prove start <= end <= @count
-      and is_run(@entries[start..end], block_of(@homes, block), number, @part_bits)
     spec earlier = items[..filled]
     spec earlier_homes = homes[..filled]
     unpack_run(@entries[start..], end - start, block, edit items[filled..], edit homes[filled..])
@@ -328,11 +319,6 @@ inline fn unpack_run(
 
   first = u32(block * block_size)
   for at in 0..size by lane_count {
-    invariant at <= entries.size and at <= items.size and at <= homes.size
-    invariant every done in 0..at {
-      items[done] == first + item_in(entries[done]) and homes[done] == entries[done] >> block_bits
-    }
-
     some_entries = lanes.first_words(entries[at..at + lane_count])
     edit some_homes = homes[at..at + lane_count]
     edit some_items = items[at..at + lane_count]

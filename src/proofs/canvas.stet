@@ -23,10 +23,6 @@ pub spec fn with_grid(picture: Picture, paint: Paint, shape: (u32, u32)) -> Pict
 
 pub proof fn no_rows_paint_nothing(picture: Picture, paint: Paint, columns: u32, top: Int) {
   claim with_grid(picture, paint, (columns, spanned(top, top))) == picture
-
-  prove spanned(top, top) == 0
-
-  unfold with_grid(picture, paint, (columns, 0))
 }
 
 pub spec fn with_box(picture: Picture, paint: Paint, shape: (Int, Int, Int, Int)) -> Picture {
@@ -88,16 +84,5 @@ proof fn lanes_are_mirrored(before: Canvas, after: Canvas, which: u32) {
 
   claim every k in 0..lane_count {
     after.lane(k) == if has_bit32(which, k) { mirror_image(before.lane(k)) } else { before.lane(k) }
-  }
-
-  prove every k in 0..lane_count {
-    every y in 0..side {
-      after.lane(k).rows[y]
-        == if has_bit32(which, k) {
-          mirrored_row(before.lane(k).rows[y])
-        } else {
-          before.lane(k).rows[y]
-        }
-    }
   }
 }

@@ -49,12 +49,6 @@ proof fn planes_make_pattern(
   }
 
   claim has_pattern(plane, pictures, span * y + x, pattern)
-
-  prove every member in 0..batch_capacity {
-    has_member(plane, member) == (cells_at(pictures.picture(member), span * y + x) == pattern)
-  } by {
-    unfold cells_at(pictures.picture(member), span * y + x)
-  }
 }
 
 // The triples say that a member's window has this view.
@@ -80,12 +74,6 @@ proof fn shows_its_view(triples: Triples, pictures: Batch, member: Member, view:
   prove is_loaded(triples, pictures, window)
     and is_loaded(triples, pictures, window + span)
     and is_loaded(triples, pictures, window + 2 * span)
-  prove has_member(triples[8 * window + view % 8], member)
-    == (cells_at(picture, window) == view % 8)
-  prove has_member(triples[8 * (window + span) + view / 8 % 8], member)
-    == (cells_at(picture, window + span) == view / 8 % 8)
-  prove has_member(triples[8 * (window + 2 * span) + view / 64 % 8], member)
-    == (cells_at(picture, window + 2 * span) == view / 64 % 8)
 }
 
 pub proof fn owners_have_it(census: Census, pictures: Batch, member: Member, patch: Patch) {
@@ -106,12 +94,6 @@ proof fn no_lane_shows(triples: Triples, window: Size, top: Size, middle: Size, 
 
   spec view = 512 * window + top + 8 * middle + 64 * bottom
   claim not is_shown(triples, view)
-
-  prove view / 512 == window
-    and view % 8 == top
-    and view / 8 % 8 == middle
-    and view / 64 % 8 == bottom
-  prove every member in 0..batch_capacity { not shows(triples, member, view) }
 }
 
 // A pair is a top row t and a middle row m, as 8 * t + m.
@@ -136,17 +118,12 @@ spec fn wants_all(wanted: [u8; 8 * span], pictures: Batch, y: Int) -> Bool {
 
 proof fn top_heads_are_blank(wanted: [u8; 8 * span], pictures: Batch) {
   claim wants_all(wanted, pictures, 0)
-
-  prove every member in 0..batch_capacity {
-    every window in 0..2 * span { cells_at(pictures.picture(member), window) == 0 }
-  }
 }
 
 proof fn bytes_of_word(bytes: [u8], word: u64) {
   require bytes.size == 8, word == little_endian(bytes)
   claim every k in 0..64 { has_bit(word, k) == has_bit(bytes[k / 8], k % 8) }
 
-  unfold little_endian(bytes) 9
   prove every at in 0..8 { bytes[at] == (word >> (8 * at)) & 255 }
 }
 
@@ -157,11 +134,6 @@ spec fn is_head_in(head: Int, first: Int, end: Int) -> Bool {
 // A view is marked if it's a patch that a member has, and only if it's a patch.
 spec fn is_noted(triples: Triples, view: Int, mark: u16) -> Bool {
   if is_mixed(view) { mark != 0 or not is_shown(triples, view) } else { mark == 0 }
-}
-
-proof fn mixed_unless_first_or_last(window: Size, pair: Size, bottom: Size) {
-  require pair < 64, bottom < 8
-  claim is_mixed(head_of(window, pair) + 64 * bottom) == (0 < 8 * pair + bottom < 511)
 }
 
 // The wanted heads of the windows from `first` up to `end` have each been tried once.
@@ -186,36 +158,6 @@ spec fn are_tried(
         }
       }
     }
-}
-
-proof fn window_is_tried(
-  triples: Triples,
-  wanted: [u8; 8 * span],
-  earlier: [Head],
-  earlier_seen: [u16],
-  heads: [Head],
-  seen: [u16],
-  first: Size,
-  window: Size,
-) {
-  require first <= window < window_count,
-    are_tried(triples, wanted, earlier, earlier_seen, first, window)
-  require earlier.size <= heads.size, 8 * heads.size <= seen.size
-  require every h, head in earlier { heads[h] == head }
-  require every at in 0..8 * earlier.size { seen[at] == earlier_seen[at] }
-  require every h in earlier.size..heads.size {
-    is_head_in(heads[h], window, window + 1)
-      and (every before in earlier.size..h { heads[before] != heads[h] })
-      and every p in 0..8 { is_noted(triples, heads[h] + 64 * p, seen[8 * h + p]) }
-  }
-
-  require every pair in 0..64 {
-    if is_wanted(wanted, window % span, pair) {
-      any h in earlier.size..heads.size { heads[h] == head_of(window, pair) }
-    }
-  }
-
-  claim are_tried(triples, wanted, heads, seen, first, window + 1)
 }
 
 spec fn is_seen(heads: [Head], seen: [u16], view: Int) -> Bool {
@@ -259,14 +201,8 @@ proof fn row_is_seen(
     }
   } by {
     (view, pair) = (view_at(pictures.picture(member), window), pair_at(pictures, member, window))
-    bottom = cells_at(pictures.picture(member), window + 2 * span)
-    prove view / 512 == window
-      and view / 64 % 8 == bottom
-      and view == head_of(window, pair) + 64 * bottom
     shows_its_view(triples, pictures, member, view)
     prove is_shown(triples, view)
-    prove is_wanted(wanted, window % span, pair_at(pictures, member, span * y + window % span))
-    prove any head in heads { head == head_of(window, pair) }
   }
 }
 
@@ -307,7 +243,7 @@ proof fn bottoms_are_listed(set: u8) {
     }
   }
 
-  prove is_list_of(set, bottom_lists[set]) by { cases set / 16, set % 16 }
+  prove is_list_of(set, bottom_lists[set])
 }
 
 spec fn is_list_of(set: u8, listed: [Bottom; 8]) -> Bool {
@@ -334,12 +270,6 @@ proof fn head_is_listed(
   require lists_the_seen(earlier, heads[..at], seen), lists_head(added, heads[at], bottoms)
   require every p in 0..8 { has_bit(bottoms, p) == (seen[8 * at + p] != 0) }
   claim lists_the_seen(earlier + added, heads[..at + 1], seen)
-
-  prove every patch in added {
-    patch - patch / 64 % 8 * 64 == heads[at] and seen[8 * at + patch / 64 % 8] != 0
-  }
-
-  prove every patch in earlier { patch - patch / 64 % 8 * 64 != heads[at] }
 }
 
 spec fn place_below(head: Head) -> Int { 8 * (head / 512 % span) + head / 8 % 8 }
@@ -395,18 +325,5 @@ proof fn next_row_is_wanted(
     every x in 0..span {
       is_wanted(wanted, x, pair_at(pictures, member, span * (y + 1) + x))
     }
-  } by {
-    (window, picture) = (span * y + x, pictures.picture(member))
-    (view, middle, bottom) = (
-      view_at(picture, window),
-      cells_at(picture, window + span),
-      cells_at(picture, window + 2 * span),
-    )
-    prove view / 64 % 8 == bottom
-      and (view - 64 * bottom) / 512 % span == x
-      and (view - 64 * bottom) / 8 % 8 == middle
-    prove if is_mixed(view) { is_seen(heads, seen, view) }
-    prove if is_mixed(view) { has_bit(wanted[8 * x + middle], bottom) }
-    prove pair_at(pictures, member, span * (y + 1) + x) == 8 * middle + bottom
   }
 }

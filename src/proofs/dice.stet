@@ -64,13 +64,4 @@ proof fn top_bits_settle(draw: u64, sides: Sides) {
   require (scaled + max_sides) % (1 << 24) > max_sides
 
   claim not is_unfair(draw, sides) and scaled >> 24 == face(draw, sides)
-
-  prove unfair_below[sides] < max_sides
-  cases sides
-}
-
-proof fn scaling_gives_face(draw: u64, sides: Sides) {
-  claim lanes.scale(draw, sides << 24) >> 24 == face(draw, sides)
-
-  cases sides
 }

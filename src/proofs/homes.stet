@@ -56,27 +56,6 @@ proof fn home_is_appended(
 
   claim every at in 0..start { bit_at(after, at, k) == bit_at(before, at, k) }
   claim has_home(after, start, width, home, k) and is_clear_from(after, start + width, k)
-
-  prove every bit in 0..32 {
-    has_bit32(after[row][k], bit)
-      == (has_bit32(before[row][k], bit) or has_bit32(home, bit - shift))
-  }
-
-  prove every bit in 0..32 {
-    has_bit32(after[row + 1][k], bit) == has_bit32(home, 32 + bit - shift)
-  }
-
-  prove every at in start..32 * 33 { bit_at(after, at, k) == has_bit32(home, at - start) } by {
-    prove not bit_at(before, at, k)
-  }
-}
-
-proof fn bits_are_joined(low: u32, high: u32, shift: Size, width: Width) {
-  require shift < 32
-  claim every bit in 0..32 {
-    has_bit32(((low >> shift) | (high <<% 1 <<% (31 - shift))) & (~u32(0) >> (32 - width)), bit)
-      == (bit < width and (has_bit32(low, shift + bit) or has_bit32(high, shift + bit - 32)))
-  }
 }
 
 proof fn same_bits_are_equal(a: u32, b: u32) {
@@ -88,15 +67,7 @@ proof fn home_reads_back(rows: [Words], width: Width, sheet: Sheet, home: u32, k
   require rows.size == 33, has_home(rows, sheet * width, width, home, k)
   claim home_in(rows[..width], sheet, k) == home
 
-  (row, shift) = (sheet * width / 32, sheet * width % 32)
   prove sheet * width + width <= 32 * width
-  bits_are_joined(rows[row][k], rows[min(row + 1, width - 1)][k], shift, width)
-  unfold home_in(rows[..width], sheet, k)
-  prove every bit in 0..32 {
-    has_bit32(home_in(rows[..width], sheet, k), bit) == has_bit32(home, bit)
-  } by {
-    cases shift + bit < 32
-  }
 
   same_bits_are_equal(home_in(rows[..width], sheet, k), home)
 }

@@ -38,8 +38,6 @@ proof fn batch_is_indexed(
   }
 
   claim is_indexed(puzzles, members.members(), sketches, packed)
-
-  unfold is_indexed(puzzles, members.members(), sketches, packed)
 }
 
 spec fn has_batch(
@@ -103,14 +101,6 @@ proof fn block_is_added(
 
   claim has_batches(puzzles, ids, sketches, packed, first + batches)
 
-  prove every number in 0..first { has_batch(puzzles, ids, sketches, packed, number) } by {
-    prove has_batch(puzzles, before.0, before.1, before.2, number)
-    (low, high) = (number * batch_capacity, (number + 1) * batch_capacity)
-    prove ids[low..high] == before.0[low..high] and sketches[low..high] == before.1[low..high]
-    prove (number + 1) * rows <= top
-    prove packed[number * rows..(number + 1) * rows] == before.2[number * rows..(number + 1) * rows]
-  }
-
   prove every number in first..first + batches {
     has_batch(puzzles, ids, sketches, packed, number)
   } by {
@@ -118,10 +108,6 @@ proof fn block_is_added(
       (number - first, number * batch_capacity, min((number + 1) * batch_capacity, ids.size))
     if low < ids.size {
       prove has_batch(puzzles, ids[start..end], sketches[start..end], packed[top..bottom], own)
-      prove ids[low..high] == ids[start..end][low - start..high - start]
-      prove sketches[low..high] == sketches[start..end][low - start..high - start]
-      prove packed[number * rows..(number + 1) * rows]
-        == packed[top..bottom][own * rows..(own + 1) * rows]
     }
   }
 }
@@ -155,10 +141,6 @@ proof fn batches_cover(
     prove has_batch(puzzles, ids, sketches, packed, number)
     own = packed[number * rows..(number + 1) * rows]
     unfold is_indexed(puzzles, ids[start..end], sketches[start..end], own)
-    prove ids[start..end][member] == id
-    prove own[band * width..(band + 1) * width]
-      == packed[(number * band_count + band) * width..(number * band_count + band) * width + width]
-    unfold home_at(packed, width, band, slot)
   }
 }
 
@@ -167,20 +149,8 @@ pub proof fn ids_are_all(ids: [u32]) {
   claim is_permutation(ids.map(id => Int(id)), range_list(0, ids.size))
 
   pigeonhole_in_range(ids, id => Int(id), 0, ids.size)
-  prove every number in 0..ids.size { ids.map(id => Int(id)).has(number) }
   (ours, all) = (ids.map(id => Int(id)), range_list(0, ids.size))
-  prove every id in ours + all { ours.count_of(id) == all.count_of(id) } by {
-    distinct_items_count_once(ours, id)
-    distinct_items_count_once(all, id)
-    prove all[id] == id
-  }
-}
-
-proof fn distinct_items_count_once(items: [Int], item: Int) {
-  require items.all_distinct(each => each)
-  claim items.count_of(item) == Int(items.has(item))
-
-  if items.size > 0 { distinct_items_count_once(items[..items.size - 1], item) }
+  prove every id in ours + all { ours.count_of(id) == all.count_of(id) } by { prove all[id] == id }
 }
 
 spec fn has_compared(counts: CloseCounts, sample: Sampler, puzzles: Catalog, ids: [u32]) -> Bool {
@@ -207,7 +177,6 @@ proof fn one_more_is_compared(
   claim has_compared(after, sample, puzzles, ids)
 
   comparisons_add_up(sample, puzzles, ids, earlier.size)
-  prove ids[..earlier.size] == earlier and ids[earlier.size..] == members.members()
   prove every id: u32 { count_for(after, id) == sample.close_among(puzzles, ids, id) } by {
     batch_is_compared(sample, puzzles, members, id)
   }
@@ -235,7 +204,6 @@ proof fn block_is_compared(
   }
 
   comparisons_add_up(sample, puzzles, ids[..end], start)
-  prove ids[..end][..start] == before[..start] and ids[..end][start..] == ids[start..end]
 }
 
 proof fn all_are_compared(sample: Sampler, puzzles: Catalog, ids: [u32]) {

@@ -55,8 +55,6 @@ proof fn reports_are_counted(reported: [Match], id: Int, count: Size) {
   if reported.last() is some(last) {
     earlier = reported[..reported.size - 1]
     reports_are_counted(earlier, id, count)
-    last_is_greatest(reported)
-    prove not reports(earlier, last.pair.first, last.pair.second)
     count_differs_at(
       range_list(0, count),
       last.pair.second,
@@ -64,11 +62,4 @@ proof fn reports_are_counted(reported: [Match], id: Int, count: Size) {
       other => reports(earlier, id, other),
     )
   }
-}
-
-proof fn last_is_greatest(reported: [Match]) {
-  require are_ascending(reported)
-  claim every at in 0..reported.size - 1 { reported[at].pair < reported[reported.size - 1].pair }
-
-  if reported.size > 1 { last_is_greatest(reported[..reported.size - 1]) }
 }

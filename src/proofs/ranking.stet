@@ -130,16 +130,6 @@ proof fn nothing_is_scattered(
   }
 
   claim is_scattered(cells, entries, 0, starts, sorted)
-
-  prove every bin in 0..bin_count {
-    every entry in column(sorted, starts, bin) { entry == padding }
-  }
-
-  prove every bin in 0..bin_count {
-    every level in 0..cells_per_bin { is_free(cells, 0, column(sorted, starts, bin), bin, level) }
-  } by {
-    rows_ascend(cells, bin, level + 1, cells_per_bin)
-  }
 }
 
 proof fn one_column_is_written(
@@ -159,21 +149,11 @@ proof fn one_column_is_written(
   claim every other in 0..bin_count {
     other == bin or column(after, starts, other) == column(before, starts, other)
   }
-
-  prove place < starts[bin / columns + 1]
-  prove every other in 0..bin_count {
-    other == bin or column(after, starts, other) == column(before, starts, other)
-  } by {
-    cases other / columns < bin / columns, other / columns > bin / columns
-  }
 }
 
 proof fn padding_is_replaced(column: [Int], entries: [Int], row: Size, entry: Int) {
   require holds(column, entries), row < column.size, column[row] == padding, entry < padding
   claim holds(column.with_item_at(row, entry), entries + [entry])
-
-  prove column == column[..row] + [padding] + column[row + 1..]
-  prove column.with_item_at(row, entry) == column[..row] + [entry] + column[row + 1..]
 }
 
 proof fn one_more_is_scattered(
@@ -198,7 +178,6 @@ proof fn one_more_is_scattered(
 
   (bin, level) = (Int(cells[at]) % bin_count, Int(cells[at]) / bin_count)
   row = rows_before(cells, bin, level) + size_of(cells[..at], cells[at])
-  rows_add_up(cells)
   prove size_of(cells[..at], cells[at]) < size_of(cells, cells[at])
   prove row < rows_before(cells, bin, level + 1)
     and is_free(cells, at, column(before, starts, bin), bin, level)
@@ -216,12 +195,6 @@ proof fn one_more_is_scattered(
     rows_ascend(cells, bin, other + 1, level)
     rows_ascend(cells, bin, level + 1, other)
   }
-
-  prove every other in 0..bin_count {
-    other == bin or every height in 0..cells_per_bin {
-      is_free(cells, at + 1, column(after, starts, other), other, height)
-    }
-  }
 }
 
 proof fn padding_is_last(column: [Int]) {
@@ -237,8 +210,6 @@ proof fn padding_sinks(before: [Int], after: [Int], entries: [Int]) {
 
   padding_is_last(after)
   permutation_filter(after, before, entry => entry < padding)
-  prove is_permutation(after.filter(entry => entry < padding), entries)
-  prove after[..entries.size] == after.filter(entry => entry < padding)
 }
 
 spec fn least_down_to(held: Held, given: Int, depth: Int, k: Int) -> Int {
@@ -339,12 +310,6 @@ proof fn one_more_passes(
   sifting_inserts(before, column[out.size], after, row[k], k)
   prove emitted(out + [row], k) == emitted(out, k) + [row[k]]
   prove column[..out.size + 1] == column[..out.size] + [column[out.size]]
-  prove every at in 0..window { (emitted(out + [row], k) + stack(after, k))[at] == 0 } by {
-    prove (emitted(out, k) + stack(before, k))[at] == 0
-    if at >= out.size {
-      prove ([row[k]] + stack(after, k))[at - out.size] <= stack(before, k)[at - out.size]
-    }
-  }
 }
 
 proof fn pass_ends(
@@ -367,6 +332,4 @@ proof fn pass_ends(
   claim if is_in_order { is_ascending(sorted) }
 
   prove emitted(out, k) + stack(held, k) == [0, 0, 0, 0, 0, 0] + sorted
-  prove if is_in_order { is_ascending(emitted(out, k) + stack(held, k)) }
-  prove every at, entry in sorted { entry == (emitted(out, k) + stack(held, k))[at + window] }
 }

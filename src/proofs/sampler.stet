@@ -23,8 +23,6 @@ spec fn Merge.covers(self, merged: u32, number: u32) -> Bool {
 proof fn covering_chains(merge: Merge, a: u32, b: u32, c: u32) {
   require merge.covers(a, b), merge.covers(b, c)
   claim merge.covers(a, c)
-
-  cases merge
 }
 
 spec fn nth(rows: [Words], n: Int) -> u32 {
@@ -73,19 +71,6 @@ proof fn groups_bound_the_batch(groups: Groups, whole: Bounds, members: Batch) {
     prove every y in 0..padded_side {
       Merge.some_ink.covers(whole.some_inked[y], row_at(picture, y - 2))
         and Merge.all_ink.covers(whole.all_inked[y], row_at(picture, y - 2))
-    } by {
-      covering_chains(
-        :some_ink,
-        whole.some_inked[y],
-        groups.some_inked[y][group],
-        row_at(picture, y - 2),
-      )
-      covering_chains(
-        :all_ink,
-        whole.all_inked[y],
-        groups.all_inked[y][group],
-        row_at(picture, y - 2),
-      )
     }
   }
 }
@@ -180,7 +165,6 @@ proof fn losses_only_grow(losses: [Int], passes: Int, sizes: (u32, u32), thresho
   prove losses.sum()
     == losses[..8].sum() + losses[8..16].sum() + losses[16..24].sum() + losses[24..32].sum()
 
-  unfold lost_after(losses, 4) 5
   prove lost_after(losses, passes) <= losses.sum() by { cases passes }
 }
 
@@ -210,8 +194,6 @@ proof fn bound_is_safe(
     )
   }
 
-  unshared_add_up(a, b)
-  prove losses.sum() == range_list(0, span).sum(y => losses[y])
   prove losses.sum() <= patch_count(a) - shared_count(a, b)
 }
 
@@ -234,7 +216,6 @@ proof fn exact_is_right(
 
   unshared_add_up(a, b)
   prove losses.sum() == range_list(0, span).sum(y => losses[y])
-  prove losses.sum() == patch_count(a) - shared_count(a, b)
 }
 
 spec fn marks_the_close(

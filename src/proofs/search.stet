@@ -119,12 +119,10 @@ proof fn due_pair_is_led(
   prove index.sketches[a].is_of(ours)
     and index.sketches[b].is_of(theirs)
     and looks_alike(theirs, ours, threshold)
-  prove are_alike(index.sketches[a], index.sketches[b], threshold)
   prove every slot in bucket { sharers(index, band, homes[a]).has(slot) } by {
     prove range_list(0, index.count())[slot] == slot
   }
 
-  prove bucket.all_distinct(slot => Int(slot))
   pigeonhole(bucket, slot => Int(slot), sharers(index, band, homes[a]))
   prove bucket.has(u32(a)) and bucket.has(u32(b))
   prove has_lead(pairs, index.sketches, u32(a), u32(b), threshold)
@@ -162,7 +160,6 @@ proof fn slots_become_ids(
 
   prove every at in earlier.size..all.size { are_close([all[at]], pictures, threshold) } by {
     found = added[at - earlier.size]
-    prove all[at].is_by_ids(found, ids) and ids[found.pair.first] != ids[found.pair.second]
     similarity.is_symmetric(pictures[ids[found.pair.first]], pictures[ids[found.pair.second]])
   }
 }

@@ -109,10 +109,7 @@ proof fn ways_make_bit(picture: Picture, windows: Size, pair: Size, place: Size)
         != way_count(picture, windows, 2 * pair + 1, 2) % 2
     }
 
-  if windows > 0 {
-    ways_make_bit(picture, windows - 1, pair, place)
-    unfold bit_of(view_at(picture, windows - 1))
-  }
+  if windows > 0 { ways_make_bit(picture, windows - 1, pair, place) }
 }
 
 spec fn Bin.is_of(self, pictures: Batch, bin: Int) -> Bool {
@@ -190,14 +187,6 @@ proof fn planes_spell_digit(digit: Size) {
 
   prove every bit in 0..bits_per_bin {
     planes.bits[bit] == if is_set(digit, bit) { everybody } else { nobody }
-  } by {
-    cases digit, bit
-  }
-
-  prove every way in 0..3 {
-    planes.ways[way] == if way_for(digit) == way { everybody } else { nobody }
-  } by {
-    cases digit, way
   }
 }
 
@@ -226,15 +215,6 @@ proof fn entries_are_patches(entries: [Int], patches: [Patch], bin: Int) {
   }
 
   claim every patch in patches { bin_of(patch) != bin or entries.has(entry_of(patch)) }
-
-  prove every patch in patches { patch_in(entry_of(patch)) == patch }
-  prove every entry in entries_in(patches, bin) {
-    0 <= entry < no_entry and is_in(patch_in(entry), bin) and entry == entry_of(patch_in(entry))
-  }
-
-  prove every patch in patches {
-    bin_of(patch) != bin or entries_in(patches, bin).has(entry_of(patch))
-  }
 }
 
 proof fn first_is_least(picture: Picture, entries: [Int]) {
@@ -264,10 +244,6 @@ proof fn least_is_taken(picture: Picture, entries: [Int], patches: [Patch], bin:
   entries_are_patches(entries, patches, bin)
   first_is_least(picture, entries)
   (first, least) = (first_owned(picture, entries), least_entry(picture, window_count, bin))
-  if first != no_entry {
-    prove is_in(view_at(picture, patch_in(first) / 512), bin)
-    prove least <= first
-  }
 
   prove every window in 0..window_count {
     if is_in(view_at(picture, window), bin) { first <= entry_of(view_at(picture, window)) }
@@ -296,7 +272,6 @@ proof fn window_is_counted(picture: Picture, patches: [Patch], window: Size, bin
     == listed_count(picture, patches, window, bin, way)
       + Int(is_in(view, bin) and way_of(view) == way and any patch in patches { patch == view })
 
-  prove view / 512 == window
   if patches.size > 0 {
     window_is_counted(picture, patches[..patches.size - 1], window, bin, way)
   }

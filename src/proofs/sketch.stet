@@ -78,8 +78,6 @@ proof fn bits_are_parities(ours: Sketch, theirs: Sketch, a: Picture, b: Picture,
     prove every x in 0..32 {
       has_bit32(differing, x)
         == (is_odd(a, window_count, first + x) != is_odd(b, window_count, first + x))
-    } by {
-      prove (first + x) / 32 == words - 1 and (first + x) % 32 == x
     }
 
     prove every end in 0..=32 {
@@ -105,6 +103,4 @@ proof fn close_sketches_are_near(
 
   bits_are_parities(ours, theirs, a, b, parity_words)
   rows_are_near(a, b, span)
-  prove bits_apart(ours, theirs, parity_words)
-    <= patch_count(a) + patch_count(b) - 2 * shared_count(a, b)
 }

@@ -111,27 +111,6 @@ proof fn run_is_gathered(
   }
 
   claim is_gathered(items, places, homes, (block + 1) * block_size, part, part_bits)
-
-  prove every at in earlier.size..items.size {
-    items[at] == block * block_size + item_in(run[at - earlier.size])
-      and places[at] == run[at - earlier.size] >> block_bits
-  }
-
-  prove every item in block * block_size..min((block + 1) * block_size, homes.size) {
-    if homes[item] >> part_bits == part {
-      any found in items { found == item }
-    }
-  } by {
-    prove block_of(homes, block)[item - block * block_size] == homes[item]
-  }
-}
-
-proof fn home_splits(home: u32, part: Size, place: Size, part_bits: PartBits) {
-  require place < 1 << part_bits
-  claim (home == (part << part_bits) + place)
-    == (home >> part_bits == part and place_in_part(home, part_bits) == place)
-
-  cases part_bits
 }
 
 proof fn packing_files(
@@ -151,13 +130,6 @@ proof fn packing_files(
   prove every bucket in 0..part.buckets.count() {
     is_bucket(part.bucket(bucket), homes, (number << part_bits) + bucket)
   } by {
-    prove every home in homes {
-      (home == (number << part_bits) + bucket)
-        == (home >> part_bits == number and place_in_part(home, part_bits) == bucket)
-    } by {
-      home_splits(home, number, bucket, part_bits)
-    }
-
     prove every at, item in part.items {
       if places[at] == bucket { part.bucket(bucket).has(item) }
     }
