@@ -1,6 +1,6 @@
 # Nonogram Lookalike Finder
 
-Generates a million 30 by 30 nonograms, plants lightly altered copies among them, and prints the pairs that look alike. That takes about 0.4 seconds on four cores with AVX-512, and three million take about 1.2. Without AVX-512 it takes about 1.6 times as long.
+Generates a million 30 by 30 nonograms, plants lightly altered copies among them, and prints the pairs that look alike. That takes about 0.5 seconds on four cores with AVX-512, and three million take about 1.5. Without AVX-512 it takes about 1.6 times as long.
 
     stet build -o tmp/lookalikes
     tmp/lookalikes > tmp/pairs.txt
@@ -32,19 +32,20 @@ The miss rate comes from the sample alone, and a larger `--sample` sharpens it. 
 
 For each of a million puzzles, the index has 64 bytes of sketch, 60 for its bucket in each band, and 4 for its number. The 60 grow by 3 each time that the catalog doubles. Sorting the band that's being searched takes 4 more, which the summary leaves out. The whole run peaks at about 145 MB, or 430 MB for three million.
 
-At a low `--threshold`, such as 30, sketches rule out little. Then the run is slower, and keeps the pictures, at 120 bytes each.
+Below a `--threshold` of about 65, sketches rule out less, and the run takes more time and memory. It remembers the pairs that it has compared exactly, and at 53 that brings a million puzzles to about 510 MB. Lower still, it keeps the pictures instead, at 120 bytes each: about 300 MB in all from 50 down to 30, and 1.1 GB at 1, where there are 16 million pairs to print.
 
 ## What's proved
 These hold for any options, in any run that doesn't crash or run out of memory. Similarity is defined a cell at a time, in src/similarity.stet. The first five are claims on `run`, in src/main.stet.
 - Every reported pair is of two different puzzles whose own pictures meet the threshold, and its patches are counted rightly.
 - The pairs are in ascending order, and none is reported twice.
 - Any two identical puzzles are reported as a pair, even from a crowded bucket.
-- Any close pair that shares a bucket that isn't crowded is reported. So the sketches never rule out a close pair.
+- Any close pair that shares a bucket of at most 65 puzzles is reported. So the sketches never rule out a close pair.
 - The sample's counts of close and missed pairs are just those of comparing each sampled puzzle with every other. So the bounds on a batch or a group never pass over a close pair.
 - In each band, each puzzle is in exactly one bucket, once, and its picture alone chooses which (`Index.of`, `Index.load_band`, `Sorter.part`).
 - A puzzle has the same picture whenever it's painted or kept, and whichever others it's painted with (`Catalog.pictures`, `Catalog.paint`).
+- If writing the pairs or the summary fails, the exit code is 1 (`run`, `main`).
 
-The proofs stop at the list of pairs and the summary that are handed over to be printed. They say that a picture or a bucket is always the same, and not that it's a good one: the claims share the hash, the order of borrowing, and the outlines of ovals and wedges with the code.
+The proofs cover the pairs and the counts that are handed over to be printed, and not their text. They say that a picture or a bucket is always the same, and not that it's a good one: the claims share the hash, the bands, the order of borrowing, and the outlines of ovals and wedges with the code.
 
 The longer lemmas are in src/proofs/. A change to a scene has to be made in src/proofs/scenes.stet too.
 
@@ -57,8 +58,9 @@ Indexes and arithmetic that aren't proved safe are checked too. It isn't proved 
 
 ## What's only tested
 - That near matches usually share a bucket, and which of them a crowded bucket finds. The signatures and the search are compared with plain versions, and the million-puzzle run has to miss under 1% of its close planted copies.
+- That the catalog follows `--seed`, `--copies` and `--edits`.
 - What the scenes look like, how the copies are planted, and that the first puzzles are a fair sample.
-- Working out the miss rate and its confidence interval from the sample's counts.
+- Working out the miss rate and its confidence interval from the sample's counts, and that rounding never narrows the interval.
 - The summary's other figures, including the misses among planted copies and the size of the index.
 - Turning the pairs and the summary into text, and getting the same output on one core as on several.
 - That the answers stay the same, for the seven runs in test/answers.sh.
