@@ -90,8 +90,7 @@ pub fn Index.of(
   batches = batches_per_block(count)
   width = homes.width_for(count)
   var ids = order, sketches = List.filled(count, Sketch.blank())
-  var packed_homes =
-    List.filled(count.ceil_div(batch_capacity) * band_count * width, [u32(0); lane_count])
+  var packed_homes = List.filled(packed_rows(count), [u32(0); lane_count])
   var counts = List.filled(count.ceil_div(batches * batch_capacity), Map<u32, Int>())
   parallel.each_index(counts.size, block => {
     invariant every id: u32 {
@@ -280,6 +279,17 @@ pub simd fn Index.homes(self, band: Band, first: Size, count: Size) -> List<u32>
   found
 }
 
-pub fn Index.size_in_bytes(self) -> Int {
-  4 * @ids.size + 64 * (@sketches.size + @packed_homes.size)
+fn packed_rows(count: Size) -> Size {
+  count.ceil_div(batch_capacity) * band_count * homes.width_for(count)
+}
+
+fn bytes_for(count: Size) -> Int { 4 * count + 64 * (count + packed_rows(count)) }
+
+pub fn Index.size_in_bytes(self) -> Int { bytes_for(@count()) }
+
+// Asks for a whole index's memory in one piece, and gives it back untouched. If the system refuses,
+// the run ends now, and not after it has filled several smaller lists that each fit.
+pub fn check_room_for(count: Size) {
+  var room = List<u8>()
+  room.reserve_exact(bytes_for(count))
 }

@@ -4,7 +4,7 @@ import cli
 import io
 import parallel
 import ./catalog { Catalog, CopyPercent, Count, Edits, Recipe }
-import ./index { Index }
+import ./index { Index, check_room_for }
 import ./misses
 import ./patches { Percent }
 import ./report { Summary }
@@ -76,6 +76,7 @@ fn run(options: Options) {
   }
 
   threshold = options.threshold
+  check_room_for(options.puzzles)
   var (puzzles, order) = catalog.generate(Recipe {
     count: options.puzzles,
     copy_percent: options.copies,
