@@ -66,7 +66,7 @@ pub fn Summary.lines(self) -> List<Text> {
     "pairs:       {@pairs.with_commas()} at {@threshold}% similarity or more",
     "planted:     {misses_text(@among_plants)}",
     "sample:      {misses_text(@sample.tally)}, comparing {sampled} with all others",
-    "miss rate:   {estimate_text(@sample)}",
+    "miss rate:   {estimate_text(@sample, @puzzles)}",
   ]
 }
 
@@ -74,8 +74,11 @@ fn misses_text(tally: Tally) -> Text {
   "missed {tally.missed.with_commas()} of {tally.close.with_noun("close pair", "close pairs")}"
 }
 
-fn estimate_text(sample: Sample) -> Text {
+fn estimate_text(sample: Sample, puzzles: Size) -> Text {
   estimate = sample.miss_rate() else return "unknown, as the sample has no close pairs"
+  if sample.size == puzzles {
+    return "about {percent(estimate.rate)} (measured on all pairs)"
+  }
 
   // The ends are rounded outward, or a narrow interval could shrink to "0.0% to 0.0%".
   low = (1000.0 * estimate.low).floor() / 1000.0

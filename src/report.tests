@@ -19,16 +19,23 @@ test "a drawing points out the rows that differ" {
 }
 
 test "a sample with no misses doesn't promise that there are none" {
-  expect estimate_text(Sample { size: 99, tally: Tally { close: 20, missed: 0 }, worth: 20.0 })
+  expect estimate_text(Sample { size: 99, tally: Tally { close: 20, missed: 0 }, worth: 20.0 }, 100)
     == "about 0.0% (0.0% to 16.2%, with 95% confidence)"
-  expect estimate_text(Sample { size: 99, tally: Tally { close: 0, missed: 0 }, worth: 0.0 })
+  expect estimate_text(Sample { size: 99, tally: Tally { close: 0, missed: 0 }, worth: 0.0 }, 100)
     == "unknown, as the sample has no close pairs"
 }
 
 // This is the sample of `--edits 4 --copies 50 --sample 10000`, a run that misses 16 planted pairs.
 test "a large sample doesn't promise that either" {
   sample = Sample { size: 10_000, tally: Tally { close: 9951, missed: 0 }, worth: 9951.0 }
-  expect estimate_text(sample) == "about 0.0% (0.0% to 0.1%, with 95% confidence)"
+  expect estimate_text(sample, 1_000_000) == "about 0.0% (0.0% to 0.1%, with 95% confidence)"
+}
+
+test "a sample of the whole catalog needs no interval, but still needs a close pair" {
+  expect estimate_text(Sample { size: 99, tally: Tally { close: 29, missed: 1 }, worth: 9.0 }, 99)
+    == "about 3.4% (measured on all pairs)"
+  expect estimate_text(Sample { size: 99, tally: Tally { close: 0, missed: 0 }, worth: 0.0 }, 99)
+    == "unknown, as the sample has no close pairs"
 }
 
 // Reads the percentages that have a decimal place, in tenths of a percent.
@@ -48,7 +55,8 @@ test "the printed interval is never surer than the sample allows" (
   worth = max(F64(close) / F64(Int(pairs_together) + 1), 1.0)
   sample = Sample { size: close, tally: Tally { close, missed }, worth }
   estimate = sample.miss_rate() else return
-  [rate, low, high] = tenths_in(estimate_text(sample)) else panic("it has a rate and two ends")
+  [rate, low, high] =
+    tenths_in(estimate_text(sample, close + 1)) else panic("it has a rate and two ends")
 
   // It never shrinks to a point, or leaves out the rate that was measured.
   expect 0 <= low < high <= 1000 and low <= rate <= high

@@ -17,7 +17,7 @@ check() {
 
 check 1468691995 --puzzles 3000000
 check 3092956926 --puzzles 1
-check 3652386465 --puzzles 1000 --draw
+check 1911352362 --puzzles 1000 --draw
 check 2142788541 --puzzles 200000 --threshold 50 --seed 5 --sample 300
 check 450907968 --puzzles 50000 --threshold 10 --seed 18446744073709551615 --sample 100
 check 224466870 --puzzles 100000 --copies 50 --edits 900 --threshold 30 --sample 200
