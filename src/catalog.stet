@@ -280,20 +280,16 @@ pub simd fn Catalog.pictures(self, ids: [u32]) -> List<Picture> {
   pictures
 }
 
-// The pictures of the first few puzzles.
-pub fn Catalog.first_pictures(self, count: Size) -> List<Picture> {
-  require count <= @count
-  claim result.size == count and every id, picture in result { picture == @picture(u32(id)) }
+pub fn Catalog.all_pictures(self) -> List<Picture> {
+  claim result.size == @count and every id, picture in result { picture == @picture(u32(id)) }
 
-  var pictures = List.filled(count, Picture.blank())
+  var pictures = List.filled(@count, Picture.blank())
   pictures.parallel_chunks(chunk_size, (start, edit chunk) => {
     chunk.copy_from(@pictures(List.filled_by(chunk.size, at => u32(start + at))))
   })
 
   pictures
 }
-
-pub fn Catalog.all_pictures(self) -> List<Picture> { @first_pictures(@count) }
 
 // Stores every picture, for when they'll each be wanted many times.
 pub fn Catalog.keep_pictures(edit self) {

@@ -81,9 +81,14 @@ pub fn Index.of(
   claim result.0.covers(puzzles.gallery())
 
   // The sample is compared with every puzzle, once.
-  claim every id in 0..min(sample.size, puzzles.count) {
-    total_for(result.1, u32(id))
-      == close_after(puzzles.gallery(), id, sample.pictures[id], sample.threshold)
+  claim every place in 0..min(sample.size, puzzles.count) {
+    total_for(result.1, u32(place)) == close_after(
+      puzzles.gallery(),
+      sample.chosen,
+      place,
+      sample.pictures[place],
+      sample.threshold,
+    )
   }
 
   count = puzzles.count
@@ -93,9 +98,9 @@ pub fn Index.of(
   var packed_homes = List.filled(packed_rows(count), [u32(0); lane_count])
   var counts = List.filled(count.ceil_div(batches * batch_capacity), Map<u32, Int>())
   parallel.each_index(counts.size, block => {
-    invariant every id: u32 {
-      total_for(counts[..block], id)
-        == sample.close_among(puzzles, ids[..min(block * batches * batch_capacity, count)], id)
+    invariant every place: u32 {
+      total_for(counts[..block], place)
+        == sample.close_among(puzzles, ids[..min(block * batches * batch_capacity, count)], place)
     }
 
     spec before = (ids, sketches, packed_homes)

@@ -10,6 +10,7 @@ import ./patches { Percent }
 import ./report { Summary }
 import ./sampler { Sampler }
 import ./search { Match }
+import ./selection { Selection }
 
 // Generates nonograms, plants altered copies among them, and prints the pairs that look alike.
 data Options {
@@ -59,7 +60,9 @@ fn run(options: Options) {
   claim before print_summary(summary) {
     summary.sample.size == min(options.sample, options.puzzles)
       and any print_pairs(puzzles, matches, _) returned _ {
-        summary.sample.is_exhaustive(puzzles.gallery(), options.threshold, matches)
+        any Selection.first(_) returned chosen {
+          summary.sample.is_exhaustive(puzzles.gallery(), chosen, options.threshold, matches)
+        }
       }
   }
 
@@ -84,8 +87,8 @@ fn run(options: Options) {
     seed: options.seed,
   })
 
-  sample_size = min(options.sample, options.puzzles)
-  sample = Sampler.of(puzzles.first_pictures(sample_size), threshold)
+  chosen = Selection.first(min(options.sample, options.puzzles))
+  sample = Sampler.of(chosen, puzzles.pictures(chosen.ids), threshold)
   (index, close_counts) = Index.of(puzzles, order, sample)
 
   found = search.find(edit puzzles, index, threshold, search.default_reach)
@@ -99,7 +102,7 @@ fn run(options: Options) {
     comparisons: found.comparisons,
     pairs: found.matches.size,
     threshold,
-    sample: misses.in_sample(sample_size, close_counts, found.matches),
+    sample: misses.in_sample(chosen, close_counts, found.matches),
     among_plants: misses.among_plants(puzzles, threshold, found.matches),
   }
 
@@ -107,6 +110,7 @@ fn run(options: Options) {
     summary.sample,
     close_counts,
     puzzles.gallery(),
+    chosen,
     threshold,
     found.matches,
   )

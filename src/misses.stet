@@ -3,12 +3,13 @@ part proofs/misses
 
 import parallel
 import cpu/simd512
-import ./catalog { Catalog, max_puzzles }
+import ./catalog { Catalog }
 import ./pairs { Pair }
 import ./patches { Patches, Percent }
 import ./picture { Picture }
 import ./sampler { CloseCounts, close_after, count_for, total_for }
 import ./search { Match, are_ascending, are_close, reports }
+import ./selection { Selection }
 import ./similarity { looks_alike }
 
 // Of some set of pairs, how many meet the threshold, and how many of those weren't reported.
@@ -18,58 +19,75 @@ pub data Tally { close: Size, missed: Size } where missed <= close
 // unrelated pairs would. `worth` is how many unrelated pairs the sample is at least as good as.
 pub data Sample { size: Size, tally: Tally, worth: F64 }
 
-// The tally is what comparing each sampled puzzle with every later one gives.
+// The tally is what comparing each sampled puzzle with every other gives, counting a pair once.
 pub spec fn Sample.is_exhaustive(
   self,
   pictures: [Picture],
+  chosen: Selection,
   threshold: Int,
   reported: [Match],
 ) -> Bool {
-  @size <= pictures.size
+  @size == chosen.ids.size
+    and chosen.is_among(pictures.size)
     and @tally.close
-      == range_list(0, @size).sum(id => close_after(pictures, id, pictures[id], threshold))
+      == range_list(0, @size).sum(place => close_at(pictures, chosen, place, threshold))
     and @tally.missed
-      == range_list(0, @size).sum(id => missed_after(pictures, id, threshold, reported))
+      == range_list(0, @size).sum(place => missed_at(pictures, chosen, place, threshold, reported))
 }
 
-// How many puzzles come after one and are close to it, but weren't reported with it.
-spec fn missed_after(pictures: [Picture], id: Int, threshold: Int, reported: [Match]) -> Int {
-  require 0 <= id < pictures.size
+// How many puzzles are close to the one at that place in the sample, and have a later place.
+spec fn close_at(pictures: [Picture], chosen: Selection, place: Int, threshold: Int) -> Int {
+  require 0 <= place < chosen.ids.size, chosen.is_among(pictures.size)
 
+  close_after(pictures, chosen, place, pictures[chosen.ids[place]], threshold)
+}
+
+// How many of those weren't reported with it.
+spec fn missed_at(
+  pictures: [Picture],
+  chosen: Selection,
+  place: Int,
+  threshold: Int,
+  reported: [Match],
+) -> Int {
+  require 0 <= place < chosen.ids.size, chosen.is_among(pictures.size)
+
+  id = Int(chosen.ids[place])
   range_list(0, pictures.size).count(other => {
-    other > id
+    chosen.place(other) > place
       and looks_alike(pictures[id], pictures[other], threshold)
-      and not reports(reported, id, other)
+      and not reports(reported, min(id, other), max(id, other))
   })
 }
 
-// Sums up what a Sampler of the first `size` puzzles found in the whole catalog. A catalog is in
-// random order, so those are a fair sample. `reported` must hold only close pairs, once each.
-pub fn in_sample(size: Size, found: [CloseCounts], reported: [Match]) -> Sample {
-  require size <= max_puzzles
-  claim result.size == size
-  claim result.tally.close == range_list(0, size).sum(id => total_for(found, u32(id)))
-  claim result.tally.missed == result.tally.close - reported.count(one => one.pair.first < size)
+// Sums up what a Sampler of the chosen puzzles found in the whole catalog. `reported` must hold
+// only close pairs, once each.
+pub fn in_sample(chosen: Selection, found: [CloseCounts], reported: [Match]) -> Sample {
+  claim result.size == chosen.ids.size
+  claim result.tally.close == range_list(0, result.size).sum(place => total_for(found, u32(place)))
+  claim result.tally.missed
+    == result.tally.close - reported.count(one => chosen.place_of_pair(one.pair) < result.size)
 
+  size = chosen.ids.size
   var counts = List.filled(size, 0)
   for at, some_counts in found {
     invariant counts.size == size
-      and every id in 0..size { counts[id] == total_for(found[..at], u32(id)) }
+      and every place in 0..size { counts[place] == total_for(found[..at], u32(place)) }
 
-    for id, count in some_counts {
+    for place, count in some_counts {
       invariant counts.size == size and every other in 0..size {
         counts[other]
           == total_for(found[..at], u32(other))
             + if _rest.has(u32(other)) { 0 } else { count_for(some_counts, u32(other)) }
       }
 
-      counts[id] += count
+      counts[place] += count
     }
   }
 
-  prove counts == range_list(0, size).map(id => total_for(found, u32(id)))
+  prove counts == range_list(0, size).map(place => total_for(found, u32(place)))
   close = counts.sum()
-  missed = close - reported.count(one => one.pair.first < size)
+  missed = close - reported.count(one => chosen.place_of_pair(one.pair) < size)
   Sample { size, tally: Tally { close, missed }, worth: effective_size(counts) }
 }
 

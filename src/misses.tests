@@ -1,11 +1,16 @@
 import ./index { Index }
 import ./plain
 
-fn sampled_from(pictures: [Picture], size: Size, threshold: Percent, reported: [Match]) -> Sample {
-  sample = sampler.Sampler.of(pictures[..size], threshold)
+fn sampled_from(
+  pictures: [Picture],
+  chosen: Selection,
+  threshold: Percent,
+  reported: [Match],
+) -> Sample {
+  sample = sampler.Sampler.of(chosen, chosen.ids.map(id => pictures[id]), threshold)
   order = List.filled_by(pictures.size, id => u32(id))
   (_, counts) = Index.of(Catalog.of(pictures.list()), order, sample)
-  in_sample(size, counts, reported)
+  in_sample(chosen, counts, reported)
 }
 
 // The sizes go past one sheet, and one group.
@@ -24,9 +29,12 @@ test "it counts just the close pairs that were left out of a report" (
     Match { pair, overlap: patches.Overlap { shared: 0, total: 0 } }
   })
 
-  sampled = close.filter(pair => pair.first < sample_size or pair.second < sample_size)
-  expect sampled_from(puzzles.all_pictures(), min(sample_size, count), threshold, reported).tally
-    == Tally { close: sampled.size, missed: sampled.count(pair => pair.second % 3 == 0) }
+  size = min(sample_size, count)
+  for chosen in [Selection.first(size), Selection.at_random(size, count, seed)] {
+    sampled = close.filter(pair => chosen.ids.has(pair.first) or chosen.ids.has(pair.second))
+    expect sampled_from(puzzles.all_pictures(), chosen, threshold, reported).tally
+      == Tally { close: sampled.size, missed: sampled.count(pair => pair.second % 3 == 0) }
+  }
 
   planted = close.filter(pair => {
     puzzles.plants.list.any(
@@ -40,14 +48,15 @@ test "it counts just the close pairs that were left out of a report" (
 
 test "each pair is counted once, wherever the sample and the sheets end" {
   size = each(0, 1, 63, 64, 65, 129)
+  chosen = each(Selection.first(size), Selection.at_random(size, 129, 1))
   unsampled = 129 - size
   close = 129 * 128 / 2 - unsampled * (unsampled - 1) / 2
-  expect sampled_from(List.filled(129, plain.scene(1)), size, 100, []).tally
+  expect sampled_from(List.filled(129, plain.scene(1)), chosen, 100, []).tally
     == Tally { close, missed: close }
 }
 
 fn worth(seeds: [u64], size: Size) -> F64 {
-  sampled_from(seeds.map(seed => plain.scene(seed)), size, 100, []).worth
+  sampled_from(seeds.map(seed => plain.scene(seed)), Selection.first(size), 100, []).worth
 }
 
 test "unrelated pairs count in full, and the pairs of one puzzle count as one" {

@@ -9,6 +9,7 @@ import ./pairs { Pair }
 import ./picture { Picture, side }
 import ./plain_scenes
 import ./sampler { Sampler }
+import ./selection { Selection }
 
 pub fn patch_set(picture: Picture) -> Set<u32> {
   var patches = Set<u32>()
@@ -69,7 +70,7 @@ pub fn index_of(pictures: [Picture]) -> Index {
 }
 
 pub fn indexed(puzzles: Catalog, order: [u32]) -> Index {
-  Index.of(puzzles, order.list(), Sampler.of([], 100)).0
+  Index.of(puzzles, order.list(), Sampler.of(Selection.first(0), [], 100)).0
 }
 
 // A batch of up to 512 pictures, whose ids are their places.

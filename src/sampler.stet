@@ -7,7 +7,7 @@
 part proofs/sampler
 
 import cpu/simd512
-import ./batch { Batch, PaddedRow, Sheet, batch_capacity, padded_side }
+import ./batch { Batch, Column, PaddedRow, Sheet, batch_capacity, padded_side, sheet_count }
 import ./catalog { Catalog }
 import ./lanes { Lane, Words, lane_count, no_words }
 import ./patches {
@@ -15,6 +15,7 @@ import ./patches {
   windows_touching,
 }
 import ./picture { Picture, side }
+import ./selection { Selection }
 import ./similarity { looks_alike, patch_count, patches_in_row, shared_count, shared_in_row }
 
 // Sixteen sampled puzzles, one in each lane.
@@ -26,12 +27,15 @@ data Sampled {
 
 pub type Sampler {
   sheets: List<Sampled>,
+  pub readonly chosen: Selection,
   pub readonly size: Size,
   pub readonly threshold: Percent,
   pub readonly pictures: ProofOnly<List<Picture>>,
 }
   claim @pictures.size == @size and @sheets.size == @size.ceil_div(lane_count)
-  claim every id, picture in @pictures { @sheets[id / lane_count].shows(id % lane_count, picture) }
+  claim every place, picture in @pictures {
+    @sheets[place / lane_count].shows(place % lane_count, picture)
+  }
 
 // A group is two sheets of a batch. Each lane says what holds for all the members of one group.
 data Groups {
@@ -45,14 +49,29 @@ const group_size = 2 * lane_count
 // The same, for a whole batch.
 data Bounds { some_inked: [u32; padded_side], all_inked: [u32; padded_side], least_size: u32 }
 
-// The sample is the first puzzles, and these are their pictures.
-pub fn Sampler.of(pictures: [Picture], threshold: Percent) -> Sampler {
-  claim result.pictures == pictures and result.threshold == threshold
+// Each member's place in the sample. They're looked up once, as a member can be in many pairs.
+data Places { column: Column, chosen: ProofOnly<Selection> }
+
+fn Places.of(members: Batch, chosen: Selection) -> Places {
+  claim result.chosen == chosen and result.are_of(members)
+
+  var column = [no_words; sheet_count]
+  for member, id in members.members() {
+    column[member / lane_count][member % lane_count] = chosen.place(id)
+  }
+
+  Places { column, chosen: proof_only(chosen) }
+}
+
+// The pictures are those of the chosen puzzles, in the same order.
+pub fn Sampler.of(chosen: Selection, pictures: [Picture], threshold: Percent) -> Sampler {
+  require pictures.size == chosen.ids.size
+  claim result.chosen == chosen and result.pictures == pictures and result.threshold == threshold
 
   var sheets = List.filled(pictures.size.ceil_div(lane_count), Sampled {})
-  for id, picture in pictures { sheets[id / lane_count].set(id % lane_count, picture) }
+  for place, picture in pictures { sheets[place / lane_count].set(place % lane_count, picture) }
 
-  Sampler { sheets, size: pictures.size, threshold, pictures: proof_only(pictures) }
+  Sampler { sheets, chosen, size: pictures.size, threshold, pictures: proof_only(pictures) }
 }
 
 fn Sampled.set(edit self, lane: Lane, picture: Picture) {
@@ -69,53 +88,65 @@ fn Sampled.set(edit self, lane: Lane, picture: Picture) {
   @sizes[lane] = found.size
 }
 
-// For some sampled puzzles, how many later puzzles have been found to be close to each.
+// For some places in the sample, how many puzzles with a later place have been found to be close.
 pub type CloseCounts = Map<u32, Int>
 
-pub spec fn count_for(counts: CloseCounts, id: u32) -> Int { counts.get(id) else 0 }
+pub spec fn count_for(counts: CloseCounts, place: u32) -> Int { counts.get(place) else 0 }
 
-pub spec fn total_for(all: [CloseCounts], id: u32) -> Int {
-  all.sum(counts => count_for(counts, id))
+pub spec fn total_for(all: [CloseCounts], place: u32) -> Int {
+  all.sum(counts => count_for(counts, place))
 }
 
-// What exhaustive comparison finds: how many puzzles come after one, and are close to its picture.
-pub spec fn close_after(pictures: [Picture], id: Int, picture: Picture, threshold: Int) -> Int {
-  range_list(0, pictures.size)
-    .count(other => other > id and looks_alike(picture, pictures[other], threshold))
+// What exhaustive comparison finds: how many puzzles have a later place, and are close to this.
+pub spec fn close_after(
+  pictures: [Picture],
+  chosen: Selection,
+  place: Int,
+  picture: Picture,
+  threshold: Int,
+) -> Int {
+  range_list(0, pictures.size).count(
+    other => chosen.place(other) > place and looks_alike(picture, pictures[other], threshold)
+  )
 }
 
 // The same, among a batch's first few members.
 pub spec fn close_members(
   members: Batch,
+  chosen: Selection,
   end: Int,
-  id: Int,
+  place: Int,
   picture: Picture,
   threshold: Int,
 ) -> Int {
   range_list(0, min(end, members.size())).count(member => {
-    members.id(member) > id and looks_alike(picture, members.picture(member), threshold)
+    chosen.place(members.id(member)) > place
+      and looks_alike(picture, members.picture(member), threshold)
   })
 }
 
-pub spec fn Sampler.close_in(self, members: Batch, id: u32) -> Int {
-  if id >= @size { return 0 }
-  close_members(members, batch_capacity, id, @pictures[id], @threshold)
+pub spec fn Sampler.close_in(self, members: Batch, place: u32) -> Int {
+  if place >= @size { return 0 }
+  close_members(members, @chosen, batch_capacity, place, @pictures[place], @threshold)
 }
 
 // The same, among the puzzles with these ids.
-pub spec fn Sampler.close_among(self, puzzles: Catalog, ids: [u32], id: u32) -> Int {
+pub spec fn Sampler.close_among(self, puzzles: Catalog, ids: [u32], place: u32) -> Int {
   opaque
 
-  if id >= @size { return 0 }
-  ids.count(other => other > id and looks_alike(@pictures[id], puzzles.picture(other), @threshold))
+  if place >= @size { return 0 }
+  ids.count(
+    other => @chosen.place(other) > place
+      and looks_alike(@pictures[place], puzzles.picture(other), @threshold)
+  )
 }
 
 pub simd fn Sampler.count_close(self, members: Batch, edit counts: CloseCounts) {
   proved require members.is_counted()
 
   // The bounds pass over no close pair, and no other pair is counted.
-  claim every id: u32 {
-    count_for(counts, id) == count_for(old counts, id) + @close_in(members, id)
+  claim every place: u32 {
+    count_for(counts, place) == count_for(old counts, place) + @close_in(members, place)
   }
 
   simd512.enable()
@@ -123,43 +154,44 @@ pub simd fn Sampler.count_close(self, members: Batch, edit counts: CloseCounts) 
 
   groups = Groups.of(members)
   whole = groups.together()
+  places = Places.of(members, @chosen)
   proof groups_bound_the_batch(groups, whole, members)
   for number, sampled in @sheets {
-    invariant every id: u32 {
-      count_for(counts, id)
-        == count_for(old counts, id)
-          + if id < number * lane_count { @close_in(members, id) } else { 0 }
+    invariant every place: u32 {
+      count_for(counts, place)
+        == count_for(old counts, place)
+          + if place < number * lane_count { @close_in(members, place) } else { 0 }
     }
 
     near = sampled.lanes_near(whole, @threshold)
-    prove every id: u32 {
-      if id / lane_count == number and not has_bit32(near, id % lane_count) {
-        @close_in(members, id) == 0
+    prove every place: u32 {
+      if place / lane_count == number and not has_bit32(near, place % lane_count) {
+        @close_in(members, place) == 0
       }
     } by {
-      if id < @size { prove sampled.shows(id % lane_count, @pictures[id]) }
+      if place < @size { prove sampled.shows(place % lane_count, @pictures[place]) }
     }
 
     if near == 0 { continue }
     for lane in 0..min(lane_count, @size - number * lane_count) {
-      invariant every id: u32 {
-        count_for(counts, id)
-          == count_for(old counts, id)
-            + if id < number * lane_count + lane { @close_in(members, id) } else { 0 }
+      invariant every place: u32 {
+        count_for(counts, place)
+          == count_for(old counts, place)
+            + if place < number * lane_count + lane { @close_in(members, place) } else { 0 }
       }
 
       if (near >> lane) & 1 == 0 { continue }
-      id = u32(number * lane_count + lane)
-      count = sampled.count_close(lane, id, @picture(id), members, groups, @threshold)
-      if count > 0 { counts.get_or_insert(id, 0) += count }
+      place = u32(number * lane_count + lane)
+      count = sampled.count_close(lane, place, @picture(place), members, places, groups, @threshold)
+      if count > 0 { counts.get_or_insert(place, 0) += count }
     }
   }
 }
 
-inline fn Sampler.picture(self, _id: u32) -> ProofOnly<Picture> {
-  proved require _id < @size
+inline fn Sampler.picture(self, _place: u32) -> ProofOnly<Picture> {
+  proved require _place < @size
 
-  proof_only(@pictures[_id])
+  proof_only(@pictures[_place])
 }
 
 // Finds the lanes whose puzzles may be close to a picture that's within these bounds.
@@ -195,18 +227,22 @@ inline fn Sampled.lanes_near(self, bounds: Bounds, threshold: Percent) -> u32 {
   near
 }
 
-// Counts the members after puzzle `id`, which is in that lane, that are close to it.
+// Counts the members that are close to the puzzle in that lane, and have a later place.
 simd fn Sampled.count_close(
   self,
   lane: Lane,
-  id: u32,
+  place: u32,
   picture: ProofOnly<Picture>,
   members: Batch,
+  places: Places,
   groups: Groups,
   threshold: Percent,
 ) -> Int {
-  proved require @shows(lane, picture), members.is_counted(), groups.are_of(members)
-  claim result == close_members(members, batch_capacity, id, picture, threshold)
+  proved require @shows(lane, picture),
+    members.is_counted(),
+    places.are_of(members),
+    groups.are_of(members)
+  claim result == close_members(members, places.chosen, batch_capacity, place, picture, threshold)
 
   near = lanes_near(
     (y, _) => @outlines[y][lane],
@@ -235,14 +271,16 @@ simd fn Sampled.count_close(
   var count = 0
   if near == 0 { return 0 }
   for group in 0..lane_count {
-    invariant count == close_members(members, group * group_size, id, picture, threshold)
+    invariant count
+      == close_members(members, places.chosen, group * group_size, place, picture, threshold)
 
     if (near >> group) & 1 == 0 {
       proof none_is_added(
         members,
+        places.chosen,
         group * group_size,
         (group + 1) * group_size,
-        id,
+        place,
         picture,
         threshold,
       )
@@ -250,10 +288,11 @@ simd fn Sampled.count_close(
     }
 
     for sheet in 2 * group..2 * group + 2 {
-      invariant count == close_members(members, sheet * lane_count, id, picture, threshold)
+      invariant count
+        == close_members(members, places.chosen, sheet * lane_count, place, picture, threshold)
 
-      close = @close_lanes(lane, id, picture, members, sheet, threshold)
-      proof sheet_is_added(members, sheet, close, id, picture, threshold)
+      close = @close_lanes(lane, place, picture, members, places, sheet, threshold)
+      proof sheet_is_added(members, places.chosen, sheet, close, place, picture, threshold)
       count += close.count_ones()
     }
   }
@@ -261,18 +300,19 @@ simd fn Sampled.count_close(
   count
 }
 
-// Compares the puzzle in that lane exactly with the members after it in one sheet.
+// Compares the puzzle in that lane exactly with the members in one sheet that have a later place.
 inline fn Sampled.close_lanes(
   self,
   lane: Lane,
-  id: u32,
+  place: u32,
   _picture: ProofOnly<Picture>,
   members: Batch,
+  places: Places,
   sheet: Sheet,
   threshold: Percent,
 ) -> u32 {
-  proved require @shows(lane, _picture), members.is_counted()
-  claim marks_the_close(result, members, sheet, id, _picture, threshold)
+  proved require @shows(lane, _picture), members.is_counted(), places.are_of(members)
+  claim marks_the_close(result, members, places.chosen, sheet, place, _picture, threshold)
 
   close = lanes_near(
     (y, _) => @outlines[y][lane],
@@ -289,8 +329,7 @@ inline fn Sampled.close_lanes(
   }
 
   if close == 0 { return 0 }
-  ids = members.ids_in(sheet)
-  close & members.lanes_in(sheet) & lanes.lanes_where(k => ids[k] > id)
+  close & members.lanes_in(sheet) & lanes.lanes_where(k => places.column[sheet][k] > place)
 }
 
 // The cells in which a row differs from that of every picture in a group.

@@ -17,7 +17,8 @@ fn plain_counts(sample: [Picture], members: [Picture], threshold: Percent) -> Cl
 
 fn expect_plain_counts(sample: [Picture], members: [Picture], threshold: Percent) {
   var counts = Map<u32, Int>()
-  Sampler.of(sample, threshold).count_close(plain.batch_of(members), edit counts)
+  Sampler.of(Selection.first(sample.size), sample, threshold)
+    .count_close(plain.batch_of(members), edit counts)
   expect counts == plain_counts(sample, members, threshold)
 }
 
@@ -37,7 +38,7 @@ test "nor in the batches of a catalog" {
   threshold = each(20, 50, 75, 100)
   (puzzles, order) =
     catalog.generate(Recipe { count: 1200, copy_percent: 50, max_edits: 9, seed: 1 })
-  sample = puzzles.first_pictures(40)
+  sample = puzzles.pictures(Selection.first(40).ids)
   for ids in order.chunks(512) {
     expect_plain_counts(sample, puzzles.pictures(ids), threshold)
   }

@@ -154,8 +154,8 @@ pub proof fn ids_are_all(ids: [u32]) {
 }
 
 spec fn has_compared(counts: CloseCounts, sample: Sampler, puzzles: Catalog, ids: [u32]) -> Bool {
-  every id: u32 {
-    count_for(counts, id) == sample.close_among(puzzles, ids, id)
+  every place: u32 {
+    count_for(counts, place) == sample.close_among(puzzles, ids, place)
   }
 }
 
@@ -169,16 +169,18 @@ proof fn one_more_is_compared(
   after: CloseCounts,
 ) {
   require members.is_from(puzzles)
-  require every id: u32 {
-    count_for(after, id) == count_for(before, id) + sample.close_in(members, id)
+  require every place: u32 {
+    count_for(after, place) == count_for(before, place) + sample.close_in(members, place)
   }
 
   require ids == earlier + members.members(), has_compared(before, sample, puzzles, earlier)
   claim has_compared(after, sample, puzzles, ids)
 
   comparisons_add_up(sample, puzzles, ids, earlier.size)
-  prove every id: u32 { count_for(after, id) == sample.close_among(puzzles, ids, id) } by {
-    batch_is_compared(sample, puzzles, members, id)
+  prove every place: u32 {
+    count_for(after, place) == sample.close_among(puzzles, ids, place)
+  } by {
+    batch_is_compared(sample, puzzles, members, place)
   }
 }
 
@@ -194,13 +196,13 @@ proof fn block_is_compared(
 ) {
   require start <= end <= ids.size, before.size == ids.size, ids[..start] == before[..start]
   require all.size == earlier.size + 1, identical(all[..earlier.size], earlier)
-  require every id: u32 {
-    total_for(earlier, id) == sample.close_among(puzzles, before[..start], id)
+  require every place: u32 {
+    total_for(earlier, place) == sample.close_among(puzzles, before[..start], place)
   }
 
   require has_compared(all[earlier.size], sample, puzzles, ids[start..end])
-  claim every id: u32 {
-    total_for(all, id) == sample.close_among(puzzles, ids[..end], id)
+  claim every place: u32 {
+    total_for(all, place) == sample.close_among(puzzles, ids[..end], place)
   }
 
   comparisons_add_up(sample, puzzles, ids[..end], start)
@@ -208,21 +210,31 @@ proof fn block_is_compared(
 
 proof fn all_are_compared(sample: Sampler, puzzles: Catalog, ids: [u32]) {
   require has_each_id_once(ids), ids.size == puzzles.count
-  claim every id in 0..min(sample.size, puzzles.count) {
-    sample.close_among(puzzles, ids, u32(id))
-      == close_after(puzzles.gallery(), id, sample.pictures[id], sample.threshold)
+  claim every place in 0..min(sample.size, puzzles.count) {
+    sample.close_among(puzzles, ids, u32(place)) == close_after(
+      puzzles.gallery(),
+      sample.chosen,
+      place,
+      sample.pictures[place],
+      sample.threshold,
+    )
   }
 
   ids_are_all(ids)
-  prove every id in 0..min(sample.size, puzzles.count) {
-    sample.close_among(puzzles, ids, u32(id))
-      == close_after(puzzles.gallery(), id, sample.pictures[id], sample.threshold)
+  prove every place in 0..min(sample.size, puzzles.count) {
+    sample.close_among(puzzles, ids, u32(place)) == close_after(
+      puzzles.gallery(),
+      sample.chosen,
+      place,
+      sample.pictures[place],
+      sample.threshold,
+    )
   } by {
-    prove sample.close_among(puzzles, ids, u32(id)) == ids
+    prove sample.close_among(puzzles, ids, u32(place)) == ids
       .map(other => Int(other))
       .count(
-        other => other > id
-          and looks_alike(sample.pictures[id], puzzles.gallery()[other], sample.threshold)
+        other => sample.chosen.place(other) > place
+          and looks_alike(sample.pictures[place], puzzles.gallery()[other], sample.threshold)
       )
   }
 }

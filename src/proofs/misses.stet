@@ -5,61 +5,85 @@ pub proof fn misses_are_the_rest(
   sample: Sample,
   found: [CloseCounts],
   pictures: [Picture],
+  chosen: Selection,
   threshold: Int,
   reported: [Match],
 ) {
-  require sample.size <= pictures.size <= max_puzzles,
+  require sample.size == chosen.ids.size,
+    chosen.is_among(pictures.size),
     are_close(reported, pictures, threshold),
     are_ascending(reported)
-  require every id in 0..sample.size {
-    total_for(found, u32(id)) == close_after(pictures, id, pictures[id], threshold)
+  require every place, id in chosen.ids {
+    total_for(found, u32(place)) == close_after(pictures, chosen, place, pictures[id], threshold)
   }
 
-  require sample.tally.close == range_list(0, sample.size).sum(id => total_for(found, u32(id)))
+  require sample.tally.close
+    == range_list(0, sample.size).sum(place => total_for(found, u32(place)))
   require sample.tally.missed
-    == sample.tally.close - reported.count(one => one.pair.first < sample.size)
-  claim sample.is_exhaustive(pictures, threshold, reported)
+    == sample.tally.close - reported.count(one => chosen.place_of_pair(one.pair) < sample.size)
+  claim sample.is_exhaustive(pictures, chosen, threshold, reported)
 
-  first_few_add_up(pictures, threshold, reported, sample.size)
+  first_few_add_up(pictures, chosen, threshold, reported, sample.size)
 }
 
-proof fn first_few_add_up(pictures: [Picture], threshold: Int, reported: [Match], size: Size) {
-  require size <= pictures.size, are_close(reported, pictures, threshold), are_ascending(reported)
-  claim range_list(0, size).sum(id => close_after(pictures, id, pictures[id], threshold))
-    == range_list(0, size).sum(id => missed_after(pictures, id, threshold, reported))
-      + reported.count(one => one.pair.first < size)
+proof fn first_few_add_up(
+  pictures: [Picture],
+  chosen: Selection,
+  threshold: Int,
+  reported: [Match],
+  size: Size,
+) {
+  require size <= chosen.ids.size, chosen.is_among(pictures.size)
+  require are_close(reported, pictures, threshold), are_ascending(reported)
+  claim range_list(0, size).sum(place => close_at(pictures, chosen, place, threshold))
+    == range_list(0, size).sum(place => missed_at(pictures, chosen, place, threshold, reported))
+      + reported.count(one => chosen.place_of_pair(one.pair) < size)
 
   if size > 0 {
-    id = size - 1
-    first_few_add_up(pictures, threshold, reported, id)
-    reports_are_counted(reported, id, pictures.size)
-    prove reported.count(one => one.pair.first < size)
-      == reported.count(one => one.pair.first < id) + reported.count(one => one.pair.first == id)
+    place = size - 1
+    id = Int(chosen.ids[place])
+    first_few_add_up(pictures, chosen, threshold, reported, place)
+    reports_are_counted(reported, chosen, place, pictures.size)
+    prove reported.count(one => chosen.place_of_pair(one.pair) < size)
+      == reported.count(one => chosen.place_of_pair(one.pair) < place)
+        + reported.count(one => chosen.place_of_pair(one.pair) == place)
     prove every other in 0..pictures.size {
-      if reports(reported, id, other) {
-        other > id and looks_alike(pictures[id], pictures[other], threshold)
+      if is_found_at(reported, chosen, place, other) {
+        looks_alike(pictures[id], pictures[other], threshold)
       }
+    } by {
+      similarity.is_symmetric(pictures[id], pictures[other])
     }
 
-    prove close_after(pictures, id, pictures[id], threshold)
-      == missed_after(pictures, id, threshold, reported)
-        + range_list(0, pictures.size).count(other => reports(reported, id, other))
+    prove close_at(pictures, chosen, place, threshold)
+      == missed_at(pictures, chosen, place, threshold, reported)
+        + range_list(0, pictures.size).count(other => is_found_at(reported, chosen, place, other))
   }
 }
 
-proof fn reports_are_counted(reported: [Match], id: Int, count: Size) {
-  require are_ascending(reported), every one in reported { one.pair.second < count }
-  claim range_list(0, count).count(other => reports(reported, id, other))
-    == reported.count(one => one.pair.first == id)
+// Whether a puzzle with a later place was reported with the one at this place.
+spec fn is_found_at(reported: [Match], chosen: Selection, place: Int, other: Int) -> Bool {
+  require 0 <= place < chosen.ids.size
+
+  id = Int(chosen.ids[place])
+  chosen.place(other) > place and reports(reported, min(id, other), max(id, other))
+}
+
+proof fn reports_are_counted(reported: [Match], chosen: Selection, place: Size, count: Size) {
+  require place < chosen.ids.size
+  require are_ascending(reported),
+    every one in reported { one.pair.first < one.pair.second < count }
+  claim range_list(0, count).count(other => is_found_at(reported, chosen, place, other))
+    == reported.count(one => chosen.place_of_pair(one.pair) == place)
 
   if reported.last() is some(last) {
     earlier = reported[..reported.size - 1]
-    reports_are_counted(earlier, id, count)
+    reports_are_counted(earlier, chosen, place, count)
     count_differs_at(
       range_list(0, count),
-      last.pair.second,
-      other => reports(reported, id, other),
-      other => reports(earlier, id, other),
+      if last.pair.first == chosen.ids[place] { last.pair.second } else { last.pair.first },
+      other => is_found_at(reported, chosen, place, other),
+      other => is_found_at(earlier, chosen, place, other),
     )
   }
 }

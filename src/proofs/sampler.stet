@@ -218,11 +218,18 @@ proof fn exact_is_right(
   prove losses.sum() == range_list(0, span).sum(y => losses[y])
 }
 
+spec fn Places.are_of(self, members: Batch) -> Bool {
+  every member in 0..members.size() {
+    @column[member / lane_count][member % lane_count] == @chosen.place(members.id(member))
+  }
+}
+
 spec fn marks_the_close(
   marks: u32,
   members: Batch,
+  chosen: Selection,
   sheet: Sheet,
-  id: Int,
+  place: Int,
   picture: Picture,
   threshold: Int,
 ) -> Bool {
@@ -230,16 +237,17 @@ spec fn marks_the_close(
     member = lane_count * sheet + k
     has_bit32(marks, k)
       == (member < members.size()
-        and members.id(member) > id
+        and chosen.place(members.id(member)) > place
         and looks_alike(picture, members.picture(member), threshold))
   }
 }
 
 proof fn none_is_added(
   members: Batch,
+  chosen: Selection,
   start: Size,
   end: Size,
-  id: Int,
+  place: Int,
   picture: Picture,
   threshold: Int,
 ) {
@@ -248,48 +256,51 @@ proof fn none_is_added(
     not looks_alike(picture, members.picture(member), threshold)
   }
 
-  claim close_members(members, end, id, picture, threshold)
-    == close_members(members, start, id, picture, threshold)
+  claim close_members(members, chosen, end, place, picture, threshold)
+    == close_members(members, chosen, start, place, picture, threshold)
 }
 
 proof fn sheet_is_added(
   members: Batch,
+  chosen: Selection,
   sheet: Sheet,
   marks: u32,
-  id: Int,
+  place: Int,
   picture: Picture,
   threshold: Int,
 ) {
-  require marks_the_close(marks, members, sheet, id, picture, threshold)
-  claim close_members(members, (sheet + 1) * lane_count, id, picture, threshold)
-    == close_members(members, sheet * lane_count, id, picture, threshold) + marks.count_ones()
+  require marks_the_close(marks, members, chosen, sheet, place, picture, threshold)
+  claim close_members(members, chosen, (sheet + 1) * lane_count, place, picture, threshold)
+    == close_members(members, chosen, sheet * lane_count, place, picture, threshold)
+      + marks.count_ones()
 
   prove every k in 0..=lane_count {
-    close_members(members, sheet * lane_count + k, id, picture, threshold)
-      == close_members(members, sheet * lane_count, id, picture, threshold)
+    close_members(members, chosen, sheet * lane_count + k, place, picture, threshold)
+      == close_members(members, chosen, sheet * lane_count, place, picture, threshold)
         + range_list(0, k).count(x => has_bit32(marks, x))
   }
 
   prove marks.count_ones() == range_list(0, lane_count).count(x => has_bit32(marks, x))
 }
 
-pub proof fn batch_is_compared(sample: Sampler, puzzles: Catalog, members: Batch, id: u32) {
+pub proof fn batch_is_compared(sample: Sampler, puzzles: Catalog, members: Batch, place: u32) {
   require members.is_from(puzzles)
-  claim sample.close_in(members, id) == sample.close_among(puzzles, members.members(), id)
+  claim sample.close_in(members, place) == sample.close_among(puzzles, members.members(), place)
 
-  if id < sample.size {
+  if place < sample.size {
     prove every end in 0..=members.size() {
-      close_members(members, end, id, sample.pictures[id], sample.threshold)
-        == sample.close_among(puzzles, members.members()[..end], id)
+      close_members(members, sample.chosen, end, place, sample.pictures[place], sample.threshold)
+        == sample.close_among(puzzles, members.members()[..end], place)
     }
   }
 }
 
 pub proof fn comparisons_add_up(sample: Sampler, puzzles: Catalog, ids: [u32], at: Size) {
   require at <= ids.size
-  claim every id: u32 {
-    sample.close_among(puzzles, ids, id)
-      == sample.close_among(puzzles, ids[..at], id) + sample.close_among(puzzles, ids[at..], id)
+  claim every place: u32 {
+    sample.close_among(puzzles, ids, place)
+      == sample.close_among(puzzles, ids[..at], place)
+        + sample.close_among(puzzles, ids[at..], place)
   }
 
   prove ids == ids[..at] + ids[at..]

@@ -1,0 +1,79 @@
+// Which puzzles are in the sample.
+//
+// They're in an order of their own, ahead of all the others. A pair is counted for whichever of its
+// puzzles is ahead, so each pair that has a sampled puzzle is counted once.
+import random
+import ./catalog { max_puzzles }
+import ./pairs { Pair }
+
+// The place of every puzzle that isn't in the sample.
+const unsampled: u32 = max_puzzles
+
+pub type Selection {
+  pub readonly ids: List<u32>,
+  // Each puzzle's place in `ids`, as far as the last that has one.
+  places: List<u32>,
+}
+  claim @ids.size <= max_puzzles and every place, id in @ids { @places.get(id) == u32(place) }
+  claim every id, place in @places {
+    place == unsampled or (place < @ids.size and @ids[place] == id)
+  }
+
+pub fn Selection.of(take ids: List<u32>) -> Selection {
+  require ids.size <= max_puzzles
+  proved require ids.all_distinct(id => id)
+  claim result.ids == old ids
+
+  var places = List<u32>()
+  for place, id in ids {
+    places.grow_to(Int(id) + 1, unsampled)
+    places[id] = u32(place)
+  }
+
+  Selection { ids, places }
+}
+
+// This is a fair sample only of a catalog that's in random order.
+pub fn Selection.first(size: Size) -> Selection {
+  claim result.ids.size == size and result.is_among(size)
+
+  Selection.of(List.filled_by(size, id => u32(id)))
+}
+
+// Each of a catalog's puzzles is as likely to be drawn as any other.
+pub fn Selection.at_random(size: Size, count: Size, seed: u64) -> Selection {
+  require size <= count
+  claim result.ids.size == size and result.is_among(count)
+
+  var rng = random.new(seed)
+  Selection.of(rng.sample(List.filled_by(count, id => u32(id)), size))
+}
+
+pub spec fn Selection.is_among(self, count: Int) -> Bool {
+  every id in @ids { id < count }
+}
+
+pub inline fn Selection.place(self, id: Int) -> u32 { @places.get(id) else unsampled }
+
+// The place that a pair is counted for.
+pub inline fn Selection.place_of_pair(self, pair: Pair) -> u32 {
+  min(@place(pair.first), @place(pair.second))
+}
+
+test "a random sample has each puzzle once at most, and knows its place" (a: u8, b: u8, seed: u64) {
+  (size, count) = (min(a, b), max(a, b))
+  chosen = Selection.at_random(size, count, seed)
+  expect Set.of(chosen.ids).size == size and chosen.ids.all(id => id < count)
+  for id in 0..Int(count) {
+    expect chosen.place(id) == (chosen.ids.find(u32(id)) else max_puzzles)
+  }
+}
+
+test "each part of a catalog is drawn about as often" {
+  var tenths = [0; 10]
+  for seed in 0..100 {
+    for id in Selection.at_random(100, 1000, u64(seed)).ids { tenths[id / 100] += 1 }
+  }
+
+  expect tenths.all(count => 900 < count < 1100)
+}
