@@ -1,10 +1,11 @@
-// Generates the puzzles, and plants lightly altered copies among them.
+// Generates the puzzles, and plants lightly altered copies among them. Or holds a file's puzzles.
 //
-// No picture is stored, but only how each copy differs from its original. A picture is painted
+// No generated picture is stored, but only how each copy differs from its original. It's painted
 // again whenever it's wanted, which takes about as long as a cache miss.
 import parallel
 import random { Rng }
 import ./changes { Changes }
+import ./label { Label }
 import ./lanes { lane_count }
 import ./picture { Picture, side }
 import ./plants { Plant, Plants }
@@ -23,7 +24,7 @@ pub type Edits = Int where 0 <= it <= side * side
 
 pub data Recipe { count: Count, copy_percent: CopyPercent, max_edits: Edits, seed: u64 }
 
-// The pictures are in random order: no place is likelier than another to hold a lookalike.
+// Generated pictures are in random order: no place is likelier than another to hold a lookalike.
 pub type Catalog {
   pub readonly count: Size where it <= max_puzzles,
   pub readonly plants: Plants,
@@ -31,6 +32,8 @@ pub type Catalog {
   seed: u64,
   // This has every picture, or none.
   kept: List<Picture> = [],
+  // A file's puzzles each have one, and generated puzzles have none.
+  labels: List<Label> = [],
 }
   claim @kept.size == 0 or @kept.size == @count
 
@@ -88,9 +91,14 @@ pub fn generate(recipe: Recipe) -> (Catalog, List<u32>) {
 }
 
 // A catalog of these pictures, with no plants.
-pub fn Catalog.of(take pictures: List<Picture>) -> Catalog {
+pub fn Catalog.of(take pictures: List<Picture>, take labels: List<Label> = []) -> Catalog {
   plants = Plants.of([], pictures.size)
-  Catalog { count: pictures.size, plants, changes: Changes.new(), seed: 0, kept: pictures }
+  Catalog { count: pictures.size, plants, changes: Changes.new(), seed: 0, kept: pictures, labels }
+}
+
+// A generated puzzle's name is its number.
+pub fn Catalog.label(self, id: u32) -> Label {
+  if @labels.is_empty() { Label { name: "{id}", width: side, height: side } } else { @labels[id] }
 }
 
 // No puzzle is in two plants.

@@ -1,0 +1,118 @@
+// A catalog as a text file. Each puzzle is a line `puzzle NAME`, and then its rows.
+import io
+import ./catalog { Catalog }
+import ./label { Label, Name, max_name_size }
+import ./picture { Picture, Row, side }
+
+pub table Flaw | message: LogLine {
+  no_heading   | "expected `puzzle NAME`"
+  bad_name     | "a name has to be 1 to 64 ASCII letters, digits, `-`, `_` or `.`"
+  same_name    | "an earlier puzzle has the same name"
+  no_rows      | "the puzzle has no rows"
+  bad_cell     | "a row may only have `#` and `.`"
+  too_wide     | "the row has more than 30 cells"
+  too_tall     | "the puzzle has more than 30 rows"
+  ragged       | "the row's width differs from that of the puzzle's first row"
+}
+
+// Lines are numbered from 1.
+pub type Malformed = at_line(Size, Flaw) | no_puzzles
+
+pub Malformed is Shown {
+  fn text(self) -> LogLine {
+    match self {
+      :at_line(number, flaw) => "line {number}: {flaw.message}"
+      :no_puzzles => "it has no puzzles"
+    }
+  }
+}
+
+const heading = "puzzle "
+
+// This counts the line's ending.
+const longest_line = heading.size + max_name_size + 2
+
+// `each_line` won't do. It drops a byte-order mark, and fails at a long line without showing how
+// that starts, which decides whether an earlier line is at fault.
+pub fn read(path: Path) -> Catalog {
+  var input = io.reader(path), parser = Parser {}
+  while input.fill(longest_line) > 0 {
+    // A longer line is cut short, and what's left is still too long for the parser to accept.
+    (line, rest) = input.buffered().first_items(longest_line).cut('\n')
+    is_ended = rest is not none
+    parser.add_line(if is_ended { line.strip_suffix("\r") else line } else { line })
+    input.skip(line.size + Int(is_ended))
+  }
+
+  parser.finish()
+}
+
+// The puzzle whose rows are being read.
+data Draft {
+  name: Name,
+  line_number: Size,
+  picture: Picture = Picture.blank(),
+  width: Size = 0,
+  height: Size = 0,
+}
+
+type Parser {
+  line_number: Size = 0,
+  draft: Draft? = none,
+  names: Set<Text> = Set(),
+  labels: List<Label> = [],
+  pictures: List<Picture> = [],
+}
+
+fn Parser.add_line(edit self, line: [u8]) {
+  @line_number += 1
+  if line.is_empty() { return }
+
+  if line.strip_prefix(heading) is some(name) {
+    @start_puzzle(name)
+  } else if line == heading.trim_end().bytes {
+    @start_puzzle("")
+  } else {
+    @add_row(line)
+  }
+}
+
+fn Parser.start_puzzle(edit self, spelling: [u8]) {
+  @end_puzzle()
+  name = Name.of(spelling.utf8_lossy()) else fail Malformed.at_line(@line_number, :bad_name)
+  if not @names.add(name) { fail Malformed.at_line(@line_number, :same_name) }
+  @draft = Draft { name, line_number: @line_number }
+}
+
+fn Parser.add_row(edit self, line: [u8]) {
+  edit draft = @draft else fail Malformed.at_line(@line_number, :no_heading)
+  if line.any(cell => cell is not '#' | '.') { fail Malformed.at_line(@line_number, :bad_cell) }
+  if line.size > side { fail Malformed.at_line(@line_number, :too_wide) }
+  if draft.height == side { fail Malformed.at_line(@line_number, :too_tall) }
+  if draft.height > 0 and line.size != draft.width { fail Malformed.at_line(@line_number, :ragged) }
+
+  draft.picture.rows[draft.height] = parse_row(line)
+  draft.width = line.size
+  draft.height += 1
+}
+
+fn Parser.end_puzzle(edit self) {
+  Draft { name, line_number, picture, width, height } = @draft.take() else return
+  if height == 0 { fail Malformed.at_line(line_number, :no_rows) }
+  @labels.push(Label { name, width: u8(width), height: u8(height) })
+  @pictures.push(picture)
+}
+
+fn Parser.finish(take self) -> Catalog {
+  @end_puzzle()
+  if @pictures.is_empty() { fail Malformed.no_puzzles }
+  Catalog.of(take @pictures, take @labels)
+}
+
+fn parse_row(cells: [u8]) -> Row {
+  require cells.size <= side
+
+  var row: Row = 0
+  for x, cell in cells { row |= u32(cell == '#') << x }
+  row
+}
