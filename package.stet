@@ -1,5 +1,6 @@
 stet 55 sha384:26ddffcae810c9e652173bd82c143449b901fbec22662ef3d37be99e9c436ea6b13803723d2f2c6d0cbd96cded67af8a
 
-// The tool generates its own puzzles, so it may not use files, the network or other programs.
+// The tool may only use the files that its options name, and not the network or other programs.
 limits src/main.stet
+  may read $--from
   may run nothing

@@ -97,8 +97,16 @@ pub fn Catalog.of(take pictures: List<Picture>, take labels: List<Label> = []) -
 }
 
 // A generated puzzle's name is its number.
+pub fn Catalog.name(self, id: u32) -> Text {
+  if @labels.is_empty() { "{id}" } else { @labels[id].name }
+}
+
 pub fn Catalog.label(self, id: u32) -> Label {
-  if @labels.is_empty() { Label { name: "{id}", width: side, height: side } } else { @labels[id] }
+  if @labels.is_empty() {
+    Label { name: @name(id), width: side, height: side }
+  } else {
+    @labels[id]
+  }
 }
 
 // No puzzle is in two plants.

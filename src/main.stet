@@ -1,29 +1,83 @@
-// Generates a catalog of nonograms. The pairs that look alike go to standard output, and a summary
-// to standard error.
+// Reads or generates a catalog of nonograms. The pairs that look alike go to standard output, and a
+// summary to standard error.
 import cli
 import io
 import parallel
+import ./book { Malformed }
 import ./catalog { Catalog, CopyPercent, Count, Edits, Recipe }
 import ./index { Index, check_room_for }
 import ./misses
 import ./patches { Percent }
-import ./report { Summary }
+import ./report { Planted, Summary }
 import ./sampler { Sampler }
 import ./search { Match }
 import ./selection { Selection }
 
-// Generates nonograms, plants altered copies among them, and prints the pairs that look alike.
+// Prints the pairs of nonograms that look alike. It reads them from a file, or else generates them
+// and plants altered copies among them.
 data Options {
-  puzzles: Count = 1_000_000,  // how many puzzles to generate
-  copies: CopyPercent = 5,     // what percentage of them are planted copies
-  edits: Edits = 16,           // the most cells to flip in a copy
-  seed: u64 = 1,               // which catalog to generate
-  threshold: Percent = 75,     // the least similarity to report, as a percentage
-  sample: Size = 2000,         // how many puzzles to compare with all others, for the miss rate
-  draw: Bool,                  // draw each pair side by side
+  from: cli.File?,          // read the puzzles from this file
+  puzzles: Count?,          // how many puzzles to generate (1000000 by default)
+  copies: CopyPercent?,     // what percentage of them are planted copies (5 by default)
+  edits: Edits?,            // the most cells to flip in a copy (16 by default)
+  seed: u64 = 1,            // which catalog to generate, or which sample to draw from a file
+  threshold: Percent = 75,  // the least similarity to report, as a percentage
+  sample: Size = 2000,      // how many puzzles to compare with all others, for the miss rate
+  draw: Bool,               // draw each pair side by side
+}
+  where from is none or (puzzles is none and copies is none and edits is none),
+    "--from can't be used with --puzzles, --copies or --edits"
+
+Options is cli.Cli { from as "--from FILE" }
+
+fn Options.recipe(self) -> Recipe {
+  Recipe {
+    count: @puzzles else 1_000_000,
+    copy_percent: @copies else 5,
+    max_edits: @edits else 16,
+    seed: @seed,
+  }
 }
 
-Options is cli.Cli
+// A catalog, the order to index it in, and its sample.
+data Input { puzzles: Catalog, order: List<u32>, chosen: Selection }
+
+fn load(options: Options) -> Input {
+  // It's the file's catalog, or else one of the size that was asked for.
+  claim if succeeds and options.from is not none {
+    any book.read(_) returned puzzles { puzzles == result.puzzles }
+  }
+
+  claim if options.from is none {
+    succeeds and result.puzzles.count == (options.puzzles else 1_000_000)
+  }
+
+  claim if succeeds {
+    result.chosen.ids.size == min(options.sample, result.puzzles.count)
+      and result.chosen.is_among(result.puzzles.count)
+  }
+
+  if options.from is some(file) {
+    puzzles = book.read(file.path()) catch Malformed(why) {
+      fail BadFile { name: file.text(), why }
+    }
+
+    count = puzzles.count
+    chosen = Selection.at_random(min(options.sample, count), count, options.seed)
+    return Input { puzzles, order: List.filled_by(count, id => u32(id)), chosen }
+  }
+
+  recipe = options.recipe()
+  check_room_for(recipe.count)
+  (puzzles, order) = catalog.generate(recipe)
+  Input { puzzles, order, chosen: Selection.first(min(options.sample, recipe.count)) }
+}
+
+type BadFile { name: Text, why: Malformed }
+
+BadFile is Shown {
+  fn text(self) -> LogLine { "{@name}: {@why}" }
+}
 
 fn print_pairs(puzzles: Catalog, matches: [Match], draw: Bool) {
   // A drawing is over a hundred times as long as a line.
@@ -42,7 +96,9 @@ fn print_summary(summary: Summary) {
   }
 }
 
-fn run(options: Options) {
+fn run(options: Options, take input: Input) {
+  proved require input.chosen.is_among(input.puzzles.count)
+
   // Every pair is of two different puzzles and meets the threshold, and none is there twice.
   claim before print_pairs(puzzles, matches, _) {
     search.are_close(matches, puzzles.gallery(), options.threshold)
@@ -58,16 +114,13 @@ fn run(options: Options) {
 
   // The sample's misses are those that exhaustive comparison finds.
   claim before print_summary(summary) {
-    summary.sample.size == min(options.sample, options.puzzles)
-      and any print_pairs(puzzles, matches, _) returned _ {
-        any Selection.first(_) returned chosen {
-          summary.sample.is_exhaustive(puzzles.gallery(), chosen, options.threshold, matches)
-        }
-      }
+    any print_pairs(puzzles, matches, _) returned _ {
+      summary.sample.is_exhaustive(puzzles.gallery(), old input.chosen, options.threshold, matches)
+    }
   }
 
-  // That's all of a catalog of the size that was asked for, and it's printed once.
-  claim before print_pairs(puzzles, _, _) { puzzles.count == options.puzzles }
+  // That's all of the catalog that was loaded, and it's printed once.
+  claim before print_pairs(puzzles, _, _) { puzzles.gallery() == (old input.puzzles).gallery() }
   claim if succeeds {
     print_pairs.calls.size == 1 and print_summary.calls.size == 1
   }
@@ -79,31 +132,28 @@ fn run(options: Options) {
   }
 
   threshold = options.threshold
-  check_room_for(options.puzzles)
-  var (puzzles, order) = catalog.generate(Recipe {
-    count: options.puzzles,
-    copy_percent: options.copies,
-    max_edits: options.edits,
-    seed: options.seed,
-  })
-
-  chosen = Selection.first(min(options.sample, options.puzzles))
+  var puzzles = take input.puzzles
+  chosen = input.chosen
   sample = Sampler.of(chosen, puzzles.pictures(chosen.ids), threshold)
-  (index, close_counts) = Index.of(puzzles, order, sample)
+  (index, close_counts) = Index.of(puzzles, take input.order, sample)
 
   found = search.find(edit puzzles, index, threshold, search.default_reach)
   print_pairs(puzzles, found.matches, options.draw)
 
   summary = Summary {
-    puzzles: options.puzzles,
-    planted: puzzles.plants.list.size,
+    puzzles: puzzles.count,
     index_bytes: index.size_in_bytes(),
     crowded_buckets: found.crowded_buckets,
     comparisons: found.comparisons,
     pairs: found.matches.size,
     threshold,
     sample: misses.in_sample(chosen, close_counts, found.matches),
-    among_plants: misses.among_plants(puzzles, threshold, found.matches),
+    planted: if options.from is none {
+      tally = misses.among_plants(puzzles, threshold, found.matches)
+      Planted { copies: puzzles.plants.list.size, tally }
+    } else {
+      none
+    },
   }
 
   proof misses.misses_are_the_rest(
@@ -118,11 +168,14 @@ fn run(options: Options) {
 }
 
 fn main() -> u8 {
-  claim run called or cli.report called
+  claim run called or cli.report called or load failed _
+  claim before run(_, input) { load returned input }
+  claim if load failed _ { result == 2 and io.write_stdout never called }
   claim if run failed _ { result == 1 }
 
   options = cli.read<Options>("lookalikes") catch e { return cli.report(e) }
-  run(options) catch e {
+  input = load(options) catch e { return io.report(2, "lookalikes: {e}") }
+  run(options, input) catch e {
     return io.report(1, "lookalikes: the output is incomplete: {e}")
   }
 

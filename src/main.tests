@@ -1,5 +1,5 @@
 // These tests run the real main on a simulated machine.
-import server/scenarios { run_command }
+import server/scenarios { run_command, write_file }
 import ./plain
 
 fn with_tool(scene: fn()) { scenarios.run(main, autostart: false, scene) }
@@ -63,5 +63,90 @@ test "a number that's out of range is refused" with scenarios {
     outcome = run_command(option)
     expect outcome.exit_code == 2 and outcome.stdout == ""
     expect outcome.stderr.contains(option.cut(' ').0)
+  })
+}
+
+const boat = "....#...\n...##...\n..###...\n.####...\n....#...\n########\n.######.\n"
+
+const house = """
+  ....##....
+  ...####...
+  ..######..
+  .########.
+  ##########
+  .#......#.
+  .#.##.#.#.
+  .#.##...#.
+  .#.##...#.
+  .########.
+
+  """
+
+// It has no window.
+const cottage = house.replace(".#.##.#.#.", ".#.##...#.")
+
+fn book_of(puzzles: [(Str, Str)]) -> Text {
+  puzzles.map(((name, rows)) => "puzzle {name}\n{rows}\n").join("")
+}
+
+test "a file's pairs are given by name, in order of place" with scenarios {
+  wider_boat = boat.replace("\n", "..\r\n") + "..........\r\n"
+  text = book_of([("yacht", boat), ("house", house), ("empty-1", "...\n...\n")])
+    + "puzzle Boat_v1.2\r\n{wider_boat}\r\n\npuzzle cottage\n{cottage}puzzle empty-0\n."
+  with_tool(() => {
+    write_file("book.txt", text)
+    outcome = run_command("--from book.txt")
+    expect outcome.exit_code == 0
+    expect outcome.stdout
+      == "yacht Boat_v1.2 100.0% 62/62\nhouse cottage 86.0% 99/115\nempty-1 empty-0 100.0% 0/0\n"
+    expect outcome.stderr.starts_with("puzzles:     6\nindex: ")
+    expect outcome.stderr.ends_with("""
+      pairs:       3 at 75% similarity or more
+      sample:      missed 0 of 3 close pairs, comparing 6 puzzles with all others
+      miss rate:   about 0.0% (measured on all pairs)
+
+      """)
+  })
+}
+
+test "a bad file is refused, with its name and its first fault" with scenarios {
+  with_tool(() => {
+    write_file("book.txt", "puzzle a\n##.\n.##\n\npuzzle b\n##.\n.#\n\npuzzle a\n#\n")
+    write_file("blank.txt", "\n")
+    for (name, why) in [
+      ("book.txt", "line 7: the row's width differs"),
+      ("blank.txt", "it has no puzzles"),
+      ("missing.txt", "no such file"),
+    ] {
+      outcome = run_command("--from {name}")
+      expect outcome.exit_code == 2 and outcome.stdout == ""
+      expect outcome.stderr.contains(name) and outcome.stderr.contains(why)
+    }
+  })
+}
+
+test "--from refuses the options for generating, even at their defaults" with scenarios {
+  option = each("--puzzles 1000000", "--copies 5", "--edits 16")
+  with_tool(() => {
+    write_file("book.txt", "puzzle a\n#")
+    outcome = run_command("--from book.txt {option}")
+    expect outcome.exit_code == 2 and outcome.stdout == ""
+    expect outcome.stderr.contains(option.cut(' ').0)
+  })
+}
+
+// A sample of one has no close pairs if it's the house, and two if it's any of the boats.
+test "the seed draws a file's sample from all of it, and doesn't change the pairs" with scenarios {
+  with_tool(() => {
+    write_file("book.txt", book_of([("house", house), ("a", boat), ("b", boat), ("c", boat)]))
+    var tallies = Set<Text>()
+    for seed in 1..=8 {
+      outcome = run_command("--from book.txt --sample 1 --seed {seed}")
+      expect outcome.stdout == "a b 100.0% 62/62\na c 100.0% 62/62\nb c 100.0% 62/62\n"
+      tallies.add(outcome.stderr.lines()[4].cut(',').0)
+    }
+
+    expect tallies.keys().sorted()
+      == ["sample:      missed 0 of 0 close pairs", "sample:      missed 0 of 2 close pairs"]
   })
 }

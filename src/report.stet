@@ -1,22 +1,23 @@
 // The text of the results.
 import ./catalog { Catalog, Count }
 import ./misses { Sample, Tally }
-import ./pairs { Pair }
 import ./patches { Overlap, Percent }
 import ./picture { Picture, side }
 import ./search { Match }
 
 pub data Summary {
   puzzles: Count,
-  planted: Int,
   index_bytes: Int,
   crowded_buckets: Int,
   comparisons: Int,
   pairs: Int,
   threshold: Percent,
   sample: Sample,
-  among_plants: Tally,
+  // A file has no planted copies.
+  planted: Planted?,
 }
+
+pub data Planted { copies: Int, tally: Tally }
 
 // A line for each pair, and perhaps a drawing of it.
 pub fn pairs_text(puzzles: Catalog, matches: [Match], draw: Bool) -> Text {
@@ -29,7 +30,7 @@ pub fn pairs_text(puzzles: Catalog, matches: [Match], draw: Bool) -> Text {
   pictures = puzzles.pictures(ids)
   var text = ""
   for at, found in matches {
-    text.add(pair_line(found.pair, found.overlap))
+    text.add(pair_line(puzzles, found))
     if draw { text.add(drawing(pictures[2 * at], pictures[2 * at + 1])) }
   }
 
@@ -37,10 +38,13 @@ pub fn pairs_text(puzzles: Catalog, matches: [Match], draw: Bool) -> Text {
 }
 
 // As in "17 523 87.5% 420/480".
-fn pair_line(pair: Pair, overlap: Overlap) -> Text {
+fn pair_line(puzzles: Catalog, found: Match) -> Text {
+  (first, second) = (puzzles.name(found.pair.first), puzzles.name(found.pair.second))
+  overlap = found.overlap
+
   // This rounds down, so that only identical pictures get 100%.
   tenths = if overlap.total == 0 { 1000 } else { 1000 * Int(overlap.shared) / Int(overlap.total) }
-  "{pair.first} {pair.second} {tenths / 10}.{tenths % 10}% {overlap.shared}/{overlap.total}\n"
+  "{first} {second} {tenths / 10}.{tenths % 10}% {overlap.shared}/{overlap.total}\n"
 }
 
 // Draws two pictures side by side, with an arrow between the rows that differ.
@@ -56,18 +60,25 @@ pub fn drawing(left: Picture, right: Picture) -> Text {
 
 pub fn Summary.lines(self) -> List<Text> {
   bytes_each = @index_bytes / @puzzles
-  planted = @planted.with_noun("planted copy", "planted copies")
+  including = if @planted is some(planted) {
+    ", including {planted.copies.with_noun("planted copy", "planted copies")}"
+  } else {
+    ""
+  }
+
   crowded = @crowded_buckets.with_noun("crowded bucket", "crowded buckets")
   sampled = @sample.size.with_noun("puzzle", "puzzles")
-  [
-    "puzzles:     {@puzzles.with_commas()}, including {planted}",
+  var lines: List<Text> = [
+    "puzzles:     {@puzzles.with_commas()}{including}",
     "index:       {bytes_each} bytes a puzzle, with {crowded}",
     "comparisons: {@comparisons.with_commas()}",
     "pairs:       {@pairs.with_commas()} at {@threshold}% similarity or more",
-    "planted:     {misses_text(@among_plants)}",
-    "sample:      {misses_text(@sample.tally)}, comparing {sampled} with all others",
-    "miss rate:   {estimate_text(@sample, @puzzles)}",
   ]
+
+  if @planted is some(planted) { lines.push("planted:     {misses_text(planted.tally)}") }
+  lines.push("sample:      {misses_text(@sample.tally)}, comparing {sampled} with all others")
+  lines.push("miss rate:   {estimate_text(@sample, @puzzles)}")
+  lines
 }
 
 fn misses_text(tally: Tally) -> Text {

@@ -1,4 +1,9 @@
-fn line(shared: u32, total: u32) -> Text { pair_line(Pair.of(7, 3), Overlap { shared, total }) }
+import ./pairs { Pair }
+
+fn line(shared: u32, total: u32) -> Text {
+  puzzles = Catalog.of(List.filled(8, Picture.blank()))
+  pair_line(puzzles, Match { pair: Pair.of(7, 3), overlap: Overlap { shared, total } })
+}
 
 test line {
   420, 480   => "3 7 87.5% 420/480\n"
@@ -70,14 +75,13 @@ test "the printed interval is never surer than the sample allows" (
 test "the summary has each figure in its place" {
   summary = Summary {
     puzzles: 10_000,
-    planted: 500,
     index_bytes: 2_880_096,
     crowded_buckets: 1,
     comparisons: 123_456,
     pairs: 290,
     threshold: 75,
     sample: Sample { size: 2000, tally: Tally { close: 29, missed: 1 }, worth: 29.0 },
-    among_plants: Tally { close: 280, missed: 3 },
+    planted: Planted { copies: 500, tally: Tally { close: 280, missed: 3 } },
   }
 
   expect summary.lines().join("\n") == """
