@@ -96,6 +96,8 @@ pub fn Catalog.of(take pictures: List<Picture>, take labels: List<Label> = []) -
   Catalog { count: pictures.size, plants, changes: Changes.new(), seed: 0, kept: pictures, labels }
 }
 
+pub fn Catalog.ids(self) -> List<u32> { List.filled_by(@count, id => u32(id)) }
+
 // A generated puzzle's name is its number.
 pub fn Catalog.name(self, id: u32) -> Text {
   if @labels.is_empty() { "{id}" } else { @labels[id].name }

@@ -8,10 +8,11 @@ import ./catalog { Catalog, CopyPercent, Count, Edits, Recipe }
 import ./index { Index, check_room_for }
 import ./misses
 import ./patches { Percent }
-import ./report { Planted, Summary }
+import ./report { Listing, Planted, Summary }
 import ./sampler { Sampler }
 import ./search { Match }
 import ./selection { Selection }
+import ./weeding { weed }
 
 // Prints the pairs of nonograms that look alike. It reads them from a file, or else generates them
 // and plants altered copies among them.
@@ -24,6 +25,7 @@ data Options {
   threshold: Percent = 75,  // the least similarity to report, as a percentage
   sample: Size = 2000,      // how many puzzles to compare with all others, for the miss rate
   draw: Bool,               // draw each pair side by side
+  weed: Bool,               // print which puzzles to drop, in place of the pairs
 }
   where from is none or (puzzles is none and copies is none and edits is none),
     "--from can't be used with --puzzles, --copies or --edits"
@@ -64,7 +66,7 @@ fn load(options: Options) -> Input {
 
     count = puzzles.count
     chosen = Selection.at_random(min(options.sample, count), count, options.seed)
-    return Input { puzzles, order: List.filled_by(count, id => u32(id)), chosen }
+    return Input { order: puzzles.ids(), puzzles, chosen }
   }
 
   recipe = options.recipe()
@@ -79,14 +81,34 @@ BadFile is Shown {
   fn text(self) -> LogLine { "{@name}: {@why}" }
 }
 
-fn print_pairs(puzzles: Catalog, matches: [Match], draw: Bool) {
+fn print_pairs(puzzles: Catalog, matches: [Match], listing: Listing, draw: Bool) {
   // A drawing is over a hundred times as long as a line.
   at_once = if draw { 64 } else { 4096 }
   for round in matches.chunks(16 * at_once) {
-    texts =
-      parallel.map(round.chunks(at_once).list(), chunk => report.pairs_text(puzzles, chunk, draw))
+    texts = parallel.map(
+      round.chunks(at_once).list(),
+      chunk => report.pairs_text(puzzles, chunk, listing, draw),
+    )
     for text in texts { io.write_stdout(text) }
   }
+}
+
+// Prints the pairs, or else the puzzles to drop. Returns the puzzles that are left.
+fn print_findings(puzzles: Catalog, matches: [Match], options: Options) -> List<u32> {
+  claim before print_pairs(shown, listed, listing, _) {
+    shown == puzzles and (options.weed or (listing == :pairs and listed == matches))
+  }
+
+  claim if succeeds { print_pairs.calls.size == 1 }
+
+  if not options.weed {
+    print_pairs(puzzles, matches, :pairs, options.draw)
+    return puzzles.ids()
+  }
+
+  weeded = weed(puzzles.count, matches)
+  print_pairs(puzzles, weeded.drops, :drops, options.draw)
+  weeded.kept
 }
 
 // `io.print_error` would ignore a write that fails.
@@ -100,29 +122,29 @@ fn run(options: Options, take input: Input) {
   proved require input.chosen.is_among(input.puzzles.count)
 
   // Every pair is of two different puzzles and meets the threshold, and none is there twice.
-  claim before print_pairs(puzzles, matches, _) {
+  claim before print_findings(puzzles, matches, _) {
     search.are_close(matches, puzzles.gallery(), options.threshold)
       and search.are_ascending(matches)
   }
 
   // Identical puzzles are always caught. So is a close pair that shares a bucket of at most 65.
   // The limit is written out, so that lowering `default_reach` can't weaken this claim.
-  claim before print_pairs(puzzles, matches, _) {
+  claim before print_findings(puzzles, matches, _) {
     search.has_all_twins(matches, puzzles.gallery())
       and search.has_close_neighbors(matches, puzzles.gallery(), options.threshold, reach: 64)
   }
 
   // The sample's misses are those that exhaustive comparison finds.
   claim before print_summary(summary) {
-    any print_pairs(puzzles, matches, _) returned _ {
+    any print_findings(puzzles, matches, _) returned _ {
       summary.sample.is_exhaustive(puzzles.gallery(), old input.chosen, options.threshold, matches)
     }
   }
 
   // That's all of the catalog that was loaded, and it's printed once.
-  claim before print_pairs(puzzles, _, _) { puzzles.gallery() == (old input.puzzles).gallery() }
+  claim before print_findings(puzzles, _, _) { puzzles.gallery() == (old input.puzzles).gallery() }
   claim if succeeds {
-    print_pairs.calls.size == 1 and print_summary.calls.size == 1
+    print_findings.calls.size == 1 and print_summary.calls.size == 1
   }
 
   // It only succeeds if no output was lost, on either stream.
@@ -138,7 +160,7 @@ fn run(options: Options, take input: Input) {
   (index, close_counts) = Index.of(puzzles, take input.order, sample)
 
   found = search.find(edit puzzles, index, threshold, search.default_reach)
-  print_pairs(puzzles, found.matches, options.draw)
+  kept = print_findings(puzzles, found.matches, options)
 
   summary = Summary {
     puzzles: puzzles.count,
@@ -154,6 +176,7 @@ fn run(options: Options, take input: Input) {
     } else {
       none
     },
+    dropped: if options.weed { puzzles.count - kept.size } else { none },
   }
 
   proof misses.misses_are_the_rest(

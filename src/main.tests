@@ -150,3 +150,51 @@ test "the seed draws a file's sample from all of it, and doesn't change the pair
       == ["sample:      missed 0 of 0 close pairs", "sample:      missed 0 of 2 close pairs"]
   })
 }
+
+fn heart(tip: Str) -> Text {
+  ".###..###.\n{"##########\n".repeat(3)}.########.\n..######..\n{tip}\n....##....\n"
+}
+
+test "--weed names the most similar kept puzzle, and the earliest on a tie" with scenarios {
+  text = book_of([
+    ("barn", "..#.##....{house[10..]}"),
+    ("shed", "....##..#.{house[10..]}"),
+    ("right", heart("...#####..")),
+    ("left", heart("..#####...")),
+    ("heart", heart("...####...")),
+    ("house", house),
+  ])
+  with_tool(() => {
+    write_file("book.txt", text)
+    outcome = run_command("--from book.txt --weed --threshold 80")
+    expect outcome.exit_code == 0
+    expect outcome.stdout
+      == "drop heart keep right 80.9% 68/84\ndrop house keep shed 89.7% 105/117\n"
+    expect outcome.stderr.ends_with("\nweeded:      dropped 2, kept 4\n")
+  })
+}
+
+test "--weed --draw has the dropped puzzle on the left, in a blank 30 by 30" with scenarios {
+  var expected = "drop cottage keep house 86.0% 99/115\n"
+  for y in 0..30 {
+    rows = [cottage[..], house[..]].map(grid => {
+      (grid.lines().get(y) else "").pad_end(30, '.').replace("#", "##").replace(".", ". ")
+    })
+
+    gap = if y == 6 { " <-> " } else { "     " }
+    expected.add("{rows[0]}{gap}{rows[1].trim_end()}\n")
+  }
+
+  with_tool(() => {
+    write_file("book.txt", book_of([("house", house), ("cottage", cottage)]))
+    outcome = run_command("--from book.txt --weed --draw")
+    expect outcome.exit_code == 0 and outcome.stdout == "{expected}\n"
+  })
+}
+
+test "--weed gives a generated catalog's puzzles by number" with scenarios {
+  with_tool(() => {
+    expect run_command("--puzzles 2 --copies 50 --edits 3 --weed").stdout
+      == "drop 1 keep 0 91.9% 364/396\n"
+  })
+}

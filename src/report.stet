@@ -1,6 +1,7 @@
 // The text of the results.
 import ./catalog { Catalog, Count }
 import ./misses { Sample, Tally }
+import ./pairs { Pair }
 import ./patches { Overlap, Percent }
 import ./picture { Picture, side }
 import ./search { Match }
@@ -15,36 +16,49 @@ pub data Summary {
   sample: Sample,
   // A file has no planted copies.
   planted: Planted?,
+  // How many puzzles were dropped, if the catalog was weeded.
+  dropped: Size? = none,
 }
 
 pub data Planted { copies: Int, tally: Tally }
 
-// A line for each pair, and perhaps a drawing of it.
-pub fn pairs_text(puzzles: Catalog, matches: [Match], draw: Bool) -> Text {
-  ids = if draw {
-    matches.flat_map(found => [found.pair.first, found.pair.second])
-  } else {
-    []
+// How matches are listed: as pairs, or as puzzles to drop.
+pub type Listing = pairs | drops
+
+// A match's puzzles, from left to right.
+fn Listing.sides(self, pair: Pair) -> [u32; 2] {
+  match self {
+    :pairs => [pair.first, pair.second]
+    :drops => [pair.second, pair.first]
   }
+}
+
+// A line for each pair, and perhaps a drawing of it.
+pub fn pairs_text(puzzles: Catalog, matches: [Match], listing: Listing, draw: Bool) -> Text {
+  ids = if draw { matches.flat_map(found => listing.sides(found.pair).list()) } else { [] }
 
   pictures = puzzles.pictures(ids)
   var text = ""
   for at, found in matches {
-    text.add(pair_line(puzzles, found))
+    text.add(pair_line(puzzles, found, listing))
     if draw { text.add(drawing(pictures[2 * at], pictures[2 * at + 1])) }
   }
 
   text
 }
 
-// As in "17 523 87.5% 420/480".
-fn pair_line(puzzles: Catalog, found: Match) -> Text {
-  (first, second) = (puzzles.name(found.pair.first), puzzles.name(found.pair.second))
-  overlap = found.overlap
+// As in "17 523 87.5% 420/480", or "drop 523 keep 17 87.5% 420/480".
+fn pair_line(puzzles: Catalog, found: Match, listing: Listing) -> Text {
+  sides = listing.sides(found.pair)
+  (left, right, overlap) = (puzzles.name(sides[0]), puzzles.name(sides[1]), found.overlap)
 
   // This rounds down, so that only identical pictures get 100%.
   tenths = if overlap.total == 0 { 1000 } else { 1000 * Int(overlap.shared) / Int(overlap.total) }
-  "{first} {second} {tenths / 10}.{tenths % 10}% {overlap.shared}/{overlap.total}\n"
+  similarity = "{tenths / 10}.{tenths % 10}% {overlap.shared}/{overlap.total}"
+  match listing {
+    :pairs => "{left} {right} {similarity}\n"
+    :drops => "drop {left} keep {right} {similarity}\n"
+  }
 }
 
 // Draws two pictures side by side, with an arrow between the rows that differ.
@@ -78,6 +92,12 @@ pub fn Summary.lines(self) -> List<Text> {
   if @planted is some(planted) { lines.push("planted:     {misses_text(planted.tally)}") }
   lines.push("sample:      {misses_text(@sample.tally)}, comparing {sampled} with all others")
   lines.push("miss rate:   {estimate_text(@sample, @puzzles)}")
+  if @dropped is some(dropped) {
+    lines.push(
+      "weeded:      dropped {dropped.with_commas()}, kept {(@puzzles - dropped).with_commas()}"
+    )
+  }
+
   lines
 }
 

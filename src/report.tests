@@ -2,7 +2,7 @@ import ./pairs { Pair }
 
 fn line(shared: u32, total: u32) -> Text {
   puzzles = Catalog.of(List.filled(8, Picture.blank()))
-  pair_line(puzzles, Match { pair: Pair.of(7, 3), overlap: Overlap { shared, total } })
+  pair_line(puzzles, Match { pair: Pair.of(7, 3), overlap: Overlap { shared, total } }, :pairs)
 }
 
 test line {
@@ -93,4 +93,6 @@ test "the summary has each figure in its place" {
     sample:      missed 1 of 29 close pairs, comparing 2,000 puzzles with all others
     miss rate:   about 3.4% (0.6% to 17.2%, with 95% confidence)
     """
+  expect Summary { ..summary, dropped: 1200 }.lines()
+    == summary.lines() + ["weeded:      dropped 1,200, kept 8,800"]
 }
