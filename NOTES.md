@@ -29,4 +29,6 @@ These hold for a file as they do for a generated catalog.
 - Two grids of different sizes are identical if they differ only by paper at the right and the bottom. Each is saved at its own size.
 - `--from` refuses `--puzzles`, `--copies` and `--edits` even at their default values.
 - With `--weed`, the summary still counts every pair that the search found.
+- `--save` follows a link, and refuses what it can't replace whole, such as a pipe or a device. If two runs save to one file, the last wins.
+- Once the `--save` file has been replaced, the run succeeds. If its folder then can't be synced, there's a warning, as a power cut could still bring back the old file. So could one just after a save through a link to another folder.
 - The exit code is 0 whether or not there are pairs, 2 for a bad option or a bad `--from` file, 1 if the output, the summary or the `--save` file couldn't be written, and 102 if memory runs out, unless the system kills the run first. If the system refuses the memory for a generated catalog's index, that's 102 at once.

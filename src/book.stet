@@ -1,5 +1,7 @@
 // A catalog as a text file. Each puzzle is a line `puzzle NAME`, and then its rows.
+import file_changes
 import io
+import parallel
 import ./catalog { Catalog }
 import ./label { Label, Name, max_name_size }
 import ./picture { Picture, Row, side }
@@ -115,4 +117,49 @@ fn parse_row(cells: [u8]) -> Row {
   var row: Row = 0
   for x, cell in cells { row |= u32(cell == '#') << x }
   row
+}
+
+// A core spells out this many puzzles at a time.
+const puzzles_at_once = 256
+
+// Replaces the file with these puzzles, or else fails and leaves it as it was.
+pub fn save(path: Path, puzzles: Catalog, ids: [u32]) {
+  // A durable save can fail after it has replaced the file, so its two syncs are made here instead.
+  file_changes.save_by_writer(path, durable: false, out => {
+    for round in ids.chunks(16 * puzzles_at_once) {
+      texts = parallel.map(round.chunks(puzzles_at_once).list(), chunk => text_of(puzzles, chunk))
+      for text in texts { out.add(text) }
+    }
+
+    out.sync()
+  })
+
+  io.sync_parent(path) catch e {
+    Log.line("lookalikes: the puzzles are saved, but a power cut could undo that: {e}")
+  }
+}
+
+fn text_of(puzzles: Catalog, ids: [u32]) -> List<u8> {
+  var text = List<u8>()
+  for at, picture in puzzles.pictures(ids) {
+    Label { name, width, height } = puzzles.label(ids[at])
+    text.extend("{heading}{name}\n")
+    for row in picture.rows[..height] {
+      text.extend(cells_of(row)[..width])
+      text.push('\n')
+    }
+
+    text.push('\n')
+  }
+
+  text
+}
+
+fn cells_of(row: Row) -> [u8; side] {
+  var cells: [u8; side] = ['.'; side]
+  for x in 0..side {
+    cells[x] = if (row >> x) & 1 == 1 { '#' } else { '.' }
+  }
+
+  cells
 }

@@ -75,3 +75,29 @@ test "any byte that the format doesn't have is refused at its own line" {
 
   panic("it was accepted")
 }
+
+test "saved puzzles read back with the same names, sizes and cells" (
+  drawn: List<(Picture, u8, u8)>,
+) {
+  var pictures: List<Picture> = [plain.solid()]
+  var labels: List<Label> = [Label { name: "puzzle", width: side, height: side }]
+  for at, (whole, across, down) in drawn {
+    (width, height) = (across % side + 1, down % side + 1)
+    var picture = Picture.blank()
+    for y in 0..Int(height) { picture.rows[y] = whole.rows[y] % (u32(1) << Int(width)) }
+    pictures.push(picture)
+    labels.push(Label { name: "{at}".pad_start(down % 65, '.'), width, height })
+  }
+
+  puzzles = Catalog.of(pictures, labels)
+  save("book", puzzles, puzzles.ids())
+  expect read("book") == puzzles
+}
+
+test "so does a generated catalog that takes several rounds to save" {
+  (puzzles, _) =
+    catalog.generate(catalog.Recipe { count: 4400, copy_percent: 20, max_edits: 9, seed: 1 })
+  save("book", puzzles, puzzles.ids())
+  labels = puzzles.ids().map(id => Label { name: "{id}", width: 30, height: 30 })
+  expect read("book") == Catalog.of(puzzles.all_pictures(), labels)
+}

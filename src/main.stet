@@ -17,20 +17,21 @@ import ./weeding { weed }
 // Prints the pairs of nonograms that look alike. It reads them from a file, or else generates them
 // and plants altered copies among them.
 data Options {
-  from: cli.File?,          // read the puzzles from this file
-  puzzles: Count?,          // how many puzzles to generate (1000000 by default)
-  copies: CopyPercent?,     // what percentage of them are planted copies (5 by default)
-  edits: Edits?,            // the most cells to flip in a copy (16 by default)
-  seed: u64 = 1,            // which catalog to generate, or which sample to draw from a file
+  from: cli.File?,  // read the puzzles from this file
+  puzzles: Count?,  // how many puzzles to generate (1000000 by default)
+  copies: CopyPercent?,  // what percentage of them are planted copies (5 by default)
+  edits: Edits?,  // the most cells to flip in a copy (16 by default)
+  seed: u64 = 1,  // which catalog to generate, or which sample to draw from a file
   threshold: Percent = 75,  // the least similarity to report, as a percentage
-  sample: Size = 2000,      // how many puzzles to compare with all others, for the miss rate
-  draw: Bool,               // draw each pair side by side
-  weed: Bool,               // print which puzzles to drop, in place of the pairs
+  sample: Size = 2000,  // how many puzzles to compare with all others, for the miss rate
+  draw: Bool,  // draw each pair side by side
+  weed: Bool,  // print which puzzles to drop, in place of the pairs
+  save: cli.File?,  // write the puzzles to this file, or with --weed only those that are kept
 }
   where from is none or (puzzles is none and copies is none and edits is none),
     "--from can't be used with --puzzles, --copies or --edits"
 
-Options is cli.Cli { from as "--from FILE" }
+Options is cli.Cli { from as "--from FILE", save as "--save FILE" }
 
 fn Options.recipe(self) -> Recipe {
   Recipe {
@@ -188,7 +189,12 @@ fn run(options: Options, take input: Input) {
     found.matches,
   )
   print_summary(summary)
+  if options.save is some(file) {
+    book.save(file.path(), puzzles, kept) catch cause { fail Unsaved { cause } }
+  }
 }
+
+type Unsaved { cause: io.Error }
 
 fn main() -> u8 {
   claim run called or cli.report called or load failed _
@@ -199,7 +205,10 @@ fn main() -> u8 {
   options = cli.read<Options>("lookalikes") catch e { return cli.report(e) }
   input = load(options) catch e { return io.report(2, "lookalikes: {e}") }
   run(options, input) catch e {
-    return io.report(1, "lookalikes: the output is incomplete: {e}")
+    return match e {
+      io.Error(cause) => io.report(1, "lookalikes: the output is incomplete: {cause}")
+      Unsaved(unsaved) => io.report(1, "lookalikes: the puzzles couldn't be saved: {unsaved.cause}")
+    }
   }
 
   0

@@ -1,5 +1,6 @@
 // These tests run the real main on a simulated machine.
-import server/scenarios { run_command, write_file }
+import sim
+import server/scenarios { check_all_or_nothing, read_file, run_command, start_command, write_file }
 import ./plain
 
 fn with_tool(scene: fn()) { scenarios.run(main, autostart: false, scene) }
@@ -196,5 +197,96 @@ test "--weed gives a generated catalog's puzzles by number" with scenarios {
   with_tool(() => {
     expect run_command("--puzzles 2 --copies 50 --edits 3 --weed").stdout
       == "drop 1 keep 0 91.9% 364/396\n"
+  })
+}
+
+test "a file can be weeded in place" with scenarios {
+  with_chimney = cottage.replace("...####...", "...#####..")
+  text = book_of([
+    ("house", house),
+    ("house-2", cottage),
+    ("house-3", with_chimney),
+    ("boat", boat),
+    ("boat-2", boat),
+    ("boat-3", boat),
+  ])
+  with_tool(() => {
+    write_file("book.txt", text)
+    outcome = run_command("--from book.txt --weed --save book.txt")
+    expect outcome.exit_code == 0 and outcome.stderr.contains("dropped 3, kept 3")
+    expect outcome.stdout == """
+      drop house-2 keep house 86.0% 99/115
+      drop boat-2 keep boat 100.0% 62/62
+      drop boat-3 keep boat 100.0% 62/62
+
+      """
+    expect read_file("book.txt")
+      == book_of([("house", house), ("house-3", with_chimney), ("boat", boat)])
+    expect run_command("--from book.txt --threshold 65").stdout == "house house-3 73.9% 91/123\n"
+  })
+}
+
+test "without --weed, every puzzle is saved, in the standard form" with scenarios {
+  with_tool(() => {
+    write_file("book.txt", "\r\npuzzle b\r\n#.\r\n\r\n..\r\npuzzle a\n#")
+    expect run_command("--from book.txt --save copy.txt").exit_code == 0
+    expect read_file("copy.txt") == "puzzle b\n#.\n..\n\npuzzle a\n#\n\n"
+  })
+}
+
+test "a generated puzzle is saved under its number" with scenarios {
+  with_tool(() => {
+    expect run_command("--puzzles 2 --copies 50 --edits 3 --save made.txt").stdout
+      == "0 1 91.9% 364/396\n"
+    expect run_command("--from made.txt --weed").stdout == "drop 1 keep 0 91.9% 364/396\n"
+  })
+}
+
+const twins = "puzzle a\n#\npuzzle b\n#\n"
+const weed_in_place = "--from book.txt --weed --save book.txt"
+
+test "nothing is saved after a bad file or lost output, and a failed save exits with 1"
+    with scenarios {
+  with_tool(() => {
+    write_file("book.txt", twins)
+    write_file("bad.txt", "puzzle a\n#\npuzzle b")
+    expect run_command("--from bad.txt --save book.txt").exit_code == 2
+
+    process = start_command(weed_in_place)
+    process.close_output()
+    expect process.wait_for_exit(1m) == 1
+    expect read_file("book.txt") == twins
+
+    outcome = run_command("--from book.txt --save nowhere/book.txt")
+    expect outcome.exit_code == 1 and outcome.stderr.contains("nowhere/book.txt")
+  })
+}
+
+// Disk errors are left to the next test. This check would have the run fail if the folder can't be
+// synced, but by then the file has been replaced, and a run that fails mustn't have done that.
+test "after a kill or a power cut, the saved file is the old one or the new one" with scenarios {
+  with_tool(() => {
+    write_file("book.txt", twins)
+    check_all_or_nothing(weed_in_place, except: [:error])
+  })
+}
+
+test "wherever the disk fails, the exit code says whether the file was replaced" with scenarios {
+  changes_before = each(0..10)
+  with_tool(() => {
+    write_file("book.txt", twins)
+    scenarios.main_host().edit_disk(disk => { disk.failing_changes = [changes_before] })
+    outcome = run_command(weed_in_place)
+    expect (outcome.exit_code, read_file("book.txt")) == (1, twins)
+      or (outcome.exit_code, read_file("book.txt")) == (0, "puzzle a\n#\n\n")
+  })
+}
+
+test "a disk that fills up partway leaves the old file" with scenarios {
+  room = each(0, 5, 11)
+  with_tool(() => {
+    write_file("book.txt", twins)
+    scenarios.main_host().edit_disk(disk => { disk.free_bytes = room })
+    expect run_command(weed_in_place).exit_code == 1 and read_file("book.txt") == twins
   })
 }

@@ -42,6 +42,7 @@ if [ -w /dev/full ]; then
   [ "$code" -eq 1 ] || fail "lost output gave exit code $code"
 
   code=0
-  "$PROGRAM" --puzzles 1000 > pairs 2> /dev/full || code=$?
+  "$PROGRAM" --puzzles 1000 --save saved > pairs 2> /dev/full || code=$?
   [ "$code" -eq 1 ] || fail "a lost summary gave exit code $code"
+  [ ! -e saved ] || fail "a run that lost its summary still saved its puzzles"
 fi
