@@ -141,7 +141,7 @@ test "the seed draws a file's sample from all of it, and doesn't change the pair
   with_tool(() => {
     write_file("book.txt", book_of([("house", house), ("a", boat), ("b", boat), ("c", boat)]))
     var tallies = Set<Text>()
-    for seed in 1..=8 {
+    for seed in 1..=30 {
       outcome = run_command("--from book.txt --sample 1 --seed {seed}")
       expect outcome.stdout == "a b 100.0% 62/62\na c 100.0% 62/62\nb c 100.0% 62/62\n"
       tallies.add(outcome.stderr.lines()[4].cut(',').0)

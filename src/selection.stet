@@ -45,7 +45,8 @@ pub fn Selection.at_random(size: Size, count: Size, seed: u64) -> Selection {
   require size <= count
   claim result.ids.size == size and result.is_among(count)
 
-  var rng = random.new(seed)
+  // The file may have been generated from this seed, with any of the streams up to `max_puzzles`.
+  var rng = random.stream(seed, max_puzzles + 1)
   Selection.of(rng.sample(List.filled_by(count, id => u32(id)), size))
 }
 
@@ -76,4 +77,12 @@ test "each part of a catalog is drawn about as often" {
   }
 
   expect tenths.all(count => 900 < count < 1100)
+}
+
+// A tenth of these puzzles are a copy or its original.
+test "the seed that generated a catalog doesn't draw its planted copies more often" {
+  recipe = catalog.Recipe { count: 2000, copy_percent: 5, max_edits: 0, seed: each(1, 2) }
+  planted =
+    catalog.generate(recipe).0.plants.list.flat_map(plant => [plant.original, plant.altered])
+  expect Selection.at_random(100, recipe.count, recipe.seed).ids.count(id => planted.has(id)) < 20
 }
