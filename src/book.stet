@@ -88,7 +88,7 @@ fn Parser.start_puzzle(edit self, spelling: [u8]) {
 
 fn Parser.add_row(edit self, line: [u8]) {
   edit draft = @draft else fail Malformed.at_line(@line_number, :no_heading)
-  if line.any(cell => cell is not '#' | '.') { fail Malformed.at_line(@line_number, :bad_cell) }
+  if not are_cells(line) { fail Malformed.at_line(@line_number, :bad_cell) }
   if line.size > side { fail Malformed.at_line(@line_number, :too_wide) }
   if draft.height == side { fail Malformed.at_line(@line_number, :too_tall) }
   if draft.height > 0 and line.size != draft.width { fail Malformed.at_line(@line_number, :ragged) }
@@ -109,6 +109,11 @@ fn Parser.finish(take self) -> Catalog {
   @end_puzzle()
   if @pictures.is_empty() { fail Malformed.no_puzzles }
   Catalog.of(take @pictures, take @labels)
+}
+
+// Counting takes no branch on a cell, which would often be mispredicted.
+fn are_cells(line: [u8]) -> Bool {
+  line.count(byte => byte == '#') + line.count(byte => byte == '.') == line.size
 }
 
 fn parse_row(cells: [u8]) -> Row {
