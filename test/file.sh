@@ -1,0 +1,43 @@
+#!/bin/sh
+# Has the built program, $PROGRAM, save a million puzzles, and then weed that file in place.
+set -eu
+trap 'rm -f book' EXIT
+
+fail() {
+  echo "$1"
+  cat summary
+  exit 1
+}
+
+"$PROGRAM" --weed --save book > generated_drops 2> summary
+kept=$(cksum < book)
+"$PROGRAM" --save book > pairs 2> summary
+size=$(wc -c < book)
+
+# It takes a few seconds. The limit leaves room for a slow and busy machine.
+/usr/bin/time -f %M -o peak_kb timeout 240 "$PROGRAM" --from book --weed --save book \
+  > drops 2> summary || fail "the run failed, or took minutes"
+[ $((1024 * $(cat peak_kb))) -lt "$size" ] || fail "it took $(cat peak_kb) KB, more than the file"
+cmp drops generated_drops || fail "the file isn't weeded as the generated catalog is"
+[ "$(cksum < book)" = "$kept" ] || fail "the kept puzzles changed on their way through the file"
+
+grep '^puzzle ' book > names
+[ $(($(wc -l < names) + $(wc -l < drops))) -eq 1000000 ] || fail "a puzzle was lost"
+awk -F '[ /]' '
+  FILENAME == "names" { kept[$2] }
+  FILENAME == "pairs" && $1 in kept && $2 in kept { exit 1 }
+  FILENAME == "drops" && ($2 in kept || !($4 in kept) || 100 * $6 < 75 * $7) { exit 1 }
+' names pairs drops || fail "a pair was kept, or a puzzle was dropped wrongly"
+
+# These puzzles are so small and alike that many buckets are crowded.
+awk 'BEGIN {
+  for (n = 0; n < 3000; n++) {
+    print "puzzle p" n "\n#.##..#.#.##\n.##.#.##..#.\n##..#..###.#\n#.#.##.#..##"
+    for (x = 0; x < 12; x++) printf "%s", int(n * 37 % 2048 / 2 ^ x) % 2 ? "#" : "."
+    print ""
+  }
+}' > crowd
+"$PROGRAM" --from crowd --sample 3000 > pairs 2> summary
+! grep -q 'with 0 crowded' summary || fail "no bucket was crowded, so that case wasn't tried"
+[ "$(grep -c ' 100.0% ' pairs)" -eq 952 ] || fail "an identical puzzle wasn't caught"
+STET_CORES=1 "$PROGRAM" --from crowd --sample 7 --seed 9 2> summary | cmp - pairs
