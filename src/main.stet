@@ -96,6 +96,8 @@ fn print_pairs(puzzles: Catalog, matches: [Match], listing: Listing, draw: Bool)
 
 // Prints the pairs, or else the puzzles to drop. Returns the puzzles that are left.
 fn print_findings(puzzles: Catalog, matches: [Match], options: Options) -> List<u32> {
+  proved require search.are_close(matches, puzzles.gallery(), options.threshold),
+    search.are_ascending(matches)
   claim before print_pairs(shown, listed, listing, _) {
     shown == puzzles and (options.weed or (listing == :pairs and listed == matches))
   }
@@ -120,7 +122,8 @@ fn print_summary(summary: Summary) {
 }
 
 fn run(options: Options, take input: Input) {
-  proved require input.chosen.is_among(input.puzzles.count)
+  proved require input.chosen.ids.size <= input.puzzles.count,
+    input.chosen.is_among(input.puzzles.count)
 
   // Every pair is of two different puzzles and meets the threshold, and none is there twice.
   claim before print_findings(puzzles, matches, _) {
