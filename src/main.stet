@@ -97,12 +97,29 @@ fn print_pairs(puzzles: Catalog, matches: [Match], listing: Listing, draw: Bool)
 // Prints the pairs, or else the puzzles to drop. Returns the puzzles that are left.
 fn print_findings(puzzles: Catalog, matches: [Match], options: Options) -> List<u32> {
   proved require search.are_close(matches, puzzles.gallery(), options.threshold),
-    search.are_ascending(matches)
+    search.are_ascending(matches),
+    search.has_all_twins(matches, puzzles.gallery())
   claim before print_pairs(shown, listed, listing, _) {
     shown == puzzles and (options.weed or (listing == :pairs and listed == matches))
   }
 
   claim if succeeds { print_pairs.calls.size == 1 }
+  claim if succeeds and not options.weed {
+    result.size == puzzles.count and every at, id in result { id == at }
+  }
+
+  // Each puzzle that isn't kept is printed, with a kept one that it really meets the threshold
+  // with.
+  claim if succeeds and options.weed {
+    any print_pairs(_, drops, listing, _) returned _ {
+      listing == :drops
+        and weeding.is_split(puzzles.count, result, drops)
+        and weeding.are_best(drops, result, matches)
+        and search.are_close(drops, puzzles.gallery(), options.threshold)
+    }
+  }
+
+  claim if succeeds and options.weed { weeding.are_unlike(result, puzzles.gallery(), matches) }
 
   if not options.weed {
     print_pairs(puzzles, matches, :pairs, options.draw)

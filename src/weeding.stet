@@ -1,17 +1,74 @@
 // Chooses which puzzles to drop.
 import ./patches { Overlap }
-import ./search { Match, are_ascending }
+import ./picture { Picture }
+import ./search { Match, are_ascending, reports }
 
 // Both are in the catalog's order. A drop's second puzzle is dropped in favor of its first.
 pub data Weeding { kept: List<u32>, drops: List<Match> }
+
+// Each puzzle is either kept or dropped, once and in order.
+pub spec fn is_split(count: Int, kept: [u32], drops: [Match]) -> Bool {
+  (every id in 0..count {
+    (any one in kept { one == id }) != (any drop in drops { drop.pair.second == id })
+  })
+    and (every id in kept { id < count })
+    and (every at in 1..kept.size { kept[at - 1] < kept[at] })
+    and every at in 1..drops.size { drops[at - 1].pair.second < drops[at].pair.second }
+}
+
+// Each drop is a match with a kept puzzle, and no other such match has a better right.
+pub spec fn are_best(drops: [Match], kept: [u32], matches: [Match]) -> Bool {
+  every drop in drops {
+    matches.has(drop) and kept.has(drop.pair.first) and every rival in matches {
+      if rival.pair.second == drop.pair.second and kept.has(rival.pair.first) { wins(drop, rival) }
+    }
+  }
+}
+
+// The greater fraction wins, and the earlier puzzle on a tie.
+spec fn wins(a: Match, b: Match) -> Bool {
+  ((a_shared, a_total), (b_shared, b_total)) = (fraction(a.overlap), fraction(b.overlap))
+  a_shared * b_total > b_shared * a_total
+    or (a_shared * b_total == b_shared * a_total and a.pair.first <= b.pair.first)
+}
+
+// No two of the kept puzzles are identical, or a match.
+pub spec fn are_unlike(kept: [u32], pictures: [Picture], matches: [Match]) -> Bool {
+  every second in kept {
+    second < pictures.size and every first in kept {
+      if first < second {
+        pictures[first] != pictures[second] and not reports(matches, first, second)
+      }
+    }
+  }
+}
 
 // Drops each puzzle that's paired with an earlier one that's kept.
 pub fn weed(count: Size, matches: [Match]) -> Weeding {
   proved require are_ascending(matches),
     every found in matches { found.pair.first < found.pair.second < count }
+  claim is_split(count, result.kept, result.drops)
+  claim are_best(result.drops, result.kept, matches)
+  claim every found in matches {
+    not (result.kept.has(found.pair.first) and result.kept.has(found.pair.second))
+  }
 
+  reasons = reasons_to_drop(count, matches)
   var kept = List<u32>(), drops = List<Match>()
-  for id, reason in reasons_to_drop(count, matches) {
+  for id, reason in reasons {
+    invariant every one in kept { one < id and reasons[one] is none }
+    invariant every drop in drops { drop.pair.second < id and reasons[drop.pair.second] == drop }
+    invariant every done in 0..id {
+      if reasons[done] is some(found) {
+        drops.has(found)
+      } else {
+        any one in kept { one == done }
+      }
+    }
+
+    invariant every at in 1..kept.size { kept[at - 1] < kept[at] }
+    invariant every at in 1..drops.size { drops[at - 1].pair.second < drops[at].pair.second }
+
     if reason is some(found) { drops.push(found) } else { kept.push(u32(id)) }
   }
 
@@ -20,12 +77,24 @@ pub fn weed(count: Size, matches: [Match]) -> Weeding {
 
 // Gives each puzzle's closest match with an earlier one that's kept, or the earliest on a tie.
 fn reasons_to_drop(count: Size, matches: [Match]) -> List<Match?> {
+  proved require are_ascending(matches),
+    every found in matches { found.pair.first < found.pair.second < count }
+  claim result.size == count and are_reasons(result, matches)
+
   var reasons: List<Match?> = List.filled(count, none)
-  for found in matches {
+  for at, found in matches {
+    invariant reasons.size == count and are_reasons(reasons, matches[..at])
+
     // The matches ascend, so all that could drop the first puzzle have been seen.
+    prove every done in 0..at { matches[done].pair <= found.pair }
     if reasons[found.pair.first] is not none { continue }
-    if reasons[found.pair.second] is some(best) and not is_closer(found.overlap, best.overlap) {
-      continue
+    if reasons[found.pair.second] is some(best) {
+      if not is_closer(found.overlap, best.overlap) { continue }
+      prove every rival in matches {
+        if wins(best, rival) { wins(found, rival) }
+      } by {
+        winning_chains(found, best, rival)
+      }
     }
 
     reasons[found.pair.second] = found
@@ -34,5 +103,36 @@ fn reasons_to_drop(count: Size, matches: [Match]) -> List<Match?> {
   reasons
 }
 
-// A blank picture's 0/0 is only ever compared with another, and that's a tie.
-fn is_closer(a: Overlap, b: Overlap) -> Bool { u64(a.shared) * b.total > u64(b.shared) * a.total }
+// A puzzle has a reason just if it has a match with one that has none, and that's the best such.
+spec fn are_reasons(reasons: [Match?], matches: [Match]) -> Bool {
+  require every found in matches { found.pair.first < found.pair.second < reasons.size }
+
+  (every id, reason in reasons {
+    if reason is some(found) {
+      matches.has(found) and found.pair.second == id and reasons[found.pair.first] is none
+    }
+  })
+    and every rival in matches {
+      if reasons[rival.pair.first] is none {
+        reasons[rival.pair.second] is some(best) and wins(best, rival)
+      }
+    }
+}
+
+proof fn winning_chains(a: Match, b: Match, c: Match) {
+  require wins(a, b), wins(b, c)
+  claim wins(a, c)
+}
+
+fn is_closer(a: Overlap, b: Overlap) -> Bool {
+  ((a_shared, a_total), (b_shared, b_total)) = (fraction(a), fraction(b))
+  u64(a_shared) * b_total > u64(b_shared) * a_total
+}
+
+// Two blank pictures have no patches, and are wholly alike.
+fn fraction(overlap: Overlap) -> (u32, u32) {
+  claim result.1 > 0
+    and (overlap.total == 0 or result.0 * overlap.total == overlap.shared * result.1)
+
+  if overlap.total == 0 { (1, 1) } else { (overlap.shared, overlap.total) }
+}
