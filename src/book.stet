@@ -118,9 +118,15 @@ fn are_cells(line: [u8]) -> Bool {
 
 fn parse_row(cells: [u8]) -> Row {
   require cells.size <= side
+  claim every x in 0..32 { has_bit32(result, x) == (x < cells.size and cells[x] == '#') }
 
   var row: Row = 0
-  for x, cell in cells { row |= u32(cell == '#') << x }
+  for x, cell in cells {
+    invariant every done in 0..32 { has_bit32(row, done) == (done < x and cells[done] == '#') }
+
+    row |= u32(cell == '#') << x
+  }
+
   row
 }
 
@@ -161,10 +167,21 @@ fn text_of(puzzles: Catalog, ids: [u32]) -> List<u8> {
 }
 
 fn cells_of(row: Row) -> [u8; side] {
+  claim every x in 0..side {
+    result[x] == if has_bit32(row, x) { '#' } else { '.' }
+  }
+
   var cells: [u8; side] = ['.'; side]
   for x in 0..side {
     cells[x] = if (row >> x) & 1 == 1 { '#' } else { '.' }
   }
 
   cells
+}
+
+pub proof fn cells_read_back(row: Row, width: Size) {
+  require width <= side
+  claim every x in 0..width {
+    has_bit32(parse_row(cells_of(row)[..width]), x) == has_bit32(row, x)
+  }
 }

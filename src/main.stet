@@ -174,6 +174,19 @@ fn run(options: Options, take input: Input) {
     Stderr.write returned :done and not Stderr.write returned :failed(_)
   }
 
+  // What's left is saved, only after all the output, and the run can't fail once that's done.
+  claim before book.save(_, puzzles, ids) {
+    puzzles.gallery() == (old input.puzzles).gallery()
+      and print_summary returned _
+      and any print_findings(_, _, given) returned left {
+        given.weed == options.weed and ids == left
+      }
+  }
+
+  claim if succeeds and options.save is not none { book.save returned _ }
+  claim if fails { book.save never returned _ }
+  claim never uses files except [book.save]
+
   threshold = options.threshold
   var puzzles = take input.puzzles
   chosen = input.chosen
