@@ -1,7 +1,7 @@
 # Notes
 
 ## Open questions
-None.
+- Can a real catalog have thousands of copies of one picture, such as a blank placeholder? Weeding works from the search's pairs, and n identical puzzles make n(n - 1)/2 of them. With 5,000 among a million, a run takes 1.1 GB, which is more than the file's size and so breaks rule 7. Avoiding that would take a search that groups identical puzzles, and no longer lists their pairs.
 
 ## Rules that must always hold
 These hold for a file as they do for a generated catalog.

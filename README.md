@@ -1,6 +1,6 @@
 # Nonogram Lookalike Finder
 
-Generates a million 30 by 30 nonograms, plants lightly altered copies among them, and prints the pairs that look alike. That takes about 0.5 seconds on four cores with AVX-512, and three million take about 1.5. Without AVX-512 it takes about 1.6 times as long.
+Generates a million 30 by 30 nonograms, plants lightly altered copies among them, and prints the pairs that look alike. That takes about 0.5 seconds on four cores with AVX-512, and three million take about 1.5. Without AVX-512 it takes about 1.6 times as long. It can also weed a catalog of your own.
 
     stet build -o tmp/lookalikes
     tmp/lookalikes > tmp/pairs.txt
@@ -17,7 +17,32 @@ Each line of output is a pair: the two puzzles' numbers, their similarity, and t
     sample:      missed 3 of 88 close pairs, comparing 2,000 puzzles with all others
     miss rate:   about 3.4% (1.1% to 9.6%, with 95% confidence)
 
-The miss rate comes from the sample alone, and a larger `--sample` sharpens it. This one was unlucky: seeds 2 to 21 average 0.5%, as the planted copies do. The bands suit a `--threshold` of 75 or more, and at 50 they miss about two thirds of the pairs.
+The miss rate comes from the sample alone, and a larger `--sample` sharpens it. This one was unlucky: seeds 2 to 21 average 0.5%, as the planted copies do. If the sample is the whole catalog, the rate is measured on all pairs, and has no interval.
+
+## Weeding your own catalog
+    tmp/lookalikes --from book.txt --weed --save book.txt
+
+**`--from FILE`** reads the puzzles, and the output then gives their names. Each is a line `puzzle NAME`, and then 1 to 30 rows of `#` (ink) and `.` (paper), all of one width from 1 to 30:
+
+    puzzle small-boat
+    ..#..
+    #####
+    .###.
+
+A name is 1 to 64 ASCII letters, digits, `-`, `_` or `.`, and no two are the same (case counts). Empty lines are ignored, and lines end in LF or CR LF. A smaller grid is compared and drawn at the top left of a blank 30 by 30. `--seed` draws the sample from the whole file, and `--puzzles`, `--copies` and `--edits` are refused. A bad file exits with 2, and the message gives its first line at fault.
+
+**`--weed`** prints what to drop, as in `drop cat-2 keep cat 91.9% 364/396`. Going in order, it drops each puzzle that the search paired with an earlier one that's kept. The line names the most similar of those, or the earliest on a tie. `--draw` has the dropped one on the left.
+
+**`--save FILE`** writes the puzzles in the same form, or with `--weed` just the kept ones. It's written last, and replaced whole or not at all. Both options work on a generated catalog too, whose names are its numbers.
+
+A million of the generated pictures make a file of 945 MB, which is read, weeded and saved in about 4 seconds and 350 MB. A million of random noise, with the longest names, take about 7 seconds and 570 MB.
+
+## Limits
+- Shifted, mirrored and inverted pictures aren't lookalikes. They're neither reported nor counted as misses.
+- The default threshold is 75, and the bands are fixed to suit it. They miss about 4% of the pairs from 75% to 76%, and two thirds of all pairs at `--threshold 50`. Weeding can keep both puzzles of a missed pair.
+- Solutions aren't checked for uniqueness.
+- The index's budget of a few hundred bytes a puzzle doesn't cover working memory.
+- Every pair is held in memory, even with `--weed`. Adding 5,000 identical puzzles to that file of a million makes 12 million pairs, which take about 14 seconds and 1.1 GB.
 
 ## How it works
 | Step | What was chosen | In src/ |
@@ -28,14 +53,16 @@ The miss rate comes from the sample alone, and a larger `--sample` sharpens it. 
 | Signatures | One hash for each patch, the least in each of 192 bins, and 4 bits kept of each. An empty bin borrows from others, in a fixed random order | signature |
 | Buckets | 24 bands of 8 bins. Each band has as many buckets as puzzles. One band at a time, they're split into parts that fit the cache, counted, and packed end to end | homes, index, sorter, buckets |
 | Search | Every pair in a bucket is compared. Their sketches give a bound on their similarity, and unless that rules them out, their pictures are compared exactly. A bucket of more than 65 is crowded: it's sorted by picture, and each puzzle is compared with the next 64 and with all that are identical to it | search, sketch, pairs |
-| Miss rate | The first 2,000 puzzles are compared with all others, without the index. A batch, or a group in it, is passed over only where a bound shows that none of it is close | sampler, misses |
+| Miss rate | The first 2,000 puzzles, or 2,000 drawn at random from a file, are compared with all others, without the index. A batch, or a group in it, is passed over only where a bound shows that none of it is close | selection, sampler, misses |
+| Weeding | One pass over the pairs, in order | weeding |
+| Files | Read a line at a time, keeping each puzzle's name, size and 120 bytes of picture. Saved to a temporary file, which is then renamed | book, label |
 
 For each of a million puzzles, the index has 64 bytes of sketch, 60 for its bucket in each band, and 4 for its number. The 60 grow by 3 each time that the catalog doubles. Sorting the band that's being searched takes 4 more, which the summary leaves out. The whole run peaks at about 145 MB, or 430 MB for three million.
 
 Below a `--threshold` of about 65, sketches rule out less, and the run takes more time and memory. It remembers the pairs that it has compared exactly, and at 53 that brings a million puzzles to about 510 MB. Lower still, it keeps the pictures instead, at 120 bytes each: about 300 MB in all from 50 down to 30, and 1.1 GB at 1, where there are 16 million pairs to print.
 
 ## What's proved
-These hold for any options, in any run that doesn't crash or run out of memory. Similarity is defined a cell at a time, in src/similarity.stet. The first five are claims on `run`, in src/main.stet.
+These hold for any options and either kind of catalog, in any run that doesn't crash or run out of memory. Similarity is defined a cell at a time, in src/similarity.stet. The first five are claims on `run`, in src/main.stet.
 - Every reported pair is of two different puzzles whose own pictures meet the threshold, and its patches are counted rightly.
 - The pairs are in ascending order, and none is reported twice.
 - Any two identical puzzles are reported as a pair, even from a crowded bucket.
@@ -43,7 +70,10 @@ These hold for any options, in any run that doesn't crash or run out of memory. 
 - The sample's counts of close and missed pairs are just those of comparing each sampled puzzle with every other. So the bounds on a batch or a group never pass over a close pair.
 - In each band, each puzzle is in exactly one bucket, once, and its picture alone chooses which (`Index.of`, `Index.load_band`, `Sorter.part`).
 - A puzzle has the same picture whenever it's painted or kept, and whichever others it's painted with (`Catalog.pictures`, `Catalog.paint`).
-- If writing the pairs or the summary fails, the exit code is 1 (`run`, `main`).
+- Weeding either keeps or drops each puzzle, and no two that it keeps are identical or a pair that the search found. A dropped puzzle meets the threshold with the earlier kept one that it's given with. That's the most similar of those it was paired with, and the earliest on a tie (`print_findings`).
+- The puzzles that are handed over to be saved are the kept ones, or all of them without `--weed`. That's only done once the output and the summary are written, and after a save that succeeds the run can't fail (`run`).
+- A row's cells are spelled so that they read back the same (`cells_read_back`).
+- If writing the pairs, the summary or the saved file fails, the exit code is 1. If reading the file fails, it's 2, and no pair is printed (`run`, `main`).
 
 The proofs cover the pairs and the counts that are handed over to be printed, and not their text. They say that a picture or a bucket is always the same, and not that it's a good one: the claims share the hash, the bands, the order of borrowing, and the outlines of ovals and wedges with the code.
 
@@ -59,7 +89,12 @@ Indexes and arithmetic that aren't proved safe are checked too. It isn't proved 
 ## What's only tested
 - That near matches usually share a bucket, and which of them a crowded bucket finds. The signatures and the search are compared with plain versions, and the million-puzzle run has to miss under 1% of its close planted copies.
 - That the catalog follows `--seed`, `--copies` and `--edits`.
-- What the scenes look like, how the copies are planted, and that the first puzzles are a fair sample.
+- What the scenes look like, how the copies are planted, and that the sample is a fair one.
+- Reading a file, and finding its first fault.
+- That a whole saved puzzle reads back with the same name, size and cells.
+- That a save which fails leaves the old file, and that a kill or a power cut leaves the old one or the new one. These are tried on a simulated disk.
+- That `--seed` and `--sample` don't change a file's pairs.
+- That a file of a million puzzles takes less memory than its size, and that a catalog whose index can't fit fails at once.
 - Working out the miss rate and its confidence interval from the sample's counts, and that rounding never narrows the interval.
 - The summary's other figures, including the misses among planted copies and the size of the index.
 - Turning the pairs and the summary into text, and getting the same output on one core as on several.
