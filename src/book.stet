@@ -121,11 +121,7 @@ fn parse_row(cells: [u8]) -> Row {
   claim every x in 0..32 { has_bit32(result, x) == (x < cells.size and cells[x] == '#') }
 
   var row: Row = 0
-  for x, cell in cells {
-    invariant every done in 0..32 { has_bit32(row, done) == (done < x and cells[done] == '#') }
-
-    row |= u32(cell == '#') << x
-  }
+  for x, cell in cells { row |= u32(cell == '#') << x }
 
   row
 }

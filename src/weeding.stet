@@ -83,6 +83,7 @@ fn reasons_to_drop(count: Size, matches: [Match]) -> List<Match?> {
 
   var reasons: List<Match?> = List.filled(count, none)
   for at, found in matches {
+    // The reasons are right for the matches so far.
     invariant reasons.size == count and are_reasons(reasons, matches[..at])
 
     // The matches ascend, so all that could drop the first puzzle have been seen.
@@ -92,8 +93,6 @@ fn reasons_to_drop(count: Size, matches: [Match]) -> List<Match?> {
       if not is_closer(found.overlap, best.overlap) { continue }
       prove every rival in matches {
         if wins(best, rival) { wins(found, rival) }
-      } by {
-        winning_chains(found, best, rival)
       }
     }
 
@@ -117,11 +116,6 @@ spec fn are_reasons(reasons: [Match?], matches: [Match]) -> Bool {
         reasons[rival.pair.second] is some(best) and wins(best, rival)
       }
     }
-}
-
-proof fn winning_chains(a: Match, b: Match, c: Match) {
-  require wins(a, b), wins(b, c)
-  claim wins(a, c)
 }
 
 fn is_closer(a: Overlap, b: Overlap) -> Bool {
