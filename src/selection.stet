@@ -54,7 +54,12 @@ pub spec fn Selection.is_among(self, count: Int) -> Bool {
   every id in @ids { id < count }
 }
 
-pub inline fn Selection.place(self, id: Int) -> u32 { @places.get(id) else unsampled }
+pub inline fn Selection.place(self, id: Int) -> u32 {
+  // A place in the sample is its own puzzle's and no other's, so the rest come after them all.
+  claim every place, own in @ids { (result == place) == (id == own) }
+
+  @places.get(id) else unsampled
+}
 
 // The place that a pair is counted for.
 pub inline fn Selection.place_of_pair(self, pair: Pair) -> u32 {
