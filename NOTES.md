@@ -1,20 +1,22 @@
 # Notes
 
 ## Open questions
-- Can a real catalog have thousands of copies of one picture, such as a blank placeholder? Weeding works from the search's pairs, and n identical puzzles make n(n - 1)/2 of them. With 5,000 among a million, a run takes 1.1 GB, which is more than the file's size and so breaks rule 7. Avoiding that would take a search that groups identical puzzles, and no longer lists their pairs.
+- Should an editor be able to clear two identical puzzles? The ticket for `--cleared` makes no exception for them, but SPEC.md says that they're always caught, and the ticket doesn't name that rule. So rules 2 and 8 win: such a line does nothing, and the pair is still printed, counted under `pairs` and weeded. That also covers a puzzle that was changed into a copy of the other after the two were cleared.
 
 ## Rules that must always hold
 These hold for a file as they do for a generated catalog.
 1. Every reported pair really meets the similarity threshold.
-2. Identical puzzles are always caught, however crowded their buckets are.
+2. Identical puzzles are always caught, however crowded their buckets are, and even if `--cleared` lists them.
 3. Each puzzle sits in exactly one bucket per band.
 4. No pair is reported twice, and no puzzle is paired with itself.
 5. The miss rate is honest: it's measured against exhaustive comparison, and says how little a small sample shows.
 6. The same options give the same pairs, on any number of cores. For a file, neither `--seed` nor `--sample` changes them.
-7. A million puzzles take seconds, and a few hundred bytes of index each at most. A million of 30 by 30 are read, weeded and saved in less memory than the file's size.
-8. After weeding, no two kept puzzles are identical or a pair that the search found, and every dropped puzzle really meets the threshold with the kept one that its line names.
+7. A million puzzles take seconds, and a few hundred bytes of index each at most. A million of 30 by 30 are read, weeded and saved in less memory than the file's size. That isn't met yet where one picture has thousands of copies, which the owner accepts for now as a limit in README.md.
+8. After weeding, no two kept puzzles are identical, or a pair that the search found and that isn't cleared. Every dropped puzzle really meets the threshold with the kept one that its line names.
 9. A saved puzzle reads back with the same name, size and cells.
 10. A run that fails leaves the `--save` file as it was.
+11. Clearing a pair hides no other pair.
+12. The order of the `--cleared` file's lines, and of the two names in a line, makes no difference to the output.
 
 ## Other rules that a user would notice
 - Puzzles are numbered from 0. A catalog has from 1 to 4,294,967,295, since the index keeps a number in 32 bits.
@@ -24,11 +26,13 @@ These hold for a file as they do for a generated catalog.
 - A `--sample` that's larger than the catalog takes all of it. If the sample has no close pairs, as with `--sample 0`, the miss rate is given as unknown. Otherwise, a sample of the whole catalog gives "measured on all pairs" in place of an interval.
 - A generated catalog's sample is its first puzzles, and a file's is drawn from all of it by `--seed`. Each pair that has a sampled puzzle counts once, whichever of the two comes first.
 - The confidence interval is widened where a sampled puzzle has several lookalikes, since those tend to be missed together. Its ends are rounded outward to a tenth of a percent, and the rate to the nearest.
-- A file is read strictly. A byte-order mark, a line of spaces, a space after a name or a row, and a CR with no LF are all malformed.
+- Both kinds of file are read strictly. A byte-order mark, a line of spaces, a space after a name or a row, and a CR with no LF are all malformed.
 - A line whose first word is `puzzle` ends the puzzle before it, even if its own name is bad. So if that puzzle has no rows, it's the one at fault.
 - Two grids of different sizes are identical if they differ only by paper at the right and the bottom. Each is saved at its own size.
 - `--from` refuses `--puzzles`, `--copies` and `--edits` even at their default values.
-- With `--weed`, the summary still counts every pair that the search found.
+- With `--weed`, the summary still counts every pair that the search found, under `pairs` or `cleared`.
+- A cleared pair was found, so it isn't a miss. Clearing changes neither the sample's counts nor the miss rate.
+- A name in the `--cleared` file that no catalog could have is malformed, and not just absent. If both files are bad, the message is about the catalog.
 - `--save` follows a link, and refuses what it can't replace whole, such as a pipe or a device. If two runs save to one file, the last wins.
 - Once the `--save` file has been replaced, the run succeeds. If its folder then can't be synced, there's a warning, as a power cut could still bring back the old file. So could one just after a save through a link to another folder.
-- The exit code is 0 whether or not there are pairs, 2 for a bad option or a bad `--from` file, 1 if the output, the summary or the `--save` file couldn't be written, and 102 if memory runs out, unless the system kills the run first. If the system refuses the memory for a generated catalog's index, that's 102 at once.
+- The exit code is 0 whether or not there are pairs, 2 for a bad option or a bad `--from` or `--cleared` file, 1 if the output, the summary or the `--save` file couldn't be written, and 102 if memory runs out, unless the system kills the run first. If the system refuses the memory for a generated catalog's index, that's 102 at once.
