@@ -4,48 +4,14 @@ import io
 import parallel
 import ./catalog { Catalog }
 import ./label { Label, Name, max_name_size }
+import ./lines { Malformed }
 import ./picture { Picture, Row, side }
-
-pub table Flaw | message: LogLine {
-  no_heading   | "expected `puzzle NAME`"
-  bad_name     | "a name has to be 1 to 64 ASCII letters, digits, `-`, `_` or `.`"
-  same_name    | "an earlier puzzle has the same name"
-  no_rows      | "the puzzle has no rows"
-  bad_cell     | "a row may only have `#` and `.`"
-  too_wide     | "the row has more than 30 cells"
-  too_tall     | "the puzzle has more than 30 rows"
-  ragged       | "the row's width differs from that of the puzzle's first row"
-}
-
-// Lines are numbered from 1.
-pub type Malformed = at_line(Size, Flaw) | no_puzzles
-
-pub Malformed is Shown {
-  fn text(self) -> LogLine {
-    match self {
-      :at_line(number, flaw) => "line {number}: {flaw.message}"
-      :no_puzzles => "it has no puzzles"
-    }
-  }
-}
 
 const heading = "puzzle "
 
-// This counts the line's ending.
-const longest_line = heading.size + max_name_size + 2
-
-// `each_line` won't do. It drops a byte-order mark, and fails at a long line without showing how
-// that starts, which decides whether an earlier line is at fault.
 pub fn read(path: Path) -> Catalog {
-  var input = io.reader(path), parser = Parser {}
-  while input.fill(longest_line) > 0 {
-    // A longer line is cut short, and what's left is still too long for the parser to accept.
-    (line, rest) = input.buffered().first_items(longest_line).cut('\n')
-    is_ended = rest is not none
-    parser.add_line(if is_ended { line.strip_suffix("\r") else line } else { line })
-    input.skip(line.size + Int(is_ended))
-  }
-
+  var parser = Parser {}
+  lines.each_in(path, heading.size + max_name_size, (number, line) => parser.add_line(number, line))
   parser.finish()
 }
 
@@ -66,10 +32,8 @@ type Parser {
   pictures: List<Picture> = [],
 }
 
-fn Parser.add_line(edit self, line: [u8]) {
-  @line_number += 1
-  if line.is_empty() { return }
-
+fn Parser.add_line(edit self, number: Size, line: [u8]) {
+  @line_number = number
   if line.strip_prefix(heading) is some(name) {
     @start_puzzle(name)
   } else if line == heading.trim_end().bytes {

@@ -3,9 +3,10 @@
 import cli
 import io
 import parallel
-import ./book { Malformed }
+import ./book
 import ./catalog { Catalog, CopyPercent, Count, Edits, Recipe }
 import ./index { Index, check_room_for }
+import ./lines { Malformed }
 import ./misses
 import ./patches { Percent }
 import ./report { Listing, Planted, Summary }
