@@ -10,6 +10,7 @@ pub table Flaw | message: LogLine {
   too_wide     | "the row has more than 30 cells"
   too_tall     | "the puzzle has more than 30 rows"
   ragged       | "the row's width differs from that of the puzzle's first row"
+  not_a_pair   | "expected two names, with one space between them"
 }
 
 // Lines are numbered from 1.
