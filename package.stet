@@ -2,6 +2,6 @@ stet 55 sha384:26ddffcae810c9e652173bd82c143449b901fbec22662ef3d37be99e9c436ea6b
 
 // The tool may only use the files that its options name, and not the network or other programs.
 limits src/main.stet
-  may read $--from
+  may read $--from, $--cleared
   may edit $--save
   may run nothing

@@ -3,6 +3,7 @@ import ./catalog { Catalog }
 import ./label { Name, max_name_size }
 import ./lines { Flaw, Malformed }
 import ./pairs { Pair }
+import ./search { Match }
 
 // The list outlives any one catalog, so this keeps just the pairs that are in this one.
 pub fn read(path: Path, puzzles: Catalog) -> Set<Pair> {
@@ -26,4 +27,15 @@ fn names_in(line: [u8]) -> (Name, Name) {
   right = rest else fail Flaw.not_a_pair
   if right.has(' ') { fail Flaw.not_a_pair }
   (first, Name.of(right.utf8_lossy()) else fail Flaw.bad_name)
+}
+
+// Identical puzzles are always caught, so they stay even if they're listed.
+pub fn leave_out(take matches: List<Match>, listed: Set<Pair>, puzzles: Catalog) -> List<Match> {
+  matches.retain(found => not listed.has(found.pair) or are_identical(puzzles, found.pair))
+  matches
+}
+
+fn are_identical(puzzles: Catalog, pair: Pair) -> Bool {
+  pictures = puzzles.pictures([pair.first, pair.second])
+  pictures[0] == pictures[1]
 }

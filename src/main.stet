@@ -5,9 +5,11 @@ import io
 import parallel
 import ./book
 import ./catalog { Catalog, CopyPercent, Count, Edits, Recipe }
+import ./cleared
 import ./index { Index, check_room_for }
 import ./lines { Malformed }
 import ./misses
+import ./pairs { Pair }
 import ./patches { Percent }
 import ./report { Listing, Planted, Summary }
 import ./sampler { Sampler }
@@ -19,6 +21,7 @@ import ./weeding { weed }
 // and plants altered copies among them.
 data Options {
   from: cli.File?,  // read the puzzles from this file
+  cleared: cli.File?,  // leave out the pairs that this file lists, unless they're identical
   puzzles: Count?,  // how many puzzles to generate (1000000 by default)
   copies: CopyPercent?,  // what percentage of them are planted copies (5 by default)
   edits: Edits?,  // the most cells to flip in a copy (16 by default)
@@ -30,9 +33,12 @@ data Options {
   save: cli.File?,  // write the puzzles to this file, or with --weed only those that are kept
 }
   where from is none or (puzzles is none and copies is none and edits is none),
-    "--from can't be used with --puzzles, --copies or --edits"
+    "--from can't be used with --puzzles, --copies or --edits",
+    cleared is none or from is not none, "--cleared can only be used with --from"
 
-Options is cli.Cli { from as "--from FILE", save as "--save FILE" }
+Options is cli.Cli {
+  from as "--from FILE", cleared as "--cleared FILE", save as "--save FILE"
+}
 
 fn Options.recipe(self) -> Recipe {
   Recipe {
@@ -43,8 +49,8 @@ fn Options.recipe(self) -> Recipe {
   }
 }
 
-// A catalog, the order to index it in, and its sample.
-data Input { puzzles: Catalog, order: List<u32>, chosen: Selection }
+// A catalog, the order to index it in, its sample, and the pairs that are listed as cleared.
+data Input { puzzles: Catalog, order: List<u32>, chosen: Selection, listed: Set<Pair> = Set() }
 
 fn load(options: Options) -> Input {
   // It's the file's catalog, or else one of the size that was asked for.
@@ -66,15 +72,23 @@ fn load(options: Options) -> Input {
       fail BadFile { name: file.text(), why }
     }
 
+    listed = read_cleared(options.cleared, puzzles)
     count = puzzles.count
     chosen = Selection.at_random(min(options.sample, count), count, options.seed)
-    return Input { order: puzzles.ids(), puzzles, chosen }
+    return Input { order: puzzles.ids(), puzzles, chosen, listed }
   }
 
   recipe = options.recipe()
   check_room_for(recipe.count)
   (puzzles, order) = catalog.generate(recipe)
   Input { puzzles, order, chosen: Selection.first(min(options.sample, recipe.count)) }
+}
+
+fn read_cleared(option: cli.File?, puzzles: Catalog) -> Set<Pair> {
+  file = option else return Set()
+  cleared.read(file.path(), puzzles) catch Malformed(why) {
+    fail BadFile { name: file.text(), why }
+  }
 }
 
 type BadFile { name: Text, why: Malformed }
@@ -149,17 +163,29 @@ fn run(options: Options, take input: Input) {
       and search.are_ascending(matches)
   }
 
-  // Identical puzzles are always caught. So is a close pair that shares a bucket of at most 65.
-  // The limit is written out, so that lowering `default_reach` can't weaken this claim.
+  // Identical puzzles are always caught, whatever is listed as cleared.
   claim before print_findings(puzzles, matches, _) {
     search.has_all_twins(matches, puzzles.gallery())
-      and search.has_close_neighbors(matches, puzzles.gallery(), options.threshold, reach: 64)
   }
 
-  // The sample's misses are those that exhaustive comparison finds.
+  // A close pair that shares a bucket of at most 65 is found, and it's printed unless it's listed.
+  // The limit is written out, so that lowering `default_reach` can't weaken this claim.
+  claim before print_findings(puzzles, matches, _) {
+    any search.find(_, _, _, _) returned found {
+      search.has_close_neighbors(found.matches, puzzles.gallery(), options.threshold, reach: 64)
+        and every one in found.matches { matches.has(one) or (old input.listed).has(one.pair) }
+    }
+  }
+
+  // The sample's misses are those that exhaustive comparison finds. A cleared pair isn't one.
   claim before print_summary(summary) {
-    any print_findings(puzzles, matches, _) returned _ {
-      summary.sample.is_exhaustive(puzzles.gallery(), old input.chosen, options.threshold, matches)
+    any search.find(_, _, _, _) returned found {
+      summary.sample.is_exhaustive(
+        (old input.puzzles).gallery(),
+        old input.chosen,
+        options.threshold,
+        found.matches,
+      )
     }
   }
 
@@ -195,33 +221,41 @@ fn run(options: Options, take input: Input) {
   (index, close_counts) = Index.of(puzzles, take input.order, sample)
 
   found = search.find(edit puzzles, index, threshold, search.default_reach)
-  kept = print_findings(puzzles, found.matches, options)
 
-  summary = Summary {
-    puzzles: puzzles.count,
-    index_bytes: index.size_in_bytes(),
-    crowded_buckets: found.crowded_buckets,
-    comparisons: found.comparisons,
-    pairs: found.matches.size,
-    threshold,
-    sample: misses.in_sample(chosen, close_counts, found.matches),
-    planted: if options.from is none {
-      tally = misses.among_plants(puzzles, threshold, found.matches)
-      Planted { copies: puzzles.plants.list.size, tally }
-    } else {
-      none
-    },
-    dropped: if options.weed { puzzles.count - kept.size } else { none },
-  }
-
+  // A cleared pair wasn't missed, so the misses are counted before any is left out.
+  measured = misses.in_sample(chosen, close_counts, found.matches)
   proof misses.misses_are_the_rest(
-    summary.sample,
+    measured,
     close_counts,
     puzzles.gallery(),
     chosen,
     threshold,
     found.matches,
   )
+  planted: Planted? = if options.from is none {
+    tally = misses.among_plants(puzzles, threshold, found.matches)
+    Planted { copies: puzzles.plants.list.size, tally }
+  } else {
+    none
+  }
+
+  found_count = found.matches.size
+  matches = cleared.leave_out(take found.matches, input.listed, puzzles)
+  kept = print_findings(puzzles, matches, options)
+
+  summary = Summary {
+    puzzles: puzzles.count,
+    index_bytes: index.size_in_bytes(),
+    crowded_buckets: found.crowded_buckets,
+    comparisons: found.comparisons,
+    pairs: matches.size,
+    cleared: if options.cleared is none { none } else { found_count - matches.size },
+    threshold,
+    sample: measured,
+    planted,
+    dropped: if options.weed { puzzles.count - kept.size } else { none },
+  }
+
   print_summary(summary)
   if options.save is some(file) {
     book.save(file.path(), puzzles, kept) catch cause { fail Unsaved { cause } }

@@ -1,6 +1,8 @@
 // These tests run the real main on a simulated machine.
 import sim
-import server/scenarios { check_all_or_nothing, read_file, run_command, start_command, write_file }
+import server/scenarios {
+  CommandResult, check_all_or_nothing, read_file, run_command, start_command, write_file,
+}
 import ./plain
 
 fn with_tool(scene: fn()) { scenarios.run(main, autostart: false, scene) }
@@ -85,6 +87,7 @@ const house = """
 
 // It has no window.
 const cottage = house.replace(".#.##.#.#.", ".#.##...#.")
+const with_chimney = cottage.replace("...####...", "...#####..")
 
 fn book_of(puzzles: [(Str, Str)]) -> Text {
   puzzles.map(((name, rows)) => "puzzle {name}\n{rows}\n").join("")
@@ -201,7 +204,6 @@ test "--weed gives a generated catalog's puzzles by number" with scenarios {
 }
 
 test "a file can be weeded in place" with scenarios {
-  with_chimney = cottage.replace("...####...", "...#####..")
   text = book_of([
     ("house", house),
     ("house-2", cottage),
@@ -288,5 +290,139 @@ test "a disk that fills up partway leaves the old file" with scenarios {
     write_file("book.txt", twins)
     scenarios.main_host().edit_disk(disk => { disk.free_bytes = room })
     expect run_command(weed_in_place).exit_code == 1 and read_file("book.txt") == twins
+  })
+}
+
+const farm = book_of([
+  ("barn", "..#.##....{house[10..]}"),
+  ("shed", "....##..#.{house[10..]}"),
+  ("house", house),
+])
+
+const street =
+  book_of([("house", house), ("house-2", cottage), ("house-3", with_chimney), ("boat", boat)])
+
+fn run_cleared(text: Str, list: Str, options: Str = "") -> CommandResult {
+  write_file("book.txt", text)
+  write_file("ok.txt", list)
+  run_command("--from book.txt --cleared ok.txt {options}")
+}
+
+test "a cleared pair isn't printed or drawn, and is counted apart, but not as a miss"
+    with scenarios {
+  with_tool(() => {
+    outcome = run_cleared(farm, "house barn\nshed house\n")
+    expect outcome.exit_code == 0 and outcome.stdout == "barn shed 78.5% 99/126\n"
+    expect outcome.stderr.ends_with("""
+      pairs:       1 at 75% similarity or more
+      cleared:     2
+      sample:      missed 0 of 3 close pairs, comparing 3 puzzles with all others
+      miss rate:   about 0.0% (measured on all pairs)
+
+      """)
+    expect run_cleared(farm, "house barn\nshed house\n", "--draw").stdout
+      == run_command("--from book.txt --draw").stdout.lines()[..32].join("\n") + "\n"
+  })
+}
+
+test "a cleared pair is kept and saved, and found again without the list" with scenarios {
+  with_tool(() => {
+    outcome = run_cleared(street, "house house-2\n", "--weed --save book.txt")
+    expect outcome.exit_code == 0 and outcome.stderr.contains("dropped 1, kept 3")
+    expect outcome.stdout == "drop house-3 keep house-2 85.9% 98/114\n"
+    expect read_file("book.txt")
+      == book_of([("house", house), ("house-2", cottage), ("boat", boat)])
+    expect run_command("--from book.txt").stdout == "house house-2 86.0% 99/115\n"
+  })
+}
+
+test "a puzzle that's cleared with its closest is dropped for the next" with scenarios {
+  with_tool(() => {
+    outcome = run_cleared(farm, "shed house\n", "--threshold 80 --weed")
+    expect outcome.exit_code == 0 and outcome.stderr.contains("dropped 1, kept 2")
+    expect outcome.stdout == "drop house keep barn 87.1% 102/117\n"
+  })
+}
+
+test "a line that gives no new pair of the search's does nothing" with scenarios {
+  list = "House house-2\r\n\r\nhouse gone\nboat house\nboat boat\nhouse-3 house-2\nhouse-2 house-3"
+  with_tool(() => {
+    outcome = run_cleared(street, list)
+    expect outcome.exit_code == 0 and outcome.stdout == "house house-2 86.0% 99/115\n"
+    expect outcome.stderr.contains("\ncleared:     1\n")
+  })
+}
+
+test "an empty list still gets its line in the summary" with scenarios {
+  text = book_of([
+    ("right", heart("...#####..")),
+    ("left", heart("..#####...")),
+    ("heart", heart("...####...")),
+  ])
+  with_tool(() => {
+    outcome = run_cleared(text, "", "--threshold 80")
+    expect outcome.exit_code == 0 and outcome.stderr.contains("\ncleared:     0\n")
+    expect outcome.stdout == "right heart 80.9% 68/84\nleft heart 80.9% 68/84\n"
+  })
+}
+
+test "identical puzzles are printed and weeded even if they're listed" with scenarios {
+  text = book_of([("boat", boat), ("yacht", each(boat, boat.replace("\n", ".\n")))])
+  with_tool(() => {
+    outcome = run_cleared(text, "boat yacht\n")
+    expect outcome.exit_code == 0 and outcome.stdout == "boat yacht 100.0% 62/62\n"
+    expect outcome.stderr.contains("pairs:       1 at 75% similarity or more\ncleared:     0\n")
+    expect run_cleared(text, "boat yacht\n", "--weed").stdout
+      == "drop yacht keep boat 100.0% 62/62\n"
+  })
+}
+
+// Each two of these are a pair, and the first and last are identical. Every list of them is tried.
+test "clearing a pair hides no other, and the list's order doesn't matter" with scenarios {
+  text = farm + book_of([("barn-2", "..#.##....{house[10..]}")])
+  choice = each(0..64)
+  with_tool(() => {
+    write_file("book.txt", text)
+    all = run_command("--from book.txt").stdout
+    expect all.lines().size == 6
+
+    var list = "", backward = "", expected = ""
+    for at, line in all.lines() {
+      [a, b, similarity, _] = line.words().list() else panic("a pair has four words")
+      is_listed = (choice >> at) & 1 == 1
+      if is_listed {
+        (list, backward) = ("{list}{a} {b}\n", "{b} {a}\n{backward}")
+      }
+
+      if not is_listed or similarity == "100.0%" { expected.add("{line}\n") }
+    }
+
+    outcome = run_cleared(text, list)
+    expect outcome.stdout == expected
+    expect outcome.stderr.contains("\ncleared:     {6 - expected.lines().size}\n")
+    expect run_cleared(text, backward) == outcome
+    expect run_cleared(text, backward, "--weed") == run_cleared(text, list, "--weed")
+  })
+}
+
+test "a bad list is refused, with its name and its first fault, and nothing is saved"
+    with scenarios {
+  with_tool(() => {
+    write_file("book.txt", street)
+    write_file("ok.txt", "house house-2\n\ndrop house-3 keep house-2\nboat\n")
+    for (name, why) in [("ok.txt", "line 3: expected two names"), ("missing.txt", "no such file")] {
+      outcome = run_command("{weed_in_place} --cleared {name}")
+      expect outcome.exit_code == 2 and outcome.stdout == ""
+      expect outcome.stderr.contains(name) and outcome.stderr.contains(why)
+      expect read_file("book.txt") == street
+    }
+  })
+}
+
+test "--cleared is refused without --from" with scenarios {
+  with_tool(() => {
+    write_file("ok.txt", "0 1\n")
+    outcome = run_command("--puzzles 2 --cleared ok.txt")
+    expect outcome.exit_code == 2 and outcome.stdout == "" and outcome.stderr.contains("--cleared")
   })
 }

@@ -12,6 +12,8 @@ pub data Summary {
   crowded_buckets: Int,
   comparisons: Int,
   pairs: Int,
+  // How many more were found but left out, if there's a list of cleared pairs.
+  cleared: Size? = none,
   threshold: Percent,
   sample: Sample,
   // A file has no planted copies.
@@ -89,6 +91,7 @@ pub fn Summary.lines(self) -> List<Text> {
     "pairs:       {@pairs.with_commas()} at {@threshold}% similarity or more",
   ]
 
+  if @cleared is some(cleared) { lines.push("cleared:     {cleared.with_commas()}") }
   if @planted is some(planted) { lines.push("planted:     {misses_text(planted.tally)}") }
   lines.push("sample:      {misses_text(@sample.tally)}, comparing {sampled} with all others")
   lines.push("miss rate:   {estimate_text(@sample, @puzzles)}")

@@ -95,4 +95,6 @@ test "the summary has each figure in its place" {
     """
   expect Summary { ..summary, dropped: 1200 }.lines()
     == summary.lines() + ["weeded:      dropped 1,200, kept 8,800"]
+  expect Summary { ..summary, cleared: 1204 }.lines()
+    == summary.lines()[..4] + ["cleared:     1,204"] + summary.lines()[4..]
 }
