@@ -31,6 +31,7 @@ fn names_in(line: [u8]) -> (Name, Name) {
 
 // Identical puzzles are always caught, so they stay even if they're listed.
 pub fn leave_out(take matches: List<Match>, listed: Set<Pair>, puzzles: Catalog) -> List<Match> {
+  if listed.is_empty() { return matches }
   matches.retain(found => not listed.has(found.pair) or are_identical(puzzles, found.pair))
   matches
 }

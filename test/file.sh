@@ -1,5 +1,6 @@
 #!/bin/sh
 # Has the built program, $PROGRAM, save a million puzzles, and then weed that file in place.
+# First it reads the file with a list of a million cleared pairs.
 set -eu
 trap 'rm -f book' EXIT
 
@@ -13,6 +14,17 @@ fail() {
 kept=$(cksum < book)
 "$PROGRAM" --save book > pairs 2> summary
 size=$(wc -c < book)
+
+# The list has every other pair, backward, among a million more of two puzzles that aren't alike.
+awk 'NR % 2 { print $2, $1 } END { for (n = 0; n < 1000000; n++) print n, (n + 7) % 1000000 }' \
+  pairs > list
+awk 'NR % 2 == 0 || $3 == "100.0%"' pairs > uncleared
+/usr/bin/time -f %M -o peak_kb timeout 240 "$PROGRAM" --from book --cleared list --sample 0 \
+  > left 2> summary || fail "the run with a list failed, or took minutes"
+[ $((1024 * $(cat peak_kb))) -lt "$size" ] || fail "with a list it took $(cat peak_kb) KB"
+cmp left uncleared || fail "the wrong pairs were left out"
+tr -d , < summary | grep -qx "cleared: *$(($(wc -l < pairs) - $(wc -l < left)))" ||
+  fail "the summary miscounts the cleared pairs"
 
 # It takes a few seconds. The limit leaves room for a slow and busy machine.
 /usr/bin/time -f %M -o peak_kb timeout 240 "$PROGRAM" --from book --weed --save book \
