@@ -3,7 +3,8 @@ import ./catalog { Catalog }
 import ./label { Name, max_name_size }
 import ./lines { Flaw, Malformed }
 import ./pairs { Pair }
-import ./search { Match }
+import ./picture { Picture }
+import ./search { Match, are_ascending }
 
 // The list outlives any one catalog, so this keeps just the pairs that are in this one.
 pub fn read(path: Path, puzzles: Catalog) -> Set<Pair> {
@@ -29,14 +30,26 @@ fn names_in(line: [u8]) -> (Name, Name) {
   (first, Name.of(right.utf8_lossy()) else fail Flaw.bad_name)
 }
 
-// Identical puzzles are always caught, so they stay even if they're listed.
+// Identical puzzles are always caught, so they can't be cleared.
+pub spec fn is_cleared(pair: Pair, listed: Set<Pair>, pictures: [Picture]) -> Bool {
+  listed.has(pair) and pictures.get(pair.first) != pictures.get(pair.second)
+}
+
 pub fn leave_out(take matches: List<Match>, listed: Set<Pair>, puzzles: Catalog) -> List<Match> {
+  proved require are_ascending(matches),
+    every found in matches { found.pair.first < found.pair.second < puzzles.count }
+  claim result
+    == (old matches).filter(found => not is_cleared(found.pair, listed, puzzles.gallery()))
+  claim are_ascending(result)
+
   if listed.is_empty() { return matches }
   matches.retain(found => not listed.has(found.pair) or are_identical(puzzles, found.pair))
   matches
 }
 
 fn are_identical(puzzles: Catalog, pair: Pair) -> Bool {
+  claim result == (puzzles.picture(pair.first) == puzzles.picture(pair.second))
+
   pictures = puzzles.pictures([pair.first, pair.second])
   pictures[0] == pictures[1]
 }

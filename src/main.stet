@@ -67,6 +67,14 @@ fn load(options: Options) -> Input {
       and result.chosen.is_among(result.puzzles.count)
   }
 
+  // The only pairs that are listed are those of the --cleared file, read for that catalog.
+  claim if succeeds and options.cleared is none { result.listed.is_empty() }
+  claim if succeeds and options.cleared is not none {
+    any cleared.read(_, puzzles) returned listed {
+      puzzles == result.puzzles and identical(listed, result.listed)
+    }
+  }
+
   if options.from is some(file) {
     puzzles = book.read(file.path()) catch Malformed(why) {
       fail BadFile { name: file.text(), why }
@@ -98,6 +106,8 @@ BadFile is Shown {
 }
 
 fn print_pairs(puzzles: Catalog, matches: [Match], listing: Listing, draw: Bool) {
+  claim if succeeds { io.write_stdout never failed _ }
+
   // A drawing is over a hundred times as long as a line.
   at_once = if draw { 64 } else { 4096 }
   for round in matches.chunks(16 * at_once) {
@@ -118,7 +128,7 @@ fn print_findings(puzzles: Catalog, matches: [Match], options: Options) -> List<
     shown == puzzles and (options.weed or (listing == :pairs and listed == matches))
   }
 
-  claim if succeeds { print_pairs.calls.size == 1 }
+  claim if succeeds { print_pairs.calls.size == 1 and io.write_stdout never failed _ }
   claim if succeeds and not options.weed {
     result.size == puzzles.count and every at, id in result { id == at }
   }
@@ -174,6 +184,27 @@ fn run(options: Options, take input: Input) {
     any search.find(_, _, _, _) returned found {
       search.has_close_neighbors(found.matches, puzzles.gallery(), options.threshold, reach: 64)
         and every one in found.matches { matches.has(one) or (old input.listed).has(one.pair) }
+    }
+  }
+
+  // Just the cleared pairs are left out of what's printed or weeded, and the summary counts them.
+  claim before print_findings(puzzles, matches, _) {
+    any search.find(_, _, _, _) returned found {
+      matches == found.matches.filter(
+        one => not cleared.is_cleared(one.pair, old input.listed, puzzles.gallery())
+      )
+    }
+  }
+
+  claim before print_summary(summary) {
+    any print_findings(_, matches, _) returned _ {
+      summary.pairs == matches.size and any search.find(_, _, _, _) returned found {
+        if summary.cleared is some(count) {
+          options.cleared is not none and count == found.matches.size - matches.size
+        } else {
+          options.cleared is none
+        }
+      }
     }
   }
 
