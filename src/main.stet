@@ -67,6 +67,9 @@ fn load(options: Options) -> Input {
       and result.chosen.is_among(result.puzzles.count)
   }
 
+  // A file that can't be read isn't passed over.
+  claim if succeeds { book.read never failed _ and cleared.read never failed _ }
+
   // The only pairs that are listed are those of the --cleared file, read for that catalog.
   claim if succeeds and options.cleared is none { result.listed.is_empty() }
   claim if succeeds and options.cleared is not none {
@@ -128,7 +131,10 @@ fn print_findings(puzzles: Catalog, matches: [Match], options: Options) -> List<
     shown == puzzles and (options.weed or (listing == :pairs and listed == matches))
   }
 
-  claim if succeeds { print_pairs.calls.size == 1 and io.write_stdout never failed _ }
+  claim if succeeds {
+    print_pairs.calls.size == 1 and io.write_stdout never failed _
+  }
+
   claim if succeeds and not options.weed {
     result.size == puzzles.count and every at, id in result { id == at }
   }
