@@ -35,7 +35,13 @@ A name is 1 to 64 ASCII letters, digits, `-`, `_` or `.`, and no two are the sam
 
 **`--save FILE`** writes the puzzles in the same form, or with `--weed` just the kept ones. It's written last, and replaced whole or not at all. Both options work on a generated catalog too, whose names are its numbers.
 
-A million of the generated pictures make a file of 945 MB, which is read, weeded and saved in about 4 seconds and 350 MB. A million of random noise, with the longest names, take about 7 seconds and 570 MB.
+**`--cleared FILE`** lists the pairs that an editor has looked at and allowed, and needs `--from`. Each line is two names in either order, with one space between them, as in `cat cat-2`. Names, empty lines, line endings and errors are as in a catalog, but the file may be empty.
+- A cleared pair isn't printed or drawn, and weeding goes as though the search hadn't paired the two. Either can still be dropped in favor of another puzzle.
+- The summary counts them on a `cleared` line, and not under `pairs`.
+- One list can serve many catalogs. A line does nothing if it names a puzzle that isn't there, names one twice, repeats another, or gives two that the search didn't pair.
+- **Identical puzzles can't be cleared.** They're printed and weeded even if they're listed.
+
+A million of the generated pictures make a file of 945 MB, which is read, weeded and saved in about 4 seconds and 350 MB. A million of random noise, with the longest names, take about 7 seconds and 570 MB. A `--cleared` list of a million lines adds 1 to 3 seconds and about 30 MB.
 
 ## Limits
 - Shifted, mirrored and inverted pictures aren't lookalikes. They're neither reported nor counted as misses.
@@ -43,6 +49,7 @@ A million of the generated pictures make a file of 945 MB, which is read, weeded
 - Solutions aren't checked for uniqueness.
 - The index's budget of a few hundred bytes a puzzle doesn't cover working memory.
 - Every pair is held in memory, even with `--weed`. Adding 5,000 identical puzzles to that file of a million makes 12 million pairs, which take about 14 seconds and 1.1 GB.
+- So is every listed pair of the catalog's puzzles. Ten million of them bring that file's run to about 13 seconds and 640 MB.
 
 ## How it works
 | Step | What was chosen | In src/ |
@@ -54,26 +61,28 @@ A million of the generated pictures make a file of 945 MB, which is read, weeded
 | Buckets | 24 bands of 8 bins. Each band has as many buckets as puzzles. One band at a time, they're split into parts that fit the cache, counted, and packed end to end | homes, index, sorter, buckets |
 | Search | Every pair in a bucket is compared. Their sketches give a bound on their similarity, and unless that rules them out, their pictures are compared exactly. A bucket of more than 65 is crowded: it's sorted by picture, and each puzzle is compared with the next 64 and with all that are identical to it | search, sketch, pairs |
 | Miss rate | The first 2,000 puzzles, or 2,000 drawn at random from a file, are compared with all others, without the index. A batch, or a group in it, is passed over only where a bound shows that none of it is close | selection, sampler, misses |
+| Clearing | The listed pairs are taken out of what the search found, once the misses have been counted | cleared |
 | Weeding | One pass over the pairs, in order | weeding |
-| Files | Read a line at a time, keeping each puzzle's name, size and 120 bytes of picture. Saved to a temporary file, which is then renamed | book, label |
+| Files | Read a line at a time, keeping each puzzle's name, size and 120 bytes of picture. Saved to a temporary file, which is then renamed | lines, book, label |
 
 For each of a million puzzles, the index has 64 bytes of sketch, 60 for its bucket in each band, and 4 for its number. The 60 grow by 3 each time that the catalog doubles. Sorting the band that's being searched takes 4 more, which the summary leaves out. The whole run peaks at about 145 MB, or 430 MB for three million.
 
 Below a `--threshold` of about 65, sketches rule out less, and the run takes more time and memory. It remembers the pairs that it has compared exactly, and at 53 that brings a million puzzles to about 510 MB. Lower still, it keeps the pictures instead, at 120 bytes each: about 300 MB in all from 50 down to 30, and 1.1 GB at 1, where there are 16 million pairs to print.
 
 ## What's proved
-These hold for any options and either kind of catalog, in any run that doesn't crash or run out of memory. Similarity is defined a cell at a time, in src/similarity.stet. The first five are claims on `run`, in src/main.stet.
+These hold for any options and either kind of catalog, in any run that doesn't crash or run out of memory. Similarity is defined a cell at a time, in src/similarity.stet. The first six are claims on `run`, in src/main.stet.
 - Every reported pair is of two different puzzles whose own pictures meet the threshold, and its patches are counted rightly.
 - The pairs are in ascending order, and none is reported twice.
-- Any two identical puzzles are reported as a pair, even from a crowded bucket.
-- Any close pair that shares a bucket of at most 65 puzzles is reported. So the sketches never rule out a close pair.
-- The sample's counts of close and missed pairs are just those of comparing each sampled puzzle with every other. So the bounds on a batch or a group never pass over a close pair.
+- Any two identical puzzles are reported as a pair, even from a crowded bucket, and even if they're listed as cleared.
+- Any close pair that shares a bucket of at most 65 puzzles is found. So the sketches never rule out a close pair.
+- A pair that's found is left out of the report, or of weeding, just if it's listed and its puzzles differ. So clearing a pair hides no other. The summary's `pairs` and `cleared` count those that stay and those that are left out. Reading the list is only tested.
+- The sample's counts of close and missed pairs are just those of comparing each sampled puzzle with every other, and a cleared pair isn't a miss. So the bounds on a batch or a group never pass over a close pair.
 - In each band, each puzzle is in exactly one bucket, once, and its picture alone chooses which (`Index.of`, `Index.load_band`, `Sorter.part`).
 - A puzzle has the same picture whenever it's painted or kept, and whichever others it's painted with (`Catalog.pictures`, `Catalog.paint`).
-- Weeding either keeps or drops each puzzle, and no two that it keeps are identical or a pair that the search found. A dropped puzzle meets the threshold with the earlier kept one that it's given with. That's the most similar of those it was paired with, and the earliest on a tie (`print_findings`).
+- Weeding either keeps or drops each puzzle, and no two that it keeps are identical, or a pair that the search found and that isn't cleared. A dropped puzzle meets the threshold with the earlier kept one that it's given with. That's the most similar of those it was paired with and not cleared with, and the earliest on a tie (`print_findings`).
 - The puzzles that are handed over to be saved are the kept ones, or all of them without `--weed`. That's only done once the output and the summary are written, and after a save that succeeds the run can't fail (`run`).
 - A row's cells are spelled so that they read back the same (`cells_read_back`).
-- If writing the pairs, the summary or the saved file fails, the exit code is 1. If reading the file fails, it's 2, and no pair is printed (`run`, `main`).
+- If writing the pairs, the summary or the saved file fails, the exit code is 1. If reading either input file fails, it's 2, and no pair is printed (`run`, `main`).
 
 The proofs cover the pairs and the counts that are handed over to be printed, and not their text. They say that a picture or a bucket is always the same, and not that it's a good one: the claims share the hash, the bands, the order of borrowing, and the outlines of ovals and wedges with the code.
 
@@ -90,7 +99,8 @@ Indexes and arithmetic that aren't proved safe are checked too. It isn't proved 
 - That near matches usually share a bucket, and which of them a crowded bucket finds. The signatures and the search are compared with plain versions, and the million-puzzle run has to miss under 1% of its close planted copies.
 - That the catalog follows `--seed`, `--copies` and `--edits`.
 - What the scenes look like, how the copies are planted, and that the sample is a fair one.
-- Reading a file, and finding its first fault.
+- Reading a catalog or a list of cleared pairs, and finding its first fault.
+- That the order of the list's lines, and of the names in a line, doesn't change the output.
 - That a whole saved puzzle reads back with the same name, size and cells.
 - That a save which fails leaves the old file, and that a kill or a power cut leaves the old one or the new one. These are tried on a simulated disk.
 - That `--seed` and `--sample` don't change a file's pairs.
