@@ -70,21 +70,24 @@ For each of a million puzzles, the index has 64 bytes of sketch, 60 for its buck
 Below a `--threshold` of about 65, sketches rule out less, and the run takes more time and memory. It remembers the pairs that it has compared exactly, and at 53 that brings a million puzzles to about 510 MB. Lower still, it keeps the pictures instead, at 120 bytes each: about 300 MB in all from 50 down to 30, and 1.1 GB at 1, where there are 16 million pairs to print.
 
 ## What's proved
-These hold for any options and either kind of catalog, in any run that doesn't crash or run out of memory. Similarity is defined a cell at a time, in src/similarity.stet. The first six are claims on `run`, in src/main.stet.
-- Every reported pair is of two different puzzles whose own pictures meet the threshold, and its patches are counted rightly.
-- The pairs are in ascending order, and none is reported twice.
+These hold for any options and either kind of catalog, in any run that doesn't crash or run out of memory. Similarity is defined a cell at a time, in src/similarity.stet. The claims are on `run`, in src/main.stet, unless a rule names another function.
+- Every reported pair is of two different puzzles that meet the threshold, and its patch counts are right.
+- The pairs are in the catalog's order, and none is reported twice.
 - Any two identical puzzles are reported as a pair, even from a crowded bucket, and even if they're listed as cleared.
-- Any close pair that shares a bucket of at most 65 puzzles is found. So the sketches never rule out a close pair.
-- A pair that's found is left out of the report, or of weeding, just if it's listed and its puzzles differ. So clearing a pair hides no other. The summary's `pairs` and `cleared` count those that stay and those that are left out. Reading the list is only tested.
-- The sample's counts of close and missed pairs are just those of comparing each sampled puzzle with every other, and a cleared pair isn't a miss. So the bounds on a batch or a group never pass over a close pair.
-- In each band, each puzzle is in exactly one bucket, once, and its picture alone chooses which (`Index.of`, `Index.load_band`, `Sorter.part`).
-- A puzzle has the same picture whenever it's painted or kept, and whichever others it's painted with (`Catalog.pictures`, `Catalog.paint`).
-- Weeding either keeps or drops each puzzle, and no two that it keeps are identical, or a pair that the search found and that isn't cleared. A dropped puzzle meets the threshold with the earlier kept one that it's given with. That's the most similar of those it was paired with and not cleared with, and the earliest on a tie (`print_findings`).
-- The puzzles that are handed over to be saved are the kept ones, or all of them without `--weed`. That's only done once the output and the summary are written, and after a save that succeeds the run can't fail (`run`).
+- Two puzzles that meet the threshold are always found if they share a bucket of at most 65 puzzles. Other near matches can be missed.
+- Clearing a pair hides no other. A pair that's found is left out of the report and of weeding if it's listed and its puzzles differ, and never otherwise. The summary's `pairs` counts those that stay, and `cleared` those that are left out.
+- The sample's counts of close and missed pairs are the same as if each sampled puzzle were compared with every other. A cleared pair isn't a miss.
+- In each band, each puzzle is in exactly one bucket, once. Which one depends only on its picture and on how many puzzles there are (`Index.of`, `Index.load_band`, `Sorter.part`).
+- A puzzle's picture is the same every time that it's used in a run (`Catalog.pictures`, `Catalog.paint`).
+- Weeding either keeps or drops each puzzle. No two kept puzzles are identical, or a pair that was found and isn't cleared (`print_findings`).
+- A puzzle is only dropped in favor of an earlier kept one, with which it meets the threshold. Of those that it was paired with and not cleared with, that's the most similar, or the earliest on a tie (`print_findings`).
+- The puzzles chosen for saving are the kept ones, or all of them without `--weed`. Saving starts only once the output and the summary are written, and after a save that succeeds the run can't fail.
 - A row's cells are spelled so that they read back the same (`cells_read_back`).
-- If writing the pairs, the summary or the saved file fails, the exit code is 1. If reading either input file fails, it's 2, and no pair is printed (`run`, `main`).
+- If writing the pairs or the summary fails, or saving reports a failure, the exit code is 1. If reading either input file reports a failure, it's 2, and no pair is printed (`run`, `main`).
 
-The proofs cover the pairs and the counts that are handed over to be printed, and not their text. They say that a picture or a bucket is always the same, and not that it's a good one: the claims share the hash, the bands, the order of borrowing, and the outlines of ovals and wedges with the code.
+**The proofs start once the files have been read, and stop at the choice of what to print and save.** It's only tested that the files are read rightly, that all of what's chosen is printed or saved under the right names, and that reading and saving report a bad file or a failed save.
+
+Nor do they say that a generated picture or a choice of bucket is a good one. The claims use the code's own hash, bands, order of borrowing, and outlines of ovals and wedges.
 
 The longer lemmas are in src/proofs/. A change to a scene has to be made in src/proofs/scenes.stet too.
 
