@@ -426,3 +426,32 @@ test "--cleared is refused without --from" with scenarios {
     expect outcome.exit_code == 2 and outcome.stdout == "" and outcome.stderr.contains("--cleared")
   })
 }
+
+const house_and_boats =
+  book_of([("house", house), ("house-2", cottage), ("boat", boat), ("boat-2", boat)])
+
+// The list clears the houses, and old/ok.txt is another file with the same name.
+fn write_editor_files() {
+  write_file("book.txt", house_and_boats)
+  write_file("ok.txt", "house house-2\n")
+  write_file("more.txt", "")
+  write_file("old/ok.txt", "")
+}
+
+// Expects a bad option, whose message has these names.
+fn expect_refusal(arguments: Str, names: [Str]) {
+  outcome = run_command(arguments)
+  expect outcome.exit_code == 2 and outcome.stdout == ""
+  expect names.all(name => outcome.stderr.contains(name))
+  expect read_file("book.txt") == house_and_boats and read_file("ok.txt") == "house house-2\n"
+  expect read_file("more.txt") == "" and read_file("old/ok.txt") == ""
+}
+
+test "a second --cleared, --from or --save is refused" with scenarios {
+  with_tool(() => {
+    write_editor_files()
+    expect_refusal("{weed_in_place} --cleared ok.txt --cleared more.txt", ["--cleared"])
+    expect_refusal("{weed_in_place} --save=book.txt", ["--save"])
+    expect_refusal("--from book.txt --from old/ok.txt", ["--from"])
+  })
+}
