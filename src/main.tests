@@ -455,3 +455,41 @@ test "a second --cleared, --from or --save is refused" with scenarios {
     expect_refusal("--from book.txt --from old/ok.txt", ["--from"])
   })
 }
+
+// A run has one file for each of these, so any other that it was given would be ignored.
+test "a command line runs just if it names one file at most for each option" (extras: ShortList)
+    with scenarios {
+  with_tool(() => {
+    write_editor_files()
+    given = [Given { option: :from, is_joined: false, is_other: false }] + extras
+    arguments = given.map(one => one.text()).join(" ")
+    repeated = FileOption.all.filter(option => given.count(one => one.option == option) > 1)
+    if repeated.is_empty() {
+      expect run_command(arguments).exit_code == 0
+    } else {
+      expect_refusal(arguments, if repeated is [only] { [only.flag] } else { [] })
+    }
+  })
+}
+
+table FileOption | flag: Str   | usual: Str | other: Str {
+  from           | "--from"    | "book.txt" | "old/ok.txt"
+  cleared        | "--cleared" | "ok.txt"   | "more.txt"
+  save           | "--save"    | "book.txt" | "new.txt"
+}
+
+data Given { option: FileOption, is_joined: Bool, is_other: Bool }
+type ShortList = List<Given> where it.size <= 4
+
+fn Given.text(self) -> Text {
+  file = if @is_other { @option.other } else { @option.usual }
+  if @is_joined { "{@option.flag}={file}" } else { "{@option.flag} {file}" }
+}
+
+test "any other option may be repeated, and its last value is used" with scenarios {
+  with_tool(() => {
+    write_editor_files()
+    expect run_command("--from book.txt --weed --threshold 50 --weed --threshold 90")
+      == run_command("--from book.txt --weed --threshold 90")
+  })
+}
