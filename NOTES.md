@@ -17,6 +17,7 @@ These hold for a file as they do for a generated catalog.
 10. A run that fails leaves the `--save` file as it was.
 11. Clearing a pair hides no other pair.
 12. The order of the `--cleared` file's lines, and of the two names in a line, makes no difference to the output.
+13. No run ignores a list of cleared pairs that it was given.
 
 ## Other rules that a user would notice
 - Puzzles are numbered from 0. A catalog has from 1 to 4,294,967,295, since the index keeps a number in 32 bits.

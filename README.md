@@ -41,6 +41,8 @@ A name is 1 to 64 ASCII letters, digits, `-`, `_` or `.`, and no two are the sam
 - One list can serve many catalogs. A line does nothing if it names a puzzle that isn't there, names one twice, repeats another, or gives two that the search didn't pair.
 - **Identical puzzles can't be cleared.** They're printed and weeded even if they're listed.
 
+Giving `--from`, `--cleared` or `--save` twice is a bad option, even with the same file. The run exits with 2, prints no pair and changes no file.
+
 A million of the generated pictures make a file of 945 MB, which is read, weeded and saved in about 4 seconds and 350 MB. A million of random noise, with the longest names, take about 7 seconds and 570 MB. A `--cleared` list of a million lines adds 1 to 3 seconds and about 30 MB.
 
 ## Limits

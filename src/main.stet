@@ -40,6 +40,22 @@ Options is cli.Cli {
   from as "--from FILE", cleared as "--cleared FILE", save as "--save FILE"
 }
 
+const file_options: List<Text> = ["--from", "--cleared", "--save"]
+
+fn read_options() -> Options {
+  options = cli.read<Options>("lookalikes")
+
+  // `cli.read` keeps an option's last value, and can only refuse repeats of all options or none.
+  // It has refused any value that looks like an option, so each of these arguments is one.
+  for name in file_options {
+    if Env.args().count(argument => argument.cut('=').0 == name) > 1 {
+      fail cli.invalid("lookalikes", "{name} can only be given once")
+    }
+  }
+
+  options
+}
+
 fn Options.recipe(self) -> Recipe {
   Recipe {
     count: @puzzles else 1_000_000,
@@ -307,7 +323,7 @@ fn main() -> u8 {
   claim if load failed _ { result == 2 and io.write_stdout never called }
   claim if run failed _ { result == 1 }
 
-  options = cli.read<Options>("lookalikes") catch e { return cli.report(e) }
+  options = read_options() catch e { return cli.report(e) }
   input = load(options) catch e { return io.report(2, "lookalikes: {e}") }
   run(options, input) catch e {
     return match e {
