@@ -493,3 +493,14 @@ test "any other option may be repeated, and its last value is used" with scenari
       == run_command("--from book.txt --weed --threshold 90")
   })
 }
+
+test "--save refuses the --cleared file, but not another of the same name" with scenarios {
+  weeding = "--from book.txt --cleared ok.txt --weed"
+  with_tool(() => {
+    write_editor_files()
+    expect_refusal("{weeding} --save old/../ok.txt", ["--save", "--cleared"])
+    outcome = run_command("{weeding} --save old/ok.txt")
+    expect outcome.exit_code == 0 and outcome.stderr.contains("dropped 1, kept 3")
+    expect outcome.stdout == "drop boat-2 keep boat 100.0% 62/62\n"
+  })
+}
