@@ -263,6 +263,11 @@ fn run(options: Options, take input: Input) {
       }
   }
 
+  // The list of cleared pairs is never saved over.
+  claim before book.save(path, _, _) {
+    if options.cleared is some(list) { last io.is_same_file(list.path(), path) returned false }
+  }
+
   claim if succeeds and options.save is not none { book.save returned _ }
   claim if fails { book.save never returned _ }
   claim never uses files except [book.save]

@@ -1,0 +1,42 @@
+#!/bin/sh
+# Has the built program, $PROGRAM, save to its list of cleared pairs, by every two of its names.
+set -eu
+
+fail() {
+  echo "$1"
+  cat message
+  exit 1
+}
+
+printf 'puzzle a\n#\npuzzle b\n#\n' > book
+echo 'a b' > list
+mkdir -p old/older
+ln -s list link
+ln -s link link_to_link
+ln -s "$PWD/list" old/absolute
+ln -s . here
+ln -s old/older down
+ln list hard
+contents() { ls -AR && cksum book list link hard; }
+touch output message
+before=$(contents)
+
+set -- list ./list "$PWD/list" old/../list .//list link link_to_link old/absolute here/list \
+  down/../../list hard
+for cleared; do
+  for save; do
+    code=0
+    "$PROGRAM" --from book --cleared "$cleared" --weed --save "$save" > output 2> message || code=$?
+    [ "$(contents)" = "$before" ] || fail "--cleared $cleared --save $save changed a file"
+    [ "$code" -eq 2 ] && [ ! -s output ] || fail "--cleared $cleared --save $save wasn't refused"
+    grep -e --save message | grep -qe --cleared || fail "the message doesn't name both options"
+  done
+done
+
+# These lead nowhere, so they fail as any such --save does.
+ln -s loop loop
+for save in list/ list/. missing/../list loop; do
+  code=0
+  "$PROGRAM" --from book --cleared list --save "$save" > output 2> message || code=$?
+  [ "$code" -eq 1 ] && [ "$(cat list)" = 'a b' ] || fail "--save $save exited with $code"
+done
