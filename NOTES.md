@@ -17,7 +17,7 @@ These hold for a file as they do for a generated catalog.
 10. A run that fails leaves the `--save` file as it was.
 11. Clearing a pair hides no other pair.
 12. The order of the `--cleared` file's lines, and of the two names in a line, makes no difference to the output.
-13. No run ignores a list of cleared pairs that it was given.
+13. No run overwrites a list of cleared pairs that it was given, or ignores one.
 
 ## Other rules that a user would notice
 - Puzzles are numbered from 0. A catalog has from 1 to 4,294,967,295, since the index keeps a number in 32 bits.
@@ -34,6 +34,6 @@ These hold for a file as they do for a generated catalog.
 - With `--weed`, the summary still counts every pair that the search found, under `pairs` or `cleared`.
 - A cleared pair was found, so it isn't a miss. Clearing changes neither the sample's counts nor the miss rate.
 - A name in the `--cleared` file that no catalog could have is malformed, and not just absent. If both files are bad, the message is about the catalog.
-- `--save` follows a link, and refuses what it can't replace whole, such as a pipe or a device. If two runs save to one file, the last wins. It replaces whichever file it's given, even the `--cleared` one.
+- `--save` follows a link, and refuses what it can't replace whole, such as a pipe or a device. If two runs save to one file, the last wins. A hard link to the `--cleared` file counts as that file. If the two only become one during the run, the save fails.
 - Once the `--save` file has been replaced, the run succeeds. If its folder then can't be synced, there's a warning, as a power cut could still bring back the old file. So could one just after a save through a link to another folder.
 - The exit code is 0 whether or not there are pairs, 2 for a bad option or a bad `--from` or `--cleared` file, 1 if the output, the summary or the `--save` file couldn't be written, and 102 if memory runs out, unless the system kills the run first. If the system refuses the memory for a generated catalog's index, that's 102 at once.

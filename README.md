@@ -41,13 +41,14 @@ A name is 1 to 64 ASCII letters, digits, `-`, `_` or `.`, and no two are the sam
 - One list can serve many catalogs. A line does nothing if it names a puzzle that isn't there, names one twice, repeats another, or gives two that the search didn't pair.
 - **Identical puzzles can't be cleared.** They're printed and weeded even if they're listed.
 
-Giving `--from`, `--cleared` or `--save` twice is a bad option, even with the same file. The run exits with 2, prints no pair and changes no file.
+Giving `--from`, `--cleared` or `--save` twice is a bad option, even with the same file. So is saving to the `--cleared` file, however its path is spelled or linked. The run exits with 2, prints no pair and changes no file.
 
 A million of the generated pictures make a file of 945 MB, which is read, weeded and saved in about 4 seconds and 350 MB. A million of random noise, with the longest names, take about 7 seconds and 570 MB. A `--cleared` list of a million lines adds 1 to 3 seconds and about 30 MB.
 
 ## Limits
 - Shifted, mirrored and inverted pictures aren't lookalikes. They're neither reported nor counted as misses.
 - The default threshold is 75, and the bands are fixed to suit it. They miss about 4% of the pairs from 75% to 76%, and two thirds of all pairs at `--threshold 50`. Weeding can keep both puzzles of a missed pair.
+- Apart from the `--cleared` file, `--save` replaces whatever is there, even a file that changed during the run, or that standard output goes to.
 - Solutions aren't checked for uniqueness.
 - The index's budget of a few hundred bytes a puzzle doesn't cover working memory.
 - Every pair is held in memory, even with `--weed`. Adding 5,000 identical puzzles to that file of a million makes 12 million pairs, which take about 14 seconds and 1.1 GB.

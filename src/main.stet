@@ -53,7 +53,19 @@ fn read_options() -> Options {
     }
   }
 
+  // A path that can't be looked at fails later, when it's read or saved to.
+  is_list = options.saves_over_list() catch _ { false }
+  if is_list {
+    fail cli.invalid("lookalikes", "--save can't be the --cleared file")
+  }
+
   options
+}
+
+fn Options.saves_over_list(self) -> Bool {
+  list = @cleared else return false
+  file = @save else return false
+  io.is_same_file(list.path(), file.path())
 }
 
 fn Options.recipe(self) -> Recipe {
@@ -270,7 +282,7 @@ fn run(options: Options, take input: Input) {
 
   claim if succeeds and options.save is not none { book.save returned _ }
   claim if fails { book.save never returned _ }
-  claim never uses files except [book.save]
+  claim never uses files except [book.save, io.is_same_file]
 
   threshold = options.threshold
   var puzzles = take input.puzzles
@@ -316,7 +328,13 @@ fn run(options: Options, take input: Input) {
 
   print_summary(summary)
   if options.save is some(file) {
-    book.save(file.path(), puzzles, kept) catch cause { fail Unsaved { cause } }
+    {
+      // This is asked again, as it may have had no answer at the start, or a link may have moved.
+      if options.saves_over_list() { fail io.error(file.path(), :changed) }
+      book.save(file.path(), puzzles, kept)
+    } catch cause {
+      fail Unsaved { cause }
+    }
   }
 }
 

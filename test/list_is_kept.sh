@@ -40,3 +40,11 @@ for save in list/ list/. missing/../list loop; do
   "$PROGRAM" --from book --cleared list --save "$save" > output 2> message || code=$?
   [ "$code" -eq 1 ] && [ "$(cat list)" = 'a b' ] || fail "--save $save exited with $code"
 done
+
+# The catalog comes through a pipe, so that the link is made after the options have been checked.
+mkfifo pipe
+timeout 60 sh -c 'exec > pipe && ln -s list late && cat book' &
+code=0
+"$PROGRAM" --from pipe --cleared list --save late > output 2> message || code=$?
+wait
+[ "$code" -eq 1 ] && [ "$(cat list)" = 'a b' ] || fail "a link made during the run gave $code"
