@@ -51,6 +51,10 @@ pub fn close_pairs(pictures: [Picture], threshold: Int) -> List<Pair> {
   })
 }
 
+pub fn first_copies(pictures: [Picture]) -> List<u32> {
+  pictures.map(picture => u32(pictures.find(picture) else panic("it's its own copy")))
+}
+
 pub fn scene(seed: u64) -> Picture {
   var rng = random.new(seed)
   plain_scenes.random_scene(edit rng)
