@@ -5,10 +5,13 @@ import ./batch { Batch }
 import ./canvas { Canvas }
 import ./catalog { Catalog }
 import ./index { Index }
+import ./pairing { Pairing }
 import ./pairs { Pair }
+import ./patches { Overlap }
 import ./picture { Picture, side }
 import ./plain_scenes
 import ./sampler { Sampler }
+import ./search { Match }
 import ./selection { Selection }
 
 pub fn patch_set(picture: Picture) -> Set<u32> {
@@ -53,6 +56,18 @@ pub fn close_pairs(pictures: [Picture], threshold: Int) -> List<Pair> {
 
 pub fn first_copies(pictures: [Picture]) -> List<u32> {
   pictures.map(picture => u32(pictures.find(picture) else panic("it's its own copy")))
+}
+
+pub fn match_of(pictures: [Picture], pair: Pair) -> Match {
+  (shared, total) = shared_and_total(patch_set(pictures[pair.first]), patch_set(pictures[pair.second]))
+  Match { pair, overlap: Overlap { shared: u32(shared), total: u32(total) } }
+}
+
+// What a search would give if it found just those of these pairs that are of two first copies.
+pub fn pairing(pictures: [Picture], found: [Pair]) -> Pairing {
+  firsts = first_copies(pictures)
+  of_firsts = found.filter(pair => firsts.has(pair.first) and firsts.has(pair.second))
+  Pairing.of(Catalog.of(pictures.list()), firsts, of_firsts.map(pair => match_of(pictures, pair)))
 }
 
 pub fn scene(seed: u64) -> Picture {

@@ -1,0 +1,39 @@
+import ./picture { Picture }
+import ./plain
+
+// With so few pictures, most have several copies.
+type Dots = Int where 0 <= it < 5
+type Puzzles = List<Dots> where it.size <= 12
+
+fn dotted(dots: Dots) -> Picture {
+  plain.flipped(Picture.blank(), List.filled_by(dots, at => 4 * at))
+}
+
+// Any of the close pairs of pictures may have been missed, as the bits of `is_found` choose.
+test "it has each pair of copies of one picture, or of two that were matched" (
+  puzzles: Puzzles,
+  is_found: u32,
+  sample_size: u8,
+  seed: u64,
+) {
+  pictures = puzzles.map(dots => dotted(dots))
+  expected = plain.pairs_where(puzzles.size, (a, b) => {
+    (fewer, more) = (min(puzzles[a], puzzles[b]), max(puzzles[a], puzzles[b]))
+    fewer == more or (is_found >> (5 * fewer + more)) & 1 == 1
+  })
+
+  pairing = plain.pairing(pictures, expected)
+  expect List.filled_by(puzzles.size, id => pairing.after(u32(id))).flatten()
+    == expected.map(pair => plain.match_of(pictures, pair))
+  expect plain.pairs_where(puzzles.size, (a, b) => pairing.has(Pair.of(u32(a), u32(b)))) == expected
+  expect pairing.size() == expected.size
+
+  chosen = Selection.at_random(sample_size % (puzzles.size + 1), puzzles.size, seed)
+  expect pairing.count_with(chosen)
+    == expected.count(pair => chosen.ids.has(pair.first) or chosen.ids.has(pair.second))
+}
+
+test "more pairs are counted than fit in 32 bits" {
+  puzzles = Catalog.of(List.filled(100_000, Picture.blank()))
+  expect Pairing.of(puzzles, List.filled(100_000, u32(0)), []).size() == 4_999_950_000
+}
