@@ -11,7 +11,7 @@ These hold for a file as they do for a generated catalog.
 4. No pair is reported twice, and no puzzle is paired with itself.
 5. The miss rate is honest: it's measured against exhaustive comparison, and says how little a small sample shows.
 6. The same options give the same pairs, on any number of cores. For a file, neither `--seed` nor `--sample` changes them.
-7. A million puzzles take seconds, and a few hundred bytes of index each at most. A million of 30 by 30 are read, weeded and saved in less memory than the file's size. That isn't met yet where one picture has thousands of copies, which the owner accepts for now as a limit in README.md.
+7. A million puzzles take seconds, and a few hundred bytes of index each at most. A million of 30 by 30 are read, weeded and saved in less memory than the file's size. Identical copies never make it more.
 8. After weeding, no two kept puzzles are identical, or a pair that the search found and that isn't cleared. Every dropped puzzle really meets the threshold with the kept one that its line names.
 9. A saved puzzle reads back with the same name, size and cells.
 10. A run that fails leaves the `--save` file as it was.
@@ -23,7 +23,8 @@ These hold for a file as they do for a generated catalog.
 - Puzzles are numbered from 0. A catalog has from 1 to 4,294,967,295, since the index keeps a number in 32 bits.
 - Each planted copy has an original of its own. Its number of flips is chosen evenly from 0 to `--edits`, so some copies are identical, and by default about half fall below the threshold.
 - A pair that's exactly at the threshold is reported. The printed similarity is rounded down.
-- Three identical puzzles are reported as three pairs, and not as a group.
+- Three identical puzzles are reported as three pairs, and not as a group. If two pictures are paired, so is every copy of one with every copy of the other.
+- A bucket's size counts every copy in it. In a crowded one, `comparisons` counts just each picture's first copy.
 - A `--sample` that's larger than the catalog takes all of it. If the sample has no close pairs, as with `--sample 0`, the miss rate is given as unknown. Otherwise, a sample of the whole catalog gives "measured on all pairs" in place of an interval.
 - A generated catalog's sample is its first puzzles, and a file's is drawn from all of it by `--seed`. Each pair that has a sampled puzzle counts once, whichever of the two comes first.
 - The confidence interval is widened where a sampled puzzle has several lookalikes, since those tend to be missed together. Its ends are rounded outward to a tenth of a percent, and the rate to the nearest.

@@ -1,10 +1,12 @@
 // The pairs that an editor has cleared. Their file has two names on each line.
+import parallel
 import ./catalog { Catalog }
 import ./label { Name, max_name_size }
 import ./lines { Flaw, Malformed }
+import ./pairing { Pairing }
 import ./pairs { Pair }
 import ./picture { Picture }
-import ./search { Match, are_ascending }
+import ./search { Match }
 
 // The list outlives any one catalog, so this keeps just the pairs that are in this one.
 pub fn read(path: Path, puzzles: Catalog) -> Set<Pair> {
@@ -35,21 +37,35 @@ pub spec fn is_cleared(pair: Pair, listed: Set<Pair>, pictures: [Picture]) -> Bo
   listed.has(pair) and pictures.get(pair.first) != pictures.get(pair.second)
 }
 
-pub fn leave_out(take matches: List<Match>, listed: Set<Pair>, puzzles: Catalog) -> List<Match> {
-  proved require are_ascending(matches),
-    every found in matches { found.pair.first < found.pair.second < puzzles.count }
-  claim result
-    == (old matches).filter(found => not is_cleared(found.pair, listed, puzzles.gallery()))
-  claim are_ascending(result)
+// The pairs that were found, apart from those that are cleared.
+pub type Uncleared { pub readonly found: Pairing, pub readonly cleared: Set<Pair> }
 
-  if listed.is_empty() { return matches }
-  matches.retain(found => not listed.has(found.pair) or are_identical(puzzles, found.pair))
+pub spec fn Uncleared.matches(self) -> [Match] {
+  @found.matches().filter(one => not @cleared.has(one.pair))
+}
+
+pub fn leave_out(take found: Pairing, take listed: Set<Pair>) -> Uncleared {
+  listed.retain(pair => found.has(pair) and not found.are_twins(pair))
+  Uncleared { found, cleared: listed }
+}
+
+pub fn Uncleared.size(self) -> Int { @found.size() - @cleared.size }
+
+// Lists a puzzle's pairs with later ones, in order.
+pub fn Uncleared.after(self, id: u32) -> List<Match> {
+  var matches = @found.after(id)
+  matches.retain(one => not @cleared.has(one.pair))
   matches
 }
 
-fn are_identical(puzzles: Catalog, pair: Pair) -> Bool {
-  claim result == (puzzles.picture(pair.first) == puzzles.picture(pair.second))
+// This many puzzles' pairs are shared out among the cores at a time.
+const puzzles_at_once = 16_384
 
-  pictures = puzzles.pictures([pair.first, pair.second])
-  pictures[0] == pictures[1]
+pub fn Uncleared.list(self) -> List<Match> {
+  var matches = List<Match>()
+  for ids in @found.paired.chunks(puzzles_at_once) {
+    matches.append(parallel.map(ids, id => @after(id)).flatten())
+  }
+
+  matches
 }

@@ -5,7 +5,7 @@ import io
 import parallel
 import ./book
 import ./catalog { Catalog, CopyPercent, Count, Edits, Recipe }
-import ./cleared
+import ./cleared { Uncleared }
 import ./index { Index, check_room_for }
 import ./lines { Malformed }
 import ./misses
@@ -151,7 +151,9 @@ fn print_pairs(puzzles: Catalog, matches: [Match], listing: Listing, draw: Bool)
 }
 
 // Prints the pairs, or else the puzzles to drop. Returns the puzzles that are left.
-fn print_findings(puzzles: Catalog, matches: [Match], options: Options) -> List<u32> {
+fn print_findings(puzzles: Catalog, pairs: Uncleared, options: Options) -> List<u32> {
+  spec matches = pairs.matches()
+  proved require pairs.found.puzzle_count() == puzzles.count
   proved require search.are_close(matches, puzzles.gallery(), options.threshold),
     search.are_ascending(matches),
     search.has_all_twins(matches, puzzles.gallery())
@@ -181,11 +183,11 @@ fn print_findings(puzzles: Catalog, matches: [Match], options: Options) -> List<
   claim if succeeds and options.weed { weeding.are_unlike(result, puzzles.gallery(), matches) }
 
   if not options.weed {
-    print_pairs(puzzles, matches, :pairs, options.draw)
+    print_pairs(puzzles, pairs.list(), :pairs, options.draw)
     return puzzles.ids()
   }
 
-  weeded = weed(puzzles.count, matches)
+  weeded = weed(pairs)
   print_pairs(puzzles, weeded.drops, :drops, options.draw)
   weeded.kept
 }
@@ -202,39 +204,45 @@ fn run(options: Options, take input: Input) {
     input.chosen.is_among(input.puzzles.count)
 
   // Every pair is of two different puzzles and meets the threshold, and none is there twice.
-  claim before print_findings(puzzles, matches, _) {
-    search.are_close(matches, puzzles.gallery(), options.threshold)
-      and search.are_ascending(matches)
+  claim before print_findings(puzzles, pairs, _) {
+    search.are_close(pairs.matches(), puzzles.gallery(), options.threshold)
+      and search.are_ascending(pairs.matches())
   }
 
   // Identical puzzles are always caught, whatever is listed as cleared.
-  claim before print_findings(puzzles, matches, _) {
-    search.has_all_twins(matches, puzzles.gallery())
+  claim before print_findings(puzzles, pairs, _) {
+    search.has_all_twins(pairs.matches(), puzzles.gallery())
   }
 
   // A close pair that shares a bucket of at most 65 is found, and it's printed unless it's listed.
   // The limit is written out, so that lowering `default_reach` can't weaken this claim.
-  claim before print_findings(puzzles, matches, _) {
+  claim before print_findings(puzzles, pairs, _) {
     any search.find(_, _, _, _) returned found {
-      search.has_close_neighbors(found.matches, puzzles.gallery(), options.threshold, reach: 64)
-        and every one in found.matches { matches.has(one) or (old input.listed).has(one.pair) }
+      search.has_close_neighbors(
+        found.pairs.matches(),
+        puzzles.gallery(),
+        options.threshold,
+        reach: 64,
+      )
+        and every one in found.pairs.matches() {
+          pairs.matches().has(one) or (old input.listed).has(one.pair)
+        }
     }
   }
 
   // Just the cleared pairs are left out of what's printed or weeded, and the summary counts them.
-  claim before print_findings(puzzles, matches, _) {
+  claim before print_findings(puzzles, pairs, _) {
     any search.find(_, _, _, _) returned found {
-      matches == found.matches.filter(
-        one => not cleared.is_cleared(one.pair, old input.listed, puzzles.gallery())
-      )
+      pairs.matches() == found.pairs.matches()
+        .filter(one => not cleared.is_cleared(one.pair, old input.listed, puzzles.gallery()))
     }
   }
 
   claim before print_summary(summary) {
-    any print_findings(_, matches, _) returned _ {
-      summary.pairs == matches.size and any search.find(_, _, _, _) returned found {
+    any print_findings(_, pairs, _) returned _ {
+      summary.pairs == pairs.matches().size and any search.find(_, _, _, _) returned found {
         if summary.cleared is some(count) {
-          options.cleared is not none and count == found.matches.size - matches.size
+          options.cleared is not none and count == found.pairs.matches().size - pairs.matches().size
         } else {
           options.cleared is none
         }
@@ -249,7 +257,7 @@ fn run(options: Options, take input: Input) {
         (old input.puzzles).gallery(),
         old input.chosen,
         options.threshold,
-        found.matches,
+        found.pairs.matches(),
       )
     }
   }
@@ -289,37 +297,37 @@ fn run(options: Options, take input: Input) {
   chosen = input.chosen
   sample = Sampler.of(chosen, puzzles.pictures(chosen.ids), threshold)
   (index, close_counts) = Index.of(puzzles, take input.order, sample)
+  index_bytes = index.size_in_bytes()
 
-  found = search.find(edit puzzles, index, threshold, search.default_reach)
+  found = search.find(edit puzzles, take index, threshold, search.default_reach)
 
   // A cleared pair wasn't missed, so the misses are counted before any is left out.
-  measured = misses.in_sample(chosen, close_counts, found.matches)
+  measured = misses.in_sample(chosen, close_counts, found.pairs)
   proof misses.misses_are_the_rest(
     measured,
     close_counts,
     puzzles.gallery(),
     chosen,
     threshold,
-    found.matches,
+    found.pairs.matches(),
   )
   planted: Planted? = if options.from is none {
-    tally = misses.among_plants(puzzles, threshold, found.matches)
+    tally = misses.among_plants(puzzles, threshold, found.pairs)
     Planted { copies: puzzles.plants.list.size, tally }
   } else {
     none
   }
 
-  found_count = found.matches.size
-  matches = cleared.leave_out(take found.matches, input.listed, puzzles)
-  kept = print_findings(puzzles, matches, options)
+  pairs = cleared.leave_out(take found.pairs, take input.listed)
+  kept = print_findings(puzzles, pairs, options)
 
   summary = Summary {
     puzzles: puzzles.count,
-    index_bytes: index.size_in_bytes(),
+    index_bytes,
     crowded_buckets: found.crowded_buckets,
     comparisons: found.comparisons,
-    pairs: matches.size,
-    cleared: if options.cleared is none { none } else { found_count - matches.size },
+    pairs: pairs.size(),
+    cleared: if options.cleared is none { none } else { pairs.cleared.size },
     threshold,
     sample: measured,
     planted,

@@ -504,3 +504,58 @@ test "--save refuses the --cleared file, but not another of the same name" with 
     expect outcome.stdout == "drop boat-2 keep boat 100.0% 62/62\n"
   })
 }
+
+test "a copy that's cleared can be kept, when an earlier copy is dropped" with scenarios {
+  text = book_of([
+    ("house", house),
+    ("inn-1", cottage),
+    ("inn-2", cottage),
+    ("inn-3", cottage),
+    ("house-again", house),
+  ])
+  list = "inn-2 house\ninn-2 inn-3\n"
+  with_tool(() => {
+    weeded = run_cleared(text, list, "--weed")
+    expect weeded.exit_code == 0 and weeded.stderr.contains("pairs:       9 at")
+    expect weeded.stdout == """
+      drop inn-1 keep house 86.0% 99/115
+      drop inn-3 keep inn-2 100.0% 106/106
+      drop house-again keep house 100.0% 108/108
+
+      """
+
+    printed = run_cleared(text, list)
+    expect printed.exit_code == 0 and printed.stderr.contains("cleared:     1\n")
+    expect printed.stdout == """
+      house inn-1 86.0% 99/115
+      house inn-3 86.0% 99/115
+      house house-again 100.0% 108/108
+      inn-1 inn-2 100.0% 106/106
+      inn-1 inn-3 100.0% 106/106
+      inn-1 house-again 86.0% 99/115
+      inn-2 inn-3 100.0% 106/106
+      inn-2 house-again 86.0% 99/115
+      inn-3 house-again 86.0% 99/115
+
+      """
+  })
+}
+
+test "copies of many sizes crowd their buckets, and all their pairs are counted" with scenarios {
+  blanks = [".\n", "..\n..\n", "...\n", ".\n.\n", "..\n", "...\n...\n"]
+  dots = ["#\n", "#.\n..\n", "#\n.\n.\n", "#.\n", "#\n.\n", "#.\n..\n..\n"]
+  var text = "", expected = ""
+  for n in 0..80 {
+    text.add("puzzle blank-{n}\n{blanks[n % 6]}\npuzzle dot-{n}\n{dots[n % 6]}\n")
+    if n > 0 {
+      expected.add("drop blank-{n} keep blank-0 100.0% 0/0\ndrop dot-{n} keep dot-0 100.0% 9/9\n")
+    }
+  }
+
+  with_tool(() => {
+    write_file("book.txt", text)
+    outcome = run_command("--from book.txt --weed")
+    expect outcome.exit_code == 0 and outcome.stdout == expected
+    expect outcome.stderr.contains("pairs:       6,320 at")
+  })
+}

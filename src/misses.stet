@@ -4,6 +4,7 @@ part proofs/misses
 import parallel
 import cpu/simd512
 import ./catalog { Catalog }
+import ./pairing { Pairing }
 import ./pairs { Pair }
 import ./patches { Patches, Percent }
 import ./picture { Picture }
@@ -61,12 +62,13 @@ spec fn missed_at(
 }
 
 // Sums up what a Sampler of the chosen puzzles found in the whole catalog. `reported` must hold
-// only close pairs, once each.
-pub fn in_sample(chosen: Selection, found: [CloseCounts], reported: [Match]) -> Sample {
+// only close pairs.
+pub fn in_sample(chosen: Selection, found: [CloseCounts], reported: Pairing) -> Sample {
   claim result.size == chosen.ids.size
   claim result.tally.close == range_list(0, result.size).sum(place => total_for(found, u32(place)))
   claim result.tally.missed
-    == result.tally.close - reported.count(one => chosen.place_of_pair(one.pair) < result.size)
+    == result.tally.close
+      - reported.matches().count(one => chosen.place_of_pair(one.pair) < result.size)
 
   size = chosen.ids.size
   var counts = List.filled(size, 0)
@@ -87,7 +89,7 @@ pub fn in_sample(chosen: Selection, found: [CloseCounts], reported: [Match]) -> 
 
   prove counts == range_list(0, size).map(place => total_for(found, u32(place)))
   close = counts.sum()
-  missed = close - reported.count(one => chosen.place_of_pair(one.pair) < size)
+  missed = close - reported.count_with(chosen)
   Sample { size, tally: Tally { close, missed }, worth: effective_size(counts) }
 }
 
@@ -99,14 +101,11 @@ fn effective_size(groups: [Int]) -> F64 {
 }
 
 // Checks every planted copy. This sees many more pairs than a sample does, but none of those that
-// look alike by chance. `reported` must hold only close pairs, once each.
-pub fn among_plants(puzzles: Catalog, threshold: Percent, reported: [Match]) -> Tally {
+// look alike by chance. `reported` must hold only close pairs.
+pub fn among_plants(puzzles: Catalog, threshold: Percent, reported: Pairing) -> Tally {
   plants = puzzles.plants
   (found, by_chunk) = parallel.both_complete(
-    () => reported.count(one => {
-      Pair { first, second } = one.pair
-      plants.original_of(first) == second or plants.original_of(second) == first
-    }),
+    () => plants.list.count(plant => reported.has(Pair.of(plant.original, plant.altered))),
     () => parallel.filled_by(plants.list.size.ceil_div(plants_at_once), chunk => {
       close_plants(puzzles, chunk, threshold)
     }),

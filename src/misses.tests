@@ -5,12 +5,17 @@ fn sampled_from(
   pictures: [Picture],
   chosen: Selection,
   threshold: Percent,
-  reported: [Match],
+  reported: [Pair],
 ) -> Sample {
   sample = sampler.Sampler.of(chosen, chosen.ids.map(id => pictures[id]), threshold)
   order = List.filled_by(pictures.size, id => u32(id))
   (_, counts) = Index.of(Catalog.of(pictures.list()), order, sample)
-  in_sample(chosen, counts, reported)
+  in_sample(chosen, counts, plain.pairing(pictures, reported))
+}
+
+fn is_missed(pair: Pair, firsts: [u32]) -> Bool {
+  (a, b) = (firsts[pair.first], firsts[pair.second])
+  a != b and max(a, b) % 3 == 0
 }
 
 // The sizes go past one sheet, and one group.
@@ -25,15 +30,16 @@ test "it counts just the close pairs that were left out of a report" (
 ) {
   (puzzles, _) = catalog.generate(catalog.Recipe { count, copy_percent: 40, max_edits: 16, seed })
   close = plain.close_pairs(puzzles.all_pictures(), threshold)
-  reported = close.filter(pair => pair.second % 3 != 0).map(pair => {
-    Match { pair, overlap: patches.Overlap { shared: 0, total: 0 } }
-  })
+
+  // A picture's copies are always found, and share its other pairs' fate.
+  firsts = plain.first_copies(puzzles.all_pictures())
+  reported = close.filter(pair => not is_missed(pair, firsts))
 
   size = min(sample_size, count)
   for chosen in [Selection.first(size), Selection.at_random(size, count, seed)] {
     sampled = close.filter(pair => chosen.ids.has(pair.first) or chosen.ids.has(pair.second))
     expect sampled_from(puzzles.all_pictures(), chosen, threshold, reported).tally
-      == Tally { close: sampled.size, missed: sampled.count(pair => pair.second % 3 == 0) }
+      == Tally { close: sampled.size, missed: sampled.count(pair => is_missed(pair, firsts)) }
   }
 
   planted = close.filter(pair => {
@@ -42,8 +48,8 @@ test "it counts just the close pairs that were left out of a report" (
     )
   })
 
-  expect among_plants(puzzles, threshold, reported)
-    == Tally { close: planted.size, missed: planted.count(pair => pair.second % 3 == 0) }
+  expect among_plants(puzzles, threshold, plain.pairing(puzzles.all_pictures(), reported))
+    == Tally { close: planted.size, missed: planted.count(pair => is_missed(pair, firsts)) }
 }
 
 test "each pair is counted once, wherever the sample and the sheets end" {
@@ -52,7 +58,9 @@ test "each pair is counted once, wherever the sample and the sheets end" {
   unsampled = 129 - size
   close = 129 * 128 / 2 - unsampled * (unsampled - 1) / 2
   expect sampled_from(List.filled(129, plain.scene(1)), chosen, 100, []).tally
-    == Tally { close, missed: close }
+    == Tally { close, missed: 0 }
+  near_copies = List.filled_by(129, cell => plain.flipped(plain.scene(1), [cell]))
+  expect sampled_from(near_copies, chosen, 75, []).tally == Tally { close, missed: close }
 }
 
 fn worth(seeds: [u64], size: Size) -> F64 {

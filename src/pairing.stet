@@ -1,5 +1,6 @@
 // The pairs that the search found. A picture's copies make pairs by the square of their number, so
 // these are held between pictures, and only turned into pairs of puzzles when they're wanted.
+import parallel
 import ./buckets { Buckets }
 import ./catalog { Catalog }
 import ./pairs { Pair }
@@ -18,24 +19,58 @@ pub type Pairing {
   copies: Buckets,
   // Each picture's links. One that has several copies is linked to itself.
   links: List<List<Link>>,
+  // The puzzles whose picture has a link, in order. They're usually few.
+  pub readonly paired: List<u32>,
 }
 
 // Pairs all the copies of each picture, and those of any two whose first copies are a match.
 pub fn Pairing.of(puzzles: Catalog, take firsts: List<u32>, matches: [Match]) -> Pairing {
-  copies = Buckets.pack(firsts, firsts.size)
-  var links = List.filled(firsts.size, List<Link>())
+  var (copies, links) = parallel.both_complete(
+    () => Buckets.pack(firsts, firsts.size),
+    () => links_of(firsts.size, matches),
+  )
+
+  ids = puzzles.ids()
+  repeated = parallel.filter(ids, id => copies.bucket(id).size > 1)
+  for at, overlap in overlaps_with_self(puzzles, repeated) {
+    links[repeated[at]].push(Link { to: repeated[at], overlap })
+  }
+
+  paired = parallel.filter(ids, id => not links[firsts[id]].is_empty())
+  Pairing { firsts, copies, links, paired }
+}
+
+fn links_of(count: Size, matches: [Match]) -> List<List<Link>> {
+  var links = List.filled(count, List<Link>())
   for found in matches {
     links[found.pair.first].push(Link { to: found.pair.second, overlap: found.overlap })
     links[found.pair.second].push(Link { to: found.pair.first, overlap: found.overlap })
   }
 
-  repeated = puzzles.ids().filter(id => copies.bucket(id).size > 1)
-  for at, picture in puzzles.pictures(repeated) {
-    own = Patches.of(picture)
-    links[repeated[at]].push(Link { to: repeated[at], overlap: own.overlap(own) })
-  }
+  links
+}
 
-  Pairing { firsts, copies, links }
+// A core fetches this many pictures at a time.
+const pictures_at_once = 1024
+
+fn overlaps_with_self(puzzles: Catalog, ids: [u32]) -> List<Overlap> {
+  var overlaps = List.filled(ids.size, Overlap { shared: 0, total: 0 })
+  overlaps.parallel_chunks(pictures_at_once, (start, edit chunk) => {
+    for at, picture in puzzles.pictures(ids[start..start + chunk.size]) {
+      own = Patches.of(picture)
+      chunk[at] = own.overlap(own)
+    }
+  })
+
+  overlaps
+}
+
+// All the pairs of puzzles, in order.
+pub spec fn Pairing.matches(self) -> [Match] { @matches_before(@firsts.size) }
+
+spec fn Pairing.matches_before(self, end: Int) -> [Match] {
+  if not 0 < end <= @firsts.size { return [] }
+  @matches_before(end - 1) + @after(u32(end - 1))
 }
 
 pub fn Pairing.puzzle_count(self) -> Size { @firsts.size }
@@ -61,7 +96,7 @@ pub fn Pairing.after(self, id: u32) -> List<Match> {
   matches
 }
 
-pub fn Pairing.size(self) -> Int { @count_with(Selection.first(@puzzle_count())) }
+pub fn Pairing.size(self) -> Int { @count_with(Selection.of(@paired)) }
 
 // Counts the pairs that have one of the chosen puzzles, without listing them.
 pub fn Pairing.count_with(self, chosen: Selection) -> Int {

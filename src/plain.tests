@@ -59,7 +59,8 @@ pub fn first_copies(pictures: [Picture]) -> List<u32> {
 }
 
 pub fn match_of(pictures: [Picture], pair: Pair) -> Match {
-  (shared, total) = shared_and_total(patch_set(pictures[pair.first]), patch_set(pictures[pair.second]))
+  (shared, total) =
+    shared_and_total(patch_set(pictures[pair.first]), patch_set(pictures[pair.second]))
   Match { pair, overlap: Overlap { shared: u32(shared), total: u32(total) } }
 }
 

@@ -9,6 +9,7 @@ import ./buckets { Buckets }
 import ./catalog { Catalog }
 import ./index { Band, Index, has_each_id_once, home_of, ids_are_all }
 import ./lanes
+import ./pairing { Pairing }
 import ./pairs { Pair, PairSet }
 import ./patches { Overlap, Patches, Percent }
 import ./picture { Picture }
@@ -16,6 +17,7 @@ import ./signature { band_count }
 import ./similarity { looks_alike, shared_count, total_count }
 import ./sketch { Sketch }
 import ./sorter { Part, Sorter, is_bucket }
+import ./twins { is_first }
 
 // A puzzle is compared with this many of those after it in its bucket. A bucket that's too large
 // for that to cover every pair is crowded.
@@ -31,7 +33,10 @@ const pairs_at_once = 256
 pub data Match { pair: Pair, overlap: Overlap }
 
 // A pair that shares a bucket in several bands is compared in each, but listed once.
-pub data Findings { matches: List<Match> = [], comparisons: Int = 0, crowded_buckets: Int = 0 }
+pub data Findings { pairs: Pairing, comparisons: Int, crowded_buckets: Int }
+
+// The same, for just the first copy of each picture.
+data Progress { matches: List<Match> = [], comparisons: Int = 0, crowded_buckets: Int = 0 }
 
 // The pairs of slots that sketches didn't rule out, in some of a band's buckets.
 type Leads { pairs: List<Pair> = [], comparisons: Int = 0, crowded_buckets: Int = 0 }
@@ -105,24 +110,45 @@ pub spec fn are_ascending(matches: [Match]) -> Bool {
   every at in 1..matches.size { matches[at - 1].pair < matches[at].pair }
 }
 
-pub fn find(edit puzzles: Catalog, index: Index, threshold: Percent, reach: Size) -> Findings {
+pub fn find(edit puzzles: Catalog, take index: Index, threshold: Percent, reach: Size) -> Findings {
   spec pictures = (old puzzles).gallery()
   proved require index.covers(pictures)
   claim puzzles.count == old puzzles.count and puzzles.gallery() == pictures
 
   // Every pair is of two different puzzles, and really meets the threshold.
-  claim are_close(result.matches, pictures, threshold)
+  claim are_close(result.pairs.matches(), pictures, threshold)
 
   // Identical puzzles are always caught.
-  claim has_all_twins(result.matches, pictures)
+  claim has_all_twins(result.pairs.matches(), pictures)
 
   // A close pair is only missed if it shares no bucket, or only crowded ones.
-  claim has_close_neighbors(result.matches, pictures, threshold, reach)
+  claim has_close_neighbors(result.pairs.matches(), pictures, threshold, reach)
 
   // The pairs are in ascending order, so none is there twice.
-  claim are_ascending(result.matches)
+  claim are_ascending(result.pairs.matches())
 
-  var all = Findings {}
+  firsts = twins.first_copies(puzzles, index)
+  are_first = parallel.map(index.ids, id => firsts[id] == id)
+  Progress { matches, comparisons, crowded_buckets } =
+    search_bands(edit puzzles, take index, are_first, threshold, reach)
+  Findings { pairs: Pairing.of(puzzles, firsts, matches), comparisons, crowded_buckets }
+}
+
+// Finds the matches among the slots that have a picture's first copy. It takes the index so as to
+// free it.
+fn search_bands(
+  edit puzzles: Catalog,
+  take index: Index,
+  are_first: [Bool],
+  threshold: Percent,
+  reach: Size,
+) -> Progress {
+  spec pictures = (old puzzles).gallery()
+  proved require index.covers(pictures)
+  claim puzzles.count == old puzzles.count and puzzles.gallery() == pictures
+  claim are_close(result.matches, pictures, threshold) and are_ascending(result.matches)
+
+  var all = Progress {}
   var settled = PairSet.with_room(puzzles.count / 16)
   var sorter = Sorter.new(index.count(), index.count())
   for band in 0..band_count {
@@ -135,7 +161,7 @@ pub fn find(edit puzzles: Catalog, index: Index, threshold: Percent, reach: Size
     }
 
     index.load_band(band, edit sorter)
-    open = search_band(puzzles, index, band, sorter, settled, threshold, reach)
+    open = search_band(puzzles, index, are_first, band, sorter, settled, threshold, reach)
     all.comparisons += open.comparisons
     all.crowded_buckets += open.crowded_buckets
 
@@ -174,6 +200,7 @@ fn sort_out(edit matches: List<Match>) {
 fn search_band(
   puzzles: Catalog,
   index: Index,
+  are_first: [Bool],
   band: Band,
   sorter: Sorter,
   settled: PairSet,
@@ -194,7 +221,7 @@ fn search_band(
   }
 
   by_part = parallel.filled_by(sorter.part_count(), number => {
-    open_in_part(puzzles, index, band, sorter, number, settled, threshold, reach)
+    open_in_part(puzzles, index, are_first, band, sorter, number, settled, threshold, reach)
   })
 
   var all = Leads {}
@@ -225,6 +252,7 @@ fn search_band(
 fn open_in_part(
   puzzles: Catalog,
   index: Index,
+  are_first: [Bool],
   _band: Band,
   sorter: Sorter,
   number: Size,
@@ -247,7 +275,7 @@ fn open_in_part(
   }
 
   part = sorter.part(number)
-  var leads = search_part(puzzles, index, part, threshold, reach)
+  var leads = search_part(puzzles, index, are_first, part, threshold, reach)
   prove every b in 0..index.count() {
     every a in 0..b {
       if is_due(index, pictures, _band, a, b, threshold, reach)
@@ -258,10 +286,11 @@ fn open_in_part(
   } by {
     bucket = part.bucket(sorter.homes[a] - sorter.first_bucket(number))
     due_pair_is_led(
-      leads.pairs, puzzles, index, _band, sorter.homes, bucket, a, b, threshold, reach,
+      leads.pairs, pictures, index, _band, sorter.homes, bucket, a, b, threshold, reach,
     )
   }
 
+  leads.pairs.retain(pair => are_first[pair.first] and are_first[pair.second])
   leads.pairs = settled.others(leads.pairs)
   leads
 }
@@ -319,13 +348,14 @@ simd fn keep_close(puzzles: Catalog, ids: [u32], pairs: [Pair], threshold: Perce
 simd fn search_part(
   puzzles: Catalog,
   index: Index,
+  are_first: [Bool],
   part: Part,
   threshold: Percent,
   reach: Size,
 ) -> Leads {
   proved require part.has_no_repeats()
   claim every number in 0..part.buckets.count() {
-    has_bucket(result.pairs, puzzles, index, part.bucket(number), threshold, reach)
+    has_bucket(result.pairs, index.sketches, part.bucket(number), threshold, reach)
   }
 
   simd512.enable()
@@ -356,7 +386,7 @@ simd fn search_part(
   for at in 0..larger.size {
     invariant every number in 0..part.buckets.count() {
       if part.buckets.size_of(number) < least or any done in 0..at { larger[done] == number } {
-        has_bucket(found.pairs, puzzles, index, part.bucket(number), threshold, reach)
+        has_bucket(found.pairs, index.sketches, part.bucket(number), threshold, reach)
       }
     }
 
@@ -368,7 +398,7 @@ simd fn search_part(
     }
 
     if bucket.size > reach + 1 {
-      found.compare_crowd(puzzles, index, bucket, threshold, reach)
+      found.compare_crowd(puzzles, index, bucket.filter(slot => are_first[slot]), threshold, reach)
     } else {
       found.compare_all(sketches, bucket, threshold, slots[fetched..])
       fetched = min(fetched + bucket.size, slots.size)
@@ -522,9 +552,8 @@ inline fn Leads.compare(edit self, sketches: [Sketch], a: u32, b: u32, threshold
   if sketches[a].may_meet(sketches[b], threshold) { @pairs.push(Pair.of(a, b)) }
 }
 
-// Comparing every pair would take quadratic time. Sorting brings identical pictures together, and
-// those that start alike close. Each is compared with the next `reach`, and with more for as long
-// as they're identical to it.
+// Comparing every pair would take quadratic time. Sorting brings the pictures that start alike
+// close, and each is compared with the next `reach`.
 simd fn Leads.compare_crowd(
   edit self,
   puzzles: Catalog,
@@ -535,57 +564,15 @@ simd fn Leads.compare_crowd(
 ) {
   proved require slots.all_distinct(slot => slot)
   claim every pair in old @pairs { @pairs.has(pair) }
-  claim every a in slots {
-    every b in slots {
-      if are_twins(puzzles, index.ids, a, b) { has_lead(@pairs, index.sketches, a, b, threshold) }
-    }
-  }
 
   @crowded_buckets += 1
-  ids = slots.map(slot => index.ids[slot])
-  pictures = puzzles.pictures(ids)
-  order = by_picture(pictures, ids)
+  pictures = puzzles.pictures(slots.map(slot => index.ids[slot]))
+  var order = List.filled_by(slots.size, at => at)
+  order.sort_with((a, b) => pictures[a].rows < pictures[b].rows)
   for i, a in order {
-    invariant every done in 0..i {
-      every j in done + 1..order.size {
-        if pictures[order[done]] == pictures[order[j]] {
-          has_lead(@pairs, index.sketches, slots[order[done]], slots[order[j]], threshold)
-        }
-      }
-    }
-
-    for j in i + 1..order.size {
-      invariant every done in i + 1..j {
-        has_lead(@pairs, index.sketches, slots[a], slots[order[done]], threshold)
-      }
-
-      b = order[j]
-      if j - i > reach and pictures[a] != pictures[b] { break }
+    for b in order[i + 1..].first_items(reach) {
       @comparisons += 1
       @compare(index.sketches, slots[a], slots[b], threshold)
     }
   }
-}
-
-// Sorts the places in a crowd by picture, and then by id.
-fn by_picture(pictures: [Picture], ids: [u32]) -> List<Int> {
-  require ids.size == pictures.size
-  claim result.all_distinct(at => at) and every at in result { 0 <= at < pictures.size }
-  claim every at in 0..pictures.size { result.has(at) }
-
-  // Nothing else comes between two identical pictures.
-  claim every k in 0..result.size {
-    every i in 0..k {
-      if pictures[result[i]] == pictures[result[k]] {
-        every j in i..k { pictures[result[j]] == pictures[result[i]] }
-      }
-    }
-  }
-
-  var order = List.filled_by(pictures.size, at => at)
-  order.sort_with((a, b) => {
-    if pictures[a] == pictures[b] { ids[a] < ids[b] } else { pictures[a].rows < pictures[b].rows }
-  })
-
-  order
 }

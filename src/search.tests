@@ -1,3 +1,4 @@
+import ./cleared
 import ./plain
 
 // There are so few scenes and cells to choose from that many puzzles are close or identical.
@@ -26,7 +27,9 @@ fn search(pictures: [Picture], threshold: Percent, reach: Size) -> Findings {
   find(edit puzzles, index, threshold, reach)
 }
 
-fn Findings.pairs(self) -> List<Pair> { @matches.map(found => found.pair) }
+fn Findings.list(self) -> List<Pair> {
+  cleared.leave_out(@pairs, Set()).list().map(found => found.pair)
+}
 
 fn share_a_bucket(index: Index, pair: Pair) -> Bool {
   homes = List.filled_by(band_count, band => index.homes(band, 0, index.count()))
@@ -43,7 +46,7 @@ test "with no crowding, it reports just the close pairs that share a bucket" (
 
   // This is the least reach that leaves no bucket crowded.
   found = search(pictures, threshold, max(pictures.size - 1, 0))
-  expect found.pairs() == expected
+  expect found.list() == expected
   expect found.crowded_buckets == 0
 }
 
@@ -53,7 +56,7 @@ test "in crowded buckets, it reports only close pairs, once each, and all identi
   reach: SmallReach,
 ) {
   pictures = puzzles.map(puzzle => puzzle.picture())
-  found = search(pictures, threshold, reach).pairs()
+  found = search(pictures, threshold, reach).list()
   expect found == plain.close_pairs(pictures, threshold).filter(pair => found.has(pair))
   identical_pairs = plain.pairs_where(pictures.size, (a, b) => pictures[a] == pictures[b])
   expect identical_pairs.all(pair => found.has(pair))
@@ -71,38 +74,67 @@ test "identical puzzles are caught though others come between them in every buck
   pictures = List.filled_by(140, id => if id % 2 == 0 { original } else { twin })
   found = search(pictures, 100, default_reach)
   expect found.crowded_buckets == band_count
-  expect found.pairs() == plain.pairs_where(140, (a, b) => a % 2 == b % 2)
+  expect found.list() == plain.pairs_where(140, (a, b) => a % 2 == b % 2)
 }
 
 test "the work in a crowded bucket is limited by the reach" {
   pictures = List.filled_by(100, cell => plain.flipped(plain.scene(1), [cell]))
   crowd = Part { items: List.filled_by(100, id => u32(id)), buckets: Buckets.pack([0; 100], 1) }
-  found = search_part(Catalog.of(pictures), plain.index_of(pictures), crowd, 75, 2)
+  found = search_part(Catalog.of(pictures), plain.index_of(pictures), [true; 100], crowd, 75, 2)
   expect found.crowded_buckets == 1
   expect found.comparisons == 99 + 98 and found.pairs.size == found.comparisons
 }
 
-// This is the whole search, as it was written before it was tuned.
+// This is the whole search, with nothing tuned. Each picture is in a crowd once.
 fn plain_search(pictures: [Picture], threshold: Percent, reach: Size) -> (List<Pair>, Int, Int) {
   index = plain.index_of(pictures)
-  close = Set.of(plain.close_pairs(pictures, threshold))
-  var pairs = Set<Pair>(), comparisons = 0, crowded = 0
+  var compared = Set<(Picture, Picture)>(), comparisons = 0, crowded = 0
   for band in 0..band_count {
     homes = index.homes(band, 0, index.count())
     for _, bucket in index.ids.group_by(id => homes[id]) {
-      ids = bucket.sorted_by(id => pictures[id].rows)
-      crowded += Int(ids.size > reach + 1)
-      for i in 0..ids.size {
-        for j in i + 1..ids.size {
-          if j - i > reach and pictures[ids[i]] != pictures[ids[j]] { break }
+      var members = bucket.map(id => pictures[id]).sorted_by(picture => picture.rows)
+      if members.size > reach + 1 {
+        crowded += 1
+        members.dedup()
+      }
+
+      for i in 0..members.size {
+        for j in i + 1..min(i + 1 + reach, members.size) {
           comparisons += 1
-          if close.has(Pair.of(ids[i], ids[j])) { pairs.add(Pair.of(ids[i], ids[j])) }
+          compared.extend([(members[i], members[j]), (members[j], members[i])])
         }
       }
     }
   }
 
-  (pairs.keys().sorted(), comparisons, crowded)
+  pairs = plain.close_pairs(pictures, threshold).filter(pair => {
+    (a, b) = (pictures[pair.first], pictures[pair.second])
+    a == b or compared.has((a, b))
+  })
+
+  (pairs, comparisons, crowded)
+}
+
+test "every pair is found that would be if each copy took a place in its crowd" (
+  puzzles: Puzzles,
+  threshold: Percent,
+  reach: SmallReach,
+) {
+  pictures = puzzles.map(puzzle => puzzle.picture())
+  index = plain.index_of(pictures)
+  close = Set.of(plain.close_pairs(pictures, threshold))
+  found = Set.of(search(pictures, threshold, reach).list())
+  for band in 0..band_count {
+    homes = index.homes(band, 0, index.count())
+    for _, bucket in index.ids.group_by(id => homes[id]) {
+      ids = bucket.sorted_by(id => pictures[id].rows)
+      for i, a in ids {
+        for b in ids[i + 1..].first_items(reach) {
+          expect found.has(Pair.of(a, b)) == close.has(Pair.of(a, b))
+        }
+      }
+    }
+  }
 }
 
 test "the pairs and the counts are the plain search's" (
@@ -112,7 +144,7 @@ test "the pairs and the counts are the plain search's" (
 ) {
   pictures = puzzles.map(puzzle => puzzle.picture())
   found = search(pictures, threshold, reach)
-  expect (found.pairs(), found.comparisons, found.crowded_buckets)
+  expect (found.list(), found.comparisons, found.crowded_buckets)
     == plain_search(pictures, threshold, reach)
 }
 
@@ -122,6 +154,6 @@ test "so they are in a generated catalog, whose pictures are painted when they'r
     catalog.generate(catalog.Recipe { count: 150, copy_percent: 20, max_edits: 16, seed: 2 })
   pictures = puzzles.all_pictures()
   found = find(edit puzzles, plain.indexed(puzzles, order), threshold, reach)
-  expect (found.pairs(), found.comparisons, found.crowded_buckets)
+  expect (found.list(), found.comparisons, found.crowded_buckets)
     == plain_search(pictures, threshold, reach)
 }

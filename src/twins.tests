@@ -11,9 +11,9 @@ test "each puzzle's first copy is the earliest with its picture" (cells: List<u8
   expect firsts_of(pictures) == plain.first_copies(pictures)
 }
 
-test "that holds for more copies than are fetched at once" {
+test "that holds for several groups" {
   scenes = List.filled_by(3, seed => plain.scene(u64(seed)))
-  count = pictures_at_once + 2
+  count = group_size + 2
   expect firsts_of(List.filled_by(count, id => scenes[id % 3]))
     == List.filled_by(count, id => u32(id % 3))
 }

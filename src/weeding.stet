@@ -1,7 +1,8 @@
 // Chooses which puzzles to drop.
+import ./cleared { Uncleared }
 import ./patches { Overlap }
 import ./picture { Picture }
-import ./search { Match, are_ascending, reports }
+import ./search { Match, reports }
 
 // Both are in the catalog's order. A drop's second puzzle is dropped in favor of its first.
 pub data Weeding { kept: List<u32>, drops: List<Match> }
@@ -44,16 +45,16 @@ pub spec fn are_unlike(kept: [u32], pictures: [Picture], matches: [Match]) -> Bo
 }
 
 // Drops each puzzle that's paired with an earlier one that's kept.
-pub fn weed(count: Size, matches: [Match]) -> Weeding {
-  proved require are_ascending(matches),
-    every found in matches { found.pair.first < found.pair.second < count }
+pub fn weed(pairs: Uncleared) -> Weeding {
+  spec count = pairs.found.puzzle_count()
+  spec matches = pairs.matches()
   claim is_split(count, result.kept, result.drops)
   claim are_best(result.drops, result.kept, matches)
   claim every found in matches {
     not (result.kept.has(found.pair.first) and result.kept.has(found.pair.second))
   }
 
-  reasons = reasons_to_drop(count, matches)
+  reasons = reasons_to_drop(pairs)
   var kept = List<u32>(), drops = List<Match>()
   for id, reason in reasons {
     invariant every one in kept { one < id and reasons[one] is none }
@@ -76,27 +77,21 @@ pub fn weed(count: Size, matches: [Match]) -> Weeding {
 }
 
 // Gives each puzzle's closest match with an earlier one that's kept, or the earliest on a tie.
-fn reasons_to_drop(count: Size, matches: [Match]) -> List<Match?> {
-  proved require are_ascending(matches),
-    every found in matches { found.pair.first < found.pair.second < count }
-  claim result.size == count and are_reasons(result, matches)
+fn reasons_to_drop(pairs: Uncleared) -> List<Match?> {
+  claim result.size == pairs.found.puzzle_count() and are_reasons(result, pairs.matches())
 
-  var reasons: List<Match?> = List.filled(count, none)
-  for at, found in matches {
-    // The reasons are right for the matches so far.
-    invariant reasons.size == count and are_reasons(reasons, matches[..at])
-
-    // The matches ascend, so all that could drop the first puzzle have been seen.
-    prove every done in 0..at { matches[done].pair <= found.pair }
-    if reasons[found.pair.first] is not none { continue }
-    if reasons[found.pair.second] is some(best) {
-      if not is_closer(found.overlap, best.overlap) { continue }
-      prove every rival in matches {
-        if wins(best, rival) { wins(found, rival) }
+  var reasons: List<Match?> = List.filled(pairs.found.puzzle_count(), none)
+  for first in pairs.found.paired {
+    // All that could drop this puzzle have been seen. A picture has one kept copy at most, so the
+    // pairs among its others are never listed.
+    if reasons[first] is not none { continue }
+    for found in pairs.after(first) {
+      if reasons[found.pair.second] is some(best) {
+        if not is_closer(found.overlap, best.overlap) { continue }
       }
-    }
 
-    reasons[found.pair.second] = found
+      reasons[found.pair.second] = found
+    }
   }
 
   reasons

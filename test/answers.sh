@@ -15,10 +15,10 @@ check() {
   fi
 }
 
-check 1468691995 --puzzles 3000000
+check 67291391 --puzzles 3000000
 check 3092956926 --puzzles 1
 check 1911352362 --puzzles 1000 --draw
-check 2142788541 --puzzles 200000 --threshold 50 --seed 5 --sample 300
+check 608156872 --puzzles 200000 --threshold 50 --seed 5 --sample 300
 check 450907968 --puzzles 50000 --threshold 10 --seed 18446744073709551615 --sample 100
 check 224466870 --puzzles 100000 --copies 50 --edits 900 --threshold 30 --sample 200
 check 403978572 --puzzles 16385 --threshold 90 --edits 3 --seed 3

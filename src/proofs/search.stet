@@ -33,25 +33,14 @@ spec fn has_all_leads(pairs: [Pair], sketches: [Sketch], bucket: [u32], threshol
   }
 }
 
-spec fn are_twins(puzzles: Catalog, ids: [u32], a: u32, b: u32) -> Bool {
-  a < ids.size and b < ids.size and puzzles.picture(ids[a]) == puzzles.picture(ids[b])
-}
-
 spec fn has_bucket(
   pairs: [Pair],
-  puzzles: Catalog,
-  index: Index,
+  sketches: [Sketch],
   bucket: [u32],
   threshold: Int,
   reach: Int,
 ) -> Bool {
-  every a in bucket {
-    every b in bucket {
-      if bucket.size <= reach + 1 or are_twins(puzzles, index.ids, a, b) {
-        has_lead(pairs, index.sketches, a, b, threshold)
-      }
-    }
-  }
+  bucket.size > reach + 1 or has_all_leads(pairs, sketches, bucket, threshold)
 }
 
 spec fn is_close(pair: Pair, ids: [u32], pictures: [Picture], threshold: Int) -> Bool {
@@ -91,13 +80,14 @@ spec fn is_due(
     and index.ids.size == pictures.size
     and index.home(band, a) == index.home(band, b)
     and looks_alike(pictures[index.ids[a]], pictures[index.ids[b]], threshold)
-    and (pictures[index.ids[a]] == pictures[index.ids[b]]
-      or sharers(index, band, index.home(band, a)).size <= reach + 1)
+    and is_first(pictures, index.ids[a])
+    and is_first(pictures, index.ids[b])
+    and sharers(index, band, index.home(band, a)).size <= reach + 1
 }
 
 proof fn due_pair_is_led(
   pairs: [Pair],
-  puzzles: Catalog,
+  pictures: [Picture],
   index: Index,
   band: Int,
   homes: [u32],
@@ -107,14 +97,13 @@ proof fn due_pair_is_led(
   threshold: Int,
   reach: Int,
 ) {
-  require index.covers(puzzles.gallery()),
-    is_due(index, puzzles.gallery(), band, a, b, threshold, reach)
+  require index.covers(pictures), is_due(index, pictures, band, a, b, threshold, reach)
   require homes.size == index.count(), every slot, home in homes { home == index.home(band, slot) }
   require is_bucket(bucket, homes, homes[a]),
-    has_bucket(pairs, puzzles, index, bucket, threshold, reach)
+    has_bucket(pairs, index.sketches, bucket, threshold, reach)
   claim has_pair(pairs, a, b)
 
-  (ours, theirs) = (puzzles.gallery()[index.ids[a]], puzzles.gallery()[index.ids[b]])
+  (ours, theirs) = (pictures[index.ids[a]], pictures[index.ids[b]])
   similarity.is_symmetric(ours, theirs)
   prove index.sketches[a].is_of(ours)
     and index.sketches[b].is_of(theirs)
