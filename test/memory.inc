@@ -21,6 +21,35 @@ copied() {
   ' originals
 }
 
+# Prints $1 puzzles of noise inside a border $2 cells wide. They take turns with $3 random borders,
+# or if that's 0, they all have the same rings.
+bordered() {
+  awk -v count="$1" -v width="$2" -v borders="$3" '
+    function noise(size) {
+      return substr(cells[int(rand() * 32768)] cells[int(rand() * 32768)], 1, size)
+    }
+    function min(a, b) { return a < b ? a : b }
+    function rings(y,  x, row) {
+      for (x = 0; x < 30; x++) row = row (min(min(x, 29 - x), min(y, 29 - y)) % 2 ? "." : "#")
+      return row
+    }
+    BEGIN {
+      srand(1)
+      for (n = 0; n < 32768; n++)
+        for (x = 0; x < 15; x++) cells[n] = cells[n] (int(n / 2 ^ x) % 2 ? "#" : ".")
+      kinds = borders ? borders : 1
+      for (n = 0; n < 30 * kinds; n++) rows[n] = borders ? noise(30) : rings(n)
+      for (n = 0; n < count; n++) {
+        print "puzzle p" n
+        for (y = 0; y < 30; y++) {
+          row = rows[n % kinds * 30 + y]
+          if (y < width || y >= 30 - width) print row
+          else print substr(row, 1, width) noise(30 - 2 * width) substr(row, 31 - width)
+        }
+      }
+    }'
+}
+
 # Weeds and saves the file `book`, which $1 describes, in less memory than its size. The limit on
 # time leaves room for a slow and busy machine.
 weed_book() {
