@@ -25,27 +25,29 @@ copied() {
 # or if that's 0, they all have the same rings.
 bordered() {
   awk -v count="$1" -v width="$2" -v borders="$3" '
-    function noise(size) {
-      return substr(cells[int(rand() * 32768)] cells[int(rand() * 32768)], 1, size)
-    }
     function min(a, b) { return a < b ? a : b }
-    function rings(y,  x, row) {
-      for (x = 0; x < 30; x++) row = row (min(min(x, 29 - x), min(y, 29 - y)) % 2 ? "." : "#")
-      return row
-    }
     BEGIN {
       srand(1)
-      for (n = 0; n < 32768; n++)
-        for (x = 0; x < 15; x++) cells[n] = cells[n] (int(n / 2 ^ x) % 2 ? "#" : ".")
-      kinds = borders ? borders : 1
-      for (n = 0; n < 30 * kinds; n++) rows[n] = borders ? noise(30) : rings(n)
+      for (n = 0; n < 1000; n++) {
+        cells = ""
+        for (x = 0; x < 1000; x++) cells = cells (rand() < 0.5 ? "#" : ".")
+        noise = noise cells
+      }
+      for (y = 0; y < 30; y++)
+        for (x = 0; x < 30; x++) rings = rings (min(min(x, 29 - x), min(y, 29 - y)) % 2 ? "." : "#")
+
       for (n = 0; n < count; n++) {
-        print "puzzle p" n
+        border = borders ? substr(noise, 1 + n % borders * 31, 900) : rings
+        text = "puzzle p" n "\n"
         for (y = 0; y < 30; y++) {
-          row = rows[n % kinds * 30 + y]
-          if (y < width || y >= 30 - width) print row
-          else print substr(row, 1, width) noise(30 - 2 * width) substr(row, 31 - width)
+          row = substr(border, 1 + 30 * y, 30)
+          if (y >= width && y < 30 - width) {
+            cells = substr(noise, 1 + int(rand() * 999000), 30 - 2 * width)
+            row = substr(row, 1, width) cells substr(row, 31 - width)
+          }
+          text = text row "\n"
         }
+        printf "%s", text
       }
     }'
 }
