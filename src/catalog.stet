@@ -309,6 +309,8 @@ pub fn Catalog.all_pictures(self) -> List<Picture> {
   pictures
 }
 
+pub fn Catalog.has_kept_pictures(self) -> Bool { not @kept.is_empty() }
+
 // Stores every picture, for when they'll each be wanted many times.
 pub fn Catalog.keep_pictures(edit self) {
   claim @count == old @count and @gallery() == (old self).gallery()

@@ -292,6 +292,14 @@ fn open_in_part(
 
   leads.pairs.retain(pair => are_first[pair.first] and are_first[pair.second])
   leads.pairs = settled.others(leads.pairs)
+
+  // Sketches can't tell noisy pictures apart, so a band can have far more leads than puzzles.
+  // Unless the pictures have to be painted, it's as quick to compare them again as to remember the
+  // leads.
+  if puzzles.has_kept_pictures() {
+    leads.pairs = confirm(puzzles, index.ids, leads.pairs, threshold).map(found => found.pair)
+  }
+
   leads
 }
 
@@ -553,7 +561,8 @@ inline fn Leads.compare(edit self, sketches: [Sketch], a: u32, b: u32, threshold
 }
 
 // Comparing every pair would take quadratic time. Sorting brings the pictures that start alike
-// close, and each is compared with the next `reach`.
+// close, and each is compared with the next `reach`. One crowd can be most of the catalog, so only
+// its close pairs are kept as leads.
 simd fn Leads.compare_crowd(
   edit self,
   puzzles: Catalog,
@@ -565,14 +574,28 @@ simd fn Leads.compare_crowd(
   proved require slots.all_distinct(slot => slot)
   claim every pair in old @pairs { @pairs.has(pair) }
 
+  simd512.enable()
   @crowded_buckets += 1
   pictures = puzzles.pictures(slots.map(slot => index.ids[slot]))
   var order = List.filled_by(slots.size, at => at)
   order.sort_with((a, b) => pictures[a].rows < pictures[b].rows)
-  for i, a in order {
-    for b in order[i + 1..].first_items(reach) {
-      @comparisons += 1
-      @compare(index.sketches, slots[a], slots[b], threshold)
+  var recent = Deque<Member>()
+  for at in order {
+    slot = slots[at]
+    own = Member { slot, sketch: index.sketches[slot], patches: Patches.of(pictures[at]) }
+    @comparisons += recent.size
+    for other in recent {
+      if own.is_close_to(other, threshold) { @pairs.push(Pair.of(slot, other.slot)) }
     }
+
+    recent.push_back(own)
+    if recent.size > reach { _ = recent.pop_front() }
   }
+}
+
+// A puzzle in a crowd.
+data Member { slot: u32, sketch: Sketch, patches: Patches }
+
+inline fn Member.is_close_to(self, other: Member, threshold: Percent) -> Bool {
+  @sketch.may_meet(other.sketch, threshold) and @patches.overlap(other.patches).meets(threshold)
 }
