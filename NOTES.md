@@ -9,7 +9,7 @@ These hold for a file as they do for a generated catalog.
 2. Identical puzzles are always caught, however crowded their buckets are, and even if `--cleared` lists them.
 3. Each puzzle sits in exactly one bucket per band.
 4. No pair is reported twice, and no puzzle is paired with itself.
-5. The miss rate is honest: it's measured against exhaustive comparison, and says how little a small sample shows.
+5. The miss rate is honest: it's measured against exhaustive comparison, and says how little a small sample shows. Even where the search finds a large family, at most about 5 seeds in 100 give a false interval.
 6. The same options give the same pairs, on any number of cores. For a file, neither `--seed` nor `--sample` changes them.
 7. A million puzzles take seconds, and a few hundred bytes of index each at most. A million of 30 by 30 are read, weeded and saved in less memory than the file's size. Identical copies and shared borders never make it more.
 8. After weeding, no two kept puzzles are identical, or a pair that the search found and that isn't cleared. Every dropped puzzle really meets the threshold with the kept one that its line names.

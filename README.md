@@ -19,6 +19,10 @@ Each line of output is a pair: the two puzzles' numbers, their similarity, and t
 
 The miss rate comes from the sample alone, and a larger `--sample` sharpens it. This one was unlucky: seeds 2 to 21 average 0.5%, as the planted copies do. If the sample is the whole catalog, the rate is measured on all pairs, and has no interval.
 
+**A large family widens the interval.** A family is a group of puzzles that the pairs found link together, and one of a few hundred can hold most of a catalog's pairs and be left out of the sample. So if the sample has fewer than 10 puzzles of a family of 20 or more, it's taken to be worth at most C / 2P unrelated pairs. P is the most pairs that were found in any such family, and C is the catalog's close pairs, going by the sample. The rate itself is still the sample's.
+
+A sample still can't see a family of which the search found few pairs or none, or a small knot of near copies that's linked to a much larger family. The interval can be false for those.
+
 ## Weeding your own catalog
     tmp/lookalikes --from book.txt --weed --save book.txt
 

@@ -4,7 +4,7 @@ part proofs/misses
 import parallel
 import cpu/simd512
 import ./catalog { Catalog }
-import ./pairing { Pairing }
+import ./pairing { Family, Pairing }
 import ./pairs { Pair }
 import ./patches { Patches, Percent }
 import ./picture { Picture }
@@ -90,7 +90,27 @@ pub fn in_sample(chosen: Selection, found: [CloseCounts], reported: Pairing) -> 
   prove counts == range_list(0, size).map(place => total_for(found, u32(place)))
   close = counts.sum()
   missed = close - reported.count_with(chosen)
-  Sample { size, tally: Tally { close, missed }, worth: effective_size(counts) }
+  worth = worth_beside(reported.families(chosen), counts, reported.puzzle_count())
+  Sample { size, tally: Tally { close, missed }, worth }
+}
+
+// A sample can't speak for a large family unless it has enough of its puzzles.
+const large_family = 20
+const enough_sampled = 10
+
+// What a sample is worth, given each of its puzzles' close pairs and the families that were found.
+//
+// A family that it can't speak for may have been missed far more than the rest, or far less. So its
+// pairs count as sharing one fate, which leaves room for just so many unrelated pairs of that
+// weight. The weight is doubled, to allow for those of its pairs that weren't found.
+fn worth_beside(families: [Family], counts: [Int], puzzles: Size) -> F64 {
+  if counts.is_empty() { return 0.0 }
+  unseen = families.filter(one => one.puzzles >= large_family and one.sampled < enough_sampled)
+  pairs = unseen.map(one => one.pairs).max() else return effective_size(counts)
+
+  // The chance that a pair has a sampled puzzle.
+  share = 1.0 - (1.0 - F64(counts.size) / F64(puzzles)).powi(2)
+  min(effective_size(counts), F64(counts.sum()) / share / (2.0 * F64(pairs)))
 }
 
 // Kish's effective sample size, for groups of these sizes whose members all share one fate.

@@ -74,6 +74,21 @@ test "unrelated pairs count in full, and the pairs of one puzzle count as one" {
   expect worth([1, 2], 2) == 0.0
 }
 
+// The sample is of 100 puzzles in 1,000, and has 19 unrelated pairs, which suggests 100 in all.
+fn worth_with(families: [(Int, Int, Int)]) -> Text {
+  found = families.map(((puzzles, pairs, sampled)) => Family { puzzles, pairs, sampled })
+  worth_beside(found, List.filled_by(100, place => Int(place < 19)), 1000).to_fixed(2)
+}
+
+test worth_with {
+  []                                       => "19.00"
+  [(19, 50, 0)]                            => "19.00"
+  [(20, 50, 10)]                           => "19.00"
+  [(20, 50, 9)]                            => "1.00"
+  [(90, 100, 0), (30, 200, 1), (9, 36, 0)] => "0.25"
+  [(20, 25, 0), (500, 9000, 50)]           => "2.00"
+}
+
 fn interval(missed: Size, close: Size, worth: F64) -> Text {
   sample = Sample { size: close, tally: Tally { close, missed }, worth }
   estimate = sample.miss_rate() else return "unknown"
@@ -87,5 +102,6 @@ test interval {
   1, 29, 29.0    => "0.0061 to 0.1718"
   10, 290, 29.0  => "0.0061 to 0.1718"
   5, 5, 5.0      => "0.5655 to 1.0000"
+  1, 100, 0.25   => "0.0000 to 0.9401"
   0, 0, 0.0      => "unknown"
 }

@@ -109,3 +109,32 @@ pub fn Pairing.count_with(self, chosen: Selection) -> Int {
 
   count
 }
+
+// Some puzzles that are linked by their pairs, and how many of them are in a sample.
+pub data Family { puzzles: Int = 0, pairs: Int = 0, sampled: Int = 0 }
+
+// Lists each family of two or more, in order of its first puzzle.
+pub fn Pairing.families(self, chosen: Selection) -> List<Family> {
+  var families = List<Family>()
+  var is_reached = List.filled(@firsts.size, false)
+  var waiting = List<u32>()
+  for id in @paired {
+    if replace(edit is_reached[@firsts[id]], true) { continue }
+    var family = Family {}
+    waiting.push(@firsts[id])
+    while waiting.pop() is some(first) {
+      own = @copies.bucket(first)
+      family.puzzles += own.size
+      family.sampled += own.count(one => chosen.place(one) < chosen.ids.size)
+      for link in @links[first] {
+        if link.to == first { family.pairs += own.size * (own.size - 1) / 2 }
+        if link.to > first { family.pairs += own.size * @copies.bucket(link.to).size }
+        if not replace(edit is_reached[link.to], true) { waiting.push(link.to) }
+      }
+    }
+
+    families.push(family)
+  }
+
+  families
+}

@@ -31,9 +31,18 @@ test "it has each pair of copies of one picture, or of two that were matched" (
   chosen = Selection.at_random(sample_size % (puzzles.size + 1), puzzles.size, seed)
   expect pairing.count_with(chosen)
     == expected.count(pair => chosen.ids.has(pair.first) or chosen.ids.has(pair.second))
+  expect pairing.families(chosen).sum(family => family.pairs) == expected.size
 }
 
 test "more pairs are counted than fit in 32 bits" {
   puzzles = Catalog.of(List.filled(100_000, Picture.blank()))
   expect Pairing.of(puzzles, List.filled(100_000, u32(0)), []).size() == 4_999_950_000
+}
+
+// No dots, one and two are a chain. Three has copies, and four is alone.
+test "a family is all that its pairs link, with their copies" {
+  pictures = [3, 0, 2, 1, 4, 3, 1, 3].map(dots => dotted(dots))
+  pairing = plain.pairing(pictures, [Pair.of(1, 3), Pair.of(2, 3)])
+  expect pairing.families(Selection.of([6, 4, 2]))
+    == [Family { puzzles: 3, pairs: 3, sampled: 0 }, Family { puzzles: 4, pairs: 5, sampled: 2 }]
 }

@@ -57,7 +57,7 @@ test "the printed interval is never surer than the sample allows" (
   pairs_together: u8,
 ) {
   close = Int(found) + missed
-  worth = max(F64(close) / F64(Int(pairs_together) + 1), 1.0)
+  worth = F64(close) / F64(Int(pairs_together) + 1)
   sample = Sample { size: close, tally: Tally { close, missed }, worth }
   estimate = sample.miss_rate() else return
   [rate, low, high] =
