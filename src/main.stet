@@ -292,6 +292,7 @@ fn run(options: Options, take input: Input) {
   claim if fails { book.save never returned _ }
   claim never uses files except [book.save, io.is_same_file]
 
+  spec listed = input.listed
   threshold = options.threshold
   var puzzles = take input.puzzles
   chosen = input.chosen
@@ -319,6 +320,7 @@ fn run(options: Options, take input: Input) {
   }
 
   pairs = cleared.leave_out(take found.pairs, take input.listed)
+  proof cleared.the_rest_stay(pairs, listed, puzzles.gallery())
   kept = print_findings(puzzles, pairs, options)
 
   summary = Summary {

@@ -1,12 +1,18 @@
 // The pairs that the search found. A picture's copies make pairs by the square of their number, so
 // these are held between pictures, and only turned into pairs of puzzles when they're wanted.
+part proofs/pairing
+
 import parallel
 import ./buckets { Buckets }
-import ./catalog { Catalog }
+import ./catalog { Catalog, max_puzzles }
+import ./misses { is_found_at, reports_are_counted }
 import ./pairs { Pair }
 import ./patches { Overlap, Patches }
-import ./search { Match }
+import ./picture { Picture }
+import ./search { Match, are_ascending, reports }
 import ./selection { Selection }
+import ./similarity { shared_count, total_count }
+import ./twins { are_firsts }
 
 // Each copy of one picture is paired with each copy of this one.
 data Link { to: u32, overlap: Overlap }
@@ -14,7 +20,7 @@ data Link { to: u32, overlap: Overlap }
 // A picture goes by the number of its first copy.
 pub type Pairing {
   // Each puzzle's picture.
-  firsts: List<u32>,
+  pub readonly firsts: List<u32>,
   // Each picture's puzzles.
   copies: Buckets,
   // Each picture's links. One that has several copies is linked to itself.
@@ -22,9 +28,18 @@ pub type Pairing {
   // The puzzles whose picture has a link, in order. They're usually few.
   pub readonly paired: List<u32>,
 }
+  claim @links.size == @firsts.size <= max_puzzles
+  claim @copies.count() == @firsts.size and @copies.files(@firsts)
+  claim are_mutual(@links) and are_paired(@paired, @firsts, @links)
 
 // Pairs all the copies of each picture, and those of any two whose first copies are a match.
 pub fn Pairing.of(puzzles: Catalog, take firsts: List<u32>, matches: [Match]) -> Pairing {
+  spec pictures = puzzles.gallery()
+  proved require firsts.size == puzzles.count,
+    are_ascending(matches),
+    every found in matches { found.pair.first < found.pair.second < puzzles.count }
+  claim result.firsts == old firsts and result.is_from(matches, pictures)
+
   var (copies, links) = parallel.both_complete(
     () => Buckets.pack(firsts, firsts.size),
     () => links_of(firsts.size, matches),
@@ -32,8 +47,30 @@ pub fn Pairing.of(puzzles: Catalog, take firsts: List<u32>, matches: [Match]) ->
 
   ids = puzzles.ids()
   repeated = parallel.filter(ids, id => copies.bucket(id).size > 1)
+  spec between = links
   for at, overlap in overlaps_with_self(puzzles, repeated) {
+    invariant links.size == between.size and every first, own in links {
+      if repeated[..at].has(u32(first)) {
+        own.size == between[first].size + 1
+          and own[..own.size - 1] == between[first]
+          and own[own.size - 1].to == first
+          and is_of_self(own[own.size - 1].overlap, pictures[first])
+      } else {
+        own == between[first]
+      }
+    }
+
     links[repeated[at]].push(Link { to: repeated[at], overlap })
+  }
+
+  proof self_links_are_added(between, links, repeated, matches, pictures)
+  prove every b, first in firsts {
+    every a in 0..b {
+      if firsts[a] == first { repeated.has(first) }
+    }
+  } by {
+    prove copies.bucket(first).has(u32(a)) and copies.bucket(first).has(u32(b))
+    prove ids[first] == first and copies.bucket(first).size > 1
   }
 
   paired = parallel.filter(ids, id => not links[firsts[id]].is_empty())
@@ -41,8 +78,16 @@ pub fn Pairing.of(puzzles: Catalog, take firsts: List<u32>, matches: [Match]) ->
 }
 
 fn links_of(count: Size, matches: [Match]) -> List<List<Link>> {
+  proved require count <= max_puzzles,
+    are_ascending(matches),
+    every found in matches { found.pair.first < found.pair.second < count }
+  claim result.size == count and are_links_of(result, matches)
+
   var links = List.filled(count, List<Link>())
-  for found in matches {
+  for at, found in matches {
+    invariant links.size == count and are_links_of(links, matches[..at])
+
+    prove every done in 0..at { matches[done].pair < found.pair }
     links[found.pair.first].push(Link { to: found.pair.second, overlap: found.overlap })
     links[found.pair.second].push(Link { to: found.pair.first, overlap: found.overlap })
   }
@@ -54,6 +99,9 @@ fn links_of(count: Size, matches: [Match]) -> List<List<Link>> {
 const pictures_at_once = 1024
 
 fn overlaps_with_self(puzzles: Catalog, ids: [u32]) -> List<Overlap> {
+  claim result.size == ids.size
+    and every at, id in ids { is_of_self(result[at], puzzles.picture(id)) }
+
   var overlaps = List.filled(ids.size, Overlap { shared: 0, total: 0 })
   overlaps.parallel_chunks(pictures_at_once, (start, edit chunk) => {
     for at, picture in puzzles.pictures(ids[start..start + chunk.size]) {
@@ -65,12 +113,21 @@ fn overlaps_with_self(puzzles: Catalog, ids: [u32]) -> List<Overlap> {
   overlaps
 }
 
-// All the pairs of puzzles, in order.
-pub spec fn Pairing.matches(self) -> [Match] { @matches_before(@firsts.size) }
+// All the pairs of puzzles. They're in ascending order, so none is there twice.
+pub spec fn Pairing.matches(self) -> [Match] {
+  opaque
 
-spec fn Pairing.matches_before(self, end: Int) -> [Match] {
-  if not 0 < end <= @firsts.size { return [] }
-  @matches_before(end - 1) + @after(u32(end - 1))
+  claim are_ascending(result) and every found: Match { result.has(found) == @holds(found) }
+
+  @matches_before(@firsts.size)
+}
+
+pub spec fn Pairing.holds(self, found: Match) -> Bool {
+  found.pair.first < found.pair.second < @firsts.size
+    and @links[@firsts[found.pair.first]].has(Link {
+      to: @firsts[found.pair.second],
+      overlap: found.overlap,
+    })
 }
 
 pub fn Pairing.puzzle_count(self) -> Size { @firsts.size }
@@ -78,14 +135,29 @@ pub fn Pairing.puzzle_count(self) -> Size { @firsts.size }
 pub fn Pairing.are_twins(self, pair: Pair) -> Bool { @firsts[pair.first] == @firsts[pair.second] }
 
 pub fn Pairing.has(self, pair: Pair) -> Bool {
-  @links[@firsts[pair.first]].any(link => link.to == @firsts[pair.second])
+  claim result == reports(@matches(), pair.first, pair.second)
+
+  proof joined_are_reported(self, pair.first, pair.second)
+  pair.first < pair.second
+    and @links[@firsts[pair.first]].any(link => link.to == @firsts[pair.second])
 }
 
 // Lists a puzzle's pairs with later ones, in order.
 pub fn Pairing.after(self, id: u32) -> List<Match> {
+  claim are_ascending(result)
+  claim every found: Match {
+    result.has(found) == (@holds(found) and found.pair.first == id)
+  }
+
+  links = @links[@firsts[id]]
   var matches = List<Match>()
-  for link in @links[@firsts[id]] {
-    for other in @copies.bucket(link.to) {
+  for number, link in links {
+    invariant are_listed(matches, id, @firsts, links[..number], Overlap { shared: 0, total: 0 }, [])
+
+    copies = @copies.bucket(link.to)
+    for at, other in copies {
+      invariant are_listed(matches, id, @firsts, links[..number], link.overlap, copies[..at])
+
       if other > id {
         matches.push(Match { pair: Pair { first: id, second: other }, overlap: link.overlap })
       }
@@ -96,14 +168,41 @@ pub fn Pairing.after(self, id: u32) -> List<Match> {
   matches
 }
 
-pub fn Pairing.size(self) -> Int { @count_with(Selection.of(@paired)) }
+pub fn Pairing.size(self) -> Int {
+  claim result == @matches().size
+
+  chosen = Selection.of(@paired)
+  prove every found in @matches() { chosen.place_of_pair(found.pair) < chosen.ids.size } by {
+    prove @holds(found) and @paired.has(found.pair.first)
+  }
+
+  @count_with(chosen)
+}
 
 // Counts the pairs that have one of the chosen puzzles, without listing them.
 pub fn Pairing.count_with(self, chosen: Selection) -> Int {
+  claim result == @matches().count(one => chosen.place_of_pair(one.pair) < chosen.ids.size)
+
   // How many of each picture's copies have a later place than the puzzle that's being counted for.
-  var later = List.filled_by(@firsts.size, first => u32(@copies.bucket(first).size)), count = 0
-  for id in chosen.ids {
+  var later = List.filled(@firsts.size, u32(0)), count = 0
+  for at, first in @firsts {
+    invariant later.size == @firsts.size
+      and every own, size in later { size == range_list(0, at).count(id => @firsts[id] == own) }
+
+    later[first] += 1
+  }
+
+  for place, id in chosen.ids {
+    invariant are_from(later, @firsts, chosen, place)
+    invariant count == @matches().count(one => chosen.place_of_pair(one.pair) < place)
+
+    spec before = later
     later[@firsts[id]] -= 1
+    proof {
+      one_is_taken(before, later, @firsts, chosen, place)
+      place_is_counted(self, later, chosen, place)
+    }
+
     count += @links[@firsts[id]].sum(link => Int(later[link.to]))
   }
 

@@ -17,7 +17,7 @@ import ./signature { band_count }
 import ./similarity { looks_alike, shared_count, total_count }
 import ./sketch { Sketch }
 import ./sorter { Part, Sorter, is_bucket }
-import ./twins { is_first }
+import ./twins { are_firsts, is_first }
 
 // A puzzle is compared with this many of those after it in its bucket. A bucket that's too large
 // for that to cover every pair is crowded.
@@ -124,14 +124,16 @@ pub fn find(edit puzzles: Catalog, take index: Index, threshold: Percent, reach:
   // A close pair is only missed if it shares no bucket, or only crowded ones.
   claim has_close_neighbors(result.pairs.matches(), pictures, threshold, reach)
 
-  // The pairs are in ascending order, so none is there twice.
-  claim are_ascending(result.pairs.matches())
+  // The pairing knows which puzzles are identical.
+  claim are_firsts(result.pairs.firsts, pictures)
 
   firsts = twins.first_copies(puzzles, index)
   are_first = parallel.map(index.ids, id => firsts[id] == id)
   Progress { matches, comparisons, crowded_buckets } =
     search_bands(edit puzzles, take index, are_first, threshold, reach)
-  Findings { pairs: Pairing.of(puzzles, firsts, matches), comparisons, crowded_buckets }
+  pairs = Pairing.of(puzzles, firsts, matches)
+  proof copies_have_all(pairs, matches, pictures, threshold, reach)
+  Findings { pairs, comparisons, crowded_buckets }
 }
 
 // Finds the matches among the slots that have a picture's first copy. It takes the index so as to
@@ -144,9 +146,10 @@ fn search_bands(
   reach: Size,
 ) -> Progress {
   spec pictures = (old puzzles).gallery()
-  proved require index.covers(pictures)
+  proved require index.covers(pictures), marks_the_firsts(are_first, index.ids, pictures)
   claim puzzles.count == old puzzles.count and puzzles.gallery() == pictures
   claim are_close(result.matches, pictures, threshold) and are_ascending(result.matches)
+  claim has_close_firsts(result.matches, pictures, threshold, reach)
 
   var all = Progress {}
   var settled = PairSet.with_room(puzzles.count / 16)
@@ -209,6 +212,7 @@ fn search_band(
 ) -> Leads {
   spec pictures = puzzles.gallery()
   proved require index.covers(pictures),
+    marks_the_firsts(are_first, index.ids, pictures),
     sorter.is_loaded(),
     sorter.is_for(index.count(), index.count())
   proved require every slot, home in sorter.homes { home == index.home(band, slot) }
@@ -262,6 +266,7 @@ fn open_in_part(
 ) -> Leads {
   spec pictures = puzzles.gallery()
   proved require index.covers(pictures),
+    marks_the_firsts(are_first, index.ids, pictures),
     sorter.is_loaded(),
     sorter.is_for(index.count(), index.count())
   proved require every slot, home in sorter.homes { home == index.home(_band, slot) }
@@ -290,17 +295,36 @@ fn open_in_part(
     )
   }
 
-  leads.pairs.retain(pair => are_first[pair.first] and are_first[pair.second])
-  leads.pairs = settled.others(leads.pairs)
+  leads.pairs = still_open(puzzles, index.ids, are_first, settled, leads.pairs, threshold)
+  leads
+}
 
-  // Sketches can't tell noisy pictures apart, so a band can have far more leads than puzzles.
-  // Unless the pictures have to be painted, it's as quick to compare them again as to remember the
-  // leads.
-  if puzzles.has_kept_pictures() {
-    leads.pairs = confirm(puzzles, index.ids, leads.pairs, threshold).map(found => found.pair)
+// Leaves out the pairs that needn't be compared exactly, or be remembered.
+fn still_open(
+  puzzles: Catalog,
+  ids: [u32],
+  are_first: [Bool],
+  settled: PairSet,
+  pairs: [Pair],
+  threshold: Percent,
+) -> List<Pair> {
+  proved require are_of_two(pairs),
+    are_first.size == ids.size,
+    every id in ids { id < puzzles.count }
+  claim are_of_two(result) and every pair in pairs {
+    if is_close(pair, ids, puzzles.gallery(), threshold)
+        and are_first[pair.first]
+        and are_first[pair.second] {
+      result.has(pair) or settled.pairs().has(pair)
+    }
   }
 
-  leads
+  open = settled.others(pairs.filter(pair => are_first[pair.first] and are_first[pair.second]))
+  if not puzzles.has_kept_pictures() { return open }
+
+  // Sketches can't tell noisy pictures apart, so a band can have far more leads than puzzles. With
+  // no pictures to paint, comparing a pair again in a later band is as quick as remembering it.
+  confirm(puzzles, ids, open, threshold).map(found => found.pair)
 }
 
 // Turns slots back into puzzles' numbers.
@@ -580,11 +604,18 @@ simd fn Leads.compare_crowd(
   var order = List.filled_by(slots.size, at => at)
   order.sort_with((a, b) => pictures[a].rows < pictures[b].rows)
   var recent = Deque<Member>()
-  for at in order {
+  for done, at in order {
+    invariant are_of_two(@pairs) and every pair in old @pairs { @pairs.has(pair) }
+    invariant every other in recent {
+      every later in done..order.size { other.slot != slots[order[later]] }
+    }
+
     slot = slots[at]
     own = Member { slot, sketch: index.sketches[slot], patches: Patches.of(pictures[at]) }
     @comparisons += recent.size
     for other in recent {
+      invariant are_of_two(@pairs) and every pair in old @pairs { @pairs.has(pair) }
+
       if own.is_close_to(other, threshold) { @pairs.push(Pair.of(slot, other.slot)) }
     }
 

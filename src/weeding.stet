@@ -78,16 +78,34 @@ pub fn weed(pairs: Uncleared) -> Weeding {
 
 // Gives each puzzle's closest match with an earlier one that's kept, or the earliest on a tie.
 fn reasons_to_drop(pairs: Uncleared) -> List<Match?> {
-  claim result.size == pairs.found.puzzle_count() and are_reasons(result, pairs.matches())
+  claim result.size == pairs.found.puzzle_count()
+    and are_reasons(result, pairs.matches(), _ => true)
 
   var reasons: List<Match?> = List.filled(pairs.found.puzzle_count(), none)
-  for first in pairs.found.paired {
+  spec matches = pairs.matches()
+  for number, first in pairs.found.paired {
+    invariant reasons.size == pairs.found.puzzle_count()
+    invariant are_reasons(
+      reasons,
+      matches,
+      rival => pairs.found.paired[..number].has(rival.pair.first),
+    )
+
     // All that could drop this puzzle have been seen. A picture has one kept copy at most, so the
     // pairs among its others are never listed.
     if reasons[first] is not none { continue }
-    for found in pairs.after(first) {
+    own = pairs.after(first)
+    for at, found in own {
+      invariant reasons.size == pairs.found.puzzle_count() and reasons[first] is none
+      invariant are_reasons(reasons, matches, rival => {
+        pairs.found.paired[..number].has(rival.pair.first) or own[..at].has(rival)
+      })
+
       if reasons[found.pair.second] is some(best) {
         if not is_closer(found.overlap, best.overlap) { continue }
+        prove every rival in matches {
+          if wins(best, rival) { wins(found, rival) }
+        }
       }
 
       reasons[found.pair.second] = found
@@ -97,17 +115,21 @@ fn reasons_to_drop(pairs: Uncleared) -> List<Match?> {
   reasons
 }
 
-// A puzzle has a reason just if it has a match with one that has none, and that's the best such.
-spec fn are_reasons(reasons: [Match?], matches: [Match]) -> Bool {
+// Of the matches that have been seen, a puzzle has a reason just if it has a match with one that
+// has none, and that's the best such.
+spec fn are_reasons(reasons: [Match?], matches: [Match], is_seen: fn(Match) -> Bool) -> Bool {
   require every found in matches { found.pair.first < found.pair.second < reasons.size }
 
   (every id, reason in reasons {
     if reason is some(found) {
-      matches.has(found) and found.pair.second == id and reasons[found.pair.first] is none
+      matches.has(found)
+        and is_seen(found)
+        and found.pair.second == id
+        and reasons[found.pair.first] is none
     }
   })
     and every rival in matches {
-      if reasons[rival.pair.first] is none {
+      if is_seen(rival) and reasons[rival.pair.first] is none {
         reasons[rival.pair.second] is some(best) and wins(best, rival)
       }
     }

@@ -62,14 +62,14 @@ proof fn first_few_add_up(
 }
 
 // Whether a puzzle with a later place was reported with the one at this place.
-spec fn is_found_at(reported: [Match], chosen: Selection, place: Int, other: Int) -> Bool {
+pub spec fn is_found_at(reported: [Match], chosen: Selection, place: Int, other: Int) -> Bool {
   require 0 <= place < chosen.ids.size
 
   id = Int(chosen.ids[place])
   chosen.place(other) > place and reports(reported, min(id, other), max(id, other))
 }
 
-proof fn reports_are_counted(reported: [Match], chosen: Selection, place: Size, count: Size) {
+pub proof fn reports_are_counted(reported: [Match], chosen: Selection, place: Size, count: Size) {
   require place < chosen.ids.size
   require are_ascending(reported),
     every one in reported { one.pair.first < one.pair.second < count }

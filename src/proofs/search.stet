@@ -252,8 +252,8 @@ proof fn pair_is_reported(
   spec home = home_of(pictures[first], band, pictures.size)
 
   require home_of(pictures[second], band, pictures.size) == home
-  require pictures[first] == pictures[second]
-    or pictures.count(picture => home_of(picture, band, pictures.size) == home) <= reach + 1
+  require is_first(pictures, first), is_first(pictures, second)
+  require pictures.count(picture => home_of(picture, band, pictures.size) == home) <= reach + 1
 
   claim reports(matches, first, second)
 
@@ -267,6 +267,30 @@ proof fn pair_is_reported(
   }
 }
 
+spec fn marks_the_firsts(marks: [Bool], ids: [u32], pictures: [Picture]) -> Bool {
+  marks.size == ids.size and every slot, id in ids { marks[slot] == is_first(pictures, id) }
+}
+
+// As `has_close_neighbors`, for just the first copies.
+spec fn has_close_firsts(
+  matches: [Match],
+  pictures: [Picture],
+  threshold: Int,
+  reach: Int,
+) -> Bool {
+  every band in 0..band_count {
+    every second in 0..pictures.size {
+      every first in 0..second {
+        if is_first(pictures, first)
+            and is_first(pictures, second)
+            and are_close_neighbors(pictures, band, first, second, threshold, reach) {
+          reports(matches, first, second)
+        }
+      }
+    }
+  }
+}
+
 proof fn bands_have_all(
   matches: [Match],
   index: Index,
@@ -276,28 +300,59 @@ proof fn bands_have_all(
 ) {
   require index.covers(pictures),
     every band in 0..band_count { has_band(matches, index, pictures, band, threshold, reach) }
-  claim has_all_twins(matches, pictures)
-    and has_close_neighbors(matches, pictures, threshold, reach)
-
-  prove every second in 0..pictures.size {
-    every first in 0..second {
-      if pictures[first] == pictures[second] { reports(matches, first, second) }
-    }
-  } by {
-    similarity.is_reflexive(pictures[first], threshold)
-    pair_is_reported(matches, index, pictures, 0, first, second, threshold, reach)
-  }
+  claim has_close_firsts(matches, pictures, threshold, reach)
 
   prove every band in 0..band_count {
     every second in 0..pictures.size {
       every first in 0..second {
-        if are_close_neighbors(pictures, band, first, second, threshold, reach) {
+        if is_first(pictures, first)
+            and is_first(pictures, second)
+            and are_close_neighbors(pictures, band, first, second, threshold, reach) {
           reports(matches, first, second)
         }
       }
     }
   } by {
     pair_is_reported(matches, index, pictures, band, first, second, threshold, reach)
+  }
+}
+
+proof fn copies_have_all(
+  pairs: Pairing,
+  matches: [Match],
+  pictures: [Picture],
+  threshold: Percent,
+  reach: Int,
+) {
+  require pairs.is_from(matches, pictures), are_firsts(pairs.firsts, pictures)
+  require are_close(matches, pictures, threshold),
+    has_close_firsts(matches, pictures, threshold, reach)
+  claim are_close(pairs.matches(), pictures, threshold)
+  claim has_all_twins(pairs.matches(), pictures)
+  claim has_close_neighbors(pairs.matches(), pictures, threshold, reach)
+
+  pairing.copies_are_close(pairs, matches, pictures, threshold)
+  prove every second in 0..pictures.size {
+    every first in 0..second {
+      if pictures[first] == pictures[second] { reports(pairs.matches(), first, second) }
+    }
+  } by {
+    pairing.copies_are_paired(pairs, matches, pictures, u32(first), u32(second))
+  }
+
+  prove every band in 0..band_count {
+    every second in 0..pictures.size {
+      every first in 0..second {
+        if are_close_neighbors(pictures, band, first, second, threshold, reach) {
+          reports(pairs.matches(), first, second)
+        }
+      }
+    }
+  } by {
+    (a, b) = (pairs.firsts[first], pairs.firsts[second])
+    similarity.is_symmetric(pictures[a], pictures[b])
+    prove a == b or are_close_neighbors(pictures, band, min(a, b), max(a, b), threshold, reach)
+    pairing.copies_are_paired(pairs, matches, pictures, u32(first), u32(second))
   }
 }
 
@@ -311,11 +366,9 @@ proof fn sorting_out_keeps(
   require every found in after { before.has(found) },
     every found in before { reports(after, found.pair.first, found.pair.second) }
   require are_close(before, pictures, threshold),
-    has_all_twins(before, pictures),
-    has_close_neighbors(before, pictures, threshold, reach)
+    has_close_firsts(before, pictures, threshold, reach)
   claim are_close(after, pictures, threshold)
-    and has_all_twins(after, pictures)
-    and has_close_neighbors(after, pictures, threshold, reach)
+    and has_close_firsts(after, pictures, threshold, reach)
 }
 
 // These are pairs of slots, and their puzzles meet the threshold.
