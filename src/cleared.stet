@@ -71,8 +71,6 @@ pub proof fn the_rest_stay(pairs: Uncleared, listed: Set<Pair>, pictures: [Pictu
 
   prove every one in pairs.found.matches() {
     pairs.cleared.has(one.pair) == is_cleared(one.pair, listed, pictures)
-  } by {
-    prove pairs.found.holds(one)
   }
 }
 

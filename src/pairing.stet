@@ -69,7 +69,6 @@ pub fn Pairing.of(puzzles: Catalog, take firsts: List<u32>, matches: [Match]) ->
       if firsts[a] == first { repeated.has(first) }
     }
   } by {
-    prove copies.bucket(first).has(u32(a)) and copies.bucket(first).has(u32(b))
     prove ids[first] == first and copies.bucket(first).size > 1
   }
 
@@ -172,9 +171,7 @@ pub fn Pairing.size(self) -> Int {
   claim result == @matches().size
 
   chosen = Selection.of(@paired)
-  prove every found in @matches() { chosen.place_of_pair(found.pair) < chosen.ids.size } by {
-    prove @holds(found) and @paired.has(found.pair.first)
-  }
+  prove every found in @matches() { chosen.place_of_pair(found.pair) < chosen.ids.size }
 
   @count_with(chosen)
 }
@@ -193,6 +190,7 @@ pub fn Pairing.count_with(self, chosen: Selection) -> Int {
   }
 
   for place, id in chosen.ids {
+    // The earlier places' pairs have been counted, and their puzzles taken out of `later`.
     invariant are_from(later, @firsts, chosen, place)
     invariant count == @matches().count(one => chosen.place_of_pair(one.pair) < place)
 

@@ -605,7 +605,6 @@ simd fn Leads.compare_crowd(
   order.sort_with((a, b) => pictures[a].rows < pictures[b].rows)
   var recent = Deque<Member>()
   for done, at in order {
-    invariant are_of_two(@pairs) and every pair in old @pairs { @pairs.has(pair) }
     invariant every other in recent {
       every later in done..order.size { other.slot != slots[order[later]] }
     }
@@ -614,8 +613,6 @@ simd fn Leads.compare_crowd(
     own = Member { slot, sketch: index.sketches[slot], patches: Patches.of(pictures[at]) }
     @comparisons += recent.size
     for other in recent {
-      invariant are_of_two(@pairs) and every pair in old @pairs { @pairs.has(pair) }
-
       if own.is_close_to(other, threshold) { @pairs.push(Pair.of(slot, other.slot)) }
     }
 

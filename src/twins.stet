@@ -94,7 +94,6 @@ fn twins_in(puzzles: Catalog, index: Index, hashes: [u32], slots: [u32]) -> List
     }
   } by {
     pigeonhole_in_range(index.ids, one => Int(one), 0, pictures.size)
-    if index.ids.find_where(one => one == other) is some(b) { prove slots.has(u32(b)) }
   }
 
   twins_among(puzzles, ids)

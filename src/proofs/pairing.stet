@@ -91,10 +91,6 @@ proof fn self_links_are_added(
     if repeated.has(u32(first)) { leads_to(own, first) }
   }
 
-  prove every first, own in between {
-    every at, link in own { links[first].get(at) == link and link.to != first }
-  }
-
   prove has_links_of(links, matches)
 }
 
@@ -193,10 +189,6 @@ proof fn copies_add_up(links: [Link], sizes: [u32], firsts: [u32], chosen: Selec
   if links.last() is some(last) {
     earlier = links[..links.size - 1]
     copies_add_up(earlier, sizes, firsts, chosen, place)
-    all = range_list(0, firsts.size)
-    prove all.count(id => leads_to(links, firsts[id]) and chosen.place(id) >= place)
-      == all.count(id => leads_to(earlier, firsts[id]) and chosen.place(id) >= place)
-        + all.count(id => firsts[id] == last.to and chosen.place(id) >= place)
   }
 }
 

@@ -113,7 +113,6 @@ proof fn due_pair_is_led(
   }
 
   pigeonhole(bucket, slot => Int(slot), sharers(index, band, homes[a]))
-  prove bucket.has(u32(a)) and bucket.has(u32(b))
   prove has_lead(pairs, index.sketches, u32(a), u32(b), threshold)
 }
 
@@ -352,7 +351,6 @@ proof fn copies_have_all(
     (a, b) = (pairs.firsts[first], pairs.firsts[second])
     similarity.is_symmetric(pictures[a], pictures[b])
     prove a == b or are_close_neighbors(pictures, band, min(a, b), max(a, b), threshold, reach)
-    pairing.copies_are_paired(pairs, matches, pictures, u32(first), u32(second))
   }
 }
 
