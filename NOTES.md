@@ -1,7 +1,7 @@
 # Notes
 
 ## Open questions
-- Should an editor be able to clear two identical puzzles? The ticket for `--cleared` makes no exception for them, but SPEC.md says that they're always caught, and the ticket doesn't name that rule. So rules 2 and 8 win: such a line does nothing, and the pair is still printed, counted under `pairs` and weeded. That also covers a puzzle that was changed into a copy of the other after the two were cleared.
+None.
 
 ## Rules that must always hold
 These hold for a file as they do for a generated catalog.
@@ -11,7 +11,7 @@ These hold for a file as they do for a generated catalog.
 4. No pair is reported twice, and no puzzle is paired with itself.
 5. The miss rate is honest: it's measured against exhaustive comparison, and says how little a small sample shows. Even where the search finds a large family, at most about 5 seeds in 100 give a false interval.
 6. The same options give the same pairs, on any number of cores. For a file, neither `--seed` nor `--sample` changes them.
-7. A million puzzles take seconds, and a few hundred bytes of index each at most. A million of 30 by 30 are read, weeded and saved in less memory than the file's size. Identical copies and shared borders never make it more.
+7. A million puzzles take seconds, and a few hundred bytes of index each at most. A million of 30 by 30 are read, weeded and saved in less memory than the file's size. Identical copies and shared borders never make it more, though millions of pairs of different pictures can.
 8. After weeding, no two kept puzzles are identical, or a pair that the search found and that isn't cleared. Every dropped puzzle really meets the threshold with the kept one that its line names.
 9. A saved puzzle reads back with the same name, size and cells.
 10. A run that fails leaves the `--save` file as it was.

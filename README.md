@@ -1,6 +1,6 @@
 # Nonogram Lookalike Finder
 
-Generates a million 30 by 30 nonograms, plants lightly altered copies among them, and prints the pairs that look alike. That takes about 0.5 seconds on four cores with AVX-512, and three million take about 1.5. Without AVX-512 it takes about 1.6 times as long. It can also weed a catalog of your own.
+Generates a million 30 by 30 nonograms, plants lightly altered copies among them, and prints the pairs that look alike. That takes about 0.6 seconds on four cores with AVX-512, and three million take about 1.6. Without AVX-512 it takes about 1.6 times as long. It can also weed a catalog of your own.
 
     stet build -o tmp/lookalikes
     tmp/lookalikes > tmp/pairs.txt
@@ -11,7 +11,7 @@ Each line of output is a pair: the two puzzles' numbers, their similarity, and t
 
     puzzles:     1,000,000, including 50,000 planted copies
     index:       128 bytes a puzzle, with 149 crowded buckets
-    comparisons: 16,541,877
+    comparisons: 16,539,125
     pairs:       24,726 at 75% similarity or more
     planted:     missed 129 of 24,848 close pairs
     sample:      missed 3 of 88 close pairs, comparing 2,000 puzzles with all others
@@ -47,15 +47,17 @@ A name is 1 to 64 ASCII letters, digits, `-`, `_` or `.`, and no two are the sam
 
 Giving `--from`, `--cleared` or `--save` twice is a bad option, even with the same file. So is saving to the `--cleared` file, however its path is spelled or linked. The run exits with 2, prints no pair and changes no file.
 
-A million of the generated pictures make a file of 945 MB, which is read, weeded and saved in about 4 seconds and 350 MB. A million of random noise, with the longest names, take about 7 seconds and 570 MB. A `--cleared` list of a million lines adds 1 to 3 seconds and about 30 MB.
+A million of the generated pictures make a file of 945 MB, which is read, weeded and saved in about 4 seconds and 350 MB. A million of random noise, with the longest names, take about 7 seconds and 570 MB. Identical copies add 120 MB at most, however many pairs they make, unless those are printed. A million that share a border around noise take 8 to 20 seconds and under 500 MB. A `--cleared` list of a million lines adds 1 to 3 seconds and about 30 MB.
 
 ## Limits
 - Shifted, mirrored and inverted pictures aren't lookalikes. They're neither reported nor counted as misses.
 - The default threshold is 75, and the bands are fixed to suit it. They miss about 4% of the pairs from 75% to 76%, and two thirds of all pairs at `--threshold 50`. Weeding can keep both puzzles of a missed pair.
+- Weeding can leave lookalikes among puzzles that share a frame, or in a large family of near copies.
+- Identical puzzles can't be cleared.
 - Apart from the `--cleared` file, `--save` replaces whatever is there, even a file that changed during the run, or that standard output goes to.
 - Solutions aren't checked for uniqueness.
 - The index's budget of a few hundred bytes a puzzle doesn't cover working memory.
-- Every pair is held in memory, even with `--weed`. Adding 5,000 identical puzzles to that file of a million makes 12 million pairs, which take about 14 seconds and 1.1 GB.
+- Millions of pairs of different pictures take memory, even with `--weed`. Adding 20,000 near copies of one picture to that file of a million makes 10 million pairs, and takes about 870 MB. Without `--weed`, every pair that's printed is held too.
 - So is every listed pair of the catalog's puzzles. Ten million of them bring that file's run to about 13 seconds and 640 MB.
 
 ## How it works
@@ -66,15 +68,16 @@ A million of the generated pictures make a file of 945 MB, which is read, weeded
 | Batches | Similar pictures are taken 512 at a time, with a bit for each. A patch that many of them have is listed and hashed once | batch, census, ranking |
 | Signatures | One hash for each patch, the least in each of 192 bins, and 4 bits kept of each. An empty bin borrows from others, in a fixed random order | signature |
 | Buckets | 24 bands of 8 bins. Each band has as many buckets as puzzles. One band at a time, they're split into parts that fit the cache, counted, and packed end to end | homes, index, sorter, buckets |
-| Search | Every pair in a bucket is compared. Their sketches give a bound on their similarity, and unless that rules them out, their pictures are compared exactly. A bucket of more than 65 is crowded: it's sorted by picture, and each puzzle is compared with the next 64 and with all that are identical to it | search, sketch, pairs |
+| Copies | Puzzles whose sketches hash alike are compared, to find each picture's first copy. The search pairs first copies, and the other copies' pairs are only listed when they're wanted | twins, pairing |
+| Search | Every pair in a bucket is compared. Their sketches give a bound on their similarity, and unless that rules them out, their pictures are compared exactly. A bucket of more than 65 is crowded: its different pictures are sorted, and each is compared with the next 64 | search, sketch, pairs |
 | Miss rate | The first 2,000 puzzles, or 2,000 drawn at random from a file, are compared with all others, without the index. A batch, or a group in it, is passed over only where a bound shows that none of it is close | selection, sampler, misses |
 | Clearing | The listed pairs are taken out of what the search found, once the misses have been counted | cleared |
-| Weeding | One pass over the pairs, in order | weeding |
+| Weeding | One pass over the kept puzzles' pairs, in order | weeding |
 | Files | Read a line at a time, keeping each puzzle's name, size and 120 bytes of picture. Saved to a temporary file, which is then renamed | lines, book, label |
 
-For each of a million puzzles, the index has 64 bytes of sketch, 60 for its bucket in each band, and 4 for its number. The 60 grow by 3 each time that the catalog doubles. Sorting the band that's being searched takes 4 more, which the summary leaves out. The whole run peaks at about 145 MB, or 430 MB for three million.
+For each of a million puzzles, the index has 64 bytes of sketch, 60 for its bucket in each band, and 4 for its number. The 60 grow by 3 each time that the catalog doubles. Sorting the band that's being searched takes 4 more, which the summary leaves out. The whole run peaks at about 150 MB, or 450 MB for three million.
 
-Below a `--threshold` of about 65, sketches rule out less, and the run takes more time and memory. It remembers the pairs that it has compared exactly, and at 53 that brings a million puzzles to about 510 MB. Lower still, it keeps the pictures instead, at 120 bytes each: about 300 MB in all from 50 down to 30, and 1.1 GB at 1, where there are 16 million pairs to print.
+Below a `--threshold` of about 65, sketches rule out less, and the run takes more time and memory. For a generated catalog it remembers the pairs that it has compared exactly, or if they're too many, keeps the pictures instead, at 120 bytes each. A million puzzles take about 300 MB in all from 53 down to 30, and 1.1 GB at 1, where there are 16 million pairs to print.
 
 ## What's proved
 These hold for any options and either kind of catalog, in any run that doesn't crash or run out of memory. Similarity is defined a cell at a time, in src/similarity.stet. The claims are on `run`, in src/main.stet, unless a rule names another function.
@@ -89,6 +92,7 @@ These hold for any options and either kind of catalog, in any run that doesn't c
 - Weeding either keeps or drops each puzzle. No two kept puzzles are identical, or a pair that was found and isn't cleared (`print_findings`).
 - A puzzle is only dropped in favor of an earlier kept one, with which it meets the threshold. Of those that it was paired with and not cleared with, that's the most similar, or the earliest on a tie (`print_findings`).
 - The puzzles chosen for saving are the kept ones, or all of them without `--weed`. Saving starts only once the output and the summary are written, and after a save that succeeds the run can't fail.
+- With `--cleared`, the catalog is only saved if the system has just said that the `--save` path and the list aren't the same file.
 - A row's cells are spelled so that they read back the same (`cells_read_back`).
 - If writing the pairs or the summary fails, or saving reports a failure, the exit code is 1. If reading either input file reports a failure, it's 2, and no pair is printed (`run`, `main`).
 
@@ -110,12 +114,14 @@ Indexes and arithmetic that aren't proved safe are checked too. It isn't proved 
 - That the catalog follows `--seed`, `--copies` and `--edits`.
 - What the scenes look like, how the copies are planted, and that the sample is a fair one.
 - Reading a catalog or a list of cleared pairs, and finding its first fault.
+- That a repeated `--from`, `--cleared` or `--save` is a bad option, and so is saving to the `--cleared` file, by any spelling or link.
 - That the order of the list's lines, and of the names in a line, doesn't change the output.
 - That a whole saved puzzle reads back with the same name, size and cells.
 - That a save which fails leaves the old file, and that a kill or a power cut leaves the old one or the new one. These are tried on a simulated disk.
 - That `--seed` and `--sample` don't change a file's pairs.
-- That a file of a million puzzles takes less memory than its size, and that a catalog whose index can't fit fails at once.
+- That a file of a million puzzles takes less memory than its size, even with identical copies or shared borders, and that a catalog whose index can't fit fails at once.
 - Working out the miss rate and its confidence interval from the sample's counts, and that rounding never narrows the interval.
+- Finding the families, and that at most 5 seeds in 100 give a false interval for the five catalogs in test/any_family.sh.
 - The summary's other figures, including the misses among planted copies and the size of the index.
 - Turning the pairs and the summary into text, and getting the same output on one core as on several.
 - That the answers stay the same, for the seven runs in test/answers.sh.
