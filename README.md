@@ -33,9 +33,9 @@ A sample still can't see a family of which the search found few pairs or none, o
     #####
     .###.
 
-A name is 1 to 64 ASCII letters, digits, `-`, `_` or `.`, and no two are the same (case counts). Empty lines are ignored, and lines end in LF or CR LF. A smaller grid is compared and drawn at the top left of a blank 30 by 30. `--seed` draws the sample from the whole file, and `--puzzles`, `--copies` and `--edits` are refused. A bad file exits with 2, and the message gives its first line at fault.
+A name is 1 to 64 ASCII letters, digits, `-`, `_` or `.`, and no two are the same (case counts). Empty lines are ignored, and lines end in LF or CR LF. A smaller grid is compared and drawn at the top left of a blank 30 by 30. `--seed` draws the sample from the whole file, and `--puzzles`, `--copies` and `--edits` are refused, even at their default values. A bad file exits with 2, and the message gives its first line at fault.
 
-**`--weed`** prints what to drop, as in `drop cat-2 keep cat 91.9% 364/396`. Going in order, it drops each puzzle that the search paired with an earlier one that's kept. The line names the most similar of those, or the earliest on a tie. `--draw` has the dropped one on the left.
+**`--weed`** prints what to drop, as in `drop cat-2 keep cat 91.9% 364/396`. Going in order, it drops each puzzle that the search paired with an earlier one that's kept. The line names the most similar of those, or the earliest on a tie. `--draw` has the dropped one on the left. The summary counts every pair that was found.
 
 **`--save FILE`** writes the puzzles in the same form, or with `--weed` just the kept ones. It's written last, and replaced whole or not at all. Both options work on a generated catalog too, whose names are its numbers.
 
@@ -54,7 +54,7 @@ A million of the generated pictures make a file of 945 MB, which is read, weeded
 - The default threshold is 75, and the bands are fixed to suit it. They miss about 4% of the pairs from 75% to 76%, and two thirds of all pairs at `--threshold 50`. Weeding can keep both puzzles of a missed pair.
 - Weeding can leave lookalikes among puzzles that share a frame, or in a large family of near copies.
 - Identical puzzles can't be cleared.
-- Apart from the `--cleared` file, `--save` replaces whatever is there, even a file that changed during the run, or that standard output goes to.
+- Apart from the `--cleared` file, `--save` replaces whatever is there, even a file that changed or was saved by another run during this one, or that standard output goes to.
 - Solutions aren't checked for uniqueness.
 - The index's budget of a few hundred bytes a puzzle doesn't cover working memory.
 - Millions of pairs of different pictures take memory, even with `--weed`. Adding 20,000 near copies of one picture to that file of a million makes 10 million pairs, and takes about 870 MB. Without `--weed`, every pair that's printed is held too.
