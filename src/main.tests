@@ -117,8 +117,12 @@ test "a bad file is refused, with its name and its first fault" with scenarios {
   with_tool(() => {
     write_file("book.txt", "puzzle a\n##.\n.##\n\npuzzle b\n##.\n.#\n\npuzzle a\n#\n")
     write_file("blank.txt", "\n")
+    write_file("again.txt", "puzzle dot\n#\n\npuzzle Dot\n#\n\npuzzle dot\n##\n")
+    write_file("no-rows.txt", "puzzle a\n#\n\npuzzle b\n\npuzzle two words\n#\n")
     for (name, why) in [
       ("book.txt", "line 7: the row's width differs"),
+      ("again.txt", "line 7: an earlier puzzle has the same name"),
+      ("no-rows.txt", "line 4: the puzzle has no rows"),
       ("blank.txt", "it has no puzzles"),
       ("missing.txt", "no such file"),
     ] {
@@ -132,7 +136,7 @@ test "a bad file is refused, with its name and its first fault" with scenarios {
 test "--from refuses the options for generating, even at their defaults" with scenarios {
   option = each("--puzzles 1000000", "--copies 5", "--edits 16")
   with_tool(() => {
-    write_file("book.txt", "puzzle a\n#")
+    write_file("book.txt", dots_and_bar)
     outcome = run_command("--from book.txt {option}")
     expect outcome.exit_code == 2 and outcome.stdout == ""
     expect outcome.stderr.contains(option.cut(' ').0)
@@ -179,20 +183,11 @@ test "--weed names the most similar kept puzzle, and the earliest on a tie" with
 }
 
 test "--weed --draw has the dropped puzzle on the left, in a blank 30 by 30" with scenarios {
-  var expected = "drop cottage keep house 86.0% 99/115\n"
-  for y in 0..30 {
-    rows = [cottage[..], house[..]].map(grid => {
-      (grid.lines().get(y) else "").pad_end(30, '.').replace("#", "##").replace(".", ". ")
-    })
-
-    gap = if y == 6 { " <-> " } else { "     " }
-    expected.add("{rows[0]}{gap}{rows[1].trim_end()}\n")
-  }
-
+  expected = "drop cottage keep house 86.0% 99/115\n" + side_by_side(cottage, house, arrow_at: 6)
   with_tool(() => {
     write_file("book.txt", book_of([("house", house), ("cottage", cottage)]))
     outcome = run_command("--from book.txt --weed --draw")
-    expect outcome.exit_code == 0 and outcome.stdout == "{expected}\n"
+    expect outcome.exit_code == 0 and outcome.stdout == expected
   })
 }
 
@@ -557,5 +552,65 @@ test "copies of many sizes crowd their buckets, and all their pairs are counted"
     outcome = run_command("--from book.txt --weed")
     expect outcome.exit_code == 0 and outcome.stdout == expected
     expect outcome.stderr.contains("pairs:       6,320 at")
+  })
+}
+
+const four_stars = "#...#\n.....\n.....\n.....\n#...#\n"
+const three_stars = "#...#\n.....\n.....\n.....\n#....\n"
+const stars = book_of([("four-stars", four_stars), ("three-stars", three_stars)])
+const dots_and_bar = book_of([("dot", "#\n"), ("bar", "###\n"), ("Dot", "#.\n..\n")])
+
+// Draws two grids side by side, each in a blank 30 by 30, with an arrow at one row.
+fn side_by_side(left: Str, right: Str, arrow_at: Int) -> Text {
+  var text = ""
+  for y in 0..30 {
+    rows = [left, right].map(grid => {
+      (grid.lines().get(y) else "").pad_end(30, '.').replace("#", "##").replace(".", ". ")
+    })
+
+    gap = if y == arrow_at { " <-> " } else { "     " }
+    text.add("{rows[0]}{gap}{rows[1].trim_end()}\n")
+  }
+
+  text + "\n"
+}
+
+test "a pair that's exactly at the threshold is printed, and isn't at the next" with scenarios {
+  with_tool(() => {
+    write_file("book.txt", stars)
+    drawn = run_command("--from book.txt --draw")
+    expect drawn.exit_code == 0 and drawn.stderr.contains("pairs:       1 at 75%")
+    expect drawn.stdout
+      == "four-stars three-stars 75.0% 27/36\n" + side_by_side(four_stars, three_stars, arrow_at: 4)
+
+    stricter = run_command("--from book.txt --threshold 50 --threshold 76")
+    expect stricter.exit_code == 0 and stricter.stdout == ""
+    expect stricter.stderr.contains("pairs:       0 at 76%")
+  })
+}
+
+test "a file's miss rate is unknown with no sample, and exact with all of it" with scenarios {
+  (option, miss_rate) =
+    each(("--sample 0", "miss rate:   unknown"), ("--threshold 100", "measured on all pairs"))
+  with_tool(() => {
+    write_file("book.txt", dots_and_bar)
+    outcome = run_command("--from book.txt {option}")
+    expect outcome.exit_code == 0 and outcome.stdout == "dot Dot 100.0% 9/9\n"
+    expect outcome.stderr.contains(miss_rate)
+  })
+}
+
+test "a save to a missing folder fails after the drops are printed, and makes nothing"
+    with scenarios {
+  with_tool(() => {
+    write_file("book.txt", dots_and_bar)
+    outcome = run_command("--from book.txt --weed --save nowhere/book.txt")
+    expect outcome.exit_code == 1 and outcome.stdout == "drop Dot keep dot 100.0% 9/9\n"
+    expect outcome.stderr.contains("nowhere/book.txt")
+    expect read_file("book.txt") == dots_and_bar
+
+    // A file couldn't take this name if the run had made a folder.
+    expect run_command("--from book.txt --save nowhere").exit_code == 0
+    expect read_file("nowhere") == dots_and_bar
   })
 }
