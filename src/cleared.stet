@@ -3,10 +3,10 @@ import parallel
 import ./catalog { Catalog }
 import ./label { Name, max_name_size }
 import ./lines { Flaw, Malformed }
+import ./matches { Match, are_ascending, reports }
 import ./pairing { Pairing }
 import ./pairs { Pair }
 import ./picture { Picture }
-import ./search { Match, are_ascending, reports }
 import ./twins { are_firsts }
 
 // The list outlives any one catalog, so this keeps just the pairs that are in this one.

@@ -8,12 +8,13 @@ import ./catalog { Catalog, CopyPercent, Count, Edits, Recipe }
 import ./cleared { Uncleared }
 import ./index { Index, check_room_for }
 import ./lines { Malformed }
+import ./matches { Match, are_ascending, are_close, has_all_twins }
 import ./misses
 import ./pairs { Pair }
 import ./patches { Percent }
 import ./report { Listing, Planted, Summary }
 import ./sampler { Sampler }
-import ./search { Match }
+import ./search
 import ./selection { Selection }
 import ./weeding { weed }
 
@@ -154,9 +155,9 @@ fn print_pairs(puzzles: Catalog, matches: [Match], listing: Listing, draw: Bool)
 fn print_findings(puzzles: Catalog, pairs: Uncleared, options: Options) -> List<u32> {
   spec matches = pairs.matches()
   proved require pairs.found.puzzle_count() == puzzles.count
-  proved require search.are_close(matches, puzzles.gallery(), options.threshold),
-    search.are_ascending(matches),
-    search.has_all_twins(matches, puzzles.gallery())
+  proved require are_close(matches, puzzles.gallery(), options.threshold),
+    are_ascending(matches),
+    has_all_twins(matches, puzzles.gallery())
   claim before print_pairs(shown, listed, listing, _) {
     shown == puzzles and (options.weed or (listing == :pairs and listed == matches))
   }
@@ -176,7 +177,7 @@ fn print_findings(puzzles: Catalog, pairs: Uncleared, options: Options) -> List<
       listing == :drops
         and weeding.is_split(puzzles.count, result, drops)
         and weeding.are_best(drops, result, matches)
-        and search.are_close(drops, puzzles.gallery(), options.threshold)
+        and are_close(drops, puzzles.gallery(), options.threshold)
     }
   }
 
@@ -205,13 +206,13 @@ fn run(options: Options, take input: Input) {
 
   // Every pair is of two different puzzles and meets the threshold, and none is there twice.
   claim before print_findings(puzzles, pairs, _) {
-    search.are_close(pairs.matches(), puzzles.gallery(), options.threshold)
-      and search.are_ascending(pairs.matches())
+    are_close(pairs.matches(), puzzles.gallery(), options.threshold)
+      and are_ascending(pairs.matches())
   }
 
   // Identical puzzles are always caught, whatever is listed as cleared.
   claim before print_findings(puzzles, pairs, _) {
-    search.has_all_twins(pairs.matches(), puzzles.gallery())
+    has_all_twins(pairs.matches(), puzzles.gallery())
   }
 
   // A close pair that shares a bucket of at most 65 is found, and it's printed unless it's listed.

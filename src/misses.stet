@@ -4,13 +4,13 @@ part proofs/misses
 import parallel
 import cpu/simd512
 import ./catalog { Catalog }
+import ./matches { Match, are_ascending, are_close, reports }
 import ./pairing { Family, Pairing }
 import ./pairs { Pair }
 import ./patches { Patches, Percent }
 import ./picture { Picture }
 import ./sampler { CloseCounts, close_after, count_for, total_for }
-import ./search { Match, are_ascending, are_close, reports }
-import ./selection { Selection }
+import ./selection { Selection, is_found_at, reports_are_counted }
 import ./similarity { looks_alike }
 
 // Of some set of pairs, how many meet the threshold, and how many of those weren't reported.

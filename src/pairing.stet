@@ -5,12 +5,11 @@ part proofs/pairing
 import parallel
 import ./buckets { Buckets }
 import ./catalog { Catalog, max_puzzles }
-import ./misses { is_found_at, reports_are_counted }
+import ./matches { Match, are_ascending, are_close, reports }
 import ./pairs { Pair }
 import ./patches { Overlap, Patches }
 import ./picture { Picture }
-import ./search { Match, are_ascending, reports }
-import ./selection { Selection }
+import ./selection { Selection, is_found_at, reports_are_counted }
 import ./similarity { shared_count, total_count }
 import ./twins { are_firsts }
 

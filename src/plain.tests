@@ -5,13 +5,13 @@ import ./batch { Batch }
 import ./canvas { Canvas }
 import ./catalog { Catalog }
 import ./index { Index }
+import ./matches { Match }
 import ./pairing { Pairing }
 import ./pairs { Pair }
 import ./patches { Overlap }
 import ./picture { Picture, side }
 import ./plain_scenes
 import ./sampler { Sampler }
-import ./search { Match }
 import ./selection { Selection }
 
 pub fn patch_set(picture: Picture) -> Set<u32> {

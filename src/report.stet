@@ -1,10 +1,10 @@
 // The text of the results.
 import ./catalog { Catalog, Count }
+import ./matches { Match }
 import ./misses { Sample, Tally }
 import ./pairs { Pair }
 import ./patches { Overlap, Percent }
 import ./picture { Picture, side }
-import ./search { Match }
 
 pub data Summary {
   puzzles: Count,

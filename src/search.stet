@@ -9,12 +9,13 @@ import ./buckets { Buckets }
 import ./catalog { Catalog }
 import ./index { Band, Index, has_each_id_once, home_of, ids_are_all }
 import ./lanes
+import ./matches { Match, are_ascending, are_close, has_all_twins, reports }
 import ./pairing { Pairing }
 import ./pairs { Pair, PairSet }
 import ./patches { Overlap, Patches, Percent }
 import ./picture { Picture }
 import ./signature { band_count }
-import ./similarity { looks_alike, shared_count, total_count }
+import ./similarity { looks_alike }
 import ./sketch { Sketch }
 import ./sorter { Part, Sorter, is_bucket }
 import ./twins { are_firsts, is_first }
@@ -29,9 +30,6 @@ const prefetch_distance = 16
 // A core compares this many pairs exactly at a time.
 const pairs_at_once = 256
 
-// Two puzzles that meet the threshold.
-pub data Match { pair: Pair, overlap: Overlap }
-
 // A pair that shares a bucket in several bands is compared in each, but listed once.
 pub data Findings { pairs: Pairing, comparisons: Int, crowded_buckets: Int }
 
@@ -44,32 +42,6 @@ type Leads { pairs: List<Pair> = [], comparisons: Int = 0, crowded_buckets: Int 
 
 spec fn are_of_two(pairs: [Pair]) -> Bool {
   every pair in pairs { pair.first < pair.second }
-}
-
-pub spec fn are_close(matches: [Match], pictures: [Picture], threshold: Int) -> Bool {
-  every found in matches {
-    found.pair.first < found.pair.second < pictures.size
-      and found.is_true_of(pictures[found.pair.first], pictures[found.pair.second], threshold)
-  }
-}
-
-spec fn Match.is_true_of(self, a: Picture, b: Picture, threshold: Int) -> Bool {
-  looks_alike(a, b, threshold)
-    and @overlap.shared == shared_count(a, b)
-    and @overlap.total == total_count(a, b)
-}
-
-pub spec fn reports(matches: [Match], first: Int, second: Int) -> Bool {
-  any found in matches { found.pair.first == first and found.pair.second == second }
-}
-
-// Twins are two puzzles with identical pictures.
-pub spec fn has_all_twins(matches: [Match], pictures: [Picture]) -> Bool {
-  every second in 0..pictures.size {
-    every first in 0..second {
-      if pictures[first] == pictures[second] { reports(matches, first, second) }
-    }
-  }
 }
 
 pub spec fn has_close_neighbors(
@@ -104,10 +76,6 @@ spec fn are_close_neighbors(
   home_of(pictures[second], band, pictures.size) == home
     and pictures.count(picture => home_of(picture, band, pictures.size) == home) <= reach + 1
     and looks_alike(pictures[first], pictures[second], threshold)
-}
-
-pub spec fn are_ascending(matches: [Match]) -> Bool {
-  every at in 1..matches.size { matches[at - 1].pair < matches[at].pair }
 }
 
 pub fn find(edit puzzles: Catalog, take index: Index, threshold: Percent, reach: Size) -> Findings {
@@ -330,7 +298,7 @@ fn still_open(
 // Turns slots back into puzzles' numbers.
 fn by_ids(matches: [Match], ids: [u32]) -> List<Match> {
   claim result.size == matches.size
-    and every at, found in matches { result[at].is_by_ids(found, ids) }
+    and every at, found in matches { is_by_ids(result[at], found, ids) }
 
   matches.map(found => Match {
     ..found,

@@ -2,8 +2,11 @@
 //
 // They're in an order of their own, ahead of all the others. A pair is counted for whichever of its
 // puzzles is ahead, so each pair that has a sampled puzzle is counted once.
+part proofs/selection
+
 import random
 import ./catalog { max_puzzles }
+import ./matches { Match, are_ascending, reports }
 import ./pairs { Pair }
 
 // The place of every puzzle that isn't in the sample.

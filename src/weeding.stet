@@ -1,8 +1,8 @@
 // Chooses which puzzles to drop.
 import ./cleared { Uncleared }
+import ./matches { Match, reports }
 import ./patches { Overlap }
 import ./picture { Picture }
-import ./search { Match, reports }
 
 // Both are in the catalog's order. A drop's second puzzle is dropped in favor of its first.
 pub data Weeding { kept: List<u32>, drops: List<Match> }

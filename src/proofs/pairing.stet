@@ -241,10 +241,10 @@ pub proof fn copies_are_close(
   threshold: Int,
 ) {
   require pairing.is_from(matches, pictures), are_firsts(pairing.firsts, pictures)
-  require threshold <= 100, search.are_close(matches, pictures, threshold)
-  claim search.are_close(pairing.matches(), pictures, threshold)
+  require threshold <= 100, are_close(matches, pictures, threshold)
+  claim are_close(pairing.matches(), pictures, threshold)
 
-  prove every found in pairing.matches() { search.are_close([found], pictures, threshold) } by {
+  prove every found in pairing.matches() { are_close([found], pictures, threshold) } by {
     prove pairing.holds(found)
     (ours, theirs) = (pictures[found.pair.first], pictures[found.pair.second])
     similarity.is_symmetric(ours, theirs)
@@ -253,7 +253,7 @@ pub proof fn copies_are_close(
     prove pictures[first] == ours and pictures[to] == theirs
     between = as_match(first, Link { to, overlap: found.overlap })
     if matches.has(between) {
-      prove search.are_close([between], pictures, threshold)
+      prove are_close([between], pictures, threshold)
     } else {
       prove to == first and is_of_self(found.overlap, ours)
     }

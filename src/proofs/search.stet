@@ -116,11 +116,11 @@ proof fn due_pair_is_led(
   prove has_lead(pairs, index.sketches, u32(a), u32(b), threshold)
 }
 
-spec fn Match.is_by_ids(self, by_slots: Match, ids: [u32]) -> Bool {
+spec fn is_by_ids(found: Match, by_slots: Match, ids: [u32]) -> Bool {
   by_slots.pair.first < ids.size
     and by_slots.pair.second < ids.size
-    and @overlap == by_slots.overlap
-    and @pair == Pair.of(ids[by_slots.pair.first], ids[by_slots.pair.second])
+    and found.overlap == by_slots.overlap
+    and found.pair == Pair.of(ids[by_slots.pair.first], ids[by_slots.pair.second])
 }
 
 spec fn reports_slots(matches: [Match], ids: [u32], a: Int, b: Int) -> Bool {
@@ -141,7 +141,7 @@ proof fn slots_become_ids(
     are_close(earlier, pictures, threshold),
     are_confirmed(added, ids, pictures, threshold)
   require all.size == earlier.size + added.size, all[..earlier.size] == earlier
-  require every at, found in added { all[earlier.size + at].is_by_ids(found, ids) }
+  require every at, found in added { is_by_ids(all[earlier.size + at], found, ids) }
   claim are_close(all, pictures, threshold)
   claim every found in earlier { all.has(found) }
   claim every found in added { reports_slots(all, ids, found.pair.first, found.pair.second) }
