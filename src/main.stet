@@ -327,8 +327,8 @@ fn run(options: Options, take input: Input) {
   summary = Summary {
     puzzles: puzzles.count,
     index_bytes,
-    crowded_buckets: found.crowded_buckets,
-    comparisons: found.comparisons,
+    crowded_buckets: found.effort.crowded_buckets,
+    comparisons: found.effort.comparisons,
     pairs: pairs.size(),
     cleared: if options.cleared is none { none } else { pairs.cleared.size },
     threshold,

@@ -2,13 +2,11 @@
 // first, and their pictures only if the sketches leave it open.
 part proofs/search
 
-import masks
 import parallel
 import cpu/simd512
-import ./buckets { Buckets }
 import ./catalog { Catalog }
 import ./index { Band, Index, has_each_id_once, home_of, ids_are_all }
-import ./lanes
+import ./leads { Leads, are_of_two, has_bucket, has_lead }
 import ./matches { Match, are_ascending, are_close, has_all_twins, reports }
 import ./pairing { Pairing }
 import ./pairs { Pair, PairSet }
@@ -17,32 +15,29 @@ import ./picture { Picture }
 import ./signature { band_count }
 import ./similarity { looks_alike }
 import ./sketch { Sketch }
-import ./sorter { Part, Sorter, is_bucket }
+import ./sorter { Sorter, is_bucket }
 import ./twins { are_firsts, is_first }
 
 // A puzzle is compared with this many of those after it in its bucket. A bucket that's too large
 // for that to cover every pair is crowded.
 pub const default_reach = 64
 
-// Sketches are read in no useful order, so they're fetched from memory this many places ahead.
-const prefetch_distance = 16
-
 // A core compares this many pairs exactly at a time.
 const pairs_at_once = 256
 
-// A pair that shares a bucket in several bands is compared in each, but listed once.
-pub data Findings { pairs: Pairing, comparisons: Int, crowded_buckets: Int }
+pub data Findings { pairs: Pairing, effort: Effort }
 
-// The same, for just the first copy of each picture.
-data Progress { matches: List<Match> = [], comparisons: Int = 0, crowded_buckets: Int = 0 }
+// A pair that shares a bucket in several bands is compared in each, and counts each time.
+pub data Effort { comparisons: Int = 0, crowded_buckets: Int = 0 }
 
-// The pairs of slots that sketches didn't rule out, in some of a band's buckets.
-type Leads { pairs: List<Pair> = [], comparisons: Int = 0, crowded_buckets: Int = 0 }
-  claim are_of_two(@pairs)
-
-spec fn are_of_two(pairs: [Pair]) -> Bool {
-  every pair in pairs { pair.first < pair.second }
+fn Effort.add(edit self, more: Effort) {
+  @comparisons += more.comparisons
+  @crowded_buckets += more.crowded_buckets
 }
+
+// The pairs of slots that are still to be confirmed, from some of a band's buckets.
+type Shortlist { pairs: List<Pair> = [], effort: Effort = Effort {} }
+  claim are_of_two(@pairs)
 
 pub spec fn has_close_neighbors(
   matches: [Match],
@@ -97,11 +92,10 @@ pub fn find(edit puzzles: Catalog, take index: Index, threshold: Percent, reach:
 
   firsts = twins.first_copies(puzzles, index)
   are_first = parallel.map(index.ids, id => firsts[id] == id)
-  Progress { matches, comparisons, crowded_buckets } =
-    search_bands(edit puzzles, take index, are_first, threshold, reach)
+  (matches, effort) = search_bands(edit puzzles, take index, are_first, threshold, reach)
   pairs = Pairing.of(puzzles, firsts, matches)
   proof copies_have_all(pairs, matches, pictures, threshold, reach)
-  Findings { pairs, comparisons, crowded_buckets }
+  Findings { pairs, effort }
 }
 
 // Finds the matches among the slots that have a picture's first copy. It takes the index so as to
@@ -112,50 +106,48 @@ fn search_bands(
   are_first: [Bool],
   threshold: Percent,
   reach: Size,
-) -> Progress {
+) -> (List<Match>, Effort) {
   spec pictures = (old puzzles).gallery()
   proved require index.covers(pictures), marks_the_firsts(are_first, index.ids, pictures)
   claim puzzles.count == old puzzles.count and puzzles.gallery() == pictures
-  claim are_close(result.matches, pictures, threshold) and are_ascending(result.matches)
-  claim has_close_firsts(result.matches, pictures, threshold, reach)
+  claim are_close(result.0, pictures, threshold) and are_ascending(result.0)
+  claim has_close_firsts(result.0, pictures, threshold, reach)
 
-  var all = Progress {}
+  var all = List<Match>(), effort = Effort {}
   var settled = PairSet.with_room(puzzles.count / 16)
   var sorter = Sorter.new(index.count(), index.count())
   for band in 0..band_count {
     invariant puzzles.count == old puzzles.count and puzzles.gallery() == pictures
-    invariant are_settled(settled.pairs(), all.matches, index.ids, pictures, threshold)
+    invariant are_settled(settled.pairs(), all, index.ids, pictures, threshold)
 
     // Every match so far is right, and each band that's been searched has given all of its own.
-    invariant are_close(all.matches, pictures, threshold) and every done in 0..band {
-      has_band(all.matches, index, pictures, done, threshold, reach)
-    }
+    invariant are_close(all, pictures, threshold)
+      and every done in 0..band { has_band(all, index, pictures, done, threshold, reach) }
 
     index.load_band(band, edit sorter)
     open = search_band(puzzles, index, are_first, band, sorter, settled, threshold, reach)
-    all.comparisons += open.comparisons
-    all.crowded_buckets += open.crowded_buckets
+    effort.add(open.effort)
 
     // Sketches rule out little at a low threshold. Then the same pictures would be painted again
     // and again, and there would be too many pairs to remember those that fall short.
     is_flooded = open.pairs.size > puzzles.count / 2
     if is_flooded { puzzles.keep_pictures() }
     matches = confirm(puzzles, index.ids, open.pairs, threshold)
-    spec (was_settled, earlier) = (settled.pairs(), all.matches)
+    spec (was_settled, earlier) = (settled.pairs(), all)
     settled.add_all(if is_flooded { matches.map(found => found.pair) } else { open.pairs })
-    all.matches.append(by_ids(matches, index.ids))
+    all.append(by_ids(matches, index.ids))
     proof {
-      slots_become_ids(earlier, matches, all.matches, index.ids, pictures, threshold)
-      leads_are_settled(open.pairs, matches, all.matches, index.ids, pictures, threshold)
-      band_is_settled(open.pairs, was_settled, all.matches, index, pictures, band, threshold, reach)
+      slots_become_ids(earlier, matches, all, index.ids, pictures, threshold)
+      leads_are_settled(open.pairs, matches, all, index.ids, pictures, threshold)
+      band_is_settled(open.pairs, was_settled, all, index, pictures, band, threshold, reach)
     }
   }
 
-  proof bands_have_all(all.matches, index, pictures, threshold, reach)
-  spec unsorted = all.matches
-  sort_out(edit all.matches)
-  proof sorting_out_keeps(unsorted, all.matches, pictures, threshold, reach)
-  all
+  proof bands_have_all(all, index, pictures, threshold, reach)
+  spec unsorted = all
+  sort_out(edit all)
+  proof sorting_out_keeps(unsorted, all, pictures, threshold, reach)
+  (all, effort)
 }
 
 fn sort_out(edit matches: List<Match>) {
@@ -177,7 +169,7 @@ fn search_band(
   settled: PairSet,
   threshold: Percent,
   reach: Size,
-) -> Leads {
+) -> Shortlist {
   spec pictures = puzzles.gallery()
   proved require index.covers(pictures),
     marks_the_firsts(are_first, index.ids, pictures),
@@ -196,15 +188,14 @@ fn search_band(
     open_in_part(puzzles, index, are_first, band, sorter, number, settled, threshold, reach)
   })
 
-  var all = Leads {}
-  for number, leads in by_part {
+  var all = Shortlist {}
+  for number, own in by_part {
     invariant every done in 0..number {
       every pair in by_part[done].pairs { all.pairs.has(pair) }
     }
 
-    all.pairs.extend(leads.pairs)
-    all.comparisons += leads.comparisons
-    all.crowded_buckets += leads.crowded_buckets
+    all.pairs.extend(own.pairs)
+    all.effort.add(own.effort)
   }
 
   prove every b in 0..index.count() {
@@ -231,7 +222,7 @@ fn open_in_part(
   settled: PairSet,
   threshold: Percent,
   reach: Size,
-) -> Leads {
+) -> Shortlist {
   spec pictures = puzzles.gallery()
   proved require index.covers(pictures),
     marks_the_firsts(are_first, index.ids, pictures),
@@ -248,7 +239,7 @@ fn open_in_part(
   }
 
   part = sorter.part(number)
-  var leads = search_part(puzzles, index, are_first, part, threshold, reach)
+  leads = Leads.of(part, index.sketches, threshold, reach)
   prove every b in 0..index.count() {
     every a in 0..b {
       if is_due(index, pictures, _band, a, b, threshold, reach)
@@ -263,8 +254,13 @@ fn open_in_part(
     )
   }
 
-  leads.pairs = still_open(puzzles, index.ids, are_first, settled, leads.pairs, threshold)
-  leads
+  var open = Shortlist { pairs: leads.pairs, effort: Effort { comparisons: leads.comparisons } }
+  for crowd in leads.crowds {
+    open.compare_crowd(puzzles, index, crowd.filter(slot => are_first[slot]), threshold, reach)
+  }
+
+  open.pairs = still_open(puzzles, index.ids, are_first, settled, open.pairs, threshold)
+  open
 }
 
 // Leaves out the pairs that needn't be compared exactly, or be remembered.
@@ -344,218 +340,10 @@ simd fn keep_close(puzzles: Catalog, ids: [u32], pairs: [Pair], threshold: Perce
   matches
 }
 
-// Finds the pairs that may be close.
-simd fn search_part(
-  puzzles: Catalog,
-  index: Index,
-  are_first: [Bool],
-  part: Part,
-  threshold: Percent,
-  reach: Size,
-) -> Leads {
-  proved require part.has_no_repeats()
-  claim every number in 0..part.buckets.count() {
-    has_bucket(result.pairs, index.sketches, part.bucket(number), threshold, reach)
-  }
-
-  simd512.enable()
-  sketches = index.sketches
-  var found = Leads {}
-
-  // Most buckets that have a pair are small. Taking each size by itself keeps the loops
-  // predictable.
-  if reach >= 2 {
-    found.compare_small<2>(
-      sketches,
-      part,
-      buckets_where(part.buckets, size => size == 2),
-      threshold,
-    )
-    found.compare_small<3>(
-      sketches,
-      part,
-      buckets_where(part.buckets, size => size == 3),
-      threshold,
-    )
-  }
-
-  least: u32 = if reach >= 2 { 4 } else { 2 }
-  larger = buckets_where(part.buckets, size => size >= least)
-  (slots, starts) = gather(part, larger)
-  var fetched = 0
-  for at in 0..larger.size {
-    invariant every number in 0..part.buckets.count() {
-      if part.buckets.size_of(number) < least or any done in 0..at { larger[done] == number } {
-        has_bucket(found.pairs, index.sketches, part.bucket(number), threshold, reach)
-      }
-    }
-
-    bucket = slots[starts[at]..starts[at + 1]]
-    prove bucket == part.bucket(larger[at])
-    while fetched < min(starts[at] + prefetch_distance, slots.size) {
-      sketches.prefetch(slots[fetched])
-      fetched += 1
-    }
-
-    if bucket.size > reach + 1 {
-      found.compare_crowd(puzzles, index, bucket.filter(slot => are_first[slot]), threshold, reach)
-    } else {
-      found.compare_all(sketches, bucket, threshold, slots[fetched..])
-      fetched = min(fetched + bucket.size, slots.size)
-    }
-  }
-
-  found
-}
-
-// Lists some buckets' slots end to end, with where each starts and where the last ends.
-inline fn gather(part: Part, numbers: [u32]) -> (List<u32>, List<Size>) {
-  proved require every number in numbers { number < part.buckets.count() }
-  claim result.1.size == numbers.size + 1
-  claim every at, number in numbers {
-    appears_from(result.0, result.1[at], result.1[at + 1], part.bucket(number))
-  }
-
-  var slots = List<u32>(), starts: List<Size> = [0]
-  for at, number in numbers {
-    invariant starts.size == at + 1 and starts[at] == slots.size
-
-    for place in part.buckets.bucket(number) { slots.push(part.items[place]) }
-
-    starts.push(slots.size)
-  }
-
-  (slots, starts)
-}
-
-// Compares all the pairs in a bucket, and meanwhile fetches as many of the sketches that are next.
-inline fn Leads.compare_all(
-  edit self,
-  sketches: [Sketch],
-  bucket: [u32],
-  threshold: Percent,
-  upcoming: [u32],
-) {
-  proved require bucket.all_distinct(slot => slot)
-  claim every pair in old @pairs { @pairs.has(pair) }
-  claim has_all_leads(@pairs, sketches, bucket, threshold)
-
-  @comparisons += bucket.size * (bucket.size - 1) / 2
-  for i, slot in bucket {
-    if upcoming.get(i) is some(soon) { sketches.prefetch(soon) }
-    for j in 0..i {
-      invariant every done in 0..j { has_lead(@pairs, sketches, slot, bucket[done], threshold) }
-
-      @compare(sketches, slot, bucket[j], threshold)
-    }
-  }
-}
-
-// Lists the buckets whose sizes pass the test.
-inline fn buckets_where(buckets: Buckets, is_wanted: fn(u32) -> Bool) -> List<u32> {
-  claim every number in result {
-    number < buckets.count() and is_wanted(buckets.size_of(number))
-  }
-
-  claim every number in 0..buckets.count() {
-    if is_wanted(buckets.size_of(number)) {
-      any listed in result { listed == number }
-    }
-  }
-
-  starts = buckets.starts
-  var numbers = List<u32>(), at = 0
-  while at + 64 < starts.size {
-    invariant every number in 0..at {
-      if is_wanted(buckets.size_of(number)) {
-        any listed in numbers { listed == number }
-      }
-    }
-
-    var wanted = masks.bitmask_x64(k => is_wanted(starts[at + k + 1] - starts[at + k]))
-    while wanted != 0 {
-      invariant every k in 0..64 {
-        if has_bit(wanted, k) { is_wanted(buckets.size_of(at + k)) }
-      }
-
-      invariant every number in 0..at + 64 {
-        if is_wanted(buckets.size_of(number)) {
-          has_bit(wanted, number - at) or any listed in numbers { listed == number }
-        }
-      }
-
-      numbers.push(u32(at + lanes.take_lowest(edit wanted)))
-    }
-
-    at += 64
-  }
-
-  for number in at..starts.size - 1 {
-    invariant every done in 0..number {
-      if is_wanted(buckets.size_of(done)) {
-        any listed in numbers { listed == done }
-      }
-    }
-
-    if is_wanted(starts[number + 1] - starts[number]) { numbers.push(u32(number)) }
-  }
-
-  numbers
-}
-
-// Compares all the pairs in some buckets of one size.
-inline fn Leads.compare_small<size>(
-  edit self,
-  sketches: [Sketch],
-  part: Part,
-  numbers: [u32],
-  threshold: Percent,
-) {
-  proved require part.has_no_repeats()
-  proved require every number in numbers {
-    number < part.buckets.count() and part.buckets.size_of(number) == size
-  }
-
-  claim every pair in old @pairs { @pairs.has(pair) }
-  claim every number in numbers {
-    has_all_leads(@pairs, sketches, part.bucket(number), threshold)
-  }
-
-  var slots = List.filled(numbers.size, [u32(0); size])
-  for at in 0..numbers.size + prefetch_distance {
-    invariant every done in 0..min(at, numbers.size) { slots[done] == part.bucket(numbers[done]) }
-
-    if at < numbers.size {
-      start = Int(part.buckets.starts[numbers[at]])
-      var bucket = [u32(0); size]
-      for i in 0..size {
-        invariant every done in 0..i { bucket[done] == part.bucket(numbers[at])[done] }
-
-        bucket[i] = part.items[part.buckets.members[start + i]]
-        sketches.prefetch(bucket[i])
-      }
-
-      slots[at] = bucket
-    }
-
-    if at >= prefetch_distance {
-      @compare_all(sketches, slots[at - prefetch_distance], threshold, [])
-    }
-  }
-}
-
-inline fn Leads.compare(edit self, sketches: [Sketch], a: u32, b: u32, threshold: Percent) {
-  proved require a != b
-  claim every pair in old @pairs { @pairs.has(pair) }
-  claim has_lead(@pairs, sketches, a, b, threshold) and has_lead(@pairs, sketches, b, a, threshold)
-
-  if sketches[a].may_meet(sketches[b], threshold) { @pairs.push(Pair.of(a, b)) }
-}
-
 // Comparing every pair would take quadratic time. Sorting brings the pictures that start alike
 // close, and each is compared with the next `reach`. One crowd can be most of the catalog, so only
 // its close pairs are kept as leads.
-simd fn Leads.compare_crowd(
+simd fn Shortlist.compare_crowd(
   edit self,
   puzzles: Catalog,
   index: Index,
@@ -567,7 +355,7 @@ simd fn Leads.compare_crowd(
   claim every pair in old @pairs { @pairs.has(pair) }
 
   simd512.enable()
-  @crowded_buckets += 1
+  @effort.crowded_buckets += 1
   pictures = puzzles.pictures(slots.map(slot => index.ids[slot]))
   var order = List.filled_by(slots.size, at => at)
   order.sort_with((a, b) => pictures[a].rows < pictures[b].rows)
@@ -579,7 +367,7 @@ simd fn Leads.compare_crowd(
 
     slot = slots[at]
     own = Member { slot, sketch: index.sketches[slot], patches: Patches.of(pictures[at]) }
-    @comparisons += recent.size
+    @effort.comparisons += recent.size
     for other in recent {
       if own.is_close_to(other, threshold) { @pairs.push(Pair.of(slot, other.slot)) }
     }

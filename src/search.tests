@@ -47,7 +47,7 @@ test "with no crowding, it reports just the close pairs that share a bucket" (
   // This is the least reach that leaves no bucket crowded.
   found = search(pictures, threshold, max(pictures.size - 1, 0))
   expect found.list() == expected
-  expect found.crowded_buckets == 0
+  expect found.effort.crowded_buckets == 0
 }
 
 test "in crowded buckets, it reports only close pairs, once each, and all identical ones" (
@@ -73,16 +73,17 @@ test "identical puzzles are caught though others come between them in every buck
 
   pictures = List.filled_by(140, id => if id % 2 == 0 { original } else { twin })
   found = search(pictures, 100, default_reach)
-  expect found.crowded_buckets == band_count
+  expect found.effort.crowded_buckets == band_count
   expect found.list() == plain.pairs_where(140, (a, b) => a % 2 == b % 2)
 }
 
 test "the work in a crowded bucket is limited by the reach" {
   pictures = List.filled_by(100, cell => plain.flipped(plain.scene(1), [cell]))
-  crowd = Part { items: List.filled_by(100, id => u32(id)), buckets: Buckets.pack([0; 100], 1) }
-  found = search_part(Catalog.of(pictures), plain.index_of(pictures), [true; 100], crowd, 75, 2)
-  expect found.crowded_buckets == 1
-  expect found.comparisons == 99 + 98 and found.pairs.size == found.comparisons
+  var found = Shortlist {}
+  slots = List.filled_by(100, id => u32(id))
+  found.compare_crowd(Catalog.of(pictures), plain.index_of(pictures), slots, 75, 2)
+  expect found.effort == Effort { comparisons: 99 + 98, crowded_buckets: 1 }
+  expect found.pairs.size == found.effort.comparisons
 }
 
 // This is the whole search, with nothing tuned. Each picture is in a crowd once.
@@ -144,7 +145,7 @@ test "the pairs and the counts are the plain search's" (
 ) {
   pictures = puzzles.map(puzzle => puzzle.picture())
   found = search(pictures, threshold, reach)
-  expect (found.list(), found.comparisons, found.crowded_buckets)
+  expect (found.list(), found.effort.comparisons, found.effort.crowded_buckets)
     == plain_search(pictures, threshold, reach)
 }
 
@@ -154,6 +155,6 @@ test "so they are in a generated catalog, whose pictures are painted when they'r
     catalog.generate(catalog.Recipe { count: 150, copy_percent: 20, max_edits: 16, seed: 2 })
   pictures = puzzles.all_pictures()
   found = find(edit puzzles, plain.indexed(puzzles, order), threshold, reach)
-  expect (found.list(), found.comparisons, found.crowded_buckets)
+  expect (found.list(), found.effort.comparisons, found.effort.crowded_buckets)
     == plain_search(pictures, threshold, reach)
 }
