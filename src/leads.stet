@@ -74,6 +74,17 @@ pub simd fn Leads.of(part: Part, sketches: [Sketch], threshold: Percent, reach: 
   found
 }
 
+// Leaves out the slots that aren't wanted, from the pairs and from the crowds.
+pub fn Leads.retain(edit self, is_wanted: [Bool]) {
+  claim every pair in @pairs { pair.second < is_wanted.size }
+  claim every pair in old @pairs {
+    if is_wanted.get(pair.first) == true and is_wanted.get(pair.second) == true { @pairs.has(pair) }
+  }
+
+  @pairs.retain(pair => is_wanted[pair.first] and is_wanted[pair.second])
+  @crowds = @crowds.map(crowd => crowd.filter(slot => is_wanted[slot]))
+}
+
 // Lists some buckets' slots end to end, with where each starts and where the last ends.
 inline fn gather(part: Part, numbers: [u32]) -> (List<u32>, List<Size>) {
   proved require every number in numbers { number < part.buckets.count() }

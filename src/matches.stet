@@ -14,7 +14,7 @@ pub spec fn are_close(matches: [Match], pictures: [Picture], threshold: Int) -> 
   }
 }
 
-pub spec fn Match.is_true_of(self, a: Picture, b: Picture, threshold: Int) -> Bool {
+spec fn Match.is_true_of(self, a: Picture, b: Picture, threshold: Int) -> Bool {
   looks_alike(a, b, threshold)
     and @overlap.shared == shared_count(a, b)
     and @overlap.total == total_count(a, b)

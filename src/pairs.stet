@@ -24,7 +24,7 @@ pub fn PairSet.with_room(count: Size) -> PairSet {
 }
 
 pub fn PairSet.add_all(edit self, pairs: [Pair]) {
-  require not pairs.has(vacant)
+  proved require not pairs.has(vacant)
   claim every pair in @pairs() { (old self).pairs().has(pair) or pairs.has(pair) }
 
   if 2 * (@size + pairs.size) >= @table.size {

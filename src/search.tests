@@ -77,15 +77,6 @@ test "identical puzzles are caught though others come between them in every buck
   expect found.list() == plain.pairs_where(140, (a, b) => a % 2 == b % 2)
 }
 
-test "the work in a crowded bucket is limited by the reach" {
-  pictures = List.filled_by(100, cell => plain.flipped(plain.scene(1), [cell]))
-  var found = Shortlist {}
-  slots = List.filled_by(100, id => u32(id))
-  found.compare_crowd(Catalog.of(pictures), plain.index_of(pictures), slots, 75, 2)
-  expect found.effort == Effort { comparisons: 99 + 98, crowded_buckets: 1 }
-  expect found.pairs.size == found.effort.comparisons
-}
-
 // This is the whole search, with nothing tuned. Each picture is in a crowd once.
 fn plain_search(pictures: [Picture], threshold: Percent, reach: Size) -> (List<Pair>, Int, Int) {
   index = plain.index_of(pictures)

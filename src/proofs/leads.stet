@@ -1,7 +1,7 @@
 // What it means for no lead to be overlooked.
 part of leads
 
-pub spec fn are_of_two(pairs: [Pair]) -> Bool {
+spec fn are_of_two(pairs: [Pair]) -> Bool {
   every pair in pairs { pair.first < pair.second }
 }
 

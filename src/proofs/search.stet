@@ -1,27 +1,9 @@
 // Why the search reports only close pairs, and misses none that it should compare.
 part of search
 
-spec fn has_pair(pairs: [Pair], first: Int, second: Int) -> Bool {
-  any pair in pairs { pair.first == first and pair.second == second }
-}
-
-spec fn is_close(pair: Pair, ids: [u32], pictures: [Picture], threshold: Int) -> Bool {
-  pair.first < pair.second < ids.size
-    and ids[pair.first] < pictures.size
-    and ids[pair.second] < pictures.size
-    and looks_alike(pictures[ids[pair.first]], pictures[ids[pair.second]], threshold)
-}
-
-spec fn has_the_close(
-  matches: [Match],
-  pairs: [Pair],
-  ids: [u32],
-  pictures: [Picture],
-  threshold: Int,
-) -> Bool {
-  every pair in pairs {
-    if is_close(pair, ids, pictures, threshold) { reports(matches, pair.first, pair.second) }
-  }
+// The puzzles that are in two slots.
+spec fn ids_in(index: Index, a: Int, b: Int) -> Pair {
+  Pair.of(index.ids.get(a) else 0, index.ids.get(b) else 0)
 }
 
 spec fn sharers(index: Index, band: Int, home: u32) -> [Int] {
@@ -63,7 +45,7 @@ proof fn due_pair_is_led(
   require homes.size == index.count(), every slot, home in homes { home == index.home(band, slot) }
   require is_bucket(bucket, homes, homes[a]),
     has_bucket(pairs, index.sketches, bucket, threshold, reach)
-  claim has_pair(pairs, a, b)
+  claim pairs.has(Pair { first: u32(a), second: u32(b) })
 
   (ours, theirs) = (pictures[index.ids[a]], pictures[index.ids[b]])
   similarity.is_symmetric(ours, theirs)
@@ -78,68 +60,25 @@ proof fn due_pair_is_led(
   prove has_lead(pairs, index.sketches, u32(a), u32(b), threshold)
 }
 
-spec fn is_by_ids(found: Match, by_slots: Match, ids: [u32]) -> Bool {
-  by_slots.pair.first < ids.size
-    and by_slots.pair.second < ids.size
-    and found.overlap == by_slots.overlap
-    and found.pair == Pair.of(ids[by_slots.pair.first], ids[by_slots.pair.second])
+proof fn due_pair_is_close(
+  index: Index,
+  pictures: [Picture],
+  band: Int,
+  a: Int,
+  b: Int,
+  threshold: Int,
+  reach: Int,
+) {
+  require is_due(index, pictures, band, a, b, threshold, reach)
+  claim is_close(ids_in(index, a, b), pictures, threshold)
+
+  similarity.is_symmetric(pictures[index.ids[a]], pictures[index.ids[b]])
 }
 
 spec fn reports_slots(matches: [Match], ids: [u32], a: Int, b: Int) -> Bool {
   0 <= a < ids.size
     and 0 <= b < ids.size
     and reports(matches, min(ids[a], ids[b]), max(ids[a], ids[b]))
-}
-
-proof fn slots_become_ids(
-  earlier: [Match],
-  added: [Match],
-  all: [Match],
-  ids: [u32],
-  pictures: [Picture],
-  threshold: Int,
-) {
-  require has_each_id_once(ids),
-    are_close(earlier, pictures, threshold),
-    are_confirmed(added, ids, pictures, threshold)
-  require all.size == earlier.size + added.size, all[..earlier.size] == earlier
-  require every at, found in added { is_by_ids(all[earlier.size + at], found, ids) }
-  claim are_close(all, pictures, threshold)
-  claim every found in earlier { all.has(found) }
-  claim every found in added { reports_slots(all, ids, found.pair.first, found.pair.second) }
-
-  prove every at in earlier.size..all.size { are_close([all[at]], pictures, threshold) } by {
-    found = added[at - earlier.size]
-    similarity.is_symmetric(pictures[ids[found.pair.first]], pictures[ids[found.pair.second]])
-  }
-}
-
-// Each of these pairs of slots has been reported, if it's close.
-spec fn are_settled(
-  pairs: [Pair],
-  matches: [Match],
-  ids: [u32],
-  pictures: [Picture],
-  threshold: Int,
-) -> Bool {
-  every pair in pairs {
-    if is_close(pair, ids, pictures, threshold) {
-      reports_slots(matches, ids, pair.first, pair.second)
-    }
-  }
-}
-
-proof fn leads_are_settled(
-  open: [Pair],
-  added: [Match],
-  all: [Match],
-  ids: [u32],
-  pictures: [Picture],
-  threshold: Int,
-) {
-  require has_the_close(added, open, ids, pictures, threshold)
-  require every found in added { reports_slots(all, ids, found.pair.first, found.pair.second) }
-  claim are_settled(open, all, ids, pictures, threshold)
 }
 
 spec fn has_band(
@@ -161,7 +100,7 @@ spec fn has_band(
 
 proof fn band_is_settled(
   open: [Pair],
-  settled: [Pair],
+  earlier: [Match],
   matches: [Match],
   index: Index,
   pictures: [Picture],
@@ -169,17 +108,27 @@ proof fn band_is_settled(
   threshold: Int,
   reach: Int,
 ) {
-  require are_settled(open, matches, index.ids, pictures, threshold),
-    are_settled(settled, matches, index.ids, pictures, threshold)
+  require has_the_close(matches, open, pictures, threshold),
+    every found in earlier { matches.has(found) }
   require every b in 0..index.count() {
     every a in 0..b {
       if is_due(index, pictures, band, a, b, threshold, reach) {
-        has_pair(open, a, b) or has_pair(settled, a, b)
+        is_caught(ids_in(index, a, b), open, earlier)
       }
     }
   }
 
   claim has_band(matches, index, pictures, band, threshold, reach)
+
+  prove every b in 0..index.count() {
+    every a in 0..b {
+      if is_due(index, pictures, band, a, b, threshold, reach) {
+        reports_slots(matches, index.ids, a, b)
+      }
+    }
+  } by {
+    due_pair_is_close(index, pictures, band, a, b, threshold, reach)
+  }
 }
 
 proof fn sharers_are_counted(index: Index, pictures: [Picture], band: Band, home: u32) {
@@ -329,18 +278,4 @@ proof fn sorting_out_keeps(
     has_close_firsts(before, pictures, threshold, reach)
   claim are_close(after, pictures, threshold)
     and has_close_firsts(after, pictures, threshold, reach)
-}
-
-// These are pairs of slots, and their puzzles meet the threshold.
-spec fn are_confirmed(matches: [Match], ids: [u32], pictures: [Picture], threshold: Int) -> Bool {
-  every found in matches {
-    found.pair.first < found.pair.second < ids.size
-      and ids[found.pair.first] < pictures.size
-      and ids[found.pair.second] < pictures.size
-      and found.is_true_of(
-        pictures[ids[found.pair.first]],
-        pictures[ids[found.pair.second]],
-        threshold,
-      )
-  }
 }
