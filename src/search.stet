@@ -1,11 +1,11 @@
-// Finds the close pairs among the puzzles that share a bucket. Two puzzles' sketches are compared
-// first, and their pictures only if the sketches leave it open.
+// Finds the close pairs among the puzzles that share a bucket, one band at a time. Sketches give
+// the leads (leads.stet), and pictures decide which of those are matches (confirming.stet).
 part proofs/search
 
 import parallel
 import ./catalog { Catalog }
 import ./confirming { Confirmer, are_among, has_the_close, is_caught, is_close, sift_crowd }
-import ./index { Band, Index, has_each_id_once, home_of, ids_are_all }
+import ./index { Band, Index, home_of, ids_are_all }
 import ./leads { Leads, has_bucket, has_lead }
 import ./matches { Match, are_ascending, are_close, has_all_twins, reports }
 import ./pairing { Pairing }
@@ -31,43 +31,6 @@ fn Effort.add(edit self, more: Effort) {
   @crowded_buckets += more.crowded_buckets
 }
 
-// The leads that are still to be confirmed, from some of a band's buckets.
-data Shortlist { pairs: List<Pair> = [], effort: Effort = Effort {} }
-
-pub spec fn has_close_neighbors(
-  matches: [Match],
-  pictures: [Picture],
-  threshold: Int,
-  reach: Int,
-) -> Bool {
-  every band in 0..band_count {
-    every second in 0..pictures.size {
-      every first in 0..second {
-        if are_close_neighbors(pictures, band, first, second, threshold, reach) {
-          reports(matches, first, second)
-        }
-      }
-    }
-  }
-}
-
-// Two puzzles that meet the threshold, and share a bucket that isn't crowded.
-spec fn are_close_neighbors(
-  pictures: [Picture],
-  band: Int,
-  first: Int,
-  second: Int,
-  threshold: Int,
-  reach: Int,
-) -> Bool {
-  require 0 <= first < second < pictures.size
-
-  home = home_of(pictures[first], band, pictures.size)
-  home_of(pictures[second], band, pictures.size) == home
-    and pictures.count(picture => home_of(picture, band, pictures.size) == home) <= reach + 1
-    and looks_alike(pictures[first], pictures[second], threshold)
-}
-
 pub fn find(edit puzzles: Catalog, take index: Index, threshold: Percent, reach: Size) -> Findings {
   spec pictures = (old puzzles).gallery()
   proved require index.covers(pictures)
@@ -87,84 +50,72 @@ pub fn find(edit puzzles: Catalog, take index: Index, threshold: Percent, reach:
 
   firsts = twins.first_copies(puzzles, index)
   are_first = parallel.map(index.ids, id => firsts[id] == id)
-  (matches, effort) = search_bands(edit puzzles, take index, are_first, threshold, reach)
+  (matches, effort) = Search { index, are_first, threshold, reach }.run(edit puzzles)
   pairs = Pairing.of(puzzles, firsts, matches)
   proof copies_have_all(pairs, matches, pictures, threshold, reach)
   Findings { pairs, effort }
 }
 
-// Finds the matches among the slots that have a picture's first copy. It takes the index so as to
-// free it.
-fn search_bands(
-  edit puzzles: Catalog,
-  take index: Index,
-  are_first: [Bool],
+// What stays the same from band to band.
+type Search {
+  index: Index,
+  // For each slot, whether it has a picture's first copy.
+  are_first: List<Bool>,
   threshold: Percent,
   reach: Size,
-) -> (List<Match>, Effort) {
-  spec pictures = (old puzzles).gallery()
-  proved require index.covers(pictures), marks_the_firsts(are_first, index.ids, pictures)
-  claim puzzles.count == old puzzles.count and puzzles.gallery() == pictures
-  claim are_close(result.0, pictures, threshold) and are_ascending(result.0)
-  claim has_close_firsts(result.0, pictures, threshold, reach)
+}
 
-  var confirmer = Confirmer.new(puzzles.count, threshold), effort = Effort {}
-  var sorter = Sorter.new(index.count(), index.count())
+// The leads that are left to confirm, from some of a band's buckets, and what it took to find them.
+data Shortlist { pairs: List<Pair> = [], effort: Effort = Effort {} }
+
+// Finds the matches among the first copies. It takes the search so as to free its index.
+fn Search.run(take self, edit puzzles: Catalog) -> (List<Match>, Effort) {
+  spec pictures = (old puzzles).gallery()
+  proved require @covers(pictures)
+  claim puzzles.count == old puzzles.count and puzzles.gallery() == pictures
+  claim are_close(result.0, pictures, old @threshold) and are_ascending(result.0)
+  claim has_close_firsts(result.0, pictures, old @threshold, old @reach)
+
+  var confirmer = Confirmer.new(puzzles.count, @threshold), effort = Effort {}
+  var sorter = Sorter.new(@index.count(), @index.count())
   for band in 0..band_count {
     invariant puzzles.count == old puzzles.count and puzzles.gallery() == pictures
 
     // Every match so far is right, and each band that's been searched has given all of its own.
-    invariant confirmer.threshold == threshold and confirmer.is_right_about(pictures)
-    invariant every done in 0..band {
-      has_band(confirmer.matches, index, pictures, done, threshold, reach)
-    }
+    invariant confirmer.threshold == @threshold and confirmer.is_right_about(pictures)
+    invariant every done in 0..band { @has_band(confirmer.matches, pictures, done) }
 
-    index.load_band(band, edit sorter)
-    open = search_band(puzzles, index, are_first, band, sorter, confirmer, threshold, reach)
-    effort.add(open.effort)
+    @index.load_band(band, edit sorter)
+    shortlist = @shortlist_band(puzzles, sorter, confirmer)
+    effort.add(shortlist.effort)
     spec earlier = confirmer.matches
-    confirmer.confirm(edit puzzles, open.pairs)
-    proof band_is_settled(
-      open.pairs, earlier, confirmer.matches, index, pictures, band, threshold, reach,
+    confirmer.confirm(edit puzzles, shortlist.pairs)
+    proof band_is_done(
+      self, pictures, band, sorter.homes, shortlist.pairs, earlier, confirmer.matches,
     )
   }
 
-  proof bands_have_all(confirmer.matches, index, pictures, threshold, reach)
+  proof bands_have_all(self, pictures, confirmer.matches)
   spec unsorted = confirmer.matches
   matches = confirmer.finish()
-  proof sorting_out_keeps(unsorted, matches, pictures, threshold, reach)
+  proof sorting_out_keeps(unsorted, matches, pictures, @threshold, @reach)
   (matches, effort)
 }
 
-// Searches the band that the sorter has, and leaves out the pairs that an earlier one settled.
-fn search_band(
+// Shares out the band that the sorter has among the cores, a part at a time.
+fn Search.shortlist_band(
+  self,
   puzzles: Catalog,
-  index: Index,
-  are_first: [Bool],
-  band: Band,
   sorter: Sorter,
   confirmer: Confirmer,
-  threshold: Percent,
-  reach: Size,
 ) -> Shortlist {
   spec pictures = puzzles.gallery()
-  proved require index.covers(pictures),
-    marks_the_firsts(are_first, index.ids, pictures),
-    sorter.is_loaded(),
-    sorter.is_for(index.count(), index.count())
-  proved require confirmer.threshold == threshold, confirmer.is_right_about(pictures)
-  proved require every slot, home in sorter.homes { home == index.home(band, slot) }
+  proved require @is_ready(pictures, sorter, confirmer)
   claim are_among(result.pairs, puzzles.count)
-  claim every b in 0..index.count() {
-    every a in 0..b {
-      if is_due(index, pictures, band, a, b, threshold, reach) {
-        is_caught(ids_in(index, a, b), result.pairs, confirmer.matches)
-      }
-    }
-  }
+  claim @catches_all(pictures, sorter.homes, result.pairs, confirmer.matches)
 
   by_part = parallel.filled_by(sorter.part_count(), number => {
-    open_in_part(puzzles, index, are_first, band, sorter, number, confirmer, threshold, reach)
+    @shortlist_part(puzzles, sorter, number, confirmer)
   })
 
   var all = Shortlist {}
@@ -177,78 +128,68 @@ fn search_band(
     all.effort.add(own.effort)
   }
 
-  prove every b in 0..index.count() {
+  prove every b in 0..@index.count() {
     every a in 0..b {
-      if is_due(index, pictures, band, a, b, threshold, reach) {
-        is_caught(ids_in(index, a, b), all.pairs, confirmer.matches)
+      if @is_due(pictures, sorter.homes, a, b) {
+        is_caught(@ids_in(a, b), all.pairs, confirmer.matches)
       }
     }
   } by {
     number = sorter.part_of(sorter.homes[a])
-    prove is_caught(ids_in(index, a, b), by_part[number].pairs, confirmer.matches)
+    prove is_caught(@ids_in(a, b), by_part[number].pairs, confirmer.matches)
   }
 
   all
 }
 
-fn open_in_part(
+// Finds the leads in one part's buckets, turns their slots into puzzles' numbers, and sifts them.
+fn Search.shortlist_part(
+  self,
   puzzles: Catalog,
-  index: Index,
-  are_first: [Bool],
-  _band: Band,
   sorter: Sorter,
   number: Size,
   confirmer: Confirmer,
-  threshold: Percent,
-  reach: Size,
 ) -> Shortlist {
   spec pictures = puzzles.gallery()
-  proved require index.covers(pictures),
-    marks_the_firsts(are_first, index.ids, pictures),
-    sorter.is_loaded(),
-    sorter.is_for(index.count(), index.count())
-  proved require confirmer.threshold == threshold, confirmer.is_right_about(pictures)
-  proved require every slot, home in sorter.homes { home == index.home(_band, slot) }
+  proved require @is_ready(pictures, sorter, confirmer)
   claim are_among(result.pairs, puzzles.count)
-  claim every b in 0..index.count() {
+  claim every b in 0..@index.count() {
     every a in 0..b {
-      if is_due(index, pictures, _band, a, b, threshold, reach)
-          and sorter.first_bucket(number) <= sorter.homes[a] < sorter.first_bucket(number + 1) {
-        is_caught(ids_in(index, a, b), result.pairs, confirmer.matches)
+      if @is_due_in_part(pictures, sorter, number, a, b) {
+        is_caught(@ids_in(a, b), result.pairs, confirmer.matches)
       }
     }
   }
 
   part = sorter.part(number)
-  var leads = Leads.of(part, index.sketches, threshold, reach)
+  var leads = Leads.of(part, @index.sketches, @threshold, @reach)
   spec by_slots = leads.pairs
 
   // A later copy's matches are just its first copy's, and `Pairing` gives it those. Confirming them
   // here would take time and memory by the square of the number of copies.
-  leads.retain(are_first)
+  leads.retain(@are_first)
 
-  var pairs = leads.pairs.map(pair => Pair.of(index.ids[pair.first], index.ids[pair.second]))
+  var pairs = leads.pairs.map(pair => Pair.of(@index.ids[pair.first], @index.ids[pair.second]))
   spec by_ids = pairs
   var effort = Effort { comparisons: leads.comparisons, crowded_buckets: leads.crowds.size }
   for crowd in leads.crowds {
     invariant are_among(pairs, puzzles.count) and every pair in by_ids { pairs.has(pair) }
 
-    effort.comparisons += sift_crowd(puzzles, index, crowd, threshold, reach, edit pairs)
+    effort.comparisons += sift_crowd(puzzles, @index, crowd, @threshold, @reach, edit pairs)
   }
 
-  prove every b in 0..index.count() {
+  prove every b in 0..@index.count() {
     every a in 0..b {
-      if is_due(index, pictures, _band, a, b, threshold, reach)
-          and sorter.first_bucket(number) <= sorter.homes[a] < sorter.first_bucket(number + 1) {
-        pairs.has(ids_in(index, a, b)) and is_close(ids_in(index, a, b), pictures, threshold)
+      if @is_due_in_part(pictures, sorter, number, a, b) {
+        pairs.has(@ids_in(a, b)) and is_close(@ids_in(a, b), pictures, @threshold)
       }
     }
   } by {
     bucket = part.bucket(sorter.homes[a] - sorter.first_bucket(number))
-    due_pair_is_led(by_slots, pictures, index, _band, sorter.homes, bucket, a, b, threshold, reach)
-    due_pair_is_close(index, pictures, _band, a, b, threshold, reach)
+    due_pair_is_led(self, pictures, sorter.homes, bucket, by_slots, a, b)
+    due_pair_is_close(self, pictures, sorter.homes, a, b)
     prove leads.pairs.has(Pair { first: u32(a), second: u32(b) })
-    prove by_ids.has(ids_in(index, a, b))
+    prove by_ids.has(@ids_in(a, b))
   }
 
   Shortlist { pairs: confirmer.sift(puzzles, pairs), effort }

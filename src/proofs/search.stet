@@ -1,50 +1,126 @@
 // Why the search reports only close pairs, and misses none that it should compare.
 part of search
 
-// The puzzles that are in two slots.
-spec fn ids_in(index: Index, a: Int, b: Int) -> Pair {
-  Pair.of(index.ids.get(a) else 0, index.ids.get(b) else 0)
-}
-
-spec fn sharers(index: Index, band: Int, home: u32) -> [Int] {
-  range_list(0, index.count()).filter(slot => index.home(band, slot) == home)
-}
-
-// Two slots that a band has to find.
-spec fn is_due(
-  index: Index,
+pub spec fn has_close_neighbors(
+  matches: [Match],
   pictures: [Picture],
-  band: Int,
-  a: Int,
-  b: Int,
   threshold: Int,
   reach: Int,
 ) -> Bool {
-  0 <= a < b < index.ids.size
-    and index.ids.size == pictures.size
-    and index.home(band, a) == index.home(band, b)
-    and looks_alike(pictures[index.ids[a]], pictures[index.ids[b]], threshold)
-    and is_first(pictures, index.ids[a])
-    and is_first(pictures, index.ids[b])
-    and sharers(index, band, index.home(band, a)).size <= reach + 1
+  every band in 0..band_count {
+    every second in 0..pictures.size {
+      every first in 0..second {
+        if are_close_neighbors(pictures, band, first, second, threshold, reach) {
+          reports(matches, first, second)
+        }
+      }
+    }
+  }
+}
+
+// Two puzzles that meet the threshold, and share a bucket that isn't crowded.
+spec fn are_close_neighbors(
+  pictures: [Picture],
+  band: Int,
+  first: Int,
+  second: Int,
+  threshold: Int,
+  reach: Int,
+) -> Bool {
+  require 0 <= first < second < pictures.size
+
+  home = home_of(pictures[first], band, pictures.size)
+  home_of(pictures[second], band, pictures.size) == home
+    and pictures.count(picture => home_of(picture, band, pictures.size) == home) <= reach + 1
+    and looks_alike(pictures[first], pictures[second], threshold)
+}
+
+spec fn Search.covers(self, pictures: [Picture]) -> Bool {
+  @index.covers(pictures)
+    and @are_first.size == @index.ids.size
+    and every slot, id in @index.ids { @are_first[slot] == is_first(pictures, id) }
+}
+
+// The sorter has a band, and the confirmer has what the earlier ones found.
+spec fn Search.is_ready(self, pictures: [Picture], sorter: Sorter, confirmer: Confirmer) -> Bool {
+  @covers(pictures)
+    and sorter.is_loaded()
+    and sorter.is_for(@index.count(), @index.count())
+    and confirmer.threshold == @threshold
+    and confirmer.is_right_about(pictures)
+}
+
+// The puzzles that are in two slots.
+spec fn Search.ids_in(self, a: Int, b: Int) -> Pair {
+  Pair.of(@index.ids.get(a) else 0, @index.ids.get(b) else 0)
+}
+
+// Each slot's bucket in a band.
+spec fn Search.homes_in(self, band: Int) -> [u32] {
+  range_list(0, @index.count()).map(slot => @index.home(band, slot))
+}
+
+spec fn sharers(homes: [u32], home: u32) -> [Int] {
+  range_list(0, homes.size).filter(slot => homes[slot] == home)
+}
+
+// Two slots that a band has to find, if these are the slots' buckets in it.
+spec fn Search.is_due(self, pictures: [Picture], homes: [u32], a: Int, b: Int) -> Bool {
+  0 <= a < b < @index.ids.size
+    and @index.ids.size == pictures.size == homes.size
+    and homes[a] == homes[b]
+    and looks_alike(pictures[@index.ids[a]], pictures[@index.ids[b]], @threshold)
+    and is_first(pictures, @index.ids[a])
+    and is_first(pictures, @index.ids[b])
+    and sharers(homes, homes[a]).size <= @reach + 1
+}
+
+spec fn Search.is_due_in_part(
+  self,
+  pictures: [Picture],
+  sorter: Sorter,
+  number: Int,
+  a: Int,
+  b: Int,
+) -> Bool {
+  @is_due(pictures, sorter.homes, a, b)
+    and sorter.first_bucket(number) <= sorter.homes[a] < sorter.first_bucket(number + 1)
+}
+
+// Each pair that's due is waiting to be confirmed, or already has been.
+spec fn Search.catches_all(
+  self,
+  pictures: [Picture],
+  homes: [u32],
+  waiting: [Pair],
+  matches: [Match],
+) -> Bool {
+  every b in 0..@index.count() {
+    every a in 0..b {
+      if @is_due(pictures, homes, a, b) { is_caught(@ids_in(a, b), waiting, matches) }
+    }
+  }
+}
+
+spec fn Search.has_band(self, matches: [Match], pictures: [Picture], band: Int) -> Bool {
+  @catches_all(pictures, @homes_in(band), [], matches)
 }
 
 proof fn due_pair_is_led(
-  pairs: [Pair],
+  search: Search,
   pictures: [Picture],
-  index: Index,
-  band: Int,
   homes: [u32],
   bucket: [u32],
+  pairs: [Pair],
   a: Size,
   b: Size,
-  threshold: Int,
-  reach: Int,
 ) {
-  require index.covers(pictures), is_due(index, pictures, band, a, b, threshold, reach)
-  require homes.size == index.count(), every slot, home in homes { home == index.home(band, slot) }
+  spec (index, threshold) = (search.index, search.threshold)
+
+  require index.covers(pictures), search.is_due(pictures, homes, a, b)
   require is_bucket(bucket, homes, homes[a]),
-    has_bucket(pairs, index.sketches, bucket, threshold, reach)
+    has_bucket(pairs, index.sketches, bucket, threshold, search.reach)
+
   claim pairs.has(Pair { first: u32(a), second: u32(b) })
 
   (ours, theirs) = (pictures[index.ids[a]], pictures[index.ids[b]])
@@ -52,133 +128,89 @@ proof fn due_pair_is_led(
   prove index.sketches[a].is_of(ours)
     and index.sketches[b].is_of(theirs)
     and looks_alike(theirs, ours, threshold)
-  prove every slot in bucket { sharers(index, band, homes[a]).has(slot) } by {
-    prove range_list(0, index.count())[slot] == slot
+  prove every slot in bucket { sharers(homes, homes[a]).has(slot) } by {
+    prove range_list(0, homes.size)[slot] == slot
   }
 
-  pigeonhole(bucket, slot => Int(slot), sharers(index, band, homes[a]))
+  pigeonhole(bucket, slot => Int(slot), sharers(homes, homes[a]))
   prove has_lead(pairs, index.sketches, u32(a), u32(b), threshold)
 }
 
-proof fn due_pair_is_close(
-  index: Index,
+proof fn due_pair_is_close(search: Search, pictures: [Picture], homes: [u32], a: Int, b: Int) {
+  require search.is_due(pictures, homes, a, b)
+  claim is_close(search.ids_in(a, b), pictures, search.threshold)
+
+  similarity.is_symmetric(pictures[search.index.ids[a]], pictures[search.index.ids[b]])
+}
+
+proof fn band_is_done(
+  search: Search,
   pictures: [Picture],
   band: Int,
-  a: Int,
-  b: Int,
-  threshold: Int,
-  reach: Int,
-) {
-  require is_due(index, pictures, band, a, b, threshold, reach)
-  claim is_close(ids_in(index, a, b), pictures, threshold)
-
-  similarity.is_symmetric(pictures[index.ids[a]], pictures[index.ids[b]])
-}
-
-spec fn reports_slots(matches: [Match], ids: [u32], a: Int, b: Int) -> Bool {
-  0 <= a < ids.size
-    and 0 <= b < ids.size
-    and reports(matches, min(ids[a], ids[b]), max(ids[a], ids[b]))
-}
-
-spec fn has_band(
-  matches: [Match],
-  index: Index,
-  pictures: [Picture],
-  band: Int,
-  threshold: Int,
-  reach: Int,
-) -> Bool {
-  every b in 0..index.count() {
-    every a in 0..b {
-      if is_due(index, pictures, band, a, b, threshold, reach) {
-        reports_slots(matches, index.ids, a, b)
-      }
-    }
-  }
-}
-
-proof fn band_is_settled(
-  open: [Pair],
+  homes: [u32],
+  waiting: [Pair],
   earlier: [Match],
   matches: [Match],
-  index: Index,
-  pictures: [Picture],
-  band: Int,
-  threshold: Int,
-  reach: Int,
 ) {
-  require has_the_close(matches, open, pictures, threshold),
+  require homes == search.homes_in(band), search.catches_all(pictures, homes, waiting, earlier)
+  require has_the_close(matches, waiting, pictures, search.threshold),
     every found in earlier { matches.has(found) }
-  require every b in 0..index.count() {
-    every a in 0..b {
-      if is_due(index, pictures, band, a, b, threshold, reach) {
-        is_caught(ids_in(index, a, b), open, earlier)
-      }
-    }
-  }
+  claim search.has_band(matches, pictures, band)
 
-  claim has_band(matches, index, pictures, band, threshold, reach)
-
-  prove every b in 0..index.count() {
+  prove every b in 0..search.index.count() {
     every a in 0..b {
-      if is_due(index, pictures, band, a, b, threshold, reach) {
-        reports_slots(matches, index.ids, a, b)
-      }
+      if search.is_due(pictures, homes, a, b) { is_caught(search.ids_in(a, b), [], matches) }
     }
   } by {
-    due_pair_is_close(index, pictures, band, a, b, threshold, reach)
+    due_pair_is_close(search, pictures, homes, a, b)
   }
 }
 
-proof fn sharers_are_counted(index: Index, pictures: [Picture], band: Band, home: u32) {
+proof fn sharers_are_counted(search: Search, pictures: [Picture], band: Band, home: u32) {
+  spec (index, homes) = (search.index, search.homes_in(band))
+
   require index.covers(pictures)
-  claim sharers(index, band, home).size
+
+  claim sharers(homes, home).size
     == pictures.count(picture => home_of(picture, band, pictures.size) == home)
 
   ids_are_all(index.ids)
   (all, ids) = (range_list(0, pictures.size), index.ids.map(id => Int(id)))
-  prove sharers(index, band, home).size
+  prove every slot, own in homes {
+    own == home_of(pictures[index.ids[slot]], band, pictures.size)
+  }
+
+  prove sharers(homes, home).size == all.count(slot => homes[slot] == home)
+  prove sharers(homes, home).size
     == all.count(slot => home_of(pictures[index.ids[slot]], band, pictures.size) == home)
-  prove sharers(index, band, home).size
+  prove sharers(homes, home).size
     == ids.count(id => home_of(pictures[id], band, pictures.size) == home)
-  prove sharers(index, band, home).size
+  prove sharers(homes, home).size
     == all.count(id => home_of(pictures[id], band, pictures.size) == home)
 }
 
 proof fn pair_is_reported(
-  matches: [Match],
-  index: Index,
+  search: Search,
   pictures: [Picture],
+  matches: [Match],
   band: Band,
   first: Size,
   second: Size,
-  threshold: Int,
-  reach: Int,
 ) {
-  require index.covers(pictures), has_band(matches, index, pictures, band, threshold, reach)
-  require first < second < pictures.size, looks_alike(pictures[first], pictures[second], threshold)
-
-  spec home = home_of(pictures[first], band, pictures.size)
-
-  require home_of(pictures[second], band, pictures.size) == home
-  require is_first(pictures, first), is_first(pictures, second)
-  require pictures.count(picture => home_of(picture, band, pictures.size) == home) <= reach + 1
-
+  require search.covers(pictures), search.has_band(matches, pictures, band)
+  require first < second < pictures.size, is_first(pictures, first), is_first(pictures, second)
+  require are_close_neighbors(pictures, band, first, second, search.threshold, search.reach)
   claim reports(matches, first, second)
 
-  pigeonhole_in_range(index.ids, id => Int(id), 0, pictures.size)
-  sharers_are_counted(index, pictures, band, home)
+  ids = search.index.ids
+  pigeonhole_in_range(ids, id => Int(id), 0, pictures.size)
+  sharers_are_counted(search, pictures, band, home_of(pictures[first], band, pictures.size))
   similarity.is_symmetric(pictures[first], pictures[second])
-  if index.ids.find_where(id => id == first) is some(a)
-      and index.ids.find_where(id => id == second) is some(b) {
-    prove is_due(index, pictures, band, min(a, b), max(a, b), threshold, reach)
-    prove reports_slots(matches, index.ids, min(a, b), max(a, b))
+  if ids.find_where(id => id == first) is some(a)
+      and ids.find_where(id => id == second) is some(b) {
+    prove search.is_due(pictures, search.homes_in(band), min(a, b), max(a, b))
+    prove is_caught(search.ids_in(min(a, b), max(a, b)), [], matches)
   }
-}
-
-spec fn marks_the_firsts(marks: [Bool], ids: [u32], pictures: [Picture]) -> Bool {
-  marks.size == ids.size and every slot, id in ids { marks[slot] == is_first(pictures, id) }
 }
 
 // As `has_close_neighbors`, for just the first copies.
@@ -201,15 +233,12 @@ spec fn has_close_firsts(
   }
 }
 
-proof fn bands_have_all(
-  matches: [Match],
-  index: Index,
-  pictures: [Picture],
-  threshold: Percent,
-  reach: Int,
-) {
-  require index.covers(pictures),
-    every band in 0..band_count { has_band(matches, index, pictures, band, threshold, reach) }
+proof fn bands_have_all(search: Search, pictures: [Picture], matches: [Match]) {
+  spec (threshold, reach) = (search.threshold, search.reach)
+
+  require search.covers(pictures),
+    every band in 0..band_count { search.has_band(matches, pictures, band) }
+
   claim has_close_firsts(matches, pictures, threshold, reach)
 
   prove every band in 0..band_count {
@@ -223,7 +252,7 @@ proof fn bands_have_all(
       }
     }
   } by {
-    pair_is_reported(matches, index, pictures, band, first, second, threshold, reach)
+    pair_is_reported(search, pictures, matches, band, first, second)
   }
 }
 
