@@ -84,7 +84,9 @@ pub fn Confirmer.finish(take self) -> List<Match> {
   claim every found in result { (old @matches).has(found) }
   claim every found in old @matches { reports(result, found.pair.first, found.pair.second) }
 
+  // Sorting takes memory, so the settled pairs are freed first.
   var matches = take @matches
+  _ = take @settled
   parallel.sort_by(edit matches, found => found.pair)
   matches.dedup_by(found => found.pair)
   matches
