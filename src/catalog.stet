@@ -31,17 +31,17 @@ pub type Catalog {
   changes: Changes,
   seed: u64,
   // This has every picture, or none.
-  kept: List<Picture> = [],
+  stored: List<Picture> = [],
   // A file's puzzles each have one, and generated puzzles have none.
   labels: List<Label> = [],
 }
-  claim @kept.size == 0 or @kept.size == @count
+  claim @stored.size == 0 or @stored.size == @count
 
 // A puzzle's picture. However and whenever it's painted, it comes out as this.
 pub spec fn Catalog.picture(self, id: u32) -> Picture {
   opaque
 
-  if not @kept.is_empty() { return @kept.get(id) else Picture.blank() }
+  if not @stored.is_empty() { return @stored.get(id) else Picture.blank() }
   original = @scene_id(id)
   if original == id { return scene(@seed, id) }
   @changes.applied(@plants.number_of(id) else 0, scene(@seed, original))
@@ -93,7 +93,14 @@ pub fn generate(recipe: Recipe) -> (Catalog, List<u32>) {
 // A catalog of these pictures, with no plants.
 pub fn Catalog.of(take pictures: List<Picture>, take labels: List<Label> = []) -> Catalog {
   plants = Plants.of([], pictures.size)
-  Catalog { count: pictures.size, plants, changes: Changes.new(), seed: 0, kept: pictures, labels }
+  Catalog {
+    count: pictures.size,
+    plants,
+    changes: Changes.new(),
+    seed: 0,
+    stored: pictures,
+    labels,
+  }
 }
 
 pub fn Catalog.ids(self) -> List<u32> { List.filled_by(@count, id => u32(id)) }
@@ -186,7 +193,7 @@ pub fn Catalog.plan(self, ids: [u32]) -> Plan {
     any group in result.groups { group.has(place) }
   }
 
-  if not @kept.is_empty() {
+  if not @stored.is_empty() {
     return Plan { groups: groups_in_order(ids.size), scene_ids: [], plant_numbers: [] }
   }
 
@@ -241,7 +248,7 @@ pub spec fn Plan.is_for(self, puzzles: Catalog, ids: [u32]) -> Bool {
   (every group in @groups {
     every k in 0..group.size { group.places[k] < ids.size }
   })
-    and if puzzles.kept.is_empty() {
+    and if puzzles.stored.is_empty() {
       @scene_ids.size == ids.size
         and @plant_numbers.size == ids.size
         and (every at, id in ids { puzzles.starts_as(id, @scene_ids[at], @plant_numbers[at]) })
@@ -257,9 +264,11 @@ pub inline fn Catalog.paint(self, ids: [u32], plan: Plan, number: Size, edit pai
   claim every k in 0..painting.size { painting.canvas.lane(k) == @picture(ids[painting.places[k]]) }
 
   group = plan.groups[number]
-  if not @kept.is_empty() {
+  if not @stored.is_empty() {
     (painting.places, painting.size, painting.mirrored) = (group.places, group.size, 0)
-    for k in 0..group.size { painting.canvas.set_picture(k, @kept[ids[group.places[k]]]) }
+    for k in 0..group.size {
+      painting.canvas.set_picture(k, @stored[ids[group.places[k]]])
+    }
 
     return
   }
@@ -282,7 +291,7 @@ pub inline fn Catalog.paint(self, ids: [u32], plan: Plan, number: Size, edit pai
 pub simd fn Catalog.pictures(self, ids: [u32]) -> List<Picture> {
   claim result.size == ids.size and every at, id in ids { result[at] == @picture(id) }
 
-  if not @kept.is_empty() { return ids.map(id => @kept[id]) }
+  if not @stored.is_empty() { return ids.map(id => @stored[id]) }
 
   var pictures = List.filled(ids.size, Picture.blank()), painting = Painting {}
   plan = @plan(ids)
@@ -309,13 +318,13 @@ pub fn Catalog.all_pictures(self) -> List<Picture> {
   pictures
 }
 
-pub fn Catalog.has_kept_pictures(self) -> Bool { not @kept.is_empty() }
+pub fn Catalog.has_stored_pictures(self) -> Bool { not @stored.is_empty() }
 
 // Stores every picture, for when they'll each be wanted many times.
-pub fn Catalog.keep_pictures(edit self) {
+pub fn Catalog.store_pictures(edit self) {
   claim @count == old @count and @gallery() == (old self).gallery()
 
-  if @kept.is_empty() { @kept = @all_pictures() }
+  if @stored.is_empty() { @stored = @all_pictures() }
 }
 
 // Makes a plant's copy from its original.

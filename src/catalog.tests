@@ -88,7 +88,7 @@ fn is_on_outline(picture: Picture, x: Int, y: Int) -> Bool {
   neighbors.any(((near_x, near_y)) => picture.is_inked(near_x, near_y) != picture.is_inked(x, y))
 }
 
-test "the catalog is the plain version's, whether or not its pictures are kept" (
+test "the catalog is the plain version's, whether or not its pictures are stored" (
   count: SmallCount,
   copy_percent: CopyPercent,
   max_edits: u8,
@@ -100,7 +100,7 @@ test "the catalog is the plain version's, whether or not its pictures are kept" 
   expect catalog.plants.list == plants
   expect order.sorted() == List.filled_by(count, id => u32(id))
   expect catalog.pictures(order) == order.map(id => pictures[id])
-  catalog.keep_pictures()
+  catalog.store_pictures()
   expect catalog.pictures(order) == order.map(id => pictures[id])
 }
 

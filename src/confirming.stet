@@ -50,7 +50,7 @@ pub fn Confirmer.sift(self, puzzles: Catalog, leads: [Pair]) -> List<Pair> {
   }
 
   unsettled = @settled.others(leads)
-  if not puzzles.has_kept_pictures() { return unsettled }
+  if not puzzles.has_stored_pictures() { return unsettled }
   matches_among(puzzles, unsettled, @threshold).map(found => found.pair)
 }
 
@@ -65,11 +65,11 @@ pub fn Confirmer.confirm(edit self, edit puzzles: Catalog, leads: [Pair]) {
 
   // Sketches rule out little at a low threshold. Then the same pictures would be painted again and
   // again, and there would be too many pairs to remember those that fall short.
-  if leads.size > puzzles.count / 2 { puzzles.keep_pictures() }
+  if leads.size > puzzles.count / 2 { puzzles.store_pictures() }
   added = matches_among(puzzles, leads, @threshold)
 
   // With no pictures to paint, comparing a pair again is as quick as remembering it.
-  if puzzles.has_kept_pictures() {
+  if puzzles.has_stored_pictures() {
     @settled.add_all(added.map(found => found.pair))
   } else {
     @settled.add_all(leads)

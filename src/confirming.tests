@@ -23,7 +23,7 @@ test "while pictures are painted, a lead that falls short is held, and then reme
   expect confirmer.sift(puzzles, leads) == leads
 
   confirmer.confirm(edit puzzles, leads)
-  expect not puzzles.has_kept_pictures()
+  expect not puzzles.has_stored_pictures()
   expect confirmer.sift(puzzles, leads).is_empty()
   expect confirmer.finish().map(found => found.pair) == [close]
 }
@@ -32,7 +32,7 @@ test "a flood of leads has the pictures stored, and then just the close ones are
   var (puzzles, close, others) = with_one_plant()
   var confirmer = Confirmer.new(puzzles.count, 75)
   confirmer.confirm(edit puzzles, others)
-  expect puzzles.has_kept_pictures() and confirmer.settled.others(others) == others
+  expect puzzles.has_stored_pictures() and confirmer.settled.others(others) == others
   expect confirmer.sift(puzzles, others + [close]) == [close]
 
   confirmer.confirm(edit puzzles, [close])

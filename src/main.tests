@@ -500,7 +500,7 @@ test "--save refuses the --cleared file, but not another of the same name" with 
   })
 }
 
-test "a copy that's cleared can be kept, when an earlier copy is dropped" with scenarios {
+test "a twin that's cleared can be kept, when an earlier twin is dropped" with scenarios {
   text = book_of([
     ("house", house),
     ("inn-1", cottage),
@@ -536,7 +536,7 @@ test "a copy that's cleared can be kept, when an earlier copy is dropped" with s
   })
 }
 
-test "copies of many sizes crowd their buckets, and all their pairs are counted" with scenarios {
+test "twins of many sizes crowd their buckets, and all their pairs are counted" with scenarios {
   blanks = [".\n", "..\n..\n", "...\n", ".\n.\n", "..\n", "...\n...\n"]
   dots = ["#\n", "#.\n..\n", "#\n.\n.\n", "#.\n", "#\n.\n", "#.\n..\n..\n"]
   var text = "", expected = ""

@@ -31,8 +31,8 @@ test "it counts just the close pairs that were left out of a report" (
   (puzzles, _) = catalog.generate(catalog.Recipe { count, copy_percent: 40, max_edits: 16, seed })
   close = plain.close_pairs(puzzles.all_pictures(), threshold)
 
-  // A picture's copies are always found, and share its other pairs' fate.
-  firsts = plain.first_copies(puzzles.all_pictures())
+  // Twins are always found, and share the fate of their first twin's other pairs.
+  firsts = plain.first_twins(puzzles.all_pictures())
   reported = close.filter(pair => not is_missed(pair, firsts))
 
   size = min(sample_size, count)

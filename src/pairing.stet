@@ -1,5 +1,5 @@
-// The pairs that the search found. A picture's copies make pairs by the square of their number, so
-// these are held between pictures, and only turned into pairs of puzzles when they're wanted.
+// The pairs that the search found. Twins make pairs by the square of their number, so these are
+// held between pictures, and only turned into pairs of puzzles when they're wanted.
 part proofs/pairing
 
 import parallel
@@ -13,25 +13,25 @@ import ./selection { Selection, is_found_at, reports_are_counted }
 import ./similarity { shared_count, total_count }
 import ./twins { are_firsts }
 
-// Each copy of one picture is paired with each copy of this one.
+// Each puzzle that has one picture is paired with each that has this one.
 data Link { to: u32, overlap: Overlap }
 
-// A picture goes by the number of its first copy.
+// A picture goes by the number of the first puzzle that has it.
 pub type Pairing {
   // Each puzzle's picture.
   pub readonly firsts: List<u32>,
   // Each picture's puzzles.
-  copies: Buckets,
-  // Each picture's links. One that has several copies is linked to itself.
+  by_picture: Buckets,
+  // Each picture's links. One that several puzzles have is linked to itself.
   links: List<List<Link>>,
   // The puzzles whose picture has a link, in order. They're usually few.
   pub readonly paired: List<u32>,
 }
   claim @links.size == @firsts.size <= max_puzzles
-  claim @copies.count() == @firsts.size and @copies.files(@firsts)
+  claim @by_picture.count() == @firsts.size and @by_picture.files(@firsts)
   claim are_mutual(@links) and are_paired(@paired, @firsts, @links)
 
-// Pairs all the copies of each picture, and those of any two whose first copies are a match.
+// Pairs every two puzzles that are twins, or whose first twins are a match.
 pub fn Pairing.of(puzzles: Catalog, take firsts: List<u32>, matches: [Match]) -> Pairing {
   spec pictures = puzzles.gallery()
   proved require firsts.size == puzzles.count,
@@ -39,13 +39,13 @@ pub fn Pairing.of(puzzles: Catalog, take firsts: List<u32>, matches: [Match]) ->
     every found in matches { found.pair.first < found.pair.second < puzzles.count }
   claim result.firsts == old firsts and result.is_from(matches, pictures)
 
-  var (copies, links) = parallel.both_complete(
+  var (by_picture, links) = parallel.both_complete(
     () => Buckets.pack(firsts, firsts.size),
     () => links_of(firsts.size, matches),
   )
 
   ids = puzzles.ids()
-  repeated = parallel.filter(ids, id => copies.bucket(id).size > 1)
+  repeated = parallel.filter(ids, id => by_picture.bucket(id).size > 1)
   spec between = links
   for at, overlap in overlaps_with_self(puzzles, repeated) {
     invariant links.size == between.size and every first, own in links {
@@ -68,11 +68,11 @@ pub fn Pairing.of(puzzles: Catalog, take firsts: List<u32>, matches: [Match]) ->
       if firsts[a] == first { repeated.has(first) }
     }
   } by {
-    prove ids[first] == first and copies.bucket(first).size > 1
+    prove ids[first] == first and by_picture.bucket(first).size > 1
   }
 
   paired = parallel.filter(ids, id => not links[firsts[id]].is_empty())
-  Pairing { firsts, copies, links, paired }
+  Pairing { firsts, by_picture, links, paired }
 }
 
 fn links_of(count: Size, matches: [Match]) -> List<List<Link>> {
@@ -152,9 +152,9 @@ pub fn Pairing.after(self, id: u32) -> List<Match> {
   for number, link in links {
     invariant are_listed(matches, id, @firsts, links[..number], Overlap { shared: 0, total: 0 }, [])
 
-    copies = @copies.bucket(link.to)
-    for at, other in copies {
-      invariant are_listed(matches, id, @firsts, links[..number], link.overlap, copies[..at])
+    others = @by_picture.bucket(link.to)
+    for at, other in others {
+      invariant are_listed(matches, id, @firsts, links[..number], link.overlap, others[..at])
 
       if other > id {
         matches.push(Match { pair: Pair { first: id, second: other }, overlap: link.overlap })
@@ -179,7 +179,7 @@ pub fn Pairing.size(self) -> Int {
 pub fn Pairing.count_with(self, chosen: Selection) -> Int {
   claim result == @matches().count(one => chosen.place_of_pair(one.pair) < chosen.ids.size)
 
-  // How many of each picture's copies have a later place than the puzzle that's being counted for.
+  // How many of each picture's puzzles have a later place than the puzzle that's being counted for.
   var later = List.filled(@firsts.size, u32(0)), count = 0
   for at, first in @firsts {
     invariant later.size == @firsts.size
@@ -219,12 +219,12 @@ pub fn Pairing.families(self, chosen: Selection) -> List<Family> {
     var family = Family {}
     waiting.push(@firsts[id])
     while waiting.pop() is some(first) {
-      own = @copies.bucket(first)
+      own = @by_picture.bucket(first)
       family.puzzles += own.size
       family.sampled += own.count(one => chosen.place(one) < chosen.ids.size)
       for link in @links[first] {
         if link.to == first { family.pairs += own.size * (own.size - 1) / 2 }
-        if link.to > first { family.pairs += own.size * @copies.bucket(link.to).size }
+        if link.to > first { family.pairs += own.size * @by_picture.bucket(link.to).size }
         if not replace(edit is_reached[link.to], true) { waiting.push(link.to) }
       }
     }

@@ -1,7 +1,7 @@
 import ./picture { Picture }
 import ./plain
 
-// With so few pictures, most have several copies.
+// With so few pictures, most puzzles have twins.
 type Dots = Int where 0 <= it < 5
 type Puzzles = List<Dots> where it.size <= 12
 
@@ -10,7 +10,7 @@ fn dotted(dots: Dots) -> Picture {
 }
 
 // Any of the close pairs of pictures may have been missed, as the bits of `is_found` choose.
-test "it has each pair of copies of one picture, or of two that were matched" (
+test "two puzzles are paired just if they're twins, or their pictures were matched" (
   puzzles: Puzzles,
   is_found: u32,
   sample_size: u8,
@@ -39,8 +39,8 @@ test "more pairs are counted than fit in 32 bits" {
   expect Pairing.of(puzzles, List.filled(100_000, u32(0)), []).size() == 4_999_950_000
 }
 
-// No dots, one and two are a chain. Three has copies, and four is alone.
-test "a family is all that its pairs link, with their copies" {
+// No dots, one and two are a chain. Three has twins, and four is alone.
+test "a family is all that its pairs link, with their twins" {
   pictures = [3, 0, 2, 1, 4, 3, 1, 3].map(dots => dotted(dots))
   pairing = plain.pairing(pictures, [Pair.of(1, 3), Pair.of(2, 3)])
   expect pairing.families(Selection.of([6, 4, 2]))

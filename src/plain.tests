@@ -54,8 +54,8 @@ pub fn close_pairs(pictures: [Picture], threshold: Int) -> List<Pair> {
   })
 }
 
-pub fn first_copies(pictures: [Picture]) -> List<u32> {
-  pictures.map(picture => u32(pictures.find(picture) else panic("it's its own copy")))
+pub fn first_twins(pictures: [Picture]) -> List<u32> {
+  pictures.map(picture => u32(pictures.find(picture) else panic("it's in the list")))
 }
 
 pub fn match_of(pictures: [Picture], pair: Pair) -> Match {
@@ -64,9 +64,9 @@ pub fn match_of(pictures: [Picture], pair: Pair) -> Match {
   Match { pair, overlap: Overlap { shared: u32(shared), total: u32(total) } }
 }
 
-// What a search would give if it found just those of these pairs that are of two first copies.
+// What a search would give if it found just those of these pairs that are of two first twins.
 pub fn pairing(pictures: [Picture], found: [Pair]) -> Pairing {
-  firsts = first_copies(pictures)
+  firsts = first_twins(pictures)
   of_firsts = found.filter(pair => firsts.has(pair.first) and firsts.has(pair.second))
   Pairing.of(Catalog.of(pictures.list()), firsts, of_firsts.map(pair => match_of(pictures, pair)))
 }

@@ -48,18 +48,18 @@ pub fn find(edit puzzles: Catalog, take index: Index, threshold: Percent, reach:
   // The pairing knows which puzzles are identical.
   claim are_firsts(result.pairs.firsts, pictures)
 
-  firsts = twins.first_copies(puzzles, index)
+  firsts = twins.first_twins(puzzles, index)
   are_first = parallel.map(index.ids, id => firsts[id] == id)
   (matches, effort) = Search { index, are_first, threshold, reach }.run(edit puzzles)
   pairs = Pairing.of(puzzles, firsts, matches)
-  proof copies_have_all(pairs, matches, pictures, threshold, reach)
+  proof twins_have_all(pairs, matches, pictures, threshold, reach)
   Findings { pairs, effort }
 }
 
 // What stays the same from band to band.
 type Search {
   index: Index,
-  // For each slot, whether it has a picture's first copy.
+  // For each slot, whether its puzzle is the first with that picture.
   are_first: List<Bool>,
   threshold: Percent,
   reach: Size,
@@ -68,7 +68,7 @@ type Search {
 // The leads that are left to confirm, from some of a band's buckets, and what it took to find them.
 data Shortlist { pairs: List<Pair> = [], effort: Effort = Effort {} }
 
-// Finds the matches among the first copies. It takes the search so as to free its index.
+// Finds the matches among the first twins. It takes the search so as to free its index.
 fn Search.run(take self, edit puzzles: Catalog) -> (List<Match>, Effort) {
   spec pictures = (old puzzles).gallery()
   proved require @covers(pictures)
@@ -165,8 +165,8 @@ fn Search.shortlist_part(
   var leads = Leads.of(part, @index.sketches, @threshold, @reach)
   spec by_slots = leads.pairs
 
-  // A later copy's matches are just its first copy's, and `Pairing` gives it those. Confirming them
-  // here would take time and memory by the square of the number of copies.
+  // A later twin's matches are just its first twin's, and `Pairing` gives it those. Confirming them
+  // here would take time and memory by the square of the number of twins.
   leads.retain(@are_first)
 
   var pairs = leads.pairs.map(pair => Pair.of(@index.ids[pair.first], @index.ids[pair.second]))

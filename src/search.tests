@@ -69,9 +69,9 @@ test "identical puzzles are caught though others come between them in every buck
   index = plain.index_of(others + [original])
   homes = List.filled_by(band_count, band => index.homes(band, 0, index.count()))
   cell = List.filled_by(900, at => at).find_where(at => homes.all(band => band[at] == band[900]))
-  twin = others[cell else panic("no twin")]
+  near_copy = others[cell else panic("some cell changes no bucket")]
 
-  pictures = List.filled_by(140, id => if id % 2 == 0 { original } else { twin })
+  pictures = List.filled_by(140, id => if id % 2 == 0 { original } else { near_copy })
   found = search(pictures, 100, default_reach)
   expect found.effort.crowded_buckets == band_count
   expect found.list() == plain.pairs_where(140, (a, b) => a % 2 == b % 2)
@@ -107,7 +107,7 @@ fn plain_search(pictures: [Picture], threshold: Percent, reach: Size) -> (List<P
   (pairs, comparisons, crowded)
 }
 
-test "every pair is found that would be if each copy took a place in its crowd" (
+test "every pair is found that would be if each twin took a place in its crowd" (
   puzzles: Puzzles,
   threshold: Percent,
   reach: SmallReach,

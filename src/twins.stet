@@ -1,4 +1,5 @@
-// Finds the puzzles that have the same picture as an earlier one.
+// Finds twins, which are puzzles with identical pictures, however they came about. A copy is
+// something else: a puzzle that the generator planted, by altering an original.
 part proofs/twins
 
 import parallel
@@ -24,8 +25,8 @@ pub spec fn are_firsts(firsts: [u32], pictures: [Picture]) -> Bool {
   }
 }
 
-// Gives each puzzle's first copy: the earliest puzzle with its picture, which is usually itself.
-pub fn first_copies(puzzles: Catalog, index: Index) -> List<u32> {
+// Gives each puzzle's first twin: the earliest puzzle with its picture, which is usually itself.
+pub fn first_twins(puzzles: Catalog, index: Index) -> List<u32> {
   spec pictures = puzzles.gallery()
   proved require index.covers(pictures)
   claim are_firsts(result, pictures)
@@ -44,7 +45,7 @@ pub fn first_copies(puzzles: Catalog, index: Index) -> List<u32> {
   firsts
 }
 
-// Pairs each puzzle that isn't a first copy with the one that is.
+// Pairs each puzzle that isn't a first twin with the one that is.
 fn all_twins(puzzles: Catalog, index: Index) -> List<Pair> {
   spec pictures = puzzles.gallery()
   proved require index.covers(pictures)

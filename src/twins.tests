@@ -3,12 +3,12 @@ import ./plain
 // The slots are in the opposite order to the ids, so that mixing the two up is noticed.
 fn firsts_of(pictures: [Picture]) -> List<u32> {
   puzzles = Catalog.of(pictures.list())
-  first_copies(puzzles, plain.indexed(puzzles, puzzles.ids().reversed()))
+  first_twins(puzzles, plain.indexed(puzzles, puzzles.ids().reversed()))
 }
 
-test "each puzzle's first copy is the earliest with its picture" (cells: List<u8>) {
+test "each puzzle's first twin is the earliest with its picture" (cells: List<u8>) {
   pictures = cells.map(cell => plain.flipped(Picture.blank(), List.filled(cell % 2, cell % 7)))
-  expect firsts_of(pictures) == plain.first_copies(pictures)
+  expect firsts_of(pictures) == plain.first_twins(pictures)
 }
 
 test "that holds for several groups" {
@@ -21,6 +21,6 @@ test "that holds for several groups" {
 test "and in a generated catalog" {
   (puzzles, order) =
     catalog.generate(catalog.Recipe { count: 200, copy_percent: 50, max_edits: 2, seed: 1 })
-  firsts = first_copies(puzzles, plain.indexed(puzzles, order))
-  expect firsts == plain.first_copies(puzzles.all_pictures()) and firsts != puzzles.ids()
+  firsts = first_twins(puzzles, plain.indexed(puzzles, order))
+  expect firsts == plain.first_twins(puzzles.all_pictures()) and firsts != puzzles.ids()
 }

@@ -91,8 +91,8 @@ fn reasons_to_drop(pairs: Uncleared) -> List<Match?> {
       rival => pairs.found.paired[..number].has(rival.pair.first),
     )
 
-    // All that could drop this puzzle have been seen. A picture has one kept copy at most, so the
-    // pairs among its others are never listed.
+    // All that could drop this puzzle have been seen. Of any twins, one at most is kept, so the
+    // pairs among the others are never listed.
     if reasons[first] is not none { continue }
     own = pairs.after(first)
     for at, found in own {

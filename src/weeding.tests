@@ -52,7 +52,7 @@ type Dots = Int where 0 <= it < 4
 type Puzzles = List<Dots> where it.size <= 9
 
 // A picture is close to those with one dot more or less, apart from one dot and two.
-test "so it does among copies, some of whose pairs are cleared" (
+test "twins, some of whose pairs are cleared, are weeded as in the plain version" (
   puzzles: Puzzles,
   draws: List<(u8, u8)>,
 ) {

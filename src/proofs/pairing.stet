@@ -154,7 +154,7 @@ proof fn joined_are_reported(pairing: Pairing, a: u32, b: u32) {
   }
 }
 
-// How many copies each picture has from that place in the sample on.
+// How many puzzles each picture has from that place in the sample on.
 spec fn are_from(sizes: [u32], firsts: [u32], chosen: Selection, place: Int) -> Bool {
   sizes.size == firsts.size and every own, size in sizes {
     size == range_list(0, firsts.size).count(id => firsts[id] == own and chosen.place(id) >= place)
@@ -180,7 +180,7 @@ proof fn one_is_taken(before: [u32], after: [u32], firsts: [u32], chosen: Select
   }
 }
 
-proof fn copies_add_up(links: [Link], sizes: [u32], firsts: [u32], chosen: Selection, place: Int) {
+proof fn twins_add_up(links: [Link], sizes: [u32], firsts: [u32], chosen: Selection, place: Int) {
   require are_from(sizes, firsts, chosen, place)
   require links.all_distinct(link => link.to), every link in links { link.to < sizes.size }
   claim links.sum(link => Int(sizes[link.to])) == range_list(0, firsts.size)
@@ -188,7 +188,7 @@ proof fn copies_add_up(links: [Link], sizes: [u32], firsts: [u32], chosen: Selec
 
   if links.last() is some(last) {
     earlier = links[..links.size - 1]
-    copies_add_up(earlier, sizes, firsts, chosen, place)
+    twins_add_up(earlier, sizes, firsts, chosen, place)
   }
 }
 
@@ -202,7 +202,7 @@ proof fn place_is_counted(pairing: Pairing, later: [u32], chosen: Selection, pla
       + pairing.links[pairing.firsts[id]].sum(link => Int(later[link.to]))
 
   (firsts, links) = (pairing.firsts, pairing.links[pairing.firsts[id]])
-  copies_add_up(links, later, firsts, chosen, place + 1)
+  twins_add_up(links, later, firsts, chosen, place + 1)
   reports_are_counted(matches, chosen, place, firsts.size)
   prove every other in 0..firsts.size {
     is_found_at(matches, chosen, place, other)
@@ -215,8 +215,8 @@ proof fn place_is_counted(pairing: Pairing, later: [u32], chosen: Selection, pla
     == links.sum(link => Int(later[link.to]))
 }
 
-// Two puzzles are paired if they're twins, or their first copies are a match.
-pub proof fn copies_are_paired(
+// Two puzzles are paired if they're twins, or their first twins are a match.
+pub proof fn twins_are_paired(
   pairing: Pairing,
   matches: [Match],
   pictures: [Picture],
@@ -234,7 +234,7 @@ pub proof fn copies_are_paired(
   joined_are_reported(pairing, a, b)
 }
 
-pub proof fn copies_are_close(
+pub proof fn twins_are_close(
   pairing: Pairing,
   matches: [Match],
   pictures: [Picture],

@@ -213,7 +213,7 @@ proof fn pair_is_reported(
   }
 }
 
-// As `has_close_neighbors`, for just the first copies.
+// As `has_close_neighbors`, for just the first twins.
 spec fn has_close_firsts(
   matches: [Match],
   pictures: [Picture],
@@ -256,7 +256,7 @@ proof fn bands_have_all(search: Search, pictures: [Picture], matches: [Match]) {
   }
 }
 
-proof fn copies_have_all(
+proof fn twins_have_all(
   pairs: Pairing,
   matches: [Match],
   pictures: [Picture],
@@ -270,13 +270,13 @@ proof fn copies_have_all(
   claim has_all_twins(pairs.matches(), pictures)
   claim has_close_neighbors(pairs.matches(), pictures, threshold, reach)
 
-  pairing.copies_are_close(pairs, matches, pictures, threshold)
+  pairing.twins_are_close(pairs, matches, pictures, threshold)
   prove every second in 0..pictures.size {
     every first in 0..second {
       if pictures[first] == pictures[second] { reports(pairs.matches(), first, second) }
     }
   } by {
-    pairing.copies_are_paired(pairs, matches, pictures, u32(first), u32(second))
+    pairing.twins_are_paired(pairs, matches, pictures, u32(first), u32(second))
   }
 
   prove every band in 0..band_count {
