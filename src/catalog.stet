@@ -329,6 +329,5 @@ pub fn Catalog.store_pictures(edit self) {
 
 // Makes a plant's copy from its original.
 pub inline fn Catalog.altered(self, plant_number: Size, take picture: Picture) -> Picture {
-  @changes.each_row(plant_number, (y, cells) => { picture.rows[y] ^= cells })
-  picture
+  @changes.altered(plant_number, picture)
 }

@@ -27,14 +27,28 @@ pub simd fn Changes.push(edit self, original: Picture, altered: Picture) {
   }
 }
 
-// Visits the rows that differ in one copy, with the cells that differ.
-pub inline fn Changes.each_row(self, number: Size, visit: fn(Coordinate, Row)) {
-  var at = @starts[number], changed = @words[at]
-  while changed != 0 {
-    at += 1
-    visit(changed.trailing_zeros(), @words[at])
-    changed &= changed - 1
+// Goes through the rows that differ in one copy, with the cells that differ in each.
+type ChangedRows { words: [Row], at: Size, left: Row }
+
+ChangedRows is Iterator {
+  inline fn next(edit self) -> (Coordinate, Row)? {
+    if @left == 0 { return none }
+    y = @left.trailing_zeros()
+    @left &= @left - 1
+    @at += 1
+    (y, @words[@at])
   }
+}
+
+inline fn Changes.rows(self, number: Size) -> ChangedRows {
+  at = @starts[number]
+  ChangedRows { words: @words, at, left: @words[at] }
+}
+
+// Makes a copy from its original.
+pub inline fn Changes.altered(self, number: Size, take picture: Picture) -> Picture {
+  for (y, cells) in @rows(number) { picture.rows[y] ^= cells }
+  picture
 }
 
 // Turns the original in one lane into its copy.
@@ -42,14 +56,11 @@ pub inline fn Changes.apply(self, number: Size, edit canvas: Canvas, k: Lane) {
   claim canvas.lane(k) == @applied(number, (old canvas).lane(k))
   claim every j in 0..lane_count { j == k or canvas.lane(j) == (old canvas).lane(j) }
 
-  var at = @starts[number], changed = @words[at]
-  while changed != 0 {
-    invariant with_rows(canvas.lane(k), @words, at, changed)
+  for (y, cells) in @rows(number) {
+    invariant with_rows(canvas.lane(k), _rest.words, _rest.at, _rest.left)
       == @applied(number, (old canvas).lane(k))
 
-    at += 1
-    canvas.flip(k, changed.trailing_zeros(), @words[at])
-    changed &= changed - 1
+    canvas.flip(k, y, cells)
   }
 }
 
@@ -74,9 +85,7 @@ test "a copy's changes turn its original into it" (pairs: List<(Picture, Picture
   var changes = Changes.new()
   for (original, altered) in pairs { changes.push(original, altered) }
   for number, (original, altered) in pairs {
-    var picture = copy original
-    changes.each_row(number, (y, cells) => { picture.rows[y] ^= cells })
-    expect picture == altered
+    expect changes.altered(number, original) == altered
 
     var canvas = Canvas.blank()
     canvas.set_picture(3, original)

@@ -44,10 +44,6 @@ inline fn Plants.rank(self, id: u32) -> Int {
   @copies_before[id / 64] + (@is_copy[id / 64] & ((u64(1) << Int(id % 64)) - 1)).count_ones()
 }
 
-pub fn Plants.original_of(self, id: u32) -> u32? {
-  if @has_copy(id) { @list[@number_for(id)].original } else { none }
-}
-
 // The place in the list of the plant that a puzzle is the copy in.
 pub spec fn Plants.number_of(self, id: u32) -> u32? {
   opaque
@@ -92,7 +88,4 @@ test "it finds the plant that a puzzle is the copy in" (copies: List<u8>) {
   ids = List.filled_by(512, id => u32(id)).reversed()
   expect plants.copies_among(ids).map(((at, number)) => (ids[at], list[number]))
     == list.sorted_by(plant => plant.altered).reversed().map(plant => (plant.altered, plant))
-  for id in ids {
-    expect plants.original_of(id) == list.first_where(plant => plant.altered == id)?.original
-  }
 }
