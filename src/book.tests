@@ -1,5 +1,6 @@
 import system { FakeDisk }
 import ./plain
+import ./generator
 
 with Fs, Disk, FileInfo, FileControl = FakeDisk.new()
 
@@ -96,7 +97,7 @@ test "saved puzzles read back with the same names, sizes and cells" (
 
 test "so does a generated catalog that takes several rounds to save" {
   (puzzles, _) =
-    catalog.generate(catalog.Recipe { count: 4400, copy_percent: 20, max_edits: 9, seed: 1 })
+    generator.generate(generator.Recipe { count: 4400, copy_percent: 20, max_edits: 9, seed: 1 })
   save("book", puzzles, puzzles.ids())
   labels = puzzles.ids().map(id => Label { name: "{id}", width: 30, height: 30 })
   expect read("book") == Catalog.of(puzzles.all_pictures(), labels)

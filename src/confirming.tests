@@ -1,4 +1,5 @@
 import ./plain
+import ./generator
 
 test "the work in a crowded bucket is limited by the reach" {
   pictures = List.filled_by(100, cell => plain.flipped(plain.scene(1), [cell]))
@@ -11,7 +12,7 @@ test "the work in a crowded bucket is limited by the reach" {
 // Of the ten puzzles, just a planted copy and its original are close.
 fn with_one_plant() -> (Catalog, Pair, List<Pair>) {
   (puzzles, _) =
-    catalog.generate(catalog.Recipe { count: 10, copy_percent: 10, max_edits: 0, seed: 1 })
+    generator.generate(generator.Recipe { count: 10, copy_percent: 10, max_edits: 0, seed: 1 })
   [close] = plain.close_pairs(puzzles.all_pictures(), 75) else panic("one pair is close")
   (puzzles, close, plain.pairs_where(10, (_, _) => true).filter(pair => pair != close))
 }

@@ -1,6 +1,7 @@
 import ./plain
 import ./ranking
 import ./sorter { block_size }
+import ./generator
 
 test "a puzzle's key chooses its bucket in each band" (seeds: List<u8>) {
   pictures = seeds.map(seed => plain.scene(seed)).first_items(batch_capacity).list()
@@ -25,7 +26,7 @@ test "the index takes 95 bytes a puzzle at this size, and unrelated puzzles are 
 }
 
 test "a generated catalog's slots hold their own puzzles' sketches and buckets" {
-  (puzzles, order) = catalog.generate(catalog.Recipe {
+  (puzzles, order) = generator.generate(generator.Recipe {
     count: each(1, 511, 1300),
     copy_percent: 20,
     max_edits: 9,

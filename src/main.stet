@@ -4,8 +4,9 @@ import cli
 import io
 import parallel
 import ./book
-import ./catalog { Catalog, CopyPercent, Count, Edits, Recipe }
+import ./catalog { Catalog, Count }
 import ./cleared { Uncleared }
+import ./generator { CopyPercent, Edits, Recipe }
 import ./index { Index, check_room_for }
 import ./lines { Malformed }
 import ./matches { Match, are_ascending, are_close, has_all_twins }
@@ -120,7 +121,7 @@ fn load(options: Options) -> Input {
 
   recipe = options.recipe()
   check_room_for(recipe.count)
-  (puzzles, order) = catalog.generate(recipe)
+  (puzzles, order) = generator.generate(recipe)
   Input { puzzles, order, chosen: Selection.first(min(options.sample, recipe.count)) }
 }
 

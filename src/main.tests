@@ -10,7 +10,7 @@ fn with_tool(scene: fn()) { scenarios.run(main, autostart: false, scene) }
 // The threshold is low enough that some pairs are missed.
 test "with every puzzle in the sample, the pairs and the misses are the plain version's"
     with scenarios {
-  pictures = catalog.generate(Recipe { count: 60, copy_percent: 50, max_edits: 40, seed: 7 }).0
+  pictures = generator.generate(Recipe { count: 60, copy_percent: 50, max_edits: 40, seed: 7 }).0
     .all_pictures()
   close = plain.close_pairs(pictures, 50).map(pair => {
     sets = [pair.first, pair.second].map(id => plain.patch_set(pictures[id]))
@@ -33,8 +33,8 @@ test "with every puzzle in the sample, the pairs and the misses are the plain ve
 }
 
 test "--draw follows a pair with its pictures" with scenarios {
-  pictures =
-    catalog.generate(Recipe { count: 2, copy_percent: 50, max_edits: 3, seed: 1 }).0.all_pictures()
+  pictures = generator.generate(Recipe { count: 2, copy_percent: 50, max_edits: 3, seed: 1 }).0
+    .all_pictures()
   with_tool(() => {
     arguments = "--puzzles 2 --copies 50 --edits 3"
     expect run_command("{arguments} --draw").stdout

@@ -1,5 +1,6 @@
 import ./index { Index }
 import ./plain
+import ./generator
 
 fn sampled_from(
   pictures: [Picture],
@@ -28,7 +29,8 @@ test "it counts just the close pairs that were left out of a report" (
   threshold: Percent,
   seed: u64,
 ) {
-  (puzzles, _) = catalog.generate(catalog.Recipe { count, copy_percent: 40, max_edits: 16, seed })
+  (puzzles, _) =
+    generator.generate(generator.Recipe { count, copy_percent: 40, max_edits: 16, seed })
   close = plain.close_pairs(puzzles.all_pictures(), threshold)
 
   // Twins are always found, and share the fate of their first twin's other pairs.

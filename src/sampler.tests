@@ -1,4 +1,4 @@
-import ./catalog { Recipe }
+import ./generator { Recipe }
 import ./plain
 
 // Compares every pair exactly. The members' ids are their places.
@@ -37,7 +37,7 @@ test "it passes over no close pair in a batch of similar pictures" (
 test "nor in the batches of a catalog" {
   threshold = each(20, 50, 75, 100)
   (puzzles, order) =
-    catalog.generate(Recipe { count: 1200, copy_percent: 50, max_edits: 9, seed: 1 })
+    generator.generate(Recipe { count: 1200, copy_percent: 50, max_edits: 9, seed: 1 })
   sample = puzzles.pictures(Selection.first(40).ids)
   for ids in order.chunks(512) {
     expect_plain_counts(sample, puzzles.pictures(ids), threshold)

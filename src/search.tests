@@ -1,5 +1,6 @@
 import ./cleared
 import ./plain
+import ./generator
 
 // There are so few scenes and cells to choose from that many puzzles are close or identical.
 type Base = blank | solid | scene | other_scene
@@ -143,7 +144,7 @@ test "the pairs and the counts are the plain search's" (
 test "so they are in a generated catalog, whose pictures are painted when they're wanted" {
   (threshold, reach) = each((30, 1), (75, default_reach))
   var (puzzles, order) =
-    catalog.generate(catalog.Recipe { count: 150, copy_percent: 20, max_edits: 16, seed: 2 })
+    generator.generate(generator.Recipe { count: 150, copy_percent: 20, max_edits: 16, seed: 2 })
   pictures = puzzles.all_pictures()
   found = find(edit puzzles, plain.indexed(puzzles, order), threshold, reach)
   expect (found.list(), found.effort.comparisons, found.effort.crowded_buckets)

@@ -1,4 +1,5 @@
 import ./plain
+import ./generator
 
 // The slots are in the opposite order to the ids, so that mixing the two up is noticed.
 fn firsts_of(pictures: [Picture]) -> List<u32> {
@@ -20,7 +21,7 @@ test "that holds for several groups" {
 
 test "and in a generated catalog" {
   (puzzles, order) =
-    catalog.generate(catalog.Recipe { count: 200, copy_percent: 50, max_edits: 2, seed: 1 })
+    generator.generate(generator.Recipe { count: 200, copy_percent: 50, max_edits: 2, seed: 1 })
   firsts = first_twins(puzzles, plain.indexed(puzzles, order))
   expect firsts == plain.first_twins(puzzles.all_pictures()) and firsts != puzzles.ids()
 }
