@@ -72,7 +72,7 @@ fn Parser.end_puzzle(edit self) {
 fn Parser.finish(take self) -> Catalog {
   @end_puzzle()
   if @pictures.is_empty() { fail Malformed.no_puzzles }
-  Catalog.of(take @pictures, take @labels)
+  Catalog.of_file(take @pictures, take @labels)
 }
 
 // Counting takes no branch on a cell, which would often be mispredicted.

@@ -90,7 +90,7 @@ test "saved puzzles read back with the same names, sizes and cells" (
     labels.push(Label { name: "{at}".pad_start(down % 65, '.'), width, height })
   }
 
-  puzzles = Catalog.of(pictures, labels)
+  puzzles = Catalog.of_file(pictures, labels)
   save("book", puzzles, puzzles.ids())
   expect read("book") == puzzles
 }
@@ -100,5 +100,5 @@ test "so does a generated catalog that takes several rounds to save" {
     generator.generate(generator.Recipe { count: 4400, copy_percent: 20, max_edits: 9, seed: 1 })
   save("book", puzzles, puzzles.ids())
   labels = puzzles.ids().map(id => Label { name: "{id}", width: 30, height: 30 })
-  expect read("book") == Catalog.of(puzzles.all_pictures(), labels)
+  expect read("book") == Catalog.of_file(puzzles.all_pictures(), labels)
 }

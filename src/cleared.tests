@@ -9,7 +9,7 @@ with Fs, Disk, FileInfo, FileControl = FakeDisk.new()
 fn parsed(text: [u8], names: [Text]) -> List<Pair> {
   Fs.files["list"] = text.list()
   labels = names.map(name => Label { name, width: 1, height: 1 })
-  read("list", Catalog.of(List.filled(names.size, Picture.blank()), labels)).keys().sorted()
+  read("list", Catalog.of_file(List.filled(names.size, Picture.blank()), labels)).keys().sorted()
 }
 
 fn pairs_in(text: Str) -> List<Pair> { parsed(text, ["a", "A", "a-b", "b-c", "c", "puzzle"]) }

@@ -3,7 +3,7 @@ import ./generator
 
 test "the work in a crowded bucket is limited by the reach" {
   pictures = List.filled_by(100, cell => plain.flipped(plain.scene(1), [cell]))
-  puzzles = Catalog.of(pictures)
+  puzzles = plain.catalog_of(pictures)
   var leads = List<Pair>()
   comparisons = sift_crowd(puzzles, plain.index_of(pictures), puzzles.ids(), 75, 2, edit leads)
   expect comparisons == 99 + 98 and leads.size == comparisons

@@ -5,6 +5,7 @@ import random { Rng }
 import ./catalog { Catalog, Count }
 import ./changes { Changes }
 import ./lanes { lane_count }
+import ./painter { Painter }
 import ./picture { Picture, side }
 import ./plants { Plant, Plants }
 import ./scenes
@@ -39,7 +40,7 @@ pub fn generate(recipe: Recipe) -> (Catalog, List<u32>) {
     () => by_likeness(recipe, plants, edit sorter),
   )
 
-  (Catalog.generated(recipe.count, recipe.seed, plants, changes), order)
+  (Catalog.generated(recipe.count, Painter { seed: recipe.seed, plants, changes }), order)
 }
 
 // No puzzle is in two plants.

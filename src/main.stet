@@ -13,7 +13,7 @@ import ./matches { Match, are_ascending, are_close, has_all_twins }
 import ./misses
 import ./pairs { Pair }
 import ./patches { Percent }
-import ./report { Listing, Planted, Summary }
+import ./report { Listing, Summary }
 import ./sampler { Sampler }
 import ./search
 import ./selection { Selection }
@@ -314,12 +314,7 @@ fn run(options: Options, take input: Input) {
     threshold,
     found.pairs.matches(),
   )
-  planted: Planted? = if options.from is none {
-    tally = misses.among_plants(puzzles, threshold, found.pairs)
-    Planted { copies: puzzles.plants.list.size, tally }
-  } else {
-    none
-  }
+  planted = misses.among_plants(puzzles, threshold, found.pairs)
 
   pairs = cleared.leave_out(take found.pairs, take input.listed)
   proof cleared.the_rest_stay(pairs, listed, puzzles.gallery())

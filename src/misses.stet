@@ -5,6 +5,7 @@ import parallel
 import cpu/simd512
 import ./catalog { Catalog }
 import ./matches { Match, are_ascending, are_close, reports }
+import ./painter { Painter }
 import ./pairing { Family, Pairing }
 import ./pairs { Pair }
 import ./patches { Patches, Percent }
@@ -120,28 +121,32 @@ fn effective_size(groups: [Int]) -> F64 {
   total * total / groups.sum(size => F64(size) * F64(size))
 }
 
+pub data Planted { copies: Int, tally: Tally }
+
 // Checks every planted copy. This sees many more pairs than a sample does, but none of those that
-// look alike by chance. `reported` must hold only close pairs.
-pub fn among_plants(puzzles: Catalog, threshold: Percent, reported: Pairing) -> Tally {
-  plants = puzzles.plants
+// look alike by chance. `reported` must hold only close pairs. It gives none for a file.
+pub fn among_plants(puzzles: Catalog, threshold: Percent, reported: Pairing) -> Planted? {
+  painter = try puzzles.painter()
+  plants = painter.plants
   (found, by_chunk) = parallel.both_complete(
     () => plants.list.count(plant => reported.has(Pair.of(plant.original, plant.altered))),
     () => parallel.filled_by(plants.list.size.ceil_div(plants_at_once), chunk => {
-      close_plants(puzzles, chunk, threshold)
+      close_plants(puzzles, painter, chunk, threshold)
     }),
   )
 
-  Tally { close: by_chunk.sum(), missed: by_chunk.sum() - found }
+  close = by_chunk.sum()
+  Planted { copies: plants.list.size, tally: Tally { close, missed: close - found } }
 }
 
 const plants_at_once = 1024
 
-simd fn close_plants(puzzles: Catalog, chunk: Size, threshold: Percent) -> Int {
+simd fn close_plants(puzzles: Catalog, painter: Painter, chunk: Size, threshold: Percent) -> Int {
   simd512.enable()
-  ids = puzzles.plants.list.chunk_up_to(chunk, plants_at_once).map(plant => plant.original)
+  ids = painter.plants.list.chunk_up_to(chunk, plants_at_once).map(plant => plant.original)
   var close = 0
   for at, original in puzzles.pictures(ids) {
-    altered = puzzles.altered(chunk * plants_at_once + at, original)
+    altered = painter.changes.altered(chunk * plants_at_once + at, original)
     close += Int(Patches.of(original).overlap(Patches.of(altered)).meets(threshold))
   }
 

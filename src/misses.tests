@@ -10,7 +10,7 @@ fn sampled_from(
 ) -> Sample {
   sample = sampler.Sampler.of(chosen, chosen.ids.map(id => pictures[id]), threshold)
   order = List.filled_by(pictures.size, id => u32(id))
-  (_, counts) = Index.of(Catalog.of(pictures.list()), order, sample)
+  (_, counts) = Index.of(plain.catalog_of(pictures), order, sample)
   in_sample(chosen, counts, plain.pairing(pictures, reported))
 }
 
@@ -45,12 +45,11 @@ test "it counts just the close pairs that were left out of a report" (
   }
 
   planted = close.filter(pair => {
-    puzzles.plants.list.any(
-      plant => [plant.original, plant.altered].sorted() == [pair.first, pair.second]
-    )
+    plain.plants_of(puzzles)
+      .any(plant => [plant.original, plant.altered].sorted() == [pair.first, pair.second])
   })
 
-  expect among_plants(puzzles, threshold, plain.pairing(puzzles.all_pictures(), reported))
+  expect among_plants(puzzles, threshold, plain.pairing(puzzles.all_pictures(), reported))?.tally
     == Tally { close: planted.size, missed: planted.count(pair => is_missed(pair, firsts)) }
 }
 

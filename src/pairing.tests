@@ -35,7 +35,7 @@ test "two puzzles are paired just if they're twins, or their pictures were match
 }
 
 test "more pairs are counted than fit in 32 bits" {
-  puzzles = Catalog.of(List.filled(100_000, Picture.blank()))
+  puzzles = plain.catalog_of(List.filled(100_000, Picture.blank()))
   expect Pairing.of(puzzles, List.filled(100_000, u32(0)), []).size() == 4_999_950_000
 }
 

@@ -6,11 +6,13 @@ import ./canvas { Canvas }
 import ./catalog { Catalog }
 import ./index { Index }
 import ./matches { Match }
+import ./label { Label }
 import ./pairing { Pairing }
 import ./pairs { Pair }
 import ./patches { Overlap }
 import ./picture { Picture, side }
 import ./plain_scenes
+import ./plants { Plant }
 import ./sampler { Sampler }
 import ./selection { Selection }
 
@@ -68,7 +70,7 @@ pub fn match_of(pictures: [Picture], pair: Pair) -> Match {
 pub fn pairing(pictures: [Picture], found: [Pair]) -> Pairing {
   firsts = first_twins(pictures)
   of_firsts = found.filter(pair => firsts.has(pair.first) and firsts.has(pair.second))
-  Pairing.of(Catalog.of(pictures.list()), firsts, of_firsts.map(pair => match_of(pictures, pair)))
+  Pairing.of(catalog_of(pictures), firsts, of_firsts.map(pair => match_of(pictures, pair)))
 }
 
 pub fn scene(seed: u64) -> Picture {
@@ -84,9 +86,20 @@ pub fn flipped(take picture: Picture, cells: [Size]) -> Picture {
   picture
 }
 
+// A file's catalog, in which each puzzle is named for its place.
+pub fn catalog_of(pictures: [Picture]) -> Catalog {
+  labels = List.filled_by(pictures.size, id => Label { name: "{id}", width: side, height: side })
+  Catalog.of_file(pictures.list(), labels)
+}
+
+pub fn plants_of(puzzles: Catalog) -> List<Plant> {
+  painter = puzzles.painter() else panic("the catalog was generated")
+  painter.plants.list
+}
+
 // An index in which each picture's slot is its id.
 pub fn index_of(pictures: [Picture]) -> Index {
-  indexed(Catalog.of(pictures.list()), List.filled_by(pictures.size, id => u32(id)))
+  indexed(catalog_of(pictures), List.filled_by(pictures.size, id => u32(id)))
 }
 
 pub fn indexed(puzzles: Catalog, order: [u32]) -> Index {

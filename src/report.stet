@@ -1,7 +1,7 @@
 // The text of the results.
 import ./catalog { Catalog, Count }
 import ./matches { Match }
-import ./misses { Sample, Tally }
+import ./misses { Planted, Sample, Tally }
 import ./pairs { Pair }
 import ./patches { Overlap, Percent }
 import ./picture { Picture, side }
@@ -21,8 +21,6 @@ pub data Summary {
   // How many puzzles were dropped, if the catalog was weeded.
   dropped: Size? = none,
 }
-
-pub data Planted { copies: Int, tally: Tally }
 
 // How matches are listed: as pairs, or as puzzles to drop.
 pub type Listing = pairs | drops

@@ -1,7 +1,8 @@
 import ./pairs { Pair }
+import ./plain
 
 fn line(shared: u32, total: u32) -> Text {
-  puzzles = Catalog.of(List.filled(8, Picture.blank()))
+  puzzles = plain.catalog_of(List.filled(8, Picture.blank()))
   pair_line(puzzles, Match { pair: Pair.of(7, 3), overlap: Overlap { shared, total } }, :pairs)
 }
 

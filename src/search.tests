@@ -23,7 +23,7 @@ fn Puzzle.picture(self) -> Picture {
 
 fn search(pictures: [Picture], threshold: Percent, reach: Size) -> Findings {
   // The slots are in the opposite order to the ids, so that mixing the two up is noticed.
-  var puzzles = Catalog.of(pictures.list())
+  var puzzles = plain.catalog_of(pictures)
   index = plain.indexed(puzzles, List.filled_by(pictures.size, id => u32(id)).reversed())
   find(edit puzzles, index, threshold, reach)
 }

@@ -3,7 +3,7 @@ import ./generator
 
 // The slots are in the opposite order to the ids, so that mixing the two up is noticed.
 fn firsts_of(pictures: [Picture]) -> List<u32> {
-  puzzles = Catalog.of(pictures.list())
+  puzzles = plain.catalog_of(pictures)
   first_twins(puzzles, plain.indexed(puzzles, puzzles.ids().reversed()))
 }
 

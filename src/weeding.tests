@@ -1,4 +1,3 @@
-import ./catalog { Catalog }
 import ./pairing { Pairing }
 import ./pairs { Pair }
 import ./plain
@@ -9,7 +8,7 @@ fn paired(first: u32, second: u32, shared: u32, total: u32) -> Match {
 
 // Weeds puzzles that each count as having a picture of their own.
 fn weed_unrepeated(count: Size, matches: [Match]) -> Weeding {
-  puzzles = Catalog.of(List.filled(count, Picture.blank()))
+  puzzles = plain.catalog_of(List.filled(count, Picture.blank()))
   weed(cleared.leave_out(Pairing.of(puzzles, puzzles.ids(), matches), Set()))
 }
 
