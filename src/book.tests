@@ -1,5 +1,5 @@
 import system { FakeDisk }
-import ./plain
+import ./fixtures
 import ./generator
 
 with Fs, Disk, FileInfo, FileControl = FakeDisk.new()
@@ -18,7 +18,7 @@ test "a grid is at the top left of its picture, however its lines end" {
     )
   )
 
-  expect puzzles.all_pictures() == [plain.flipped(Picture.blank(), [0, 31, 32]), Picture.blank()]
+  expect puzzles.all_pictures() == [fixtures.flipped(Picture.blank(), [0, 31, 32]), Picture.blank()]
   expect puzzles.label(0) == Label { name: "a", width: 3, height: 2 }
   expect puzzles.label(1) == Label { name: "A", width: 1, height: 1 }
 }
@@ -27,7 +27,7 @@ test "the longest name and the largest grid are read, wherever the reader's firs
   name = "azAZ09-_".repeat(7) + "puzzle.."
   rows = "{"#".repeat(30)}\r\n".repeat(30)
   puzzles = parsed("\n".repeat(each(3980..4100)) + "puzzle {name}\r\n{rows}")
-  expect puzzles.all_pictures() == [plain.solid()]
+  expect puzzles.all_pictures() == [fixtures.solid()]
   expect puzzles.label(0) == Label { name, width: 30, height: 30 }
 }
 
@@ -80,7 +80,7 @@ test "any byte that the format doesn't have is refused at its own line" {
 test "saved puzzles read back with the same names, sizes and cells" (
   drawn: List<(Picture, u8, u8)>,
 ) {
-  var pictures: List<Picture> = [plain.solid()]
+  var pictures: List<Picture> = [fixtures.solid()]
   var labels: List<Label> = [Label { name: "puzzle", width: side, height: side }]
   for at, (whole, across, down) in drawn {
     (width, height) = (across % side + 1, down % side + 1)

@@ -1,4 +1,5 @@
 import random
+import ./fixtures
 import ./picture { Picture, side }
 import ./plain
 
@@ -10,7 +11,7 @@ fn expect_plain_census(pictures: [Picture]) {
     }
   }
 
-  count = census.list(plain.batch_of(pictures), edit found)
+  count = census.list(fixtures.batch_of(pictures), edit found)
   expect found[..count].map(patch => u32(patch)).sorted() == expected.keys().sorted()
   for patch, owners in expected { expect census.owners(patch) == owners }
 }
@@ -20,8 +21,8 @@ test "it lists each of the members' patches once, with its owners" (pictures: Li
 }
 
 test "it does so for blank and solid pictures, and their corners" {
-  picture = each(Picture.blank(), plain.solid())
-  expect_plain_census([picture, plain.flipped(picture, [0, 29, 870, 899])])
+  picture = each(Picture.blank(), fixtures.solid())
+  expect_plain_census([picture, fixtures.flipped(picture, [0, 29, 870, 899])])
 }
 
 test "it does so for a full batch of noise, in which a window has every head" {

@@ -1,11 +1,12 @@
+import ./fixtures
 import ./plain
 import ./generator
 
 test "the work in a crowded bucket is limited by the reach" {
-  pictures = List.filled_by(100, cell => plain.flipped(plain.scene(1), [cell]))
-  puzzles = plain.catalog_of(pictures)
+  pictures = List.filled_by(100, cell => fixtures.flipped(fixtures.scene(1), [cell]))
+  puzzles = fixtures.catalog_of(pictures)
   var leads = List<Pair>()
-  comparisons = sift_crowd(puzzles, plain.index_of(pictures), puzzles.ids(), 75, 2, edit leads)
+  comparisons = sift_crowd(puzzles, fixtures.index_of(pictures), puzzles.ids(), 75, 2, edit leads)
   expect comparisons == 99 + 98 and leads.size == comparisons
 }
 

@@ -1,4 +1,4 @@
-import ./plain
+import ./fixtures
 import ./plain_scenes
 
 type SmallCount = Count where it <= 255
@@ -16,22 +16,22 @@ test "it plants the share of copies that's asked for, each with its own original
   (catalog, _) = generate(Recipe { count, copy_percent, max_edits, seed })
   pictures = catalog.all_pictures()
   expect pictures.size == count
-  expect plain.plants_of(catalog).size == count * copy_percent / 100
+  expect fixtures.plants_of(catalog).size == count * copy_percent / 100
 
   var involved = Set<u32>()
-  for plant in plain.plants_of(catalog) {
+  for plant in fixtures.plants_of(catalog) {
     involved.extend([plant.original, plant.altered])
     original = pictures[plant.original]
     expect cells_apart(original, pictures[plant.altered]) <= max_edits
   }
 
-  expect involved.size == 2 * plain.plants_of(catalog).size
+  expect involved.size == 2 * fixtures.plants_of(catalog).size
 }
 
 test "the copies range from identical to the most edits allowed" {
   (catalog, _) = generate(Recipe { count: 200, copy_percent: 50, max_edits: 3, seed: 1 })
   pictures = catalog.all_pictures()
-  distances = plain.plants_of(catalog).map(plant => {
+  distances = fixtures.plants_of(catalog).map(plant => {
     cells_apart(pictures[plant.original], pictures[plant.altered])
   })
 
@@ -97,7 +97,7 @@ test "the catalog is the plain version's, whether or not its pictures are stored
   recipe = Recipe { count, copy_percent, max_edits: max_edits / 8, seed }
   var (catalog, order) = generate(recipe)
   (pictures, plants) = plain_catalog(recipe)
-  expect plain.plants_of(catalog) == plants
+  expect fixtures.plants_of(catalog) == plants
   expect order.sorted() == List.filled_by(count, id => u32(id))
   expect catalog.pictures(order) == order.map(id => pictures[id])
   catalog.store_pictures()
@@ -105,7 +105,7 @@ test "the catalog is the plain version's, whether or not its pictures are stored
 }
 
 test "any picture is retouched as in the plain version" (any: Picture, edits: u8, seed: u64) {
-  start = each(any, Picture.blank(), plain.solid())
+  start = each(any, Picture.blank(), fixtures.solid())
   var rng = random.new(seed), plain_rng = random.new(seed)
   expect retouched(start, edits, edit rng) == plain_retouched(start, edits, edit plain_rng)
   expect rng.next() == plain_rng.next()

@@ -1,13 +1,13 @@
-import ./plain
+import ./fixtures
 import ./ranking
 import ./sorter { block_size }
 import ./generator
 
 test "a puzzle's key chooses its bucket in each band" (seeds: List<u8>) {
-  pictures = seeds.map(seed => plain.scene(seed)).first_items(batch_capacity).list()
-  index = plain.index_of(pictures)
+  pictures = seeds.map(seed => fixtures.scene(seed)).first_items(batch_capacity).list()
+  index = fixtures.index_of(pictures)
   var signer = Signer.new(), sketches = List.filled(pictures.size, Sketch.blank())
-  signer.sign(plain.batch_of(pictures), edit sketches)
+  signer.sign(fixtures.batch_of(pictures), edit sketches)
   for band in 0..band_count {
     expect index.homes(band, 0, index.count()) == List.filled_by(pictures.size, at => {
       u32(ranking.hash(signer.keys[band][at / 16][at % 16]).mul_high(u64(pictures.size)))
@@ -16,7 +16,7 @@ test "a puzzle's key chooses its bucket in each band" (seeds: List<u8>) {
 }
 
 test "the index takes 95 bytes a puzzle at this size, and unrelated puzzles are spread out" {
-  index = plain.index_of(List.filled_by(500, seed => plain.scene(u64(seed))))
+  index = fixtures.index_of(List.filled_by(500, seed => fixtures.scene(u64(seed))))
   expect index.size_in_bytes() / 500 == 95
   for band in 0..band_count {
     for _, sharers in index.homes(band, 0, index.count()).group_by(home => home) {
@@ -33,8 +33,8 @@ test "a generated catalog's slots hold their own puzzles' sketches and buckets" 
     seed: 4,
   })
 
-  index = plain.indexed(puzzles, order)
-  in_slot_order = plain.index_of(puzzles.pictures(index.ids))
+  index = fixtures.indexed(puzzles, order)
+  in_slot_order = fixtures.index_of(puzzles.pictures(index.ids))
   expect index.ids.sorted() == List.filled_by(puzzles.count, id => u32(id))
   expect index.sketches == in_slot_order.sketches
   for band in 0..band_count {
@@ -43,7 +43,7 @@ test "a generated catalog's slots hold their own puzzles' sketches and buckets" 
 }
 
 fn expect_each_in_its_home(pictures: [Picture], bands: [Band]) {
-  index = plain.index_of(pictures)
+  index = fixtures.index_of(pictures)
   var sorter = Sorter.new(pictures.size, pictures.size)
   for band in bands {
     index.load_band(band, edit sorter)
@@ -73,13 +73,13 @@ test "each puzzle sits in exactly one bucket per band, with all that are identic
   seeds: List<u8>,
 ) {
   expect_each_in_its_home(
-    seeds.map(seed => plain.scene(seed)),
+    seeds.map(seed => fixtures.scene(seed)),
     List.filled_by(band_count, band => band),
   )
 }
 
 test "so it does when there are several blocks, and the last is short" {
-  scenes = List.filled_by(700, seed => plain.scene(u64(seed)))
+  scenes = List.filled_by(700, seed => fixtures.scene(u64(seed)))
   pictures = List.filled_by(2 * block_size + 700, at => scenes[at / 24 % 700])
   expect_each_in_its_home(pictures, [0, band_count - 1])
 }

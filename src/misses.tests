@@ -1,3 +1,4 @@
+import ./fixtures
 import ./index { Index }
 import ./plain
 import ./generator
@@ -10,8 +11,8 @@ fn sampled_from(
 ) -> Sample {
   sample = sampler.Sampler.of(chosen, chosen.ids.map(id => pictures[id]), threshold)
   order = List.filled_by(pictures.size, id => u32(id))
-  (_, counts) = Index.of(plain.catalog_of(pictures), order, sample)
-  in_sample(chosen, counts, plain.pairing(pictures, reported))
+  (_, counts) = Index.of(fixtures.catalog_of(pictures), order, sample)
+  in_sample(chosen, counts, fixtures.pairing(pictures, reported))
 }
 
 fn is_missed(pair: Pair, firsts: [u32]) -> Bool {
@@ -45,11 +46,11 @@ test "it counts just the close pairs that were left out of a report" (
   }
 
   planted = close.filter(pair => {
-    plain.plants_of(puzzles)
+    fixtures.plants_of(puzzles)
       .any(plant => [plant.original, plant.altered].sorted() == [pair.first, pair.second])
   })
 
-  expect among_plants(puzzles, threshold, plain.pairing(puzzles.all_pictures(), reported))?.tally
+  expect among_plants(puzzles, threshold, fixtures.pairing(puzzles.all_pictures(), reported))?.tally
     == Tally { close: planted.size, missed: planted.count(pair => is_missed(pair, firsts)) }
 }
 
@@ -58,14 +59,14 @@ test "each pair is counted once, wherever the sample and the sheets end" {
   chosen = each(Selection.first(size), Selection.at_random(size, 129, 1))
   unsampled = 129 - size
   close = 129 * 128 / 2 - unsampled * (unsampled - 1) / 2
-  expect sampled_from(List.filled(129, plain.scene(1)), chosen, 100, []).tally
+  expect sampled_from(List.filled(129, fixtures.scene(1)), chosen, 100, []).tally
     == Tally { close, missed: 0 }
-  near_copies = List.filled_by(129, cell => plain.flipped(plain.scene(1), [cell]))
+  near_copies = List.filled_by(129, cell => fixtures.flipped(fixtures.scene(1), [cell]))
   expect sampled_from(near_copies, chosen, 75, []).tally == Tally { close, missed: close }
 }
 
 fn worth(seeds: [u64], size: Size) -> F64 {
-  sampled_from(seeds.map(seed => plain.scene(seed)), Selection.first(size), 100, []).worth
+  sampled_from(seeds.map(seed => fixtures.scene(seed)), Selection.first(size), 100, []).worth
 }
 
 test "unrelated pairs count in full, and the pairs of one puzzle count as one" {

@@ -1,3 +1,4 @@
+import ./fixtures
 import ./plain
 
 fn overlap_of(a: Picture, b: Picture) -> Overlap { Patches.of(a).overlap(Patches.of(b)) }
@@ -13,16 +14,16 @@ test "any two pictures compare as their plain sets do" (a: Picture, b: Picture) 
 }
 
 test "a scene and its altered copy compare as their plain sets do" (seed: u64, cells: List<Size>) {
-  expect_plain_answers(plain.flipped(plain.scene(seed), cells), plain.scene(seed))
+  expect_plain_answers(fixtures.flipped(fixtures.scene(seed), cells), fixtures.scene(seed))
 }
 
 test "a change in a corner of a blank or solid picture is noticed" {
-  picture = each(Picture.blank(), plain.solid())
-  expect_plain_answers(picture, plain.flipped(picture, [each(0, 29, 870, 899)]))
+  picture = each(Picture.blank(), fixtures.solid())
+  expect_plain_answers(picture, fixtures.flipped(picture, [each(0, 29, 870, 899)]))
 }
 
 test "a lone cell is in nine patches, and a blank picture has none" {
-  dot = plain.flipped(Picture.blank(), [each(0, 465, 899)])
+  dot = fixtures.flipped(Picture.blank(), [each(0, 465, 899)])
   expect overlap_of(dot, dot) == Overlap { shared: 9, total: 9 }
   expect overlap_of(dot, Picture.blank()) == Overlap { shared: 0, total: 9 }
   expect overlap_of(Picture.blank(), Picture.blank()).meets(100)

@@ -1,20 +1,9 @@
 // Slow and obvious versions of the rules, for the tests to compare with. They look at one cell at a
-// time, and use nothing of the fast code's.
-import random
-import ./batch { Batch }
-import ./canvas { Canvas }
-import ./catalog { Catalog }
-import ./index { Index }
+// time, and use nothing of the fast code's but its types and `Picture.is_inked`.
 import ./matches { Match }
-import ./label { Label }
-import ./pairing { Pairing }
 import ./pairs { Pair }
 import ./patches { Overlap }
 import ./picture { Picture, side }
-import ./plain_scenes
-import ./plants { Plant }
-import ./sampler { Sampler }
-import ./selection { Selection }
 
 pub fn patch_set(picture: Picture) -> Set<u32> {
   var patches = Set<u32>()
@@ -64,57 +53,4 @@ pub fn match_of(pictures: [Picture], pair: Pair) -> Match {
   (shared, total) =
     shared_and_total(patch_set(pictures[pair.first]), patch_set(pictures[pair.second]))
   Match { pair, overlap: Overlap { shared: u32(shared), total: u32(total) } }
-}
-
-// What a search would give if it found just those of these pairs that are of two first twins.
-pub fn pairing(pictures: [Picture], found: [Pair]) -> Pairing {
-  firsts = first_twins(pictures)
-  of_firsts = found.filter(pair => firsts.has(pair.first) and firsts.has(pair.second))
-  Pairing.of(catalog_of(pictures), firsts, of_firsts.map(pair => match_of(pictures, pair)))
-}
-
-pub fn scene(seed: u64) -> Picture {
-  var rng = random.new(seed)
-  plain_scenes.random_scene(edit rng)
-}
-
-pub fn solid() -> Picture { Picture { rows: [(1 << side) - 1; side] } }
-
-// Flips cells, which are numbered along the rows, and around again after the last.
-pub fn flipped(take picture: Picture, cells: [Size]) -> Picture {
-  for cell in cells { picture.flip(cell % side, cell / side % side) }
-  picture
-}
-
-// A file's catalog, in which each puzzle is named for its place.
-pub fn catalog_of(pictures: [Picture]) -> Catalog {
-  labels = List.filled_by(pictures.size, id => Label { name: "{id}", width: side, height: side })
-  Catalog.of_file(pictures.list(), labels)
-}
-
-pub fn plants_of(puzzles: Catalog) -> List<Plant> {
-  painter = puzzles.painter() else panic("the catalog was generated")
-  painter.plants.list
-}
-
-// An index in which each picture's slot is its id.
-pub fn index_of(pictures: [Picture]) -> Index {
-  indexed(catalog_of(pictures), List.filled_by(pictures.size, id => u32(id)))
-}
-
-pub fn indexed(puzzles: Catalog, order: [u32]) -> Index {
-  Index.of(puzzles, order.list(), Sampler.of(Selection.first(0), [], 100)).0
-}
-
-// A batch of up to 512 pictures, whose ids are their places.
-pub fn batch_of(pictures: [Picture]) -> Batch {
-  var filling = Batch.new(), filled = Batch.new()
-  for id, picture in pictures {
-    var canvas = Canvas.blank()
-    canvas.set_picture(id % 7, picture)
-    filling.add([u32(id); 16], canvas, u32(1) << (id % 7), members => { filled = members })
-  }
-
-  filling.flush(members => { filled = members })
-  filled
 }

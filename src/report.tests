@@ -1,8 +1,8 @@
+import ./fixtures
 import ./pairs { Pair }
-import ./plain
 
 fn line(shared: u32, total: u32) -> Text {
-  puzzles = plain.catalog_of(List.filled(8, Picture.blank()))
+  puzzles = fixtures.catalog_of(List.filled(8, Picture.blank()))
   pair_line(puzzles, Match { pair: Pair.of(7, 3), overlap: Overlap { shared, total } }, :pairs)
 }
 

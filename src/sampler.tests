@@ -1,5 +1,5 @@
+import ./fixtures
 import ./generator { Recipe }
-import ./plain
 
 // Compares every pair exactly. The members' ids are their places.
 fn plain_counts(sample: [Picture], members: [Picture], threshold: Percent) -> CloseCounts {
@@ -18,7 +18,7 @@ fn plain_counts(sample: [Picture], members: [Picture], threshold: Percent) -> Cl
 fn expect_plain_counts(sample: [Picture], members: [Picture], threshold: Percent) {
   var counts = Map<u32, Int>()
   Sampler.of(Selection.first(sample.size), sample, threshold)
-    .count_close(plain.batch_of(members), edit counts)
+    .count_close(fixtures.batch_of(members), edit counts)
   expect counts == plain_counts(sample, members, threshold)
 }
 
@@ -28,9 +28,9 @@ test "it passes over no close pair in a batch of similar pictures" (
   cells: List<Size>,
   threshold: Percent,
 ) {
-  scene = plain.scene(seed)
-  pictures = List.filled_by(512, at => plain.flipped(scene, cells.first_items(at / 32)))
-  sample = List.filled_by(5, at => plain.flipped(scene, cells.last_items(4 * at)))
+  scene = fixtures.scene(seed)
+  pictures = List.filled_by(512, at => fixtures.flipped(scene, cells.first_items(at / 32)))
+  sample = List.filled_by(5, at => fixtures.flipped(scene, cells.last_items(4 * at)))
   expect_plain_counts(sample, pictures, threshold)
 }
 
@@ -45,6 +45,6 @@ test "nor in the batches of a catalog" {
 }
 
 test "nor among any pictures, or blank ones" (some_pictures: List<Picture>, threshold: Percent) {
-  pictures = [Picture.blank(), plain.solid()] + some_pictures.first_items(9).list()
+  pictures = [Picture.blank(), fixtures.solid()] + some_pictures.first_items(9).list()
   expect_plain_counts(pictures, pictures + pictures, threshold)
 }

@@ -1,4 +1,5 @@
 import ./cleared
+import ./fixtures
 import ./plain
 import ./generator
 
@@ -13,18 +14,18 @@ type SmallReach = Int where 0 <= it <= 3
 fn Puzzle.picture(self) -> Picture {
   start = match @base {
     :blank => Picture.blank()
-    :solid => plain.solid()
-    :scene => plain.scene(1)
-    :other_scene => plain.scene(2)
+    :solid => fixtures.solid()
+    :scene => fixtures.scene(1)
+    :other_scene => fixtures.scene(2)
   }
 
-  plain.flipped(start, @edits.map(cell => cell * 79))
+  fixtures.flipped(start, @edits.map(cell => cell * 79))
 }
 
 fn search(pictures: [Picture], threshold: Percent, reach: Size) -> Findings {
   // The slots are in the opposite order to the ids, so that mixing the two up is noticed.
-  var puzzles = plain.catalog_of(pictures)
-  index = plain.indexed(puzzles, List.filled_by(pictures.size, id => u32(id)).reversed())
+  var puzzles = fixtures.catalog_of(pictures)
+  index = fixtures.indexed(puzzles, List.filled_by(pictures.size, id => u32(id)).reversed())
   find(edit puzzles, index, threshold, reach)
 }
 
@@ -42,7 +43,7 @@ test "with no crowding, it reports just the close pairs that share a bucket" (
   threshold: Percent,
 ) {
   pictures = puzzles.map(puzzle => puzzle.picture())
-  index = plain.index_of(pictures)
+  index = fixtures.index_of(pictures)
   expected = plain.close_pairs(pictures, threshold).filter(pair => share_a_bucket(index, pair))
 
   // This is the least reach that leaves no bucket crowded.
@@ -65,9 +66,9 @@ test "in crowded buckets, it reports only close pairs, once each, and all identi
 
 // A cell is flipped that changes nothing in the signature, so the two pictures meet in every band.
 test "identical puzzles are caught though others come between them in every bucket" {
-  original = plain.scene(1)
-  others = List.filled_by(900, cell => plain.flipped(original, [cell]))
-  index = plain.index_of(others + [original])
+  original = fixtures.scene(1)
+  others = List.filled_by(900, cell => fixtures.flipped(original, [cell]))
+  index = fixtures.index_of(others + [original])
   homes = List.filled_by(band_count, band => index.homes(band, 0, index.count()))
   cell = List.filled_by(900, at => at).find_where(at => homes.all(band => band[at] == band[900]))
   near_copy = others[cell else panic("some cell changes no bucket")]
@@ -80,7 +81,7 @@ test "identical puzzles are caught though others come between them in every buck
 
 // This is the whole search, with nothing tuned. Each picture is in a crowd once.
 fn plain_search(pictures: [Picture], threshold: Percent, reach: Size) -> (List<Pair>, Int, Int) {
-  index = plain.index_of(pictures)
+  index = fixtures.index_of(pictures)
   var compared = Set<(Picture, Picture)>(), comparisons = 0, crowded = 0
   for band in 0..band_count {
     homes = index.homes(band, 0, index.count())
@@ -114,7 +115,7 @@ test "every pair is found that would be if each twin took a place in its crowd" 
   reach: SmallReach,
 ) {
   pictures = puzzles.map(puzzle => puzzle.picture())
-  index = plain.index_of(pictures)
+  index = fixtures.index_of(pictures)
   close = Set.of(plain.close_pairs(pictures, threshold))
   found = Set.of(search(pictures, threshold, reach).list())
   for band in 0..band_count {
@@ -146,7 +147,7 @@ test "so they are in a generated catalog, whose pictures are painted when they'r
   var (puzzles, order) =
     generator.generate(generator.Recipe { count: 150, copy_percent: 20, max_edits: 16, seed: 2 })
   pictures = puzzles.all_pictures()
-  found = find(edit puzzles, plain.indexed(puzzles, order), threshold, reach)
+  found = find(edit puzzles, fixtures.indexed(puzzles, order), threshold, reach)
   expect (found.list(), found.effort.comparisons, found.effort.crowded_buckets)
     == plain_search(pictures, threshold, reach)
 }

@@ -1,5 +1,5 @@
+import ./fixtures
 import ./generator
-import ./plain
 
 test "a random sample has each puzzle once at most, and knows its place" (a: u8, b: u8, seed: u64) {
   (size, count) = (min(a, b), max(a, b))
@@ -22,7 +22,7 @@ test "each part of a catalog is drawn about as often" {
 // A tenth of these puzzles are a copy or its original.
 test "the seed that generated a catalog doesn't draw its planted copies more often" {
   recipe = generator.Recipe { count: 2000, copy_percent: 5, max_edits: 0, seed: each(1, 2) }
-  planted =
-    plain.plants_of(generator.generate(recipe).0).flat_map(plant => [plant.original, plant.altered])
+  planted = fixtures.plants_of(generator.generate(recipe).0)
+    .flat_map(plant => [plant.original, plant.altered])
   expect Selection.at_random(100, recipe.count, recipe.seed).ids.count(id => planted.has(id)) < 20
 }

@@ -1,3 +1,4 @@
+import ./fixtures
 import ./patches { Patches }
 import ./picture { Picture }
 import ./plain
@@ -6,7 +7,7 @@ import ./ranking { hash }
 // For each picture, one number for each bin.
 fn digits_with(edit signer: Signer, pictures: [Picture]) -> List<List<u32>> {
   var sketches = List.filled(pictures.size, Sketch.blank())
-  signer.sign(plain.batch_of(pictures), edit sketches)
+  signer.sign(fixtures.batch_of(pictures), edit sketches)
   List.filled_by(pictures.size, at => {
     signer.keys.flat_map(keys => {
       List.filled_by(8, place => (keys[at / 16][at % 16] >> (4 * place)) & 15)
@@ -40,11 +41,11 @@ fn agreement(a: Picture, b: Picture) -> F64 {
 }
 
 test "a scene's signature is the plain version's" (seed: u64) {
-  expect digits([plain.scene(seed)]) == [plain_digits(plain.scene(seed))]
+  expect digits([fixtures.scene(seed)]) == [plain_digits(fixtures.scene(seed))]
 }
 
 test "so is that of a picture with so few patches that most bins borrow" (cells: List<Size>) {
-  picture = plain.flipped(Picture.blank(), cells.first_items(3))
+  picture = fixtures.flipped(Picture.blank(), cells.first_items(3))
   expect digits([picture]) == [plain_digits(picture)]
 }
 
@@ -55,8 +56,8 @@ test "so are those of any pictures that are signed together" (pictures: List<Pic
 
 test "so are those of a full batch, and of a smaller one after it" {
   var signer = Signer.new()
-  scenes = List.filled_by(510, seed => plain.scene(u64(seed)))
-  for pictures in [scenes + [Picture.blank(), plain.solid()], copy scenes[100..120]] {
+  scenes = List.filled_by(510, seed => fixtures.scene(u64(seed)))
+  for pictures in [scenes + [Picture.blank(), fixtures.solid()], copy scenes[100..120]] {
     expect digits_with(edit signer, pictures) == pictures.map(picture => plain_digits(picture))
   }
 }
@@ -71,8 +72,8 @@ test "signatures agree as often as their pictures' similarity predicts" {
   edits = each(2, 8, 30)
   var rng = random.new(edits), excess = 0.0
   for seed in 0..100 {
-    original = plain.scene(u64(seed))
-    altered = plain.flipped(original, List.filled_by(edits, _ => rng.below(900)))
+    original = fixtures.scene(u64(seed))
+    altered = fixtures.flipped(original, List.filled_by(edits, _ => rng.below(900)))
     overlap = Patches.of(original).overlap(Patches.of(altered))
     similarity = F64(overlap.shared) / F64(overlap.total)
     excess += agreement(original, altered) - (similarity + (1.0 - similarity) / 16.0)
@@ -83,6 +84,6 @@ test "signatures agree as often as their pictures' similarity predicts" {
 
 // Without borrowing, their empty bins would make them agree in nine bins out of ten.
 test "sparse pictures with nothing in common don't agree" {
-  dots = List.filled_by(21, k => plain.flipped(Picture.blank(), [k * 41]))
+  dots = List.filled_by(21, k => fixtures.flipped(Picture.blank(), [k * 41]))
   expect List.filled_by(20, k => agreement(dots[k], dots[k + 1])).sum() / 20.0 < 0.1
 }

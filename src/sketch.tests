@@ -1,3 +1,4 @@
+import ./fixtures
 import ./picture { Picture }
 import ./plain
 import ./ranking { hash }
@@ -16,7 +17,7 @@ fn plain_sketch(picture: Picture) -> Sketch {
 
 // Checks the pair at the highest threshold that it meets.
 fn expect_kept(a: Picture, b: Picture) {
-  sketches = plain.index_of([a, b]).sketches
+  sketches = fixtures.index_of([a, b]).sketches
   expect sketches == [plain_sketch(a), plain_sketch(b)]
   (shared, total) = plain.shared_and_total(plain.patch_set(a), plain.patch_set(b))
   threshold = Percent.of(if total == 0 { 100 } else { 100 * shared / total }) else return
@@ -26,16 +27,16 @@ fn expect_kept(a: Picture, b: Picture) {
 test "sketches never rule out a close pair" (a: Picture, b: Picture) { expect_kept(a, b) }
 
 test "nor a scene and its altered copy" (seed: u64, cells: List<Size>) {
-  expect_kept(plain.scene(seed), plain.flipped(plain.scene(seed), cells))
+  expect_kept(fixtures.scene(seed), fixtures.flipped(fixtures.scene(seed), cells))
 }
 
 test "nor a pair that's exactly at the threshold" {
   dots: List<Size> = [40, 50, 400, 500]
-  expect_kept(plain.flipped(Picture.blank(), dots), plain.flipped(Picture.blank(), dots[1..]))
+  expect_kept(fixtures.flipped(Picture.blank(), dots), fixtures.flipped(Picture.blank(), dots[1..]))
   expect_kept(Picture.blank(), Picture.blank())
 }
 
 test "they do rule out unrelated scenes" {
-  sketches = plain.index_of(List.filled_by(100, seed => plain.scene(u64(seed)))).sketches
+  sketches = fixtures.index_of(List.filled_by(100, seed => fixtures.scene(u64(seed)))).sketches
   expect sketches[1..].all(other => not sketches[0].may_meet(other, 75))
 }

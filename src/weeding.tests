@@ -1,3 +1,4 @@
+import ./fixtures
 import ./pairing { Pairing }
 import ./pairs { Pair }
 import ./plain
@@ -8,7 +9,7 @@ fn paired(first: u32, second: u32, shared: u32, total: u32) -> Match {
 
 // Weeds puzzles that each count as having a picture of their own.
 fn weed_unrepeated(count: Size, matches: [Match]) -> Weeding {
-  puzzles = plain.catalog_of(List.filled(count, Picture.blank()))
+  puzzles = fixtures.catalog_of(List.filled(count, Picture.blank()))
   weed(cleared.leave_out(Pairing.of(puzzles, puzzles.ids(), matches), Set()))
 }
 
@@ -47,7 +48,7 @@ test "it drops what the plain version does" (draws: List<(u8, u8, u8, u8)>) {
   expect weed_unrepeated(7, matches) == plain_weed(7, matches)
 }
 
-type Dots = Int where 0 <= it < 4
+type Dots = Int where 1 <= it <= 4
 type Puzzles = List<Dots> where it.size <= 9
 
 // A picture is close to those with one dot more or less, apart from one dot and two.
@@ -55,8 +56,7 @@ test "twins, some of whose pairs are cleared, are weeded as in the plain version
   puzzles: Puzzles,
   draws: List<(u8, u8)>,
 ) {
-  pictures =
-    puzzles.map(dots => plain.flipped(Picture.blank(), List.filled_by(dots + 1, at => 4 * at)))
+  pictures = puzzles.map(dots => fixtures.dotted(dots))
   close = plain.close_pairs(pictures, 60)
   listed = Set.of(plain.pairs_where(puzzles.size, (a, b) => {
     draws.any(((x, y)) => x % 9 == a and y % 9 == b)
@@ -65,7 +65,7 @@ test "twins, some of whose pairs are cleared, are weeded as in the plain version
   matches = close
     .filter(pair => not listed.has(pair) or pictures[pair.first] == pictures[pair.second])
     .map(pair => plain.match_of(pictures, pair))
-  pairs = cleared.leave_out(plain.pairing(pictures, close), listed)
+  pairs = cleared.leave_out(fixtures.pairing(pictures, close), listed)
   expect pairs.list() == matches and pairs.size() == matches.size
   expect weed(pairs) == plain_weed(puzzles.size, matches)
 }
