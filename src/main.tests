@@ -1,12 +1,150 @@
 // These tests run the real main on a simulated machine.
 import sim
-import server/scenarios {
-  CommandResult, check_all_or_nothing, read_file, run_command, start_command, write_file,
+import server/scenarios { check_all_or_nothing, read_file, run_command, start_command, write_file }
+import ./books {
+  barn, boat, book_of, cottage, dots_and_bar, farm, four_stars, hearts, house, houses_and_boats,
+  shed, stars, street, three_stars, twins, with_chimney,
 }
 import ./generator { Recipe }
 import ./plain
 
+const with_list = "--from book.txt --cleared ok.txt"
+const weed_in_place = "--from book.txt --weed --save book.txt"
+
 fn with_tool(scene: fn()) { scenarios.run(main, autostart: false, scene) }
+
+// Beside an editor's catalog and list are a second list, and another file with the first's name.
+fn write_editor_files(book: Str, list: Str) {
+  write_file("book.txt", book)
+  write_file("ok.txt", list)
+  write_file("more.txt", "")
+  write_file("old/ok.txt", "")
+}
+
+fn read_editor_files() -> [Text?; 4] {
+  [read_file("book.txt"), read_file("ok.txt"), read_file("more.txt"), read_file("old/ok.txt")]
+}
+
+// Expects a bad option, whose message has these names, and no change to the editor's files.
+fn expect_refusal(arguments: Str, names: [Str]) {
+  before = read_editor_files()
+  outcome = run_command(arguments)
+  expect outcome.exit_code == 2 and outcome.stdout == ""
+  expect names.all(name => outcome.stderr.contains(name))
+  expect read_editor_files() == before
+}
+
+// Draws two grids side by side, each in a blank 30 by 30, with an arrow at one row.
+fn side_by_side(left: Str, right: Str, arrow_at: Int) -> Text {
+  var text = ""
+  for y in 0..30 {
+    rows = [left, right].map(grid => {
+      (grid.lines().get(y) else "").pad_end(30, '.').replace("#", "##").replace(".", ". ")
+    })
+
+    gap = if y == arrow_at { " <-> " } else { "     " }
+    text.add("{rows[0]}{gap}{rows[1].trim_end()}\n")
+  }
+
+  text + "\n"
+}
+
+// The parts of a generated command line.
+table FileOption | flag: Str   | usual: Str | other: Str {
+  from           | "--from"    | "book.txt" | "old/ok.txt"
+  cleared        | "--cleared" | "ok.txt"   | "more.txt"
+  save           | "--save"    | "book.txt" | "new.txt"
+}
+
+data Given { option: FileOption, is_joined: Bool, is_other: Bool }
+type ShortList = List<Given> where it.size <= 4
+
+fn Given.text(self) -> Text {
+  file = if @is_other { @option.other } else { @option.usual }
+  if @is_joined { "{@option.flag}={file}" } else { "{@option.flag} {file}" }
+}
+
+// ---- Options ----
+
+test "a number that's out of range is refused" with scenarios {
+  option = each(
+    "--puzzles 0",
+    "--puzzles 4294967296",
+    "--copies 51",
+    "--edits 901",
+    "--threshold 0",
+    "--threshold 101",
+    "--sample -1",
+  )
+
+  with_tool(() => {
+    outcome = run_command(option)
+    expect outcome.exit_code == 2 and outcome.stdout == ""
+    expect outcome.stderr.contains(option.cut(' ').0)
+  })
+}
+
+test "--from refuses the options for generating, even at their defaults" with scenarios {
+  option = each("--puzzles 1000000", "--copies 5", "--edits 16")
+  with_tool(() => {
+    write_file("book.txt", dots_and_bar)
+    outcome = run_command("--from book.txt {option}")
+    expect outcome.exit_code == 2 and outcome.stdout == ""
+    expect outcome.stderr.contains(option.cut(' ').0)
+  })
+}
+
+test "--cleared is refused without --from" with scenarios {
+  with_tool(() => {
+    write_editor_files(twins, "0 1\n")
+    expect_refusal("--puzzles 2 --cleared ok.txt", ["--cleared"])
+  })
+}
+
+test "a second --cleared, --from or --save is refused" with scenarios {
+  with_tool(() => {
+    write_editor_files(houses_and_boats, "house house-2\n")
+    expect_refusal("{weed_in_place} --cleared ok.txt --cleared more.txt", ["--cleared"])
+    expect_refusal("{weed_in_place} --save=book.txt", ["--save"])
+    expect_refusal("--from book.txt --from old/ok.txt", ["--from"])
+  })
+}
+
+// A run has one file for each of these, so any other that it was given would be ignored.
+test "a command line runs just if it names one file at most for each option" (extras: ShortList)
+    with scenarios {
+  with_tool(() => {
+    write_editor_files(houses_and_boats, "house house-2\n")
+    given = [Given { option: :from, is_joined: false, is_other: false }] + extras
+    arguments = given.map(one => one.text()).join(" ")
+    repeated = FileOption.all.filter(option => given.count(one => one.option == option) > 1)
+    if repeated.is_empty() {
+      expect run_command(arguments).exit_code == 0
+    } else {
+      expect_refusal(arguments, if repeated is [only] { [only.flag] } else { [] })
+    }
+  })
+}
+
+test "any other option may be repeated, and its last value is used" with scenarios {
+  with_tool(() => {
+    write_editor_files(houses_and_boats, "house house-2\n")
+    expect run_command("--from book.txt --weed --threshold 50 --weed --threshold 90")
+      == run_command("--from book.txt --weed --threshold 90")
+  })
+}
+
+test "--save refuses the --cleared file, but not another of the same name" with scenarios {
+  with_tool(() => {
+    write_editor_files(houses_and_boats, "house house-2\n")
+    expect_refusal("{with_list} --weed --save old/../ok.txt", ["--save", "--cleared"])
+    outcome = run_command("{with_list} --weed --save old/ok.txt")
+    expect outcome.exit_code == 0 and outcome.stderr.contains("dropped 1, kept 3")
+    expect outcome.stdout == "drop boat-2 keep boat 100.0% 62/62\n"
+  })
+}
+
+// ---- Pairs and the miss rate ----
 
 // The threshold is low enough that some pairs are missed.
 test "with every puzzle in the sample, the pairs and the misses are the plain version's"
@@ -52,48 +190,6 @@ test "with one puzzle or no sample, the miss rate is unknown" with scenarios {
   })
 }
 
-test "a number that's out of range is refused" with scenarios {
-  option = each(
-    "--puzzles 0",
-    "--puzzles 4294967296",
-    "--copies 51",
-    "--edits 901",
-    "--threshold 0",
-    "--threshold 101",
-    "--sample -1",
-  )
-
-  with_tool(() => {
-    outcome = run_command(option)
-    expect outcome.exit_code == 2 and outcome.stdout == ""
-    expect outcome.stderr.contains(option.cut(' ').0)
-  })
-}
-
-const boat = "....#...\n...##...\n..###...\n.####...\n....#...\n########\n.######.\n"
-
-const house = """
-  ....##....
-  ...####...
-  ..######..
-  .########.
-  ##########
-  .#......#.
-  .#.##.#.#.
-  .#.##...#.
-  .#.##...#.
-  .########.
-
-  """
-
-// It has no window.
-const cottage = house.replace(".#.##.#.#.", ".#.##...#.")
-const with_chimney = cottage.replace("...####...", "...#####..")
-
-fn book_of(puzzles: [(Str, Str)]) -> Text {
-  puzzles.map(((name, rows)) => "puzzle {name}\n{rows}\n").join("")
-}
-
 test "a file's pairs are given by name, in order of place" with scenarios {
   wider_boat = boat.replace("\n", "..\r\n") + "..........\r\n"
   text = book_of([("yacht", boat), ("house", house), ("empty-1", "...\n...\n")])
@@ -111,6 +207,47 @@ test "a file's pairs are given by name, in order of place" with scenarios {
       miss rate:   about 0.0% (measured on all pairs)
 
       """)
+  })
+}
+
+test "a pair that's exactly at the threshold is printed, and isn't at the next" with scenarios {
+  with_tool(() => {
+    write_file("book.txt", stars)
+    drawn = run_command("--from book.txt --draw")
+    expect drawn.exit_code == 0 and drawn.stderr.contains("pairs:       1 at 75%")
+    expect drawn.stdout
+      == "four-stars three-stars 75.0% 27/36\n" + side_by_side(four_stars, three_stars, arrow_at: 4)
+
+    stricter = run_command("--from book.txt --threshold 50 --threshold 76")
+    expect stricter.exit_code == 0 and stricter.stdout == ""
+    expect stricter.stderr.contains("pairs:       0 at 76%")
+  })
+}
+
+test "a file's miss rate is unknown with no sample, and exact with all of it" with scenarios {
+  (option, miss_rate) =
+    each(("--sample 0", "miss rate:   unknown"), ("--threshold 100", "measured on all pairs"))
+  with_tool(() => {
+    write_file("book.txt", dots_and_bar)
+    outcome = run_command("--from book.txt {option}")
+    expect outcome.exit_code == 0 and outcome.stdout == "dot Dot 100.0% 9/9\n"
+    expect outcome.stderr.contains(miss_rate)
+  })
+}
+
+// A sample of one has no close pairs if it's the house, and two if it's any of the boats.
+test "the seed draws a file's sample from all of it, and doesn't change the pairs" with scenarios {
+  with_tool(() => {
+    write_file("book.txt", book_of([("house", house), ("a", boat), ("b", boat), ("c", boat)]))
+    var tallies = Set<Text>()
+    for seed in 1..=30 {
+      outcome = run_command("--from book.txt --sample 1 --seed {seed}")
+      expect outcome.stdout == "a b 100.0% 62/62\na c 100.0% 62/62\nb c 100.0% 62/62\n"
+      tallies.add(outcome.stderr.lines()[4].cut(',').0)
+    }
+
+    expect tallies.keys().sorted()
+      == ["sample:      missed 0 of 0 close pairs", "sample:      missed 0 of 2 close pairs"]
   })
 }
 
@@ -134,45 +271,10 @@ test "a bad file is refused, with its name and its first fault" with scenarios {
   })
 }
 
-test "--from refuses the options for generating, even at their defaults" with scenarios {
-  option = each("--puzzles 1000000", "--copies 5", "--edits 16")
-  with_tool(() => {
-    write_file("book.txt", dots_and_bar)
-    outcome = run_command("--from book.txt {option}")
-    expect outcome.exit_code == 2 and outcome.stdout == ""
-    expect outcome.stderr.contains(option.cut(' ').0)
-  })
-}
-
-// A sample of one has no close pairs if it's the house, and two if it's any of the boats.
-test "the seed draws a file's sample from all of it, and doesn't change the pairs" with scenarios {
-  with_tool(() => {
-    write_file("book.txt", book_of([("house", house), ("a", boat), ("b", boat), ("c", boat)]))
-    var tallies = Set<Text>()
-    for seed in 1..=30 {
-      outcome = run_command("--from book.txt --sample 1 --seed {seed}")
-      expect outcome.stdout == "a b 100.0% 62/62\na c 100.0% 62/62\nb c 100.0% 62/62\n"
-      tallies.add(outcome.stderr.lines()[4].cut(',').0)
-    }
-
-    expect tallies.keys().sorted()
-      == ["sample:      missed 0 of 0 close pairs", "sample:      missed 0 of 2 close pairs"]
-  })
-}
-
-fn heart(tip: Str) -> Text {
-  ".###..###.\n{"##########\n".repeat(3)}.########.\n..######..\n{tip}\n....##....\n"
-}
+// ---- Weeding ----
 
 test "--weed names the most similar kept puzzle, and the earliest on a tie" with scenarios {
-  text = book_of([
-    ("barn", "..#.##....{house[10..]}"),
-    ("shed", "....##..#.{house[10..]}"),
-    ("right", heart("...#####..")),
-    ("left", heart("..#####...")),
-    ("heart", heart("...####...")),
-    ("house", house),
-  ])
+  text = book_of([("barn", barn), ("shed", shed)]) + hearts + book_of([("house", house)])
   with_tool(() => {
     write_file("book.txt", text)
     outcome = run_command("--from book.txt --weed --threshold 80")
@@ -199,15 +301,29 @@ test "--weed gives a generated catalog's puzzles by number" with scenarios {
   })
 }
 
+test "twins of many sizes crowd their buckets, and all their pairs are counted" with scenarios {
+  blanks = [".\n", "..\n..\n", "...\n", ".\n.\n", "..\n", "...\n...\n"]
+  dots = ["#\n", "#.\n..\n", "#\n.\n.\n", "#.\n", "#\n.\n", "#.\n..\n..\n"]
+  var text = "", expected = ""
+  for n in 0..80 {
+    text.add("puzzle blank-{n}\n{blanks[n % 6]}\npuzzle dot-{n}\n{dots[n % 6]}\n")
+    if n > 0 {
+      expected.add("drop blank-{n} keep blank-0 100.0% 0/0\ndrop dot-{n} keep dot-0 100.0% 9/9\n")
+    }
+  }
+
+  with_tool(() => {
+    write_file("book.txt", text)
+    outcome = run_command("--from book.txt --weed")
+    expect outcome.exit_code == 0 and outcome.stdout == expected
+    expect outcome.stderr.contains("pairs:       6,320 at")
+  })
+}
+
+// ---- Saving ----
+
 test "a file can be weeded in place" with scenarios {
-  text = book_of([
-    ("house", house),
-    ("house-2", cottage),
-    ("house-3", with_chimney),
-    ("boat", boat),
-    ("boat-2", boat),
-    ("boat-3", boat),
-  ])
+  text = street + book_of([("boat-2", boat), ("boat-3", boat)])
   with_tool(() => {
     write_file("book.txt", text)
     outcome = run_command("--from book.txt --weed --save book.txt")
@@ -240,9 +356,6 @@ test "a generated puzzle is saved under its number" with scenarios {
   })
 }
 
-const twins = "puzzle a\n#\npuzzle b\n#\n"
-const weed_in_place = "--from book.txt --weed --save book.txt"
-
 test "nothing is saved after a bad file or lost output, and a failed save exits with 1"
     with scenarios {
   with_tool(() => {
@@ -257,6 +370,21 @@ test "nothing is saved after a bad file or lost output, and a failed save exits 
 
     outcome = run_command("--from book.txt --save nowhere/book.txt")
     expect outcome.exit_code == 1 and outcome.stderr.contains("nowhere/book.txt")
+  })
+}
+
+test "a save to a missing folder fails after the drops are printed, and makes nothing"
+    with scenarios {
+  with_tool(() => {
+    write_file("book.txt", dots_and_bar)
+    outcome = run_command("--from book.txt --weed --save nowhere/book.txt")
+    expect outcome.exit_code == 1 and outcome.stdout == "drop Dot keep dot 100.0% 9/9\n"
+    expect outcome.stderr.contains("nowhere/book.txt")
+    expect read_file("book.txt") == dots_and_bar
+
+    // A file couldn't take this name if the run had made a folder.
+    expect run_command("--from book.txt --save nowhere").exit_code == 0
+    expect read_file("nowhere") == dots_and_bar
   })
 }
 
@@ -289,25 +417,13 @@ test "a disk that fills up partway leaves the old file" with scenarios {
   })
 }
 
-const farm = book_of([
-  ("barn", "..#.##....{house[10..]}"),
-  ("shed", "....##..#.{house[10..]}"),
-  ("house", house),
-])
-
-const street =
-  book_of([("house", house), ("house-2", cottage), ("house-3", with_chimney), ("boat", boat)])
-
-fn run_cleared(text: Str, list: Str, options: Str = "") -> CommandResult {
-  write_file("book.txt", text)
-  write_file("ok.txt", list)
-  run_command("--from book.txt --cleared ok.txt {options}")
-}
+// ---- Cleared pairs ----
 
 test "a cleared pair isn't printed or drawn, and is counted apart, but not as a miss"
     with scenarios {
   with_tool(() => {
-    outcome = run_cleared(farm, "house barn\nshed house\n")
+    write_editor_files(farm, "house barn\nshed house\n")
+    outcome = run_command(with_list)
     expect outcome.exit_code == 0 and outcome.stdout == "barn shed 78.5% 99/126\n"
     expect outcome.stderr.ends_with("""
       pairs:       1 at 75% similarity or more
@@ -316,14 +432,15 @@ test "a cleared pair isn't printed or drawn, and is counted apart, but not as a 
       miss rate:   about 0.0% (measured on all pairs)
 
       """)
-    expect run_cleared(farm, "house barn\nshed house\n", "--draw").stdout
+    expect run_command("{with_list} --draw").stdout
       == run_command("--from book.txt --draw").stdout.lines()[..32].join("\n") + "\n"
   })
 }
 
 test "a cleared pair is kept and saved, and found again without the list" with scenarios {
   with_tool(() => {
-    outcome = run_cleared(street, "house house-2\n", "--weed --save book.txt")
+    write_editor_files(street, "house house-2\n")
+    outcome = run_command("{with_list} --weed --save book.txt")
     expect outcome.exit_code == 0 and outcome.stderr.contains("dropped 1, kept 3")
     expect outcome.stdout == "drop house-3 keep house-2 85.9% 98/114\n"
     expect read_file("book.txt")
@@ -334,7 +451,8 @@ test "a cleared pair is kept and saved, and found again without the list" with s
 
 test "a puzzle that's cleared with its closest is dropped for the next" with scenarios {
   with_tool(() => {
-    outcome = run_cleared(farm, "shed house\n", "--threshold 80 --weed")
+    write_editor_files(farm, "shed house\n")
+    outcome = run_command("{with_list} --threshold 80 --weed")
     expect outcome.exit_code == 0 and outcome.stderr.contains("dropped 1, kept 2")
     expect outcome.stdout == "drop house keep barn 87.1% 102/117\n"
   })
@@ -343,20 +461,17 @@ test "a puzzle that's cleared with its closest is dropped for the next" with sce
 test "a line that gives no new pair of the search's does nothing" with scenarios {
   list = "House house-2\r\n\r\nhouse gone\nboat house\nboat boat\nhouse-3 house-2\nhouse-2 house-3"
   with_tool(() => {
-    outcome = run_cleared(street, list)
+    write_editor_files(street, list)
+    outcome = run_command(with_list)
     expect outcome.exit_code == 0 and outcome.stdout == "house house-2 86.0% 99/115\n"
     expect outcome.stderr.contains("\ncleared:     1\n")
   })
 }
 
 test "an empty list still gets its line in the summary" with scenarios {
-  text = book_of([
-    ("right", heart("...#####..")),
-    ("left", heart("..#####...")),
-    ("heart", heart("...####...")),
-  ])
   with_tool(() => {
-    outcome = run_cleared(text, "", "--threshold 80")
+    write_editor_files(hearts, "")
+    outcome = run_command("{with_list} --threshold 80")
     expect outcome.exit_code == 0 and outcome.stderr.contains("\ncleared:     0\n")
     expect outcome.stdout == "right heart 80.9% 68/84\nleft heart 80.9% 68/84\n"
   })
@@ -365,17 +480,17 @@ test "an empty list still gets its line in the summary" with scenarios {
 test "identical puzzles are printed and weeded even if they're listed" with scenarios {
   text = book_of([("boat", boat), ("yacht", each(boat, boat.replace("\n", ".\n")))])
   with_tool(() => {
-    outcome = run_cleared(text, "boat yacht\n")
+    write_editor_files(text, "boat yacht\n")
+    outcome = run_command(with_list)
     expect outcome.exit_code == 0 and outcome.stdout == "boat yacht 100.0% 62/62\n"
     expect outcome.stderr.contains("pairs:       1 at 75% similarity or more\ncleared:     0\n")
-    expect run_cleared(text, "boat yacht\n", "--weed").stdout
-      == "drop yacht keep boat 100.0% 62/62\n"
+    expect run_command("{with_list} --weed").stdout == "drop yacht keep boat 100.0% 62/62\n"
   })
 }
 
 // Each two of these are a pair, and the first and last are identical. Every list of them is tried.
 test "clearing a pair hides no other, and the list's order doesn't matter" with scenarios {
-  text = farm + book_of([("barn-2", "..#.##....{house[10..]}")])
+  text = farm + book_of([("barn-2", barn)])
   choice = each(0..64)
   with_tool(() => {
     write_file("book.txt", text)
@@ -393,111 +508,28 @@ test "clearing a pair hides no other, and the list's order doesn't matter" with 
       if not is_listed or similarity == "100.0%" { expected.add("{line}\n") }
     }
 
-    outcome = run_cleared(text, list)
+    write_editor_files(text, list)
+    outcome = run_command(with_list)
     expect outcome.stdout == expected
     expect outcome.stderr.contains("\ncleared:     {6 - expected.lines().size}\n")
-    expect run_cleared(text, backward) == outcome
-    expect run_cleared(text, backward, "--weed") == run_cleared(text, list, "--weed")
+    weeded = run_command("{with_list} --weed")
+
+    write_editor_files(text, backward)
+    expect run_command(with_list) == outcome
+    expect run_command("{with_list} --weed") == weeded
   })
 }
 
 test "a bad list is refused, with its name and its first fault, and nothing is saved"
     with scenarios {
   with_tool(() => {
-    write_file("book.txt", street)
-    write_file("ok.txt", "house house-2\n\ndrop house-3 keep house-2\nboat\n")
+    write_editor_files(street, "house house-2\n\ndrop house-3 keep house-2\nboat\n")
     for (name, why) in [("ok.txt", "line 3: expected two names"), ("missing.txt", "no such file")] {
       outcome = run_command("{weed_in_place} --cleared {name}")
       expect outcome.exit_code == 2 and outcome.stdout == ""
       expect outcome.stderr.contains(name) and outcome.stderr.contains(why)
       expect read_file("book.txt") == street
     }
-  })
-}
-
-test "--cleared is refused without --from" with scenarios {
-  with_tool(() => {
-    write_file("ok.txt", "0 1\n")
-    outcome = run_command("--puzzles 2 --cleared ok.txt")
-    expect outcome.exit_code == 2 and outcome.stdout == "" and outcome.stderr.contains("--cleared")
-  })
-}
-
-const house_and_boats =
-  book_of([("house", house), ("house-2", cottage), ("boat", boat), ("boat-2", boat)])
-
-// The list clears the houses, and old/ok.txt is another file with the same name.
-fn write_editor_files() {
-  write_file("book.txt", house_and_boats)
-  write_file("ok.txt", "house house-2\n")
-  write_file("more.txt", "")
-  write_file("old/ok.txt", "")
-}
-
-// Expects a bad option, whose message has these names.
-fn expect_refusal(arguments: Str, names: [Str]) {
-  outcome = run_command(arguments)
-  expect outcome.exit_code == 2 and outcome.stdout == ""
-  expect names.all(name => outcome.stderr.contains(name))
-  expect read_file("book.txt") == house_and_boats and read_file("ok.txt") == "house house-2\n"
-  expect read_file("more.txt") == "" and read_file("old/ok.txt") == ""
-}
-
-test "a second --cleared, --from or --save is refused" with scenarios {
-  with_tool(() => {
-    write_editor_files()
-    expect_refusal("{weed_in_place} --cleared ok.txt --cleared more.txt", ["--cleared"])
-    expect_refusal("{weed_in_place} --save=book.txt", ["--save"])
-    expect_refusal("--from book.txt --from old/ok.txt", ["--from"])
-  })
-}
-
-// A run has one file for each of these, so any other that it was given would be ignored.
-test "a command line runs just if it names one file at most for each option" (extras: ShortList)
-    with scenarios {
-  with_tool(() => {
-    write_editor_files()
-    given = [Given { option: :from, is_joined: false, is_other: false }] + extras
-    arguments = given.map(one => one.text()).join(" ")
-    repeated = FileOption.all.filter(option => given.count(one => one.option == option) > 1)
-    if repeated.is_empty() {
-      expect run_command(arguments).exit_code == 0
-    } else {
-      expect_refusal(arguments, if repeated is [only] { [only.flag] } else { [] })
-    }
-  })
-}
-
-table FileOption | flag: Str   | usual: Str | other: Str {
-  from           | "--from"    | "book.txt" | "old/ok.txt"
-  cleared        | "--cleared" | "ok.txt"   | "more.txt"
-  save           | "--save"    | "book.txt" | "new.txt"
-}
-
-data Given { option: FileOption, is_joined: Bool, is_other: Bool }
-type ShortList = List<Given> where it.size <= 4
-
-fn Given.text(self) -> Text {
-  file = if @is_other { @option.other } else { @option.usual }
-  if @is_joined { "{@option.flag}={file}" } else { "{@option.flag} {file}" }
-}
-
-test "any other option may be repeated, and its last value is used" with scenarios {
-  with_tool(() => {
-    write_editor_files()
-    expect run_command("--from book.txt --weed --threshold 50 --weed --threshold 90")
-      == run_command("--from book.txt --weed --threshold 90")
-  })
-}
-
-test "--save refuses the --cleared file, but not another of the same name" with scenarios {
-  weeding = "--from book.txt --cleared ok.txt --weed"
-  with_tool(() => {
-    write_editor_files()
-    expect_refusal("{weeding} --save old/../ok.txt", ["--save", "--cleared"])
-    outcome = run_command("{weeding} --save old/ok.txt")
-    expect outcome.exit_code == 0 and outcome.stderr.contains("dropped 1, kept 3")
-    expect outcome.stdout == "drop boat-2 keep boat 100.0% 62/62\n"
   })
 }
 
@@ -511,7 +543,8 @@ test "a twin that's cleared can be kept, when an earlier twin is dropped" with s
   ])
   list = "inn-2 house\ninn-2 inn-3\n"
   with_tool(() => {
-    weeded = run_cleared(text, list, "--weed")
+    write_editor_files(text, list)
+    weeded = run_command("{with_list} --weed")
     expect weeded.exit_code == 0 and weeded.stderr.contains("pairs:       9 at")
     expect weeded.stdout == """
       drop inn-1 keep house 86.0% 99/115
@@ -520,7 +553,7 @@ test "a twin that's cleared can be kept, when an earlier twin is dropped" with s
 
       """
 
-    printed = run_cleared(text, list)
+    printed = run_command(with_list)
     expect printed.exit_code == 0 and printed.stderr.contains("cleared:     1\n")
     expect printed.stdout == """
       house inn-1 86.0% 99/115
@@ -534,84 +567,5 @@ test "a twin that's cleared can be kept, when an earlier twin is dropped" with s
       inn-3 house-again 86.0% 99/115
 
       """
-  })
-}
-
-test "twins of many sizes crowd their buckets, and all their pairs are counted" with scenarios {
-  blanks = [".\n", "..\n..\n", "...\n", ".\n.\n", "..\n", "...\n...\n"]
-  dots = ["#\n", "#.\n..\n", "#\n.\n.\n", "#.\n", "#\n.\n", "#.\n..\n..\n"]
-  var text = "", expected = ""
-  for n in 0..80 {
-    text.add("puzzle blank-{n}\n{blanks[n % 6]}\npuzzle dot-{n}\n{dots[n % 6]}\n")
-    if n > 0 {
-      expected.add("drop blank-{n} keep blank-0 100.0% 0/0\ndrop dot-{n} keep dot-0 100.0% 9/9\n")
-    }
-  }
-
-  with_tool(() => {
-    write_file("book.txt", text)
-    outcome = run_command("--from book.txt --weed")
-    expect outcome.exit_code == 0 and outcome.stdout == expected
-    expect outcome.stderr.contains("pairs:       6,320 at")
-  })
-}
-
-const four_stars = "#...#\n.....\n.....\n.....\n#...#\n"
-const three_stars = "#...#\n.....\n.....\n.....\n#....\n"
-const stars = book_of([("four-stars", four_stars), ("three-stars", three_stars)])
-const dots_and_bar = book_of([("dot", "#\n"), ("bar", "###\n"), ("Dot", "#.\n..\n")])
-
-// Draws two grids side by side, each in a blank 30 by 30, with an arrow at one row.
-fn side_by_side(left: Str, right: Str, arrow_at: Int) -> Text {
-  var text = ""
-  for y in 0..30 {
-    rows = [left, right].map(grid => {
-      (grid.lines().get(y) else "").pad_end(30, '.').replace("#", "##").replace(".", ". ")
-    })
-
-    gap = if y == arrow_at { " <-> " } else { "     " }
-    text.add("{rows[0]}{gap}{rows[1].trim_end()}\n")
-  }
-
-  text + "\n"
-}
-
-test "a pair that's exactly at the threshold is printed, and isn't at the next" with scenarios {
-  with_tool(() => {
-    write_file("book.txt", stars)
-    drawn = run_command("--from book.txt --draw")
-    expect drawn.exit_code == 0 and drawn.stderr.contains("pairs:       1 at 75%")
-    expect drawn.stdout
-      == "four-stars three-stars 75.0% 27/36\n" + side_by_side(four_stars, three_stars, arrow_at: 4)
-
-    stricter = run_command("--from book.txt --threshold 50 --threshold 76")
-    expect stricter.exit_code == 0 and stricter.stdout == ""
-    expect stricter.stderr.contains("pairs:       0 at 76%")
-  })
-}
-
-test "a file's miss rate is unknown with no sample, and exact with all of it" with scenarios {
-  (option, miss_rate) =
-    each(("--sample 0", "miss rate:   unknown"), ("--threshold 100", "measured on all pairs"))
-  with_tool(() => {
-    write_file("book.txt", dots_and_bar)
-    outcome = run_command("--from book.txt {option}")
-    expect outcome.exit_code == 0 and outcome.stdout == "dot Dot 100.0% 9/9\n"
-    expect outcome.stderr.contains(miss_rate)
-  })
-}
-
-test "a save to a missing folder fails after the drops are printed, and makes nothing"
-    with scenarios {
-  with_tool(() => {
-    write_file("book.txt", dots_and_bar)
-    outcome = run_command("--from book.txt --weed --save nowhere/book.txt")
-    expect outcome.exit_code == 1 and outcome.stdout == "drop Dot keep dot 100.0% 9/9\n"
-    expect outcome.stderr.contains("nowhere/book.txt")
-    expect read_file("book.txt") == dots_and_bar
-
-    // A file couldn't take this name if the run had made a folder.
-    expect run_command("--from book.txt --save nowhere").exit_code == 0
-    expect read_file("nowhere") == dots_and_bar
   })
 }
