@@ -64,7 +64,7 @@ test fault {
   "puzzle a\n##\n###"                   => :at_line(3, :ragged)
 }
 
-test "any byte that the format doesn't have is refused at its own line" {
+test "any byte that a catalog can't have is refused at its own line" {
   var text = copy "puzzle a\n#.\n\npuzzle b\n#\n".bytes
   at = each(0..text.size)
   text[at] = each(0, '\t', '/', ':', '@', '[', '`', 127, 128, 255)
@@ -95,7 +95,7 @@ test "saved puzzles read back with the same names, sizes and cells" (
   expect read("book") == puzzles
 }
 
-test "so does a generated catalog that takes several rounds to save" {
+test "a generated catalog that takes several rounds to save reads back the same" {
   (puzzles, _) =
     generator.generate(generator.Recipe { count: 4400, copy_percent: 20, max_edits: 9, seed: 1 })
   save("book", puzzles, puzzles.ids())

@@ -16,16 +16,16 @@ fn expect_plain_census(pictures: [Picture]) {
   for patch, owners in expected { expect census.owners(patch) == owners }
 }
 
-test "it lists each of the members' patches once, with its owners" (pictures: List<Picture>) {
+test "a census lists each of a batch's patches once, with its owners" (pictures: List<Picture>) {
   expect_plain_census(pictures.first_items(5))
 }
 
-test "it does so for blank and solid pictures, and their corners" {
+test "a census is right for blank and solid pictures, and their corners" {
   picture = each(Picture.blank(), fixtures.solid())
   expect_plain_census([picture, fixtures.flipped(picture, [0, 29, 870, 899])])
 }
 
-test "it does so for a full batch of noise, in which a window has every head" {
+test "a census is right for a full batch of noise, in which a window has every head" {
   var rng = random.new(1)
   expect_plain_census(List.filled_by(512, _ => {
     var picture = Picture.blank()

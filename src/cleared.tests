@@ -57,7 +57,7 @@ test fault {
   "{"a".repeat(64)} {"b".repeat(64)}\r\r\n" => :at_line(1, :bad_name)
 }
 
-test "any byte that the format doesn't have is refused at its own line" {
+test "any byte that a list can't have is refused at its own line" {
   var text = copy "a b\n\ngone b\n".bytes
   at = each(0..text.size)
   text[at] = each(0, '\t', '#', '/', ':', '@', '[', '`', 127, 128, 255)
@@ -66,7 +66,7 @@ test "any byte that the format doesn't have is refused at its own line" {
 }
 
 // The catalog has the first five of the seven names.
-test "it gives just the pairs that are listed, in whatever order" (draws: List<(u8, u8)>) {
+test "reading a list gives just its pairs, in whatever order" (draws: List<(u8, u8)>) {
   rows = draws.map(((a, b)) => (a % 7, b % 7))
   expected = plain.pairs_where(5, (a, b) => rows.has((u8(a), u8(b))) or rows.has((u8(b), u8(a))))
   names = List.filled_by(5, id => "p{id}")

@@ -7,7 +7,7 @@ fn cells_apart(a: Picture, b: Picture) -> Int {
   List.filled_by(side, y => (a.rows[y] ^ b.rows[y]).count_ones()).sum()
 }
 
-test "it plants the share of copies that's asked for, each with its own original" (
+test "the share of copies that's asked for is planted, each with its own original" (
   count: SmallCount,
   copy_percent: CopyPercent,
   max_edits: u8,

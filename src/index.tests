@@ -78,7 +78,7 @@ test "each puzzle sits in exactly one bucket per band, with all that are identic
   )
 }
 
-test "so it does when there are several blocks, and the last is short" {
+test "each puzzle sits in one bucket per band across several blocks, the last of them short" {
   scenes = List.filled_by(700, seed => fixtures.scene(u64(seed)))
   pictures = List.filled_by(2 * block_size + 700, at => scenes[at / 24 % 700])
   expect_each_in_its_home(pictures, [0, band_count - 1])

@@ -24,7 +24,7 @@ fn is_missed(pair: Pair, firsts: [u32]) -> Bool {
 type SmallSize = Size where it <= 70
 type SmallCount = SmallSize where it > 0
 
-test "it counts just the close pairs that were left out of a report" (
+test "the misses are just the close pairs that were left out of a report" (
   count: SmallCount,
   sample_size: SmallSize,
   threshold: Percent,

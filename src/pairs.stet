@@ -80,7 +80,7 @@ inline fn PairSet.place(self, pair: Pair) -> Int {
   at
 }
 
-test "it holds just the pairs that were added" (lists: List<List<(u8, u8)>>) {
+test "a PairSet holds just the pairs that were added" (lists: List<List<(u8, u8)>>) {
   var set = PairSet.with_room(0), plain = Set<Pair>()
   for list in lists {
     pairs = list.map(((a, b)) => Pair.of(a % 8, u32(b) + 8))

@@ -82,7 +82,7 @@ inline fn Plants.number_for(self, id: u32) -> u32 {
   @numbers[@rank(id)]
 }
 
-test "it finds the plant that a puzzle is the copy in" (copies: List<u8>) {
+test "each copy is found with its own plant" (copies: List<u8>) {
   list = Set.of(copies).keys().map(id => Plant { original: u32(id) + 256, altered: id })
   plants = Plants.of(list, 512)
   ids = List.filled_by(512, id => u32(id)).reversed()

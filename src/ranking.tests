@@ -19,6 +19,6 @@ test "each bin has its patches in order of hash" (patches: List<Patch>) {
   expect_plain_order(patches)
 }
 
-test "so it does when the cells are too full for one pass" {
+test "each bin is in order of hash when the cells are too full for one pass" {
   expect_plain_order(List.filled_by(80_000, at => u32(5 * at)))
 }

@@ -32,7 +32,7 @@ test "a sample with no misses doesn't promise that there are none" {
 }
 
 // This is the sample of `--edits 4 --copies 50 --sample 10000`, a run that misses 16 planted pairs.
-test "a large sample doesn't promise that either" {
+test "a large sample with no misses doesn't round its interval down to nothing" {
   sample = Sample { size: 10_000, tally: Tally { close: 9951, missed: 0 }, worth: 9951.0 }
   expect estimate_text(sample, 1_000_000) == "about 0.0% (0.0% to 0.1%, with 95% confidence)"
 }

@@ -23,7 +23,7 @@ fn expect_plain_counts(sample: [Picture], members: [Picture], threshold: Percent
 }
 
 // A full batch of one scene's copies agrees on most cells, so much is ruled out.
-test "it passes over no close pair in a batch of similar pictures" (
+test "the sampler passes over no close pair in a batch of similar pictures" (
   seed: u64,
   cells: List<Size>,
   threshold: Percent,
@@ -34,7 +34,7 @@ test "it passes over no close pair in a batch of similar pictures" (
   expect_plain_counts(sample, pictures, threshold)
 }
 
-test "nor in the batches of a catalog" {
+test "the sampler passes over no close pair in the batches of a catalog" {
   threshold = each(20, 50, 75, 100)
   (puzzles, order) =
     generator.generate(Recipe { count: 1200, copy_percent: 50, max_edits: 9, seed: 1 })
@@ -44,7 +44,10 @@ test "nor in the batches of a catalog" {
   }
 }
 
-test "nor among any pictures, or blank ones" (some_pictures: List<Picture>, threshold: Percent) {
+test "the sampler passes over no close pair among any pictures, or blank ones" (
+  some_pictures: List<Picture>,
+  threshold: Percent,
+) {
   pictures = [Picture.blank(), fixtures.solid()] + some_pictures.first_items(9).list()
   expect_plain_counts(pictures, pictures + pictures, threshold)
 }

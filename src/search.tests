@@ -38,7 +38,7 @@ fn share_a_bucket(index: Index, pair: Pair) -> Bool {
   homes.any(in_band => in_band[pair.first] == in_band[pair.second])
 }
 
-test "with no crowding, it reports just the close pairs that share a bucket" (
+test "with no crowding, the search reports just the close pairs that share a bucket" (
   puzzles: Puzzles,
   threshold: Percent,
 ) {
@@ -52,7 +52,7 @@ test "with no crowding, it reports just the close pairs that share a bucket" (
   expect found.effort.crowded_buckets == 0
 }
 
-test "in crowded buckets, it reports only close pairs, once each, and all identical ones" (
+test "in crowded buckets, the search reports only close pairs, once each, and all identical ones" (
   puzzles: Puzzles,
   threshold: Percent,
   reach: SmallReach,
@@ -142,7 +142,7 @@ test "the pairs and the counts are the plain search's" (
     == plain_search(pictures, threshold, reach)
 }
 
-test "so they are in a generated catalog, whose pictures are painted when they're wanted" {
+test "the pairs and the counts are the plain search's when the pictures are painted" {
   (threshold, reach) = each((30, 1), (75, default_reach))
   var (puzzles, order) =
     generator.generate(generator.Recipe { count: 150, copy_percent: 20, max_edits: 16, seed: 2 })

@@ -44,17 +44,19 @@ test "a scene's signature is the plain version's" (seed: u64) {
   expect digits([fixtures.scene(seed)]) == [plain_digits(fixtures.scene(seed))]
 }
 
-test "so is that of a picture with so few patches that most bins borrow" (cells: List<Size>) {
+test "a signature whose bins mostly borrow is the plain version's" (cells: List<Size>) {
   picture = fixtures.flipped(Picture.blank(), cells.first_items(3))
   expect digits([picture]) == [plain_digits(picture)]
 }
 
-test "so are those of any pictures that are signed together" (pictures: List<Picture>) {
+test "pictures that are signed together get the plain version's signatures" (
+  pictures: List<Picture>,
+) {
   few = pictures.first_items(4)
   expect digits(few) == few.map(picture => plain_digits(picture))
 }
 
-test "so are those of a full batch, and of a smaller one after it" {
+test "a full batch, and a smaller one after it, get the plain version's signatures" {
   var signer = Signer.new()
   scenes = List.filled_by(510, seed => fixtures.scene(u64(seed)))
   for pictures in [scenes + [Picture.blank(), fixtures.solid()], copy scenes[100..120]] {

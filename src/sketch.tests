@@ -26,17 +26,17 @@ fn expect_kept(a: Picture, b: Picture) {
 
 test "sketches never rule out a close pair" (a: Picture, b: Picture) { expect_kept(a, b) }
 
-test "nor a scene and its altered copy" (seed: u64, cells: List<Size>) {
+test "sketches never rule out a scene and its close copy" (seed: u64, cells: List<Size>) {
   expect_kept(fixtures.scene(seed), fixtures.flipped(fixtures.scene(seed), cells))
 }
 
-test "nor a pair that's exactly at the threshold" {
+test "sketches never rule out a pair that's exactly at the threshold" {
   dots: List<Size> = [40, 50, 400, 500]
   expect_kept(fixtures.flipped(Picture.blank(), dots), fixtures.flipped(Picture.blank(), dots[1..]))
   expect_kept(Picture.blank(), Picture.blank())
 }
 
-test "they do rule out unrelated scenes" {
+test "sketches rule out unrelated scenes" {
   sketches = fixtures.index_of(List.filled_by(100, seed => fixtures.scene(u64(seed)))).sketches
   expect sketches[1..].all(other => not sketches[0].may_meet(other, 75))
 }

@@ -21,12 +21,12 @@ test "each item is in its home bucket, and no other" (homes: List<u8>, part_bits
   expect_sorted(homes.map(home => u32(home)), 256, part_bits)
 }
 
-test "so it is when there are several blocks, and the last is short or full" {
+test "each item is in its home bucket across several blocks, the last short or full" {
   count = each(2 * block_size, 2 * block_size + 1)
   expect_sorted(List.filled_by(count, at => u32(at * at % 1001)), 1001, 5)
 }
 
-test "so it is when a whole block has one home" {
+test "each item is in its home bucket when a whole block has one home" {
   expect_sorted(List.filled(block_size + 1, 2), 3, each(0, 1))
 }
 

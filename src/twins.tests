@@ -13,14 +13,14 @@ test "each puzzle's first twin is the earliest with its picture" (cells: List<u8
   expect firsts_of(pictures) == plain.first_twins(pictures)
 }
 
-test "that holds for several groups" {
+test "first twins are found among more puzzles than fit in one group" {
   scenes = List.filled_by(3, seed => fixtures.scene(u64(seed)))
   count = group_size + 2
   expect firsts_of(List.filled_by(count, id => scenes[id % 3]))
     == List.filled_by(count, id => u32(id % 3))
 }
 
-test "and in a generated catalog" {
+test "first twins are found in a generated catalog" {
   (puzzles, order) =
     generator.generate(generator.Recipe { count: 200, copy_percent: 50, max_edits: 2, seed: 1 })
   firsts = first_twins(puzzles, fixtures.indexed(puzzles, order))

@@ -39,7 +39,7 @@ fn plain_weed(count: Size, matches: [Match]) -> Weeding {
 }
 
 // With so few puzzles and fractions, there are many chains and ties.
-test "it drops what the plain version does" (draws: List<(u8, u8, u8, u8)>) {
+test "weeding drops what the plain version does" (draws: List<(u8, u8, u8, u8)>) {
   var matches = draws
     .map(((a, b, shared, more)) => paired(a % 7, b % 7, shared % 3 + 1, shared % 3 + 1 + more % 3))
     .filter(found => found.pair.first != found.pair.second)
