@@ -1,6 +1,7 @@
 #!/bin/sh
 # Checks that the built program, $PROGRAM, still gives the answers that were recorded here.
 set -eu
+. "$(dirname "$0")/checks.inc"
 
 # The checksum covers the pairs and the summary, apart from the size of the index.
 check() {
@@ -8,11 +9,7 @@ check() {
   shift
   "$PROGRAM" "$@" > pairs 2> summary
   actual=$(sed 's/[0-9]* bytes a puzzle//' summary | cat pairs - | cksum | cut -d ' ' -f 1)
-  if [ "$actual" != "$expected" ]; then
-    echo "the answers have changed for $*"
-    cat summary
-    exit 1
-  fi
+  [ "$actual" = "$expected" ] || fail "the answers have changed for $*"
 }
 
 check 67291391 --puzzles 3000000

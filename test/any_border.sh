@@ -2,7 +2,8 @@
 # Weeds puzzles with thin and thick borders, each shared by all of them, by a crowd, or by too
 # few to crowd a bucket. Hardly any are close, so nothing should be held but the puzzles.
 set -eu
-. "$(dirname "$0")/memory.inc"
+. "$(dirname "$0")/checks.inc"
+. "$(dirname "$0")/catalogs.inc"
 
 # Indexing noise takes some 12 MB a core, which would be most of a much smaller file's size.
 count=200000

@@ -3,7 +3,8 @@
 # $PROGRAM, whatever families a catalog has. As with the default sample of a million, one with few
 # enough members to be left out of it can have most of the pairs.
 set -eu
-. "$(dirname "$0")/families.inc"
+. "$(dirname "$0")/checks.inc"
+. "$(dirname "$0")/catalogs.inc"
 
 "$PROGRAM" --puzzles 6000 --copies 50 --save others > pairs 2> summary
 code=0
@@ -12,7 +13,7 @@ code=0
 check() {
   cat others - > book
   "$PROGRAM" --from book --sample 1000000 > pairs 2> summary
-  tally=$(tr -d , < summary | awk '$1 == "sample:" { print $3, $5 }')
+  tally="$(figure sample 3) $(figure sample 5)"
   for seed in $(seq 100); do "$PROGRAM" --from book --sample 40 --seed "$seed"; done \
     > pairs 2> summaries
   wrong=$(false_intervals $tally < summaries)

@@ -2,34 +2,22 @@
 # Has the built program, $PROGRAM, save a million puzzles, and then weed that file in place.
 # First it reads the file with a list of a million cleared pairs.
 set -eu
-trap 'rm -f book' EXIT
-
-fail() {
-  echo "$1"
-  cat summary
-  exit 1
-}
+. "$(dirname "$0")/checks.inc"
 
 "$PROGRAM" --weed --save book > generated_drops 2> summary
 kept=$(cksum < book)
 "$PROGRAM" --save book > pairs 2> summary
-size=$(wc -c < book)
 
 # The list has every other pair, backward, among a million more of two puzzles that aren't alike.
 awk 'NR % 2 { print $2, $1 } END { for (n = 0; n < 1000000; n++) print n, (n + 7) % 1000000 }' \
   pairs > list
 awk 'NR % 2 == 0 || $3 == "100.0%"' pairs > uncleared
-/usr/bin/time -f %M -o peak_kb timeout 240 "$PROGRAM" --from book --cleared list --sample 0 \
-  > left 2> summary || fail "the run with a list failed, or took minutes"
-[ $((1024 * $(cat peak_kb))) -lt "$size" ] || fail "with a list it took $(cat peak_kb) KB"
+run_in_less_memory "with a list" --cleared list --sample 0 > left
 cmp left uncleared || fail "the wrong pairs were left out"
-tr -d , < summary | grep -qx "cleared: *$(($(wc -l < pairs) - $(wc -l < left)))" ||
+[ "$(figure cleared 2)" -eq $(($(wc -l < pairs) - $(wc -l < left))) ] ||
   fail "the summary miscounts the cleared pairs"
 
-# It takes a few seconds. The limit leaves room for a slow and busy machine.
-/usr/bin/time -f %M -o peak_kb timeout 240 "$PROGRAM" --from book --weed --save book \
-  > drops 2> summary || fail "the run failed, or took minutes"
-[ $((1024 * $(cat peak_kb))) -lt "$size" ] || fail "it took $(cat peak_kb) KB, more than the file"
+run_in_less_memory "weeding in place" --weed --save book > drops
 cmp drops generated_drops || fail "the file isn't weeded as the generated catalog is"
 [ "$(cksum < book)" = "$kept" ] || fail "the kept puzzles changed on their way through the file"
 

@@ -1,12 +1,7 @@
 #!/bin/sh
 # Has the built program, $PROGRAM, save to its list of cleared pairs, by every two of its names.
 set -eu
-
-fail() {
-  echo "$1"
-  cat message
-  exit 1
-}
+. "$(dirname "$0")/checks.inc"
 
 printf 'puzzle a\n#\npuzzle b\n#\n' > book
 echo 'a b' > list
@@ -18,7 +13,7 @@ ln -s . here
 ln -s old/older down
 ln list hard
 contents() { ls -AR && cksum book list link hard; }
-touch output message
+touch output summary
 before=$(contents)
 
 set -- list ./list "$PWD/list" old/../list .//list link link_to_link old/absolute here/list \
@@ -26,10 +21,10 @@ set -- list ./list "$PWD/list" old/../list .//list link link_to_link old/absolut
 for cleared; do
   for save; do
     code=0
-    "$PROGRAM" --from book --cleared "$cleared" --weed --save "$save" > output 2> message || code=$?
+    "$PROGRAM" --from book --cleared "$cleared" --weed --save "$save" > output 2> summary || code=$?
     [ "$(contents)" = "$before" ] || fail "--cleared $cleared --save $save changed a file"
     [ "$code" -eq 2 ] && [ ! -s output ] || fail "--cleared $cleared --save $save wasn't refused"
-    grep -e --save message | grep -qe --cleared || fail "the message doesn't name both options"
+    grep -e --save summary | grep -qe --cleared || fail "the message doesn't name both options"
   done
 done
 
@@ -37,7 +32,7 @@ done
 ln -s loop loop
 for save in list/ list/. missing/../list loop; do
   code=0
-  "$PROGRAM" --from book --cleared list --save "$save" > output 2> message || code=$?
+  "$PROGRAM" --from book --cleared list --save "$save" > output 2> summary || code=$?
   [ "$code" -eq 1 ] && [ "$(cat list)" = 'a b' ] || fail "--save $save exited with $code"
 done
 
@@ -45,6 +40,6 @@ done
 mkfifo pipe
 timeout 60 sh -c 'exec > pipe && ln -s list late && cat book' &
 code=0
-"$PROGRAM" --from pipe --cleared list --save late > output 2> message || code=$?
+"$PROGRAM" --from pipe --cleared list --save late > output 2> summary || code=$?
 wait
 [ "$code" -eq 1 ] && [ "$(cat list)" = 'a b' ] || fail "a link made during the run gave $code"

@@ -1,15 +1,7 @@
 #!/bin/sh
 # Runs the built program, $PROGRAM, at its real size. It starts in an empty folder.
 set -eu
-
-fail() {
-  echo "$1"
-  cat summary
-  exit 1
-}
-
-# Prints the nth word of the summary's line with that label.
-figure() { awk -v label="$1:" -v n="$2" '$1 == label { gsub(",", ""); print $n }' summary; }
+. "$(dirname "$0")/checks.inc"
 
 # A million puzzles take a few seconds. The limit leaves room for a slow and busy machine.
 timeout 120 "$PROGRAM" > pairs 2> summary || fail "the run failed, or took minutes"

@@ -1,22 +1,12 @@
-# What the scripts about memory share. They try the built program, $PROGRAM.
-trap 'rm -f book kept originals' EXIT
-
-fail() {
-  echo "$1"
-  cat summary
-  exit 1
-}
-
-# Prints the nth word of the summary's line with that label.
-figure() { awk -v label="$1:" -v n="$2" '$1 == label { gsub(",", ""); print $n }' summary; }
+# Writes the catalogs that the scripts try.
 
 # Prints each puzzle in the file `originals` $1 times, a round at a time.
-copied() {
-  awk -v copies="$1" '
+repeated() {
+  awk -v times="$1" '
     BEGIN { RS = "" }
     { rows[NR] = substr($0, index($0, "\n")) }
     END {
-      for (c = 0; c < copies; c++) for (n = 1; n <= NR; n++) print "puzzle p" n "-" c rows[n] "\n"
+      for (t = 0; t < times; t++) for (n = 1; n <= NR; n++) print "puzzle p" n "-" t rows[n] "\n"
     }
   ' originals
 }
@@ -52,11 +42,20 @@ bordered() {
     }'
 }
 
-# Weeds and saves the file `book`, which $1 describes, in less memory than its size. The limit on
-# time leaves room for a slow and busy machine.
-weed_book() {
-  /usr/bin/time -f %M -o peak_kb timeout 240 "$PROGRAM" --from book --weed --save kept \
-    > drops 2> summary || fail "$1: the run failed, or took minutes"
-  [ $((1024 * $(cat peak_kb))) -lt "$(wc -c < book)" ] ||
-    fail "$1: it took $(cat peak_kb) KB, more than the file"
+# Prints $2 variants of puzzle number $1 in the file `others`, each with $3 cells flipped.
+family() {
+  awk -v number="$1" -v size="$2" -v flips="$3" '
+    function below(n) { return (state = state * 16807 % 2147483647) % n }
+    BEGIN { RS = ""; state = number + 1 }
+    NR == number + 1 {
+      for (n = 0; n < size; n++) {
+        rows = substr($0, index($0, "\n") + 1)
+        for (flip = 0; flip < flips; flip++) {
+          at = 31 * below(30) + below(30) + 1
+          rows = substr(rows, 1, at - 1) (substr(rows, at, 1) == "#" ? "." : "#") substr(rows, at + 1)
+        }
+        print "puzzle v" number "-" n "\n" rows
+      }
+      exit
+    }' others
 }
