@@ -121,7 +121,7 @@ Indexes and arithmetic that aren't proved safe are checked too. It isn't proved 
 - That `--seed` and `--sample` don't change a file's pairs.
 - That a file of a million puzzles takes less memory than its size, even with identical copies or shared borders, and that a catalog whose index can't fit fails at once.
 - Working out the miss rate and its confidence interval from the sample's counts, and that rounding never narrows the interval.
-- Finding the families, and that at most 5 seeds in 100 give a false interval for the five catalogs in test/any_family.sh.
+- Finding the families, and that at most 5 seeds in 100 give a false interval for the five catalogs in test/interval_with_any_family.sh.
 - The summary's other figures, including the misses among planted copies and the size of the index.
 - Turning the pairs and the summary into text, and getting the same output on one core as on several.
-- That the answers stay the same, for the seven runs in test/answers.sh.
+- That the answers stay the same, for the seven runs in test/answers_stay_the_same.sh.

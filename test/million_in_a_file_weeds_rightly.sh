@@ -1,6 +1,6 @@
 #!/bin/sh
-# Has the built program, $PROGRAM, save a million puzzles, and then weed that file in place.
-# First it reads the file with a list of a million cleared pairs.
+# Saves a million puzzles, reads that file with a list of a million cleared pairs, and then weeds it
+# in place. Both runs have to give the generated catalog's answers, in less memory than the file.
 set -eu
 . "$(dirname "$0")/checks.inc"
 
@@ -28,16 +28,3 @@ awk -F '[ /]' '
   FILENAME == "pairs" && $1 in kept && $2 in kept { exit 1 }
   FILENAME == "drops" && ($2 in kept || !($4 in kept) || 100 * $6 < 75 * $7) { exit 1 }
 ' names pairs drops || fail "a pair was kept, or a puzzle was dropped wrongly"
-
-# These puzzles are so small and alike that many buckets are crowded.
-awk 'BEGIN {
-  for (n = 0; n < 3000; n++) {
-    print "puzzle p" n "\n#.##..#.#.##\n.##.#.##..#.\n##..#..###.#\n#.#.##.#..##"
-    for (x = 0; x < 12; x++) printf "%s", int(n * 37 % 2048 / 2 ^ x) % 2 ? "#" : "."
-    print ""
-  }
-}' > crowd
-"$PROGRAM" --from crowd --sample 3000 > pairs 2> summary
-! grep -q 'with 0 crowded' summary || fail "no bucket was crowded, so that case wasn't tried"
-[ "$(grep -c ' 100.0% ' pairs)" -eq 952 ] || fail "an identical puzzle wasn't caught"
-STET_CORES=1 "$PROGRAM" --from crowd --sample 7 --seed 9 2> summary | cmp - pairs

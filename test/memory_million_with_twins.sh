@@ -1,5 +1,5 @@
 #!/bin/sh
-# Weeds a million puzzles with thousands of blanks, and then a million that are mostly copies.
+# Weeds a million puzzles with thousands of blanks, and then a million that are mostly twins.
 set -eu
 . "$(dirname "$0")/checks.inc"
 . "$(dirname "$0")/catalogs.inc"
@@ -20,7 +20,7 @@ done
 "$PROGRAM" --puzzles 20000 --copies 0 --save originals > drops 2> summary
 [ ! -s drops ] || fail "two of the originals are close"
 repeated 50 > book
-weed_book "fifty copies each"
+weed_book "fifty of each picture"
 [ "$(figure pairs 2)" -eq $((20000 * 50 * 49 / 2)) ] || fail "pairs are miscounted"
 sed 's/^puzzle .*/puzzle/' originals | cksum > expected
 sed 's/^puzzle .*/puzzle/' kept | cksum | cmp - expected || fail "the wrong puzzles were kept"

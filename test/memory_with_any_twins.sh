@@ -6,16 +6,16 @@ set -eu
 . "$(dirname "$0")/catalogs.inc"
 
 count=200000
-for copies in 2 10 32 33 64 66 1000 100000; do
-  pictures=$((count / copies / 2 * 2))
+for times in 2 10 32 33 64 66 1000 100000; do
+  pictures=$((count / times / 2 * 2))
   "$PROGRAM" --puzzles "$pictures" --copies 50 --edits 3 --save originals > pairs 2> summary
   close=$(wc -l < pairs)
   "$PROGRAM" --from originals --weed > drops 2> summary
   left=$(figure weeded 5)
 
-  repeated "$copies" > book
-  weed_book "$copies copies each"
-  [ "$(figure weeded 5)" -eq "$left" ] || fail "$copies copies each: the wrong number was kept"
-  [ "$(figure pairs 2)" -eq $((pictures * copies * (copies - 1) / 2 + close * copies * copies)) ] ||
-    fail "$copies copies each: pairs are miscounted"
+  repeated "$times" > book
+  weed_book "$times of each"
+  [ "$(figure weeded 5)" -eq "$left" ] || fail "$times of each: the wrong number was kept"
+  [ "$(figure pairs 2)" -eq $((pictures * times * (times - 1) / 2 + close * times * times)) ] ||
+    fail "$times of each: pairs are miscounted"
 done

@@ -22,7 +22,7 @@ check() {
 
 family 0 250 1 | check "near copies that crowd their buckets" || code=1
 family 1 400 6 | check "a loose family" || code=1
-family 2 200 0 | check "identical copies" || code=1
+family 2 200 0 | check "twins" || code=1
 { family 3 150 1 && family 4 150 1; } | check "two families" || code=1
-{ family 5 250 1 && family 6 100 0; } | check "near copies and identical ones" || code=1
+{ family 5 250 1 && family 6 100 0; } | check "near copies and twins" || code=1
 exit "$code"

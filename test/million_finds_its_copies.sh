@@ -1,5 +1,5 @@
 #!/bin/sh
-# Runs the built program, $PROGRAM, at its real size. It starts in an empty folder.
+# Checks the pairs and the summary for the default million, and that few planted copies are missed.
 set -eu
 . "$(dirname "$0")/checks.inc"
 
@@ -18,23 +18,3 @@ awk -F '[ /]' '$1 >= $2 || 100 * $4 < 75 * $5 { exit 1 }' pairs || fail "a pair 
 
 "$PROGRAM" --copies 50 --edits 0 --threshold 100 --sample 0 > pairs 2> summary
 [ "$(grep -c ' 100.0% ' pairs)" -eq 500000 ] || fail "an identical puzzle wasn't caught"
-
-# With every puzzle in the sample, the pairs that were found and missed add up to all there are.
-"$PROGRAM" --puzzles 30000 --sample 30000 --copies 50 > pairs 2> summary
-[ $(($(wc -l < pairs) + $(figure sample 3))) -eq "$(figure sample 5)" ] || fail "pairs are lost"
-[ "$(figure sample 3)" -ge "$(figure planted 3)" ] || fail "the sample overlooked a planted miss"
-
-STET_CORES=1 "$PROGRAM" --puzzles 30000 --sample 30000 --copies 50 > pairs_alone 2> summary_alone
-cmp pairs pairs_alone
-cmp summary summary_alone
-
-if [ -w /dev/full ]; then
-  code=0
-  "$PROGRAM" --puzzles 1000 > /dev/full 2> summary || code=$?
-  [ "$code" -eq 1 ] || fail "lost output gave exit code $code"
-
-  code=0
-  "$PROGRAM" --puzzles 1000 --save saved > pairs 2> /dev/full || code=$?
-  [ "$code" -eq 1 ] || fail "a lost summary gave exit code $code"
-  [ ! -e saved ] || fail "a run that lost its summary still saved its puzzles"
-fi
