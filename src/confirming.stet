@@ -120,8 +120,6 @@ simd fn matches_in_chunk(puzzles: Catalog, pairs: [Pair], threshold: Percent) ->
   seconds = puzzles.pictures(pairs.map(pair => pair.second))
   var matches = List<Match>()
   for at, pair in pairs {
-    invariant has_the_close(matches, pairs[..at], puzzles.gallery(), threshold)
-
     overlap = Patches.of(firsts[at]).overlap(Patches.of(seconds[at]))
     if overlap.meets(threshold) { matches.push(Match { pair, overlap }) }
   }

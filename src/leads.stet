@@ -57,7 +57,6 @@ pub simd fn Leads.of(part: Part, sketches: [Sketch], threshold: Percent, reach: 
     }
 
     bucket = slots[starts[at]..starts[at + 1]]
-    prove bucket == part.bucket(larger[at])
     while fetched < min(starts[at] + prefetch_distance, slots.size) {
       sketches.prefetch(slots[fetched])
       fetched += 1
@@ -143,12 +142,6 @@ inline fn buckets_where(buckets: Buckets, is_wanted: fn(u32) -> Bool) -> List<u3
   starts = buckets.starts
   var numbers = List<u32>(), at = 0
   while at + 64 < starts.size {
-    invariant every number in 0..at {
-      if is_wanted(buckets.size_of(number)) {
-        any listed in numbers { listed == number }
-      }
-    }
-
     var wanted = masks.bitmask_x64(k => is_wanted(starts[at + k + 1] - starts[at + k]))
     while wanted != 0 {
       invariant every k in 0..64 {

@@ -26,6 +26,7 @@ pub fn Painter.plan(self, ids: [u32]) -> Plan {
   var scene_ids = ids.list(), plant_numbers = List.filled(ids.size, u32(0))
   copies = @plants.copies_among(ids)
   for done, (at, number) in copies {
+    // Each place starts as the right scene, unless it has a copy that is still to come.
     invariant every place, id in ids {
       @starts_as(id, scene_ids[place], plant_numbers[place])
         or (scene_ids[place] == id and every n in 0..done { copies[n].0 != place })
